@@ -1,0 +1,126 @@
+// Says which sets of acceptors are enough to finish each round.
+
+must only panic explicitly
+
+// Acceptors are numbered from 0.
+pub type AcceptorId = Size
+
+// Some acceptors that make a quorum together.
+pub type Group = List<AcceptorId>
+
+// The quorums of one round are either any so many acceptors, or all of any one group.
+type Rule = at_least(Size) | one_of(List<Group>)
+
+// Settings that are safe to use. Every proposer of a register needs the same ones.
+pub type Quorums { pub readonly acceptor_count: Size, prepare: Rule, accept: Rule }
+  claim rules_overlap(@acceptor_count, @prepare, @accept)
+
+pub type QuorumError =
+  // A prepare quorum and an accept quorum could have no acceptor in common.
+  | no_overlap
+  // A round couldn't finish even if every acceptor answered.
+  | unreachable
+  // A group names an acceptor that doesn't exist.
+  | unknown_acceptor(AcceptorId)
+
+pub QuorumError is Shown {
+  fn text(self) -> Text {
+    match self {
+      :no_overlap => "every prepare quorum has to overlap every accept quorum"
+      :unreachable => "a round couldn't finish even if every acceptor answered"
+      :unknown_acceptor(id) => "a group names acceptor {id}, which doesn't exist"
+    }
+  }
+}
+
+// Each round needs more than half of the acceptors.
+pub fn Quorums.majority(acceptor_count: Size) -> Quorums fails QuorumError {
+  claim succeeds == (acceptor_count > 0)
+  claim if succeeds { result.acceptor_count == acceptor_count }
+
+  Quorums.of_sizes(acceptor_count, acceptor_count / 2 + 1, acceptor_count / 2 + 1)
+}
+
+// A prepare round needs any `prepare` acceptors, and an accept round any `accept` of them.
+pub fn Quorums.of_sizes(acceptor_count: Size, prepare: Size, accept: Size) -> Quorums
+    fails QuorumError {
+  claim succeeds == (max(prepare, accept) <= acceptor_count < prepare + accept)
+  claim if succeeds { result.acceptor_count == acceptor_count }
+
+  if prepare > acceptor_count or accept > acceptor_count { fail :unreachable }
+  if prepare + accept <= acceptor_count { fail :no_overlap }
+  Quorums { acceptor_count, prepare: :at_least(prepare), accept: :at_least(accept) }
+}
+
+// A round needs every acceptor in one of its groups, such as a row of a grid to prepare and a
+// column to accept.
+pub fn Quorums.of_groups(
+  acceptor_count: Size,
+  take prepare: List<Group>,
+  take accept: List<Group>,
+) -> Quorums fails QuorumError {
+  claim succeeds
+    == (are_reachable(acceptor_count, prepare)
+      and are_reachable(acceptor_count, accept)
+      and groups_overlap(prepare, accept))
+  claim if succeeds { result.acceptor_count == acceptor_count }
+
+  check_reachable(acceptor_count, prepare)
+  check_reachable(acceptor_count, accept)
+  if not prepare.all(first => accept.all(second => first.any(id => second.has(id)))) {
+    fail :no_overlap
+  }
+
+  Quorums { acceptor_count, prepare: :one_of(prepare), accept: :one_of(accept) }
+}
+
+fn check_reachable(acceptor_count: Size, groups: [Group]) fails QuorumError {
+  claim succeeds == are_reachable(acceptor_count, groups)
+
+  if groups.is_empty() { fail :unreachable }
+  for group in groups {
+    if group.first_where(id => id >= acceptor_count) is some(id) { fail :unknown_acceptor(id) }
+  }
+}
+
+// In these two, `votes` says of each acceptor whether it agreed.
+internal fn Quorums.is_prepare_quorum(self, votes: [Bool]) -> Bool { @prepare.is_met_by(votes) }
+internal fn Quorums.is_accept_quorum(self, votes: [Bool]) -> Bool { @accept.is_met_by(votes) }
+
+fn Rule.is_met_by(self, votes: [Bool]) -> Bool {
+  match self {
+    :at_least(needed) => votes.count(vote => vote) >= needed
+    :one_of(groups) => groups.any(group => group.all(id => id < votes.size and votes[id]))
+  }
+}
+
+// Whatever the settings, a prepare quorum and an accept quorum have an acceptor in common.
+internal proof fn quorums_overlap(quorums: Quorums, promised: [Bool], accepted: [Bool]) {
+  require promised.size == quorums.acceptor_count, accepted.size == quorums.acceptor_count
+  require quorums.is_prepare_quorum(promised), quorums.is_accept_quorum(accepted)
+  claim any id in 0..quorums.acceptor_count { promised[id] and accepted[id] }
+
+  counts_overlap(range_list(0, promised.size), id => promised[id], id => accepted[id])
+}
+
+spec fn rules_overlap(acceptor_count: Int, prepare: Rule, accept: Rule) -> Bool {
+  match (prepare, accept) {
+    (:at_least(first), :at_least(second)) => first + second > acceptor_count
+    (:one_of(first), :one_of(second)) => groups_overlap(first, second)
+    else => false
+  }
+}
+
+spec fn groups_overlap(prepare: [Group], accept: [Group]) -> Bool {
+  every first in prepare {
+    every second in accept {
+      any id in first { second.has(id) }
+    }
+  }
+}
+
+spec fn are_reachable(acceptor_count: Int, groups: [Group]) -> Bool {
+  groups.size > 0 and every group in groups {
+    every id in group { id < acceptor_count }
+  }
+}
