@@ -2,7 +2,19 @@
 
 pub module
 
+import ./acceptor
+import ./messages
 import ./quorums
 
 pub type Quorums = quorums.Quorums
 pub type QuorumError = quorums.QuorumError
+
+pub type Acceptor<V> = acceptor.Acceptor<V>
+pub type AcceptorId = quorums.AcceptorId
+
+pub type Request<V> = messages.Request<V>
+pub type Reply<V> = messages.Reply<V>
+pub type Answer<V> = messages.Answer<V>
+pub type Proposal<V> = messages.Proposal<V>
+pub type Ballot = messages.Ballot
+pub type Round = messages.Round

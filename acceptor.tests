@@ -1,0 +1,61 @@
+import ./messages { Answer, Round }
+
+data DiskFull {}
+
+fn ballot(round: Round, proposer: Int = 1) -> Ballot { Ballot { round, proposer } }
+
+fn proposal(round: Round, value: Str) -> Proposal<Text> {
+  Proposal { ballot: ballot(round), value }
+}
+
+// An acceptor, and everything that it has saved.
+type Machine { acceptor: Acceptor<Text> = Acceptor.new(0), saves: List<Acceptor<Text>> = [] }
+
+fn Machine.ask(edit self, request: Request<Text>) -> Answer<Text> {
+  reply = @acceptor.handle(request, next => @saves.push(next))
+  expect reply.acceptor == 0 and reply.ballot == request.ballot()
+  expect @saves.last() == @acceptor
+  reply.answer
+}
+
+test "a promise reports the latest accepted proposal" {
+  var machine = Machine {}
+  expect machine.ask(:prepare(ballot(1))) == :promised(none)
+  expect machine.ask(:accept(proposal(1, "a"))) == :accepted
+  expect machine.ask(:prepare(ballot(2))) == :promised(proposal(1, "a"))
+  expect machine.ask(:accept(proposal(2, "b"))) == :accepted
+  expect machine.ask(:prepare(ballot(3))) == :promised(proposal(2, "b"))
+}
+
+test "a lower ballot is refused, and the proposer breaks a tie" {
+  var machine = Machine {}
+  _ = machine.ask(:prepare(ballot(2, 5)))
+  expect machine.ask(:prepare(ballot(1, 9))) == :refused(ballot(2, 5))
+  expect machine.ask(:prepare(ballot(2, 4))) == :refused(ballot(2, 5))
+  expect machine.ask(:accept(proposal(2, "a"))) == :refused(ballot(2, 5))
+  expect machine.saves.size == 1
+  expect machine.ask(:prepare(ballot(2, 6))) == :promised(none)
+}
+
+test "accepting a proposal promises its ballot too" {
+  var machine = Machine {}
+  expect machine.ask(:accept(proposal(3, "a"))) == :accepted
+  expect machine.ask(:accept(proposal(2, "b"))) == :refused(ballot(3))
+}
+
+test "a repeated request gets the same answer, and needs no second save" {
+  request: Request<Text> = each(:prepare(ballot(1)), :accept(proposal(1, "a")))
+  var machine = Machine {}
+  first = machine.ask(request)
+  expect machine.ask(request) == first
+  expect machine.saves.size == 1
+}
+
+test "a request whose save failed is saved again before it's answered" {
+  request: Request<Text> = each(:prepare(ballot(1)), :accept(proposal(1, "a")))
+  var machine = Machine {}
+  expect machine.acceptor.handle(request, _ => fail DiskFull {}) fails DiskFull {}
+  expect machine.acceptor == Acceptor<Text>.new(0)
+  _ = machine.ask(request)
+  expect machine.saves.size == 1
+}

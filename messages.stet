@@ -1,0 +1,39 @@
+// What proposers and acceptors send each other. V is the type of the register's value.
+
+import ./quorums { AcceptorId }
+
+// Any number will do, as long as no two proposers share one.
+pub type ProposerId = Int
+
+// Each proposer counts its rounds from 1.
+pub type Round = Int where it >= 0
+
+// Names one attempt at a change. The higher round wins, and the higher proposer breaks a tie.
+pub data Ballot { round: Round, proposer: ProposerId }
+
+Ballot is Ordered
+
+pub data Proposal<V: Owned> { ballot: Ballot, value: V }
+
+// A proposer's request goes to every acceptor.
+pub type Request<V: Owned> =
+  // Asks for a promise to refuse all lower ballots, and for the latest accepted proposal.
+  | prepare(Ballot)
+  | accept(Proposal<V>)
+
+// An acceptor's reply to the request that had this ballot. It goes to `ballot.proposer`.
+pub data Reply<V: Owned> { acceptor: AcceptorId, ballot: Ballot, answer: Answer<V> }
+
+pub type Answer<V: Owned> =
+  // Holds the latest proposal that the acceptor has accepted, if there is one.
+  | promised(Proposal<V>?)
+  | accepted
+  // Holds the higher ballot that the acceptor has promised.
+  | refused(Ballot)
+
+pub fn Request.ballot(self) -> Ballot {
+  match self {
+    :prepare(ballot) => ballot
+    :accept(proposal) => proposal.ballot
+  }
+}
