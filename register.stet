@@ -4,6 +4,7 @@ pub module
 
 import ./acceptor
 import ./messages
+import ./proposer
 import ./quorums
 
 pub type Quorums = quorums.Quorums
@@ -11,6 +12,13 @@ pub type QuorumError = quorums.QuorumError
 
 pub type Acceptor<V> = acceptor.Acceptor<V>
 pub type AcceptorId = quorums.AcceptorId
+
+pub type Proposer<V> = proposer.Proposer<V>
+pub type ProposerId = messages.ProposerId
+pub type ProposerError = proposer.ProposerError
+pub type Next<V> = proposer.Next<V>
+pub type Outcome<V> = proposer.Outcome<V>
+pub type Commit<V> = proposer.Commit<V>
 
 pub type Request<V> = messages.Request<V>
 pub type Reply<V> = messages.Reply<V>

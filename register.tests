@@ -1,0 +1,148 @@
+// These tests deliver each message by hand. The value is a text, and each change adds a letter.
+
+data DiskFull {}
+data Declined {}
+
+type Acceptors { all: List<Acceptor<Text>> = List.filled_by(3, id => Acceptor<Text>.new(id)) }
+
+fn Acceptors.ask(edit self, id: AcceptorId, request: Request<Text>) -> Reply<Text> {
+  @all[id].handle(request, _ => {})
+}
+
+// A proposer, and the letter that its changes add.
+type Writer { proposer: Proposer<Text>, letter: Text }
+
+fn Writer.new(
+  letter: Str,
+  quorums: Quorums = Quorums.majority(3) catch _ { panic("3 is fine") },
+) -> Writer {
+  Writer { proposer: Proposer.new(letter[0], quorums, "", saved_round: 0), letter }
+}
+
+fn Writer.begin(edit self) -> Request<Text> {
+  @proposer.begin(_ => {})
+}
+
+fn Writer.receive(edit self, reply: Reply<Text>) -> Next<Text> {
+  @proposer.receive(reply, text => text + @letter)
+}
+
+// Gives the request to these acceptors and their replies to the writer, and returns what it says to
+// do after the last. It has to say to wait after the others.
+fn Writer.exchange(
+  edit self,
+  edit acceptors: Acceptors,
+  request: Request<Text>,
+  ids: [AcceptorId],
+) -> Next<Text> {
+  var next: Next<Text> = :wait
+  for id in ids {
+    expect next == :wait
+    next = @receive(acceptors.ask(id, request))
+  }
+
+  next
+}
+
+// Runs a prepare round with these acceptors, and returns the accept request.
+fn Writer.prepare(
+  edit self,
+  edit acceptors: Acceptors,
+  request: Request<Text>,
+  ids: [AcceptorId],
+) -> Request<Text> {
+  :send(accept) = @exchange(edit acceptors, request, ids) else panic("it should have a quorum")
+  accept
+}
+
+// Runs both rounds with these acceptors.
+fn Writer.finish(
+  edit self,
+  edit acceptors: Acceptors,
+  request: Request<Text>,
+  ids: [AcceptorId],
+) -> Next<Text> {
+  accept = @prepare(edit acceptors, request, ids)
+  @exchange(edit acceptors, accept, ids)
+}
+
+fn committed(before: Str, after: Str) -> Next<Text> { :done(:committed(Commit { before, after })) }
+
+test "each change builds on the last, whichever quorum it reaches" {
+  var acceptors = Acceptors {}, a = Writer("a"), b = Writer("b")
+  expect a.finish(edit acceptors, a.begin(), [0, 1]) == committed("", "a")
+  expect b.finish(edit acceptors, b.begin(), [2, 1]) == committed("a", "ab")
+  expect a.finish(edit acceptors, a.begin(), each([0, 2], [2, 0])) == committed("ab", "aba")
+}
+
+test "each round waits for its own quorum" {
+  var acceptors = Acceptors {}, a = Writer("a", Quorums.of_sizes(3, prepare: 3, accept: 1))
+  accept = a.prepare(edit acceptors, a.begin(), [0, 1, 2])
+  expect a.exchange(edit acceptors, accept, [2]) == committed("", "a")
+}
+
+test "a repeated reply counts once" {
+  var acceptors = Acceptors {}, a = Writer("a")
+  accept = a.prepare(edit acceptors, a.begin(), [0, 0, 0, 1])
+  expect a.exchange(edit acceptors, accept, [1, 1, 1, 2]) == committed("", "a")
+}
+
+test "a reply to another round, change or proposer counts for nothing" {
+  var acceptors = Acceptors {}, a = Writer("a"), b = Writer("b")
+  prepare = a.begin()
+  accept = a.prepare(edit acceptors, prepare, [0, 1])
+  expect a.exchange(edit acceptors, prepare, [0, 1, 2]) == :wait
+  _ = b.begin()
+  expect b.exchange(edit acceptors, prepare, [0, 1, 2]) == :wait
+
+  expect a.exchange(edit acceptors, accept, [0, 1]) == committed("", "a")
+  expect a.exchange(edit acceptors, accept, [0, 1, 2]) == :wait
+  _ = a.prepare(edit acceptors, a.begin(), [0, 1])
+  expect a.exchange(edit acceptors, accept, [2, 2]) == :wait
+}
+
+test "a change whose value was never sent is unapplied, even if promises come later" {
+  var acceptors = Acceptors {}, a = Writer("a")
+  prepare = a.begin()
+  expect a.exchange(edit acceptors, prepare, [0]) == :wait
+  expect a.proposer.give_up() == :unapplied
+  expect a.exchange(edit acceptors, prepare, [1, 2]) == :wait
+}
+
+test "a change whose value was sent is uncertain, and may take effect afterward" {
+  var acceptors = Acceptors {}, a = Writer("a"), b = Writer("b")
+  accept = a.prepare(edit acceptors, a.begin(), [0, 1])
+  expect a.proposer.give_up() == :uncertain
+  _ = acceptors.ask(0, accept)
+  expect b.finish(edit acceptors, b.begin(), [0, 2]) == committed("a", "ab")
+}
+
+test "a change that declines to compute a value is unapplied" {
+  var acceptors = Acceptors {}, a = Writer("a")
+  prepare = a.begin()
+  _ = a.exchange(edit acceptors, prepare, [0])
+  expect a.proposer.receive(acceptors.ask(1, prepare), _ => fail Declined {}) fails Declined {}
+  expect a.proposer.give_up() == :unapplied
+}
+
+test "a round is saved before it's used, and a restarted proposer goes on from it" {
+  var a = Proposer.new(7, Quorums.majority(3), "", saved_round: 41), saved = 41
+  expect a.begin(_ => fail DiskFull {}) fails DiskFull {}
+  expect not a.is_busy()
+  expect a.begin(round => saved = round) == :prepare(Ballot { round: 42, proposer: 7 })
+  expect saved == 42
+}
+
+test "a caller's mistakes are refused" {
+  var a = Writer("a")
+  expect a.proposer.give_up() fails ProposerError.idle
+  prepare = a.begin()
+  expect a.begin() fails ProposerError.busy
+  stranger = Reply<Text> { acceptor: 3, ballot: prepare.ballot(), answer: :promised(none) }
+  expect a.receive(stranger) fails ProposerError.unknown_acceptor(3)
+}
+
+test "rounds never wrap around" {
+  var a = Proposer.new(7, Quorums.majority(3), "", saved_round: Int.max_value())
+  expect a.begin(_ => {}) fails ProposerError.out_of_rounds
+}
