@@ -5,7 +5,7 @@ data DiskFull {}
 fn ballot(round: Round, proposer: Int = 1) -> Ballot { Ballot { round, proposer } }
 
 fn proposal(round: Round, value: Str) -> Proposal<Text> {
-  Proposal { ballot: ballot(round), value }
+  Proposal { ballot: ballot(round), value, lineage: Map() }
 }
 
 // An acceptor, and everything that it has saved.

@@ -13,7 +13,13 @@ pub data Ballot { round: Round, proposer: ProposerId }
 
 Ballot is Ordered
 
-pub data Proposal<V: Owned> { ballot: Ballot, value: V }
+pub data Proposal<V: Owned> {
+  ballot: Ballot,
+  value: V,
+  // For each proposer, the round of its latest change that's part of this value. That's how one
+  // that was outbid learns whether its change took effect anyway.
+  lineage: Map<ProposerId, Round>,
+}
 
 // A proposer's request goes to every acceptor.
 pub type Request<V: Owned> =

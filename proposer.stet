@@ -20,6 +20,9 @@ pub type Next<V: Owned> =
   | wait
   // Send this to every acceptor.
   | send(Request<V>)
+  // A rival has a higher ballot. Call `retry` after a random pause, so that the two don't keep
+  // outbidding each other. Go on passing in replies meanwhile, since this round may still succeed.
+  | outbid
   // The change is over.
   | done(Outcome<V>)
 
@@ -48,11 +51,17 @@ pub type Proposer<V: Owned> {
   internal readonly initial: V,
   // The latest ballot that this proposer has used.
   internal readonly ballot: Ballot,
+  // The highest ballot that it has used or heard of.
+  highest: Ballot,
   internal readonly phase: Phase<V>,
   // Says of each acceptor whether it has agreed to this phase's request.
   internal readonly votes: List<Bool>,
+  // Each value that this change has computed and sent out, by its round. Any one of them may still
+  // take effect, until a later round is accepted by a quorum.
+  internal readonly attempts: Map<Round, Commit<V>>,
 }
   claim @votes.size == @quorums.acceptor_count
+  claim @highest >= @ballot
 
 // `initial` is the register's value before any change. `saved_round` is the last round that this
 // proposer saved, or 0 if it has never run.
@@ -62,14 +71,9 @@ pub fn Proposer.new(
   take initial: V,
   saved_round: Round,
 ) -> Proposer<V> {
+  ballot = Ballot { round: saved_round, proposer: id }
   votes = List.filled(quorums.acceptor_count, false)
-  Proposer {
-    quorums,
-    initial,
-    ballot: Ballot { round: saved_round, proposer: id },
-    phase: :idle,
-    votes,
-  }
+  Proposer { quorums, initial, ballot, highest: ballot, phase: :idle, votes, attempts: Map() }
 }
 
 // Whether a change has begun, and hasn't ended.
@@ -83,54 +87,76 @@ pub fn Proposer.begin<V: Owned, E>(edit self, save: fn(Round) fails E) -> Reques
   claim if fails { identical(self, old self) }
 
   if @is_busy() { fail ProposerError.busy }
-  round = @ballot.round.checked_add(1) else fail ProposerError.out_of_rounds
-  save(round)
-  @ballot.round = round
-  @enter(:preparing(none))
-  :prepare(@ballot)
+  @prepare(save)
+}
+
+// Goes on with the same change, in a round that outbids every ballot heard of so far. Call it after
+// `:outbid`, or when replies have stopped coming. It saves as `begin` does. If it fails, the change
+// is still in progress, in its old round.
+pub fn Proposer.retry<V: Owned, E>(edit self, save: fn(Round) fails E) -> Request<V>
+    fails ProposerError | E {
+  claim if succeeds { result is :prepare(ballot) and ballot > old @highest }
+  claim if fails { identical(self, old self) }
+
+  if not @is_busy() { fail ProposerError.idle }
+  @prepare(save)
 }
 
 // Handles a reply, however late or repeated it is. Once a prepare quorum has promised, this calls
-// `change` with the current value, and proposes its result. If `change` fails, so does this, and
-// nothing is proposed.
+// `change` with the current value and proposes its result, unless that value already includes this
+// change. So `change` may be called once in each round, and at most one result takes effect. If it
+// fails, so does this, nothing new is proposed, and the change is still in progress.
 pub fn Proposer.receive<V: Owned + Copy, E>(
   edit self,
   reply: Reply<V>,
   change: fn(V) -> V fails E,
 ) -> Next<V> fails ProposerError | E {
   if reply.acceptor >= @votes.size { fail ProposerError.unknown_acceptor(reply.acceptor) }
-  if reply.ballot != @ballot { return :wait }
 
   match reply.answer {
+    :refused(rival) => @note_rival(rival)
+    _ if reply.ballot != @ballot => :wait
     :promised(reported) => {
       :preparing(known) = @phase else return :wait
       latest = later_of(known, reported)
       @phase = :preparing(latest)
       @votes[reply.acceptor] = true
-      if @quorums.is_prepare_quorum(@votes) {
-        :send(:accept(@propose(latest, change)))
-      } else {
-        :wait
-      }
+      if not @quorums.is_prepare_quorum(@votes) { return :wait }
+      :send(:accept(@propose(latest, change)))
     }
     :accepted => {
       :accepting(commit) = @phase else return :wait
       @votes[reply.acceptor] = true
-      if @quorums.is_accept_quorum(@votes) { :done(@end(:committed(commit))) } else { :wait }
+      if not @quorums.is_accept_quorum(@votes) { return :wait }
+      :done(@end(:committed(commit)))
     }
-    :refused(_) => :wait
   }
 }
 
-// Ends the change without waiting any longer. A refusal doesn't show that an acceptor never
-// accepted it, since the request may have arrived twice. So it's only unapplied if no value was
-// ever sent.
+// Ends the change without waiting any longer. It's only unapplied if no value was ever sent. Even a
+// refusal doesn't show that an acceptor never accepted one, since a request may arrive twice.
 pub fn Proposer.give_up(edit self) -> Outcome<V> fails ProposerError {
-  match @phase {
-    :idle => fail :idle
-    :preparing(_) => @end(:unapplied)
-    :accepting(_) => @end(:uncertain)
-  }
+  if not @is_busy() { fail :idle }
+  @end(if @attempts.is_empty() { :unapplied } else { :uncertain })
+}
+
+// A round is never used twice, even after a crash, or two values could share a ballot.
+fn Proposer.prepare<V: Owned, E>(edit self, save: fn(Round) fails E) -> Request<V>
+    fails ProposerError | E {
+  round = @highest.round.checked_add(1) else fail ProposerError.out_of_rounds
+  save(round)
+  @ballot.round = round
+  @highest = @ballot
+  @enter(:preparing(none))
+  :prepare(@ballot)
+}
+
+// Says `:outbid` at most once in a round, so that the caller schedules just one retry.
+fn Proposer.note_rival(edit self, rival: Ballot) -> Next<V> {
+  if rival <= @highest { return :wait }
+  was_leading = @highest == @ballot
+  @highest = rival
+  if was_leading and @is_busy() { :outbid } else { :wait }
 }
 
 fn Proposer.propose<V: Owned + Copy, E>(
@@ -138,10 +164,25 @@ fn Proposer.propose<V: Owned + Copy, E>(
   latest: Proposal<V>?,
   change: fn(V) -> V fails E,
 ) -> Proposal<V> fails E {
-  before = latest?.value else @initial
-  after = change(before)
-  @enter(:accepting(Commit { before, after }))
-  Proposal { ballot: @ballot, value: after }
+  var proposal = match latest {
+    some(found) => Proposal { ..found, ballot: @ballot }
+    none => Proposal { ballot: @ballot, value: @initial, lineage: Map() }
+  }
+
+  // An earlier attempt is part of the value, but perhaps only a few acceptors have that value. So
+  // it's proposed again as it is.
+  if proposal.lineage.get(@ballot.proposer) is some(round)
+      and @attempts.get(round) is some(commit) {
+    @enter(:accepting(commit))
+    return proposal
+  }
+
+  commit = Commit { before: proposal.value, after: change(proposal.value) }
+  proposal.value = commit.after
+  proposal.lineage[@ballot.proposer] = @ballot.round
+  @attempts[@ballot.round] = commit
+  @enter(:accepting(commit))
+  proposal
 }
 
 fn Proposer.enter(edit self, take phase: Phase<V>) {
@@ -150,6 +191,7 @@ fn Proposer.enter(edit self, take phase: Phase<V>) {
 }
 
 fn Proposer.end(edit self, take outcome: Outcome<V>) -> Outcome<V> {
+  @attempts.clear()
   @enter(:idle)
   outcome
 }

@@ -23,6 +23,10 @@ fn Writer.begin(edit self) -> Request<Text> {
   @proposer.begin(_ => {})
 }
 
+fn Writer.retry(edit self) -> Request<Text> {
+  @proposer.retry(_ => {})
+}
+
 fn Writer.receive(edit self, reply: Reply<Text>) -> Next<Text> {
   @proposer.receive(reply, text => text + @letter)
 }
@@ -125,6 +129,81 @@ test "a change that declines to compute a value is unapplied" {
   expect a.proposer.give_up() == :unapplied
 }
 
+test "a refused proposer is told once, and its retry outbids the highest rival" {
+  var acceptors = Acceptors {}, a = Writer("a")
+  _ = acceptors.ask(0, :prepare(Ballot { round: 50, proposer: 999 }))
+  _ = acceptors.ask(1, :prepare(Ballot { round: 70, proposer: 999 }))
+  prepare = a.begin()
+  expect a.exchange(edit acceptors, prepare, [0]) == :outbid
+  expect a.exchange(edit acceptors, prepare, [1, 0]) == :wait
+  retry = a.retry()
+  expect a.exchange(edit acceptors, prepare, [0, 1]) == :wait
+  expect a.finish(edit acceptors, retry, [0, 1]) == committed("", "a")
+}
+
+test "a round can succeed after one acceptor has refused it" {
+  var acceptors = Acceptors {}, a = Writer("a"), b = Writer("b")
+  _ = acceptors.ask(0, b.begin())
+  prepare = a.begin()
+  expect a.exchange(edit acceptors, prepare, [0]) == :outbid
+  expect a.finish(edit acceptors, prepare, [1, 2]) == committed("", "a")
+}
+
+test "a change that a rival built on isn't applied again" {
+  var acceptors = Acceptors {}, a = Writer("a"), b = Writer("b")
+  accept = a.prepare(edit acceptors, a.begin(), [0, 1])
+  _ = a.exchange(edit acceptors, accept, [0])
+  expect b.finish(edit acceptors, b.begin(), [0, 1]) == committed("a", "ab")
+  expect a.exchange(edit acceptors, accept, [1]) == :outbid
+  expect a.finish(edit acceptors, a.retry(), [1, 2]) == committed("", "a")
+  expect a.finish(edit acceptors, a.begin(), [0, 2]) == committed("ab", "aba")
+}
+
+test "a change that a rival passed over is computed again" {
+  var acceptors = Acceptors {}, a = Writer("a"), b = Writer("b")
+  accept = a.prepare(edit acceptors, a.begin(), [0, 1])
+  _ = a.exchange(edit acceptors, accept, [0])
+  expect b.finish(edit acceptors, b.begin(), [1, 2]) == committed("", "b")
+  expect a.finish(edit acceptors, a.retry(), each([0, 1], [1, 0])) == committed("b", "ba")
+}
+
+test "the attempt that's reported is the one that took effect, and not the last" {
+  var acceptors = Acceptors {}, a = Writer("a"), b = Writer("b")
+  _ = acceptors.ask(0, a.prepare(edit acceptors, a.begin(), [0, 1]))
+  _ = acceptors.ask(1, b.prepare(edit acceptors, b.begin(), [1, 2]))
+  lost = a.prepare(edit acceptors, a.retry(), [1, 2])
+  expect lost is :accept(proposal) and proposal.value == "ba"
+  expect a.finish(edit acceptors, a.retry(), [0, 2]) == committed("", "a")
+}
+
+test "an uncertain change isn't mistaken for the proposer's next one" {
+  var acceptors = Acceptors {}, a = Writer("a")
+  _ = acceptors.ask(0, a.prepare(edit acceptors, a.begin(), [0, 1]))
+  expect a.proposer.give_up() == :uncertain
+  expect a.finish(edit acceptors, a.begin(), [0, 1]) == committed("a", "aa")
+}
+
+test "a change stays uncertain when every acceptor refuses it, and through a retry" {
+  var acceptors = Acceptors {}, a = Writer("a"), b = Writer("b")
+  accept = a.prepare(edit acceptors, a.begin(), [0, 1])
+  _ = acceptors.ask(0, accept)  // This reply is lost, and the request arrives again below.
+  rival = b.begin()
+  for id in 0..3 {
+    _ = acceptors.ask(id, rival)
+    _ = a.exchange(edit acceptors, accept, [id])
+  }
+
+  if each(false, true) { _ = a.retry() }
+  expect a.proposer.give_up() == :uncertain
+}
+
+test "a retry whose save failed leaves the old round running" {
+  var acceptors = Acceptors {}, a = Writer("a")
+  prepare = a.begin()
+  expect a.proposer.retry(_ => fail DiskFull {}) fails DiskFull {}
+  expect a.finish(edit acceptors, prepare, [0, 1]) == committed("", "a")
+}
+
 test "a round is saved before it's used, and a restarted proposer goes on from it" {
   var a = Proposer.new(7, Quorums.majority(3), "", saved_round: 41), saved = 41
   expect a.begin(_ => fail DiskFull {}) fails DiskFull {}
@@ -136,6 +215,7 @@ test "a round is saved before it's used, and a restarted proposer goes on from i
 test "a caller's mistakes are refused" {
   var a = Writer("a")
   expect a.proposer.give_up() fails ProposerError.idle
+  expect a.retry() fails ProposerError.idle
   prepare = a.begin()
   expect a.begin() fails ProposerError.busy
   stranger = Reply<Text> { acceptor: 3, ballot: prepare.ballot(), answer: :promised(none) }
