@@ -2,6 +2,8 @@
 
 must only panic explicitly
 
+import bytes { Bytes }
+import json { Json }
 import ./messages { Ballot, Proposal, Reply, Request }
 import ./quorums { AcceptorId }
 
@@ -14,6 +16,9 @@ pub type Acceptor<V: Owned> {
   internal readonly accepted: Proposal<V>?,
 }
   claim if @accepted is some(proposal) { @promised is some(ballot) and proposal.ballot <= ballot }
+
+pub Acceptor<V: Owned + Bytes<For>> is Bytes
+pub Acceptor<V: Owned + Json> is Json { is_saved = true }
 
 // Only use this for an acceptor that has never replied. One that forgets can undo a commit.
 pub fn Acceptor.new(id: AcceptorId) -> Acceptor<V> {

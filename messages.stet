@@ -1,5 +1,7 @@
 // What proposers and acceptors send each other. V is the type of the register's value.
 
+import bytes { Bytes }
+import json { Json }
 import ./quorums { AcceptorId }
 
 // Any number will do, as long as no two proposers share one.
@@ -36,6 +38,11 @@ pub type Answer<V: Owned> =
   | accepted
   // Holds the higher ballot that the acceptor has promised.
   | refused(Ballot)
+
+pub Request<V: Owned + Bytes<For>> is Bytes
+pub Request<V: Owned + Json> is Json
+pub Reply<V: Owned + Bytes<For>> is Bytes
+pub Reply<V: Owned + Json> is Json
 
 pub fn Request.ballot(self) -> Ballot {
   match self {

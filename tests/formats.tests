@@ -1,0 +1,40 @@
+// Messages and acceptors can be written in any format that the user's value has.
+
+import bytes { Bytes }
+import json { Json }
+import register { Acceptor, Ballot, Proposal, Reply, Request }
+
+data Config is Bytes, Json { primary: Text }
+
+test "every message reads back" (request: Request<Config>, reply: Reply<Config>) {
+  expect bytes.try_decode<Request<Config>>(bytes.encode(request)) == request
+  expect json.try_decode<Request<Config>>(json.encode(request)) == request
+  expect bytes.try_decode<Reply<Config>>(bytes.encode(reply)) == reply
+  expect json.try_decode<Reply<Config>>(json.encode(reply)) == reply
+}
+
+test "a restored acceptor answers as the original does" (requests: List<Request<Config>>) {
+  var original = Acceptor<Config>.new(1)
+  var in_bytes = bytes.encode(original)
+  var in_json = json.encode(original)
+  for request in requests {
+    var from_bytes = bytes.try_decode<Acceptor<Config>>(in_bytes) else panic("it was just written")
+    var from_json = json.decode<Acceptor<Config>>(in_json)
+    reply = original.handle(request, _ => {})
+    expect from_bytes.handle(request, next => in_bytes = bytes.encode(next)) == reply
+    expect from_json.handle(request, next => in_json = json.encode(next)) == reply
+  }
+}
+
+test "an acceptor that accepted more than it promised can't be read" {
+  ballot = Ballot { round: 2, proposer: 7 }
+  var acceptor = Acceptor<Config>.new(1)
+  _ = acceptor.handle(
+    :accept(Proposal { ballot, value: Config { primary: "oslo" }, lineage: Map() }),
+    _ => {},
+  )
+  saved = json.encode(acceptor)
+  expect json.try_decode<Acceptor<Config>>(saved) is not none
+  damaged = saved.replace(`"promised":{"round":2`, `"promised":{"round":1`)
+  expect json.try_decode<Acceptor<Config>>(damaged) is none
+}
