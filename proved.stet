@@ -1,3 +1,3 @@
 // This file is only here for its proofs. The package's users can't import it.
 
-import ./model/acceptors
+import ./model/cluster

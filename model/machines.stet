@@ -1,8 +1,9 @@
-// The real acceptor, with a disk that can fail and a machine that can crash.
+// The real acceptor and proposer, on machines that can crash and have disks that can fail.
 
 import ../acceptor { Acceptor }
-import ../messages { Ballot, Proposal, Reply, Request }
-import ../quorums { AcceptorId }
+import ../messages { Ballot, Proposal, Reply, Request, Round }
+import ../proposer { Next, Outcome, Proposer }
+import ../quorums { AcceptorId, Quorums }
 
 // The model's value is the list of the changes that made it, each by its number.
 pub type History = List<Int>
@@ -11,6 +12,7 @@ pub type History = List<Int>
 pub type Save = works | fails_unwritten | fails_written
 
 data SaveFailed {}
+data Declined {}
 
 fn write<T: Owned + Copy>(edit disk: T, value: T, save: Save) {
   if save is not :fails_unwritten { disk = value }
@@ -32,6 +34,8 @@ pub fn AcceptorMachine.new(id: AcceptorId) -> AcceptorMachine {
 pub fn AcceptorMachine.handle(edit self, request: Request<History>, save: Save) -> Reply<History>? {
   claim follows(@running, old @running)
   claim if save is :works { result is not none }
+  claim holds_only(@running, (old self).running, request)
+  claim identical(@saved, old @saved) or holds_only(@saved, (old self).running, request)
   claim if result is some(reply) {
     reply.acceptor == @running.id and match reply.answer {
       :promised(reported) =>
@@ -51,6 +55,62 @@ pub fn AcceptorMachine.crash(edit self) {
   claim follows(@running, old @running)
 
   @running = @saved
+}
+
+pub type ProposerMachine {
+  pub readonly running: Proposer<History>,
+  pub readonly saved: Round,
+  // The number of the change that it's making, or made last.
+  pub readonly change: Int,
+}
+  claim @saved >= @running.ballot.round and @running.initial.is_empty()
+
+pub fn ProposerMachine.new(id: Int, quorums: Quorums) -> ProposerMachine {
+  ProposerMachine { running: Proposer.new(id, quorums, [], saved_round: 0), saved: 0, change: 0 }
+}
+
+// Each of the next four returns none if the proposer's call failed.
+pub fn ProposerMachine.begin(edit self, change: Int, save: Save) -> Request<History>? {
+  claim result is none | some(:prepare(_))
+
+  request = @running.begin(round => write(edit @saved, round, save)) catch _ { return none }
+  @change = change
+  request
+}
+
+pub fn ProposerMachine.retry(edit self, save: Save) -> Request<History>? {
+  claim result is none | some(:prepare(_))
+
+  @running.retry(round => write(edit @saved, round, save)) catch _ { return none }
+}
+
+// A change adds its own number to the value that it's handed, or else declines to compute one.
+pub fn ProposerMachine.receive(edit self, reply: Reply<History>, declines: Bool) -> Next<History>? {
+  change = @change
+  @running.receive(reply, history => {
+    if declines { fail Declined {} }
+    history + [change]
+  }) catch _ {
+    return none
+  }
+}
+
+pub fn ProposerMachine.give_up(edit self) -> Outcome<History>? {
+  @running.give_up() catch _ { return none }
+}
+
+pub fn ProposerMachine.crash(edit self) {
+  @running = Proposer.new(@running.ballot.proposer, @running.quorums, [], @saved)
+}
+
+// Whether an acceptor holds the proposal that it held before, or else the request's.
+pub spec fn holds_only(
+  after: Acceptor<History>,
+  before: Acceptor<History>,
+  request: Request<History>,
+) -> Bool {
+  identical(after.accepted, before.accepted)
+    or (request is :accept(proposal) and identical(after.accepted, some(proposal)))
 }
 
 // Whether `later` is the same acceptor, and has forgotten nothing.

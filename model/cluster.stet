@@ -1,0 +1,142 @@
+// A whole register: any number of acceptors and proposers, and a network that may lose, repeat,
+// reorder and misdirect their messages. Its methods are everything that can happen to it.
+
+part cluster_rules
+
+import ../messages { Ballot, Proposal, Reply, Request }
+import ../proposer { Commit, Outcome }
+import ../quorums { Quorums, quorums_overlap }
+import ./acceptors { Acceptors, is_kept }
+import ./machines { AcceptorMachine, History, ProposerMachine, Save, ballot_of, reaches }
+
+// An accept request that went out, and the prepare round behind it.
+data Sent { proposal: Proposal<History>, promisers: List<Bool>, base: Ballot? }
+
+// An outcome that a user was given, and the proposer's ballot and votes at the time.
+pub data Report { change: Int, outcome: Outcome<History>, ballot: Ballot, voters: List<Bool> }
+
+pub type Cluster {
+  quorums: Quorums,
+  acceptors: Acceptors,
+  proposers: List<ProposerMachine>,
+  sent: Map<Ballot, Sent>,
+  pub readonly reports: List<Report>,
+  // The number of changes that have begun, which is also the next one's number.
+  begun: Size,
+}
+  claim @acceptors.machines.size == @quorums.acceptor_count
+  claim every machine in @acceptors.machines { holds_sent(machine, @sent) }
+  claim every reply in @acceptors.replies { reports_sent(reply, @sent) }
+  claim every ballot, _ in @sent { 0 <= ballot.proposer < @proposers.size }
+  claim every ballot, entry in @sent { is_prepared(ballot, entry, @quorums, @acceptors.replies) }
+  claim every ballot, entry in @sent { builds_on_base(ballot, entry, @sent) }
+  claim every id, machine in @proposers {
+    machine.running.ballot.proposer == id and identical(machine.running.quorums, @quorums)
+  }
+  claim every machine in @proposers { has_fresh_ballot(machine, @sent) }
+  claim every machine in @proposers { has_true_votes(machine, @acceptors.replies) }
+  claim every machine in @proposers { knows_sent(machine, @sent) }
+  claim every machine in @proposers {
+    every _, entry in @sent { has_true_lineage(entry.proposal, machine) }
+  }
+  claim every report in @reports { is_chosen(report, @quorums, @acceptors.replies) }
+  claim every report in @reports { is_backed(report, @sent) }
+  // No ballot gets a second proposal, so `sent` has every accept request that ever went out.
+  claim every method {
+    every ballot, entry in old @sent { identical(@sent.get(ballot), some(entry)) }
+  }
+
+pub fn Cluster.new(quorums: Quorums, proposer_count: Size) -> Cluster {
+  Cluster {
+    quorums,
+    acceptors: Acceptors(quorums.acceptor_count),
+    proposers: List.filled_by(proposer_count, id => ProposerMachine(id, quorums)),
+    sent: Map(),
+    reports: [],
+    begun: 0,
+  }
+}
+
+// A prepare request with any ballot at all may reach an acceptor, so none needs to be kept.
+pub fn Cluster.begin(edit self, id: Size, save: Save) {
+  require id < @proposers.size
+
+  if @proposers[id].begin(@begun, save) is not none { @begun += 1 }
+}
+
+pub fn Cluster.retry(edit self, id: Size, save: Save) {
+  require id < @proposers.size
+
+  _ = @proposers[id].retry(save)
+}
+
+pub fn Cluster.deliver_prepare(edit self, id: Size, ballot: Ballot, save: Save) {
+  require id < @acceptors.machines.size
+
+  @acceptors.deliver(id, :prepare(ballot), save)
+}
+
+pub fn Cluster.deliver_accept(edit self, id: Size, ballot: Ballot, save: Save) {
+  require id < @acceptors.machines.size, @sent.has(ballot)
+
+  @acceptors.deliver(id, :accept(@sent[ballot].proposal), save)
+}
+
+pub fn Cluster.deliver_reply(edit self, id: Size, at: Size, declines: Bool) {
+  require id < @proposers.size, at < @acceptors.replies.size
+
+  reply = @acceptors.replies[at]
+  was = copy @proposers[id]
+  next = @proposers[id].receive(reply, declines) else return
+  var votes = copy was.running.votes
+  votes[reply.acceptor] = true
+  match next {
+    :send(:accept(proposal)) => {
+      @sent[proposal.ballot] = Sent {
+        proposal,
+        promisers: votes,
+        base: base_of(was, reply)?.ballot,
+      }
+    }
+    :done(outcome) => {
+      @reports.push(Report {
+        change: was.change,
+        outcome,
+        ballot: was.running.ballot,
+        voters: votes,
+      })
+    }
+    :send(:prepare(_)) | :wait | :outbid => {}
+  }
+}
+
+pub fn Cluster.give_up(edit self, id: Size) {
+  require id < @proposers.size
+
+  outcome = @proposers[id].give_up() else return
+  @reports.push(Report {
+    change: @proposers[id].change,
+    outcome,
+    ballot: @proposers[id].running.ballot,
+    voters: [],
+  })
+}
+
+pub fn Cluster.crash_acceptor(edit self, id: Size) {
+  require id < @acceptors.machines.size
+
+  @acceptors.crash(id)
+}
+
+pub fn Cluster.crash_proposer(edit self, id: Size) {
+  require id < @proposers.size
+
+  @proposers[id].crash()
+}
+
+// The latest proposal that the promises reported, counting this reply.
+fn base_of(machine: ProposerMachine, reply: Reply<History>) -> Proposal<History>? {
+  :preparing(known) = machine.running.phase else return none
+  :promised(some(reported)) = reply.answer else return known
+  if known is some(first) and first.ballot >= reported.ballot { known } else { reported }
+}

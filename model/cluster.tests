@@ -1,0 +1,36 @@
+// The proofs would say little about a model in which nothing ever happened.
+
+// Runs the proposer's latest round with these acceptors, until the last reply has been delivered.
+fn Cluster.run(edit self, id: Size, prepares: [Size], accepts: [Size]) {
+  ballot = @proposers[id].running.ballot
+  for acceptor in prepares {
+    @deliver_prepare(acceptor, ballot, :works)
+    @deliver_reply(id, @acceptors.replies.size - 1, declines: false)
+  }
+
+  for acceptor in accepts {
+    @deliver_accept(acceptor, ballot, :works)
+    @deliver_reply(id, @acceptors.replies.size - 1, declines: false)
+  }
+}
+
+test "the model reaches each outcome, through crashes and a retry" {
+  var cluster = Cluster(Quorums.majority(3), proposer_count: 2)
+  cluster.begin(0, :works)
+  cluster.give_up(0)
+
+  cluster.begin(1, :works)
+  cluster.run(1, prepares: [0, 1], accepts: [1])
+  cluster.give_up(1)
+  cluster.crash_proposer(1)
+  cluster.crash_acceptor(1)
+
+  cluster.begin(0, :fails_written)
+  cluster.begin(0, :works)
+  cluster.run(0, prepares: [1, 2], accepts: [2])
+  cluster.retry(0, :works)
+  cluster.run(0, prepares: [0, 2], accepts: [0, 1])
+
+  expect cluster.reports.map(report => report.outcome)
+    == [:unapplied, :uncertain, :committed(Commit { before: [1], after: [1, 2] })]
+}

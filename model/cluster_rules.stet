@@ -1,0 +1,171 @@
+// The terms in which a cluster's claims are written, and what follows from those claims.
+
+part of cluster
+
+spec fn was_sent(proposal: Proposal<History>?, sent: Map<Ballot, Sent>) -> Bool {
+  if proposal is some(found) {
+    sent.get(found.ballot) is some(entry) and identical(entry.proposal, found)
+  } else {
+    true
+  }
+}
+
+spec fn holds_sent(machine: AcceptorMachine, sent: Map<Ballot, Sent>) -> Bool {
+  was_sent(machine.running.accepted, sent) and was_sent(machine.saved.accepted, sent)
+}
+
+spec fn reports_sent(reply: Reply<History>, sent: Map<Ballot, Sent>) -> Bool {
+  if reply.answer is :promised(reported) { was_sent(reported, sent) } else { true }
+}
+
+// Whether this acceptor promised this ballot, and reported nothing later than `base`.
+spec fn has_promised(replies: [Reply<History>], id: Int, ballot: Ballot, base: Ballot?) -> Bool {
+  any reply in replies {
+    reply.acceptor == id
+      and reply.ballot == ballot
+      and reply.answer is :promised(reported)
+      and reaches(base, ballot_of(reported))
+  }
+}
+
+spec fn has_accepted(replies: [Reply<History>], id: Int, ballot: Ballot) -> Bool {
+  any reply in replies {
+    reply.acceptor == id and reply.ballot == ballot and reply.answer is :accepted
+  }
+}
+
+spec fn all_promised(
+  votes: [Bool],
+  replies: [Reply<History>],
+  ballot: Ballot,
+  base: Ballot?,
+) -> Bool {
+  every id, vote in votes {
+    if vote { has_promised(replies, id, ballot, base) }
+  }
+}
+
+spec fn all_accepted(votes: [Bool], replies: [Reply<History>], ballot: Ballot) -> Bool {
+  every id, vote in votes {
+    if vote { has_accepted(replies, id, ballot) }
+  }
+}
+
+spec fn is_prepared(
+  ballot: Ballot,
+  entry: Sent,
+  quorums: Quorums,
+  replies: [Reply<History>],
+) -> Bool {
+  entry.promisers.size == quorums.acceptor_count
+    and quorums.is_prepare_quorum(entry.promisers)
+    and all_promised(entry.promisers, replies, ballot, entry.base)
+}
+
+spec fn builds_on_base(ballot: Ballot, entry: Sent, sent: Map<Ballot, Sent>) -> Bool {
+  entry.proposal.ballot == ballot
+    and if entry.base is some(base) {
+      base < ballot
+        and sent.get(base) is some(earlier)
+        and earlier.proposal.value.is_prefix_of(entry.proposal.value)
+    } else {
+      true
+    }
+}
+
+// Whether a proposer has sent nothing with its later rounds, nor with one that it's preparing.
+spec fn has_fresh_ballot(machine: ProposerMachine, sent: Map<Ballot, Sent>) -> Bool {
+  every ballot, _ in sent {
+    if ballot.proposer == machine.running.ballot.proposer { has_used(machine, ballot.round) }
+  }
+}
+
+spec fn has_used(machine: ProposerMachine, round: Int) -> Bool {
+  if machine.running.phase is :preparing(_) {
+    round < machine.running.ballot.round
+  } else {
+    round <= machine.running.ballot.round
+  }
+}
+
+spec fn has_true_votes(machine: ProposerMachine, replies: [Reply<History>]) -> Bool {
+  proposer = machine.running
+  match proposer.phase {
+    :idle => true
+    :preparing(latest) => all_promised(proposer.votes, replies, proposer.ballot, ballot_of(latest))
+    :accepting(_) => all_accepted(proposer.votes, replies, proposer.ballot)
+  }
+}
+
+spec fn knows_sent(machine: ProposerMachine, sent: Map<Ballot, Sent>) -> Bool {
+  match machine.running.phase {
+    :idle => true
+    :preparing(latest) =>
+      was_sent(latest, sent) and reaches(machine.running.ballot, ballot_of(latest))
+    :accepting(commit) => is_part_of(commit, machine.running.ballot, sent)
+  }
+}
+
+spec fn is_chosen(report: Report, quorums: Quorums, replies: [Reply<History>]) -> Bool {
+  if report.outcome is :committed(_) {
+    report.voters.size == quorums.acceptor_count
+      and quorums.is_accept_quorum(report.voters)
+      and all_accepted(report.voters, replies, report.ballot)
+  } else {
+    true
+  }
+}
+
+spec fn is_backed(report: Report, sent: Map<Ballot, Sent>) -> Bool {
+  if report.outcome is :committed(commit) { is_part_of(commit, report.ballot, sent) } else { true }
+}
+
+spec fn is_part_of(commit: Commit<History>, ballot: Ballot, sent: Map<Ballot, Sent>) -> Bool {
+  sent.get(ballot) is some(entry) and commit.after.is_prefix_of(entry.proposal.value)
+}
+
+// Whether a proposal's lineage tells this proposer the truth.
+spec fn has_true_lineage(proposal: Proposal<History>, machine: ProposerMachine) -> Bool {
+  if proposal.lineage.get(machine.running.ballot.proposer) is some(round) {
+    has_used(machine, round)
+      and if machine.running.attempts.get(round) is some(commit) {
+        commit.after.is_prefix_of(proposal.value)
+      } else {
+        true
+      }
+  } else {
+    true
+  }
+}
+
+// The heart of Paxos: once a quorum has accepted a ballot, every later proposal builds on its
+// value.
+proof fn later_builds_on(cluster: Cluster, chosen: Report, later: Ballot) {
+  require cluster.reports.has(chosen), chosen.outcome is :committed(_)
+  require cluster.sent.has(chosen.ballot), cluster.sent.has(later), later >= chosen.ballot
+  claim cluster.sent[chosen.ballot].proposal.value.is_prefix_of(cluster.sent[later].proposal.value)
+  decreases (later.round, later.proposer)
+
+  if later != chosen.ballot {
+    // An acceptor in both quorums reported the chosen ballot, or a later one.
+    entry = cluster.sent[later]
+    quorums_overlap(cluster.quorums, entry.promisers, chosen.voters)
+    prove reaches(entry.base, chosen.ballot)
+    if entry.base is some(base) { later_builds_on(cluster, chosen, base) }
+  }
+}
+
+pub proof fn commits_are_in_line(cluster: Cluster, first: Report, second: Report) {
+  require cluster.reports.has(first), cluster.reports.has(second)
+  claim if first.outcome is :committed(a) and second.outcome is :committed(b) {
+    a.after.is_prefix_of(b.after) or b.after.is_prefix_of(a.after)
+  }
+
+  if first.outcome is :committed(_) and second.outcome is :committed(_) {
+    if first.ballot <= second.ballot {
+      later_builds_on(cluster, first, second.ballot)
+    } else {
+      later_builds_on(cluster, second, first.ballot)
+    }
+  }
+}
