@@ -1,3 +1,51 @@
-// This file is only here for its proofs. The package's users can't import it.
+// The register's rules, proved of every state that a whole cluster can reach. The cluster runs the
+// real acceptors and proposers. Changes are numbered as they begin, and each adds its number to the
+// list that it's handed, so a value shows exactly which changes it was built on.
+//
+// This file has no `pub module` line, so the package's users can't import it.
 
-import ./model/cluster
+import ./model/cluster { Cluster, Report, commits_are_in_line }
+
+// Of any two committed changes, one was handed a value that was built on the other's result.
+pub proof fn commits_form_one_history(cluster: Cluster, first: Report, second: Report) {
+  require cluster.reports.has(first), cluster.reports.has(second), first.change != second.change
+  claim if first.outcome is :committed(a) and second.outcome is :committed(b) {
+    a.after.is_prefix_of(b.before) or b.after.is_prefix_of(a.before)
+  }
+
+  commits_are_in_line(cluster, first, second)
+}
+
+// A change that begins after another was reported as committed builds on it.
+pub proof fn later_changes_see_commits(cluster: Cluster, first: Report, second: Report) {
+  require cluster.reports.has(first), cluster.reports.has(second), second.change >= first.begun
+  claim if first.outcome is :committed(a) and second.outcome is :committed(b) {
+    a.after.is_prefix_of(b.before)
+  }
+
+  commits_are_in_line(cluster, first, second)
+}
+
+// A committed value is the change's own result, and no change was applied to it twice.
+pub proof fn no_change_is_applied_twice(cluster: Cluster, report: Report) {
+  require cluster.reports.has(report)
+  claim if report.outcome is :committed(commit) {
+    commit.after == commit.before + [report.change] and commit.after.all_distinct(change => change)
+  }
+}
+
+// If a change was reported as unapplied, no accept request for it has gone out, before or since. It
+// isn't in any acceptor's memory, on any acceptor's disk, or in any committed value.
+pub proof fn unapplied_changes_leave_no_trace(cluster: Cluster, report: Report) {
+  require cluster.reports.has(report), report.outcome is :unapplied
+  claim every _, entry in cluster.sent { entry.change != report.change }
+  claim every machine in cluster.acceptors.machines {
+    every acceptor in [machine.running, machine.saved] {
+      if acceptor.accepted is some(proposal) { not proposal.value.has(report.change) }
+    }
+  }
+
+  claim every other in cluster.reports {
+    if other.outcome is :committed(commit) { not commit.after.has(report.change) }
+  }
+}

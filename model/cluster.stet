@@ -9,27 +9,38 @@ import ../quorums { Quorums, quorums_overlap }
 import ./acceptors { Acceptors, is_kept }
 import ./machines { AcceptorMachine, History, ProposerMachine, Save, ballot_of, reaches }
 
-// An accept request that went out, and the prepare round behind it.
-data Sent { proposal: Proposal<History>, promisers: List<Bool>, base: Ballot? }
+// An accept request that went out for a change, and the prepare round behind it.
+pub data Sent { change: Int, proposal: Proposal<History>, promisers: List<Bool>, base: Ballot? }
 
-// An outcome that a user was given, and the proposer's ballot and votes at the time.
-pub data Report { change: Int, outcome: Outcome<History>, ballot: Ballot, voters: List<Bool> }
+// An outcome that a user was given.
+pub data Report {
+  change: Int,
+  outcome: Outcome<History>,
+  // Changes with this number or a higher one began after the report.
+  begun: Size,
+  // The proposer's ballot and votes at the time.
+  ballot: Ballot,
+  voters: List<Bool>,
+}
 
 pub type Cluster {
   quorums: Quorums,
-  acceptors: Acceptors,
+  pub readonly acceptors: Acceptors,
   proposers: List<ProposerMachine>,
-  sent: Map<Ballot, Sent>,
+  pub readonly sent: Map<Ballot, Sent>,
   pub readonly reports: List<Report>,
   // The number of changes that have begun, which is also the next one's number.
   begun: Size,
 }
+  // Only proposals that were really sent are ever held or reported.
   claim @acceptors.machines.size == @quorums.acceptor_count
   claim every machine in @acceptors.machines { holds_sent(machine, @sent) }
   claim every reply in @acceptors.replies { reports_sent(reply, @sent) }
+  // Each of those had a prepare quorum, and builds on the latest proposal that it reported.
   claim every ballot, _ in @sent { 0 <= ballot.proposer < @proposers.size }
   claim every ballot, entry in @sent { is_prepared(ballot, entry, @quorums, @acceptors.replies) }
   claim every ballot, entry in @sent { builds_on_base(ballot, entry, @sent) }
+  // What each proposer believes is true.
   claim every id, machine in @proposers {
     machine.running.ballot.proposer == id and identical(machine.running.quorums, @quorums)
   }
@@ -38,6 +49,34 @@ pub type Cluster {
   claim every machine in @proposers { knows_sent(machine, @sent) }
   claim every machine in @proposers {
     every _, entry in @sent { has_true_lineage(entry.proposal, machine) }
+  }
+  claim every machine in @proposers { has_own_attempts(machine) }
+  // Each change has its own number, and ends once.
+  claim every _, entry in @sent {
+    entry.change < @begun and is_history(entry.proposal.value, @begun)
+  }
+  claim every machine in @proposers {
+    if machine.running.is_busy() { machine.change < @begun }
+  }
+  claim every i, first in @proposers {
+    every j, second in @proposers {
+      i == j or not is_making(first, second.change) or not second.running.is_busy()
+    }
+  }
+  claim every report in @reports {
+    report.change < @begun and every machine in @proposers { not is_making(machine, report.change) }
+  }
+  claim @reports.all_distinct(report => report.change)
+  // A proposer can recognize its change wherever it has got to.
+  claim every machine in @proposers {
+    every _, entry in @sent { is_traceable(entry, machine) }
+  }
+  // Each report is true.
+  claim every report in @reports { is_own_commit(report) }
+  claim every report in @reports {
+    if report.outcome is :unapplied {
+      every _, entry in @sent { not involves(entry, report.change) }
+    }
   }
   claim every report in @reports { is_chosen(report, @quorums, @acceptors.replies) }
   claim every report in @reports { is_backed(report, @sent) }
@@ -93,6 +132,7 @@ pub fn Cluster.deliver_reply(edit self, id: Size, at: Size, declines: Bool) {
   match next {
     :send(:accept(proposal)) => {
       @sent[proposal.ballot] = Sent {
+        change: was.change,
         proposal,
         promisers: votes,
         base: base_of(was, reply)?.ballot,
@@ -102,6 +142,7 @@ pub fn Cluster.deliver_reply(edit self, id: Size, at: Size, declines: Bool) {
       @reports.push(Report {
         change: was.change,
         outcome,
+        begun: @begun,
         ballot: was.running.ballot,
         voters: votes,
       })
@@ -117,6 +158,7 @@ pub fn Cluster.give_up(edit self, id: Size) {
   @reports.push(Report {
     change: @proposers[id].change,
     outcome,
+    begun: @begun,
     ballot: @proposers[id].running.ballot,
     voters: [],
   })

@@ -138,6 +138,50 @@ spec fn has_true_lineage(proposal: Proposal<History>, machine: ProposerMachine) 
   }
 }
 
+spec fn is_making(machine: ProposerMachine, change: Int) -> Bool {
+  machine.running.is_busy() and machine.change == change
+}
+
+// Whether a value is made of changes that have begun, with none of them twice.
+spec fn is_history(value: History, begun: Int) -> Bool {
+  value.all_distinct(change => change) and every change in value { change < begun }
+}
+
+spec fn adds(commit: Commit<History>, change: Int) -> Bool {
+  commit.after == commit.before + [change]
+}
+
+spec fn has_own_attempts(machine: ProposerMachine) -> Bool {
+  attempts = machine.running.attempts
+  (every _, commit in attempts { adds(commit, machine.change) }) and match machine.running.phase {
+    :idle => attempts.is_empty()
+    :preparing(_) => true
+    :accepting(commit) => adds(commit, machine.change) and not attempts.is_empty()
+  }
+}
+
+spec fn involves(entry: Sent, change: Int) -> Bool {
+  entry.change == change or entry.proposal.value.has(change)
+}
+
+// Whether a proposal that involves this proposer's change names one of its attempts.
+spec fn is_traceable(entry: Sent, machine: ProposerMachine) -> Bool {
+  if machine.running.is_busy() and involves(entry, machine.change) {
+    entry.proposal.lineage.get(machine.running.ballot.proposer) is some(round)
+      and machine.running.attempts.has(round)
+  } else {
+    true
+  }
+}
+
+spec fn is_own_commit(report: Report) -> Bool {
+  if report.outcome is :committed(commit) {
+    adds(commit, report.change) and is_history(commit.after, report.begun)
+  } else {
+    true
+  }
+}
+
 // The heart of Paxos: once a quorum has accepted a ballot, every later proposal builds on its
 // value.
 proof fn later_builds_on(cluster: Cluster, chosen: Report, later: Ballot) {
