@@ -4,7 +4,7 @@ must only panic explicitly
 
 import bytes { Bytes }
 import json { Json }
-import ./messages { Ballot, Proposal, Reply, Request }
+import ./messages { Answer, Ballot, Proposal, Reply, Request }
 import ./quorums { AcceptorId }
 
 // An acceptor is its own saved state, so after a restart, carry on with the one that was saved
@@ -25,9 +25,9 @@ pub fn Acceptor.new(id: AcceptorId) -> Acceptor<V> {
   Acceptor { id, promised: none, accepted: none }
 }
 
-// Returns the reply to send. If the request changes the acceptor, it first calls `save` with the
-// new one, which has to be on stable storage by the time that `save` returns. If `save` fails, so
-// does this, and the acceptor carries on as if the request had been lost.
+// Returns the reply to send. Unless that's a refusal, it first calls `save` with the new acceptor,
+// which has to be on stable storage by the time that `save` returns. If `save` fails, so does this,
+// and the acceptor carries on as if the request had been lost.
 pub fn Acceptor.handle<V: Owned + Copy, E>(
   edit self,
   request: Request<V>,
@@ -40,26 +40,15 @@ pub fn Acceptor.handle<V: Owned + Copy, E>(
     return Reply { acceptor: @id, ballot, answer: :refused(promised) }
   }
 
-  if @changed_by(request) is some(next) {
-    save(next)
-    self = next
+  (accepted, answer) = match request {
+    :prepare(_) => (@accepted, Answer<V>.promised(@accepted))
+    :accept(proposal) => (some(proposal), Answer<V>.accepted)
   }
 
-  match request {
-    :prepare(_) => Reply { acceptor: @id, ballot, answer: :promised(@accepted) }
-    :accept(_) => Reply { acceptor: @id, ballot, answer: :accepted }
-  }
-}
-
-// Returns the acceptor that has granted the request, or none if the request is a repeat.
-fn Acceptor.changed_by<V: Owned + Copy>(self, request: Request<V>) -> Acceptor<V>? {
-  require not (@promised is some(promised) and promised > request.ballot())
-
-  match request {
-    :prepare(ballot) if @promised == ballot => none
-    :prepare(ballot) => Acceptor { ..self, promised: ballot }
-    // A ballot only ever has one proposal, so there's no need to compare the values.
-    :accept(proposal) if @accepted?.ballot == proposal.ballot => none
-    :accept(proposal) => Acceptor { id: @id, promised: proposal.ballot, accepted: proposal }
-  }
+  // Even a repeated request is saved. This acceptor may have been restored from a save that a crash
+  // interrupted, which a power cut could still undo.
+  next = Acceptor { id: @id, promised: ballot, accepted }
+  save(next)
+  self = next
+  Reply { acceptor: @id, ballot, answer }
 }

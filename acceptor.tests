@@ -1,4 +1,4 @@
-import ./messages { Answer, Round }
+import ./messages { Round }
 
 data DiskFull {}
 
@@ -43,11 +43,23 @@ test "accepting a proposal promises its ballot too" {
   expect machine.ask(:accept(proposal(2, "b"))) == :refused(ballot(3))
 }
 
-test "a repeated request gets the same answer, and needs no second save" {
+test "a repeated request gets the same answer" {
   request: Request<Text> = each(:prepare(ballot(1)), :accept(proposal(1, "a")))
   var machine = Machine {}
   first = machine.ask(request)
   expect machine.ask(request) == first
+}
+
+test "an acceptor that restarts from a save that never finished saves again before it replies" {
+  request: Request<Text> = each(:prepare(ballot(1)), :accept(proposal(1, "a")))
+  var before_crash = Acceptor<Text>.new(0), in_cache = Acceptor<Text>.new(0)
+  expect before_crash.handle(request, next => {
+    in_cache = next
+    fail DiskFull {}
+  }) fails DiskFull {}
+
+  var machine = Machine { acceptor: in_cache }
+  _ = machine.ask(request)
   expect machine.saves.size == 1
 }
 

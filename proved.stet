@@ -40,9 +40,7 @@ pub proof fn unapplied_changes_leave_no_trace(cluster: Cluster, report: Report) 
   require cluster.reports.has(report), report.outcome is :unapplied
   claim every _, entry in cluster.sent { entry.change != report.change }
   claim every machine in cluster.acceptors.machines {
-    every acceptor in [machine.running, machine.saved] {
-      if acceptor.accepted is some(proposal) { not proposal.value.has(report.change) }
-    }
+    machine.holds_only(held => not (held is some(proposal) and proposal.value.has(report.change)))
   }
 
   claim every other in cluster.reports {

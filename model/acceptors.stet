@@ -1,5 +1,6 @@
 // All of the acceptors, and every reply that they've ever sent.
 
+import ../acceptor { Acceptor }
 import ../messages { Ballot, Reply, Request }
 import ./machines { AcceptorMachine, History, Save, ballot_of, reaches }
 
@@ -9,7 +10,7 @@ pub type Acceptors {
 }
   claim every id, machine in @machines { machine.running.id == id }
   claim every reply in @replies {
-    reply.acceptor < @machines.size and remembers(@machines[reply.acceptor], reply)
+    reply.acceptor < @machines.size and remembers(@machines[reply.acceptor].storage.durable, reply)
   }
   // No acceptor breaks a promise: it never accepts a lower ballot than one that it promised, unless
   // it did so first and the promise reported that ballot or a later one.
@@ -29,17 +30,17 @@ pub fn Acceptors.deliver(edit self, id: Size, request: Request<History>, save: S
   if @machines[id].handle(request, save) is some(reply) { @replies.push(reply) }
 }
 
-pub fn Acceptors.crash(edit self, id: Size) {
+pub fn Acceptors.crash(edit self, id: Size, version: Int) {
   require id < @machines.size
 
-  @machines[id].crash()
+  @machines[id].crash(version)
 }
 
-spec fn remembers(machine: AcceptorMachine, reply: Reply<History>) -> Bool {
+spec fn remembers(saved: Acceptor<History>, reply: Reply<History>) -> Bool {
   match reply.answer {
     :promised(reported) =>
-      reaches(machine.running.promised, reply.ballot) and reaches(reply.ballot, ballot_of(reported))
-    :accepted => reaches(ballot_of(machine.running.accepted), reply.ballot)
+      reaches(saved.promised, reply.ballot) and reaches(reply.ballot, ballot_of(reported))
+    :accepted => reaches(ballot_of(saved.accepted), reply.ballot)
     :refused(_) => true
   }
 }

@@ -164,16 +164,16 @@ pub fn Cluster.give_up(edit self, id: Size) {
   })
 }
 
-pub fn Cluster.crash_acceptor(edit self, id: Size) {
+pub fn Cluster.crash_acceptor(edit self, id: Size, version: Int) {
   require id < @acceptors.machines.size
 
-  @acceptors.crash(id)
+  @acceptors.crash(id, version)
 }
 
-pub fn Cluster.crash_proposer(edit self, id: Size) {
+pub fn Cluster.crash_proposer(edit self, id: Size, version: Int) {
   require id < @proposers.size
 
-  @proposers[id].crash()
+  @proposers[id].crash(version)
 }
 
 // The latest proposal that the promises reported, counting this reply.

@@ -22,10 +22,10 @@ test "the model reaches each outcome, through crashes and a retry" {
   cluster.begin(1, :works)
   cluster.run(1, prepares: [0, 1], accepts: [1])
   cluster.give_up(1)
-  cluster.crash_proposer(1)
-  cluster.crash_acceptor(1)
+  cluster.crash_proposer(1, version: 0)
+  cluster.crash_acceptor(1, version: 0)
 
-  cluster.begin(0, :fails_written)
+  cluster.begin(0, :fails_in_doubt)
   cluster.begin(0, :works)
   cluster.run(0, prepares: [1, 2], accepts: [2])
   cluster.retry(0, :works)

@@ -11,7 +11,7 @@ spec fn was_sent(proposal: Proposal<History>?, sent: Map<Ballot, Sent>) -> Bool 
 }
 
 spec fn holds_sent(machine: AcceptorMachine, sent: Map<Ballot, Sent>) -> Bool {
-  was_sent(machine.running.accepted, sent) and was_sent(machine.saved.accepted, sent)
+  machine.holds_only(proposal => was_sent(proposal, sent))
 }
 
 spec fn reports_sent(reply: Reply<History>, sent: Map<Ballot, Sent>) -> Bool {
@@ -82,9 +82,9 @@ spec fn has_fresh_ballot(machine: ProposerMachine, sent: Map<Ballot, Sent>) -> B
 
 spec fn has_used(machine: ProposerMachine, round: Int) -> Bool {
   if machine.running.phase is :preparing(_) {
-    round < machine.running.ballot.round
+    round < machine.storage.durable
   } else {
-    round <= machine.running.ballot.round
+    round <= machine.storage.durable
   }
 }
 

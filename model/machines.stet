@@ -8,72 +8,84 @@ import ../quorums { AcceptorId, Quorums }
 // The model's value is the list of the changes that made it, each by its number.
 pub type History = List<Int>
 
-// How a save goes.
-pub type Save = works | fails_unwritten | fails_written
+// A save that a crash interrupts is one that fails, followed by a restart.
+pub type Save = works | fails_in_doubt
 
 data SaveFailed {}
 data Declined {}
 
-fn write<T: Owned + Copy>(edit disk: T, value: T, save: Save) {
-  if save is not :fails_unwritten { disk = value }
-  if save is not :works { fail SaveFailed {} }
+// Any restart may find what was last saved, or what any failed save has tried to write since.
+pub data Storage<T: Owned + Copy> { durable: T, doubtful: List<T> = [] }
+
+fn Storage.write(edit self, take value: T, save: Save) {
+  if save is :fails_in_doubt {
+    @doubtful.push(value)
+    fail SaveFailed {}
+  }
+
+  self = Storage { durable: value }
 }
 
-// It only ever moves forward, even across a crash.
+fn Storage.read(self, version: Int) -> T { @doubtful.get(version) else @durable }
+
+// However it restarts, it never falls behind its last save.
 pub type AcceptorMachine {
   pub readonly running: Acceptor<History>,
-  pub readonly saved: Acceptor<History>,
+  pub readonly storage: Storage<Acceptor<History>>,
 }
-  claim follows(@saved, @running)
+  claim follows(@running, @storage.durable)
+  claim every version in @storage.doubtful { follows(version, @storage.durable) }
 
 pub fn AcceptorMachine.new(id: AcceptorId) -> AcceptorMachine {
-  AcceptorMachine { running: Acceptor.new(id), saved: Acceptor.new(id) }
+  AcceptorMachine { running: Acceptor.new(id), storage: Storage { durable: Acceptor.new(id) } }
 }
 
 // Returns none if the save failed.
 pub fn AcceptorMachine.handle(edit self, request: Request<History>, save: Save) -> Reply<History>? {
-  claim follows(@running, old @running)
   claim if save is :works { result is not none }
-  claim holds_only(@running, (old self).running, request)
-  claim identical(@saved, old @saved) or holds_only(@saved, (old self).running, request)
-  claim if result is some(reply) {
-    reply.acceptor == @running.id and match reply.answer {
-      :promised(reported) =>
-        @running.promised == reply.ballot and identical(reported, old @running.accepted)
-      :accepted => reaches(reply.ballot, old @running.promised)
-        and ballot_of(@running.accepted) == reply.ballot
-      :refused(_) => true
-    }
+
+  // An acceptor only agrees to a request once its new state has been saved.
+  claim if result is some(reply) and reply.answer is not :refused(_) {
+    identical(@storage.durable, @running) and @storage.doubtful.is_empty()
   }
 
-  @running.handle(request, next => write(edit @saved, next, save)) catch SaveFailed {} {
-    return none
-  }
+  @running.handle(request, next => @storage.write(next, save)) catch SaveFailed {} { return none }
 }
 
-pub fn AcceptorMachine.crash(edit self) {
-  claim follows(@running, old @running)
+pub fn AcceptorMachine.crash(edit self, version: Int) { @running = @storage.read(version) }
 
-  @running = @saved
+// Whether a test is true of the proposal in memory, and of each one that may be on the disk.
+pub spec fn AcceptorMachine.holds_only(self, passes: fn(Proposal<History>?) -> Bool) -> Bool {
+  passes(@running.accepted)
+    and passes(@storage.durable.accepted)
+    and every version in @storage.doubtful { passes(version.accepted) }
 }
 
 pub type ProposerMachine {
   pub readonly running: Proposer<History>,
-  pub readonly saved: Round,
+  pub readonly storage: Storage<Round>,
   // The number of the change that it's making, or made last.
   pub readonly change: Int,
 }
-  claim @saved >= @running.ballot.round and @running.initial.is_empty()
+  claim @running.initial.is_empty()
+  claim @running.ballot.round >= @storage.durable
+  claim every round in @storage.doubtful { round >= @storage.durable }
+  // A proposer only uses a round once it has been saved.
+  claim if @running.is_busy() { @running.ballot.round == @storage.durable }
 
 pub fn ProposerMachine.new(id: Int, quorums: Quorums) -> ProposerMachine {
-  ProposerMachine { running: Proposer.new(id, quorums, [], saved_round: 0), saved: 0, change: 0 }
+  ProposerMachine {
+    running: Proposer.new(id, quorums, [], saved_round: 0),
+    storage: Storage { durable: 0 },
+    change: 0,
+  }
 }
 
 // Each of the next four returns none if the proposer's call failed.
 pub fn ProposerMachine.begin(edit self, change: Int, save: Save) -> Request<History>? {
   claim result is none | some(:prepare(_))
 
-  request = @running.begin(round => write(edit @saved, round, save)) catch _ { return none }
+  request = @running.begin(round => @storage.write(round, save)) catch _ { return none }
   @change = change
   request
 }
@@ -81,7 +93,7 @@ pub fn ProposerMachine.begin(edit self, change: Int, save: Save) -> Request<Hist
 pub fn ProposerMachine.retry(edit self, save: Save) -> Request<History>? {
   claim result is none | some(:prepare(_))
 
-  @running.retry(round => write(edit @saved, round, save)) catch _ { return none }
+  @running.retry(round => @storage.write(round, save)) catch _ { return none }
 }
 
 // A change adds its own number to the value that it's handed, or else declines to compute one.
@@ -99,22 +111,12 @@ pub fn ProposerMachine.give_up(edit self) -> Outcome<History>? {
   @running.give_up() catch _ { return none }
 }
 
-pub fn ProposerMachine.crash(edit self) {
-  @running = Proposer.new(@running.ballot.proposer, @running.quorums, [], @saved)
-}
-
-// Whether an acceptor holds the proposal that it held before, or else the request's.
-pub spec fn holds_only(
-  after: Acceptor<History>,
-  before: Acceptor<History>,
-  request: Request<History>,
-) -> Bool {
-  identical(after.accepted, before.accepted)
-    or (request is :accept(proposal) and identical(after.accepted, some(proposal)))
+pub fn ProposerMachine.crash(edit self, version: Int) {
+  @running = Proposer.new(@running.ballot.proposer, @running.quorums, [], @storage.read(version))
 }
 
 // Whether `later` is the same acceptor, and has forgotten nothing.
-pub spec fn follows(later: Acceptor<History>, earlier: Acceptor<History>) -> Bool {
+spec fn follows(later: Acceptor<History>, earlier: Acceptor<History>) -> Bool {
   later.id == earlier.id
     and reaches(later.promised, earlier.promised)
     and reaches(ballot_of(later.accepted), ballot_of(earlier.accepted))

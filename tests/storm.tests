@@ -14,8 +14,17 @@ data DiskError {}
 // A change has no outcome while it's in progress, or if its proposer crashed.
 data Change { known_at_start: History, was_sent: Bool = false, outcome: Outcome<History>? = none }
 
-data AcceptorMachine { running: Acceptor<History>, saved: Acceptor<History> }
-data ProposerMachine { running: Proposer<History>, saved: Round = 0, change: Int = 0 }
+// Holds what was last saved, and what each failed save has tried to write since. A restart may find
+// any of them.
+data FlakyDisk<T: Owned + Copy> { versions: List<T> }
+
+data AcceptorMachine { running: Acceptor<History>, disk: FlakyDisk<Acceptor<History>> }
+
+data ProposerMachine {
+  running: Proposer<History>,
+  disk: FlakyDisk<Round> = FlakyDisk { versions: [0] },
+  change: Int = 0,
+}
 
 type Storm {
   rng: random.Rng,
@@ -44,19 +53,23 @@ fn Layout.quorums(self) -> Quorums {
 fn Storm.new(layout: Layout, seed: Int, fault_rate: F64) -> Storm {
   quorums = layout.quorums()
   acceptors = List.filled_by(quorums.acceptor_count, id => {
-    AcceptorMachine { running: Acceptor.new(id), saved: Acceptor.new(id) }
+    AcceptorMachine { running: Acceptor.new(id), disk: FlakyDisk { versions: [Acceptor.new(id)] } }
   })
 
   proposers = List.filled_by(3, id => ProposerMachine { running: Proposer.new(id, quorums, [], 0) })
   Storm { rng: random.new(seed), quorums, acceptors, proposers, fault_rate }
 }
 
-// A save that fails may have reached the disk all the same.
-fn save<T: Owned + Copy>(edit rng: random.Rng, fault_rate: F64, edit disk: T, value: T) {
-  is_failing = rng.chance(fault_rate)
-  if not is_failing or rng.chance(0.5) { disk = value }
-  if is_failing { fail DiskError {} }
+fn FlakyDisk.save(edit self, edit rng: random.Rng, fault_rate: F64, take value: T) {
+  if rng.chance(fault_rate) {
+    @versions.push(value)
+    fail DiskError {}
+  }
+
+  @versions = [value]
 }
+
+fn FlakyDisk.read(self, edit rng: random.Rng) -> T { @versions[rng.below(@versions.size)] }
 
 fn Storm.broadcast(edit self, request: Request<History>) {
   for id in 0..@acceptors.size { @packets.push(:request(id, request)) }
@@ -65,12 +78,10 @@ fn Storm.broadcast(edit self, request: Request<History>) {
 fn Storm.begin_or_retry(edit self, id: Int) {
   edit machine = @proposers[id]
   if machine.running.is_busy() {
-    request =
-      machine.running.retry(round => save(edit @rng, @fault_rate, edit machine.saved, round))
+    request = machine.running.retry(round => machine.disk.save(edit @rng, @fault_rate, round))
     @broadcast(request)
   } else {
-    request =
-      machine.running.begin(round => save(edit @rng, @fault_rate, edit machine.saved, round))
+    request = machine.running.begin(round => machine.disk.save(edit @rng, @fault_rate, round))
     machine.change = @changes.size
     @changes.push(Change { known_at_start: @committed })
     @broadcast(request)
@@ -85,10 +96,9 @@ fn Storm.deliver_one(edit self) {
   match packet {
     :request(id, request) => {
       edit machine = @acceptors[id]
-      reply = machine.running.handle(
-        request,
-        next => save(edit @rng, @fault_rate, edit machine.saved, next),
-      )
+      reply =
+        machine.running.handle(request, next => machine.disk.save(edit @rng, @fault_rate, next))
+      expect reply.answer is :refused(_) or machine.disk.versions == [machine.running]
       @packets.push(:reply(reply))
     }
     :reply(reply) => {
@@ -111,16 +121,18 @@ fn Storm.step(edit self) {
   if @packets.is_empty() or @rng.chance(0.04) { @begin_or_retry(id) } else { @deliver_one() }
 
   if @rng.chance(@fault_rate / 10.0) and @proposers[id].running.is_busy() {
+    // The user gives up, perhaps because an outage has lost everything that was on its way.
+    if @rng.chance(0.5) { @packets.clear() }
     @record(@proposers[id].change, @proposers[id].running.give_up())
   }
 
   if @rng.chance(@fault_rate / 10.0) {
-    @proposers[id].running = Proposer.new(id, @quorums, [], @proposers[id].saved)
+    @proposers[id].running = Proposer.new(id, @quorums, [], @proposers[id].disk.read(edit @rng))
   }
 
   if @rng.chance(@fault_rate) {
     edit machine = @acceptors[@rng.below(@acceptors.size)]
-    machine.running = machine.saved
+    machine.running = machine.disk.read(edit @rng)
   }
 }
 
