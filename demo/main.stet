@@ -1,0 +1,129 @@
+// Two operators change one configuration, which three acceptors hold. The machines all run in this
+// process, but each saves to its own file, so a second run carries on from the first.
+
+import bytes { Bytes }
+import io
+import register { Acceptor, Outcome, Proposer, Quorums, Reply, Request, Round }
+import tasks
+
+const folder: Path = "tmp/demo"
+const acceptor_count = 3
+const max_rounds = 4
+
+data Config is Bytes { primary: Text, workers: Int }
+data Damaged { name: Text }
+
+// A missing file is taken to mean a first run. A machine that has lost its file mustn't be started.
+fn load<T: Owned + Bytes<bytes.Anywhere>>(name: Str) -> T? {
+  saved = io.read("{folder}/{name}") catch io.Error { reason: :missing, .. } { return none }
+  bytes.try_decode<T>(saved) else fail Damaged { name }
+}
+
+// `io.save` returns once the file would survive a power cut.
+fn save<T: Bytes<bytes.Anywhere>>(name: Str, state: T) {
+  io.save("{folder}/{name}", bytes.encode(state))
+}
+
+// Stands in for your network. `cut_off` lists the acceptors that can't be reached.
+type Network {
+  acceptors: List<Acceptor<Config>>,
+  cut_off: List<Int> = [],
+  loses_acceptances: Bool = false,
+  replies: Deque<Reply<Config>> = Deque(),
+}
+
+fn Network.start() -> Network {
+  var acceptors = List<Acceptor<Config>>()
+  for id in 0..acceptor_count {
+    acceptors.push(load<Acceptor<Config>>("acceptor-{id}") else Acceptor.new(id))
+  }
+
+  Network { acceptors }
+}
+
+fn Network.send_to_all(edit self, request: Request<Config>) {
+  for edit acceptor in @acceptors {
+    if @cut_off.has(acceptor.id) { continue }
+    reply = acceptor.handle(request, next => save("acceptor-{next.id}", next))
+    if not (@loses_acceptances and reply.answer is :accepted) { @replies.push_back(reply) }
+  }
+}
+
+type Operator { name: Text, proposer: Proposer<Config> }
+
+fn Operator.start(id: Int, quorums: Quorums) -> Operator {
+  name = "proposer-{id}"
+  initial = Config { primary: "oslo", workers: 1 }
+  Operator {
+    name,
+    proposer: Proposer.new(id, quorums, initial, saved_round: load<Round>(name) else 0),
+  }
+}
+
+// Takes one change to its end.
+fn Operator.update(
+  edit self,
+  edit network: Network,
+  change: fn(Config) -> Config,
+) -> Outcome<Config> {
+  for attempt in 0..max_rounds {
+    request = if attempt == 0 {
+      @proposer.begin(round => save(@name, round))
+    } else {
+      // The pause is random, so that rivals don't keep outbidding each other.
+      _ = tasks.sleep(Duration.from_ms(Random.below(10 << attempt)))
+      @proposer.retry(round => save(@name, round))
+    }
+
+    network.send_to_all(request)
+
+    // With a real network, wait for replies until a deadline.
+    while network.replies.pop_front() is some(reply) {
+      match @proposer.receive(reply, change) {
+        :wait | :outbid => {}
+        :send(accept) => network.send_to_all(accept)
+        :done(outcome) => return outcome
+      }
+    }
+  }
+
+  @proposer.give_up()
+}
+
+fn report(action: Str, outcome: Outcome<Config>) {
+  Console.print(match outcome {
+    :committed(commit) =>
+      "{action}: committed, with primary {commit.after.primary} and {commit.after.workers} workers"
+    :unapplied => "{action}: unapplied"
+    :uncertain => "{action}: uncertain"
+  })
+}
+
+fn add_worker(config: Config) -> Config { Config { ..config, workers: config.workers + 1 } }
+
+fn main() {
+  io.make_folders(folder)
+  _lock = io.lock(folder)
+  quorums = Quorums.majority(acceptor_count)
+  var network = Network.start(), ann = Operator.start(1, quorums), bo = Operator.start(2, quorums)
+
+  report("Ann adds a worker", ann.update(edit network, add_worker))
+
+  network.cut_off = [0]
+  report("Bo moves to Lima, with one acceptor down", bo.update(edit network, config => Config {
+    ..config,
+    primary: "lima",
+  }))
+
+  network.cut_off = [0, 1]
+  report("Ann adds a worker, with two down", ann.update(edit network, add_worker))
+
+  network.cut_off = []
+  network.loses_acceptances = true
+  report("Ann adds a worker, but replies are lost", ann.update(edit network, add_worker))
+
+  // A read is a change that returns what it's handed. Ann's last change was applied just once,
+  // though she retried it.
+  network.loses_acceptances = false
+  report("Bo reads", bo.update(edit network, config => config))
+}

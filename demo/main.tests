@@ -1,0 +1,26 @@
+import system { FakeDisk, FakeLog, FakeStdout }
+
+with Fs, Disk, FileInfo, FileControl = FakeDisk.new()
+
+fn run() -> List<Text> {
+  var stdout = FakeStdout.new()
+  code = with Console = edit stdout, Log = FakeLog.new() { main() }
+  expect code == 0
+  stdout.out.utf8_lossy().lines().map(line => "{line}")
+}
+
+test "the demo shows each outcome" {
+  expect run() == [
+    "Ann adds a worker: committed, with primary oslo and 2 workers",
+    "Bo moves to Lima, with one acceptor down: committed, with primary lima and 2 workers",
+    "Ann adds a worker, with two down: unapplied",
+    "Ann adds a worker, but replies are lost: uncertain",
+    "Bo reads: committed, with primary lima and 3 workers",
+  ]
+}
+
+test "a run after a power cut carries on from the last" {
+  _ = run()
+  Disk.restart(each(0..9))
+  expect run().last() == "Bo reads: committed, with primary lima and 5 workers"
+}
