@@ -1,6 +1,6 @@
-// Three proposers work at once, while messages are lost, repeated and reordered, saves fail, and
-// machines crash. The value is the list of the changes that made it, so the rules can be checked
-// from the outcomes alone.
+// Three proposers work at once, while messages are lost, repeated, reordered and misdirected, saves
+// fail, and machines crash. The value is the list of the changes that made it, so the rules can be
+// checked from the outcomes alone.
 
 import random
 import register { Acceptor, AcceptorId, Outcome, Proposer, Quorums, Reply, Request, Round }
@@ -72,20 +72,26 @@ fn FlakyDisk.save(edit self, edit rng: random.Rng, fault_rate: F64, take value: 
 fn FlakyDisk.read(self, edit rng: random.Rng) -> T { @versions[rng.below(@versions.size)] }
 
 fn Storm.broadcast(edit self, request: Request<History>) {
+  if @rng.chance(@fault_rate) { return }  // The proposer's own link is down.
   for id in 0..@acceptors.size { @packets.push(:request(id, request)) }
 }
 
 fn Storm.begin_or_retry(edit self, id: Int) {
   edit machine = @proposers[id]
-  if machine.running.is_busy() {
-    request = machine.running.retry(round => machine.disk.save(edit @rng, @fault_rate, round))
-    @broadcast(request)
+  is_new = not machine.running.is_busy()
+  request = if is_new {
+    machine.running.begin(round => machine.disk.save(edit @rng, @fault_rate, round))
   } else {
-    request = machine.running.begin(round => machine.disk.save(edit @rng, @fault_rate, round))
+    machine.running.retry(round => machine.disk.save(edit @rng, @fault_rate, round))
+  }
+
+  expect machine.disk.versions == [request.ballot().round]
+  if is_new {
     machine.change = @changes.size
     @changes.push(Change { known_at_start: @committed })
-    @broadcast(request)
   }
+
+  @broadcast(request)
 }
 
 fn Storm.deliver_one(edit self) {
@@ -102,7 +108,12 @@ fn Storm.deliver_one(edit self) {
       @packets.push(:reply(reply))
     }
     :reply(reply) => {
-      id = reply.ballot.proposer
+      id = if @rng.chance(@fault_rate) {
+        @rng.below(@proposers.size)
+      } else {
+        reply.ballot.proposer
+      }
+
       number = @proposers[id].change
       match @proposers[id].running.receive(reply, history => history + [number]) {
         :wait | :outbid => {}
@@ -202,7 +213,7 @@ test "rivals all commit exactly once if nothing fails" (seed: Int) {
 }
 
 test "a long storm reaches every kind of ending" {
-  world = storm(each(Layout.all), seed: 1, fault_rate: 0.15, steps: 8000)
+  world = storm(each(Layout.all), seed: 1, fault_rate: 0.15, steps: 30_000)
   var endings = Set<(Text, Bool)>()
   for number, change in world.changes {
     ending = match change.outcome {
