@@ -46,7 +46,8 @@ internal type Phase<V: Owned> =
   // Holds what to report once a quorum has accepted.
   | accepting(Commit<V>)
 
-pub type Proposer<V: Owned> {
+// It can't be copied, since the copy would go on to use the same ballots.
+pub unique type Proposer<V: Owned> {
   internal readonly quorums: Quorums,
   internal readonly initial: V,
   // The latest ballot that this proposer has used.

@@ -125,27 +125,17 @@ pub fn Cluster.deliver_reply(edit self, id: Size, at: Size, declines: Bool) {
   require id < @proposers.size, at < @acceptors.replies.size
 
   reply = @acceptors.replies[at]
-  was = copy @proposers[id]
-  next = @proposers[id].receive(reply, declines) else return
-  var votes = copy was.running.votes
+  change = @proposers[id].change
+  base = base_of(@proposers[id], reply)?.ballot
+  var votes = copy @proposers[id].running.votes
   votes[reply.acceptor] = true
+  next = @proposers[id].receive(reply, declines) else return
   match next {
     :send(:accept(proposal)) => {
-      @sent[proposal.ballot] = Sent {
-        change: was.change,
-        proposal,
-        promisers: votes,
-        base: base_of(was, reply)?.ballot,
-      }
+      @sent[proposal.ballot] = Sent { change, proposal, promisers: votes, base }
     }
     :done(outcome) => {
-      @reports.push(Report {
-        change: was.change,
-        outcome,
-        begun: @begun,
-        ballot: was.running.ballot,
-        voters: votes,
-      })
+      @reports.push(Report { change, outcome, begun: @begun, ballot: reply.ballot, voters: votes })
     }
     :send(:prepare(_)) | :wait | :outbid => {}
   }
