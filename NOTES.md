@@ -14,3 +14,18 @@
 4. A change that any acceptor might have accepted is never reported as unapplied.
 5. Quorum settings are refused unless every prepare quorum overlaps every accept quorum.
 6. Nothing is sent before what it depends on has been saved, so a crash breaks none of these rules.
+
+## Other rules
+- A proposer makes one change at a time. `begin` fails with `busy` during one, and `retry` and
+  `give_up` fail with `idle` outside one.
+- A change only ends when it commits or the user gives up. If `change` or a retry's `save` fails, the
+  failure is passed on and the change is still in progress.
+- Once a change's value has been sent, giving up on it is `uncertain`, even if every acceptor refused
+  it or it was only a read.
+- `outbid` is reported at most once in a round, and that round may still succeed.
+- An acceptor saves before every reply but a refusal, even if the request is a repeat.
+- Quorum settings are also refused if a round could never finish, or a group names an acceptor that
+  doesn't exist. A reply from such an acceptor fails with `unknown_acceptor`.
+- Each proposal carries two numbers for every proposer id that has changed the value. So reuse ids,
+  with their saved rounds, and don't make a new one for each run.
+- Rounds never wrap around. After the highest Int, `begin` and `retry` fail with `out_of_rounds`.
