@@ -100,6 +100,7 @@ internal proof fn quorums_overlap(quorums: Quorums, promised: [Bool], accepted: 
   require quorums.is_prepare_quorum(promised), quorums.is_accept_quorum(accepted)
   claim any id in 0..quorums.acceptor_count { promised[id] and accepted[id] }
 
+  // Groups were compared when the settings were made. For sizes, it follows by counting.
   counts_overlap(range_list(0, promised.size), id => promised[id], id => accepted[id])
 }
 
