@@ -6,6 +6,10 @@
   finds out whether it took effect, and is only uncertain if the user gives up on it.
 - **Can the acceptors or the quorum settings change?** The spec doesn't say, so they can't. Every
   proposer has to be given the same settings, and the package can't tell if one wasn't.
+- **Does anyone already run this package with a value whose type has `version = 2` or more?** Messages,
+  and acceptors saved as bytes, used not to record the value's version. Those are now read as version
+  1, so such a user would have to stop every machine to upgrade, and convert any such files. Nothing
+  changes for a value that has only had one version.
 
 ## Rules that must always hold
 1. Committed changes form a single history, each building on the one before.
@@ -14,6 +18,7 @@
 4. A change that any acceptor might have accepted is never reported as unapplied.
 5. Quorum settings are refused unless every prepare quorum overlaps every accept quorum.
 6. Nothing is sent before what it depends on has been saved, so a crash breaks none of these rules.
+7. A build reads the messages and saved acceptors of earlier builds as they were meant.
 
 ## Other rules
 - A proposer makes one change at a time. `begin` fails with `busy` during one, and `retry` and

@@ -61,6 +61,9 @@ outages. `stet run demo/main.stet` runs it, and keeps its files in tmp/demo.
 - **`save` has to be durable before it returns.** After a restart, carry on with the saved acceptor,
   and pass the saved round to `Proposer.new`. A machine that has lost its state mustn't rejoin under
   its old id. `Request`, `Reply` and `Acceptor` can be written as bytes or JSON if your value can.
+- **Those three record your value's version** (`stet doc HOW.migrate`), so an upgraded machine calls
+  your `upgrade`, and an older one can't read a newer value. If you put one inside a type of your own,
+  that type's line needs `is_saved = true` too.
 - **Every proposer needs its own id, and the same quorum settings.** The package can't check either.
 
 ## What's proved

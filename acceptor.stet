@@ -17,7 +17,8 @@ pub type Acceptor<V: Owned> {
 }
   claim if @accepted is some(proposal) { @promised is some(ballot) and proposal.ballot <= ballot }
 
-pub Acceptor<V: Owned + Bytes<For>> is Bytes
+// `is_saved` records the version of the user's value, so that a later build can upgrade it.
+pub Acceptor<V: Owned + Bytes<For>> is Bytes { is_saved = true }
 pub Acceptor<V: Owned + Json> is Json { is_saved = true }
 
 // Only use this for an acceptor that has never replied. One that forgets can undo a commit.

@@ -39,10 +39,12 @@ pub type Answer<V: Owned> =
   // Holds the higher ballot that the acceptor has promised.
   | refused(Ballot)
 
-pub Request<V: Owned + Bytes<For>> is Bytes
-pub Request<V: Owned + Json> is Json
-pub Reply<V: Owned + Bytes<For>> is Bytes
-pub Reply<V: Owned + Json> is Json
+// `is_saved` sends the version of the user's value along with it. Otherwise a machine with another
+// build would take the value to be of its own version, and could commit what it had misread.
+pub Request<V: Owned + Bytes<For>> is Bytes { is_saved = true }
+pub Request<V: Owned + Json> is Json { is_saved = true }
+pub Reply<V: Owned + Bytes<For>> is Bytes { is_saved = true }
+pub Reply<V: Owned + Json> is Json { is_saved = true }
 
 pub fn Request.ballot(self) -> Ballot {
   match self {

@@ -1,0 +1,58 @@
+// The user's value may get a new version, while files and other machines still have the old one.
+
+import bytes { Anywhere, Bytes }
+import json { Json }
+import register { Acceptor, Ballot, Proposal, Reply, Request }
+
+// The timeout was in seconds, and is now in milliseconds. Only the version tells the two apart.
+data OldConfig is Bytes, Json { timeout: u32 }
+data Config { timeout: Int }
+
+Config is Bytes, Json {
+  version = 2
+  fn upgrade(take old: OldConfig) -> Config { Config { timeout: Int(old.timeout) * 1000 } }
+}
+
+const old_config = OldConfig { timeout: 3 }
+const new_config = Config { timeout: 3000 }
+
+fn request_with<V: Owned>(take value: V) -> Request<V> {
+  :accept(Proposal { ballot: Ballot { round: 2, proposer: 7 }, value, lineage: Map() })
+}
+
+fn acceptor_with<V: Owned + Copy>(value: V) -> Acceptor<V> {
+  var acceptor = Acceptor<V>.new(1)
+  _ = acceptor.handle(request_with(value), _ => {})
+  acceptor
+}
+
+fn reply_with<V: Owned + Copy>(value: V) -> Reply<V> {
+  var acceptor = acceptor_with(value)
+  acceptor.handle(:prepare(Ballot { round: 3, proposer: 7 }), _ => {})
+}
+
+// The new build has to upgrade the old value just once, and the old build mustn't guess at the new.
+fn expect_kept<Old: Owned + Json + Bytes<Anywhere>, New: Owned + Equal + Json + Bytes<Anywhere>>(
+  earlier: Old,
+  later: New,
+) {
+  expect json.try_decode<New>(json.encode(earlier)) == later
+  expect json.try_decode<New>(json.encode(later)) == later
+  expect json.try_decode<Old>(json.encode(later)) is none
+
+  expect bytes.try_decode<New>(bytes.encode(earlier)) == later
+  expect bytes.try_decode<New>(bytes.encode(later)) == later
+  expect bytes.try_decode<Old>(bytes.encode(later)) is none
+}
+
+test "a saved acceptor keeps its value's version" {
+  expect_kept(acceptor_with(old_config), acceptor_with(new_config))
+}
+
+test "a request keeps its value's version" {
+  expect_kept(request_with(old_config), request_with(new_config))
+}
+
+test "a reply keeps its value's version" {
+  expect_kept(reply_with(old_config), reply_with(new_config))
+}
