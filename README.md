@@ -53,8 +53,8 @@ outages. `stet run demo/main.stet` runs it, and keeps its files in tmp/demo.
 
 - **To read,** make a change that returns what it's handed. For a compare-and-set, do the same when
   the comparison fails, and look at `commit.before`.
-- **`change` may run once in each round,** on a value that isn't committed yet. So it should only
-  compute. Act on the outcome.
+- **`change` may run in each round,** on a value that isn't committed yet. So it should only compute.
+  Act on the outcome. If it fails, the round's next promise runs it again, unless you give up first.
 - **`retry` never applies a change twice,** but a new `begin` after `uncertain` can.
 - **Messages may be lost, late, repeated or reordered,** so you can send a request again. They
   mustn't be forged or damaged, or reach another register's machines.

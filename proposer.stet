@@ -85,6 +85,8 @@ pub fn Proposer.is_busy(self) -> Bool { @phase is not :idle }
 // change has begun.
 pub fn Proposer.begin<V: Owned, E>(edit self, save: fn(Round) fails E) -> Request<V>
     fails ProposerError | E {
+  claim if succeeds { result is :prepare(ballot) and ballot > old @highest }
+  claim if succeeds { @is_busy() and not (old self).is_busy() }
   claim if fails { identical(self, old self) }
 
   if @is_busy() { fail ProposerError.busy }
@@ -97,6 +99,7 @@ pub fn Proposer.begin<V: Owned, E>(edit self, save: fn(Round) fails E) -> Reques
 pub fn Proposer.retry<V: Owned, E>(edit self, save: fn(Round) fails E) -> Request<V>
     fails ProposerError | E {
   claim if succeeds { result is :prepare(ballot) and ballot > old @highest }
+  claim if succeeds { @is_busy() and (old self).is_busy() }
   claim if fails { identical(self, old self) }
 
   if not @is_busy() { fail ProposerError.idle }
@@ -105,13 +108,31 @@ pub fn Proposer.retry<V: Owned, E>(edit self, save: fn(Round) fails E) -> Reques
 
 // Handles a reply, however late or repeated it is. Once a prepare quorum has promised, this calls
 // `change` with the current value and proposes its result, unless that value already includes this
-// change. So `change` may be called once in each round, and at most one result takes effect. If it
-// fails, so does this, nothing new is proposed, and the change is still in progress.
+// change. So `change` may give a result in each round, and at most one result takes effect. If it
+// fails, so does this, nothing new is proposed, and the change is still in progress. The round
+// keeps its promises, so the next one to arrive, even a repeat, calls `change` again.
 pub fn Proposer.receive<V: Owned + Copy, E>(
   edit self,
   reply: Reply<V>,
   change: fn(V) -> V fails E,
 ) -> Next<V> fails ProposerError | E {
+  claim if reply.acceptor >= @quorums.acceptor_count { fails and identical(self, old self) }
+
+  // A change only ends when the caller is told so.
+  claim @is_busy() == ((old self).is_busy() and not (succeeds and result is :done(_)))
+  claim if fails {
+    every id, vote in old @votes { not vote or @votes[id] }
+  }
+
+  // `:outbid` is only said when there's a change to retry, and once in a round. Every refusal is
+  // remembered even so, and the next round outbids it.
+  claim @ballot == old @ballot and @highest >= old @highest
+  claim if succeeds {
+    (result is :outbid) == (@is_busy() and old @highest == @ballot and @highest > @ballot)
+  }
+
+  claim if succeeds and reply.answer is :refused(rival) { @highest >= rival }
+
   if reply.acceptor >= @votes.size { fail ProposerError.unknown_acceptor(reply.acceptor) }
 
   match reply.answer {
@@ -137,6 +158,9 @@ pub fn Proposer.receive<V: Owned + Copy, E>(
 // Ends the change without waiting any longer. It's only unapplied if no value was ever sent. Even a
 // refusal doesn't show that an acceptor never accepted one, since a request may arrive twice.
 pub fn Proposer.give_up(edit self) -> Outcome<V> fails ProposerError {
+  claim succeeds == (old self).is_busy()
+  claim not @is_busy() and @highest == old @highest
+
   if not @is_busy() { fail :idle }
   @end(if @attempts.is_empty() { :unapplied } else { :uncertain })
 }

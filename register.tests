@@ -105,6 +105,12 @@ test "a reply to another round, change or proposer counts for nothing" {
   expect a.exchange(edit acceptors, accept, [2, 2]) == :wait
 }
 
+test "a read of a register that was never changed gives the initial value" {
+  var acceptors = Acceptors {}
+  var a = Writer { proposer: Proposer.new(1, Quorums.majority(3), "first", 0), letter: "" }
+  expect a.finish(edit acceptors, a.begin(), [0, 1]) == committed("first", "first")
+}
+
 test "a change whose value was never sent is unapplied, even if promises come later" {
   var acceptors = Acceptors {}, a = Writer("a")
   prepare = a.begin()
@@ -127,6 +133,47 @@ test "a change that declines to compute a value is unapplied" {
   _ = a.exchange(edit acceptors, prepare, [0])
   expect a.proposer.receive(acceptors.ask(1, prepare), _ => fail Declined {}) fails Declined {}
   expect a.proposer.give_up() == :unapplied
+}
+
+test "after `change` fails, the round keeps its promises, and the next one calls it again" {
+  var acceptors = Acceptors {}, a = Writer("a"), b = Writer("b")
+  _ = acceptors.ask(1, b.prepare(edit acceptors, b.begin(), [1, 2]))
+  _ = a.begin()
+  prepare = a.retry()
+  _ = a.exchange(edit acceptors, prepare, [0])
+  expect a.proposer.receive(acceptors.ask(1, prepare), _ => fail Declined {}) fails Declined {}
+  expect a.proposer.is_busy()
+
+  // Only acceptor 1 has b's value. A repeated promise is as good as a new one.
+  accept = a.prepare(edit acceptors, prepare, [each(0, 1, 2)])
+  expect a.exchange(edit acceptors, accept, [0, 1]) == committed("b", "ba")
+}
+
+test "a change that declines in a retry can be retried again, and is uncertain until then" {
+  var acceptors = Acceptors {}, a = Writer("a")
+  _ = a.prepare(edit acceptors, a.begin(), [0, 1])
+  prepare = a.retry()
+  _ = a.exchange(edit acceptors, prepare, [0])
+  expect a.proposer.receive(acceptors.ask(1, prepare), _ => fail Declined {}) fails Declined {}
+  if each(false, true) {
+    expect a.finish(edit acceptors, a.retry(), [0, 1]) == committed("", "a")
+  } else {
+    expect a.proposer.give_up() == :uncertain
+  }
+}
+
+test "a refusal that comes after its change has ended asks for no retry, but is remembered" {
+  var acceptors = Acceptors {}, a = Writer("a")
+  _ = acceptors.ask(2, :prepare(Ballot { round: 50, proposer: 999 }))
+  prepare = a.begin()
+  if each(false, true) {
+    expect a.finish(edit acceptors, prepare, [0, 1]) == committed("", "a")
+  } else {
+    expect a.proposer.give_up() == :unapplied
+  }
+
+  expect a.exchange(edit acceptors, prepare, [2]) == :wait
+  expect a.begin().ballot().round == 51
 }
 
 test "a refused proposer is told once, and its retry outbids the highest rival" {
@@ -220,6 +267,26 @@ test "a caller's mistakes are refused" {
   expect a.begin() fails ProposerError.busy
   stranger = Reply<Text> { acceptor: 3, ballot: prepare.ballot(), answer: :promised(none) }
   expect a.receive(stranger) fails ProposerError.unknown_acceptor(3)
+}
+
+test "no answer from an acceptor that doesn't exist is heeded" {
+  var a = Writer("a")
+  is_busy = each(false, true)
+  ballot = if is_busy { a.begin().ballot() } else { Ballot { round: 1, proposer: 7 } }
+  rival = Ballot { round: 50, proposer: 999 }
+  answer: Answer<Text> = each(:promised(none), :accepted, :refused(rival))
+  expect a.receive(Reply { acceptor: 3, ballot, answer }) fails ProposerError.unknown_acceptor(3)
+  next = if is_busy { a.retry() } else { a.begin() }
+  expect next.ballot().round < rival.round
+}
+
+test "a rival in the last round can't be outbid, and the change is still in progress" {
+  var acceptors = Acceptors {}, a = Writer("a")
+  _ = acceptors.ask(0, :prepare(Ballot { round: Int.max_value(), proposer: 999 }))
+  prepare = a.begin()
+  expect a.exchange(edit acceptors, prepare, [0]) == :outbid
+  expect a.retry() fails ProposerError.out_of_rounds
+  expect a.finish(edit acceptors, prepare, [1, 2]) == committed("", "a")
 }
 
 test "rounds never wrap around" {
