@@ -35,6 +35,19 @@ pub fn Acceptor.handle<V: Owned + Copy, E>(
   save: fn(Acceptor<V>) fails E,
 ) -> Reply<V> fails E {
   claim if fails { identical(self, old self) }
+  claim if succeeds { result.acceptor == @id and result.ballot == request.ballot() }
+
+  // It only refuses a ballot below the one that it has promised, and says which that is.
+  claim if succeeds {
+    if old @promised is some(higher) and higher > request.ballot() {
+      result.answer is :refused(named) and named == higher and identical(self, old self)
+    } else {
+      @promised == request.ballot() and match request {
+        :prepare(_) => result.answer is :promised(reported) and identical(reported, old @accepted)
+        :accept(proposal) => result.answer is :accepted and identical(@accepted, some(proposal))
+      }
+    }
+  }
 
   ballot = request.ballot()
   if @promised is some(promised) and promised > ballot {

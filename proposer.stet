@@ -133,6 +133,23 @@ pub fn Proposer.receive<V: Owned + Copy, E>(
 
   claim if succeeds and reply.answer is :refused(rival) { @highest >= rival }
 
+  // A round goes on as soon as its quorum has agreed, and not before.
+  claim if succeeds {
+    (result is :send(_))
+      == (old @phase is :preparing(_)
+        and reply.ballot == @ballot
+        and reply.answer is :promised(_)
+        and @quorums.is_prepare_quorum((old @votes).with_item_at(reply.acceptor, true)))
+  }
+
+  claim if succeeds {
+    (result is :done(:committed(_)))
+      == (old @phase is :accepting(_)
+        and reply.ballot == @ballot
+        and reply.answer is :accepted
+        and @quorums.is_accept_quorum((old @votes).with_item_at(reply.acceptor, true)))
+  }
+
   if reply.acceptor >= @votes.size { fail ProposerError.unknown_acceptor(reply.acceptor) }
 
   match reply.answer {

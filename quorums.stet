@@ -37,6 +37,12 @@ pub QuorumError is Shown {
 pub fn Quorums.majority(acceptor_count: Size) -> Quorums fails QuorumError {
   claim succeeds == (acceptor_count > 0)
   claim if succeeds { result.acceptor_count == acceptor_count }
+  claim if succeeds {
+    every votes: List<Bool> {
+      result.is_prepare_quorum(votes) == (2 * votes.count_of(true) > acceptor_count)
+        and result.is_accept_quorum(votes) == (2 * votes.count_of(true) > acceptor_count)
+    }
+  }
 
   Quorums.of_sizes(acceptor_count, acceptor_count / 2 + 1, acceptor_count / 2 + 1)
 }
@@ -46,6 +52,12 @@ pub fn Quorums.of_sizes(acceptor_count: Size, prepare: Size, accept: Size) -> Qu
     fails QuorumError {
   claim succeeds == (max(prepare, accept) <= acceptor_count < prepare + accept)
   claim if succeeds { result.acceptor_count == acceptor_count }
+  claim if succeeds {
+    every votes: List<Bool> {
+      result.is_prepare_quorum(votes) == (votes.count_of(true) >= prepare)
+        and result.is_accept_quorum(votes) == (votes.count_of(true) >= accept)
+    }
+  }
 
   if prepare > acceptor_count or accept > acceptor_count { fail :unreachable }
   if prepare + accept <= acceptor_count { fail :no_overlap }
@@ -64,6 +76,12 @@ pub fn Quorums.of_groups(
       and are_reachable(acceptor_count, accept)
       and groups_overlap(prepare, accept))
   claim if succeeds { result.acceptor_count == acceptor_count }
+  claim if succeeds {
+    every votes: List<Bool> {
+      result.is_prepare_quorum(votes) == has_whole_group(votes, prepare)
+        and result.is_accept_quorum(votes) == has_whole_group(votes, accept)
+    }
+  }
 
   check_reachable(acceptor_count, prepare)
   check_reachable(acceptor_count, accept)
@@ -117,6 +135,12 @@ spec fn groups_overlap(prepare: [Group], accept: [Group]) -> Bool {
     every second in accept {
       any id in first { second.has(id) }
     }
+  }
+}
+
+spec fn has_whole_group(votes: [Bool], groups: [Group]) -> Bool {
+  any group in groups {
+    every id in group { votes.get(id) is some(true) }
   }
 }
 
