@@ -9,8 +9,8 @@ fn Acceptors.ask(edit self, id: AcceptorId, request: Request<Text>) -> Reply<Tex
   @all[id].handle(request, _ => {})
 }
 
-// A proposer, and the letter that its changes add.
-type Writer { proposer: Proposer<Text>, letter: Text }
+// A proposer, and the letter that its changes add. With `expected`, they're compare-and-sets.
+type Writer { proposer: Proposer<Text>, letter: Text, expected: Text? = none }
 
 fn Writer.new(
   letter: Str,
@@ -28,7 +28,9 @@ fn Writer.retry(edit self) -> Request<Text> {
 }
 
 fn Writer.receive(edit self, reply: Reply<Text>) -> Next<Text> {
-  @proposer.receive(reply, text => text + @letter)
+  @proposer.receive(reply, text => {
+    if @expected is some(expected) and text != expected { text } else { text + @letter }
+  })
 }
 
 // Gives the request to these acceptors and their replies to the writer, and returns what it says to
@@ -221,6 +223,28 @@ test "the attempt that's reported is the one that took effect, and not the last"
   lost = a.prepare(edit acceptors, a.retry(), [1, 2])
   expect lost is :accept(proposal) and proposal.value == "ba"
   expect a.finish(edit acceptors, a.retry(), [0, 2]) == committed("", "a")
+}
+
+test "a compare-and-set is reported as its first round found, if that's the one that took effect" {
+  var acceptors = Acceptors {}, a = Writer("a"), b = Writer("b")
+  (expected, last_sent, after) = each(("", "b", "a"), ("b", "ba", ""))
+  a.expected = expected
+  _ = acceptors.ask(0, a.prepare(edit acceptors, a.begin(), [0, 1]))
+  _ = acceptors.ask(1, b.prepare(edit acceptors, b.begin(), [1, 2]))
+  lost = a.prepare(edit acceptors, a.retry(), [1, 2])
+  expect lost is :accept(proposal) and proposal.value == last_sent
+  expect a.finish(edit acceptors, a.retry(), [0, 2]) == committed("", after)
+  _ = acceptors.ask(1, lost)
+  _ = b.retry()
+  expect b.finish(edit acceptors, b.retry(), [1, 2]) == committed(after, after + "b")
+}
+
+test "a read commits what it finds, so a later read can't miss it" {
+  var acceptors = Acceptors {}, a = Writer("a"), reader = Writer("r")
+  reader.letter = ""
+  _ = acceptors.ask(0, a.prepare(edit acceptors, a.begin(), [0, 1]))
+  expect reader.finish(edit acceptors, reader.begin(), [0, 1]) == committed("a", "a")
+  expect reader.finish(edit acceptors, reader.begin(), [1, 2]) == committed("a", "a")
 }
 
 test "an uncertain change isn't mistaken for the proposer's next one" {

@@ -1,6 +1,6 @@
 // Three proposers work at once, while messages are lost, repeated, reordered and misdirected, saves
-// fail, and machines crash. The value is the list of the changes that made it, so the rules can be
-// checked from the outcomes alone.
+// and changes fail, and machines crash. The value is the list of the changes that altered it, so
+// the rules can be checked from the outcomes alone.
 
 import random
 import register { Acceptor, AcceptorId, Outcome, Proposer, Quorums, Reply, Request, Round }
@@ -9,10 +9,35 @@ type History = List<Int>
 type Packet = request(AcceptorId, Request<History>) | reply(Reply<History>)
 type Layout = single | three | four | quick_accept | quick_prepare | grid
 
+// A compare-and-set only adds its number to a list of even size, so its rounds often disagree.
+type Kind = append | read | compare_and_set
+
+// `accept_loss` is the share of accept requests that are lost, on top of the other faults. That
+// leaves values that only a few acceptors have, which one round finds and the next misses.
+data Weather { kinds: List<Kind>, fault_rate: F64, accept_loss: F64 = 0.0 }
+
+const fair = Weather { kinds: [:append], fault_rate: 0.0 }
+const rough = Weather { kinds: [:append], fault_rate: 0.15 }
+
+const mixed = Weather {
+  kinds: [:append, :read, :compare_and_set, :compare_and_set],
+  fault_rate: 0.05,
+  accept_loss: 0.6,
+}
+
 data DiskError {}
+data Declined {}
 
 // A change has no outcome while it's in progress, or if its proposer crashed.
-data Change { known_at_start: History, was_sent: Bool = false, outcome: Outcome<History>? = none }
+data Change {
+  number: Int,
+  kind: Kind,
+  known_at_start: History,
+  // What it has been handed, in each round in which it computed a value.
+  inputs: List<History> = [],
+  was_sent: Bool = false,
+  outcome: Outcome<History>? = none,
+}
 
 // Holds what was last saved, and what each failed save has tried to write since. A restart may find
 // any of them.
@@ -29,6 +54,7 @@ data ProposerMachine {
 type Storm {
   rng: random.Rng,
   quorums: Quorums,
+  kinds: List<Kind>,
   acceptors: List<AcceptorMachine>,
   proposers: List<ProposerMachine>,
   packets: List<Packet> = [],
@@ -37,6 +63,7 @@ type Storm {
   committed: History = [],
   // The chance of each kind of fault, each time that it could happen.
   fault_rate: F64,
+  accept_loss: F64,
 }
 
 fn Layout.quorums(self) -> Quorums {
@@ -50,14 +77,27 @@ fn Layout.quorums(self) -> Quorums {
   }
 }
 
-fn Storm.new(layout: Layout, seed: Int, fault_rate: F64) -> Storm {
+fn Change.alters(self, history: History) -> Bool {
+  match @kind {
+    :append => true
+    :read => false
+    :compare_and_set => history.size % 2 == 0
+  }
+}
+
+fn Change.apply(self, history: History) -> History {
+  if @alters(history) { history + [@number] } else { history }
+}
+
+fn Storm.new(layout: Layout, seed: Int, weather: Weather) -> Storm {
   quorums = layout.quorums()
   acceptors = List.filled_by(quorums.acceptor_count, id => {
     AcceptorMachine { running: Acceptor.new(id), disk: FlakyDisk { versions: [Acceptor.new(id)] } }
   })
 
   proposers = List.filled_by(3, id => ProposerMachine { running: Proposer.new(id, quorums, [], 0) })
-  Storm { rng: random.new(seed), quorums, acceptors, proposers, fault_rate }
+  Weather { kinds, fault_rate, accept_loss } = weather
+  Storm { rng: random.new(seed), quorums, kinds, acceptors, proposers, fault_rate, accept_loss }
 }
 
 fn FlakyDisk.save(edit self, edit rng: random.Rng, fault_rate: F64, take value: T) {
@@ -73,7 +113,10 @@ fn FlakyDisk.read(self, edit rng: random.Rng) -> T { @versions[rng.below(@versio
 
 fn Storm.broadcast(edit self, request: Request<History>) {
   if @rng.chance(@fault_rate) { return }  // The proposer's own link is down.
-  for id in 0..@acceptors.size { @packets.push(:request(id, request)) }
+  for id in 0..@acceptors.size {
+    if request is :accept(_) and @rng.chance(@accept_loss) { continue }
+    @packets.push(:request(id, request))
+  }
 }
 
 fn Storm.begin_or_retry(edit self, id: Int) {
@@ -88,7 +131,8 @@ fn Storm.begin_or_retry(edit self, id: Int) {
   expect machine.disk.versions == [request.ballot().round]
   if is_new {
     machine.change = @changes.size
-    @changes.push(Change { known_at_start: @committed })
+    kind = @kinds[@rng.below(@kinds.size)]
+    @changes.push(Change { number: machine.change, kind, known_at_start: @committed })
   }
 
   @broadcast(request)
@@ -114,16 +158,27 @@ fn Storm.deliver_one(edit self) {
         reply.ballot.proposer
       }
 
-      number = @proposers[id].change
-      match @proposers[id].running.receive(reply, history => history + [number]) {
-        :wait | :outbid => {}
-        :send(request) => {
-          @changes[number].was_sent = true
-          @broadcast(request)
-        }
-        :done(outcome) => @record(number, outcome)
-      }
+      @deliver_reply(id, reply)
     }
+  }
+}
+
+fn Storm.deliver_reply(edit self, id: Int, reply: Reply<History>) {
+  number = @proposers[id].change
+  next = @proposers[id].running.receive(reply, history => {
+    if @rng.chance(@fault_rate) { fail Declined {} }
+    @changes[number].inputs.push(history)
+    @changes[number].apply(history)
+  })
+
+  match next {
+    :wait => {}
+    :outbid => expect @proposers[id].running.is_busy()
+    :send(request) => {
+      @changes[number].was_sent = true
+      @broadcast(request)
+    }
+    :done(outcome) => @record(number, outcome)
   }
 }
 
@@ -158,7 +213,8 @@ fn Storm.record(edit self, number: Int, outcome: Outcome<History>) {
   expect (outcome is :unapplied) == not change.was_sent
 
   if outcome is :committed(commit) {
-    expect commit.after == commit.before + [number]
+    expect change.inputs.has(commit.before)
+    expect commit.after == change.apply(commit.before)
     expect starts_with(commit.before, change.known_at_start)
     expect starts_with(commit.after, @committed) or starts_with(@committed, commit.after)
     if commit.after.size > @committed.size { @committed = commit.after }
@@ -169,6 +225,7 @@ fn Storm.record(edit self, number: Int, outcome: Outcome<History>) {
 // needed to learn of a higher ballot.
 fn Storm.calm_down(edit self) {
   @fault_rate = 0.0
+  @accept_loss = 0.0
   for id in 0..@proposers.size {
     for _ in 0..2 {
       while not @packets.is_empty() { @deliver_one() }
@@ -181,10 +238,10 @@ fn Storm.calm_down(edit self) {
   }
 }
 
-fn storm(layout: Layout, seed: Int, fault_rate: F64, steps: Int) -> Storm {
-  var world = Storm(layout, seed, fault_rate)
+fn storm(layout: Layout, seed: Int, weather: Weather, steps: Int) -> Storm {
+  var world = Storm(layout, seed, weather)
   for _ in 0..steps {
-    world.step() catch DiskError {} {}
+    (world.step() catch DiskError {} {}) catch Declined {} {}
   }
 
   world.calm_down()
@@ -192,7 +249,8 @@ fn storm(layout: Layout, seed: Int, fault_rate: F64, steps: Int) -> Storm {
   for number, change in world.changes {
     times = world.committed.count(applied => applied == number)
     match change.outcome {
-      some(:committed(_)) => expect times == 1
+      // A compare-and-set that was reported as not matching mustn't have been set by another round.
+      some(:committed(commit)) => expect times == if change.alters(commit.before) { 1 } else { 0 }
       some(:unapplied) => expect times == 0
       some(:uncertain) | none => expect times <= 1
     }
@@ -202,18 +260,25 @@ fn storm(layout: Layout, seed: Int, fault_rate: F64, steps: Int) -> Storm {
 }
 
 test "every outcome fits one history, whatever fails" (seed: Int) {
-  for layout in Layout.all { _ = storm(layout, seed, fault_rate: 0.15, steps: 600) }
+  for layout in Layout.all { _ = storm(layout, seed, rough, steps: 600) }
+}
+
+test "reads and compare-and-sets fit that history too" (seed: Int) {
+  for layout in Layout.all {
+    _ = storm(layout, seed, mixed, steps: 600)
+    _ = storm(layout, seed, Weather { ..rough, kinds: mixed.kinds }, steps: 600)
+  }
 }
 
 test "rivals all commit exactly once if nothing fails" (seed: Int) {
   for layout in Layout.all {
-    world = storm(layout, seed, fault_rate: 0.0, steps: 300)
+    world = storm(layout, seed, fair, steps: 300)
     expect world.committed.sorted() == List.filled_by(world.changes.size, number => Int(number))
   }
 }
 
 test "a long storm reaches every kind of ending" {
-  world = storm(each(Layout.all), seed: 1, fault_rate: 0.15, steps: 30_000)
+  world = storm(each(Layout.all), seed: 1, rough, steps: 30_000)
   var endings = Set<(Text, Bool)>()
   for number, change in world.changes {
     ending = match change.outcome {
@@ -228,4 +293,16 @@ test "a long storm reaches every kind of ending" {
 
   // Uncertain and crashed changes can each go either way.
   expect endings.size == 6
+}
+
+test "a long storm has compare-and-sets whose rounds disagree, and they end either way" {
+  world = storm(each(Layout.three, :four, :grid), seed: 1, mixed, steps: 60_000)
+  var endings = Set<Bool>()
+  for change in world.changes {
+    some(:committed(commit)) = change.outcome else continue
+    matched = change.alters(commit.before)
+    if change.inputs.any(input => change.alters(input) != matched) { endings.add(matched) }
+  }
+
+  expect endings.size == 2
 }
