@@ -1,10 +1,11 @@
 // The register's rules, proved of every state that a whole cluster can reach. The cluster runs the
-// real acceptors and proposers. Changes are numbered as they begin, and each adds its number to the
-// list that it's handed, so a value shows exactly which changes it was built on.
+// real acceptors and proposers. Changes are numbered as they begin. Each adds its number to the
+// list that it's handed, unless it's a read or a compare-and-set that doesn't match. So a value
+// shows exactly which changes altered it.
 //
 // This file has no `pub module` line, so the package's users can't import it.
 
-import ./model/cluster { Cluster, Report, commits_are_in_line }
+import ./model/cluster { Cluster, Report, commits_are_in_line, later_commit_builds_on }
 
 // Of any two committed changes, one was handed a value that was built on the other's result.
 pub proof fn commits_form_one_history(cluster: Cluster, first: Report, second: Report) {
@@ -23,14 +24,19 @@ pub proof fn later_changes_see_commits(cluster: Cluster, first: Report, second: 
     a.after.is_prefix_of(b.before)
   }
 
-  commits_are_in_line(cluster, first, second)
+  later_commit_builds_on(cluster, first, second)
 }
 
 // A committed value is the change's own result, and no change was applied to it twice.
 pub proof fn no_change_is_applied_twice(cluster: Cluster, report: Report) {
   require cluster.reports.has(report)
   claim if report.outcome is :committed(commit) {
-    commit.after == commit.before + [report.change] and commit.after.all_distinct(change => change)
+    commit.after.all_distinct(change => change)
+      and if report.kind.alters(commit.before) {
+        commit.after == commit.before + [report.change]
+      } else {
+        commit.after == commit.before
+      }
   }
 }
 

@@ -7,7 +7,7 @@ import ../messages { Ballot, Proposal, Reply, Request }
 import ../proposer { Commit, Outcome }
 import ../quorums { Quorums, quorums_overlap }
 import ./acceptors { Acceptors, is_kept }
-import ./machines { AcceptorMachine, History, ProposerMachine, Save, ballot_of, reaches }
+import ./machines { AcceptorMachine, History, Kind, ProposerMachine, Save, ballot_of, reaches }
 
 // An accept request that went out for a change, and the prepare round behind it.
 pub data Sent { change: Int, proposal: Proposal<History>, promisers: List<Bool>, base: Ballot? }
@@ -15,6 +15,7 @@ pub data Sent { change: Int, proposal: Proposal<History>, promisers: List<Bool>,
 // An outcome that a user was given.
 pub data Report {
   change: Int,
+  kind: Kind,
   outcome: Outcome<History>,
   // Changes with this number or a higher one began after the report.
   begun: Size,
@@ -27,6 +28,8 @@ pub type Cluster {
   quorums: Quorums,
   pub readonly acceptors: Acceptors,
   proposers: List<ProposerMachine>,
+  // The ballot of every prepare request that has gone out.
+  prepares: List<Ballot>,
   pub readonly sent: Map<Ballot, Sent>,
   pub readonly reports: List<Report>,
   // The number of changes that have begun, which is also the next one's number.
@@ -80,6 +83,22 @@ pub type Cluster {
   }
   claim every report in @reports { is_chosen(report, @quorums, @acceptors.replies) }
   claim every report in @reports { is_backed(report, @sent) }
+  // A change's promises were all made after it began, so it can't miss what was committed by then.
+  claim every reply in @acceptors.replies {
+    if reply.answer is :promised(_) { @prepares.has(reply.ballot) }
+  }
+  claim every machine in @proposers { has_saved_prepares(machine, @prepares) }
+  claim every machine in @proposers {
+    every report in @reports { has_fresh_promises(machine, report, @acceptors.replies) }
+  }
+  claim every report in @reports {
+    every ballot, entry in @sent { had_fresh_promises(ballot, entry, report) }
+  }
+  // A commit's result is one that its own change sent.
+  claim every machine in @proposers { has_sent_attempts(machine, @sent) }
+  claim every report in @reports {
+    if report.outcome is :committed(commit) { is_sent_by(report.change, commit, @sent) }
+  }
   // No ballot gets a second proposal, so `sent` has every accept request that ever went out.
   claim every method {
     every ballot, entry in old @sent { identical(@sent.get(ballot), some(entry)) }
@@ -90,27 +109,30 @@ pub fn Cluster.new(quorums: Quorums, proposer_count: Size) -> Cluster {
     quorums,
     acceptors: Acceptors(quorums.acceptor_count),
     proposers: List.filled_by(proposer_count, id => ProposerMachine(id, quorums)),
+    prepares: [],
     sent: Map(),
     reports: [],
     begun: 0,
   }
 }
 
-// A prepare request with any ballot at all may reach an acceptor, so none needs to be kept.
-pub fn Cluster.begin(edit self, id: Size, save: Save) {
+pub fn Cluster.begin(edit self, id: Size, kind: Kind, save: Save) {
   require id < @proposers.size
 
-  if @proposers[id].begin(@begun, save) is not none { @begun += 1 }
+  request = @proposers[id].begin(@begun, kind, save) else return
+  @prepares.push(request.ballot())
+  @begun += 1
 }
 
 pub fn Cluster.retry(edit self, id: Size, save: Save) {
   require id < @proposers.size
 
-  _ = @proposers[id].retry(save)
+  request = @proposers[id].retry(save) else return
+  @prepares.push(request.ballot())
 }
 
 pub fn Cluster.deliver_prepare(edit self, id: Size, ballot: Ballot, save: Save) {
-  require id < @acceptors.machines.size
+  require id < @acceptors.machines.size, @prepares.has(ballot)
 
   @acceptors.deliver(id, :prepare(ballot), save)
 }
@@ -135,7 +157,14 @@ pub fn Cluster.deliver_reply(edit self, id: Size, at: Size, declines: Bool) {
       @sent[proposal.ballot] = Sent { change, proposal, promisers: votes, base }
     }
     :done(outcome) => {
-      @reports.push(Report { change, outcome, begun: @begun, ballot: reply.ballot, voters: votes })
+      @reports.push(Report {
+        change,
+        kind: @proposers[id].kind,
+        outcome,
+        begun: @begun,
+        ballot: reply.ballot,
+        voters: votes,
+      })
     }
     :send(:prepare(_)) | :wait | :outbid => {}
   }
@@ -147,6 +176,7 @@ pub fn Cluster.give_up(edit self, id: Size) {
   outcome = @proposers[id].give_up() else return
   @reports.push(Report {
     change: @proposers[id].change,
+    kind: @proposers[id].kind,
     outcome,
     begun: @begun,
     ballot: @proposers[id].running.ballot,

@@ -16,21 +16,39 @@ fn Cluster.run(edit self, id: Size, prepares: [Size], accepts: [Size]) {
 
 test "the model reaches each outcome, through crashes and a retry" {
   var cluster = Cluster(Quorums.majority(3), proposer_count: 2)
-  cluster.begin(0, :works)
+  cluster.begin(0, :append, :works)
   cluster.give_up(0)
 
-  cluster.begin(1, :works)
+  cluster.begin(1, :append, :works)
   cluster.run(1, prepares: [0, 1], accepts: [1])
   cluster.give_up(1)
   cluster.crash_proposer(1, version: 0)
   cluster.crash_acceptor(1, version: 0)
 
-  cluster.begin(0, :fails_in_doubt)
-  cluster.begin(0, :works)
+  cluster.begin(0, :append, :fails_in_doubt)
+  cluster.begin(0, :append, :works)
   cluster.run(0, prepares: [1, 2], accepts: [2])
   cluster.retry(0, :works)
   cluster.run(0, prepares: [0, 2], accepts: [0, 1])
 
   expect cluster.reports.map(report => report.outcome)
     == [:unapplied, :uncertain, :committed(Commit { before: [1], after: [1, 2] })]
+}
+
+test "the model reaches a read, and a compare-and-set that matches and one that doesn't" {
+  var cluster = Cluster(Quorums.majority(3), proposer_count: 2)
+  cluster.begin(0, :compare_and_set([]), :works)
+  cluster.run(0, prepares: [0, 1], accepts: [0])
+  cluster.begin(1, :compare_and_set([]), :works)
+  cluster.run(1, prepares: [0, 2], accepts: [1, 2])
+  cluster.retry(0, :works)
+  cluster.run(0, prepares: [0, 1], accepts: [0, 1])
+  cluster.begin(1, :read, :works)
+  cluster.run(1, prepares: [1, 2], accepts: [1, 2])
+
+  expect cluster.reports.map(report => (report.change, report.outcome)) == [
+    (1, :committed(Commit { before: [0], after: [0] })),
+    (0, :committed(Commit { before: [], after: [0] })),
+    (2, :committed(Commit { before: [0], after: [0] })),
+  ]
 }

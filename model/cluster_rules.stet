@@ -147,17 +147,25 @@ spec fn is_history(value: History, begun: Int) -> Bool {
   value.all_distinct(change => change) and every change in value { change < begun }
 }
 
-spec fn adds(commit: Commit<History>, change: Int) -> Bool {
-  commit.after == commit.before + [change]
+// Whether a change of this number and kind computes this commit, from a value that it isn't in yet.
+spec fn computes(change: Int, kind: Kind, commit: Commit<History>) -> Bool {
+  not commit.before.has(change)
+    and if kind.alters(commit.before) {
+      commit.after == commit.before + [change]
+    } else {
+      commit.after == commit.before
+    }
 }
 
 spec fn has_own_attempts(machine: ProposerMachine) -> Bool {
   attempts = machine.running.attempts
-  (every _, commit in attempts { adds(commit, machine.change) }) and match machine.running.phase {
-    :idle => attempts.is_empty()
-    :preparing(_) => true
-    :accepting(commit) => adds(commit, machine.change) and not attempts.is_empty()
-  }
+  (every _, commit in attempts { computes(machine.change, machine.kind, commit) })
+    and match machine.running.phase {
+      :idle => attempts.is_empty()
+      :preparing(_) => true
+      :accepting(commit) =>
+        computes(machine.change, machine.kind, commit) and not attempts.is_empty()
+    }
 }
 
 spec fn involves(entry: Sent, change: Int) -> Bool {
@@ -176,10 +184,64 @@ spec fn is_traceable(entry: Sent, machine: ProposerMachine) -> Bool {
 
 spec fn is_own_commit(report: Report) -> Bool {
   if report.outcome is :committed(commit) {
-    adds(commit, report.change) and is_history(commit.after, report.begun)
+    computes(report.change, report.kind, commit) and is_history(commit.after, report.begun)
   } else {
     true
   }
+}
+
+spec fn has_saved_prepares(machine: ProposerMachine, prepares: [Ballot]) -> Bool {
+  every ballot in prepares {
+    if ballot.proposer == machine.running.ballot.proposer {
+      ballot.round <= machine.storage.durable
+    }
+  }
+}
+
+// Whether this is a report of a commit, and was made before that change began.
+spec fn committed_before(report: Report, change: Int) -> Bool {
+  report.outcome is :committed(_) and report.begun <= change
+}
+
+// If a commit came before this proposer's change, its voters promise this proposer no lower ballot.
+spec fn has_fresh_promises(
+  machine: ProposerMachine,
+  report: Report,
+  replies: [Reply<History>],
+) -> Bool {
+  every reply in replies {
+    if machine.running.is_busy()
+        and committed_before(report, machine.change)
+        and reply.answer is :promised(_)
+        and reply.ballot == machine.running.ballot
+        and report.voters.get(reply.acceptor) is some(true) {
+      report.ballot <= reply.ballot
+    }
+  }
+}
+
+// The same, of the promises behind a proposal that has been sent.
+spec fn had_fresh_promises(ballot: Ballot, entry: Sent, report: Report) -> Bool {
+  every id, vote in entry.promisers {
+    if committed_before(report, entry.change) and vote and report.voters.get(id) is some(true) {
+      report.ballot <= ballot
+    }
+  }
+}
+
+spec fn is_sent_by(change: Int, commit: Commit<History>, sent: Map<Ballot, Sent>) -> Bool {
+  any _, entry in sent {
+    entry.change == change and entry.proposal.value == commit.after
+  }
+}
+
+spec fn has_sent_attempts(machine: ProposerMachine, sent: Map<Ballot, Sent>) -> Bool {
+  (every _, commit in machine.running.attempts { is_sent_by(machine.change, commit, sent) })
+    and if machine.running.phase is :accepting(commit) {
+      is_sent_by(machine.change, commit, sent)
+    } else {
+      true
+    }
 }
 
 // The heart of Paxos: once a quorum has accepted a ballot, every later proposal builds on its
@@ -210,6 +272,23 @@ pub proof fn commits_are_in_line(cluster: Cluster, first: Report, second: Report
       later_builds_on(cluster, first, second.ballot)
     } else {
       later_builds_on(cluster, second, first.ballot)
+    }
+  }
+}
+
+// This doesn't rest on the second change adding its number, so it holds of a read too.
+pub proof fn later_commit_builds_on(cluster: Cluster, first: Report, second: Report) {
+  require cluster.reports.has(first), cluster.reports.has(second), second.change >= first.begun
+  claim if first.outcome is :committed(a) and second.outcome is :committed(b) {
+    a.after.is_prefix_of(b.after)
+  }
+
+  if first.outcome is :committed(a) {
+    prove every ballot, entry in cluster.sent {
+      if entry.change == second.change { a.after.is_prefix_of(entry.proposal.value) }
+    } by {
+      quorums_overlap(cluster.quorums, entry.promisers, first.voters)
+      later_builds_on(cluster, first, ballot)
     }
   }
 }

@@ -5,8 +5,19 @@ import ../messages { Ballot, Proposal, Reply, Request, Round }
 import ../proposer { Next, Outcome, Proposer }
 import ../quorums { AcceptorId, Quorums }
 
-// The model's value is the list of the changes that made it, each by its number.
+// The model's value is the list of the changes that altered it, each by its number.
 pub type History = List<Int>
+
+// A change either adds its own number to the value that it's handed, or returns that as it is.
+pub type Kind = append | read | compare_and_set(History)
+
+pub fn Kind.alters(self, history: History) -> Bool {
+  match self {
+    :append => true
+    :read => false
+    :compare_and_set(expected) => history == expected
+  }
+}
 
 // A save that a crash interrupts is one that fails, followed by a restart.
 pub type Save = works | fails_in_doubt
@@ -66,6 +77,7 @@ pub type ProposerMachine {
   pub readonly storage: Storage<Round>,
   // The number of the change that it's making, or made last.
   pub readonly change: Int,
+  pub readonly kind: Kind,
 }
   claim @running.initial.is_empty()
   claim @running.ballot.round >= @storage.durable
@@ -78,15 +90,17 @@ pub fn ProposerMachine.new(id: Int, quorums: Quorums) -> ProposerMachine {
     running: Proposer.new(id, quorums, [], saved_round: 0),
     storage: Storage { durable: 0 },
     change: 0,
+    kind: :append,
   }
 }
 
 // Each of the next four returns none if the proposer's call failed.
-pub fn ProposerMachine.begin(edit self, change: Int, save: Save) -> Request<History>? {
+pub fn ProposerMachine.begin(edit self, change: Int, kind: Kind, save: Save) -> Request<History>? {
   claim result is none | some(:prepare(_))
 
   request = @running.begin(round => @storage.write(round, save)) catch _ { return none }
   @change = change
+  @kind = kind
   request
 }
 
@@ -96,12 +110,15 @@ pub fn ProposerMachine.retry(edit self, save: Save) -> Request<History>? {
   @running.retry(round => @storage.write(round, save)) catch _ { return none }
 }
 
-// A change adds its own number to the value that it's handed, or else declines to compute one.
+// A change of any kind may decline to compute a value.
 pub fn ProposerMachine.receive(edit self, reply: Reply<History>, declines: Bool) -> Next<History>? {
+  claim result is not some(:send(:prepare(_)))
+
   change = @change
+  kind = @kind
   @running.receive(reply, history => {
     if declines { fail Declined {} }
-    history + [change]
+    if kind.alters(history) { history + [change] } else { history }
   }) catch _ {
     return none
   }
