@@ -19,6 +19,8 @@
 5. Quorum settings are refused unless every prepare quorum overlaps every accept quorum.
 6. Nothing is sent before what it depends on has been saved, so a crash breaks none of these rules.
 7. A build reads the messages and saved acceptors of earlier builds as they were meant.
+8. A change that commits with the value unaltered, as a compare-and-set does when it doesn't match,
+   has no effect, whatever it computed in its other rounds.
 
 ## Other rules
 - A proposer makes one change at a time. `begin` fails with `busy` during one, and `retry` and

@@ -5,7 +5,9 @@
 //
 // This file has no `pub module` line, so the package's users can't import it.
 
-import ./model/cluster { Cluster, Report, commits_are_in_line, later_commit_builds_on }
+import ./model/cluster {
+  Cluster, Report, commits_are_in_line, later_commit_builds_on, stays_out_of_commit,
+}
 
 // Of any two committed changes, one was handed a value that was built on the other's result.
 pub proof fn commits_form_one_history(cluster: Cluster, first: Report, second: Report) {
@@ -38,6 +40,16 @@ pub proof fn no_change_is_applied_twice(cluster: Cluster, report: Report) {
         commit.after == commit.before
       }
   }
+}
+
+// If a compare-and-set is reported as not matching, it's in no committed value, before or since,
+// even if it matched in another of its rounds and that value was sent.
+pub proof fn failed_comparisons_set_nothing(cluster: Cluster, report: Report, other: Report) {
+  require cluster.reports.has(report), cluster.reports.has(other)
+  require report.outcome is :committed(commit) and not report.kind.alters(commit.before)
+  claim if other.outcome is :committed(seen) { not seen.after.has(report.change) }
+
+  stays_out_of_commit(cluster, report, other)
 }
 
 // If a change was reported as unapplied, no accept request for it has gone out, before or since. It

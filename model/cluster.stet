@@ -99,6 +99,20 @@ pub type Cluster {
   claim every report in @reports {
     if report.outcome is :committed(commit) { is_sent_by(report.change, commit, @sent) }
   }
+  // A change only enters a value by a proposal of its own, and a commit accounts for all of those.
+  claim every _, entry in @sent { adds_only_own_change(entry, @sent) }
+  claim every machine in @proposers {
+    every ballot, entry in @sent {
+      if is_making(machine, entry.change) { ballot.proposer == machine.running.ballot.proposer }
+    }
+  }
+  claim every report in @reports {
+    every ballot, entry in @sent {
+      if report.outcome is :committed(_) and entry.change == report.change {
+        ballot <= report.ballot
+      }
+    }
+  }
   // No ballot gets a second proposal, so `sent` has every accept request that ever went out.
   claim every method {
     every ballot, entry in old @sent { identical(@sent.get(ballot), some(entry)) }
@@ -148,13 +162,34 @@ pub fn Cluster.deliver_reply(edit self, id: Size, at: Size, declines: Bool) {
 
   reply = @acceptors.replies[at]
   change = @proposers[id].change
-  base = base_of(@proposers[id], reply)?.ballot
+  base = base_of(@proposers[id], reply)
   var votes = copy @proposers[id].running.votes
   votes[reply.acceptor] = true
   next = @proposers[id].receive(reply, declines) else return
   match next {
     :send(:accept(proposal)) => {
-      @sent[proposal.ballot] = Sent { change, proposal, promisers: votes, base }
+      // The proposal only adds this proposer's change, so its lineage is still true for the others.
+      prove was_sent(base, @sent)
+      prove has_true_lineage(proposal, @proposers[id])
+      prove if base is some(found) {
+        found.value.is_prefix_of(proposal.value)
+          and every number in proposal.value { number == change or found.value.has(number) }
+      }
+
+      prove every other, machine in @proposers {
+        if other != id { has_true_lineage(proposal, machine) }
+      } by {
+        prove not is_making(machine, change)
+        prove has_own_attempts(machine)
+        prove if base is some(found) {
+          has_true_lineage(found, machine)
+            and proposal.lineage.get(other) == found.lineage.get(other)
+        } else {
+          proposal.lineage.get(other) is none
+        }
+      }
+
+      @sent[proposal.ballot] = Sent { change, proposal, promisers: votes, base: base?.ballot }
     }
     :done(outcome) => {
       @reports.push(Report {

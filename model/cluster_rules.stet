@@ -102,7 +102,7 @@ spec fn knows_sent(machine: ProposerMachine, sent: Map<Ballot, Sent>) -> Bool {
     :idle => true
     :preparing(latest) =>
       was_sent(latest, sent) and reaches(machine.running.ballot, ballot_of(latest))
-    :accepting(commit) => is_part_of(commit, machine.running.ballot, sent)
+    :accepting(commit) => is_part_of(machine.change, commit, machine.running.ballot, sent)
   }
 }
 
@@ -117,11 +117,25 @@ spec fn is_chosen(report: Report, quorums: Quorums, replies: [Reply<History>]) -
 }
 
 spec fn is_backed(report: Report, sent: Map<Ballot, Sent>) -> Bool {
-  if report.outcome is :committed(commit) { is_part_of(commit, report.ballot, sent) } else { true }
+  if report.outcome is :committed(commit) {
+    is_part_of(report.change, commit, report.ballot, sent)
+  } else {
+    true
+  }
 }
 
-spec fn is_part_of(commit: Commit<History>, ballot: Ballot, sent: Map<Ballot, Sent>) -> Bool {
-  sent.get(ballot) is some(entry) and commit.after.is_prefix_of(entry.proposal.value)
+spec fn is_part_of(
+  change: Int,
+  commit: Commit<History>,
+  ballot: Ballot,
+  sent: Map<Ballot, Sent>,
+) -> Bool {
+  sent.get(ballot) is some(entry) and is_decided_by(entry.proposal.value, change, commit)
+}
+
+// Whether a value builds on this commit, and only has the change if the commit does.
+spec fn is_decided_by(value: History, change: Int, commit: Commit<History>) -> Bool {
+  commit.after.is_prefix_of(value) and (commit.after.has(change) or not value.has(change))
 }
 
 // Whether a proposal's lineage tells this proposer the truth.
@@ -129,7 +143,7 @@ spec fn has_true_lineage(proposal: Proposal<History>, machine: ProposerMachine) 
   if proposal.lineage.get(machine.running.ballot.proposer) is some(round) {
     has_used(machine, round)
       and if machine.running.attempts.get(round) is some(commit) {
-        commit.after.is_prefix_of(proposal.value)
+        is_decided_by(proposal.value, machine.change, commit)
       } else {
         true
       }
@@ -244,6 +258,15 @@ spec fn has_sent_attempts(machine: ProposerMachine, sent: Map<Ballot, Sent>) -> 
     }
 }
 
+spec fn adds_only_own_change(entry: Sent, sent: Map<Ballot, Sent>) -> Bool {
+  every change in entry.proposal.value {
+    change == entry.change
+      or (entry.base is some(base)
+        and sent.get(base) is some(earlier)
+        and earlier.proposal.value.has(change))
+  }
+}
+
 // The heart of Paxos: once a quorum has accepted a ballot, every later proposal builds on its
 // value.
 proof fn later_builds_on(cluster: Cluster, chosen: Report, later: Ballot) {
@@ -289,6 +312,35 @@ pub proof fn later_commit_builds_on(cluster: Cluster, first: Report, second: Rep
     } by {
       quorums_overlap(cluster.quorums, entry.promisers, first.voters)
       later_builds_on(cluster, first, ballot)
+    }
+  }
+}
+
+// If a change commits without altering the value, no later proposal has it either.
+proof fn stays_out(cluster: Cluster, chosen: Report, later: Ballot) {
+  require cluster.reports.has(chosen), cluster.sent.has(later), later >= chosen.ballot
+  require chosen.outcome is :committed(commit) and not commit.after.has(chosen.change)
+  claim not cluster.sent[later].proposal.value.has(chosen.change)
+  decreases (later.round, later.proposer)
+
+  if later != chosen.ballot {
+    entry = cluster.sent[later]
+    quorums_overlap(cluster.quorums, entry.promisers, chosen.voters)
+    prove reaches(entry.base, chosen.ballot)
+    if entry.base is some(base) { stays_out(cluster, chosen, base) }
+  }
+}
+
+pub proof fn stays_out_of_commit(cluster: Cluster, first: Report, second: Report) {
+  require cluster.reports.has(first), cluster.reports.has(second)
+  require first.outcome is :committed(a) and not a.after.has(first.change)
+  claim if second.outcome is :committed(b) { not b.after.has(first.change) }
+
+  if second.outcome is :committed(_) {
+    if first.ballot <= second.ballot {
+      stays_out(cluster, first, second.ballot)
+    } else {
+      later_builds_on(cluster, second, first.ballot)
     }
   }
 }
