@@ -52,3 +52,22 @@ test "the model reaches a read, and a compare-and-set that matches and one that 
     (2, :committed(Commit { before: [0], after: [0] })),
   ]
 }
+
+test "the model goes on after a failed save, a restart from it, and a change that declines" {
+  var cluster = Cluster(Quorums.majority(1), proposer_count: 1)
+  cluster.give_up(0)
+  cluster.begin(0, :append, :works)
+  cluster.retry(0, :fails_in_doubt)
+  ballot = cluster.proposers[0].running.ballot
+  cluster.deliver_prepare(0, ballot, :fails_in_doubt)
+  cluster.crash_acceptor(0, version: 0)
+  expect cluster.acceptors.machines[0].running.promised == ballot
+  expect cluster.acceptors.replies.is_empty()
+
+  cluster.deliver_prepare(0, ballot, :works)
+  cluster.deliver_reply(0, at: 0, declines: true)
+  expect cluster.sent.is_empty()
+  cluster.run(0, prepares: [0], accepts: [0])
+  expect cluster.reports.map(report => report.outcome)
+    == [:committed(Commit { before: [], after: [0] })]
+}

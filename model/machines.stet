@@ -113,6 +113,7 @@ pub fn ProposerMachine.retry(edit self, save: Save) -> Request<History>? {
 // A change of any kind may decline to compute a value.
 pub fn ProposerMachine.receive(edit self, reply: Reply<History>, declines: Bool) -> Next<History>? {
   claim result is not some(:send(:prepare(_)))
+  claim if not declines and reply.acceptor < @running.quorums.acceptor_count { result is not none }
 
   change = @change
   kind = @kind
