@@ -5,9 +5,14 @@
 //
 // This file has no `pub module` line, so the package's users can't import it.
 
+import bytes
+import json
+import ./acceptor { Acceptor }
+import ./messages { Reply, Request }
 import ./model/cluster {
   Cluster, Report, commits_are_in_line, later_commit_builds_on, stays_out_of_commit,
 }
+import ./model/machines { History }
 
 // Of any two committed changes, one was handed a value that was built on the other's result.
 pub proof fn commits_form_one_history(cluster: Cluster, first: Report, second: Report) {
@@ -64,4 +69,18 @@ pub proof fn unapplied_changes_leave_no_trace(cluster: Cluster, report: Report) 
   claim every other in cluster.reports {
     if other.outcome is :committed(commit) { not commit.after.has(report.change) }
   }
+}
+
+// The model keeps messages and saved acceptors as values. Writing and reading them loses nothing.
+pub proof fn formats_lose_nothing(
+  acceptor: Acceptor<History>,
+  request: Request<History>,
+  reply: Reply<History>,
+) {
+  claim bytes.try_decode<Acceptor<History>>(bytes.encode(acceptor)) == acceptor
+  claim bytes.try_decode<Request<History>>(bytes.encode(request)) == request
+  claim bytes.try_decode<Reply<History>>(bytes.encode(reply)) == reply
+  claim json.try_decode<Acceptor<History>>(json.encode(acceptor)) == acceptor
+  claim json.try_decode<Request<History>>(json.encode(request)) == request
+  claim json.try_decode<Reply<History>>(json.encode(reply)) == reply
 }

@@ -26,6 +26,31 @@ test "a restored acceptor answers as the original does" (requests: List<Request<
   }
 }
 
+// A register that says who holds a lock has such a value.
+test "a value that's none isn't mistaken for no proposal" (request: Request<Text?>) {
+  var acceptor = Acceptor<Text?>.new(1)
+  _ = acceptor.handle(request, _ => {})
+  reply = acceptor.handle(:prepare(request.ballot()), _ => {})
+  expect bytes.try_decode<Acceptor<Text?>>(bytes.encode(acceptor)) == acceptor
+  expect json.try_decode<Acceptor<Text?>>(json.encode(acceptor)) == acceptor
+  expect bytes.try_decode<Reply<Text?>>(bytes.encode(reply)) == reply
+  expect json.try_decode<Reply<Text?>>(json.encode(reply)) == reply
+}
+
+test "a saved acceptor that was cut short can't be read" (request: Request<Config>) {
+  var acceptor = Acceptor<Config>.new(1)
+  _ = acceptor.handle(request, _ => {})
+  in_bytes = bytes.encode(acceptor)
+  for size in 0..in_bytes.size {
+    expect bytes.try_decode<Acceptor<Config>>(in_bytes[..size]) is none
+  }
+
+  in_json = json.encode(acceptor)
+  for size in 0..in_json.size {
+    expect json.try_decode<Acceptor<Config>>(in_json.first_bytes(size)) is none
+  }
+}
+
 test "an acceptor that accepted more than it promised can't be read" {
   ballot = Ballot { round: 2, proposer: 7 }
   var acceptor = Acceptor<Config>.new(1)
