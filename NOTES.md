@@ -29,7 +29,8 @@
   failure is passed on and the change is still in progress.
 - Once a change's value has been sent, giving up on it is `uncertain`, even if every acceptor refused
   it or it was only a read.
-- `outbid` is reported at most once in a round, and that round may still succeed.
+- `outbid` is reported at most once in a round, and that round may still succeed. A refusal that comes
+  between changes gets `wait`, and the next change outbids it.
 - An acceptor saves before every reply but a refusal, even if the request is a repeat.
 - Quorum settings are also refused if a round could never finish, or a group names an acceptor that
   doesn't exist. A reply from such an acceptor fails with `unknown_acceptor`.

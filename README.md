@@ -63,27 +63,51 @@ outages. `stet run demo/main.stet` runs it, and keeps its files in tmp/demo.
   its old id. `Request`, `Reply` and `Acceptor` can be written as bytes or JSON if your value can.
 - **Those three record your value's version** (`stet doc HOW.migrate`), so an upgraded machine calls
   your `upgrade`, and an older one can't read a newer value. If you put one inside a type of your own,
-  that type's line needs `is_saved = true` too.
+  that type's line needs `is_saved = true` too. In JSON, raise the version even to add a field, or an
+  older acceptor would drop that field from a value that it accepts.
 - **Every proposer needs its own id, and the same quorum settings.** The package can't check either.
 
 ## What's proved
-Quorum settings are only allowed if every prepare quorum overlaps every accept quorum.
-
-The rest is proved in [proved.stet](proved.stet), of a model that runs the real acceptors and
-proposers. It has any number of each and any allowed quorums. Its messages can be lost, repeated,
-reordered or misdirected, its saves can fail, and its machines can crash and restart.
+**Of a whole cluster,** in [proved.stet](proved.stet). Its model runs the real acceptors and
+proposers, with any number of each and any allowed quorums. Its messages can be lost, repeated,
+reordered or misdirected, its saves and changes can fail, and its machines can crash and restart. Its
+changes are any mix of writes, reads and compare-and-sets.
 - Committed changes form a single history: of any two, one was built on the other's result.
-- A change that begins after another was reported as committed builds on it.
-- No committed value has had a change applied to it twice.
+- A change that begins after another was reported as committed builds on it. So a read is never stale.
+- A commit's `after` is what its change computes from its `before`, and no committed value has had a
+  change applied to it twice.
+- A compare-and-set that's reported as not matching is in no committed value, even if it matched in
+  another of its rounds.
 - If a change is reported as unapplied, no acceptor is ever asked to accept it, and it's in no
   committed value.
 - An acceptor only promises or accepts once it has saved, and a proposer only uses a saved round.
 
-The model's value is a list to which each change adds its number. The package is generic, and can't
-look inside a value, but the proofs are only checked for that type.
+**Of each call:**
+- Quorum settings are only allowed if every prepare quorum overlaps every accept quorum. Any that do
+  are allowed, if each round can finish and they only name acceptors that exist. The quorums are then
+  just the ones that you asked for.
+- An acceptor only refuses a ballot that's below the one that it has promised.
+- A round goes on as soon as a quorum has agreed, unless `change` fails. Then the change is still in
+  progress, and the round keeps its promises.
+- `outbid` is only said during a change, and at most once in a round. A proposer's next round outbids
+  every refusal that it has been given since it started, even between changes.
+- A reply from an acceptor that doesn't exist fails, and changes nothing.
+- A message or an acceptor that's written as bytes or JSON reads back the same, in the same build.
+
+**Where the proofs stop.** The model's value is a list to which a write adds its number, and its
+proposers are numbered from 0. The package is generic, and can't look inside a value, but the proofs
+are only checked for that list and those changes. They assume what "Using it" asks of you: durable
+saves, no forged messages, and proposers with their own ids and the same settings.
 
 ## What's only tested
 - That changes do commit once faults and rivals stop. Rivals that retry without pausing can keep
   outbidding each other.
-- That quorums have the sizes or groups that you asked for, and that workable ones are allowed.
-- Writing and reading messages and acceptors, and the demo.
+- That a change is only `uncertain` if its value was sent, and which error each mistake gets.
+- That messages and saved acceptors are written and read as in earlier builds, on a sample of each
+  kind, and that they keep your value's version.
+- That a program can't copy a proposer, edit an acceptor or build its own quorums.
+- The demo.
+
+## What's checked at run time
+Quorum settings are checked as they're made. An acceptor that's read from bytes or JSON is refused if
+it has accepted more than it promised. There's no checksum, so other damage can go unnoticed.

@@ -56,3 +56,15 @@ test "a request keeps its value's version" {
 test "a reply keeps its value's version" {
   expect_kept(reply_with(old_config), reply_with(new_config))
 }
+
+data Envelope<V: Owned> { requests: List<Request<V>> }
+
+Envelope<V: Owned + Bytes<For>> is Bytes { is_saved = true }
+Envelope<V: Owned + Json> is Json { is_saved = true }
+
+test "a user's own message keeps the version too, if it says `is_saved`" {
+  expect_kept(
+    Envelope<OldConfig> { requests: [request_with(old_config)] },
+    Envelope<Config> { requests: [request_with(new_config)] },
+  )
+}
