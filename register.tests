@@ -190,6 +190,24 @@ test "a refused proposer is told once, and its retry outbids the highest rival" 
   expect a.finish(edit acceptors, retry, [0, 1]) == committed("", "a")
 }
 
+test "a writer that pauses before each retry isn't shut out by a reader that polls" {
+  var acceptors = Acceptors {}, a = Writer("a"), reader = Writer("r")
+  reader.letter = ""
+  var next: Next<Text> = :outbid
+  for _ in 0..10 {
+    // The reader polls once in each of the writer's pauses.
+    expect reader.finish(edit acceptors, reader.begin(), [0, 1]) == committed("", "")
+    prepare = if a.proposer.is_busy() { a.retry() } else { a.begin() }
+    _ = a.receive(acceptors.ask(0, prepare))
+    if a.receive(acceptors.ask(1, prepare)) is :send(accept) {
+      next = a.exchange(edit acceptors, accept, [0, 1])
+      break
+    }
+  }
+
+  expect next == committed("", "a")
+}
+
 test "a round can succeed after one acceptor has refused it" {
   var acceptors = Acceptors {}, a = Writer("a"), b = Writer("b")
   _ = acceptors.ask(0, b.begin())
