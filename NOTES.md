@@ -31,6 +31,9 @@
   it or it was only a read.
 - `outbid` is reported at most once in a round, and that round may still succeed. A refusal that comes
   between changes gets `wait`, and the next change outbids it.
+- Rounds skip numbers. A proposer bids 1 above the highest round that it knows of. Each time that it
+  follows an outbid round with another, its later bids leap 16 times as far, up to 2^20, until it
+  commits. That's how it gets past rivals that go on making changes while it pauses.
 - An acceptor saves before every reply but a refusal, even if the request is a repeat.
 - Quorum settings are also refused if a round could never finish, or a group names an acceptor that
   doesn't exist. A reply from such an acceptor fails with `unknown_acceptor`.

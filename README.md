@@ -100,8 +100,8 @@ are only checked for that list and those changes. They assume what "Using it" as
 saves, no forged messages, and proposers with their own ids and the same settings.
 
 ## What's only tested
-- That changes do commit once faults and rivals stop. Rivals that retry without pausing can keep
-  outbidding each other.
+- That changes do commit once faults stop, even if rivals go on making changes in a proposer's
+  pauses. Rivals whose rounds overlap can keep outbidding each other, so double the pause each time.
 - That a change is only `uncertain` if its value was sent, and which error each mistake gets.
 - That messages and saved acceptors are written and read as in earlier builds, on a sample of each
   kind, and that they keep your value's version.

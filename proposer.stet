@@ -46,6 +46,11 @@ internal type Phase<V: Owned> =
   // Holds what to report once a quorum has accepted.
   | accepting(Commit<V>)
 
+// How many rounds a proposer bids above the highest that it knows of. The limit is more changes
+// than rivals can save in any sensible pause, and still leaves room for 2^43 bids.
+const max_lead = 1 << 20
+type Lead = Int where 1 <= it <= max_lead
+
 // It can't be copied, since the copy would go on to use the same ballots.
 pub unique type Proposer<V: Owned> {
   internal readonly quorums: Quorums,
@@ -54,6 +59,8 @@ pub unique type Proposer<V: Owned> {
   internal readonly ballot: Ballot,
   // The highest ballot that it has used or heard of.
   highest: Ballot,
+  // The lead of its next round. It grows with each outbid round, until a change commits.
+  lead: Lead = 1,
   internal readonly phase: Phase<V>,
   // Says of each acceptor whether it has agreed to this phase's request.
   internal readonly votes: List<Bool>,
@@ -85,7 +92,10 @@ pub fn Proposer.is_busy(self) -> Bool { @phase is not :idle }
 // change has begun.
 pub fn Proposer.begin<V: Owned, E>(edit self, save: fn(Round) fails E) -> Request<V>
     fails ProposerError | E {
-  claim if succeeds { result is :prepare(ballot) and ballot > old @highest }
+  claim if succeeds {
+    result is :prepare(ballot) and is_next_bid(ballot, old @highest)
+  }
+
   claim if succeeds { @is_busy() and not (old self).is_busy() }
   claim if fails { identical(self, old self) }
 
@@ -98,7 +108,10 @@ pub fn Proposer.begin<V: Owned, E>(edit self, save: fn(Round) fails E) -> Reques
 // is still in progress, in its old round.
 pub fn Proposer.retry<V: Owned, E>(edit self, save: fn(Round) fails E) -> Request<V>
     fails ProposerError | E {
-  claim if succeeds { result is :prepare(ballot) and ballot > old @highest }
+  claim if succeeds {
+    result is :prepare(ballot) and is_next_bid(ballot, old @highest)
+  }
+
   claim if succeeds { @is_busy() and (old self).is_busy() }
   claim if fails { identical(self, old self) }
 
@@ -167,6 +180,7 @@ pub fn Proposer.receive<V: Owned + Copy, E>(
       :accepting(commit) = @phase else return :wait
       @votes[reply.acceptor] = true
       if not @quorums.is_accept_quorum(@votes) { return :wait }
+      @lead = 1
       :done(@end(:committed(commit)))
     }
   }
@@ -185,8 +199,13 @@ pub fn Proposer.give_up(edit self) -> Outcome<V> fails ProposerError {
 // A round is never used twice, even after a crash, or two values could share a ballot.
 fn Proposer.prepare<V: Owned, E>(edit self, save: fn(Round) fails E) -> Request<V>
     fails ProposerError | E {
-  round = @highest.round.checked_add(1) else fail ProposerError.out_of_rounds
+  if @highest.round == Int.max_value() { fail ProposerError.out_of_rounds }
+  round = @highest.round.saturating_add(@lead)
   save(round)
+
+  // Rivals go up a round with each change that they make while the caller pauses, so a fixed lead
+  // could lose every time. It has to grow faster than the pauses do, and those often double.
+  if @highest > @ballot { @lead = min(@lead * 16, max_lead) }
   @ballot.round = round
   @highest = @ballot
   @enter(:preparing(none))
@@ -236,6 +255,11 @@ fn Proposer.end(edit self, take outcome: Outcome<V>) -> Outcome<V> {
   @attempts.clear()
   @enter(:idle)
   outcome
+}
+
+// A bid wins over all that's known, but can't use up the rounds by leaping far beyond that.
+spec fn is_next_bid(ballot: Ballot, highest: Ballot) -> Bool {
+  ballot > highest and ballot.round - highest.round <= max_lead
 }
 
 fn later_of<V: Owned>(take first: Proposal<V>?, take second: Proposal<V>?) -> Proposal<V>? {

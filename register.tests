@@ -208,6 +208,24 @@ test "a writer that pauses before each retry isn't shut out by a reader that pol
   expect next == committed("", "a")
 }
 
+test "each outbid round makes the next bids leap further, up to a limit, until a commit" {
+  var acceptors = Acceptors {}, a = Writer("a")
+  var prepare = a.begin()
+  for lead in [1, 16, 256, 4096, 65_536, 1_048_576, 1_048_576] {
+    rival = Ballot { round: prepare.ballot().round + 5, proposer: 999 }
+    _ = acceptors.ask(0, :prepare(rival))
+    expect a.exchange(edit acceptors, prepare, [0]) == :outbid
+    expect a.proposer.retry(_ => fail DiskFull {}) fails DiskFull {}
+    prepare = a.retry()
+    expect prepare.ballot().round == rival.round + lead
+  }
+
+  expect a.finish(edit acceptors, prepare, [0, 1]) == committed("", "a")
+  expect a.begin().ballot().round == prepare.ballot().round + 1
+  expect a.retry().ballot().round == prepare.ballot().round + 2
+  expect a.retry().ballot().round == prepare.ballot().round + 3
+}
+
 test "a round can succeed after one acceptor has refused it" {
   var acceptors = Acceptors {}, a = Writer("a"), b = Writer("b")
   _ = acceptors.ask(0, b.begin())
@@ -329,6 +347,19 @@ test "a rival in the last round can't be outbid, and the change is still in prog
   expect a.exchange(edit acceptors, prepare, [0]) == :outbid
   expect a.retry() fails ProposerError.out_of_rounds
   expect a.finish(edit acceptors, prepare, [1, 2]) == committed("", "a")
+}
+
+test "a bid that would leap past the last round takes that round" {
+  var acceptors = Acceptors {}, a = Writer("a")
+  var prepare = a.begin()
+  for round in [50, Int.max_value() - 2] {
+    _ = acceptors.ask(0, :prepare(Ballot { round, proposer: 999 }))
+    expect a.exchange(edit acceptors, prepare, [0]) == :outbid
+    prepare = a.retry()
+  }
+
+  expect prepare.ballot().round == Int.max_value()
+  expect a.finish(edit acceptors, prepare, [0, 1]) == committed("", "a")
 }
 
 test "rounds never wrap around" {
