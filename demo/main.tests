@@ -24,3 +24,30 @@ test "a run after a power cut carries on from the last" {
   Disk.restart(each(0..9))
   expect run().last() == "Bo reads: committed, with primary lima and 5 workers"
 }
+
+fn committed_workers(outcome: Outcome<Config>) -> Int? {
+  :committed(commit) = outcome else return none
+  commit.after.workers
+}
+
+test "a change commits though one acceptor can't save" {
+  io.make_folders(folder)
+  var network = Network.start(), ann = Operator.start(1, Quorums.majority(acceptor_count))
+  Disk.denied = ["tmp/demo/acceptor-2"]
+  expect committed_workers(ann.update(edit network, add_worker)) == 2
+}
+
+test "a change whose retry can't be saved is uncertain, and the operator can make another" {
+  io.make_folders(folder)
+  var network = Network.start(), ann = Operator.start(1, Quorums.majority(acceptor_count))
+  network.loses_acceptances = true
+  outcome = ann.update(edit network, config => {
+    Disk.denied = ["tmp/demo/proposer-1"]
+    add_worker(config)
+  })
+
+  expect outcome == :uncertain
+  Disk.denied = []
+  network.loses_acceptances = false
+  expect committed_workers(ann.update(edit network, add_worker)) == 3
+}
