@@ -60,12 +60,15 @@ fn Operator.start(id: Int, quorums: Quorums) -> Operator {
   }
 }
 
-// Takes one change to its end.
+// Takes one change to its end. It only fails if the change couldn't begin.
 fn Operator.update(
   edit self,
   edit network: Network,
   change: fn(Config) -> Config,
 ) -> Outcome<Config> {
+  claim if fails { Network.send_to_all never called }
+  claim @proposer.is_busy() == old @proposer.is_busy()
+
   for attempt in 0..max_rounds {
     request = if attempt == 0 {
       @proposer.begin(round => save(@name, round))
