@@ -106,7 +106,7 @@ saves, no forged messages, and proposers with their own ids and the same setting
 - That messages and saved acceptors are written and read as in earlier builds, on a sample of each
   kind, and that they keep your value's version.
 - That a program can't copy a proposer, edit an acceptor or build its own quorums.
-- The demo.
+- The demo, except that it's proved to give an outcome for every change that it has sent.
 
 ## What's checked at run time
 Quorum settings are checked as they're made. An acceptor that's read from bytes or JSON is refused if

@@ -44,7 +44,12 @@ fn Network.start() -> Network {
 fn Network.send_to_all(edit self, request: Request<Config>) {
   for edit acceptor in @acceptors {
     if @cut_off.has(acceptor.id) { continue }
-    reply = acceptor.handle(request, next => save("acceptor-{next.id}", next))
+    reply = acceptor.handle(request, next => save("acceptor-{next.id}", next)) catch e {
+      // To the proposer, this is a lost request. The other acceptors may still make a quorum.
+      Log.line("acceptor {acceptor.id} can't save, so it doesn't reply: {e}")
+      continue
+    }
+
     if not (@loses_acceptances and reply.answer is :accepted) { @replies.push_back(reply) }
   }
 }
@@ -69,20 +74,29 @@ fn Operator.update(
   claim if fails { Network.send_to_all never called }
   claim @proposer.is_busy() == old @proposer.is_busy()
 
+  var request = @proposer.begin(round => save(@name, round))
+
+  // From here on the change may take effect, so the caller needs an outcome and not a failure.
   for attempt in 0..max_rounds {
-    request = if attempt == 0 {
-      @proposer.begin(round => save(@name, round))
-    } else {
+    if attempt > 0 {
       // The pause is random, so that rivals don't keep outbidding each other.
       _ = tasks.sleep(Duration.from_ms(Random.below(10 << attempt)))
-      @proposer.retry(round => save(@name, round))
+      request = @proposer.retry(round => save(@name, round)) catch e {
+        Log.line("{@name} can't retry: {e}")
+        break
+      }
     }
 
     network.send_to_all(request)
 
     // With a real network, wait for replies until a deadline.
     while network.replies.pop_front() is some(reply) {
-      match @proposer.receive(reply, change) {
+      next = @proposer.receive(reply, change) catch e {
+        Log.line("{@name} ignores a reply: {e}")
+        continue
+      }
+
+      match next {
         :wait | :outbid => {}
         :send(accept) => network.send_to_all(accept)
         :done(outcome) => return outcome
