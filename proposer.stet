@@ -96,7 +96,7 @@ pub fn Proposer.begin<V: Owned, E>(edit self, save: fn(Round) fails E) -> Reques
     result is :prepare(ballot) and is_next_bid(ballot, old @highest)
   }
 
-  claim if succeeds { @is_busy() and not (old self).is_busy() }
+  claim if succeeds { @phase is :preparing(_) and not (old self).is_busy() }
   claim if fails { identical(self, old self) }
 
   if @is_busy() { fail ProposerError.busy }
@@ -112,7 +112,7 @@ pub fn Proposer.retry<V: Owned, E>(edit self, save: fn(Round) fails E) -> Reques
     result is :prepare(ballot) and is_next_bid(ballot, old @highest)
   }
 
-  claim if succeeds { @is_busy() and (old self).is_busy() }
+  claim if succeeds { @phase is :preparing(_) and (old self).is_busy() }
   claim if fails { identical(self, old self) }
 
   if not @is_busy() { fail ProposerError.idle }
@@ -133,8 +133,15 @@ pub fn Proposer.receive<V: Owned + Copy, E>(
 
   // A change only ends when the caller is told so.
   claim @is_busy() == ((old self).is_busy() and not (succeeds and result is :done(_)))
-  claim if fails {
-    every id, vote in old @votes { not vote or @votes[id] }
+
+  // The votes are just those that this phase's request has had, so none is dropped or made up. A
+  // phase only ends when the caller is told so, even if `change` fails.
+  claim if succeeds and result is :send(_) {
+    @phase is :accepting(_) and not @votes.has(true)
+  } else if @is_busy() {
+    (@phase is :preparing(_)) == (old @phase is :preparing(_)) and every id, vote in @votes {
+      vote == (old @votes[id] or (id == reply.acceptor and (old self).is_vote(reply)))
+    }
   }
 
   // `:outbid` is only said when there's a change to retry, and once in a round. Every refusal is
@@ -255,6 +262,15 @@ fn Proposer.end(edit self, take outcome: Outcome<V>) -> Outcome<V> {
   @attempts.clear()
   @enter(:idle)
   outcome
+}
+
+// Whether a reply agrees to the request that this proposer is waiting on.
+spec fn Proposer.is_vote(self, reply: Reply<V>) -> Bool {
+  reply.ballot == @ballot and match @phase {
+    :idle => false
+    :preparing(_) => reply.answer is :promised(_)
+    :accepting(_) => reply.answer is :accepted
+  }
 }
 
 // A bid wins over all that's known, but can't use up the rounds by leaping far beyond that.

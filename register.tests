@@ -234,6 +234,21 @@ test "a round can succeed after one acceptor has refused it" {
   expect a.finish(edit acceptors, prepare, [1, 2]) == committed("", "a")
 }
 
+test "a refusal or a stale reply between two votes loses neither of them" {
+  var acceptors = Acceptors {}, a = Writer("a")
+  stale = acceptors.ask(2, a.begin())
+  prepare = a.retry()
+  _ = acceptors.ask(2, :prepare(Ballot { round: 50, proposer: 999 }))
+  expect a.exchange(edit acceptors, prepare, [0, 2]) == :outbid
+  expect a.receive(stale) == :wait
+  accept = a.prepare(edit acceptors, prepare, [1])
+
+  _ = acceptors.ask(2, :prepare(Ballot { round: 70, proposer: 999 }))
+  expect a.exchange(edit acceptors, accept, [0, 2]) == :wait
+  expect a.receive(stale) == :wait
+  expect a.exchange(edit acceptors, accept, [1]) == committed("", "a")
+}
+
 test "a change that a rival built on isn't applied again" {
   var acceptors = Acceptors {}, a = Writer("a"), b = Writer("b")
   accept = a.prepare(edit acceptors, a.begin(), [0, 1])
