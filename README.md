@@ -63,8 +63,10 @@ outages. `stet run demo/main.stet` runs it, and keeps its files in tmp/demo.
   its old id. `Request`, `Reply` and `Acceptor` can be written as bytes or JSON if your value can.
 - **Those three record your value's version** (`stet doc HOW.migrate`), so an upgraded machine calls
   your `upgrade`, and an older one can't read a newer value. If you put one inside a type of your own,
-  that type's line needs `is_saved = true` too. In JSON, raise the version even to add a field, or an
-  older acceptor would drop that field from a value that it accepts.
+  that type's line needs `is_saved = true` too.
+- **Read their JSON with `json.decode_saved`,** which refuses a field that it doesn't know, as bytes
+  do. `json.decode` and `json.try_decode` skip it, so an older machine would drop it from the value,
+  even in a read.
 - **Every proposer needs its own id, and the same quorum settings.** The package can't check either.
 
 ## What's proved
@@ -104,7 +106,7 @@ saves, no forged messages, and proposers with their own ids and the same setting
   pauses. Rivals whose rounds overlap can keep outbidding each other, so double the pause each time.
 - That a change is only `uncertain` if its value was sent, and which error each mistake gets.
 - That messages and saved acceptors are written and read as in earlier builds, on a sample of each
-  kind, and that they keep your value's version.
+  kind, that they keep your value's version, and that an unknown field is refused.
 - That a program can't copy a proposer, edit an acceptor or build its own quorums.
 - The demo, except that it's proved to give an outcome for every change that it has sent.
 

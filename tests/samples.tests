@@ -36,6 +36,7 @@ fn expect_written_as<T: Owned + Equal + Json + Bytes<bytes.Anywhere>>(
 ) {
   expect json.encode(value) == in_json
   expect json.try_decode<T>(in_json) == value
+  expect json.decode_saved<T>(in_json) == value
   expect codec.hex(bytes.encode(value)) == in_hex
   expect bytes.try_decode<T>(codec.from_hex(in_hex) else panic("a sample isn't hex")) == value
 }

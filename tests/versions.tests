@@ -40,6 +40,10 @@ fn expect_kept<Old: Owned + Json + Bytes<Anywhere>, New: Owned + Equal + Json + 
   expect json.try_decode<New>(json.encode(later)) == later
   expect json.try_decode<Old>(json.encode(later)) is none
 
+  expect json.decode_saved<New>(json.encode(earlier)) == later
+  expect json.decode_saved<New>(json.encode(later)) == later
+  expect json.decode_saved<Old>(json.encode(later)) fails
+
   expect bytes.try_decode<New>(bytes.encode(earlier)) == later
   expect bytes.try_decode<New>(bytes.encode(later)) == later
   expect bytes.try_decode<Old>(bytes.encode(later)) is none
@@ -67,4 +71,24 @@ test "a user's own message keeps the version too, if it says `is_saved`" {
     Envelope<OldConfig> { requests: [request_with(old_config)] },
     Envelope<Config> { requests: [request_with(new_config)] },
   )
+}
+
+// A later build added a field, and didn't raise the version.
+data WiderConfig is Bytes, Json { timeout: u32, retries: Int = 0 }
+
+// `json.decode` would skip the field, and the machine would pass the value on without it.
+fn expect_refused<Old: Owned + Json + Bytes<Anywhere>, New: Owned + Json + Bytes<Anywhere>>(
+  earlier: Old,
+  later: New,
+) {
+  expect json.decode_saved<Old>(json.encode(earlier)) succeeds
+  expect json.decode_saved<Old>(json.encode(later)) fails
+  expect bytes.try_decode<Old>(bytes.encode(later)) is none
+}
+
+test "bytes and `json.decode_saved` refuse a value with a field that they'd drop" {
+  wider = WiderConfig { timeout: 3, retries: 5 }
+  expect_refused(request_with(old_config), request_with(wider))
+  expect_refused(reply_with(old_config), reply_with(wider))
+  expect_refused(acceptor_with(old_config), acceptor_with(wider))
 }
