@@ -4,8 +4,17 @@
 - **Should a change that's outbid after its value was sent end as uncertain at once?** The spec allows
   it, but any two proposers at work would then leave their users guessing. Here the change goes on,
   finds out whether it took effect, and is only uncertain if the user gives up on it.
-- **Can the acceptors or the quorum settings change?** The spec doesn't say, so they can't. Every
-  proposer has to be given the same settings, and the package can't tell if one wasn't.
+- **Can the acceptors or the quorum settings change?** The spec doesn't say, so they can't.
+- **Should the package catch a machine that's set up wrongly?** Today it trusts its user, and each of
+  these can lose a committed change with no error. Catching them would change what's sent or saved.
+  - Two proposers have different quorum settings, or a message reaches another register's acceptor.
+    Each message could carry the register's name and settings.
+  - Two proposers share an id. Each run could add a random number to its ballots.
+  - An acceptor has lost its file, which the demo takes for a first run. Making a new acceptor could
+    be a separate step for an operator.
+  - A saved acceptor is damaged but can still be read. It could have a checksum.
+  - A user's own type holds a message and lacks `is_saved = true`, so an old value skips `upgrade`.
+    The value could be sent already encoded.
 - **Does anyone already run this package with a value whose type has `version = 2` or more?** Messages,
   and acceptors saved as bytes, used not to record the value's version. Those are now read as version
   1, so such a user would have to stop every machine to upgrade, and convert any such files. Nothing
@@ -37,6 +46,6 @@
 - An acceptor saves before every reply but a refusal, even if the request is a repeat.
 - Quorum settings are also refused if a round could never finish, or a group names an acceptor that
   doesn't exist. A reply from such an acceptor fails with `unknown_acceptor`.
-- Each proposal carries two numbers for every proposer id that has changed the value. So reuse ids,
-  with their saved rounds, and don't make a new one for each run.
+- Each proposal carries two numbers for every proposer id that has changed or even read the value. So
+  reuse ids, with their saved rounds, and don't make a new one for each run.
 - Rounds never wrap around. After the highest Int, `begin` and `retry` fail with `out_of_rounds`.

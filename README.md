@@ -42,7 +42,7 @@ outages. `stet run demo/main.stet` runs it, and keeps its files in tmp/demo.
 | `acceptor.handle(request, save)` | Calls `save` with the new acceptor, and then returns the reply. It goes to `reply.ballot.proposer`. |
 | `proposer.begin(save)` | Calls `save` with a round number, and then returns a request for every acceptor. |
 | `proposer.receive(reply, change)` | Calls `change` with the current value when it's time to. Says to `wait`, to `send` a request to every acceptor, that it's been `outbid`, or that it's `done`. |
-| `proposer.retry(save)` | Goes on with the same change in a higher round. Call it after a random pause, when outbid or when replies stop. |
+| `proposer.retry(save)` | Goes on with the same change in a higher round. Call it when outbid or when replies stop, after a random pause that doubles each time. |
 | `proposer.give_up()` | Ends the change now, and returns its outcome. |
 
 | Outcome | What it means |
@@ -58,12 +58,14 @@ outages. `stet run demo/main.stet` runs it, and keeps its files in tmp/demo.
 - **`retry` never applies a change twice,** but a new `begin` after `uncertain` can.
 - **Messages may be lost, late, repeated or reordered,** so you can send a request again. They
   mustn't be forged or damaged, or reach another register's machines.
-- **`save` has to be durable before it returns.** After a restart, carry on with the saved acceptor,
-  and pass the saved round to `Proposer.new`. A machine that has lost its state mustn't rejoin under
-  its old id. `Request`, `Reply` and `Acceptor` can be written as bytes or JSON if your value can.
-- **Those three record your value's version** (`stet doc HOW.migrate`), so an upgraded machine calls
-  your `upgrade`, and an older one can't read a newer value. If you put one inside a type of your own,
-  that type's line needs `is_saved = true` too.
+- **`save` has to be durable before it returns.** One that fails may still take effect, but never
+  over a later save, as a timed-out write to a remote store could. After a restart, carry on with the
+  saved acceptor, and pass the saved round to `Proposer.new`. A machine that has lost its state
+  mustn't rejoin under its old id.
+- **`Request`, `Reply` and `Acceptor` can be written as bytes or JSON** if your value can. They record
+  its version (`stet doc HOW.migrate`), so an upgraded machine calls your `upgrade`, and an older one
+  can't read a newer value. If you put one inside a type of your own, that type's line needs
+  `is_saved = true` too.
 - **Read their JSON with `json.decode_saved`,** which refuses a field that it doesn't know, as bytes
   do. `json.decode` and `json.try_decode` skip it, so an older machine would drop it from the value,
   even in a read.
@@ -99,11 +101,12 @@ changes are any mix of writes, reads and compare-and-sets.
 **Where the proofs stop.** The model's value is a list to which a write adds its number, and its
 proposers are numbered from 0. The package is generic, and can't look inside a value, but the proofs
 are only checked for that list and those changes. They assume what "Using it" asks of you: durable
-saves, no forged messages, and proposers with their own ids and the same settings.
+saves that land in order, no lost state, no forged or damaged messages, and proposers with their own
+ids and the same settings. Break any of those, and a committed change can be lost with no error.
 
 ## What's only tested
 - That changes do commit once faults stop, even if rivals go on making changes in a proposer's
-  pauses. Rivals whose rounds overlap can keep outbidding each other, so double the pause each time.
+  pauses. Rivals whose rounds overlap can keep outbidding each other, hence the random pause.
 - That a change is only `uncertain` if its value was sent, and which error each mistake gets.
 - That messages and saved acceptors are written and read as in earlier builds, on a sample of each
   kind, that they keep your value's version, and that an unknown field is refused.
