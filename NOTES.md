@@ -1,24 +1,7 @@
 # Notes
 
 ## Open questions
-- **Should a change that's outbid after its value was sent end as uncertain at once?** The spec allows
-  it, but any two proposers at work would then leave their users guessing. Here the change goes on,
-  finds out whether it took effect, and is only uncertain if the user gives up on it.
-- **Can the acceptors or the quorum settings change?** The spec doesn't say, so they can't.
-- **Should the package catch a machine that's set up wrongly?** Today it trusts its user, and each of
-  these can lose a committed change with no error. Catching them would change what's sent or saved.
-  - Two proposers have different quorum settings, or a message reaches another register's acceptor.
-    Each message could carry the register's name and settings.
-  - Two proposers share an id. Each run could add a random number to its ballots.
-  - An acceptor has lost its file, which the demo takes for a first run. Making a new acceptor could
-    be a separate step for an operator.
-  - A saved acceptor is damaged but can still be read. It could have a checksum.
-  - A user's own type holds a message and lacks `is_saved = true`, so an old value skips `upgrade`.
-    The value could be sent already encoded.
-- **Does anyone already run this package with a value whose type has `version = 2` or more?** Messages,
-  and acceptors saved as bytes, used not to record the value's version. Those are now read as version
-  1, so such a user would have to stop every machine to upgrade, and convert any such files. Nothing
-  changes for a value that has only had one version.
+None.
 
 ## Rules that must always hold
 1. Committed changes form a single history, each building on the one before.
@@ -34,8 +17,10 @@
 ## Other rules
 - A proposer makes one change at a time. `begin` fails with `busy` during one, and `retry` and
   `give_up` fail with `idle` outside one.
-- A change only ends when it commits or the user gives up. If `change` or a retry's `save` fails, the
-  failure is passed on and the change is still in progress.
+- A change only ends when it commits or the user gives up, even if it's outbid after its value was
+  sent. If `change` or a retry's `save` fails, the failure is passed on and the change is still in
+  progress.
+- A register's acceptors and quorum settings are fixed.
 - Once a change's value has been sent, giving up on it is `uncertain`, even if every acceptor refused
   it or it was only a read.
 - `outbid` is reported at most once in a round, and that round may still succeed. A refusal that comes
