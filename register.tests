@@ -190,6 +190,19 @@ test "a refused proposer is told once, and its retry outbids the highest rival" 
   expect a.finish(edit acceptors, retry, [0, 1]) == committed("", "a")
 }
 
+test "a proposer outbids a prepare request in its own name that it never sent" {
+  var acceptors = Acceptors {}
+  var a = Writer { proposer: Proposer.new(1, Quorums.majority(3), "", 0), letter: "A" }
+  expect a.finish(edit acceptors, a.begin(), [0, 1]) == committed("", "A")
+  for id in 0..3 {
+    _ = acceptors.ask(id, :prepare(Ballot { round: 50, proposer: 1 }))
+  }
+
+  a.letter = "B"
+  expect a.exchange(edit acceptors, a.begin(), [0]) == :outbid
+  expect a.finish(edit acceptors, a.retry(), [0, 1]) == committed("A", "AB")
+}
+
 test "a writer that pauses before each retry isn't shut out by a reader that polls" {
   var acceptors = Acceptors {}, a = Writer("a"), reader = Writer("r")
   reader.letter = ""

@@ -71,3 +71,22 @@ test "the model goes on after a failed save, a restart from it, and a change tha
   expect cluster.reports.map(report => report.outcome)
     == [:committed(Commit { before: [], after: [0] })]
 }
+
+test "the model goes on after a prepare request that no proposer sent" {
+  var cluster = Cluster(Quorums.majority(3), proposer_count: 2)
+  cluster.begin(1, :append, :works)
+  cluster.run(1, prepares: [0, 1], accepts: [0, 1])
+  for id in 0..3 {
+    cluster.deliver_prepare(id, Ballot { round: 50, proposer: 1 }, :works)
+  }
+
+  cluster.begin(1, :append, :works)
+  cluster.run(1, prepares: [0, 1], accepts: [])
+  cluster.retry(1, :works)
+  expect cluster.proposers[1].running.ballot.round == 51
+  cluster.run(1, prepares: [0, 1], accepts: [0, 1])
+  expect cluster.reports.map(report => report.outcome) == [
+    :committed(Commit { before: [], after: [0] }),
+    :committed(Commit { before: [0], after: [0, 1] }),
+  ]
+}
