@@ -75,9 +75,11 @@ outages. `stet run demo/main.stet` runs it, and keeps its files in tmp/demo.
 **Of a whole cluster,** in [proved.stet](proved.stet). Its model runs the real acceptors and
 proposers, with any number of each and any allowed quorums. Its messages can be lost, repeated,
 reordered or misdirected, its saves and changes can fail, and its machines can crash and restart. Its
-changes are any mix of writes, reads and compare-and-sets.
+changes are any mix of writes, reads and compare-and-sets. An acceptor may also get a stray prepare
+request, with any ballot, that no proposer sent.
 - Committed changes form a single history: of any two, one was built on the other's result.
 - A change that begins after another was reported as committed builds on it. So a read is never stale.
+  This rule alone assumes that there are no strays.
 - A commit's `after` is what its change computes from its `before`, and no committed value has had a
   change applied to it twice.
 - A compare-and-set that's reported as not matching is in no committed value, even if it matched in

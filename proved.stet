@@ -24,9 +24,12 @@ pub proof fn commits_form_one_history(cluster: Cluster, first: Report, second: R
   commits_are_in_line(cluster, first, second)
 }
 
-// A change that begins after another was reported as committed builds on it.
+// A change that begins after another was reported as committed builds on it. This is the only rule
+// that a stray prepare request can break, since a promise that was made before a read began could
+// let it miss a commit.
 pub proof fn later_changes_see_commits(cluster: Cluster, first: Report, second: Report) {
   require cluster.reports.has(first), cluster.reports.has(second), second.change >= first.begun
+  require not cluster.had_stray
   claim if first.outcome is :committed(a) and second.outcome is :committed(b) {
     a.after.is_prefix_of(b.before)
   }

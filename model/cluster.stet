@@ -30,6 +30,8 @@ pub type Cluster {
   proposers: List<ProposerMachine>,
   // The ballot of every prepare request that has gone out.
   prepares: List<Ballot>,
+  // Whether an acceptor has been given a prepare request that hadn't gone out.
+  pub readonly had_stray: Bool,
   pub readonly sent: Map<Ballot, Sent>,
   pub readonly reports: List<Report>,
   // The number of changes that have begun, which is also the next one's number.
@@ -83,16 +85,19 @@ pub type Cluster {
   }
   claim every report in @reports { is_chosen(report, @quorums, @acceptors.replies) }
   claim every report in @reports { is_backed(report, @sent) }
-  // A change's promises were all made after it began, so it can't miss what was committed by then.
+  // Without strays, a change's promises were all made after it began, so it can't miss what was
+  // committed by then. No other claim may depend on `had_stray`.
   claim every reply in @acceptors.replies {
-    if reply.answer is :promised(_) { @prepares.has(reply.ballot) }
+    if not @had_stray and reply.answer is :promised(_) { @prepares.has(reply.ballot) }
   }
   claim every machine in @proposers { has_saved_prepares(machine, @prepares) }
   claim every machine in @proposers {
-    every report in @reports { has_fresh_promises(machine, report, @acceptors.replies) }
+    every report in @reports {
+      @had_stray or has_fresh_promises(machine, report, @acceptors.replies)
+    }
   }
   claim every report in @reports {
-    every ballot, entry in @sent { had_fresh_promises(ballot, entry, report) }
+    every ballot, entry in @sent { @had_stray or had_fresh_promises(ballot, entry, report) }
   }
   // A commit's result is one that its own change sent.
   claim every machine in @proposers { has_sent_attempts(machine, @sent) }
@@ -124,6 +129,7 @@ pub fn Cluster.new(quorums: Quorums, proposer_count: Size) -> Cluster {
     acceptors: Acceptors(quorums.acceptor_count),
     proposers: List.filled_by(proposer_count, id => ProposerMachine(id, quorums)),
     prepares: [],
+    had_stray: false,
     sent: Map(),
     reports: [],
     begun: 0,
@@ -145,9 +151,11 @@ pub fn Cluster.retry(edit self, id: Size, save: Save) {
   @prepares.push(request.ballot())
 }
 
+// The ballot may be any at all, even one that its proposer has yet to use.
 pub fn Cluster.deliver_prepare(edit self, id: Size, ballot: Ballot, save: Save) {
-  require id < @acceptors.machines.size, @prepares.has(ballot)
+  require id < @acceptors.machines.size
 
+  if not @prepares.has(ballot) { @had_stray = true }
   @acceptors.deliver(id, :prepare(ballot), save)
 }
 
@@ -165,12 +173,22 @@ pub fn Cluster.deliver_reply(edit self, id: Size, at: Size, declines: Bool) {
   base = base_of(@proposers[id], reply)
   var votes = copy @proposers[id].running.votes
   votes[reply.acceptor] = true
+
+  // If the change is in the value that it would be handed, the proposer can tell.
+  prove was_sent(base, @sent)
+  prove if base is some(found) and found.value.has(change) {
+    found.lineage.get(id) is some(round) and @proposers[id].running.attempts.has(round)
+  }
+
   next = @proposers[id].receive(reply, declines) else return
   match next {
     :send(:accept(proposal)) => {
       // The proposal only adds this proposer's change, so its lineage is still true for the others.
-      prove was_sent(base, @sent)
       prove has_true_lineage(proposal, @proposers[id])
+      prove @proposers[id].running.phase is :accepting(commit)
+        and proposal.lineage.get(id) is some(round)
+        and @proposers[id].running.attempts.get(round) == commit
+        and is_decided_by(proposal.value, change, commit)
       prove if base is some(found) {
         found.value.is_prefix_of(proposal.value)
           and every number in proposal.value { number == change or found.value.has(number) }
@@ -189,7 +207,11 @@ pub fn Cluster.deliver_reply(edit self, id: Size, at: Size, declines: Bool) {
         }
       }
 
+      // The ballot is new, so whatever had been sent still has been.
+      prove not @sent.has(proposal.ballot)
       @sent[proposal.ballot] = Sent { change, proposal, promisers: votes, base: base?.ballot }
+      prove @sent[proposal.ballot].proposal.value == proposal.value
+      prove has_sent_attempts(@proposers[id], @sent)
     }
     :done(outcome) => {
       @reports.push(Report {

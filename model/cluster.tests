@@ -46,6 +46,7 @@ test "the model reaches a read, and a compare-and-set that matches and one that 
   cluster.begin(1, :read, :works)
   cluster.run(1, prepares: [1, 2], accepts: [1, 2])
 
+  expect not cluster.had_stray
   expect cluster.reports.map(report => (report.change, report.outcome)) == [
     (1, :committed(Commit { before: [0], after: [0] })),
     (0, :committed(Commit { before: [], after: [0] })),
@@ -89,4 +90,5 @@ test "the model goes on after a prepare request that no proposer sent" {
     :committed(Commit { before: [], after: [0] }),
     :committed(Commit { before: [0], after: [0, 1] }),
   ]
+  expect cluster.had_stray
 }

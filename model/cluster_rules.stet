@@ -302,6 +302,7 @@ pub proof fn commits_are_in_line(cluster: Cluster, first: Report, second: Report
 // This doesn't rest on the second change adding its number, so it holds of a read too.
 pub proof fn later_commit_builds_on(cluster: Cluster, first: Report, second: Report) {
   require cluster.reports.has(first), cluster.reports.has(second), second.change >= first.begun
+  require not cluster.had_stray
   claim if first.outcome is :committed(a) and second.outcome is :committed(b) {
     a.after.is_prefix_of(b.after)
   }
