@@ -10,7 +10,9 @@ None.
 4. A change that any acceptor might have accepted is never reported as unapplied.
 5. Quorum settings are refused unless every prepare quorum overlaps every accept quorum.
 6. Nothing is sent before what it depends on has been saved, so a crash breaks none of these rules.
-7. A build reads the messages and saved acceptors of earlier builds as they were meant.
+7. A build reads the messages and saved acceptors of earlier builds as they were meant. The one
+   exception is the builds from before registers had names. Their messages are refused, and their
+   saved acceptors and rounds are only read by the separate calls that bring them over, losing nothing.
 8. A change that commits with the value unaltered, as a compare-and-set does when it doesn't match,
    has no effect, whatever it computed in its other rounds.
 

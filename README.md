@@ -12,8 +12,9 @@ import acme/register { Acceptor, Proposer, Quorums, Request }
 fn save(what: Str) { Console.print("saving {what}") }
 
 fn main() {
-  var acceptors = List.filled_by(3, id => Acceptor<Int>.new(id))
-  var proposer = Proposer.new(id: 1, Quorums.majority(3), initial: 0, saved_round: 0)
+  quorums = Quorums.majority(3)
+  var acceptors = List.filled_by(3, id => Acceptor<Int>.new(id, "visits", quorums))
+  var proposer = Proposer.new(id: 1, "visits", quorums, initial: 0, saved_round: 0)
 
   var requests: List<Request<Int>> = [proposer.begin(round => save("round {round}"))]
   while requests.pop() is some(request) {

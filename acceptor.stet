@@ -5,12 +5,15 @@ must only panic explicitly
 import bytes { Bytes }
 import json { Json }
 import ./messages { Answer, Ballot, Proposal, Reply, Request }
-import ./quorums { AcceptorId }
+import ./old_acceptor { OldAcceptor }
+import ./quorums { AcceptorId, Quorums }
+import ./setup { Setup }
 
 // An acceptor is its own saved state, so after a restart, carry on with the one that was saved
 // last.
 pub type Acceptor<V: Owned> {
   pub readonly id: AcceptorId,
+  pub readonly setup: Setup,
   // It refuses every ballot below this one.
   internal readonly promised: Ballot?,
   internal readonly accepted: Proposal<V>?,
@@ -22,8 +25,22 @@ pub Acceptor<V: Owned + Bytes<For>> is Bytes { is_saved = true }
 pub Acceptor<V: Owned + Json> is Json { is_saved = true }
 
 // Only use this for an acceptor that has never replied. One that forgets can undo a commit.
-pub fn Acceptor.new(id: AcceptorId) -> Acceptor<V> {
-  Acceptor { id, promised: none, accepted: none }
+pub fn Acceptor.new(id: AcceptorId, name: Str, quorums: Quorums) -> Acceptor<V> {
+  Acceptor { id, setup: Setup(name, quorums), promised: none, accepted: none }
+}
+
+// Brings over an acceptor that an earlier build saved. That didn't record the register's name or
+// settings, so these have to be the ones that its proposers were using.
+pub fn Acceptor.from_old<V: Owned + Copy>(
+  saved: OldAcceptor<V>,
+  name: Str,
+  quorums: Quorums,
+) -> Acceptor<V> {
+  claim result.id == saved.id and result.setup == Setup(name, quorums)
+  claim result.promised == saved.promised and identical(result.accepted, saved.accepted)
+
+  setup = Setup(name, quorums)
+  Acceptor { id: saved.id, setup, promised: saved.promised, accepted: saved.accepted }
 }
 
 // Returns the reply to send. Unless that's a refusal, it first calls `save` with the new acceptor,
@@ -42,7 +59,7 @@ pub fn Acceptor.handle<V: Owned + Copy, E>(
     if old @promised is some(higher) and higher > request.ballot() {
       result.answer is :refused(named) and named == higher and identical(self, old self)
     } else {
-      @promised == request.ballot() and match request {
+      @promised == request.ballot() and match request.ask {
         :prepare(_) => result.answer is :promised(reported) and identical(reported, old @accepted)
         :accept(proposal) => result.answer is :accepted and identical(@accepted, some(proposal))
       }
@@ -51,18 +68,18 @@ pub fn Acceptor.handle<V: Owned + Copy, E>(
 
   ballot = request.ballot()
   if @promised is some(promised) and promised > ballot {
-    return Reply { acceptor: @id, ballot, answer: :refused(promised) }
+    return Reply { setup: @setup, acceptor: @id, ballot, answer: :refused(promised) }
   }
 
-  (accepted, answer) = match request {
+  (accepted, answer) = match request.ask {
     :prepare(_) => (@accepted, Answer<V>.promised(@accepted))
     :accept(proposal) => (some(proposal), Answer<V>.accepted)
   }
 
   // Even a repeated request is saved. This acceptor may have been restored from a save that a crash
   // interrupted, which a power cut could still undo.
-  next = Acceptor { id: @id, promised: ballot, accepted }
+  next = Acceptor { id: @id, setup: @setup, promised: ballot, accepted }
   save(next)
   self = next
-  Reply { acceptor: @id, ballot, answer }
+  Reply { setup: @setup, acceptor: @id, ballot, answer }
 }

@@ -1,4 +1,5 @@
-import ./messages { Round }
+import ./messages { Ask, Round }
+import ./tests/helpers { new_acceptor, request_of }
 
 data DiskFull {}
 
@@ -9,9 +10,10 @@ fn proposal(round: Round, value: Str) -> Proposal<Text> {
 }
 
 // An acceptor, and everything that it has saved.
-type Machine { acceptor: Acceptor<Text> = Acceptor.new(0), saves: List<Acceptor<Text>> = [] }
+type Machine { acceptor: Acceptor<Text> = new_acceptor(0), saves: List<Acceptor<Text>> = [] }
 
-fn Machine.ask(edit self, request: Request<Text>) -> Answer<Text> {
+fn Machine.ask(edit self, ask: Ask<Text>) -> Answer<Text> {
+  request = request_of(ask)
   reply = @acceptor.handle(request, next => @saves.push(next))
   expect reply.acceptor == 0 and reply.ballot == request.ballot()
   expect @saves.last() == @acceptor
@@ -44,30 +46,30 @@ test "accepting a proposal promises its ballot too" {
 }
 
 test "a repeated request gets the same answer" {
-  request: Request<Text> = each(:prepare(ballot(1)), :accept(proposal(1, "a")))
+  ask: Ask<Text> = each(:prepare(ballot(1)), :accept(proposal(1, "a")))
   var machine = Machine {}
-  first = machine.ask(request)
-  expect machine.ask(request) == first
+  first = machine.ask(ask)
+  expect machine.ask(ask) == first
 }
 
 test "an acceptor that restarts from a save that never finished saves again before it replies" {
-  request: Request<Text> = each(:prepare(ballot(1)), :accept(proposal(1, "a")))
-  var before_crash = Acceptor<Text>.new(0), in_cache = Acceptor<Text>.new(0)
-  expect before_crash.handle(request, next => {
+  ask: Ask<Text> = each(:prepare(ballot(1)), :accept(proposal(1, "a")))
+  var before_crash = new_acceptor<Text>(0), in_cache = new_acceptor<Text>(0)
+  expect before_crash.handle(request_of(ask), next => {
     in_cache = next
     fail DiskFull {}
   }) fails DiskFull {}
 
   var machine = Machine { acceptor: in_cache }
-  _ = machine.ask(request)
+  _ = machine.ask(ask)
   expect machine.saves.size == 1
 }
 
 test "a request whose save failed is saved again before it's answered" {
-  request: Request<Text> = each(:prepare(ballot(1)), :accept(proposal(1, "a")))
+  ask: Ask<Text> = each(:prepare(ballot(1)), :accept(proposal(1, "a")))
   var machine = Machine {}
-  expect machine.acceptor.handle(request, _ => fail DiskFull {}) fails DiskFull {}
-  expect machine.acceptor == Acceptor<Text>.new(0)
-  _ = machine.ask(request)
+  expect machine.acceptor.handle(request_of(ask), _ => fail DiskFull {}) fails DiskFull {}
+  expect machine.acceptor == new_acceptor<Text>(0)
+  _ = machine.ask(ask)
   expect machine.saves.size == 1
 }

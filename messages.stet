@@ -3,6 +3,7 @@
 import bytes { Bytes }
 import json { Json }
 import ./quorums { AcceptorId }
+import ./setup { Setup }
 
 // Any number will do, as long as no two proposers share one.
 pub type ProposerId = Int
@@ -23,14 +24,16 @@ pub data Proposal<V: Owned> {
   lineage: Map<ProposerId, Round>,
 }
 
-// A proposer's request goes to every acceptor.
-pub type Request<V: Owned> =
+// A proposer's request goes to every acceptor. Each message has its sender's setup.
+pub data Request<V: Owned> { setup: Setup, ask: Ask<V> }
+
+pub type Ask<V: Owned> =
   // Asks for a promise to refuse all lower ballots, and for the latest accepted proposal.
   | prepare(Ballot)
   | accept(Proposal<V>)
 
 // An acceptor's reply to the request that had this ballot. It goes to `ballot.proposer`.
-pub data Reply<V: Owned> { acceptor: AcceptorId, ballot: Ballot, answer: Answer<V> }
+pub data Reply<V: Owned> { setup: Setup, acceptor: AcceptorId, ballot: Ballot, answer: Answer<V> }
 
 pub type Answer<V: Owned> =
   // Holds the latest proposal that the acceptor has accepted, if there is one.
@@ -47,7 +50,7 @@ pub Reply<V: Owned + Bytes<For>> is Bytes { is_saved = true }
 pub Reply<V: Owned + Json> is Json { is_saved = true }
 
 pub fn Request.ballot(self) -> Ballot {
-  match self {
+  match @ask {
     :prepare(ballot) => ballot
     :accept(proposal) => proposal.ballot
   }

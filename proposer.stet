@@ -4,6 +4,7 @@ must only panic explicitly
 
 import ./messages { Ballot, Proposal, ProposerId, Reply, Request, Round }
 import ./quorums { AcceptorId, Quorums }
+import ./setup { Setup }
 
 // The value that a change was handed, and the one that it computed.
 pub data Commit<V: Owned> { before: V, after: V }
@@ -53,6 +54,7 @@ type Lead = Int where 1 <= it <= max_lead
 
 // It can't be copied, since the copy would go on to use the same ballots.
 pub unique type Proposer<V: Owned> {
+  pub readonly setup: Setup,
   internal readonly quorums: Quorums,
   internal readonly initial: V,
   // The latest ballot that this proposer has used.
@@ -68,20 +70,32 @@ pub unique type Proposer<V: Owned> {
   // take effect, until a later round is accepted by a quorum.
   internal readonly attempts: Map<Round, Commit<V>>,
 }
+  claim @setup.settings == @quorums.settings()
   claim @votes.size == @quorums.acceptor_count
   claim @highest >= @ballot
 
-// `initial` is the register's value before any change. `saved_round` is the last round that this
-// proposer saved, or 0 if it has never run.
+// `name` is the register's, and `initial` is its value before any change. `saved_round` is the last
+// round that this proposer saved, or 0 if it has never run.
 pub fn Proposer.new(
   id: ProposerId,
+  name: Str,
   take quorums: Quorums,
   take initial: V,
   saved_round: Round,
 ) -> Proposer<V> {
   ballot = Ballot { round: saved_round, proposer: id }
   votes = List.filled(quorums.acceptor_count, false)
-  Proposer { quorums, initial, ballot, highest: ballot, phase: :idle, votes, attempts: Map() }
+  setup = Setup(name, quorums)
+  Proposer {
+    setup,
+    quorums,
+    initial,
+    ballot,
+    highest: ballot,
+    phase: :idle,
+    votes,
+    attempts: Map(),
+  }
 }
 
 // Whether a change has begun, and hasn't ended.
@@ -93,7 +107,7 @@ pub fn Proposer.is_busy(self) -> Bool { @phase is not :idle }
 pub fn Proposer.begin<V: Owned, E>(edit self, save: fn(Round) fails E) -> Request<V>
     fails ProposerError | E {
   claim if succeeds {
-    result is :prepare(ballot) and is_next_bid(ballot, old @highest)
+    result.ask is :prepare(ballot) and is_next_bid(ballot, old @highest)
   }
 
   claim if succeeds { @phase is :preparing(_) and not (old self).is_busy() }
@@ -109,7 +123,7 @@ pub fn Proposer.begin<V: Owned, E>(edit self, save: fn(Round) fails E) -> Reques
 pub fn Proposer.retry<V: Owned, E>(edit self, save: fn(Round) fails E) -> Request<V>
     fails ProposerError | E {
   claim if succeeds {
-    result is :prepare(ballot) and is_next_bid(ballot, old @highest)
+    result.ask is :prepare(ballot) and is_next_bid(ballot, old @highest)
   }
 
   claim if succeeds { @phase is :preparing(_) and (old self).is_busy() }
@@ -181,7 +195,8 @@ pub fn Proposer.receive<V: Owned + Copy, E>(
       @phase = :preparing(latest)
       @votes[reply.acceptor] = true
       if not @quorums.is_prepare_quorum(@votes) { return :wait }
-      :send(:accept(@propose(latest, change)))
+      proposal = @propose(latest, change)
+      :send(Request { setup: @setup, ask: :accept(proposal) })
     }
     :accepted => {
       :accepting(commit) = @phase else return :wait
@@ -216,7 +231,7 @@ fn Proposer.prepare<V: Owned, E>(edit self, save: fn(Round) fails E) -> Request<
   @ballot.round = round
   @highest = @ballot
   @enter(:preparing(none))
-  :prepare(@ballot)
+  Request { setup: @setup, ask: :prepare(@ballot) }
 }
 
 // Says `:outbid` at most once in a round, so that the caller schedules just one retry.

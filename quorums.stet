@@ -9,11 +9,15 @@ pub type AcceptorId = Size
 pub type Group = List<AcceptorId>
 
 // The quorums of one round are either any so many acceptors, or all of any one group.
-type Rule = at_least(Size) | one_of(List<Group>)
+pub type Rule = at_least(Size) | one_of(List<Group>)
 
-// Settings that are safe to use. Every proposer of a register needs the same ones.
+// Settings that are safe to use. Every machine of a register needs the same ones.
 pub type Quorums { pub readonly acceptor_count: Size, prepare: Rule, accept: Rule }
   claim rules_overlap(@acceptor_count, @prepare, @accept)
+
+// The same, as plain data for a message or a saved acceptor. It's only ever compared, so reading it
+// needn't check that its quorums overlap.
+pub data Settings { acceptor_count: Size, prepare: Rule, accept: Rule }
 
 pub type QuorumError =
   // A prepare quorum and an accept quorum could have no acceptor in common.
@@ -99,6 +103,10 @@ fn check_reachable(acceptor_count: Size, groups: [Group]) fails QuorumError {
   for group in groups {
     if group.first_where(id => id >= acceptor_count) is some(id) { fail :unknown_acceptor(id) }
   }
+}
+
+internal fn Quorums.settings(self) -> Settings {
+  Settings { acceptor_count: @acceptor_count, prepare: @prepare, accept: @accept }
 }
 
 // In these two, `votes` says of each acceptor whether it agreed.

@@ -4,13 +4,19 @@ pub module
 
 import ./acceptor
 import ./messages
+import ./old_acceptor
 import ./proposer
 import ./quorums
+import ./setup
 
 pub type Quorums = quorums.Quorums
 pub type QuorumError = quorums.QuorumError
+pub type Setup = setup.Setup
+pub type Settings = quorums.Settings
+pub type Rule = quorums.Rule
 
 pub type Acceptor<V> = acceptor.Acceptor<V>
+pub type OldAcceptor<V> = old_acceptor.OldAcceptor<V>
 pub type AcceptorId = quorums.AcceptorId
 
 pub type Proposer<V> = proposer.Proposer<V>
@@ -21,6 +27,7 @@ pub type Outcome<V> = proposer.Outcome<V>
 pub type Commit<V> = proposer.Commit<V>
 
 pub type Request<V> = messages.Request<V>
+pub type Ask<V> = messages.Ask<V>
 pub type Reply<V> = messages.Reply<V>
 pub type Answer<V> = messages.Answer<V>
 pub type Proposal<V> = messages.Proposal<V>

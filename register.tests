@@ -1,9 +1,11 @@
 // These tests deliver each message by hand. The value is a text, and each change adds a letter.
 
+import ./tests/helpers { new_acceptor, request_of, three }
+
 data DiskFull {}
 data Declined {}
 
-type Acceptors { all: List<Acceptor<Text>> = List.filled_by(3, id => Acceptor<Text>.new(id)) }
+type Acceptors { all: List<Acceptor<Text>> = List.filled_by(3, id => new_acceptor<Text>(id)) }
 
 fn Acceptors.ask(edit self, id: AcceptorId, request: Request<Text>) -> Reply<Text> {
   @all[id].handle(request, _ => {})
@@ -12,11 +14,8 @@ fn Acceptors.ask(edit self, id: AcceptorId, request: Request<Text>) -> Reply<Tex
 // A proposer, and the letter that its changes add. With `expected`, they're compare-and-sets.
 type Writer { proposer: Proposer<Text>, letter: Text, expected: Text? = none }
 
-fn Writer.new(
-  letter: Str,
-  quorums: Quorums = Quorums.majority(3) catch _ { panic("3 is fine") },
-) -> Writer {
-  Writer { proposer: Proposer.new(letter[0], quorums, "", saved_round: 0), letter }
+fn Writer.new(letter: Str, quorums: Quorums = three) -> Writer {
+  Writer { proposer: Proposer.new(letter[0], "config", quorums, "", saved_round: 0), letter }
 }
 
 fn Writer.begin(edit self) -> Request<Text> {
@@ -72,6 +71,8 @@ fn Writer.finish(
   @exchange(edit acceptors, accept, ids)
 }
 
+fn prepare_for(ballot: Ballot) -> Request<Text> { request_of(:prepare(ballot)) }
+
 fn committed(before: Str, after: Str) -> Next<Text> { :done(:committed(Commit { before, after })) }
 
 test "each change builds on the last, whichever quorum it reaches" {
@@ -82,7 +83,9 @@ test "each change builds on the last, whichever quorum it reaches" {
 }
 
 test "each round waits for its own quorum" {
-  var acceptors = Acceptors {}, a = Writer("a", Quorums.of_sizes(3, prepare: 3, accept: 1))
+  quorums = Quorums.of_sizes(3, prepare: 3, accept: 1)
+  var acceptors = Acceptors { all: List.filled_by(3, id => Acceptor.new(id, "config", quorums)) }
+  var a = Writer("a", quorums)
   accept = a.prepare(edit acceptors, a.begin(), [0, 1, 2])
   expect a.exchange(edit acceptors, accept, [2]) == committed("", "a")
 }
@@ -109,7 +112,7 @@ test "a reply to another round, change or proposer counts for nothing" {
 
 test "a read of a register that was never changed gives the initial value" {
   var acceptors = Acceptors {}
-  var a = Writer { proposer: Proposer.new(1, Quorums.majority(3), "first", 0), letter: "" }
+  var a = Writer { proposer: Proposer.new(1, "config", three, "first", 0), letter: "" }
   expect a.finish(edit acceptors, a.begin(), [0, 1]) == committed("first", "first")
 }
 
@@ -166,7 +169,7 @@ test "a change that declines in a retry can be retried again, and is uncertain u
 
 test "a refusal that comes after its change has ended asks for no retry, but is remembered" {
   var acceptors = Acceptors {}, a = Writer("a")
-  _ = acceptors.ask(2, :prepare(Ballot { round: 50, proposer: 999 }))
+  _ = acceptors.ask(2, prepare_for(Ballot { round: 50, proposer: 999 }))
   prepare = a.begin()
   if each(false, true) {
     expect a.finish(edit acceptors, prepare, [0, 1]) == committed("", "a")
@@ -180,8 +183,8 @@ test "a refusal that comes after its change has ended asks for no retry, but is 
 
 test "a refused proposer is told once, and its retry outbids the highest rival" {
   var acceptors = Acceptors {}, a = Writer("a")
-  _ = acceptors.ask(0, :prepare(Ballot { round: 50, proposer: 999 }))
-  _ = acceptors.ask(1, :prepare(Ballot { round: 70, proposer: 999 }))
+  _ = acceptors.ask(0, prepare_for(Ballot { round: 50, proposer: 999 }))
+  _ = acceptors.ask(1, prepare_for(Ballot { round: 70, proposer: 999 }))
   prepare = a.begin()
   expect a.exchange(edit acceptors, prepare, [0]) == :outbid
   expect a.exchange(edit acceptors, prepare, [1, 0]) == :wait
@@ -192,10 +195,10 @@ test "a refused proposer is told once, and its retry outbids the highest rival" 
 
 test "a proposer outbids a prepare request in its own name that it never sent" {
   var acceptors = Acceptors {}
-  var a = Writer { proposer: Proposer.new(1, Quorums.majority(3), "", 0), letter: "A" }
+  var a = Writer { proposer: Proposer.new(1, "config", three, "", 0), letter: "A" }
   expect a.finish(edit acceptors, a.begin(), [0, 1]) == committed("", "A")
   for id in 0..3 {
-    _ = acceptors.ask(id, :prepare(Ballot { round: 50, proposer: 1 }))
+    _ = acceptors.ask(id, prepare_for(Ballot { round: 50, proposer: 1 }))
   }
 
   a.letter = "B"
@@ -226,7 +229,7 @@ test "each outbid round makes the next bids leap further, up to a limit, until a
   var prepare = a.begin()
   for lead in [1, 16, 256, 4096, 65_536, 1_048_576, 1_048_576] {
     rival = Ballot { round: prepare.ballot().round + 5, proposer: 999 }
-    _ = acceptors.ask(0, :prepare(rival))
+    _ = acceptors.ask(0, prepare_for(rival))
     expect a.exchange(edit acceptors, prepare, [0]) == :outbid
     expect a.proposer.retry(_ => fail DiskFull {}) fails DiskFull {}
     prepare = a.retry()
@@ -251,12 +254,12 @@ test "a refusal or a stale reply between two votes loses neither of them" {
   var acceptors = Acceptors {}, a = Writer("a")
   stale = acceptors.ask(2, a.begin())
   prepare = a.retry()
-  _ = acceptors.ask(2, :prepare(Ballot { round: 50, proposer: 999 }))
+  _ = acceptors.ask(2, prepare_for(Ballot { round: 50, proposer: 999 }))
   expect a.exchange(edit acceptors, prepare, [0, 2]) == :outbid
   expect a.receive(stale) == :wait
   accept = a.prepare(edit acceptors, prepare, [1])
 
-  _ = acceptors.ask(2, :prepare(Ballot { round: 70, proposer: 999 }))
+  _ = acceptors.ask(2, prepare_for(Ballot { round: 70, proposer: 999 }))
   expect a.exchange(edit acceptors, accept, [0, 2]) == :wait
   expect a.receive(stale) == :wait
   expect a.exchange(edit acceptors, accept, [1]) == committed("", "a")
@@ -285,7 +288,7 @@ test "the attempt that's reported is the one that took effect, and not the last"
   _ = acceptors.ask(0, a.prepare(edit acceptors, a.begin(), [0, 1]))
   _ = acceptors.ask(1, b.prepare(edit acceptors, b.begin(), [1, 2]))
   lost = a.prepare(edit acceptors, a.retry(), [1, 2])
-  expect lost is :accept(proposal) and proposal.value == "ba"
+  expect lost.ask is :accept(proposal) and proposal.value == "ba"
   expect a.finish(edit acceptors, a.retry(), [0, 2]) == committed("", "a")
 }
 
@@ -296,7 +299,7 @@ test "a compare-and-set is reported as its first round found, if that's the one 
   _ = acceptors.ask(0, a.prepare(edit acceptors, a.begin(), [0, 1]))
   _ = acceptors.ask(1, b.prepare(edit acceptors, b.begin(), [1, 2]))
   lost = a.prepare(edit acceptors, a.retry(), [1, 2])
-  expect lost is :accept(proposal) and proposal.value == last_sent
+  expect lost.ask is :accept(proposal) and proposal.value == last_sent
   expect a.finish(edit acceptors, a.retry(), [0, 2]) == committed("", after)
   _ = acceptors.ask(1, lost)
   _ = b.retry()
@@ -340,10 +343,10 @@ test "a retry whose save failed leaves the old round running" {
 }
 
 test "a round is saved before it's used, and a restarted proposer goes on from it" {
-  var a = Proposer.new(7, Quorums.majority(3), "", saved_round: 41), saved = 41
+  var a = Proposer.new(7, "config", three, "", saved_round: 41), saved = 41
   expect a.begin(_ => fail DiskFull {}) fails DiskFull {}
   expect not a.is_busy()
-  expect a.begin(round => saved = round) == :prepare(Ballot { round: 42, proposer: 7 })
+  expect a.begin(round => saved = round).ask == :prepare(Ballot { round: 42, proposer: 7 })
   expect saved == 42
 }
 
@@ -353,7 +356,13 @@ test "a caller's mistakes are refused" {
   expect a.retry() fails ProposerError.idle
   prepare = a.begin()
   expect a.begin() fails ProposerError.busy
-  stranger = Reply<Text> { acceptor: 3, ballot: prepare.ballot(), answer: :promised(none) }
+  stranger = Reply<Text> {
+    setup: prepare.setup,
+    acceptor: 3,
+    ballot: prepare.ballot(),
+    answer: :promised(none),
+  }
+
   expect a.receive(stranger) fails ProposerError.unknown_acceptor(3)
 }
 
@@ -363,14 +372,15 @@ test "no answer from an acceptor that doesn't exist is heeded" {
   ballot = if is_busy { a.begin().ballot() } else { Ballot { round: 1, proposer: 7 } }
   rival = Ballot { round: 50, proposer: 999 }
   answer: Answer<Text> = each(:promised(none), :accepted, :refused(rival))
-  expect a.receive(Reply { acceptor: 3, ballot, answer }) fails ProposerError.unknown_acceptor(3)
+  reply = Reply { setup: a.proposer.setup, acceptor: 3, ballot, answer }
+  expect a.receive(reply) fails ProposerError.unknown_acceptor(3)
   next = if is_busy { a.retry() } else { a.begin() }
   expect next.ballot().round < rival.round
 }
 
 test "a rival in the last round can't be outbid, and the change is still in progress" {
   var acceptors = Acceptors {}, a = Writer("a")
-  _ = acceptors.ask(0, :prepare(Ballot { round: Int.max_value(), proposer: 999 }))
+  _ = acceptors.ask(0, prepare_for(Ballot { round: Int.max_value(), proposer: 999 }))
   prepare = a.begin()
   expect a.exchange(edit acceptors, prepare, [0]) == :outbid
   expect a.retry() fails ProposerError.out_of_rounds
@@ -381,7 +391,7 @@ test "a bid that would leap past the last round takes that round" {
   var acceptors = Acceptors {}, a = Writer("a")
   var prepare = a.begin()
   for round in [50, Int.max_value() - 2] {
-    _ = acceptors.ask(0, :prepare(Ballot { round, proposer: 999 }))
+    _ = acceptors.ask(0, prepare_for(Ballot { round, proposer: 999 }))
     expect a.exchange(edit acceptors, prepare, [0]) == :outbid
     prepare = a.retry()
   }
@@ -391,6 +401,6 @@ test "a bid that would leap past the last round takes that round" {
 }
 
 test "rounds never wrap around" {
-  var a = Proposer.new(7, Quorums.majority(3), "", saved_round: Int.max_value())
+  var a = Proposer.new(7, "config", three, "", saved_round: Int.max_value())
   expect a.begin(_ => {}) fails ProposerError.out_of_rounds
 }

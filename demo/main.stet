@@ -2,13 +2,23 @@
 // process, but each saves to its own file, so a second run carries on from the first.
 
 import bytes { Bytes }
+import cli
 import io
-import register { Acceptor, Outcome, Proposer, Quorums, Reply, Request, Round }
+import register { Acceptor, OldAcceptor, Outcome, Proposer, Quorums, Reply, Request, Round }
 import tasks
 
 const folder: Path = "tmp/demo"
+const register_name = "config"
 const acceptor_count = 3
 const max_rounds = 4
+
+// Shows each way that a change to a replicated register can end.
+data Options { command: Command? }
+
+type Command =
+  | upgrade  // bring over the files of an earlier build
+
+Options is cli.Cli { command as "COMMAND" }
 
 data Config is Bytes { primary: Text, workers: Int }
 data Damaged { name: Text }
@@ -32,10 +42,12 @@ type Network {
   replies: Deque<Reply<Config>> = Deque(),
 }
 
-fn Network.start() -> Network {
+fn Network.start(quorums: Quorums) -> Network {
   var acceptors = List<Acceptor<Config>>()
   for id in 0..acceptor_count {
-    acceptors.push(load<Acceptor<Config>>("acceptor-{id}") else Acceptor.new(id))
+    acceptors.push(
+      load<Acceptor<Config>>("acceptor-{id}") else Acceptor.new(id, register_name, quorums)
+    )
   }
 
   Network { acceptors }
@@ -61,7 +73,13 @@ fn Operator.start(id: Int, quorums: Quorums) -> Operator {
   initial = Config { primary: "oslo", workers: 1 }
   Operator {
     name,
-    proposer: Proposer.new(id, quorums, initial, saved_round: load<Round>(name) else 0),
+    proposer: Proposer.new(
+      id,
+      register_name,
+      quorums,
+      initial,
+      saved_round: load<Round>(name) else 0,
+    ),
   }
 }
 
@@ -118,11 +136,10 @@ fn report(action: Str, outcome: Outcome<Config>) {
 
 fn add_worker(config: Config) -> Config { Config { ..config, workers: config.workers + 1 } }
 
-fn main() {
-  io.make_folders(folder)
-  _lock = io.lock(folder)
-  quorums = Quorums.majority(acceptor_count)
-  var network = Network.start(), ann = Operator.start(1, quorums), bo = Operator.start(2, quorums)
+fn run(quorums: Quorums) {
+  var network = Network.start(quorums)
+  var ann = Operator.start(1, quorums)
+  var bo = Operator.start(2, quorums)
 
   report("Ann adds a worker", ann.update(edit network, add_worker))
 
@@ -143,4 +160,26 @@ fn main() {
   // though she retried it.
   network.loses_acceptances = false
   report("Bo reads", bo.update(edit network, config => config))
+}
+
+// It leaves alone any file that isn't an earlier build's, so it's safe to run again.
+fn upgrade(quorums: Quorums) {
+  for id in 0..acceptor_count {
+    name = "acceptor-{id}"
+    saved = bytes.try_decode<OldAcceptor<Config>>(io.read("{folder}/{name}")) else continue
+    save(name, Acceptor.from_old(saved, register_name, quorums))
+  }
+}
+
+fn main() -> u8 {
+  options = cli.read<Options>("demo") catch e { return cli.report(e) }
+  io.make_folders(folder)
+  _lock = io.lock(folder)
+  quorums = Quorums.majority(acceptor_count)
+  match options.command {
+    none => run(quorums)
+    some(:upgrade) => upgrade(quorums)
+  }
+
+  0
 }

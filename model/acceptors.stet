@@ -2,6 +2,7 @@
 
 import ../acceptor { Acceptor }
 import ../messages { Ballot, Reply, Request }
+import ../quorums { Quorums }
 import ./machines { AcceptorMachine, History, Save, ballot_of, reaches }
 
 pub type Acceptors {
@@ -18,10 +19,11 @@ pub type Acceptors {
     every vote in @replies { is_kept(promise, vote) }
   }
 
-pub fn Acceptors.new(count: Size) -> Acceptors {
-  claim result.machines.size == count and result.replies.is_empty()
+pub fn Acceptors.new(name: Str, quorums: Quorums) -> Acceptors {
+  claim result.machines.size == quorums.acceptor_count and result.replies.is_empty()
 
-  Acceptors { machines: List.filled_by(count, id => AcceptorMachine(id)), replies: [] }
+  machines = List.filled_by(quorums.acceptor_count, id => AcceptorMachine(id, name, quorums))
+  Acceptors { machines, replies: [] }
 }
 
 pub fn Acceptors.deliver(edit self, id: Size, request: Request<History>, save: Save) {

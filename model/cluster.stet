@@ -6,6 +6,7 @@ part cluster_rules
 import ../messages { Ballot, Proposal, Reply, Request }
 import ../proposer { Commit, Outcome }
 import ../quorums { Quorums, quorums_overlap }
+import ../setup { Setup }
 import ./acceptors { Acceptors, is_kept }
 import ./machines { AcceptorMachine, History, Kind, ProposerMachine, Save, ballot_of, reaches }
 
@@ -25,6 +26,7 @@ pub data Report {
 }
 
 pub type Cluster {
+  setup: Setup,
   quorums: Quorums,
   pub readonly acceptors: Acceptors,
   proposers: List<ProposerMachine>,
@@ -123,11 +125,12 @@ pub type Cluster {
     every ballot, entry in old @sent { identical(@sent.get(ballot), some(entry)) }
   }
 
-pub fn Cluster.new(quorums: Quorums, proposer_count: Size) -> Cluster {
+pub fn Cluster.new(name: Str, quorums: Quorums, proposer_count: Size) -> Cluster {
   Cluster {
+    setup: Setup(name, quorums),
     quorums,
-    acceptors: Acceptors(quorums.acceptor_count),
-    proposers: List.filled_by(proposer_count, id => ProposerMachine(id, quorums)),
+    acceptors: Acceptors(name, quorums),
+    proposers: List.filled_by(proposer_count, id => ProposerMachine(id, name, quorums)),
     prepares: [],
     had_stray: false,
     sent: Map(),
@@ -156,13 +159,13 @@ pub fn Cluster.deliver_prepare(edit self, id: Size, ballot: Ballot, save: Save) 
   require id < @acceptors.machines.size
 
   if not @prepares.has(ballot) { @had_stray = true }
-  @acceptors.deliver(id, :prepare(ballot), save)
+  @acceptors.deliver(id, Request { setup: @setup, ask: :prepare(ballot) }, save)
 }
 
 pub fn Cluster.deliver_accept(edit self, id: Size, ballot: Ballot, save: Save) {
   require id < @acceptors.machines.size, @sent.has(ballot)
 
-  @acceptors.deliver(id, :accept(@sent[ballot].proposal), save)
+  @acceptors.deliver(id, Request { setup: @setup, ask: :accept(@sent[ballot].proposal) }, save)
 }
 
 pub fn Cluster.deliver_reply(edit self, id: Size, at: Size, declines: Bool) {
@@ -182,7 +185,7 @@ pub fn Cluster.deliver_reply(edit self, id: Size, at: Size, declines: Bool) {
 
   next = @proposers[id].receive(reply, declines) else return
   match next {
-    :send(:accept(proposal)) => {
+    :send(Request { ask: :accept(proposal), .. }) => {
       // The proposal only adds this proposer's change, so its lineage is still true for the others.
       prove has_true_lineage(proposal, @proposers[id])
       prove @proposers[id].running.phase is :accepting(commit)
@@ -223,7 +226,7 @@ pub fn Cluster.deliver_reply(edit self, id: Size, at: Size, declines: Bool) {
         voters: votes,
       })
     }
-    :send(:prepare(_)) | :wait | :outbid => {}
+    :send(Request { ask: :prepare(_), .. }) | :wait | :outbid => {}
   }
 }
 

@@ -15,7 +15,7 @@ fn Cluster.run(edit self, id: Size, prepares: [Size], accepts: [Size]) {
 }
 
 test "the model reaches each outcome, through crashes and a retry" {
-  var cluster = Cluster(Quorums.majority(3), proposer_count: 2)
+  var cluster = Cluster("config", Quorums.majority(3), proposer_count: 2)
   cluster.begin(0, :append, :works)
   cluster.give_up(0)
 
@@ -36,7 +36,7 @@ test "the model reaches each outcome, through crashes and a retry" {
 }
 
 test "the model reaches a read, and a compare-and-set that matches and one that doesn't" {
-  var cluster = Cluster(Quorums.majority(3), proposer_count: 2)
+  var cluster = Cluster("config", Quorums.majority(3), proposer_count: 2)
   cluster.begin(0, :compare_and_set([]), :works)
   cluster.run(0, prepares: [0, 1], accepts: [0])
   cluster.begin(1, :compare_and_set([]), :works)
@@ -55,7 +55,7 @@ test "the model reaches a read, and a compare-and-set that matches and one that 
 }
 
 test "the model goes on after a failed save, a restart from it, and a change that declines" {
-  var cluster = Cluster(Quorums.majority(1), proposer_count: 1)
+  var cluster = Cluster("config", Quorums.majority(1), proposer_count: 1)
   cluster.give_up(0)
   cluster.begin(0, :append, :works)
   cluster.retry(0, :fails_in_doubt)
@@ -74,7 +74,7 @@ test "the model goes on after a failed save, a restart from it, and a change tha
 }
 
 test "the model goes on after a prepare request that no proposer sent" {
-  var cluster = Cluster(Quorums.majority(3), proposer_count: 2)
+  var cluster = Cluster("config", Quorums.majority(3), proposer_count: 2)
   cluster.begin(1, :append, :works)
   cluster.run(1, prepares: [0, 1], accepts: [0, 1])
   for id in 0..3 {

@@ -47,8 +47,9 @@ pub type AcceptorMachine {
   claim follows(@running, @storage.durable)
   claim every version in @storage.doubtful { follows(version, @storage.durable) }
 
-pub fn AcceptorMachine.new(id: AcceptorId) -> AcceptorMachine {
-  AcceptorMachine { running: Acceptor.new(id), storage: Storage { durable: Acceptor.new(id) } }
+pub fn AcceptorMachine.new(id: AcceptorId, name: Str, quorums: Quorums) -> AcceptorMachine {
+  acceptor = Acceptor<History>.new(id, name, quorums)
+  AcceptorMachine { running: acceptor, storage: Storage { durable: acceptor } }
 }
 
 // Returns none if the save failed.
@@ -85,9 +86,9 @@ pub type ProposerMachine {
   // A proposer only uses a round once it has been saved.
   claim if @running.is_busy() { @running.ballot.round == @storage.durable }
 
-pub fn ProposerMachine.new(id: Int, quorums: Quorums) -> ProposerMachine {
+pub fn ProposerMachine.new(id: Int, name: Str, quorums: Quorums) -> ProposerMachine {
   ProposerMachine {
-    running: Proposer.new(id, quorums, [], saved_round: 0),
+    running: Proposer.new(id, name, quorums, [], saved_round: 0),
     storage: Storage { durable: 0 },
     change: 0,
     kind: :append,
@@ -96,7 +97,7 @@ pub fn ProposerMachine.new(id: Int, quorums: Quorums) -> ProposerMachine {
 
 // Each of the next four returns none if the proposer's call failed.
 pub fn ProposerMachine.begin(edit self, change: Int, kind: Kind, save: Save) -> Request<History>? {
-  claim result is none | some(:prepare(_))
+  claim if result is some(request) { request.ask is :prepare(_) }
 
   request = @running.begin(round => @storage.write(round, save)) catch _ { return none }
   @change = change
@@ -105,14 +106,14 @@ pub fn ProposerMachine.begin(edit self, change: Int, kind: Kind, save: Save) -> 
 }
 
 pub fn ProposerMachine.retry(edit self, save: Save) -> Request<History>? {
-  claim result is none | some(:prepare(_))
+  claim if result is some(request) { request.ask is :prepare(_) }
 
   @running.retry(round => @storage.write(round, save)) catch _ { return none }
 }
 
 // A change of any kind may decline to compute a value.
 pub fn ProposerMachine.receive(edit self, reply: Reply<History>, declines: Bool) -> Next<History>? {
-  claim result is not some(:send(:prepare(_)))
+  claim if result is some(:send(request)) { request.ask is :accept(_) }
   claim if not declines and reply.acceptor < @running.quorums.acceptor_count { result is not none }
 
   change = @change
@@ -130,12 +131,19 @@ pub fn ProposerMachine.give_up(edit self) -> Outcome<History>? {
 }
 
 pub fn ProposerMachine.crash(edit self, version: Int) {
-  @running = Proposer.new(@running.ballot.proposer, @running.quorums, [], @storage.read(version))
+  @running = Proposer.new(
+    @running.ballot.proposer,
+    @running.setup.name,
+    @running.quorums,
+    [],
+    @storage.read(version),
+  )
 }
 
 // Whether `later` is the same acceptor, and has forgotten nothing.
 spec fn follows(later: Acceptor<History>, earlier: Acceptor<History>) -> Bool {
   later.id == earlier.id
+    and later.setup == earlier.setup
     and reaches(later.promised, earlier.promised)
     and reaches(ballot_of(later.accepted), ballot_of(earlier.accepted))
 }

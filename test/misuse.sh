@@ -15,13 +15,13 @@ expect_refused() {
 }
 
 expect_refused "Copying a proposer, to use its ballots twice," use-after-move '
-  var first = register.Proposer.new(1, register.Quorums.majority(3), 0, saved_round: 0)
+  var first = register.Proposer.new(1, "config", register.Quorums.majority(3), 0, saved_round: 0)
   var second = first
   _ = first.begin(_ => {})
   _ = second.begin(_ => {})'
 
 expect_refused "Taking back an acceptor's promise" private-field '
-  var acceptor = register.Acceptor<Int>.new(0)
+  var acceptor = register.Acceptor<Int>.new(0, "config", register.Quorums.majority(3))
   acceptor.promised = none'
 
 expect_refused "Building quorums that don't overlap" private-field '

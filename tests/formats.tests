@@ -2,7 +2,8 @@
 
 import bytes { Bytes }
 import json { Json }
-import register { Acceptor, Ballot, Proposal, Reply, Request }
+import register { Acceptor, Ask, Ballot, Proposal, Reply, Request }
+import ./helpers { new_acceptor, request_of }
 
 data Config is Bytes, Json { primary: Text }
 
@@ -13,11 +14,12 @@ test "every message reads back" (request: Request<Config>, reply: Reply<Config>)
   expect json.try_decode<Reply<Config>>(json.encode(reply)) == reply
 }
 
-test "a restored acceptor answers as the original does" (requests: List<Request<Config>>) {
-  var original = Acceptor<Config>.new(1)
+test "a restored acceptor answers as the original does" (asks: List<Ask<Config>>) {
+  var original = new_acceptor<Config>(1)
   var in_bytes = bytes.encode(original)
   var in_json = json.encode(original)
-  for request in requests {
+  for ask in asks {
+    request = request_of(ask)
     var from_bytes = bytes.try_decode<Acceptor<Config>>(in_bytes) else panic("it was just written")
     var from_json = json.decode<Acceptor<Config>>(in_json)
     reply = original.handle(request, _ => {})
@@ -27,19 +29,20 @@ test "a restored acceptor answers as the original does" (requests: List<Request<
 }
 
 // A register that says who holds a lock has such a value.
-test "a value that's none isn't mistaken for no proposal" (request: Request<Text?>) {
-  var acceptor = Acceptor<Text?>.new(1)
+test "a value that's none isn't mistaken for no proposal" (ask: Ask<Text?>) {
+  request = request_of(ask)
+  var acceptor = new_acceptor<Text?>(1)
   _ = acceptor.handle(request, _ => {})
-  reply = acceptor.handle(:prepare(request.ballot()), _ => {})
+  reply = acceptor.handle(request_of<Text?>(:prepare(request.ballot())), _ => {})
   expect bytes.try_decode<Acceptor<Text?>>(bytes.encode(acceptor)) == acceptor
   expect json.try_decode<Acceptor<Text?>>(json.encode(acceptor)) == acceptor
   expect bytes.try_decode<Reply<Text?>>(bytes.encode(reply)) == reply
   expect json.try_decode<Reply<Text?>>(json.encode(reply)) == reply
 }
 
-test "a saved acceptor that was cut short can't be read" (request: Request<Config>) {
-  var acceptor = Acceptor<Config>.new(1)
-  _ = acceptor.handle(request, _ => {})
+test "a saved acceptor that was cut short can't be read" (ask: Ask<Config>) {
+  var acceptor = new_acceptor<Config>(1)
+  _ = acceptor.handle(request_of(ask), _ => {})
   in_bytes = bytes.encode(acceptor)
   for size in 0..in_bytes.size {
     expect bytes.try_decode<Acceptor<Config>>(in_bytes[..size]) is none
@@ -53,9 +56,9 @@ test "a saved acceptor that was cut short can't be read" (request: Request<Confi
 
 test "an acceptor that accepted more than it promised can't be read" {
   ballot = Ballot { round: 2, proposer: 7 }
-  var acceptor = Acceptor<Config>.new(1)
+  var acceptor = new_acceptor<Config>(1)
   _ = acceptor.handle(
-    :accept(Proposal { ballot, value: Config { primary: "oslo" }, lineage: Map() }),
+    request_of(:accept(Proposal { ballot, value: Config { primary: "oslo" }, lineage: Map() })),
     _ => {},
   )
   saved = json.encode(acceptor)

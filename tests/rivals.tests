@@ -1,7 +1,8 @@
 // A writer pauses whenever it's outbid, while its rivals go on making changes. No message is lost
 // and no two rounds overlap, so nothing should keep the writer from committing.
 
-import register { Acceptor, Commit, Proposer, Quorums, Request }
+import register { Acceptor, Commit, Proposer, Request }
+import ./helpers { new_acceptor, three }
 
 type RivalCount = Int where 1 <= it <= 3
 type ChangeCount = Int where 1 <= it <= 100
@@ -16,7 +17,7 @@ data Scene {
   wins_ties: Bool,
 }
 
-type Acceptors { all: List<Acceptor<Int>> = List.filled_by(3, id => Acceptor<Int>.new(id)) }
+type Acceptors { all: List<Acceptor<Int>> = List.filled_by(3, id => new_acceptor<Int>(id)) }
 
 // Begins or retries a change that adds 1, and delivers all of that round's messages.
 fn Acceptors.run_round(edit self, edit proposer: Proposer<Int>) -> Commit<Int>? {
@@ -41,9 +42,7 @@ fn Acceptors.run_round(edit self, edit proposer: Proposer<Int>) -> Commit<Int>? 
   none
 }
 
-fn new_proposer(id: Int) -> Proposer<Int> {
-  Proposer.new(id, Quorums.majority(3) catch _ { panic("3 is fine") }, 0, saved_round: 0)
-}
+fn new_proposer(id: Int) -> Proposer<Int> { Proposer.new(id, "config", three, 0, saved_round: 0) }
 
 test "a writer commits within eight rounds, however its rivals fill its pauses" (scene: Scene) {
   var acceptors = Acceptors {}, writer = new_proposer(if scene.wins_ties { 9 } else { -9 })

@@ -6,7 +6,10 @@
 import bytes { Bytes }
 import codec
 import json { Json }
-import register { Acceptor, Answer, Ballot, Proposal, Reply, Request, Round }
+import register {
+  Acceptor, Answer, Ask, Ballot, OldAcceptor, Proposal, Quorums, Reply, Request, Round, Setup,
+}
+import ./helpers { new_acceptor, request_of, three }
 
 data Config is Bytes, Json { primary: Text }
 
@@ -18,16 +21,20 @@ fn proposal() -> Proposal<Config> {
   Proposal { ballot: earlier, value: Config { primary: "oslo" }, lineage }
 }
 
-fn reply(answer: Answer<Config>) -> Reply<Config> { Reply { acceptor: 1, ballot: earlier, answer } }
+fn reply(answer: Answer<Config>) -> Reply<Config> {
+  Reply { setup: Setup("config", three), acceptor: 1, ballot: earlier, answer }
+}
 
-fn acceptor_after(requests: [Request<Config>]) -> Acceptor<Config> {
-  var acceptor = Acceptor<Config>.new(1)
-  for request in requests {
-    _ = acceptor.handle(request, _ => {})
+fn acceptor_after(asks: [Ask<Config>]) -> Acceptor<Config> {
+  var acceptor = new_acceptor<Config>(1)
+  for ask in asks {
+    _ = acceptor.handle(request_of(ask), _ => {})
   }
 
   acceptor
 }
+
+fn from_hex(sample: Str) -> List<u8> { codec.from_hex(sample) else panic("a sample isn't hex") }
 
 fn expect_written_as<T: Owned + Equal + Json + Bytes<bytes.Anywhere>>(
   value: T,
@@ -38,62 +45,133 @@ fn expect_written_as<T: Owned + Equal + Json + Bytes<bytes.Anywhere>>(
   expect json.try_decode<T>(in_json) == value
   expect json.decode_saved<T>(in_json) == value
   expect codec.hex(bytes.encode(value)) == in_hex
-  expect bytes.try_decode<T>(codec.from_hex(in_hex) else panic("a sample isn't hex")) == value
+  expect bytes.try_decode<T>(from_hex(in_hex)) == value
 }
+
+const setup_in_json = `"setup":{"name":"config","settings":`
+  + `{"acceptor_count":3,"prepare":{"at_least":2},"accept":{"at_least":2}}}`
 
 test "each request is written and read as it always was" {
   expect_written_as(
-    Request<Config>.prepare(later),
+    request_of<Config>(:prepare(later)),
+    `{` + setup_in_json + `,"ask":{"prepare":{"round":300,"proposer":-4}}}`,
+    "824a5060d0820e13df3083144cd1610d76c10ccb0203c10ccb0246636f6e666967c1144c82116730ad23192c01",
+  )
+
+  expect_written_as(
+    request_of<Config>(:accept(proposal())),
+    `{`
+      + setup_in_json
+      + `,"ask":{"accept":{"ballot":{"round":2,"proposer":7},`
+      + `"value":{"primary":"oslo"},"lineage":[[9,1],[7,2]]}}}`,
+    "824a5060d0820e13df3083144cd1610d76c10ccb0203c10ccb0246636f6e666967c10d76839491e89162"
+      + "cb81f705446f736c6f82116730ad07026409010702",
+  )
+
+  grid = Quorums.of_groups(4, prepare: [[0, 1], [2, 3]], accept: [[0, 2], [1, 3]])
+  expect_written_as(
+    Request<Config> { setup: Setup("grid", grid), ask: :prepare(later) },
+    `{"setup":{"name":"grid","settings":{"acceptor_count":4,`
+      + `"prepare":{"one_of":[[0,1],[2,3]]},"accept":{"one_of":[[0,2],[1,3]]}}},`
+      + `"ask":{"prepare":{"round":300,"proposer":-4}}}`,
+    "824a5060d0820e13df3083144cd1610d76c14ca26242000142020304c14ca26242000242010344677269"
+      + "64c1144c82116730ad23192c01",
+  )
+}
+
+test "each reply is written and read as it always was" {
+  start = `{` + setup_in_json + `,"acceptor":1,"ballot":{"round":2,"proposer":7},"answer":`
+  expect_written_as(
+    reply(:promised(none)),
+    start + `{"promised":null}}`,
+    "8471154a50e8915f9d01820e13df3083144cd1610d76c10ccb0203c10ccb0246636f6e66696782116730"
+      + "ad0702c176d7e0",
+  )
+
+  expect_written_as(
+    reply(:promised(proposal())),
+    start
+      + `{"promised":`
+      + `{"ballot":{"round":2,"proposer":7},"value":{"primary":"oslo"},"lineage":[[9,1],[7,2]]}}}`,
+    "8471154a50e8915f9d01820e13df3083144cd1610d76c10ccb0203c10ccb0246636f6e66696782116730"
+      + "ad0702c176d7839491e89162cb81f705446f736c6f82116730ad07026409010702",
+  )
+
+  expect_written_as(
+    reply(:accepted),
+    start + `"accepted"}`,
+    "8471154a50e8915f9d01820e13df3083144cd1610d76c10ccb0203c10ccb0246636f6e66696782116730"
+      + "ad0702c0802a",
+  )
+
+  expect_written_as(
+    reply(:refused(later)),
+    start + `{"refused":{"round":300,"proposer":-4}}}`,
+    "8471154a50e8915f9d01820e13df3083144cd1610d76c10ccb0203c10ccb0246636f6e66696782116730"
+      + "ad0702c14fb182116730ad23192c01",
+  )
+}
+
+fn expect_refused<T: Owned + Json + Bytes<bytes.Anywhere>>(in_json: Str, in_hex: Str) {
+  expect json.try_decode<T>(in_json) is none
+  expect json.decode_saved<T>(in_json) fails
+  expect bytes.try_decode<T>(from_hex(in_hex)) is none
+}
+
+fn expect_brought_over(acceptor: Acceptor<Config>, in_json: Str, in_hex: Str) {
+  expect_refused<Acceptor<Config>>(in_json, in_hex)
+  saved = json.decode_saved<OldAcceptor<Config>>(in_json)
+  expect bytes.try_decode<OldAcceptor<Config>>(from_hex(in_hex)) == saved
+  expect Acceptor.from_old(saved, "config", three) == acceptor
+}
+
+test "each request from before registers had names is refused" {
+  expect_refused<Request<Config>>(
     `{"prepare":{"round":300,"proposer":-4}}`,
     "c1144c82116730ad23192c01",
   )
 
-  expect_written_as(
-    Request<Config>.accept(proposal()),
+  expect_refused<Request<Config>>(
     `{"accept":{"ballot":{"round":2,"proposer":7},`
       + `"value":{"primary":"oslo"},"lineage":[[9,1],[7,2]]}}`,
     "c10d76839491e89162cb81f705446f736c6f82116730ad07026409010702",
   )
 }
 
-test "each reply is written and read as it always was" {
-  expect_written_as(
-    reply(:promised(none)),
+test "each reply from before registers had names is refused" {
+  expect_refused<Reply<Config>>(
     `{"acceptor":1,"ballot":{"round":2,"proposer":7},"answer":{"promised":null}}`,
     "837115e8915f9d0182116730ad0702c176d7e0",
   )
 
-  expect_written_as(
-    reply(:promised(proposal())),
+  expect_refused<Reply<Config>>(
     `{"acceptor":1,"ballot":{"round":2,"proposer":7},"answer":{"promised":`
       + `{"ballot":{"round":2,"proposer":7},"value":{"primary":"oslo"},"lineage":[[9,1],[7,2]]}}}`,
     "837115e8915f9d0182116730ad0702c176d7839491e89162cb81f705446f736c6f82116730ad07026409010702",
   )
 
-  expect_written_as(
-    reply(:accepted),
+  expect_refused<Reply<Config>>(
     `{"acceptor":1,"ballot":{"round":2,"proposer":7},"answer":"accepted"}`,
     "837115e8915f9d0182116730ad0702c0802a",
   )
 
-  expect_written_as(
-    reply(:refused(later)),
+  expect_refused<Reply<Config>>(
     `{"acceptor":1,"ballot":{"round":2,"proposer":7},`
       + `"answer":{"refused":{"round":300,"proposer":-4}}}`,
     "837115e8915f9d0182116730ad0702c14fb182116730ad23192c01",
   )
 }
 
-test "an acceptor is saved and restored as it always was" {
-  expect_written_as(acceptor_after([]), `{"id":1}`, "83802ad85d76d7e001e0")
+test "an acceptor from before registers had names is refused, until it's brought over" {
+  expect_brought_over(acceptor_after([]), `{"id":1}`, "83802ad85d76d7e001e0")
 
-  expect_written_as(
+  expect_brought_over(
     acceptor_after([:prepare(later)]),
     `{"id":1,"promised":{"round":300,"proposer":-4}}`,
     "83802ad85d76d7e00182116730ad23192c01",
   )
 
-  expect_written_as(
+  expect_brought_over(
     acceptor_after([:accept(proposal()), :prepare(later)]),
     `{"id":1,"promised":{"round":300,"proposer":-4},"accepted":`
       + `{"ballot":{"round":2,"proposer":7},"value":{"primary":"oslo"},"lineage":[[9,1],[7,2]]}}`,

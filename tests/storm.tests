@@ -16,6 +16,8 @@ type Kind = append | read | compare_and_set
 // leaves values that only a few acceptors have, which one round finds and the next misses.
 data Weather { kinds: List<Kind>, fault_rate: F64, accept_loss: F64 = 0.0 }
 
+const name = "config"
+
 const fair = Weather { kinds: [:append], fault_rate: 0.0 }
 const rough = Weather { kinds: [:append], fault_rate: 0.15 }
 
@@ -92,10 +94,12 @@ fn Change.apply(self, history: History) -> History {
 fn Storm.new(layout: Layout, seed: Int, weather: Weather) -> Storm {
   quorums = layout.quorums()
   acceptors = List.filled_by(quorums.acceptor_count, id => {
-    AcceptorMachine { running: Acceptor.new(id), disk: FlakyDisk { versions: [Acceptor.new(id)] } }
+    acceptor = Acceptor<History>.new(id, name, quorums)
+    AcceptorMachine { running: acceptor, disk: FlakyDisk { versions: [acceptor] } }
   })
 
-  proposers = List.filled_by(3, id => ProposerMachine { running: Proposer.new(id, quorums, [], 0) })
+  proposers =
+    List.filled_by(3, id => ProposerMachine { running: Proposer.new(id, name, quorums, [], 0) })
   Weather { kinds, fault_rate, accept_loss } = weather
   Storm { rng: random.new(seed), quorums, kinds, acceptors, proposers, fault_rate, accept_loss }
 }
@@ -114,7 +118,7 @@ fn FlakyDisk.read(self, edit rng: random.Rng) -> T { @versions[rng.below(@versio
 fn Storm.broadcast(edit self, request: Request<History>) {
   if @rng.chance(@fault_rate) { return }  // The proposer's own link is down.
   for id in 0..@acceptors.size {
-    if request is :accept(_) and @rng.chance(@accept_loss) { continue }
+    if request.ask is :accept(_) and @rng.chance(@accept_loss) { continue }
     @packets.push(:request(id, request))
   }
 }
@@ -193,7 +197,8 @@ fn Storm.step(edit self) {
   }
 
   if @rng.chance(@fault_rate / 10.0) {
-    @proposers[id].running = Proposer.new(id, @quorums, [], @proposers[id].disk.read(edit @rng))
+    @proposers[id].running =
+      Proposer.new(id, name, @quorums, [], @proposers[id].disk.read(edit @rng))
   }
 
   if @rng.chance(@fault_rate) {

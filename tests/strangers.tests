@@ -1,15 +1,18 @@
 // Messages reach machines of another register, or ones with other quorum settings.
 
 import register { Acceptor, AcceptorId, Commit, Outcome, Proposer, Quorums, Request }
+import ./helpers { three }
 
 type Acceptors { all: List<Acceptor<Text>> }
 
-fn Acceptors.new(quorums: Quorums) -> Acceptors {
-  Acceptors { all: List.filled_by(quorums.acceptor_count, id => Acceptor<Text>.new(id)) }
+fn Acceptors.new(name: Str, quorums: Quorums) -> Acceptors {
+  Acceptors {
+    all: List.filled_by(quorums.acceptor_count, id => Acceptor<Text>.new(id, name, quorums)),
+  }
 }
 
-fn new_proposer(id: Int, quorums: Quorums) -> Proposer<Text> {
-  Proposer.new(id, quorums, "", saved_round: 0)
+fn new_proposer(id: Int, name: Str, quorums: Quorums) -> Proposer<Text> {
+  Proposer.new(id, name, quorums, "", saved_round: 0)
 }
 
 // Makes a change that adds some text, through these acceptors. A request that fails gets no reply.
@@ -48,9 +51,8 @@ fn Acceptors.prepare(edit self, edit proposer: Proposer<Text>, text: Str) -> Req
 fn committed(before: Str, after: Str) -> Outcome<Text> { :committed(Commit { before, after }) }
 
 test "another register's accept request doesn't replace a commit" {
-  three = Quorums.majority(3)
-  var config = Acceptors(three), writer = new_proposer(1, three)
-  var flags = Acceptors(three), stranger = new_proposer(2, three)
+  var config = Acceptors("config", three), writer = new_proposer(1, "config", three)
+  var flags = Acceptors("flags", three), stranger = new_proposer(2, "flags", three)
   expect config.add(edit writer, "oslo", [0, 1, 2]) == committed("", "oslo")
 
   accept = flags.prepare(edit stranger, "on")
@@ -60,11 +62,11 @@ test "another register's accept request doesn't replace a commit" {
 
 test "a proposer with smaller quorums doesn't replace a commit" {
   five = Quorums.majority(5)
-  var acceptors = Acceptors(five), writer = new_proposer(1, five)
+  var acceptors = Acceptors("config", five), writer = new_proposer(1, "config", five)
   expect acceptors.add(edit writer, "A", [2, 3, 4]) == committed("", "A")
 
-  var stranger = new_proposer(2, Quorums.majority(3))
+  var stranger = new_proposer(2, "config", three)
   _ = acceptors.add(edit stranger, "B", [0, 1])
-  var reader = new_proposer(3, Quorums.of_sizes(5, 3, 3))
+  var reader = new_proposer(3, "config", Quorums.of_sizes(5, 3, 3))
   expect acceptors.add(edit reader, "", [0, 1, 2]) == committed("A", "A")
 }

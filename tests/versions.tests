@@ -3,6 +3,7 @@
 import bytes { Anywhere, Bytes }
 import json { Json }
 import register { Acceptor, Ballot, Proposal, Reply, Request }
+import ./helpers { new_acceptor, request_of }
 
 // The timeout was in seconds, and is now in milliseconds. Only the version tells the two apart.
 data OldConfig is Bytes, Json { timeout: u32 }
@@ -17,18 +18,18 @@ const old_config = OldConfig { timeout: 3 }
 const new_config = Config { timeout: 3000 }
 
 fn request_with<V: Owned>(take value: V) -> Request<V> {
-  :accept(Proposal { ballot: Ballot { round: 2, proposer: 7 }, value, lineage: Map() })
+  request_of(:accept(Proposal { ballot: Ballot { round: 2, proposer: 7 }, value, lineage: Map() }))
 }
 
 fn acceptor_with<V: Owned + Copy>(value: V) -> Acceptor<V> {
-  var acceptor = Acceptor<V>.new(1)
+  var acceptor = new_acceptor<V>(1)
   _ = acceptor.handle(request_with(value), _ => {})
   acceptor
 }
 
 fn reply_with<V: Owned + Copy>(value: V) -> Reply<V> {
   var acceptor = acceptor_with(value)
-  acceptor.handle(:prepare(Ballot { round: 3, proposer: 7 }), _ => {})
+  acceptor.handle(request_of<V>(:prepare(Ballot { round: 3, proposer: 7 })), _ => {})
 }
 
 // The new build has to upgrade the old value just once, and the old build mustn't guess at the new.

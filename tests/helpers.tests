@@ -1,0 +1,10 @@
+import register { Acceptor, AcceptorId, Ask, Quorums, Request, Setup }
+
+// Most tests have one register, named "config", with these quorums.
+pub const three = Quorums.majority(3) catch _ { panic("3 is fine") }
+
+pub fn new_acceptor<V: Owned>(id: AcceptorId) -> Acceptor<V> { Acceptor.new(id, "config", three) }
+
+pub fn request_of<V: Owned>(take ask: Ask<V>) -> Request<V> {
+  Request { setup: Setup("config", three), ask }
+}
