@@ -70,11 +70,8 @@ pub fn Quorums.of_sizes(acceptor_count: Size, prepare: Size, accept: Size) -> Qu
 
 // A round needs every acceptor in one of its groups, such as a row of a grid to prepare and a
 // column to accept.
-pub fn Quorums.of_groups(
-  acceptor_count: Size,
-  take prepare: List<Group>,
-  take accept: List<Group>,
-) -> Quorums fails QuorumError {
+pub fn Quorums.of_groups(acceptor_count: Size, prepare: [Group], accept: [Group]) -> Quorums
+    fails QuorumError {
   claim succeeds
     == (are_reachable(acceptor_count, prepare)
       and are_reachable(acceptor_count, accept)
@@ -93,7 +90,27 @@ pub fn Quorums.of_groups(
     fail :no_overlap
   }
 
-  Quorums { acceptor_count, prepare: :one_of(prepare), accept: :one_of(accept) }
+  to_prepare = Rule.of_groups(prepare)
+  to_accept = Rule.of_groups(accept)
+  proof overlap_is_kept(prepare, accept, to_prepare, to_accept)
+  Quorums { acceptor_count, prepare: to_prepare, accept: to_accept }
+}
+
+// Gives the same rule for the same groups, whatever their order, the order within them, or repeats.
+fn Rule.of_groups(groups: [Group]) -> Rule {
+  claim result is :one_of(kept) and are_among(groups, kept) and are_among(kept, groups)
+  claim every votes: List<Bool> { result.is_met_by(votes) == has_whole_group(votes, groups) }
+
+  :one_of(sorted_once(groups.map(group => sorted_once(group))))
+}
+
+fn sorted_once<T: Owned + Copy + Equal + Ordered>(items: [T]) -> List<T> {
+  claim every item in items { result.has(item) }
+  claim every item in result { items.has(item) }
+
+  var sorted = items.sorted()
+  sorted.dedup()
+  sorted
 }
 
 fn check_reachable(acceptor_count: Size, groups: [Group]) fails QuorumError {
@@ -130,6 +147,13 @@ internal proof fn quorums_overlap(quorums: Quorums, promised: [Bool], accepted: 
   counts_overlap(range_list(0, promised.size), id => promised[id], id => accepted[id])
 }
 
+proof fn overlap_is_kept(prepare: [Group], accept: [Group], to_prepare: Rule, to_accept: Rule) {
+  require groups_overlap(prepare, accept)
+  require to_prepare is :one_of(kept) and are_among(kept, prepare)
+  require to_accept is :one_of(kept) and are_among(kept, accept)
+  claim every count: Int { rules_overlap(count, to_prepare, to_accept) }
+}
+
 spec fn rules_overlap(acceptor_count: Int, prepare: Rule, accept: Rule) -> Bool {
   match (prepare, accept) {
     (:at_least(first), :at_least(second)) => first + second > acceptor_count
@@ -142,6 +166,15 @@ spec fn groups_overlap(prepare: [Group], accept: [Group]) -> Bool {
   every first in prepare {
     every second in accept {
       any id in first { second.has(id) }
+    }
+  }
+}
+
+// Whether each of these groups has the same members as one of the others.
+spec fn are_among(groups: [Group], others: [Group]) -> Bool {
+  every group in groups {
+    any other in others {
+      (every id in group { other.has(id) }) and every id in other { group.has(id) }
     }
   }
 }

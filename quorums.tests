@@ -69,3 +69,43 @@ test "groups are allowed exactly when no two are disjoint" {
     expect Quorums.of_groups(3, prepare.map(members), accept.map(members)) succeeds
   }
 }
+
+test "a majority has the settings of the sizes that it stands for, and of no others" {
+  count = each(1..=6)
+  other_count = each(1..=6)
+  prepare = each(1..=other_count)
+  accept = each((other_count - prepare + 1)..=other_count)
+  expect (Quorums.majority(count).settings()
+      == Quorums.of_sizes(other_count, prepare, accept).settings())
+    == (count == other_count and prepare == count / 2 + 1 and accept == count / 2 + 1)
+}
+
+test "sizes never have the settings of groups, even if they make the same quorums" {
+  pairs: List<Group> = [[0, 1], [0, 2], [1, 2]]
+  expect Quorums.of_groups(3, pairs, pairs).settings() != Quorums.majority(3).settings()
+  expect Quorums.of_groups(1, [[0]], [[0]]).settings() != Quorums.majority(1).settings()
+}
+
+test "the same groups among more acceptors are other settings" {
+  expect Quorums.of_groups(2, [[0]], [[0]]).settings()
+    != Quorums.of_groups(3, [[0]], [[0]]).settings()
+}
+
+// Compares each list of up to three of these spellings with each set of groups of two acceptors.
+test "groups match whatever their order, the order within them, or repeats" {
+  spellings: List<Group> = [[0], [0, 0], [1], [0, 1], [1, 0], [1, 0, 1]]
+  masks = [1, 1, 2, 3, 3, 3]
+  picks = List.filled_by(each(1..=3), _ => each(0..6))
+  groups = picks.map(pick => spellings[pick])
+  others = members(each(1..8)).map(bit => bit + 1)
+  other_groups = others.map(mask => members(mask))
+  are_same = Set.of(picks.map(pick => masks[pick])) == Set.of(others.map(mask => Int(mask)))
+
+  both: List<Group> = [[0, 1]]
+  expect (Quorums.of_groups(2, groups, both).settings()
+      == Quorums.of_groups(2, other_groups, both).settings())
+    == are_same
+  expect (Quorums.of_groups(2, both, groups).settings()
+      == Quorums.of_groups(2, both, other_groups).settings())
+    == are_same
+}
