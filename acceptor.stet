@@ -54,6 +54,10 @@ pub fn Acceptor.handle<V: Owned + Copy, E>(
   claim if fails { identical(self, old self) }
   claim if succeeds { result.acceptor == @id and result.ballot == request.ballot() }
 
+  // It only ever answers its own register.
+  claim @setup == old @setup
+  claim if succeeds { request.setup == @setup and result.setup == @setup }
+
   // It only refuses a ballot below the one that it has promised, and says which that is.
   claim if succeeds {
     if old @promised is some(higher) and higher > request.ballot() {

@@ -107,7 +107,7 @@ pub fn Proposer.is_busy(self) -> Bool { @phase is not :idle }
 pub fn Proposer.begin<V: Owned, E>(edit self, save: fn(Round) fails E) -> Request<V>
     fails ProposerError | E {
   claim if succeeds {
-    result.ask is :prepare(ballot) and is_next_bid(ballot, old @highest)
+    result.ask is :prepare(ballot) and is_next_bid(ballot, old @highest) and result.setup == @setup
   }
 
   claim if succeeds { @phase is :preparing(_) and not (old self).is_busy() }
@@ -123,7 +123,7 @@ pub fn Proposer.begin<V: Owned, E>(edit self, save: fn(Round) fails E) -> Reques
 pub fn Proposer.retry<V: Owned, E>(edit self, save: fn(Round) fails E) -> Request<V>
     fails ProposerError | E {
   claim if succeeds {
-    result.ask is :prepare(ballot) and is_next_bid(ballot, old @highest)
+    result.ask is :prepare(ballot) and is_next_bid(ballot, old @highest) and result.setup == @setup
   }
 
   claim if succeeds { @phase is :preparing(_) and (old self).is_busy() }
@@ -144,6 +144,8 @@ pub fn Proposer.receive<V: Owned + Copy, E>(
   change: fn(V) -> V fails E,
 ) -> Next<V> fails ProposerError | E {
   claim if reply.acceptor >= @quorums.acceptor_count { fails and identical(self, old self) }
+  claim if reply.setup != @setup { fails and identical(self, old self) }
+  claim if succeeds and result is :send(request) { request.setup == @setup }
 
   // A change only ends when the caller is told so.
   claim @is_busy() == ((old self).is_busy() and not (succeeds and result is :done(_)))

@@ -1,5 +1,6 @@
 // A whole register: any number of acceptors and proposers, and a network that may lose, repeat,
-// reorder and misdirect their messages. Its methods are everything that can happen to it.
+// reorder and misdirect their messages, and bring in those of strangers, which have another name or
+// other settings. Its methods are everything that can happen to it.
 
 part cluster_rules
 
@@ -39,6 +40,9 @@ pub type Cluster {
   // The number of changes that have begun, which is also the next one's number.
   begun: Size,
 }
+  // Every machine keeps the register's name and settings.
+  claim every machine in @acceptors.machines { machine.running.setup == @setup }
+  claim every machine in @proposers { machine.running.setup == @setup }
   // Only proposals that were really sent are ever held or reported.
   claim @acceptors.machines.size == @quorums.acceptor_count
   claim every machine in @acceptors.machines { holds_sent(machine, @sent) }
@@ -228,6 +232,21 @@ pub fn Cluster.deliver_reply(edit self, id: Size, at: Size, declines: Bool) {
     }
     :send(Request { ask: :prepare(_), .. }) | :wait | :outbid => {}
   }
+}
+
+// A stranger's message may say anything at all. No memory or disk changes, and no reply goes out.
+pub fn Cluster.deliver_strange_request(edit self, id: Size, request: Request<History>, save: Save) {
+  require id < @acceptors.machines.size, request.setup != @setup
+  claim identical(self, old self)
+
+  @acceptors.deliver(id, request, save)
+}
+
+pub fn Cluster.deliver_strange_reply(edit self, id: Size, reply: Reply<History>, declines: Bool) {
+  require id < @proposers.size, reply.setup != @setup
+  claim identical(self, old self)
+
+  _ = @proposers[id].receive(reply, declines)
 }
 
 pub fn Cluster.give_up(edit self, id: Size) {

@@ -73,6 +73,21 @@ test "the model goes on after a failed save, a restart from it, and a change tha
     == [:committed(Commit { before: [], after: [0] })]
 }
 
+test "the model goes on after a stranger's messages" {
+  var cluster = Cluster("config", Quorums.majority(1), proposer_count: 1)
+  cluster.begin(0, :append, :works)
+  ballot = cluster.proposers[0].running.ballot
+  setup = each(Setup("flags", Quorums.majority(1)), Setup("config", Quorums.majority(3)))
+  proposal = Proposal<History> { ballot, value: [7], lineage: Map() }
+  cluster.deliver_strange_request(0, Request { setup, ask: :accept(proposal) }, :works)
+  reply = Reply<History> { setup, acceptor: 0, ballot, answer: :promised(proposal) }
+  cluster.deliver_strange_reply(0, reply, declines: false)
+
+  cluster.run(0, prepares: [0], accepts: [0])
+  expect cluster.reports.map(report => report.outcome)
+    == [:committed(Commit { before: [], after: [0] })]
+}
+
 test "the model goes on after a prepare request that no proposer sent" {
   var cluster = Cluster("config", Quorums.majority(3), proposer_count: 2)
   cluster.begin(1, :append, :works)
