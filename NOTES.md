@@ -15,6 +15,8 @@ None.
    saved acceptors and rounds are only read by the separate calls that bring them over, losing nothing.
 8. A change that commits with the value unaltered, as a compare-and-set does when it doesn't match,
    has no effect, whatever it computed in its other rounds.
+9. A message with another name or other settings never changes an acceptor or a proposer, and never
+   counts as a vote.
 
 ## Other rules
 - A proposer makes one change at a time. `begin` fails with `busy` during one, and `retry` and

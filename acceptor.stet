@@ -7,7 +7,7 @@ import json { Json }
 import ./messages { Answer, Ballot, Proposal, Reply, Request }
 import ./old_acceptor { OldAcceptor }
 import ./quorums { AcceptorId, Quorums }
-import ./setup { Setup }
+import ./setup { Mismatch, Setup }
 
 // An acceptor is its own saved state, so after a restart, carry on with the one that was saved
 // last.
@@ -45,12 +45,13 @@ pub fn Acceptor.from_old<V: Owned + Copy>(
 
 // Returns the reply to send. Unless that's a refusal, it first calls `save` with the new acceptor,
 // which has to be on stable storage by the time that `save` returns. If `save` fails, so does this,
-// and the acceptor carries on as if the request had been lost.
+// and the acceptor carries on as if the request had been lost. A request with another name or other
+// settings fails too, before anything is saved.
 pub fn Acceptor.handle<V: Owned + Copy, E>(
   edit self,
   request: Request<V>,
   save: fn(Acceptor<V>) fails E,
-) -> Reply<V> fails E {
+) -> Reply<V> fails Mismatch | E {
   claim if fails { identical(self, old self) }
   claim if succeeds { result.acceptor == @id and result.ballot == request.ballot() }
 
@@ -70,6 +71,7 @@ pub fn Acceptor.handle<V: Owned + Copy, E>(
     }
   }
 
+  @setup.check_sender(request.setup)
   ballot = request.ballot()
   if @promised is some(promised) and promised > ballot {
     return Reply { setup: @setup, acceptor: @id, ballot, answer: :refused(promised) }

@@ -4,7 +4,7 @@ must only panic explicitly
 
 import ./messages { Ballot, Proposal, ProposerId, Reply, Request, Round }
 import ./quorums { AcceptorId, Quorums }
-import ./setup { Setup }
+import ./setup { Mismatch, Setup }
 
 // The value that a change was handed, and the one that it computed.
 pub data Commit<V: Owned> { before: V, after: V }
@@ -137,12 +137,13 @@ pub fn Proposer.retry<V: Owned, E>(edit self, save: fn(Round) fails E) -> Reques
 // `change` with the current value and proposes its result, unless that value already includes this
 // change. So `change` may give a result in each round, and at most one result takes effect. If it
 // fails, so does this, nothing new is proposed, and the change is still in progress. The round
-// keeps its promises, so the next one to arrive, even a repeat, calls `change` again.
+// keeps its promises, so the next one to arrive, even a repeat, calls `change` again. A reply with
+// another name or other settings fails, and counts for nothing.
 pub fn Proposer.receive<V: Owned + Copy, E>(
   edit self,
   reply: Reply<V>,
   change: fn(V) -> V fails E,
-) -> Next<V> fails ProposerError | E {
+) -> Next<V> fails Mismatch | ProposerError | E {
   claim if reply.acceptor >= @quorums.acceptor_count { fails and identical(self, old self) }
   claim if reply.setup != @setup { fails and identical(self, old self) }
   claim if succeeds and result is :send(request) { request.setup == @setup }
@@ -186,6 +187,7 @@ pub fn Proposer.receive<V: Owned + Copy, E>(
         and @quorums.is_accept_quorum((old @votes).with_item_at(reply.acceptor, true)))
   }
 
+  @setup.check_sender(reply.setup)
   if reply.acceptor >= @votes.size { fail ProposerError.unknown_acceptor(reply.acceptor) }
 
   match reply.answer {
@@ -283,7 +285,7 @@ fn Proposer.end(edit self, take outcome: Outcome<V>) -> Outcome<V> {
 
 // Whether a reply agrees to the request that this proposer is waiting on.
 spec fn Proposer.is_vote(self, reply: Reply<V>) -> Bool {
-  reply.ballot == @ballot and match @phase {
+  reply.setup == @setup and reply.ballot == @ballot and match @phase {
     :idle => false
     :preparing(_) => reply.answer is :promised(_)
     :accepting(_) => reply.answer is :accepted

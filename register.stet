@@ -12,6 +12,7 @@ import ./setup
 pub type Quorums = quorums.Quorums
 pub type QuorumError = quorums.QuorumError
 pub type Setup = setup.Setup
+pub type Mismatch = setup.Mismatch
 pub type Settings = quorums.Settings
 pub type Rule = quorums.Rule
 

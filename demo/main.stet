@@ -58,7 +58,7 @@ fn Network.send_to_all(edit self, request: Request<Config>) {
     if @cut_off.has(acceptor.id) { continue }
     reply = acceptor.handle(request, next => save("acceptor-{next.id}", next)) catch e {
       // To the proposer, this is a lost request. The other acceptors may still make a quorum.
-      Log.line("acceptor {acceptor.id} can't save, so it doesn't reply: {e}")
+      Log.line("acceptor {acceptor.id} doesn't reply: {e}")
       continue
     }
 

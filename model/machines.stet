@@ -52,16 +52,16 @@ pub fn AcceptorMachine.new(id: AcceptorId, name: Str, quorums: Quorums) -> Accep
   AcceptorMachine { running: acceptor, storage: Storage { durable: acceptor } }
 }
 
-// Returns none if the save failed.
+// Returns none if the save failed, or the request is a stranger's.
 pub fn AcceptorMachine.handle(edit self, request: Request<History>, save: Save) -> Reply<History>? {
-  claim if save is :works { result is not none }
+  claim if save is :works and request.setup == @running.setup { result is not none }
 
   // An acceptor only agrees to a request once its new state has been saved.
   claim if result is some(reply) and reply.answer is not :refused(_) {
     identical(@storage.durable, @running) and @storage.doubtful.is_empty()
   }
 
-  @running.handle(request, next => @storage.write(next, save)) catch SaveFailed {} { return none }
+  @running.handle(request, next => @storage.write(next, save)) catch _ { return none }
 }
 
 pub fn AcceptorMachine.crash(edit self, version: Int) { @running = @storage.read(version) }
@@ -114,7 +114,11 @@ pub fn ProposerMachine.retry(edit self, save: Save) -> Request<History>? {
 // A change of any kind may decline to compute a value.
 pub fn ProposerMachine.receive(edit self, reply: Reply<History>, declines: Bool) -> Next<History>? {
   claim if result is some(:send(request)) { request.ask is :accept(_) }
-  claim if not declines and reply.acceptor < @running.quorums.acceptor_count { result is not none }
+  claim if not declines
+      and reply.setup == @running.setup
+      and reply.acceptor < @running.quorums.acceptor_count {
+    result is not none
+  }
 
   change = @change
   kind = @kind

@@ -1,9 +1,11 @@
-// Three proposers work at once, while messages are lost, repeated, reordered and misdirected, saves
-// and changes fail, and machines crash. The value is the list of the changes that altered it, so
-// the rules can be checked from the outcomes alone.
+// Three proposers work at once, while messages are lost, repeated, reordered and misdirected,
+// strangers' messages arrive, saves and changes fail, and machines crash. The value is the list of
+// the changes that altered it, so the rules can be checked from the outcomes alone.
 
 import random
-import register { Acceptor, AcceptorId, Outcome, Proposer, Quorums, Reply, Request, Round }
+import register {
+  Acceptor, AcceptorId, Mismatch, Outcome, Proposer, Quorums, Reply, Request, Round, Setup,
+}
 
 type History = List<Int>
 type Packet = request(AcceptorId, Request<History>) | reply(Reply<History>)
@@ -142,9 +144,25 @@ fn Storm.begin_or_retry(edit self, id: Int) {
   @broadcast(request)
 }
 
+// Delivers a packet's double, which has another name or other settings.
+fn Storm.deliver_strange(edit self, packet: Packet) {
+  setup = if @rng.chance(0.5) { Setup("flags", @quorums) } else { Setup(name, Quorums.majority(5)) }
+  match packet {
+    :request(id, request) => {
+      strange = Request { ..request, setup }
+      expect @acceptors[id].running.handle(strange, _ => panic("it saved")) fails Mismatch(_)
+    }
+    :reply(reply) => {
+      edit proposer = @proposers[reply.ballot.proposer].running
+      expect proposer.receive(Reply { ..reply, setup }, _ => panic("it changed")) fails Mismatch(_)
+    }
+  }
+}
+
 fn Storm.deliver_one(edit self) {
   at = @rng.below(@packets.size)
   packet = if @rng.chance(@fault_rate) { copy @packets[at] } else { @packets.swap_remove(at) }
+  if @rng.chance(@fault_rate) { @deliver_strange(packet) }
   if @rng.chance(@fault_rate) { return }
 
   match packet {
