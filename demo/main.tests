@@ -37,6 +37,18 @@ test "a run after a power cut carries on from the last" {
   expect printed().last() == second_ending
 }
 
+fn replace_in_file(name: Str, before: Str, after: Str) {
+  path = "tmp/demo/{name}"
+  expect Disk.files[path].contains(before)
+  Disk.write_file(path, Disk.files[path].replace(before, after))
+}
+
+test "a value that was damaged on the disk is never committed" {
+  _ = printed()
+  replace_in_file("acceptor-0", "lima", "lama")
+  expect not demo().printed.any(line => line.contains("lama"))
+}
+
 fn committed_workers(outcome: Outcome<Config>) -> Int? {
   :committed(commit) = outcome else return none
   commit.after.workers
