@@ -17,6 +17,7 @@ None.
    has no effect, whatever it computed in its other rounds.
 9. A message with another name or other settings never changes an acceptor or a proposer, and never
    counts as a vote.
+10. State with a flipped bit, or cut short, never loads as something else.
 
 ## Other rules
 - A proposer makes one change at a time. `begin` fails with `busy` during one, and `retry` and

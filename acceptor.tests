@@ -1,5 +1,5 @@
 import ./messages { Ask, Round }
-import ./tests/helpers { new_acceptor, request_of }
+import ./tests/helpers { load_json, new_acceptor, request_of }
 
 data DiskFull {}
 
@@ -72,4 +72,13 @@ test "a request whose save failed is saved again before it's answered" {
   expect machine.acceptor == new_acceptor<Text>(0)
   _ = machine.ask(ask)
   expect machine.saves.size == 1
+}
+
+test "an acceptor that accepted more than it promised can't be read, whatever its checksum" {
+  var acceptor = new_acceptor<Text>(1)
+  _ = acceptor.handle(request_of(:accept(proposal(2, "oslo"))), _ => {})
+  state = json.encode(acceptor)
+  expect load_json<Text>(checksum.wrap_json(state)) == acceptor
+  damaged = state.replace(`"promised":{"round":2`, `"promised":{"round":1`)
+  expect load_json<Text>(checksum.wrap_json(damaged)) fails LoadError.unreadable
 }

@@ -7,12 +7,14 @@
 
 import bytes
 import json
-import ./acceptor { Acceptor }
-import ./messages { Reply, Request }
+import ./checksum
 import ./model/cluster {
   Cluster, Report, commits_are_in_line, later_commit_builds_on, stays_out_of_commit,
 }
 import ./model/machines { History }
+import ./register {
+  Acceptor, AcceptorId, Quorums, Reply, Request, Round, Setup, round_from_json, round_to_json,
+}
 
 // Of any two committed changes, one was handed a value that was built on the other's result.
 pub proof fn commits_form_one_history(cluster: Cluster, first: Report, second: Report) {
@@ -75,15 +77,74 @@ pub proof fn unapplied_changes_leave_no_trace(cluster: Cluster, report: Report) 
 }
 
 // The model keeps messages and saved acceptors as values. Writing and reading them loses nothing.
-pub proof fn formats_lose_nothing(
-  acceptor: Acceptor<History>,
-  request: Request<History>,
-  reply: Reply<History>,
-) {
-  claim bytes.try_decode<Acceptor<History>>(bytes.encode(acceptor)) == acceptor
+pub proof fn formats_lose_nothing(request: Request<History>, reply: Reply<History>) {
   claim bytes.try_decode<Request<History>>(bytes.encode(request)) == request
   claim bytes.try_decode<Reply<History>>(bytes.encode(reply)) == reply
-  claim json.try_decode<Acceptor<History>>(json.encode(acceptor)) == acceptor
   claim json.try_decode<Request<History>>(json.encode(request)) == request
   claim json.try_decode<Reply<History>>(json.encode(reply)) == reply
+}
+
+pub proof fn saving_loses_nothing(
+  acceptor: Acceptor<History>,
+  name: Str,
+  quorums: Quorums,
+  round: Round,
+) {
+  require acceptor.setup == Setup(name, quorums)
+  claim load_bytes(acceptor.to_bytes(), acceptor.id, name, quorums) == acceptor
+  claim load_json(acceptor.to_json(), acceptor.id, name, quorums) == acceptor
+  claim load_round(round_to_json(round)) == round
+}
+
+// If some saved state loads, it doesn't once it's cut short anywhere.
+pub proof fn cuts_are_noticed(
+  saved: [u8],
+  size: Size,
+  id: AcceptorId,
+  name: Str,
+  quorums: Quorums,
+) {
+  require size < saved.size
+
+  spec cut = saved[..size]
+  claim load_bytes(saved, id, name, quorums) is none or load_bytes(cut, id, name, quorums) is none
+  claim load_json(saved, id, name, quorums) is none or load_json(cut, id, name, quorums) is none
+  claim load_round(saved) is none or load_round(cut) is none
+
+  checksum.bytes_show_cut(saved, size)
+  checksum.json_shows_cut(saved, size)
+}
+
+// Nor does it once any one byte has changed, which covers every flipped bit.
+pub proof fn changes_are_noticed(
+  saved: [u8],
+  at: Size,
+  byte: u8,
+  id: AcceptorId,
+  name: Str,
+  quorums: Quorums,
+) {
+  require at < saved.size, byte != saved[at]
+
+  spec changed = saved.with_item_at(at, byte)
+  claim load_bytes(saved, id, name, quorums) is none
+    or load_bytes(changed, id, name, quorums) is none
+  claim load_json(saved, id, name, quorums) is none or load_json(changed, id, name, quorums) is none
+  claim load_round(saved) is none or load_round(changed) is none
+
+  checksum.bytes_show_change(saved, at, byte)
+  checksum.json_shows_change(saved, at, byte)
+}
+
+// Each of these is the call that a user makes, and returns none if that fails.
+fn load_bytes(saved: [u8], id: AcceptorId, name: Str, quorums: Quorums) -> Acceptor<History>? {
+  Acceptor<History>.from_bytes(saved, id, name, quorums) catch _ { return none }
+}
+
+fn load_json(saved: [u8], id: AcceptorId, name: Str, quorums: Quorums) -> Acceptor<History>? {
+  Acceptor<History>.from_json(saved, id, name, quorums) catch _ { return none }
+}
+
+fn load_round(saved: [u8]) -> Round? {
+  round_from_json(saved) catch _ { return none }
 }

@@ -4,7 +4,10 @@
 import bytes { Bytes }
 import cli
 import io
-import register { Acceptor, OldAcceptor, Outcome, Proposer, Quorums, Reply, Request, Round }
+import register {
+  Acceptor, AcceptorId, Outcome, Proposer, Quorums, Reply, Request, Round, round_from_json,
+  round_from_old, round_to_json,
+}
 import tasks
 
 const folder: Path = "tmp/demo"
@@ -21,17 +24,24 @@ type Command =
 Options is cli.Cli { command as "COMMAND" }
 
 data Config is Bytes { primary: Text, workers: Int }
-data Damaged { name: Text }
 
-// A missing file is taken to mean a first run. A machine that has lost its file mustn't be started.
-fn load<T: Owned + Bytes<bytes.Anywhere>>(name: Str) -> T? {
-  saved = io.read("{folder}/{name}") catch io.Error { reason: :missing, .. } { return none }
-  bytes.try_decode<T>(saved) else fail Damaged { name }
-}
+fn read(name: Str) -> List<u8> { io.read("{folder}/{name}") }
 
 // `io.save` returns once the file would survive a power cut.
-fn save<T: Bytes<bytes.Anywhere>>(name: Str, state: T) {
-  io.save("{folder}/{name}", bytes.encode(state))
+fn save(name: Str, state: [u8]) { io.save("{folder}/{name}", state) }
+
+// A missing file is taken to mean a first run. A machine that has lost its file mustn't be started.
+fn load_acceptor(id: AcceptorId, quorums: Quorums) -> Acceptor<Config> {
+  saved = read("acceptor-{id}") catch io.Error { reason: :missing, .. } {
+    return Acceptor.new(id, register_name, quorums)
+  }
+
+  Acceptor.from_bytes(saved, id, register_name, quorums)
+}
+
+fn load_round(name: Str) -> Round {
+  saved = read(name) catch io.Error { reason: :missing, .. } { return 0 }
+  round_from_json(saved)
 }
 
 // Stands in for your network. `cut_off` lists the acceptors that can't be reached.
@@ -44,11 +54,7 @@ type Network {
 
 fn Network.start(quorums: Quorums) -> Network {
   var acceptors = List<Acceptor<Config>>()
-  for id in 0..acceptor_count {
-    acceptors.push(
-      load<Acceptor<Config>>("acceptor-{id}") else Acceptor.new(id, register_name, quorums)
-    )
-  }
+  for id in 0..acceptor_count { acceptors.push(load_acceptor(id, quorums)) }
 
   Network { acceptors }
 }
@@ -56,7 +62,7 @@ fn Network.start(quorums: Quorums) -> Network {
 fn Network.send_to_all(edit self, request: Request<Config>) {
   for edit acceptor in @acceptors {
     if @cut_off.has(acceptor.id) { continue }
-    reply = acceptor.handle(request, next => save("acceptor-{next.id}", next)) catch e {
+    reply = acceptor.handle(request, next => save("acceptor-{next.id}", next.to_bytes())) catch e {
       // To the proposer, this is a lost request. The other acceptors may still make a quorum.
       Log.line("acceptor {acceptor.id} doesn't reply: {e}")
       continue
@@ -73,13 +79,7 @@ fn Operator.start(id: Int, quorums: Quorums) -> Operator {
   initial = Config { primary: "oslo", workers: 1 }
   Operator {
     name,
-    proposer: Proposer.new(
-      id,
-      register_name,
-      quorums,
-      initial,
-      saved_round: load<Round>(name) else 0,
-    ),
+    proposer: Proposer.new(id, register_name, quorums, initial, saved_round: load_round(name)),
   }
 }
 
@@ -92,14 +92,14 @@ fn Operator.update(
   claim if fails { Network.send_to_all never called }
   claim @proposer.is_busy() == old @proposer.is_busy()
 
-  var request = @proposer.begin(round => save(@name, round))
+  var request = @proposer.begin(round => save(@name, round_to_json(round)))
 
   // From here on the change may take effect, so the caller needs an outcome and not a failure.
   for attempt in 0..max_rounds {
     if attempt > 0 {
       // The pause is random, so that rivals don't keep outbidding each other.
       _ = tasks.sleep(Duration.from_ms(Random.below(10 << attempt)))
-      request = @proposer.retry(round => save(@name, round)) catch e {
+      request = @proposer.retry(round => save(@name, round_to_json(round))) catch e {
         Log.line("{@name} can't retry: {e}")
         break
       }
@@ -166,8 +166,19 @@ fn run(quorums: Quorums) {
 fn upgrade(quorums: Quorums) {
   for id in 0..acceptor_count {
     name = "acceptor-{id}"
-    saved = bytes.try_decode<OldAcceptor<Config>>(io.read("{folder}/{name}")) else continue
-    save(name, Acceptor.from_old(saved, register_name, quorums))
+    saved = read(name)
+    acceptor = Acceptor<Config>.from_old_bytes(saved, id, register_name, quorums) catch _ {
+      continue
+    }
+
+    save(name, acceptor.to_bytes())
+  }
+
+  for id in 1..=2 {
+    name = "proposer-{id}"
+    saved = read(name)
+    round = round_from_old(saved) catch _ { continue }
+    save(name, round_to_json(round))
   }
 }
 

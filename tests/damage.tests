@@ -1,20 +1,32 @@
-// With any one bit flipped, or cut short anywhere, saved state fails to load or loads as it was.
+// With any one bit flipped, or cut short anywhere, saved state fails to load.
 
-import bytes
-import json
-import register { Acceptor, Ask, Ballot, Proposal, Round }
-import ./helpers { new_acceptor, request_of }
+import register {
+  Acceptor, Ask, Ballot, LoadError, Proposal, Quorums, Round, round_from_json, round_from_old,
+  round_to_json,
+}
+import ./helpers { load_bytes, load_json, new_acceptor, request_of, three }
 
-fn expect_damage_noticed<T: Owned + Equal>(state: T, saved: [u8], load: fn([u8]) -> T?) {
-  expect load(saved) == state
+fn damaged_copies(saved: [u8]) -> List<List<u8>> {
+  var copies = List<List<u8>>()
   for at in 0..saved.size {
-    if load(saved[..at]) is some(loaded) { expect loaded == state }
+    copies.push(copy saved[..at])
     for bit in 0..8 {
       var flipped = copy saved
       flipped[at] ^= u8(1 << bit)
-      if load(flipped) is some(loaded) { expect loaded == state }
+      copies.push(flipped)
     }
   }
+
+  copies
+}
+
+fn expect_damage_noticed<T: Owned + Equal>(
+  state: T,
+  saved: [u8],
+  load: fn([u8]) -> T fails LoadError,
+) {
+  expect load(saved) == state
+  for damaged in damaged_copies(saved) { expect load(damaged) fails LoadError.damaged }
 }
 
 fn acceptor_after(asks: [Ask<Text>]) -> Acceptor<Text> {
@@ -27,23 +39,15 @@ fn acceptor_after(asks: [Ask<Text>]) -> Acceptor<Text> {
 }
 
 fn check_in_bytes(acceptor: Acceptor<Text>) {
-  expect_damage_noticed(
-    acceptor,
-    bytes.encode(acceptor),
-    saved => bytes.try_decode<Acceptor<Text>>(saved),
-  )
+  expect_damage_noticed(acceptor, acceptor.to_bytes(), saved => load_bytes<Text>(saved))
 }
 
 fn check_in_json(acceptor: Acceptor<Text>) {
-  expect_damage_noticed(
-    acceptor,
-    json.encode(acceptor),
-    saved => json.decode_saved<Acceptor<Text>>(saved) catch _ { return none },
-  )
+  expect_damage_noticed(acceptor, acceptor.to_json(), saved => load_json<Text>(saved))
 }
 
 fn check_round(round: Round) {
-  expect_damage_noticed(round, bytes.encode(round), saved => bytes.try_decode<Round>(saved))
+  expect_damage_noticed(round, round_to_json(round), saved => round_from_json(saved))
 }
 
 test "damage to an acceptor that has accepted oslo, or to round 300, is noticed" {
@@ -64,3 +68,27 @@ test "damage to any acceptor in JSON is noticed" (first: Ask<Text>, second: Ask<
 }
 
 test "damage to any round is noticed" (round: Round) { check_round(round) }
+
+// An upgrade may be run again, on files that it has already brought over.
+test "what this build saves is never taken for an earlier build's, even if it's damaged" {
+  acceptor = acceptor_after([:prepare(Ballot { round: 1, proposer: 1 })])
+  for saved in [acceptor.to_bytes(), acceptor.to_json().into_bytes()] {
+    for found in damaged_copies(saved) + [saved] {
+      expect Acceptor<Text>.from_old_bytes(found, 1, "config", three) fails LoadError.damaged
+      expect Acceptor<Text>.from_old_json(found, 1, "config", three) fails LoadError.damaged
+    }
+  }
+
+  round = round_to_json(300).into_bytes()
+  for found in damaged_copies(round) + [round] {
+    expect round_from_old(found) fails LoadError.damaged
+  }
+}
+
+test "an acceptor isn't loaded as one with another id, name or settings" {
+  (id, name, quorums) =
+    each((0, "config", three), (1, "flags", three), (1, "config", Quorums.majority(5)))
+  other = Acceptor<Text>.new(id, name, quorums)
+  expect load_bytes<Text>(other.to_bytes()) fails LoadError.other_acceptor
+  expect load_json<Text>(other.to_json()) fails LoadError.other_acceptor
+}

@@ -1,3 +1,5 @@
+import bytes { Anywhere, Bytes }
+import json { Json }
 import register { Acceptor, AcceptorId, Ask, Quorums, Request, Setup }
 
 // Most tests have one register, named "config", with these quorums.
@@ -7,4 +9,13 @@ pub fn new_acceptor<V: Owned>(id: AcceptorId) -> Acceptor<V> { Acceptor.new(id, 
 
 pub fn request_of<V: Owned>(take ask: Ask<V>) -> Request<V> {
   Request { setup: Setup("config", three), ask }
+}
+
+// These two load what `new_acceptor(1)` went on to save.
+pub fn load_bytes<V: Owned + Bytes<Anywhere>>(saved: [u8]) -> Acceptor<V> {
+  Acceptor.from_bytes(saved, 1, "config", three)
+}
+
+pub fn load_json<V: Owned + Json>(saved: [u8]) -> Acceptor<V> {
+  Acceptor.from_json(saved, 1, "config", three)
 }

@@ -7,9 +7,10 @@ import bytes { Bytes }
 import codec
 import json { Json }
 import register {
-  Acceptor, Answer, Ask, Ballot, OldAcceptor, Proposal, Quorums, Reply, Request, Round, Setup,
+  Acceptor, Answer, Ask, Ballot, LoadError, OldAcceptor, Proposal, Quorums, Reply, Request, Round,
+  Setup, round_from_json, round_from_old, round_to_json,
 }
-import ./helpers { new_acceptor, request_of, three }
+import ./helpers { load_bytes, load_json, new_acceptor, request_of, three }
 
 data Config is Bytes, Json { primary: Text }
 
@@ -119,9 +120,22 @@ fn expect_refused<T: Owned + Json + Bytes<bytes.Anywhere>>(in_json: Str, in_hex:
 }
 
 fn expect_brought_over(acceptor: Acceptor<Config>, in_json: Str, in_hex: Str) {
-  expect_refused<Acceptor<Config>>(in_json, in_hex)
+  in_bytes = from_hex(in_hex)
+  expect load_json<Config>(in_json) fails LoadError.damaged
+  expect load_bytes<Config>(in_bytes) fails LoadError.damaged
+  expect Acceptor<Config>.from_old_json(in_json, 1, "config", three) == acceptor
+  expect Acceptor<Config>.from_old_bytes(in_bytes, 1, "config", three) == acceptor
+  expect Acceptor<Config>.from_old_json(in_json, 0, "config", three) fails LoadError.other_acceptor
+  expect Acceptor<Config>.from_old_bytes(
+    in_bytes,
+    0,
+    "config",
+    three,
+  ) fails LoadError.other_acceptor
+
+  // One that was saved inside a user's own type is read as an OldAcceptor.
   saved = json.decode_saved<OldAcceptor<Config>>(in_json)
-  expect bytes.try_decode<OldAcceptor<Config>>(from_hex(in_hex)) == saved
+  expect bytes.try_decode<OldAcceptor<Config>>(in_bytes) == saved
   expect Acceptor.from_old(saved, "config", three) == acceptor
 }
 
@@ -177,6 +191,13 @@ test "an acceptor from before registers had names is refused, until it's brought
       + `{"ballot":{"round":2,"proposer":7},"value":{"primary":"oslo"},"lineage":[[9,1],[7,2]]}}`,
     "83802ad85d76d7839491e89162cb81f705446f736c6f82116730ad070264090107020182116730ad23192c01",
   )
+}
+
+test "a round from then is refused, until it's brought over" (round: Round) {
+  for saved in [bytes.encode(round), json.encode(round).into_bytes()] {
+    expect round_from_json(saved) fails LoadError.damaged
+    expect round_from_old(saved) == round
+  }
 }
 
 // Machines that ranked two ballots differently could commit different values.

@@ -1,6 +1,5 @@
 // Messages reach machines of another register, or ones with other quorum settings.
 
-import bytes
 import register {
   Acceptor, AcceptorId, Answer, Ask, Ballot, Commit, Mismatch, Outcome, Proposer, Quorums, Reply,
   Request, Setup,
@@ -85,8 +84,7 @@ test "a proposer with smaller quorums doesn't replace a commit" {
   prepare = stranger.begin(_ => {})
   for id in 0..2 {
     expect acceptors.all[id].handle(prepare, _ => {}) fails Mismatch.other_settings
-    acceptors.all[id] = bytes.try_decode<Acceptor<Text>>(bytes.encode(acceptors.all[id]))
-      else panic("it was just written")
+    acceptors.all[id] = Acceptor.from_bytes(acceptors.all[id].to_bytes(), id, "config", five)
     expect acceptors.all[id].handle(prepare, _ => {}) fails Mismatch.other_settings
   }
 

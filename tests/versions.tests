@@ -2,8 +2,8 @@
 
 import bytes { Anywhere, Bytes }
 import json { Json }
-import register { Acceptor, Ballot, Proposal, Reply, Request }
-import ./helpers { new_acceptor, request_of }
+import register { Acceptor, Ballot, LoadError, Proposal, Reply, Request }
+import ./helpers { load_bytes, load_json, new_acceptor, request_of }
 
 // The timeout was in seconds, and is now in milliseconds. Only the version tells the two apart.
 data OldConfig is Bytes, Json { timeout: u32 }
@@ -51,7 +51,15 @@ fn expect_kept<Old: Owned + Json + Bytes<Anywhere>, New: Owned + Equal + Json + 
 }
 
 test "a saved acceptor keeps its value's version" {
-  expect_kept(acceptor_with(old_config), acceptor_with(new_config))
+  earlier = acceptor_with(old_config)
+  later = acceptor_with(new_config)
+  expect load_json<Config>(earlier.to_json()) == later
+  expect load_json<Config>(later.to_json()) == later
+  expect load_json<OldConfig>(later.to_json()) fails LoadError.unreadable
+
+  expect load_bytes<Config>(earlier.to_bytes()) == later
+  expect load_bytes<Config>(later.to_bytes()) == later
+  expect load_bytes<OldConfig>(later.to_bytes()) fails LoadError.unreadable
 }
 
 test "a request keeps its value's version" {
@@ -91,5 +99,7 @@ test "bytes and `json.decode_saved` refuse a value with a field that they'd drop
   wider = WiderConfig { timeout: 3, retries: 5 }
   expect_refused(request_with(old_config), request_with(wider))
   expect_refused(reply_with(old_config), reply_with(wider))
-  expect_refused(acceptor_with(old_config), acceptor_with(wider))
+  expect load_json<OldConfig>(acceptor_with(old_config).to_json()) succeeds
+  expect load_json<OldConfig>(acceptor_with(wider).to_json()) fails LoadError.unreadable
+  expect load_bytes<OldConfig>(acceptor_with(wider).to_bytes()) fails LoadError.unreadable
 }
