@@ -113,6 +113,47 @@ test "each reply is written and read as it always was" {
   )
 }
 
+fn expect_saved_as(acceptor: Acceptor<Config>, in_json: Str, in_hex: Str) {
+  expect acceptor.to_json() == in_json
+  expect load_json<Config>(in_json) == acceptor
+  expect codec.hex(acceptor.to_bytes()) == in_hex
+  expect load_bytes<Config>(from_hex(in_hex)) == acceptor
+}
+
+test "an acceptor is saved and restored as it always was" {
+  expect_saved_as(
+    acceptor_after([]),
+    `{"check":"00000000000000733f2f5863","state":{"id":1,` + setup_in_json + `}}`,
+    "00000000000000286890173284802a4a50d85d76d7e0820e13df3083144cd1610d76c10ccb0203c10ccb"
+      + "0246636f6e66696701e0",
+  )
+
+  expect_saved_as(
+    acceptor_after([:prepare(later)]),
+    `{"check":"000000000000009a9ec6b32d","state":{"id":1,`
+      + setup_in_json
+      + `,"promised":{"round":300,"proposer":-4}}}`,
+    "00000000000000305b89768784802a4a50d85d76d7e0820e13df3083144cd1610d76c10ccb0203c10ccb"
+      + "0246636f6e6669670182116730ad23192c01",
+  )
+
+  expect_saved_as(
+    acceptor_after([:accept(proposal()), :prepare(later)]),
+    `{"check":"00000000000000fcef34a4d7","state":{"id":1,`
+      + setup_in_json
+      + `,"promised":{"round":300,"proposer":-4},"accepted":`
+      + `{"ballot":{"round":2,"proposer":7},"value":{"primary":"oslo"},"lineage":[[9,1],[7,2]]}}}`,
+    "000000000000004a6df53f1184802a4a50d85d76d7839491e89162cb81f705446f736c6f82116730ad07"
+      + "026409010702820e13df3083144cd1610d76c10ccb0203c10ccb0246636f6e6669670182116730ad2319"
+      + "2c01",
+  )
+}
+
+test "a round is saved and restored as it always was" {
+  saved = `{"check":"000000000000000320f38484","state":300}`
+  expect round_to_json(300) == saved and round_from_json(saved) == 300
+}
+
 fn expect_refused<T: Owned + Json + Bytes<bytes.Anywhere>>(in_json: Str, in_hex: Str) {
   expect json.try_decode<T>(in_json) is none
   expect json.decode_saved<T>(in_json) fails

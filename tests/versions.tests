@@ -2,8 +2,8 @@
 
 import bytes { Anywhere, Bytes }
 import json { Json }
-import register { Acceptor, Ballot, LoadError, Proposal, Reply, Request }
-import ./helpers { load_bytes, load_json, new_acceptor, request_of }
+import register { Acceptor, Ballot, LoadError, OldAcceptor, Proposal, Reply, Request }
+import ./helpers { load_bytes, load_json, new_acceptor, request_of, three }
 
 // The timeout was in seconds, and is now in milliseconds. Only the version tells the two apart.
 data OldConfig is Bytes, Json { timeout: u32 }
@@ -60,6 +60,17 @@ test "a saved acceptor keeps its value's version" {
   expect load_bytes<Config>(earlier.to_bytes()) == later
   expect load_bytes<Config>(later.to_bytes()) == later
   expect load_bytes<OldConfig>(later.to_bytes()) fails LoadError.unreadable
+}
+
+test "an acceptor from before registers had names has its value upgraded as it's brought over" {
+  in_json = `{"id":1,"promised":{"round":2,"proposer":7},`
+    + `"accepted":{"ballot":{"round":2,"proposer":7},"value":{"timeout":3},"lineage":[]}}`
+  in_bytes = bytes.encode(json.decode_saved<OldAcceptor<OldConfig>>(in_json))
+  expect Acceptor<Config>.from_old_json(in_json, 1, "config", three) == acceptor_with(new_config)
+  expect Acceptor<Config>.from_old_bytes(in_bytes, 1, "config", three) == acceptor_with(new_config)
+
+  wider = in_json.replace(`"timeout":3`, `"timeout":3,"retries":5`)
+  expect Acceptor<OldConfig>.from_old_json(wider, 1, "config", three) fails LoadError.damaged
 }
 
 test "a request keeps its value's version" {
