@@ -49,6 +49,12 @@ test "a value that was damaged on the disk is never committed" {
   expect not demo().printed.any(line => line.contains("lama"))
 }
 
+test "a run that has lost two acceptors' files doesn't begin again from the first value" {
+  _ = printed()
+  for id in 0..2 { io.remove("tmp/demo/acceptor-{id}") }
+  expect not demo().printed.any(line => line.contains("oslo"))
+}
+
 fn committed_workers(outcome: Outcome<Config>) -> Int? {
   :committed(commit) = outcome else return none
   commit.after.workers
