@@ -137,6 +137,12 @@ fn report(action: Str, outcome: Outcome<Config>) {
 fn add_worker(config: Config) -> Config { Config { ..config, workers: config.workers + 1 } }
 
 fn run(quorums: Quorums) {
+  // No machine is made anew, so each carries on from what its file held.
+  claim Acceptor.new never called
+  claim before Proposer.new(_, _, _, _, round) {
+    last round_from_json returned loaded and loaded == round
+  }
+
   var network = Network.start(quorums)
   var ann = Operator.start(1, quorums)
   var bo = Operator.start(2, quorums)

@@ -55,6 +55,20 @@ test "a run that has lost two acceptors' files doesn't begin again from the firs
   expect not demo().printed.any(line => line.contains("oslo"))
 }
 
+const file_names: List<Text> = [
+  "acceptor-0", "acceptor-1", "acceptor-2", "proposer-1", "proposer-2",
+]
+
+test "whichever files are lost, none is made again, and no commit is undone" {
+  _ = printed()
+  lost = file_names.filter(_ => each(false, true))
+  for name in lost { io.remove("tmp/demo/{name}") }
+
+  ended = demo()
+  expect not ended.printed.any(line => line.contains("oslo"))
+  expect lost.all(name => not Disk.files.has("tmp/demo/{name}"))
+}
+
 fn committed_workers(outcome: Outcome<Config>) -> Int? {
   :committed(commit) = outcome else return none
   commit.after.workers
