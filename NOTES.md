@@ -18,6 +18,7 @@ None.
 9. A message with another name or other settings never changes an acceptor or a proposer, and never
    counts as a vote.
 10. State with a flipped bit, or cut short, never loads as something else.
+11. The demo never replaces a lost machine with an empty one.
 
 ## Other rules
 - A proposer makes one change at a time. `begin` fails with `busy` during one, and `retry` and

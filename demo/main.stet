@@ -1,47 +1,65 @@
 // Two operators change one configuration, which three acceptors hold. The machines all run in this
-// process, but each saves to its own file, so a second run carries on from the first.
+// process, but each saves to its own file, so each run carries on from the last. Before the
+// first, run it with `init`.
 
 import bytes { Bytes }
 import cli
 import io
 import register {
-  Acceptor, AcceptorId, Outcome, Proposer, Quorums, Reply, Request, Round, round_from_json,
-  round_from_old, round_to_json,
+  Acceptor, AcceptorId, LoadError, Outcome, Proposer, ProposerId, Quorums, Reply, Request, Round,
+  round_from_json, round_from_old, round_to_json,
 }
 import tasks
 
 const folder: Path = "tmp/demo"
 const register_name = "config"
 const acceptor_count = 3
+const proposer_ids = [1, 2]
 const max_rounds = 4
 
 // Shows each way that a change to a replicated register can end.
 data Options { command: Command? }
 
 type Command =
+  | init     // make every machine's first file
   | upgrade  // bring over the files of an earlier build
 
 Options is cli.Cli { command as "COMMAND" }
 
 data Config is Bytes { primary: Text, workers: Int }
 
-fn read(name: Str) -> List<u8> { io.read("{folder}/{name}") }
+type FileError = unloadable(Path, LoadError) | exists(Path)
 
-// `io.save` returns once the file would survive a power cut.
-fn save(name: Str, state: [u8]) { io.save("{folder}/{name}", state) }
-
-// A missing file is taken to mean a first run. A machine that has lost its file mustn't be started.
-fn load_acceptor(id: AcceptorId, quorums: Quorums) -> Acceptor<Config> {
-  saved = read("acceptor-{id}") catch io.Error { reason: :missing, .. } {
-    return Acceptor.new(id, register_name, quorums)
+FileError is Shown {
+  fn text(self) -> LogLine {
+    match self {
+      :unloadable(file, reason) => "{file}: {reason}"
+      :exists(file) => "{file} already exists, so nothing was made"
+    }
   }
-
-  Acceptor.from_bytes(saved, id, register_name, quorums)
 }
 
-fn load_round(name: Str) -> Round {
-  saved = read(name) catch io.Error { reason: :missing, .. } { return 0 }
-  round_from_json(saved)
+fn acceptor_file(id: AcceptorId) -> Path { "{folder}/acceptor-{id}" }
+fn proposer_file(id: ProposerId) -> Path { "{folder}/proposer-{id}" }
+
+// `io.save` returns once the file would survive a power cut.
+fn save_acceptor(acceptor: Acceptor<Config>) {
+  io.save(acceptor_file(acceptor.id), acceptor.to_bytes())
+}
+
+fn save_round(id: ProposerId, round: Round) { io.save(proposer_file(id), round_to_json(round)) }
+
+// These two fail if the file is missing. A machine that started afresh could undo a commit.
+fn load_acceptor(id: AcceptorId, quorums: Quorums) -> Acceptor<Config> {
+  file = acceptor_file(id)
+  Acceptor<Config>.from_bytes(io.read(file), id, register_name, quorums) catch LoadError(e) {
+    fail FileError.unloadable(file, e)
+  }
+}
+
+fn load_round(id: ProposerId) -> Round {
+  file = proposer_file(id)
+  round_from_json(io.read(file)) catch LoadError(e) { fail FileError.unloadable(file, e) }
 }
 
 // Stands in for your network. `cut_off` lists the acceptors that can't be reached.
@@ -54,7 +72,15 @@ type Network {
 
 fn Network.start(quorums: Quorums) -> Network {
   var acceptors = List<Acceptor<Config>>()
-  for id in 0..acceptor_count { acceptors.push(load_acceptor(id, quorums)) }
+  for id in 0..acceptor_count {
+    acceptor = load_acceptor(id, quorums) catch e {
+      // Its file is left for someone to look at. The other acceptors may still make a quorum.
+      Log.line("acceptor {id} is down: {e}")
+      continue
+    }
+
+    acceptors.push(acceptor)
+  }
 
   Network { acceptors }
 }
@@ -62,7 +88,7 @@ fn Network.start(quorums: Quorums) -> Network {
 fn Network.send_to_all(edit self, request: Request<Config>) {
   for edit acceptor in @acceptors {
     if @cut_off.has(acceptor.id) { continue }
-    reply = acceptor.handle(request, next => save("acceptor-{next.id}", next.to_bytes())) catch e {
+    reply = acceptor.handle(request, next => save_acceptor(next)) catch e {
       // To the proposer, this is a lost request. The other acceptors may still make a quorum.
       Log.line("acceptor {acceptor.id} doesn't reply: {e}")
       continue
@@ -72,14 +98,13 @@ fn Network.send_to_all(edit self, request: Request<Config>) {
   }
 }
 
-type Operator { name: Text, proposer: Proposer<Config> }
+type Operator { id: ProposerId, proposer: Proposer<Config> }
 
-fn Operator.start(id: Int, quorums: Quorums) -> Operator {
-  name = "proposer-{id}"
+fn Operator.start(id: ProposerId, quorums: Quorums) -> Operator {
   initial = Config { primary: "oslo", workers: 1 }
   Operator {
-    name,
-    proposer: Proposer.new(id, register_name, quorums, initial, saved_round: load_round(name)),
+    id,
+    proposer: Proposer.new(id, register_name, quorums, initial, saved_round: load_round(id)),
   }
 }
 
@@ -92,15 +117,15 @@ fn Operator.update(
   claim if fails { Network.send_to_all never called }
   claim @proposer.is_busy() == old @proposer.is_busy()
 
-  var request = @proposer.begin(round => save(@name, round_to_json(round)))
+  var request = @proposer.begin(round => save_round(@id, round))
 
   // From here on the change may take effect, so the caller needs an outcome and not a failure.
   for attempt in 0..max_rounds {
     if attempt > 0 {
       // The pause is random, so that rivals don't keep outbidding each other.
       _ = tasks.sleep(Duration.from_ms(Random.below(10 << attempt)))
-      request = @proposer.retry(round => save(@name, round_to_json(round))) catch e {
-        Log.line("{@name} can't retry: {e}")
+      request = @proposer.retry(round => save_round(@id, round)) catch e {
+        Log.line("proposer {@id} can't retry: {e}")
         break
       }
     }
@@ -110,7 +135,7 @@ fn Operator.update(
     // With a real network, wait for replies until a deadline.
     while network.replies.pop_front() is some(reply) {
       next = @proposer.receive(reply, change) catch e {
-        Log.line("{@name} ignores a reply: {e}")
+        Log.line("proposer {@id} ignores a reply: {e}")
         continue
       }
 
@@ -168,24 +193,52 @@ fn run(quorums: Quorums) {
   report("Bo reads", bo.update(edit network, config => config))
 }
 
-// It leaves alone any file that isn't an earlier build's, so it's safe to run again.
-fn upgrade(quorums: Quorums) {
+// Makes every machine's first file. The proposers' come last, so that no run can make a change
+// after an `init` that was cut short.
+fn init(quorums: Quorums) {
+  files = List.filled_by(acceptor_count, id => acceptor_file(id))
+    + proposer_ids.map(id => proposer_file(id))
+  for file in files {
+    if io.exists(file) { fail FileError.exists(file) }
+  }
+
+  for id in 0..acceptor_count { save_acceptor(Acceptor.new(id, register_name, quorums)) }
+  for id in proposer_ids { save_round(id, 0) }
+}
+
+// Brings over each file that an earlier build left, and leaves any other as it is, so it's safe to
+// run again. It returns whether every machine can now start.
+fn upgrade(quorums: Quorums) -> Bool {
+  claim Acceptor.new never called
+
+  var is_complete = true
   for id in 0..acceptor_count {
-    name = "acceptor-{id}"
-    saved = read(name)
-    acceptor = Acceptor<Config>.from_old_bytes(saved, id, register_name, quorums) catch _ {
-      continue
+    upgrade_acceptor(id, quorums) catch e {
+      Log.line("acceptor {id} wasn't upgraded: {e}")
+      is_complete = false
     }
-
-    save(name, acceptor.to_bytes())
   }
 
-  for id in 1..=2 {
-    name = "proposer-{id}"
-    saved = read(name)
-    round = round_from_old(saved) catch _ { continue }
-    save(name, round_to_json(round))
+  for id in proposer_ids {
+    upgrade_round(id) catch e {
+      Log.line("proposer {id} wasn't upgraded: {e}")
+      is_complete = false
+    }
   }
+
+  is_complete
+}
+
+fn upgrade_acceptor(id: AcceptorId, quorums: Quorums) {
+  saved = io.read(acceptor_file(id))
+  save_acceptor(Acceptor.from_old_bytes(saved, id, register_name, quorums)) catch LoadError(_) {
+    _ = load_acceptor(id, quorums)  // This fails unless it was already brought over.
+  }
+}
+
+fn upgrade_round(id: ProposerId) {
+  saved = io.read(proposer_file(id))
+  save_round(id, round_from_old(saved)) catch LoadError(_) { _ = load_round(id) }
 }
 
 fn main() -> u8 {
@@ -195,7 +248,8 @@ fn main() -> u8 {
   quorums = Quorums.majority(acceptor_count)
   match options.command {
     none => run(quorums)
-    some(:upgrade) => upgrade(quorums)
+    some(:init) => init(quorums)
+    some(:upgrade) => if not upgrade(quorums) { return 1 }
   }
 
   0

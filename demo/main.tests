@@ -22,6 +22,7 @@ fn printed() -> List<Text> {
 const second_ending = "Bo reads: committed, with primary lima and 5 workers"
 
 test "the demo shows each outcome" {
+  expect demo(["init"]) == Ended { code: 0 }
   expect printed() == [
     "Ann adds a worker: committed, with primary oslo and 2 workers",
     "Bo moves to Lima, with one acceptor down: committed, with primary lima and 2 workers",
@@ -32,7 +33,7 @@ test "the demo shows each outcome" {
 }
 
 test "a run after a power cut carries on from the last" {
-  _ = printed()
+  run_once()
   Disk.restart(each(0..9))
   expect printed().last() == second_ending
 }
@@ -43,16 +44,72 @@ fn replace_in_file(name: Str, before: Str, after: Str) {
   Disk.write_file(path, Disk.files[path].replace(before, after))
 }
 
-test "a value that was damaged on the disk is never committed" {
+fn run_once() {
+  expect demo(["init"]) == Ended { code: 0 }
   _ = printed()
+}
+
+fn says_down(ended: Ended, ids: [Int]) -> Bool {
+  ended.logged.size == ids.size
+    and ids.all(id => ended.logged.any(line => line.starts_with("acceptor {id} is down: ")))
+}
+
+fn is_all_unapplied(ended: Ended) -> Bool {
+  ended.code == 0
+    and ended.printed.size == 5
+    and ended.printed.all(line => line.ends_with(": unapplied"))
+}
+
+test "a damaged value is never committed, and its acceptor stays down, as does a lost one" {
+  run_once()
   replace_in_file("acceptor-0", "lima", "lama")
-  expect not demo().printed.any(line => line.contains("lama"))
+  damaged = copy Disk.files["tmp/demo/acceptor-0"]
+  second = demo()
+  expect second.code == 0 and says_down(second, [0])
+  expect not second.printed.any(line => line.contains("lama"))
+  expect second.printed.last() == second_ending
+
+  io.remove("tmp/demo/acceptor-1")
+  third = demo()
+  expect is_all_unapplied(third) and says_down(third, [0, 1])
+  expect Disk.files["tmp/demo/acceptor-0"] == damaged and not Disk.files.has("tmp/demo/acceptor-1")
+
+  files = copy Disk.files
+  expect demo(["init"]).code == 1 and Disk.files == files
 }
 
 test "a run that has lost two acceptors' files doesn't begin again from the first value" {
-  _ = printed()
+  run_once()
   for id in 0..2 { io.remove("tmp/demo/acceptor-{id}") }
-  expect not demo().printed.any(line => line.contains("oslo"))
+  expect is_all_unapplied(demo())
+}
+
+test "an acceptor with another's file stays down, and the file is untouched" {
+  run_once()
+  saved = each(
+    copy Disk.files["tmp/demo/acceptor-1"],
+    Acceptor<Config>.new(0, "flags", Quorums.majority(3)).to_bytes(),
+    Acceptor<Config>.new(0, "config", Quorums.majority(5)).to_bytes(),
+  )
+  Disk.write_file("tmp/demo/acceptor-0", saved)
+  ended = demo()
+  expect says_down(ended, [0]) and ended.printed.last() == second_ending
+  expect Disk.files["tmp/demo/acceptor-0"] == saved
+}
+
+test "a run fails before any change if a proposer's file is missing or damaged, and names it" {
+  run_once()
+  name = each("proposer-1", "proposer-2")
+  if each(false, true) {
+    io.remove("tmp/demo/{name}")
+  } else {
+    replace_in_file(name, `"state":`, `"state":1`)
+  }
+
+  files = copy Disk.files
+  ended = demo()
+  expect ended.code == 1 and ended.printed.is_empty() and Disk.files == files
+  expect ended.logged.size == 1 and ended.logged[0].contains("tmp/demo/{name}")
 }
 
 const file_names: List<Text> = [
@@ -60,7 +117,7 @@ const file_names: List<Text> = [
 ]
 
 test "whichever files are lost, none is made again, and no commit is undone" {
-  _ = printed()
+  run_once()
   lost = file_names.filter(_ => each(false, true))
   for name in lost { io.remove("tmp/demo/{name}") }
 
@@ -69,13 +126,27 @@ test "whichever files are lost, none is made again, and no commit is undone" {
   expect lost.all(name => not Disk.files.has("tmp/demo/{name}"))
 }
 
+test "`init` refuses if any one file exists, and changes nothing" {
+  name = file_names[each(0..file_names.size)]
+  Disk.write_file("tmp/demo/{name}", "")
+  files = copy Disk.files
+  ended = demo(["init"])
+  expect ended.code == 1 and Disk.files == files
+  expect ended.logged.size == 1 and ended.logged[0].contains("tmp/demo/{name}")
+}
+
+test "only `init` makes files" {
+  expect demo().code == 1 and demo(["upgrade"]).code == 1 and demo(["start"]).code == 2
+  expect Disk.files.is_empty()
+}
+
 fn committed_workers(outcome: Outcome<Config>) -> Int? {
   :committed(commit) = outcome else return none
   commit.after.workers
 }
 
 test "a change commits though one acceptor can't save" {
-  io.make_folders(folder)
+  expect demo(["init"]) == Ended { code: 0 }
   quorums = Quorums.majority(acceptor_count)
   var network = Network.start(quorums), ann = Operator.start(1, quorums)
   Disk.denied = ["tmp/demo/acceptor-2"]
@@ -83,7 +154,7 @@ test "a change commits though one acceptor can't save" {
 }
 
 test "a change whose retry can't be saved is uncertain, and the operator can make another" {
-  io.make_folders(folder)
+  expect demo(["init"]) == Ended { code: 0 }
   quorums = Quorums.majority(acceptor_count)
   var network = Network.start(quorums), ann = Operator.start(1, quorums)
   network.loses_acceptances = true
@@ -122,4 +193,39 @@ test "an earlier build's files are refused until they're upgraded, which is safe
   upgraded = copy Disk.files
   expect demo(["upgrade"]) == Ended { code: 0 } and Disk.files == upgraded
   expect printed().last() == second_ending
+}
+
+test "an upgrade keeps each round, and changes nothing once the machines have run" {
+  write_old_files()
+  _ = demo(["upgrade"])
+  expect load_round(1) == 9 and load_round(2) == 10
+  _ = printed()
+  files = copy Disk.files
+  expect demo(["upgrade"]) == Ended { code: 0 } and Disk.files == files
+}
+
+test "an upgrade that couldn't save a file is finished by the next" {
+  write_old_files()
+  Disk.denied = ["tmp/demo/{file_names[each(0..file_names.size)]}"]
+  expect demo(["upgrade"]).code == 1
+  Disk.denied = []
+  expect demo(["upgrade"]) == Ended { code: 0 }
+  expect printed().last() == second_ending
+}
+
+test "an upgrade names a file that's lost, cut short or another's, and brings over the rest" {
+  write_old_files()
+  file = "tmp/demo/acceptor-0"
+  saved: List<u8>? = each(none, copy Disk.files[file][..20], copy Disk.files["tmp/demo/acceptor-1"])
+  if saved is some(contents) {
+    Disk.write_file(file, contents)
+  } else {
+    io.remove("tmp/demo/acceptor-0")
+  }
+
+  upgraded = demo(["upgrade"])
+  expect upgraded.code == 1 and upgraded.logged.size == 1 and upgraded.logged[0].contains(file)
+  expect Disk.files.get(file) == saved
+  ended = demo()
+  expect says_down(ended, [0]) and ended.printed.last() == second_ending
 }
