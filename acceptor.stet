@@ -2,16 +2,12 @@
 
 must only panic explicitly
 
-part acceptor_storage
-
-import bytes { Anywhere, Bytes }
+import bytes { Bytes }
 import json { Json }
-import ./checksum
 import ./messages { Answer, Ballot, Proposal, Reply, Request }
 import ./old_acceptor { OldAcceptor }
 import ./quorums { AcceptorId, Quorums }
 import ./setup { Mismatch, Setup }
-import ./storage { LoadError }
 
 // An acceptor is its own saved state, so after a restart, carry on with the one that was saved
 // last.
@@ -24,9 +20,46 @@ pub type Acceptor<V: Owned> {
 }
   claim if @accepted is some(proposal) { @promised is some(ballot) and proposal.ballot <= ballot }
 
+// What storage.stet writes of an acceptor. An Acceptor itself has no line for Bytes or Json, so
+// that nobody can save one without its checksum.
+internal type SavedAcceptor<V: Owned> {
+  id: AcceptorId,
+  setup: Setup,
+  promised: Ballot?,
+  accepted: Proposal<V>?,
+}
+  claim if @accepted is some(proposal) { @promised is some(ballot) and proposal.ballot <= ballot }
+
+// `is_saved` records the version of the user's value, so that a later build can upgrade it.
+pub SavedAcceptor<V: Owned + Bytes<For>> is Bytes { is_saved = true }
+pub SavedAcceptor<V: Owned + Json> is Json { is_saved = true }
+
 // Only use this for an acceptor that has never replied. One that forgets can undo a commit.
 pub fn Acceptor.new(id: AcceptorId, name: Str, quorums: Quorums) -> Acceptor<V> {
   Acceptor { id, setup: Setup(name, quorums), promised: none, accepted: none }
+}
+
+internal fn Acceptor.to_saved<V: Owned + Copy>(self) -> SavedAcceptor<V> {
+  SavedAcceptor { id: @id, setup: @setup, promised: @promised, accepted: @accepted }
+}
+
+internal fn Acceptor.from_saved(take saved: SavedAcceptor<V>) -> Acceptor<V> {
+  SavedAcceptor { id, setup, promised, accepted } = take saved
+  Acceptor { id, setup, promised, accepted }
+}
+
+// Brings over an acceptor that an earlier build saved. That didn't record the register's name or
+// settings, so these have to be the ones that its proposers were using.
+pub fn Acceptor.from_old<V: Owned + Copy>(
+  saved: OldAcceptor<V>,
+  name: Str,
+  quorums: Quorums,
+) -> Acceptor<V> {
+  claim result.id == saved.id and result.setup == Setup(name, quorums)
+  claim result.promised == saved.promised and identical(result.accepted, saved.accepted)
+
+  setup = Setup(name, quorums)
+  Acceptor { id: saved.id, setup, promised: saved.promised, accepted: saved.accepted }
 }
 
 // Returns the reply to send. Unless that's a refusal, it first calls `save` with the new acceptor,

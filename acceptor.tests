@@ -1,4 +1,6 @@
+import ./checksum
 import ./messages { Ask, Round }
+import ./storage { LoadError }
 import ./tests/helpers { load_json, new_acceptor, request_of }
 
 data DiskFull {}
@@ -77,7 +79,7 @@ test "a request whose save failed is saved again before it's answered" {
 test "an acceptor that accepted more than it promised can't be read, whatever its checksum" {
   var acceptor = new_acceptor<Text>(1)
   _ = acceptor.handle(request_of(:accept(proposal(2, "oslo"))), _ => {})
-  state = json.encode(acceptor)
+  state = json.encode(acceptor.to_saved())
   expect load_json<Text>(checksum.wrap_json(state)) == acceptor
   damaged = state.replace(`"promised":{"round":2`, `"promised":{"round":1`)
   expect load_json<Text>(checksum.wrap_json(damaged)) fails LoadError.unreadable

@@ -12,9 +12,8 @@ import ./model/cluster {
   Cluster, Report, commits_are_in_line, later_commit_builds_on, stays_out_of_commit,
 }
 import ./model/machines { History }
-import ./register {
-  Acceptor, AcceptorId, Quorums, Reply, Request, Round, Setup, round_from_json, round_to_json,
-}
+import ./register { Acceptor, AcceptorId, Quorums, Reply, Request, Round, Setup }
+import ./storage { round_from_json, round_to_json }
 
 // Of any two committed changes, one was handed a value that was built on the other's result.
 pub proof fn commits_form_one_history(cluster: Cluster, first: Report, second: Report) {
@@ -91,9 +90,20 @@ pub proof fn saving_loses_nothing(
   round: Round,
 ) {
   require acceptor.setup == Setup(name, quorums)
-  claim load_bytes(acceptor.to_bytes(), acceptor.id, name, quorums) == acceptor
-  claim load_json(acceptor.to_json(), acceptor.id, name, quorums) == acceptor
+  claim load_bytes(storage.to_bytes(acceptor), acceptor.id, name, quorums) == acceptor
+  claim load_json(storage.to_json(acceptor), acceptor.id, name, quorums) == acceptor
   claim load_round(round_to_json(round)) == round
+}
+
+// No load gives an acceptor other than the one that was asked for.
+pub proof fn loads_only_its_own(saved: [u8], id: AcceptorId, name: Str, quorums: Quorums) {
+  claim if load_bytes(saved, id, name, quorums) is some(found) {
+    found.id == id and found.setup == Setup(name, quorums)
+  }
+
+  claim if load_json(saved, id, name, quorums) is some(found) {
+    found.id == id and found.setup == Setup(name, quorums)
+  }
 }
 
 // If some saved state loads, it doesn't once it's cut short anywhere.
@@ -138,11 +148,11 @@ pub proof fn changes_are_noticed(
 
 // Each of these is the call that a user makes, and returns none if that fails.
 fn load_bytes(saved: [u8], id: AcceptorId, name: Str, quorums: Quorums) -> Acceptor<History>? {
-  Acceptor<History>.from_bytes(saved, id, name, quorums) catch _ { return none }
+  storage.from_bytes<Acceptor<History>>(saved, id, name, quorums) catch _ { return none }
 }
 
 fn load_json(saved: [u8], id: AcceptorId, name: Str, quorums: Quorums) -> Acceptor<History>? {
-  Acceptor<History>.from_json(saved, id, name, quorums) catch _ { return none }
+  storage.from_json<Acceptor<History>>(saved, id, name, quorums) catch _ { return none }
 }
 
 fn load_round(saved: [u8]) -> Round? {

@@ -1,4 +1,5 @@
-// A register that a few machines agree on, with no leader and no log.
+// A register that a few machines agree on, with no leader and no log. Its machines save their
+// state with storage.stet.
 
 pub module
 
@@ -8,7 +9,6 @@ import ./old_acceptor
 import ./proposer
 import ./quorums
 import ./setup
-import ./storage
 
 pub type Quorums = quorums.Quorums
 pub type QuorumError = quorums.QuorumError
@@ -35,13 +35,3 @@ pub type Answer<V> = messages.Answer<V>
 pub type Proposal<V> = messages.Proposal<V>
 pub type Ballot = messages.Ballot
 pub type Round = messages.Round
-
-pub type LoadError = storage.LoadError
-
-// Returns what to save for a proposer's round. It has a checksum, so store it exactly as it is.
-pub fn round_to_json(round: Round) -> Text { storage.round_to_json(round) }
-
-pub fn round_from_json(saved: [u8]) -> Round fails LoadError { storage.round_from_json(saved) }
-
-// Brings over a round that was saved for an earlier build, by `bytes.encode` or `json.encode`.
-pub fn round_from_old(saved: [u8]) -> Round fails LoadError { storage.round_from_old(saved) }

@@ -1,11 +1,16 @@
-// Writes and loads a proposer's round, and says why saved state of any kind wasn't loaded.
+// Writes and loads an acceptor or a proposer's round, with a checksum. Store the result exactly as
+// it is. A load is told which acceptor to expect, and refuses any other, since a machine that
+// started from another's state would have forgotten its own.
+
+pub module
 
 must only panic explicitly
 
-import bytes
-import json
+import bytes { Anywhere, Bytes }
+import json { Json }
+import ./acceptor { Acceptor, SavedAcceptor }
 import ./checksum
-import ./messages { Round }
+import ./register { AcceptorId, OldAcceptor, Quorums, Round, Setup }
 
 // None of these means that the machine may start afresh.
 pub type LoadError =
@@ -26,6 +31,33 @@ pub LoadError is Shown {
   }
 }
 
+// In these, A is an `Acceptor<V>` whose value can be written in that format.
+pub fn to_bytes<A: Storable of Bytes<Anywhere>>(acceptor: A) -> List<u8> {
+  checksum.wrap_bytes(bytes.encode(acceptor.pack()))
+}
+
+pub fn to_json<A: Storable of Json>(acceptor: A) -> Text {
+  checksum.wrap_json(json.encode(acceptor.pack()))
+}
+
+pub fn from_bytes<A: Storable of Bytes<Anywhere>>(
+  saved: [u8],
+  id: AcceptorId,
+  name: Str,
+  quorums: Quorums,
+) -> A fails LoadError {
+  state = checksum.unwrap_bytes(saved) else fail :damaged
+  packed = bytes.try_decode<A.Saved>(state) else fail :unreadable
+  A.unpack(packed, id, name, quorums)
+}
+
+pub fn from_json<A: Storable of Json>(saved: [u8], id: AcceptorId, name: Str, quorums: Quorums) -> A
+    fails LoadError {
+  state = checksum.unwrap_json(saved) else fail :damaged
+  packed = json.decode_saved<A.Saved>(state) catch _ { fail :unreadable }
+  A.unpack(packed, id, name, quorums)
+}
+
 pub fn round_to_json(round: Round) -> Text { checksum.wrap_json(json.encode(round)) }
 
 pub fn round_from_json(saved: [u8]) -> Round fails LoadError {
@@ -33,7 +65,74 @@ pub fn round_from_json(saved: [u8]) -> Round fails LoadError {
   json.decode<Round>(state) catch _ { fail :unreadable }
 }
 
-// No number in JSON is also a round in bytes, so the two can't be mixed up.
+// The next three bring over what was saved before registers had names. That had no checksum, so
+// they only notice damage that leaves it unreadable.
+pub fn from_old_bytes<A: Storable of Bytes<Anywhere>>(
+  saved: [u8],
+  id: AcceptorId,
+  name: Str,
+  quorums: Quorums,
+) -> A fails LoadError {
+  earlier = bytes.try_decode<A.Old>(saved) else fail :damaged
+  A.unpack_old(earlier, id, name, quorums)
+}
+
+pub fn from_old_json<A: Storable of Json>(
+  saved: [u8],
+  id: AcceptorId,
+  name: Str,
+  quorums: Quorums,
+) -> A fails LoadError {
+  earlier = json.decode_saved<A.Old>(saved) catch _ { fail :damaged }
+  A.unpack_old(earlier, id, name, quorums)
+}
+
+// It takes a round from `bytes.encode` or `json.encode`. No number in JSON is also a round in
+// bytes.
 pub fn round_from_old(saved: [u8]) -> Round fails LoadError {
   bytes.try_decode<Round>(saved) else (json.decode<Round>(saved) catch _ { fail :damaged })
+}
+
+// This lets the calls above name the types that they encode without naming V. If they were generic
+// in V, `stet add` and `stet publish` would count std's guards as theirs, and reject the package.
+trait Storable: Owned {
+  type Saved: Owned
+  type Old: Owned
+  pack(self) -> Self.Saved
+
+  unpack(take packed: Self.Saved, id: AcceptorId, name: Str, quorums: Quorums) -> Self
+    fails LoadError
+
+  unpack_old(earlier: Self.Old, id: AcceptorId, name: Str, quorums: Quorums) -> Self fails LoadError
+}
+
+pub Acceptor<V: Owned + Copy> is Storable {
+  Saved = SavedAcceptor<V>
+  Old = OldAcceptor<V>
+
+  fn pack(self) -> SavedAcceptor<V> { @to_saved() }
+
+  fn unpack(
+    take packed: SavedAcceptor<V>,
+    id: AcceptorId,
+    name: Str,
+    quorums: Quorums,
+  ) -> Acceptor<V> fails LoadError {
+    checked_as(Acceptor.from_saved(packed), id, name, quorums)
+  }
+
+  fn unpack_old(earlier: OldAcceptor<V>, id: AcceptorId, name: Str, quorums: Quorums) -> Acceptor<V>
+      fails LoadError {
+    checked_as(Acceptor.from_old(earlier, name, quorums), id, name, quorums)
+  }
+}
+
+fn checked_as<V: Owned>(
+  take acceptor: Acceptor<V>,
+  id: AcceptorId,
+  name: Str,
+  quorums: Quorums,
+) -> Acceptor<V> fails LoadError {
+  if acceptor.id != id or acceptor.setup != Setup(name, quorums) { fail :other_acceptor }
+  acceptor
 }

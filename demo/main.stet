@@ -6,10 +6,10 @@ import bytes { Bytes }
 import cli
 import io
 import register {
-  Acceptor, AcceptorId, LoadError, Outcome, Proposer, ProposerId, Quorums, Reply, Request, Round,
-  round_from_json, round_from_old, round_to_json,
+  Acceptor, AcceptorId, Outcome, Proposer, ProposerId, Quorums, Reply, Request, Round,
 }
 import tasks
+import register/storage { LoadError, round_from_json, round_from_old, round_to_json }
 
 const folder: Path = "tmp/demo"
 const register_name = "config"
@@ -44,7 +44,7 @@ fn proposer_file(id: ProposerId) -> Path { "{folder}/proposer-{id}" }
 
 // `io.save` returns once the file would survive a power cut.
 fn save_acceptor(acceptor: Acceptor<Config>) {
-  io.save(acceptor_file(acceptor.id), acceptor.to_bytes())
+  io.save(acceptor_file(acceptor.id), storage.to_bytes(acceptor))
 }
 
 fn save_round(id: ProposerId, round: Round) { io.save(proposer_file(id), round_to_json(round)) }
@@ -52,7 +52,12 @@ fn save_round(id: ProposerId, round: Round) { io.save(proposer_file(id), round_t
 // These two fail if the file is missing. A machine that started afresh could undo a commit.
 fn load_acceptor(id: AcceptorId, quorums: Quorums) -> Acceptor<Config> {
   file = acceptor_file(id)
-  Acceptor<Config>.from_bytes(io.read(file), id, register_name, quorums) catch LoadError(e) {
+  storage.from_bytes<Acceptor<Config>>(
+    io.read(file),
+    id,
+    register_name,
+    quorums,
+  ) catch LoadError(e) {
     fail FileError.unloadable(file, e)
   }
 }
@@ -231,7 +236,7 @@ fn upgrade(quorums: Quorums) -> Bool {
 
 fn upgrade_acceptor(id: AcceptorId, quorums: Quorums) {
   saved = io.read(acceptor_file(id))
-  save_acceptor(Acceptor.from_old_bytes(saved, id, register_name, quorums)) catch LoadError(_) {
+  save_acceptor(storage.from_old_bytes(saved, id, register_name, quorums)) catch LoadError(_) {
     _ = load_acceptor(id, quorums)  // This fails unless it was already brought over.
   }
 }

@@ -88,8 +88,8 @@ test "an acceptor with another's file stays down, and the file is untouched" {
   run_once()
   saved = each(
     copy Disk.files["tmp/demo/acceptor-1"],
-    Acceptor<Config>.new(0, "flags", Quorums.majority(3)).to_bytes(),
-    Acceptor<Config>.new(0, "config", Quorums.majority(5)).to_bytes(),
+    storage.to_bytes(Acceptor<Config>.new(0, "flags", Quorums.majority(3))),
+    storage.to_bytes(Acceptor<Config>.new(0, "config", Quorums.majority(5))),
   )
   Disk.write_file("tmp/demo/acceptor-0", saved)
   ended = demo()

@@ -1,9 +1,7 @@
 // With any one bit flipped, or cut short anywhere, saved state fails to load.
 
-import register {
-  Acceptor, Ask, Ballot, LoadError, Proposal, Quorums, Round, round_from_json, round_from_old,
-  round_to_json,
-}
+import register { Acceptor, Ask, Ballot, Proposal, Quorums, Round }
+import register/storage { LoadError, round_from_json, round_from_old, round_to_json }
 import ./helpers { load_bytes, load_json, new_acceptor, request_of, three }
 
 fn damaged_copies(saved: [u8]) -> List<List<u8>> {
@@ -39,11 +37,11 @@ fn acceptor_after(asks: [Ask<Text>]) -> Acceptor<Text> {
 }
 
 fn check_in_bytes(acceptor: Acceptor<Text>) {
-  expect_damage_noticed(acceptor, acceptor.to_bytes(), saved => load_bytes<Text>(saved))
+  expect_damage_noticed(acceptor, storage.to_bytes(acceptor), saved => load_bytes<Text>(saved))
 }
 
 fn check_in_json(acceptor: Acceptor<Text>) {
-  expect_damage_noticed(acceptor, acceptor.to_json(), saved => load_json<Text>(saved))
+  expect_damage_noticed(acceptor, storage.to_json(acceptor), saved => load_json<Text>(saved))
 }
 
 fn check_round(round: Round) {
@@ -72,10 +70,20 @@ test "damage to any round is noticed" (round: Round) { check_round(round) }
 // An upgrade may be run again, on files that it has already brought over.
 test "what this build saves is never taken for an earlier build's, even if it's damaged" {
   acceptor = acceptor_after([:prepare(Ballot { round: 1, proposer: 1 })])
-  for saved in [acceptor.to_bytes(), acceptor.to_json().into_bytes()] {
+  for saved in [storage.to_bytes(acceptor), storage.to_json(acceptor).into_bytes()] {
     for found in damaged_copies(saved) + [saved] {
-      expect Acceptor<Text>.from_old_bytes(found, 1, "config", three) fails LoadError.damaged
-      expect Acceptor<Text>.from_old_json(found, 1, "config", three) fails LoadError.damaged
+      expect storage.from_old_bytes<Acceptor<Text>>(
+        found,
+        1,
+        "config",
+        three,
+      ) fails LoadError.damaged
+      expect storage.from_old_json<Acceptor<Text>>(
+        found,
+        1,
+        "config",
+        three,
+      ) fails LoadError.damaged
     }
   }
 
@@ -89,6 +97,6 @@ test "an acceptor isn't loaded as one with another id, name or settings" {
   (id, name, quorums) =
     each((0, "config", three), (1, "flags", three), (1, "config", Quorums.majority(5)))
   other = Acceptor<Text>.new(id, name, quorums)
-  expect load_bytes<Text>(other.to_bytes()) fails LoadError.other_acceptor
-  expect load_json<Text>(other.to_json()) fails LoadError.other_acceptor
+  expect load_bytes<Text>(storage.to_bytes(other)) fails LoadError.other_acceptor
+  expect load_json<Text>(storage.to_json(other)) fails LoadError.other_acceptor
 }

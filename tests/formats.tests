@@ -2,7 +2,8 @@
 
 import bytes { Bytes }
 import json { Json }
-import register { Ask, LoadError, Reply, Request }
+import register { Ask, Reply, Request }
+import register/storage { LoadError }
 import ./helpers { load_bytes, load_json, new_acceptor, request_of }
 
 data Config is Bytes, Json { primary: Text }
@@ -16,15 +17,15 @@ test "every message reads back" (request: Request<Config>, reply: Reply<Config>)
 
 test "a restored acceptor answers as the original does" (asks: List<Ask<Config>>) {
   var original = new_acceptor<Config>(1)
-  var in_bytes = original.to_bytes()
-  var in_json = original.to_json()
+  var in_bytes = storage.to_bytes(original)
+  var in_json = storage.to_json(original)
   for ask in asks {
     request = request_of(ask)
     var from_bytes = load_bytes<Config>(in_bytes)
     var from_json = load_json<Config>(in_json)
     reply = original.handle(request, _ => {})
-    expect from_bytes.handle(request, next => in_bytes = next.to_bytes()) == reply
-    expect from_json.handle(request, next => in_json = next.to_json()) == reply
+    expect from_bytes.handle(request, next => in_bytes = storage.to_bytes(next)) == reply
+    expect from_json.handle(request, next => in_json = storage.to_json(next)) == reply
   }
 }
 
@@ -34,8 +35,8 @@ test "a value that's none isn't mistaken for no proposal" (ask: Ask<Text?>) {
   var acceptor = new_acceptor<Text?>(1)
   _ = acceptor.handle(request, _ => {})
   reply = acceptor.handle(request_of<Text?>(:prepare(request.ballot())), _ => {})
-  expect load_bytes<Text?>(acceptor.to_bytes()) == acceptor
-  expect load_json<Text?>(acceptor.to_json()) == acceptor
+  expect load_bytes<Text?>(storage.to_bytes(acceptor)) == acceptor
+  expect load_json<Text?>(storage.to_json(acceptor)) == acceptor
   expect bytes.try_decode<Reply<Text?>>(bytes.encode(reply)) == reply
   expect json.try_decode<Reply<Text?>>(json.encode(reply)) == reply
 }
@@ -43,12 +44,12 @@ test "a value that's none isn't mistaken for no proposal" (ask: Ask<Text?>) {
 test "a saved acceptor that was cut short can't be read" (ask: Ask<Config>) {
   var acceptor = new_acceptor<Config>(1)
   _ = acceptor.handle(request_of(ask), _ => {})
-  in_bytes = acceptor.to_bytes()
+  in_bytes = storage.to_bytes(acceptor)
   for size in 0..in_bytes.size {
     expect load_bytes<Config>(in_bytes[..size]) fails LoadError.damaged
   }
 
-  in_json = acceptor.to_json()
+  in_json = storage.to_json(acceptor)
   for size in 0..in_json.size {
     expect load_json<Config>(in_json.first_bytes(size)) fails LoadError.damaged
   }

@@ -1,6 +1,7 @@
 import bytes { Anywhere, Bytes }
 import json { Json }
 import register { Acceptor, AcceptorId, Ask, Quorums, Request, Setup }
+import register/storage
 
 // Most tests have one register, named "config", with these quorums.
 pub const three = Quorums.majority(3) catch _ { panic("3 is fine") }
@@ -12,10 +13,10 @@ pub fn request_of<V: Owned>(take ask: Ask<V>) -> Request<V> {
 }
 
 // These two load what `new_acceptor(1)` went on to save.
-pub fn load_bytes<V: Owned + Bytes<Anywhere>>(saved: [u8]) -> Acceptor<V> {
-  Acceptor.from_bytes(saved, 1, "config", three)
+pub fn load_bytes<V: Owned + Copy + Bytes<Anywhere>>(saved: [u8]) -> Acceptor<V> {
+  storage.from_bytes(saved, 1, "config", three)
 }
 
-pub fn load_json<V: Owned + Json>(saved: [u8]) -> Acceptor<V> {
-  Acceptor.from_json(saved, 1, "config", three)
+pub fn load_json<V: Owned + Copy + Json>(saved: [u8]) -> Acceptor<V> {
+  storage.from_json(saved, 1, "config", three)
 }

@@ -7,9 +7,9 @@ import bytes { Bytes }
 import codec
 import json { Json }
 import register {
-  Acceptor, Answer, Ask, Ballot, LoadError, OldAcceptor, Proposal, Quorums, Reply, Request, Round,
-  Setup, round_from_json, round_from_old, round_to_json,
+  Acceptor, Answer, Ask, Ballot, OldAcceptor, Proposal, Quorums, Reply, Request, Round, Setup,
 }
+import register/storage { LoadError, round_from_json, round_from_old, round_to_json }
 import ./helpers { load_bytes, load_json, new_acceptor, request_of, three }
 
 data Config is Bytes, Json { primary: Text }
@@ -114,9 +114,9 @@ test "each reply is written and read as it always was" {
 }
 
 fn expect_saved_as(acceptor: Acceptor<Config>, in_json: Str, in_hex: Str) {
-  expect acceptor.to_json() == in_json
+  expect storage.to_json(acceptor) == in_json
   expect load_json<Config>(in_json) == acceptor
-  expect codec.hex(acceptor.to_bytes()) == in_hex
+  expect codec.hex(storage.to_bytes(acceptor)) == in_hex
   expect load_bytes<Config>(from_hex(in_hex)) == acceptor
 }
 
@@ -164,10 +164,15 @@ fn expect_brought_over(acceptor: Acceptor<Config>, in_json: Str, in_hex: Str) {
   in_bytes = from_hex(in_hex)
   expect load_json<Config>(in_json) fails LoadError.damaged
   expect load_bytes<Config>(in_bytes) fails LoadError.damaged
-  expect Acceptor<Config>.from_old_json(in_json, 1, "config", three) == acceptor
-  expect Acceptor<Config>.from_old_bytes(in_bytes, 1, "config", three) == acceptor
-  expect Acceptor<Config>.from_old_json(in_json, 0, "config", three) fails LoadError.other_acceptor
-  expect Acceptor<Config>.from_old_bytes(
+  expect storage.from_old_json<Acceptor<Config>>(in_json, 1, "config", three) == acceptor
+  expect storage.from_old_bytes<Acceptor<Config>>(in_bytes, 1, "config", three) == acceptor
+  expect storage.from_old_json<Acceptor<Config>>(
+    in_json,
+    0,
+    "config",
+    three,
+  ) fails LoadError.other_acceptor
+  expect storage.from_old_bytes<Acceptor<Config>>(
     in_bytes,
     0,
     "config",

@@ -4,6 +4,7 @@ import register {
   Acceptor, AcceptorId, Answer, Ask, Ballot, Commit, Mismatch, Outcome, Proposer, Quorums, Reply,
   Request, Setup,
 }
+import register/storage
 import ./helpers { three }
 
 type Acceptors { all: List<Acceptor<Text>> }
@@ -84,7 +85,7 @@ test "a proposer with smaller quorums doesn't replace a commit" {
   prepare = stranger.begin(_ => {})
   for id in 0..2 {
     expect acceptors.all[id].handle(prepare, _ => {}) fails Mismatch.other_settings
-    acceptors.all[id] = Acceptor.from_bytes(acceptors.all[id].to_bytes(), id, "config", five)
+    acceptors.all[id] = storage.from_bytes(storage.to_bytes(acceptors.all[id]), id, "config", five)
     expect acceptors.all[id].handle(prepare, _ => {}) fails Mismatch.other_settings
   }
 

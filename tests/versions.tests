@@ -2,7 +2,8 @@
 
 import bytes { Anywhere, Bytes }
 import json { Json }
-import register { Acceptor, Ballot, LoadError, OldAcceptor, Proposal, Reply, Request }
+import register { Acceptor, Ballot, OldAcceptor, Proposal, Reply, Request }
+import register/storage { LoadError }
 import ./helpers { load_bytes, load_json, new_acceptor, request_of, three }
 
 // The timeout was in seconds, and is now in milliseconds. Only the version tells the two apart.
@@ -53,24 +54,31 @@ fn expect_kept<Old: Owned + Json + Bytes<Anywhere>, New: Owned + Equal + Json + 
 test "a saved acceptor keeps its value's version" {
   earlier = acceptor_with(old_config)
   later = acceptor_with(new_config)
-  expect load_json<Config>(earlier.to_json()) == later
-  expect load_json<Config>(later.to_json()) == later
-  expect load_json<OldConfig>(later.to_json()) fails LoadError.unreadable
+  expect load_json<Config>(storage.to_json(earlier)) == later
+  expect load_json<Config>(storage.to_json(later)) == later
+  expect load_json<OldConfig>(storage.to_json(later)) fails LoadError.unreadable
 
-  expect load_bytes<Config>(earlier.to_bytes()) == later
-  expect load_bytes<Config>(later.to_bytes()) == later
-  expect load_bytes<OldConfig>(later.to_bytes()) fails LoadError.unreadable
+  expect load_bytes<Config>(storage.to_bytes(earlier)) == later
+  expect load_bytes<Config>(storage.to_bytes(later)) == later
+  expect load_bytes<OldConfig>(storage.to_bytes(later)) fails LoadError.unreadable
 }
 
 test "an acceptor from before registers had names has its value upgraded as it's brought over" {
   in_json = `{"id":1,"promised":{"round":2,"proposer":7},`
     + `"accepted":{"ballot":{"round":2,"proposer":7},"value":{"timeout":3},"lineage":[]}}`
   in_bytes = bytes.encode(json.decode_saved<OldAcceptor<OldConfig>>(in_json))
-  expect Acceptor<Config>.from_old_json(in_json, 1, "config", three) == acceptor_with(new_config)
-  expect Acceptor<Config>.from_old_bytes(in_bytes, 1, "config", three) == acceptor_with(new_config)
+  expect storage.from_old_json<Acceptor<Config>>(in_json, 1, "config", three)
+    == acceptor_with(new_config)
+  expect storage.from_old_bytes<Acceptor<Config>>(in_bytes, 1, "config", three)
+    == acceptor_with(new_config)
 
   wider = in_json.replace(`"timeout":3`, `"timeout":3,"retries":5`)
-  expect Acceptor<OldConfig>.from_old_json(wider, 1, "config", three) fails LoadError.damaged
+  expect storage.from_old_json<Acceptor<OldConfig>>(
+    wider,
+    1,
+    "config",
+    three,
+  ) fails LoadError.damaged
 }
 
 test "a request keeps its value's version" {
@@ -110,7 +118,7 @@ test "bytes and `json.decode_saved` refuse a value with a field that they'd drop
   wider = WiderConfig { timeout: 3, retries: 5 }
   expect_refused(request_with(old_config), request_with(wider))
   expect_refused(reply_with(old_config), reply_with(wider))
-  expect load_json<OldConfig>(acceptor_with(old_config).to_json()) succeeds
-  expect load_json<OldConfig>(acceptor_with(wider).to_json()) fails LoadError.unreadable
-  expect load_bytes<OldConfig>(acceptor_with(wider).to_bytes()) fails LoadError.unreadable
+  expect load_json<OldConfig>(storage.to_json(acceptor_with(old_config))) succeeds
+  expect load_json<OldConfig>(storage.to_json(acceptor_with(wider))) fails LoadError.unreadable
+  expect load_bytes<OldConfig>(storage.to_bytes(acceptor_with(wider))) fails LoadError.unreadable
 }
