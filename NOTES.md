@@ -1,7 +1,9 @@
 # Notes
 
 ## Open questions
-None.
+- **Should a saved round say whose it is?** The ticket only has an acceptor keep its name and settings,
+  so a round is just a number with a checksum. A proposer that's given another's intact file believes
+  it, and could use a ballot twice. The round could be saved with its proposer's id and register's name.
 
 ## Rules that must always hold
 1. Committed changes form a single history, each building on the one before.
@@ -40,3 +42,10 @@ None.
 - Each proposal carries two numbers for every proposer id that has changed or even read the value. So
   reuse ids, with their saved rounds, and don't make a new one for each run.
 - Rounds never wrap around. After the highest Int, `begin` and `retry` fail with `out_of_rounds`.
+- The number of acceptors is part of the settings, even with groups. A group that contains another
+  still counts as one of the groups. A reply's name and settings are checked before its acceptor's id.
+- Each message and saved acceptor carries the whole name and settings, so many groups make it larger.
+- The demo's `upgrade` names each file that's missing, unreadable or another acceptor's, leaves it as
+  it is, brings over the rest and exits with 1.
+- After an `init` that was cut short, `init` refuses and a run fails. Nothing has been committed, so
+  remove its files and run it again.

@@ -7,19 +7,22 @@ Add it with `stet add PATH/TO/register acme/register`, under any scope that you 
 
 ```stet
 import acme/register { Acceptor, Proposer, Quorums, Request }
+import acme/register/storage
 
-// A real machine has to write the round or the acceptor to stable storage here.
-fn save(what: Str) { Console.print("saving {what}") }
+// A real machine has to write the state to stable storage here.
+fn save(machine: Str, state: [u8]) { Console.print("{machine} saves {state.size} bytes") }
 
 fn main() {
+  // Only a machine's first run makes it like this. Every later one loads what it saved.
   quorums = Quorums.majority(3)
   var acceptors = List.filled_by(3, id => Acceptor<Int>.new(id, "visits", quorums))
   var proposer = Proposer.new(id: 1, "visits", quorums, initial: 0, saved_round: 0)
 
-  var requests: List<Request<Int>> = [proposer.begin(round => save("round {round}"))]
+  prepare = proposer.begin(round => save("proposer 1", storage.round_to_json(round)))
+  var requests: List<Request<Int>> = [prepare]
   while requests.pop() is some(request) {
     for edit acceptor in acceptors {
-      reply = acceptor.handle(request, next => save("acceptor {next.id}"))
+      reply = acceptor.handle(request, next => save("acceptor {next.id}", storage.to_bytes(next)))
       match proposer.receive(reply, count => count + 1) {
         :wait | :outbid => {}
         :send(accept) => requests.push(accept)
@@ -32,7 +35,13 @@ fn main() {
 ```
 
 Start a real program from [demo/main.stet](demo/main.stet), which adds files, restarts, retries and
-outages. `stet run demo/main.stet` runs it, and keeps its files in tmp/demo.
+outages. It keeps its files in tmp/demo.
+
+| Command | What it does |
+|-|-|
+| `stet run demo/main.stet -- init` | Makes every machine's first file. It refuses if any exists. |
+| `stet run demo/main.stet` | Makes five changes. An acceptor whose file is missing, damaged or another's is logged and stays down. If a proposer's is missing or damaged, the run fails before any change. |
+| `stet run demo/main.stet -- upgrade` | Brings over an earlier build's files. It's safe to run again. |
 
 ## Using it
 | Call | What it does |
@@ -40,11 +49,16 @@ outages. `stet run demo/main.stet` runs it, and keeps its files in tmp/demo.
 | `Quorums.majority(n)` | Each round needs more than half of acceptors 0 to n - 1. |
 | `Quorums.of_sizes(n, prepare, accept)` | Each round needs so many acceptors. The two sizes have to add up to more than n. |
 | `Quorums.of_groups(n, prepare, accept)` | Each round needs all of one listed group, such as a row or a column of a grid. |
+| `Acceptor.new(id, name, quorums)` | Makes an acceptor that has never run. `name` is its register's, and may be any text. |
+| `Proposer.new(id, name, quorums, initial, saved_round)` | Makes a proposer. `saved_round` is 0 only if it has never run. |
 | `acceptor.handle(request, save)` | Calls `save` with the new acceptor, and then returns the reply. It goes to `reply.ballot.proposer`. |
 | `proposer.begin(save)` | Calls `save` with a round number, and then returns a request for every acceptor. |
 | `proposer.receive(reply, change)` | Calls `change` with the current value when it's time to. Says to `wait`, to `send` a request to every acceptor, that it's been `outbid`, or that it's `done`. |
 | `proposer.retry(save)` | Goes on with the same change in a higher round. Call it when outbid or when replies stop, after a random pause that doubles each time. |
 | `proposer.give_up()` | Ends the change now, and returns its outcome. |
+| `storage.to_bytes(acceptor)`, `to_json` | Returns what to save, with a checksum. |
+| `storage.from_bytes<Acceptor<V>>(saved, id, name, quorums)`, `from_json` | Loads it. Fails if it's `damaged`, is `unreadable` by this build, or is some `other_acceptor`. |
+| `storage.round_to_json(round)`, `round_from_json(saved)` | The same for a proposer's round. |
 
 | Outcome | What it means |
 |-|-|
@@ -58,19 +72,38 @@ outages. `stet run demo/main.stet` runs it, and keeps its files in tmp/demo.
   Act on the outcome. If it fails, the round's next promise runs it again, unless you give up first.
 - **`retry` never applies a change twice,** but a new `begin` after `uncertain` can.
 - **Messages may be lost, late, repeated or reordered,** so you can send a request again. They
-  mustn't be forged or damaged, or reach another register's machines.
+  mustn't be forged or damaged.
+- **A message with another name or other quorum settings is refused.** `handle` or `receive` fails
+  with `Mismatch.other_name`, or else `other_settings`, and nothing is saved or changed. Names match
+  exactly, so give each register its own. `majority(n)` matches the sizes that it stands for. Groups
+  match whatever their order, the order within them, or repeats. Sizes never match groups.
 - **`save` has to be durable before it returns.** One that fails may still take effect, but never
-  over a later save, as a timed-out write to a remote store could. After a restart, carry on with the
-  saved acceptor, and pass the saved round to `Proposer.new`. A machine that has lost its state
-  mustn't rejoin under its old id.
-- **`Request`, `Reply` and `Acceptor` can be written as bytes or JSON** if your value can. They record
-  its version (`stet doc HOW.migrate`), so an upgraded machine calls your `upgrade`, and an older one
-  can't read a newer value. If you put one inside a type of your own, that type's line needs
-  `is_saved = true` too.
+  over a later save, as a timed-out write to a remote store could. After a restart, load the
+  acceptor, and pass the loaded round to `Proposer.new`. A machine whose state is missing or doesn't
+  load mustn't rejoin under its old id.
+- **Store what `storage` gives you exactly as it is.** JSON that has been reformatted, or has gained a
+  newline, counts as damaged.
+- **`Request` and `Reply` can be written as bytes or JSON** if your value can. They record its version
+  (`stet doc HOW.migrate`), as a saved acceptor does, so an upgraded machine calls your `upgrade`, and
+  an older one can't read a newer value. If you put one inside a type of your own, that type's line
+  needs `is_saved = true` too.
 - **Read their JSON with `json.decode_saved`,** which refuses a field that it doesn't know, as bytes
   do. `json.decode` and `json.try_decode` skip it, so an older machine would drop it from the value,
   even in a read.
-- **Every proposer needs its own id, and the same quorum settings.** The package can't check either.
+- **Every proposer needs its own id.** The package can't check that.
+
+## Upgrading from a build whose registers had no names
+**Stop every machine for this upgrade.** That build's messages are refused, and ordinary loading
+refuses its state. Bring each machine's state over once, save it in the new way, and then start them.
+
+| What it saved | Call |
+|-|-|
+| An acceptor | `storage.from_old_bytes<Acceptor<V>>(saved, id, name, quorums)`, or `from_old_json` |
+| An acceptor inside a type of your own | Read that field as an `OldAcceptor<V>`, and call `Acceptor.from_old(it, name, quorums)` |
+| A round, as bytes or JSON | `storage.round_from_old(saved)` |
+
+Give the quorum settings that the proposers were using. The old state has neither those nor a
+checksum, so these calls can't notice wrong settings, or damage that leaves it readable.
 
 ## What's proved
 **Of a whole cluster,** in [proved.stet](proved.stet). Its model runs the real acceptors and
@@ -78,6 +111,8 @@ proposers, with any number of each and any allowed quorums. Its messages can be 
 reordered or misdirected, its saves and changes can fail, and its machines can crash and restart. Its
 changes are any mix of writes, reads and compare-and-sets. An acceptor may also get a stray prepare
 request, with any ballot, that no proposer sent.
+- A message with another name or other settings changes no machine's memory or disk, and gets no
+  reply, whatever it says.
 - Committed changes form a single history: of any two, one was built on the other's result.
 - A change that begins after another was reported as committed builds on it. So a read is never stale.
   This rule alone assumes that there are no strays.
@@ -93,29 +128,40 @@ request, with any ballot, that no proposer sent.
 - Quorum settings are only allowed if every prepare quorum overlaps every accept quorum. Any that do
   are allowed, if each round can finish and they only name acceptors that exist. The quorums are then
   just the ones that you asked for.
-- An acceptor only refuses a ballot that's below the one that it has promised.
+- An acceptor only refuses its own register's ballot if that's below the one that it has promised.
 - A round goes on as soon as a quorum has agreed, unless `change` fails. Then the change is still in
   progress, and the round keeps its promises.
 - `outbid` is only said during a change, and at most once in a round. A proposer's next round outbids
   every refusal that it has been given since it started, even between changes.
 - A reply from an acceptor that doesn't exist fails, and changes nothing.
-- A message or an acceptor that's written as bytes or JSON reads back the same, in the same build.
+- A message, an acceptor or a round that's written reads back the same, in the same build.
+- A saved acceptor or round fails to load if it's cut short anywhere, or if any one byte has changed.
+- A load only gives an acceptor with the id, name and settings that you asked for.
+- `Acceptor.from_old` keeps the old acceptor's id, promise and proposal.
 
 **Where the proofs stop.** The model's value is a list to which a write adds its number, and its
 proposers are numbered from 0. The package is generic, and can't look inside a value, but the proofs
 are only checked for that list and those changes. They assume what "Using it" asks of you: durable
 saves that land in order, no lost state, no forged or damaged messages, and proposers with their own
-ids and the same settings. Break any of those, and a committed change can be lost with no error.
+ids, in a register with its own name. Break any of those, and a committed change can be lost with no
+error.
 
 ## What's only tested
 - That changes do commit once faults stop, even if rivals go on making changes in a proposer's
   pauses. Rivals whose rounds overlap can keep outbidding each other, hence the random pause.
 - That a change is only `uncertain` if its value was sent, and which error each mistake gets.
-- That messages and saved acceptors are written and read as in earlier builds, on a sample of each
-  kind, that they keep your value's version, and that an unknown field is refused.
-- That a program can't copy a proposer, edit an acceptor or build its own quorums.
-- The demo, except that it's proved to give an outcome for every change that it has sent.
+- Which quorum settings match, and that a stranger's reply doesn't call `change`.
+- That messages and saved state are written and read as before, on a sample of each kind, that they
+  keep your value's version, and that an unknown field is refused.
+- That messages and state from before registers had names are refused, and that the upgrade reads
+  that state.
+- That a program can't copy a proposer, edit an acceptor, encode one with no checksum, or build its
+  own quorums.
+- The demo, except that it's proved to give an outcome for every change that it has sent, and that an
+  ordinary run makes no new acceptor and starts each proposer from a round that it loaded.
 
 ## What's checked at run time
-Quorum settings are checked as they're made. An acceptor that's read from bytes or JSON is refused if
-it has accepted more than it promised. There's no checksum, so other damage can go unnoticed.
+Quorum settings are checked as they're made. Saved state is checked against its size and its CRC-32 as
+it's loaded. Damage to several bytes gets past that about once in 2^32 times, and an intact but older
+copy, such as a backup, always does. An acceptor is also refused if it has accepted more than it
+promised.
