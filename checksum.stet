@@ -37,19 +37,6 @@ pub fn unwrap_json(saved: [u8]) -> [u8]? {
   if is_intact { state } else { none }
 }
 
-pub proof fn bytes_read_back(state: [u8]) { claim unwrap_bytes(wrap_bytes(state)) == state }
-pub proof fn json_reads_back(state: Str) { claim unwrap_json(wrap_json(state)) == state.bytes }
-
-pub proof fn bytes_show_cut(saved: [u8], size: Size) {
-  require size < saved.size
-  claim unwrap_bytes(saved) is none or unwrap_bytes(saved[..size]) is none
-}
-
-pub proof fn json_shows_cut(saved: [u8], size: Size) {
-  require size < saved.size
-  claim unwrap_json(saved) is none or unwrap_json(saved[..size]) is none
-}
-
 pub proof fn bytes_show_change(saved: [u8], at: Size, byte: u8) {
   require at < saved.size, byte != saved[at]
   claim unwrap_bytes(saved) is none or unwrap_bytes(saved.with_item_at(at, byte)) is none

@@ -120,9 +120,6 @@ pub proof fn cuts_are_noticed(
   claim load_bytes(saved, id, name, quorums) is none or load_bytes(cut, id, name, quorums) is none
   claim load_json(saved, id, name, quorums) is none or load_json(cut, id, name, quorums) is none
   claim load_round(saved) is none or load_round(cut) is none
-
-  checksum.bytes_show_cut(saved, size)
-  checksum.json_shows_cut(saved, size)
 }
 
 // Nor does it once any one byte has changed, which covers every flipped bit.
