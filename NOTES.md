@@ -1,26 +1,35 @@
 # Notes
 
 ## Open questions
-- **Should a saved round say whose it is?** The ticket only has an acceptor keep its name and settings,
-  so a round is just a number with a checksum. A proposer that's given another's intact file believes
-  it, and could use a ballot twice. The round could be saved with its proposer's id and register's name.
+- **Is `unapplied` right for a move that someone else has asked for too?** The ticket says that giving
+  up is unapplied until the new acceptors have answered. A proposer that has heard nothing can't know
+  that another, or itself before a restart, got further with the same move. So `unapplied` only speaks
+  for this request. If the proposer does know, rule 4 wins, and it says `uncertain`.
 
 ## Rules that must always hold
-1. Committed changes form a single history, each building on the one before.
-2. A change that begins after another was reported as committed builds on it.
-3. No change is applied twice, however often it's retried.
+1. Across any moves, committed changes form a single history, each building on the one before.
+2. A change that begins after another was reported as committed builds on it, in any membership.
+3. No change is applied twice, however often it's retried, and wherever the register moves meanwhile.
 4. A change that any acceptor might have accepted is never reported as unapplied.
 5. Quorum settings are refused unless every prepare quorum overlaps every accept quorum.
 6. Nothing is sent before what it depends on has been saved, so a crash breaks none of these rules.
-7. A build reads the messages and saved acceptors of earlier builds as they were meant. The one
-   exception is the builds from before registers had names. Their messages are refused, and their
-   saved acceptors and rounds are only read by the separate calls that bring them over, losing nothing.
+7. A build reads the messages and saved acceptors of earlier builds as they were meant, which is as
+   membership 1 if they're from before memberships. The one exception is the builds from before
+   registers had names. Their messages are refused, and their saved acceptors and rounds are only read
+   by the separate calls that bring them over, losing nothing.
 8. A change that commits with the value unaltered, as a compare-and-set does when it doesn't match,
    has no effect, whatever it computed in its other rounds.
-9. A message with another name or other settings never changes an acceptor or a proposer, and never
-   counts as a vote.
+9. A message with another name, other settings or another membership never changes an acceptor or a
+   proposer, and never counts as a vote.
 10. State with a flipped bit, or cut short, never loads as something else.
 11. The demo never replaces a lost machine with an empty one.
+12. Once a move is reported as committed, erasing the old acceptors loses nothing.
+13. Only one move ever leaves a membership, so no two with the same number both commit a change.
+14. A move keeps the value. Where no move has brought the register, nothing commits, and the initial
+    value is never used.
+15. A move can't take effect until enough new acceptors have answered to make both of their quorums.
+16. Wherever a mover stops, other proposers' changes still commit, so long as both memberships can
+    make their quorums.
 
 ## Other rules
 - A proposer makes one change at a time. `begin` fails with `busy` during one, and `retry` and
@@ -28,7 +37,9 @@
 - A change only ends when it commits or the user gives up, even if it's outbid after its value was
   sent. If `change` or a retry's `save` fails, the failure is passed on and the change is still in
   progress.
-- A register's acceptors and quorum settings are fixed.
+- A membership's acceptors and quorum settings are fixed. Two memberships are the same if their
+  numbers, settings and texts all are, and two moves are the same if they go to the same membership.
+- A saved round is a bare number. Giving each proposer its own is the user's duty.
 - Once a change's value has been sent, giving up on it is `uncertain`, even if every acceptor refused
   it or it was only a read.
 - `outbid` is reported at most once in a round, and that round may still succeed. A refusal that comes
