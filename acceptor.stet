@@ -4,10 +4,12 @@ must only panic explicitly
 
 import bytes { Bytes }
 import json { Json }
+import ./membership { Membership }
 import ./messages { Answer, Ballot, Proposal, Reply, Request }
 import ./old_acceptor { OldAcceptor }
 import ./quorums { AcceptorId, Quorums }
 import ./setup { Mismatch, Setup }
+import ./wire { WireSetup }
 
 // An acceptor is its own saved state, so after a restart, carry on with the one that was saved
 // last.
@@ -17,6 +19,8 @@ pub type Acceptor<V: Owned> {
   // It refuses every ballot below this one.
   internal readonly promised: Ballot?,
   internal readonly accepted: Proposal<V>?,
+  // Where that proposal moves the register to, if it's a move's.
+  internal readonly next: Membership?,
 }
   claim if @accepted is some(proposal) { @promised is some(ballot) and proposal.ballot <= ballot }
 
@@ -24,7 +28,7 @@ pub type Acceptor<V: Owned> {
 // that nobody can save one without its checksum.
 internal type SavedAcceptor<V: Owned> {
   id: AcceptorId,
-  setup: Setup,
+  setup: WireSetup,
   promised: Ballot?,
   accepted: Proposal<V>?,
 }
@@ -34,18 +38,26 @@ internal type SavedAcceptor<V: Owned> {
 pub SavedAcceptor<V: Owned + Bytes<For>> is Bytes { is_saved = true }
 pub SavedAcceptor<V: Owned + Json> is Json { is_saved = true }
 
-// Only use this for an acceptor that has never replied. One that forgets can undo a commit.
+// Only use these two for an acceptor that has never replied. One that forgets can undo a commit.
+// The first makes one of membership 1.
 pub fn Acceptor.new(id: AcceptorId, name: Str, quorums: Quorums) -> Acceptor<V> {
-  Acceptor { id, setup: Setup(name, quorums), promised: none, accepted: none }
+  Acceptor.in_membership(id, name, Membership.first(quorums))
+}
+
+pub fn Acceptor.in_membership(id: AcceptorId, name: Str, membership: Membership) -> Acceptor<V> {
+  setup = Setup.in_membership(name, membership)
+  Acceptor { id, setup, promised: none, accepted: none, next: none }
 }
 
 internal fn Acceptor.to_saved<V: Owned + Copy>(self) -> SavedAcceptor<V> {
-  SavedAcceptor { id: @id, setup: @setup, promised: @promised, accepted: @accepted }
+  setup = WireSetup.of(@setup, @next)
+  SavedAcceptor { id: @id, setup, promised: @promised, accepted: @accepted }
 }
 
 internal fn Acceptor.from_saved(take saved: SavedAcceptor<V>) -> Acceptor<V> {
-  SavedAcceptor { id, setup, promised, accepted } = take saved
-  Acceptor { id, setup, promised, accepted }
+  SavedAcceptor { id, setup: written, promised, accepted } = take saved
+  (setup, next) = written.unpack()
+  Acceptor { id, setup, promised, accepted, next }
 }
 
 // Brings over an acceptor that an earlier build saved. That didn't record the register's name or
@@ -55,17 +67,17 @@ pub fn Acceptor.from_old<V: Owned + Copy>(
   name: Str,
   quorums: Quorums,
 ) -> Acceptor<V> {
-  claim result.id == saved.id and result.setup == Setup(name, quorums)
+  claim result.id == saved.id and result.setup == Setup(name, quorums) and result.next is none
   claim result.promised == saved.promised and identical(result.accepted, saved.accepted)
 
   setup = Setup(name, quorums)
-  Acceptor { id: saved.id, setup, promised: saved.promised, accepted: saved.accepted }
+  Acceptor { id: saved.id, setup, promised: saved.promised, accepted: saved.accepted, next: none }
 }
 
 // Returns the reply to send. Unless that's a refusal, it first calls `save` with the new acceptor,
 // which has to be on stable storage by the time that `save` returns. If `save` fails, so does this,
-// and the acceptor carries on as if the request had been lost. A request with another name or other
-// settings fails too, before anything is saved.
+// and the acceptor carries on as if the request had been lost. A request with another name,
+// membership or settings fails too, before anything is saved.
 pub fn Acceptor.handle<V: Owned + Copy, E>(
   edit self,
   request: Request<V>,
@@ -74,7 +86,7 @@ pub fn Acceptor.handle<V: Owned + Copy, E>(
   claim if fails { identical(self, old self) }
   claim if succeeds { result.acceptor == @id and result.ballot == request.ballot() }
 
-  // It only ever answers its own register.
+  // It only ever answers its own register and membership.
   claim @setup == old @setup
   claim if succeeds { request.setup == @setup and result.setup == @setup }
 
@@ -84,8 +96,11 @@ pub fn Acceptor.handle<V: Owned + Copy, E>(
       result.answer is :refused(named) and named == higher and identical(self, old self)
     } else {
       @promised == request.ballot() and match request.ask {
-        :prepare(_) => result.answer is :promised(reported) and identical(reported, old @accepted)
-        :accept(proposal) => result.answer is :accepted and identical(@accepted, some(proposal))
+        :prepare(_) => identical(result.answer, Answer.promise(old @accepted, old @next))
+        :accept(proposal) =>
+          result.answer is :accepted and identical(@accepted, some(proposal)) and @next is none
+        :accept_move(proposal, next) =>
+          result.answer is :accepted and identical(@accepted, some(proposal)) and @next == next
       }
     }
   }
@@ -96,15 +111,16 @@ pub fn Acceptor.handle<V: Owned + Copy, E>(
     return Reply { setup: @setup, acceptor: @id, ballot, answer: :refused(promised) }
   }
 
-  (accepted, answer) = match request.ask {
-    :prepare(_) => (@accepted, Answer<V>.promised(@accepted))
-    :accept(proposal) => (some(proposal), Answer<V>.accepted)
+  (accepted, next, answer): (Proposal<V>?, Membership?, Answer<V>) = match request.ask {
+    :prepare(_) => (@accepted, @next, Answer.promise(@accepted, @next))
+    :accept(proposal) => (proposal, none, :accepted)
+    :accept_move(proposal, next) => (proposal, next, :accepted)
   }
 
   // Even a repeated request is saved. This acceptor may have been restored from a save that a crash
   // interrupted, which a power cut could still undo.
-  next = Acceptor { id: @id, setup: @setup, promised: ballot, accepted }
-  save(next)
-  self = next
+  updated = Acceptor { id: @id, setup: @setup, promised: ballot, accepted, next }
+  save(updated)
+  self = updated
   Reply { setup: @setup, acceptor: @id, ballot, answer }
 }

@@ -1,7 +1,7 @@
 import ./checksum
 import ./messages { Ask, Round }
 import ./storage { LoadError }
-import ./tests/helpers { load_json, new_acceptor, request_of }
+import ./tests/helpers { load_json, new_acceptor, request_of, second }
 
 data DiskFull {}
 
@@ -29,6 +29,16 @@ test "a promise reports the latest accepted proposal" {
   expect machine.ask(:prepare(ballot(2))) == :promised(proposal(1, "a"))
   expect machine.ask(:accept(proposal(2, "b"))) == :accepted
   expect machine.ask(:prepare(ballot(3))) == :promised(proposal(2, "b"))
+}
+
+test "a promise says where a move goes, until a later proposal replaces that move" {
+  var machine = Machine {}
+  expect machine.ask(:accept_move(proposal(1, "a"), second)) == :accepted
+  expect machine.ask(:prepare(ballot(2))) == :promised_move(proposal(1, "a"), second)
+  expect machine.ask(:prepare(ballot(3))) == :promised_move(proposal(1, "a"), second)
+  expect machine.ask(:accept_move(proposal(2, "b"), second)) == :refused(ballot(3))
+  expect machine.ask(:accept(proposal(3, "b"))) == :accepted
+  expect machine.ask(:prepare(ballot(4))) == :promised(proposal(3, "b"))
 }
 
 test "a lower ballot is refused, and the proposer breaks a tie" {

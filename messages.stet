@@ -2,6 +2,7 @@
 
 import bytes { Bytes }
 import json { Json }
+import ./membership { Membership }
 import ./quorums { AcceptorId }
 import ./setup { Setup }
 
@@ -24,13 +25,15 @@ pub data Proposal<V: Owned> {
   lineage: Map<ProposerId, Round>,
 }
 
-// A proposer's request goes to every acceptor. Each message has its sender's setup.
+// A proposer's request goes to every acceptor of the membership that its setup names.
 pub data Request<V: Owned> { setup: Setup, ask: Ask<V> }
 
 pub type Ask<V: Owned> =
   // Asks for a promise to refuse all lower ballots, and for the latest accepted proposal.
   | prepare(Ballot)
   | accept(Proposal<V>)
+  // The same, of a proposal that the register should move to this membership with this value.
+  | accept_move(Proposal<V>, Membership)
 
 // An acceptor's reply to the request that had this ballot. It goes to `ballot.proposer`.
 pub data Reply<V: Owned> { setup: Setup, acceptor: AcceptorId, ballot: Ballot, answer: Answer<V> }
@@ -38,6 +41,8 @@ pub data Reply<V: Owned> { setup: Setup, acceptor: AcceptorId, ballot: Ballot, a
 pub type Answer<V: Owned> =
   // Holds the latest proposal that the acceptor has accepted, if there is one.
   | promised(Proposal<V>?)
+  // The same, if that proposal is a move's.
+  | promised_move(Proposal<V>, Membership)
   | accepted
   // Holds the higher ballot that the acceptor has promised.
   | refused(Ballot)
@@ -52,6 +57,13 @@ pub Reply<V: Owned + Json> is Json { is_saved = true }
 pub fn Request.ballot(self) -> Ballot {
   match @ask {
     :prepare(ballot) => ballot
-    :accept(proposal) => proposal.ballot
+    :accept(proposal) | :accept_move(proposal, _) => proposal.ballot
   }
+}
+
+// The answer of an acceptor that promises, and has accepted this. `next` is where it moves to.
+internal fn Answer.promise(take accepted: Proposal<V>?, take next: Membership?) -> Answer<V> {
+  some(membership) = take next else return :promised(accepted)
+  some(proposal) = take accepted else return :promised(none)
+  :promised_move(proposal, membership)
 }

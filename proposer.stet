@@ -202,6 +202,7 @@ pub fn Proposer.receive<V: Owned + Copy, E>(
       proposal = @propose(latest, change)
       :send(Request { setup: @setup, ask: :accept(proposal) })
     }
+    :promised_move(_, _) => :wait
     :accepted => {
       :accepting(commit) = @phase else return :wait
       @votes[reply.acceptor] = true

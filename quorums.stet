@@ -2,6 +2,9 @@
 
 must only panic explicitly
 
+import bytes { Bytes }
+import json { Json }
+
 // Acceptors are numbered from 0.
 pub type AcceptorId = Size
 
@@ -11,9 +14,14 @@ pub type Group = List<AcceptorId>
 // The quorums of one round are either any so many acceptors, or all of any one group.
 pub type Rule = at_least(Size) | one_of(List<Group>)
 
-// Settings that are safe to use. Every machine of a register needs the same ones.
+// Settings that are safe to use. Every machine of a membership needs the same ones.
 pub type Quorums { pub readonly acceptor_count: Size, prepare: Rule, accept: Rule }
   claim rules_overlap(@acceptor_count, @prepare, @accept)
+
+pub Quorums is Equal
+
+// A reader tests the claim, so a membership that arrives in a message has quorums that overlap.
+pub Quorums is Bytes, Json
 
 // The same, as plain data for a message or a saved acceptor. It's only ever compared, so reading it
 // needn't check that its quorums overlap.

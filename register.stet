@@ -4,6 +4,7 @@
 pub module
 
 import ./acceptor
+import ./membership
 import ./messages
 import ./old_acceptor
 import ./proposer
@@ -12,6 +13,8 @@ import ./setup
 
 pub type Quorums = quorums.Quorums
 pub type QuorumError = quorums.QuorumError
+pub type Membership = membership.Membership
+pub type MembershipNumber = membership.MembershipNumber
 pub type Setup = setup.Setup
 pub type Mismatch = setup.Mismatch
 pub type Settings = quorums.Settings

@@ -42,6 +42,8 @@ spec fn remembers(saved: Acceptor<History>, reply: Reply<History>) -> Bool {
   match reply.answer {
     :promised(reported) =>
       reaches(saved.promised, reply.ballot) and reaches(reply.ballot, ballot_of(reported))
+    :promised_move(reported, _) =>
+      reaches(saved.promised, reply.ballot) and reply.ballot >= reported.ballot
     :accepted => reaches(ballot_of(saved.accepted), reply.ballot)
     :refused(_) => true
   }

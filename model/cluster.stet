@@ -230,7 +230,7 @@ pub fn Cluster.deliver_reply(edit self, id: Size, at: Size, declines: Bool) {
         voters: votes,
       })
     }
-    :send(Request { ask: :prepare(_), .. }) | :wait | :outbid => {}
+    :send(_) | :wait | :outbid => {}
   }
 }
 

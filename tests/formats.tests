@@ -2,9 +2,9 @@
 
 import bytes { Bytes }
 import json { Json }
-import register { Ask, Reply, Request }
+import register { Ask, Ballot, Proposal, Reply, Request }
 import register/storage { LoadError }
-import ./helpers { load_bytes, load_json, new_acceptor, request_of }
+import ./helpers { load_bytes, load_json, new_acceptor, request_of, second }
 
 data Config is Bytes, Json { primary: Text }
 
@@ -53,4 +53,12 @@ test "a saved acceptor that was cut short can't be read" (ask: Ask<Config>) {
   for size in 0..in_json.size {
     expect load_json<Config>(in_json.first_bytes(size)) fails LoadError.damaged
   }
+}
+
+test "a move to quorums that don't overlap can't be read" {
+  proposal = Proposal<Int> { ballot: Ballot { round: 1, proposer: 1 }, value: 0, lineage: Map() }
+  written = json.encode(request_of<Int>(:accept_move(proposal, second)))
+  expect json.try_decode<Request<Int>>(written) is not none
+  widened = written.replace(`"quorums":{"acceptor_count":3`, `"quorums":{"acceptor_count":4`)
+  expect json.try_decode<Request<Int>>(widened) is none
 }

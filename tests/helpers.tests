@@ -1,10 +1,13 @@
 import bytes { Anywhere, Bytes }
 import json { Json }
-import register { Acceptor, AcceptorId, Ask, Quorums, Request, Setup }
+import register { Acceptor, AcceptorId, Ask, Membership, Quorums, Request, Setup }
 import register/storage
 
 // Most tests have one register, named "config", with these quorums.
 pub const three = Quorums.majority(3) catch _ { panic("3 is fine") }
+
+pub const first = Membership.first(three)
+pub const second = first.next(three, "d,e,f")
 
 pub fn new_acceptor<V: Owned>(id: AcceptorId) -> Acceptor<V> { Acceptor.new(id, "config", three) }
 

@@ -1,11 +1,11 @@
-// Messages reach machines of another register, or ones with other quorum settings.
+// Messages reach machines of another register or membership, or ones with other quorum settings.
 
 import register {
   Acceptor, AcceptorId, Answer, Ask, Ballot, Commit, Mismatch, Outcome, Proposer, Quorums, Reply,
   Request, Setup,
 }
 import register/storage
-import ./helpers { three }
+import ./helpers { first, second, three }
 
 type Acceptors { all: List<Acceptor<Text>> }
 
@@ -127,16 +127,36 @@ fn strangers() -> List<(Setup, Mismatch)> {
 }
 
 test "an acceptor says what differs, the name first, whatever it's asked" (
-  first: Ask<Text>,
+  earlier: Ask<Text>,
   ask: Ask<Text>,
 ) {
   var acceptor = Acceptor<Text>.new(0, "config", three)
-  _ = acceptor.handle(Request { setup: acceptor.setup, ask: first }, _ => {})
+  _ = acceptor.handle(Request { setup: acceptor.setup, ask: earlier }, _ => {})
   before = acceptor
   for (setup, mismatch) in strangers() {
     expect acceptor.handle(Request { setup, ask }, _ => panic("it saved")) fails Mismatch(e)
       and e == mismatch
     expect acceptor == before
+  }
+}
+
+test "an acceptor only answers its own membership, even if the settings are equal" (
+  ask: Ask<Text>,
+) {
+  five = Quorums.majority(5)
+  all = [first, second, first.next(three, ""), second.next(three, "d,e,f"), first.next(five, "")]
+  for own in all {
+    var acceptor = Acceptor<Text>.in_membership(0, "config", own)
+    for other in all.filter(membership => membership != own) {
+      request = Request { setup: Setup.in_membership("config", other), ask }
+      is_alike = other.number == own.number and other.text == own.text
+      expect acceptor.handle(request, _ => panic("it saved")) fails Mismatch(e)
+        and e == if is_alike { :other_settings } else { :other_membership(other.number) }
+    }
+
+    expect acceptor == Acceptor<Text>.in_membership(0, "config", own)
+    setup = Setup.in_membership("config", own)
+    expect acceptor.handle(Request { setup, ask }, _ => {}).setup == setup
   }
 }
 
@@ -157,3 +177,6 @@ expect "{Mismatch.other_name("flags")}"
   == `the message is for a register with another name, "flags"`
 
 expect "{Mismatch.other_settings}" == "the message has other quorum settings"
+
+expect "{Mismatch.other_membership(2)}"
+  == "the message is for another membership, with the number 2"
