@@ -12,8 +12,8 @@ import ./model/cluster {
   Cluster, Report, commits_are_in_line, later_commit_builds_on, stays_out_of_commit,
 }
 import ./model/machines { History }
-import ./register { Acceptor, AcceptorId, Quorums, Reply, Request, Round, Setup }
-import ./storage { round_from_json, round_to_json }
+import ./register { Acceptor, AcceptorId, Membership, Quorums, Reply, Request, Round, Setup }
+import ./storage { membership_from_json, membership_to_json, round_from_json, round_to_json }
 
 // Of any two committed changes, one was handed a value that was built on the other's result.
 pub proof fn commits_form_one_history(cluster: Cluster, first: Report, second: Report) {
@@ -86,24 +86,33 @@ pub proof fn formats_lose_nothing(request: Request<History>, reply: Reply<Histor
 pub proof fn saving_loses_nothing(
   acceptor: Acceptor<History>,
   name: Str,
-  quorums: Quorums,
+  membership: Membership,
   round: Round,
 ) {
-  require acceptor.setup == Setup(name, quorums)
-  claim load_bytes(storage.to_bytes(acceptor), acceptor.id, name, quorums) == acceptor
-  claim load_json(storage.to_json(acceptor), acceptor.id, name, quorums) == acceptor
+  require acceptor.setup == Setup.in_membership(name, membership)
+  claim load_bytes(storage.to_bytes(acceptor), acceptor.id, name, membership) == acceptor
+  claim load_json(storage.to_json(acceptor), acceptor.id, name, membership) == acceptor
   claim load_round(round_to_json(round)) == round
+  claim load_membership(membership_to_json(membership)) == membership
 }
 
 // No load gives an acceptor other than the one that was asked for.
-pub proof fn loads_only_its_own(saved: [u8], id: AcceptorId, name: Str, quorums: Quorums) {
-  claim if load_bytes(saved, id, name, quorums) is some(found) {
-    found.id == id and found.setup == Setup(name, quorums)
+pub proof fn loads_only_its_own(saved: [u8], id: AcceptorId, name: Str, membership: Membership) {
+  claim if load_bytes(saved, id, name, membership) is some(found) {
+    found.id == id and found.setup == Setup.in_membership(name, membership)
   }
 
-  claim if load_json(saved, id, name, quorums) is some(found) {
-    found.id == id and found.setup == Setup(name, quorums)
+  claim if load_json(saved, id, name, membership) is some(found) {
+    found.id == id and found.setup == Setup.in_membership(name, membership)
   }
+}
+
+// The calls that take quorums are the same as those, for membership 1.
+pub proof fn quorums_stand_for_the_first(saved: [u8], id: AcceptorId, name: Str, quorums: Quorums) {
+  spec first = Membership.first(quorums)
+  claim load_first_bytes(saved, id, name, quorums) == load_bytes(saved, id, name, first)
+  claim load_first_json(saved, id, name, quorums) == load_json(saved, id, name, first)
+  claim Setup(name, quorums) == Setup.in_membership(name, first)
 }
 
 // If some saved state loads, it doesn't once it's cut short anywhere.
@@ -112,14 +121,17 @@ pub proof fn cuts_are_noticed(
   size: Size,
   id: AcceptorId,
   name: Str,
-  quorums: Quorums,
+  membership: Membership,
 ) {
   require size < saved.size
 
   spec cut = saved[..size]
-  claim load_bytes(saved, id, name, quorums) is none or load_bytes(cut, id, name, quorums) is none
-  claim load_json(saved, id, name, quorums) is none or load_json(cut, id, name, quorums) is none
+  claim load_bytes(saved, id, name, membership) is none
+    or load_bytes(cut, id, name, membership) is none
+  claim load_json(saved, id, name, membership) is none
+    or load_json(cut, id, name, membership) is none
   claim load_round(saved) is none or load_round(cut) is none
+  claim load_membership(saved) is none or load_membership(cut) is none
 }
 
 // Nor does it once any one byte has changed, which covers every flipped bit.
@@ -129,27 +141,51 @@ pub proof fn changes_are_noticed(
   byte: u8,
   id: AcceptorId,
   name: Str,
-  quorums: Quorums,
+  membership: Membership,
 ) {
   require at < saved.size, byte != saved[at]
 
   spec changed = saved.with_item_at(at, byte)
-  claim load_bytes(saved, id, name, quorums) is none
-    or load_bytes(changed, id, name, quorums) is none
-  claim load_json(saved, id, name, quorums) is none or load_json(changed, id, name, quorums) is none
+  claim load_bytes(saved, id, name, membership) is none
+    or load_bytes(changed, id, name, membership) is none
+  claim load_json(saved, id, name, membership) is none
+    or load_json(changed, id, name, membership) is none
   claim load_round(saved) is none or load_round(changed) is none
+  claim load_membership(saved) is none or load_membership(changed) is none
 
   checksum.bytes_show_change(saved, at, byte)
   checksum.json_shows_change(saved, at, byte)
 }
 
 // Each of these is the call that a user makes, and returns none if that fails.
-fn load_bytes(saved: [u8], id: AcceptorId, name: Str, quorums: Quorums) -> Acceptor<History>? {
+fn load_bytes(
+  saved: [u8],
+  id: AcceptorId,
+  name: Str,
+  membership: Membership,
+) -> Acceptor<History>? {
+  storage.from_bytes_in<Acceptor<History>>(saved, id, name, membership) catch _ { return none }
+}
+
+fn load_json(saved: [u8], id: AcceptorId, name: Str, membership: Membership) -> Acceptor<History>? {
+  storage.from_json_in<Acceptor<History>>(saved, id, name, membership) catch _ { return none }
+}
+
+fn load_first_bytes(
+  saved: [u8],
+  id: AcceptorId,
+  name: Str,
+  quorums: Quorums,
+) -> Acceptor<History>? {
   storage.from_bytes<Acceptor<History>>(saved, id, name, quorums) catch _ { return none }
 }
 
-fn load_json(saved: [u8], id: AcceptorId, name: Str, quorums: Quorums) -> Acceptor<History>? {
+fn load_first_json(saved: [u8], id: AcceptorId, name: Str, quorums: Quorums) -> Acceptor<History>? {
   storage.from_json<Acceptor<History>>(saved, id, name, quorums) catch _ { return none }
+}
+
+fn load_membership(saved: [u8]) -> Membership? {
+  membership_from_json(saved) catch _ { return none }
 }
 
 fn load_round(saved: [u8]) -> Round? {

@@ -1,6 +1,6 @@
-// Writes and loads an acceptor or a proposer's round, with a checksum. Store the result exactly as
-// it is. A load is told which acceptor to expect, and refuses any other, since a machine that
-// started from another's state would have forgotten its own.
+// Writes and loads an acceptor, a proposer's round or a membership, with a checksum. Store the
+// result exactly as it is. A load is told which acceptor to expect, and refuses any other, since a
+// machine that started from another's state would have forgotten its own.
 
 pub module
 
@@ -10,7 +10,7 @@ import bytes { Anywhere, Bytes }
 import json { Json }
 import ./acceptor { Acceptor, SavedAcceptor }
 import ./checksum
-import ./register { AcceptorId, OldAcceptor, Quorums, Round, Setup }
+import ./register { AcceptorId, Membership, OldAcceptor, Quorums, Round, Setup }
 
 // None of these means that the machine may start afresh.
 pub type LoadError =
@@ -18,7 +18,7 @@ pub type LoadError =
   | damaged
   // It's intact, but this build can't read it, perhaps because its value has a newer version.
   | unreadable
-  // It's intact, but has another id, another register's name or other quorum settings.
+  // It's intact, but has another id, another register's name, or another membership or settings.
   | other_acceptor
 
 pub LoadError is Shown {
@@ -26,7 +26,8 @@ pub LoadError is Shown {
     match self {
       :damaged => "it's damaged, or is an earlier build's and hasn't been upgraded"
       :unreadable => "it's intact, but this build can't read it"
-      :other_acceptor => "it has another acceptor's id, register name or quorum settings"
+      :other_acceptor =>
+        "it has another acceptor's id, register name, membership or quorum settings"
     }
   }
 }
@@ -40,22 +41,41 @@ pub fn to_json<A: Storable of Json>(acceptor: A) -> Text {
   checksum.wrap_json(json.encode(acceptor.pack()))
 }
 
+// These two load an acceptor of membership 1.
 pub fn from_bytes<A: Storable of Bytes<Anywhere>>(
   saved: [u8],
   id: AcceptorId,
   name: Str,
   quorums: Quorums,
 ) -> A fails LoadError {
-  state = checksum.unwrap_bytes(saved) else fail :damaged
-  packed = bytes.try_decode<A.Saved>(state) else fail :unreadable
-  A.unpack(packed, id, name, quorums)
+  from_bytes_in<A>(saved, id, name, Membership.first(quorums))
 }
 
 pub fn from_json<A: Storable of Json>(saved: [u8], id: AcceptorId, name: Str, quorums: Quorums) -> A
     fails LoadError {
+  from_json_in<A>(saved, id, name, Membership.first(quorums))
+}
+
+pub fn from_bytes_in<A: Storable of Bytes<Anywhere>>(
+  saved: [u8],
+  id: AcceptorId,
+  name: Str,
+  membership: Membership,
+) -> A fails LoadError {
+  state = checksum.unwrap_bytes(saved) else fail :damaged
+  packed = bytes.try_decode<A.Saved>(state) else fail :unreadable
+  A.unpack(packed, id, Setup.in_membership(name, membership))
+}
+
+pub fn from_json_in<A: Storable of Json>(
+  saved: [u8],
+  id: AcceptorId,
+  name: Str,
+  membership: Membership,
+) -> A fails LoadError {
   state = checksum.unwrap_json(saved) else fail :damaged
   packed = json.decode_saved<A.Saved>(state) catch _ { fail :unreadable }
-  A.unpack(packed, id, name, quorums)
+  A.unpack(packed, id, Setup.in_membership(name, membership))
 }
 
 pub fn round_to_json(round: Round) -> Text { checksum.wrap_json(json.encode(round)) }
@@ -63,6 +83,15 @@ pub fn round_to_json(round: Round) -> Text { checksum.wrap_json(json.encode(roun
 pub fn round_from_json(saved: [u8]) -> Round fails LoadError {
   state = checksum.unwrap_json(saved) else fail :damaged
   json.decode<Round>(state) catch _ { fail :unreadable }
+}
+
+pub fn membership_to_json(membership: Membership) -> Text {
+  checksum.wrap_json(json.encode(membership))
+}
+
+pub fn membership_from_json(saved: [u8]) -> Membership fails LoadError {
+  state = checksum.unwrap_json(saved) else fail :damaged
+  json.decode_saved<Membership>(state) catch _ { fail :unreadable }
 }
 
 // The next three bring over what was saved before registers had names. That had no checksum, so
@@ -100,8 +129,7 @@ trait Storable: Owned {
   type Old: Owned
   pack(self) -> Self.Saved
 
-  unpack(take packed: Self.Saved, id: AcceptorId, name: Str, quorums: Quorums) -> Self
-    fails LoadError
+  unpack(take packed: Self.Saved, id: AcceptorId, setup: Setup) -> Self fails LoadError
 
   unpack_old(earlier: Self.Old, id: AcceptorId, name: Str, quorums: Quorums) -> Self fails LoadError
 }
@@ -112,27 +140,19 @@ pub Acceptor<V: Owned + Copy> is Storable {
 
   fn pack(self) -> SavedAcceptor<V> { @to_saved() }
 
-  fn unpack(
-    take packed: SavedAcceptor<V>,
-    id: AcceptorId,
-    name: Str,
-    quorums: Quorums,
-  ) -> Acceptor<V> fails LoadError {
-    checked_as(Acceptor.from_saved(packed), id, name, quorums)
+  fn unpack(take packed: SavedAcceptor<V>, id: AcceptorId, setup: Setup) -> Acceptor<V>
+      fails LoadError {
+    checked_as(Acceptor.from_saved(packed), id, setup)
   }
 
   fn unpack_old(earlier: OldAcceptor<V>, id: AcceptorId, name: Str, quorums: Quorums) -> Acceptor<V>
       fails LoadError {
-    checked_as(Acceptor.from_old(earlier, name, quorums), id, name, quorums)
+    checked_as(Acceptor.from_old(earlier, name, quorums), id, Setup(name, quorums))
   }
 }
 
-fn checked_as<V: Owned>(
-  take acceptor: Acceptor<V>,
-  id: AcceptorId,
-  name: Str,
-  quorums: Quorums,
-) -> Acceptor<V> fails LoadError {
-  if acceptor.id != id or acceptor.setup != Setup(name, quorums) { fail :other_acceptor }
+fn checked_as<V: Owned>(take acceptor: Acceptor<V>, id: AcceptorId, setup: Setup) -> Acceptor<V>
+    fails LoadError {
+  if acceptor.id != id or acceptor.setup != setup { fail :other_acceptor }
   acceptor
 }

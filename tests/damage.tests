@@ -1,8 +1,11 @@
 // With any one bit flipped, or cut short anywhere, saved state fails to load.
 
-import register { Acceptor, Ask, Ballot, Proposal, Quorums, Round }
-import register/storage { LoadError, round_from_json, round_from_old, round_to_json }
-import ./helpers { load_bytes, load_json, new_acceptor, request_of, three }
+import register { Acceptor, Ask, Ballot, Proposal, Quorums, Request, Round }
+import register/storage {
+  LoadError, membership_from_json, membership_to_json, round_from_json, round_from_old,
+  round_to_json,
+}
+import ./helpers { first, load_bytes, load_json, new_acceptor, request_of, second, three }
 
 fn damaged_copies(saved: [u8]) -> List<List<u8>> {
   var copies = List<List<u8>>()
@@ -57,15 +60,42 @@ test "damage to an acceptor that has accepted oslo, or to round 300, is noticed"
   check_round(300)
 }
 
-test "damage to any acceptor in bytes is noticed" (first: Ask<Text>, second: Ask<Text>) {
-  check_in_bytes(acceptor_after([first, second]))
+test "damage to any acceptor in bytes is noticed" (earlier: Ask<Text>, later: Ask<Text>) {
+  check_in_bytes(acceptor_after([earlier, later]))
 }
 
-test "damage to any acceptor in JSON is noticed" (first: Ask<Text>, second: Ask<Text>) {
-  check_in_json(acceptor_after([first, second]))
+test "damage to any acceptor in JSON is noticed" (earlier: Ask<Text>, later: Ask<Text>) {
+  check_in_json(acceptor_after([earlier, later]))
 }
 
 test "damage to any round is noticed" (round: Round) { check_round(round) }
+
+test "damage to a membership is noticed, whatever its text" (text: Text) {
+  grid = Quorums.of_groups(4, prepare: [[0, 1], [2, 3]], accept: [[0, 2], [1, 3]])
+  for membership in [first, second.next(grid, text)] {
+    saved = membership_to_json(membership)
+    expect_damage_noticed(membership, saved, found => membership_from_json(found))
+  }
+}
+
+test "damage to an acceptor of a later membership is noticed" {
+  var acceptor = Acceptor<Text>.in_membership(1, "config", second)
+  proposal = Proposal<Text> {
+    ballot: Ballot { round: 1, proposer: 1 },
+    value: "oslo",
+    lineage: Map(),
+  }
+
+  ask: Ask<Text> = each(:accept(proposal), :accept_move(proposal, second.next(three, "g,h,i")))
+  _ = acceptor.handle(Request { setup: acceptor.setup, ask }, _ => {})
+  expect_damage_noticed(acceptor, storage.to_bytes(acceptor), saved => {
+    storage.from_bytes_in<Acceptor<Text>>(saved, 1, "config", second)
+  })
+
+  expect_damage_noticed(acceptor, storage.to_json(acceptor), saved => {
+    storage.from_json_in<Acceptor<Text>>(saved, 1, "config", second)
+  })
+}
 
 // An upgrade may be run again, on files that it has already brought over.
 test "what this build saves is never taken for an earlier build's, even if it's damaged" {
@@ -99,4 +129,16 @@ test "an acceptor isn't loaded as one with another id, name or settings" {
   other = Acceptor<Text>.new(id, name, quorums)
   expect load_bytes<Text>(storage.to_bytes(other)) fails LoadError.other_acceptor
   expect load_json<Text>(storage.to_json(other)) fails LoadError.other_acceptor
+}
+
+test "an acceptor isn't loaded as one of another membership, even if the settings are equal" {
+  all = [first, second, first.next(three, ""), second.next(three, "d,e,f")]
+  own = all[each(0..4)]
+  acceptor = Acceptor<Text>.in_membership(1, "config", own)
+  in_bytes = storage.to_bytes(acceptor)
+  in_json = storage.to_json(acceptor)
+  for other in all.filter(membership => membership != own) {
+    expect storage.from_bytes_in<Acceptor<Text>>(in_bytes, 1, "config", other) fails :other_acceptor
+    expect storage.from_json_in<Acceptor<Text>>(in_json, 1, "config", other) fails :other_acceptor
+  }
 }

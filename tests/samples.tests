@@ -9,8 +9,11 @@ import json { Json }
 import register {
   Acceptor, Answer, Ask, Ballot, OldAcceptor, Proposal, Quorums, Reply, Request, Round, Setup,
 }
-import register/storage { LoadError, round_from_json, round_from_old, round_to_json }
-import ./helpers { load_bytes, load_json, new_acceptor, request_of, three }
+import register/storage {
+  LoadError, membership_from_json, membership_to_json, round_from_json, round_from_old,
+  round_to_json,
+}
+import ./helpers { load_bytes, load_json, new_acceptor, request_of, second, three }
 
 data Config is Bytes, Json { primary: Text }
 
@@ -154,6 +157,72 @@ test "a round is saved and restored as it always was" {
   expect round_to_json(300) == saved and round_from_json(saved) == 300
 }
 
+const second_in_json = `{"number":2,"quorums":`
+  + `{"acceptor_count":3,"prepare":{"at_least":2},"accept":{"at_least":2}},"text":"d,e,f"}`
+
+const proposal_in_json =
+  `{"ballot":{"round":2,"proposer":7},"value":{"primary":"oslo"},"lineage":[[9,1],[7,2]]}`
+
+test "a membership is saved and restored as it always was" {
+  saved = `{"check":"000000000000006bfe638eac","state":` + second_in_json + `}`
+  expect membership_to_json(second) == saved and membership_from_json(saved) == second
+}
+
+test "a move's messages, and a later membership's, are written and read as they always were" {
+  expect_written_as(
+    request_of<Config>(:accept_move(proposal(), second)),
+    `{`
+      + setup_in_json
+      + `,"ask":{"accept_move":[`
+      + proposal_in_json
+      + `,`
+      + second_in_json
+      + `]}}`,
+    "824a5060d0820e13df3083144cd1610d76c10ccb0203c10ccb0246636f6e666967c24275839491e89162"
+      + "cb81f705446f736c6f82116730ad07026409010702835020766bd8f383144cd1610d76c10ccb0203c10c"
+      + "cb020245642c652c66",
+  )
+
+  expect_written_as(
+    reply(:promised_move(proposal(), second)),
+    `{`
+      + setup_in_json
+      + `,"acceptor":1,"ballot":{"round":2,"proposer":7},"answer":{"promised_move":[`
+      + proposal_in_json
+      + `,`
+      + second_in_json
+      + `]}}`,
+    "8471154a50e8915f9d01820e13df3083144cd1610d76c10ccb0203c10ccb0246636f6e66696782116730"
+      + "ad0702c2d48f839491e89162cb81f705446f736c6f82116730ad07026409010702835020766bd8f38314"
+      + "4cd1610d76c10ccb0203c10ccb020245642c652c66",
+  )
+
+  expect_written_as(
+    Request<Config> { setup: Setup.in_membership("config", second), ask: :prepare(later) },
+    `{"setup":{"name":"config","settings":{"acceptor_count":3,"prepare":{"extended":`
+      + `{"rule":{"at_least":2},"number":2,"text":"d,e,f"}},"accept":{"at_least":2}}},`
+      + `"ask":{"prepare":{"round":300,"proposer":-4}}}`,
+    "824a5060d0820e13df3083144cd1610d76c1ed7d84766bfdbc5ed1d8f302c10ccb02e045642c652c6603"
+      + "c10ccb0246636f6e666967c1144c82116730ad23192c01",
+  )
+}
+
+test "an acceptor that has accepted a move is saved and restored as it always was" {
+  expect_saved_as(
+    acceptor_after([:accept_move(proposal(), second)]),
+    `{"check":"0000000000000197828cba5a","state":{"id":1,"setup":{"name":"config","settings":`
+      + `{"acceptor_count":3,"prepare":{"extended":{"rule":{"at_least":2},"number":1,"text":"","next":`
+      + second_in_json
+      + `}},"accept":{"at_least":2}}},"promised":{"round":2,"proposer":7},"accepted":`
+      + proposal_in_json
+      + `}}`,
+    "0000000000000074e2e8636284802a4a50d85d76d7839491e89162cb81f705446f736c6f82116730ad07"
+      + "026409010702820e13df3083144cd1610d76c1ed7d84766bfdbc5ed1d8f301c10ccb02835020766bd8f3"
+      + "83144cd1610d76c10ccb0203c10ccb020245642c652c664003c10ccb0246636f6e6669670182116730ad"
+      + "0702",
+  )
+}
+
 fn expect_refused<T: Owned + Json + Bytes<bytes.Anywhere>>(in_json: Str, in_hex: Str) {
   expect json.try_decode<T>(in_json) is none
   expect json.decode_saved<T>(in_json) fails
@@ -247,6 +316,6 @@ test "a round from then is refused, until it's brought over" (round: Round) {
 }
 
 // Machines that ranked two ballots differently could commit different values.
-test "ballots are ranked by round and then by proposer" (first: Ballot, second: Ballot) {
-  expect (first < second) == ((first.round, first.proposer) < (second.round, second.proposer))
+test "ballots are ranked by round and then by proposer" (a: Ballot, b: Ballot) {
+  expect (a < b) == ((a.round, a.proposer) < (b.round, b.proposer))
 }
