@@ -2,6 +2,7 @@
 
 must only panic explicitly
 
+import ./membership { Membership }
 import ./messages { Ballot, Proposal, ProposerId, Reply, Request, Round }
 import ./quorums { AcceptorId, Quorums }
 import ./setup { Mismatch, Setup }
@@ -42,6 +43,8 @@ pub ProposerError is Shown {
 
 internal type Phase<V: Owned> =
   | idle
+  // It has gone on to another membership, and is waiting for `retry`.
+  | paused
   // Holds the latest proposal that any promise has reported so far.
   | preparing(Proposal<V>?)
   // Holds what to report once a quorum has accepted.
@@ -54,8 +57,9 @@ type Lead = Int where 1 <= it <= max_lead
 
 // It can't be copied, since the copy would go on to use the same ballots.
 pub unique type Proposer<V: Owned> {
+  // Where it makes its changes.
+  pub readonly membership: Membership,
   pub readonly setup: Setup,
-  internal readonly quorums: Quorums,
   internal readonly initial: V,
   // The latest ballot that this proposer has used.
   internal readonly ballot: Ballot,
@@ -70,12 +74,12 @@ pub unique type Proposer<V: Owned> {
   // take effect, until a later round is accepted by a quorum.
   internal readonly attempts: Map<Round, Commit<V>>,
 }
-  claim @setup.settings == @quorums.settings()
-  claim @votes.size == @quorums.acceptor_count
+  claim @setup == Setup.in_membership(@setup.name, @membership)
+  claim @votes.size == @membership.quorums.acceptor_count
   claim @highest >= @ballot
 
-// `name` is the register's, and `initial` is its value before any change. `saved_round` is the last
-// round that this proposer saved, or 0 if it has never run.
+// Makes a proposer on membership 1. `name` is the register's, and `initial` is its value before any
+// change. `saved_round` is the last round that this proposer saved, or 0 if it has never run.
 pub fn Proposer.new(
   id: ProposerId,
   name: Str,
@@ -83,12 +87,23 @@ pub fn Proposer.new(
   take initial: V,
   saved_round: Round,
 ) -> Proposer<V> {
+  Proposer.in_membership(id, name, Membership.first(quorums), initial, saved_round)
+}
+
+// The same, on any membership. A proposer keeps its id and its saved round from one to the next.
+pub fn Proposer.in_membership(
+  id: ProposerId,
+  name: Str,
+  take membership: Membership,
+  take initial: V,
+  saved_round: Round,
+) -> Proposer<V> {
   ballot = Ballot { round: saved_round, proposer: id }
-  votes = List.filled(quorums.acceptor_count, false)
-  setup = Setup(name, quorums)
+  votes = List.filled(membership.quorums.acceptor_count, false)
+  setup = Setup.in_membership(name, membership)
   Proposer {
+    membership,
     setup,
-    quorums,
     initial,
     ballot,
     highest: ballot,
@@ -133,18 +148,34 @@ pub fn Proposer.retry<V: Owned, E>(edit self, save: fn(Round) fails E) -> Reques
   @prepare(save)
 }
 
+// Puts the proposer on this membership, for when its old one's acceptors are gone. A change that's
+// in progress goes on there when you call `retry`. Nothing commits in a membership that no move has
+// brought the register to, so a wrong one does no harm.
+pub fn Proposer.use_membership(edit self, membership: Membership) {
+  claim @membership == membership and @is_busy() == (old self).is_busy()
+
+  if membership == @membership { return }
+  @membership = membership
+  @setup = Setup.in_membership(@setup.name, membership)
+  @enter(if @is_busy() { :paused } else { :idle })
+}
+
 // Handles a reply, however late or repeated it is. Once a prepare quorum has promised, this calls
 // `change` with the current value and proposes its result, unless that value already includes this
 // change. So `change` may give a result in each round, and at most one result takes effect. If it
 // fails, so does this, nothing new is proposed, and the change is still in progress. The round
-// keeps its promises, so the next one to arrive, even a repeat, calls `change` again. A reply with
-// another name or other settings fails, and counts for nothing.
+// keeps its promises, so the next one to arrive, even a repeat, calls `change` again. A reply only
+// counts in its own membership. It fails if it has another name, or other settings for
+// membership 1.
 pub fn Proposer.receive<V: Owned + Copy, E>(
   edit self,
   reply: Reply<V>,
   change: fn(V) -> V fails E,
 ) -> Next<V> fails Mismatch | ProposerError | E {
-  claim if reply.acceptor >= @quorums.acceptor_count { fails and identical(self, old self) }
+  claim if reply.acceptor >= @membership.quorums.acceptor_count {
+    fails and identical(self, old self)
+  }
+
   claim if reply.setup != @setup { fails and identical(self, old self) }
   claim if succeeds and result is :send(request) { request.setup == @setup }
 
@@ -176,7 +207,7 @@ pub fn Proposer.receive<V: Owned + Copy, E>(
       == (old @phase is :preparing(_)
         and reply.ballot == @ballot
         and reply.answer is :promised(_)
-        and @quorums.is_prepare_quorum((old @votes).with_item_at(reply.acceptor, true)))
+        and @membership.quorums.is_prepare_quorum((old @votes).with_item_at(reply.acceptor, true)))
   }
 
   claim if succeeds {
@@ -184,9 +215,10 @@ pub fn Proposer.receive<V: Owned + Copy, E>(
       == (old @phase is :accepting(_)
         and reply.ballot == @ballot
         and reply.answer is :accepted
-        and @quorums.is_accept_quorum((old @votes).with_item_at(reply.acceptor, true)))
+        and @membership.quorums.is_accept_quorum((old @votes).with_item_at(reply.acceptor, true)))
   }
 
+  if @setup.is_other_membership(reply.setup) { return :wait }
   @setup.check_sender(reply.setup)
   if reply.acceptor >= @votes.size { fail ProposerError.unknown_acceptor(reply.acceptor) }
 
@@ -198,7 +230,10 @@ pub fn Proposer.receive<V: Owned + Copy, E>(
       latest = later_of(known, reported)
       @phase = :preparing(latest)
       @votes[reply.acceptor] = true
-      if not @quorums.is_prepare_quorum(@votes) { return :wait }
+      if not @membership.quorums.is_prepare_quorum(@votes) { return :wait }
+
+      // Only the first membership starts from the initial value. A later one is empty until a move.
+      if latest is none and @membership.number > 1 { return :wait }
       proposal = @propose(latest, change)
       :send(Request { setup: @setup, ask: :accept(proposal) })
     }
@@ -206,7 +241,7 @@ pub fn Proposer.receive<V: Owned + Copy, E>(
     :accepted => {
       :accepting(commit) = @phase else return :wait
       @votes[reply.acceptor] = true
-      if not @quorums.is_accept_quorum(@votes) { return :wait }
+      if not @membership.quorums.is_accept_quorum(@votes) { return :wait }
       @lead = 1
       :done(@end(:committed(commit)))
     }
@@ -275,7 +310,7 @@ fn Proposer.propose<V: Owned + Copy, E>(
 
 fn Proposer.enter(edit self, take phase: Phase<V>) {
   @phase = phase
-  @votes = List.filled(@quorums.acceptor_count, false)
+  @votes = List.filled(@membership.quorums.acceptor_count, false)
 }
 
 fn Proposer.end(edit self, take outcome: Outcome<V>) -> Outcome<V> {
@@ -287,7 +322,7 @@ fn Proposer.end(edit self, take outcome: Outcome<V>) -> Outcome<V> {
 // Whether a reply agrees to the request that this proposer is waiting on.
 spec fn Proposer.is_vote(self, reply: Reply<V>) -> Bool {
   reply.setup == @setup and reply.ballot == @ballot and match @phase {
-    :idle => false
+    :idle | :paused => false
     :preparing(_) => reply.answer is :promised(_)
     :accepting(_) => reply.answer is :accepted
   }

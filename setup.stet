@@ -52,3 +52,9 @@ internal fn Setup.check_sender(self, sender: Setup) fails Mismatch {
   if sender.number != @number or sender.text != @text { fail :other_membership(sender.number) }
   if sender.settings != @settings { fail :other_settings }
 }
+
+// Whether these are two memberships of one register. It only has one membership 1, so other
+// settings there are a mistake.
+internal fn Setup.is_other_membership(self, other: Setup) -> Bool {
+  other.name == @name and max(@number, other.number) > 1 and other != self
+}

@@ -53,7 +53,8 @@ pub type Cluster {
   claim every ballot, entry in @sent { builds_on_base(ballot, entry, @sent) }
   // What each proposer believes is true.
   claim every id, machine in @proposers {
-    machine.running.ballot.proposer == id and identical(machine.running.quorums, @quorums)
+    machine.running.ballot.proposer == id
+      and identical(machine.running.membership.quorums, @quorums)
   }
   claim every machine in @proposers { has_fresh_ballot(machine, @sent) }
   claim every machine in @proposers { has_true_votes(machine, @acceptors.replies) }

@@ -91,7 +91,7 @@ spec fn has_used(machine: ProposerMachine, round: Int) -> Bool {
 spec fn has_true_votes(machine: ProposerMachine, replies: [Reply<History>]) -> Bool {
   proposer = machine.running
   match proposer.phase {
-    :idle => true
+    :idle | :paused => true
     :preparing(latest) => all_promised(proposer.votes, replies, proposer.ballot, ballot_of(latest))
     :accepting(_) => all_accepted(proposer.votes, replies, proposer.ballot)
   }
@@ -99,7 +99,7 @@ spec fn has_true_votes(machine: ProposerMachine, replies: [Reply<History>]) -> B
 
 spec fn knows_sent(machine: ProposerMachine, sent: Map<Ballot, Sent>) -> Bool {
   match machine.running.phase {
-    :idle => true
+    :idle | :paused => true
     :preparing(latest) =>
       was_sent(latest, sent) and reaches(machine.running.ballot, ballot_of(latest))
     :accepting(commit) => is_part_of(machine.change, commit, machine.running.ballot, sent)
@@ -176,7 +176,7 @@ spec fn has_own_attempts(machine: ProposerMachine) -> Bool {
   (every _, commit in attempts { computes(machine.change, machine.kind, commit) })
     and match machine.running.phase {
       :idle => attempts.is_empty()
-      :preparing(_) => true
+      :paused | :preparing(_) => true
       :accepting(commit) =>
         computes(machine.change, machine.kind, commit) and not attempts.is_empty()
     }

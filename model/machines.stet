@@ -116,7 +116,7 @@ pub fn ProposerMachine.receive(edit self, reply: Reply<History>, declines: Bool)
   claim if result is some(:send(request)) { request.ask is :accept(_) }
   claim if not declines
       and reply.setup == @running.setup
-      and reply.acceptor < @running.quorums.acceptor_count {
+      and reply.acceptor < @running.membership.quorums.acceptor_count {
     result is not none
   }
 
@@ -138,7 +138,7 @@ pub fn ProposerMachine.crash(edit self, version: Int) {
   @running = Proposer.new(
     @running.ballot.proposer,
     @running.setup.name,
-    @running.quorums,
+    @running.membership.quorums,
     [],
     @storage.read(version),
   )
