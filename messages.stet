@@ -61,6 +61,20 @@ pub fn Request.ballot(self) -> Ballot {
   }
 }
 
+// A proposal, and where it moves the register to if it's a move's.
+internal data Entry<V: Owned> { proposal: Proposal<V>, next: Membership? }
+
+// What a promise says that its acceptor has accepted.
+internal fn Answer.reported<V: Owned + Copy>(self) -> Entry<V>? {
+  match self {
+    :promised(some(proposal)) => Entry { proposal, next: none }
+    :promised_move(proposal, next) => Entry { proposal, next }
+    :promised(none) | :accepted | :refused(_) => none
+  }
+}
+
+internal fn Answer.is_promise(self) -> Bool { self is :promised(_) | :promised_move(_, _) }
+
 // The answer of an acceptor that promises, and has accepted this. `next` is where it moves to.
 internal fn Answer.promise(take accepted: Proposal<V>?, take next: Membership?) -> Answer<V> {
   some(membership) = take next else return :promised(accepted)

@@ -1,9 +1,19 @@
 // A proposer takes one change at a time through a prepare round and an accept round.
+//
+// A move has three steps, and each is made of those same rounds:
+// 1. It prepares in the new membership, to learn that enough acceptors answer there.
+// 2. It leaves the old one, by proposing the current value along with the new membership. Whoever
+//    finds such a proposal can only propose it again, so once a quorum has it, it's final.
+// 3. It arrives in the new one, by proposing that value there, unless a later one is there already.
+//
+// Any proposer that finds a move's proposal does steps 2 and 3 itself, so the mover may crash. Its
+// user is only told of the new membership after step 3, since a proposer that restarted there
+// couldn't bring the value over.
 
 must only panic explicitly
 
 import ./membership { Membership }
-import ./messages { Ballot, Proposal, ProposerId, Reply, Request, Round }
+import ./messages { Ask, Ballot, Entry, Proposal, ProposerId, Reply, Request, Round }
 import ./quorums { AcceptorId, Quorums }
 import ./setup { Mismatch, Setup }
 
@@ -12,6 +22,10 @@ pub data Commit<V: Owned> { before: V, after: V }
 
 pub type Outcome<V: Owned> =
   | committed(Commit<V>)
+  // The move has taken effect, and the old acceptors can be erased. Save this membership.
+  | move_committed(Membership)
+  // Another move left the same membership, so this one never will. Save the winner, which this is.
+  | lost(Membership)
   // The change hasn't taken effect, and never will.
   | unapplied
   // The change may have taken effect, or may still.
@@ -20,15 +34,18 @@ pub type Outcome<V: Owned> =
 // What the caller should do after a reply.
 pub type Next<V: Owned> =
   | wait
-  // Send this to every acceptor.
+  // Send this to every acceptor of the membership that it names.
   | send(Request<V>)
+  // The register has moved, and the proposer is now on this membership. Save it, and then call
+  // `retry`, with no pause, to go on with the change there.
+  | moved(Membership)
   // A rival has a higher ballot. Call `retry` after a random pause, so that the two don't keep
   // outbidding each other. Go on passing in replies meanwhile, since this round may still succeed.
   | outbid
   // The change is over.
   | done(Outcome<V>)
 
-pub type ProposerError = busy | idle | out_of_rounds | unknown_acceptor(AcceptorId)
+pub type ProposerError = busy | idle | out_of_rounds | unknown_acceptor(AcceptorId) | not_next
 
 pub ProposerError is Shown {
   fn text(self) -> Text {
@@ -37,6 +54,7 @@ pub ProposerError is Shown {
       :idle => "the proposer has no change in progress"
       :out_of_rounds => "there's no higher round left to use"
       :unknown_acceptor(id) => "a reply came from acceptor {id}, which the quorums don't include"
+      :not_next => "a move has to go to the membership after the proposer's"
     }
   }
 }
@@ -46,9 +64,12 @@ internal type Phase<V: Owned> =
   // It has gone on to another membership, and is waiting for `retry`.
   | paused
   // Holds the latest proposal that any promise has reported so far.
-  | preparing(Proposal<V>?)
+  | preparing(Entry<V>?)
   // Holds what to report once a quorum has accepted.
   | accepting(Commit<V>)
+  // The accept rounds of a move's second step, with what it proposed, and of its third.
+  | leaving(Proposal<V>, Membership)
+  | arriving
 
 // How many rounds a proposer bids above the highest that it knows of. The limit is more changes
 // than rivals can save in any sensible pause, and still leaves room for 2^43 bids.
@@ -59,6 +80,8 @@ type Lead = Int where 1 <= it <= max_lead
 pub unique type Proposer<V: Owned> {
   // Where it makes its changes.
   pub readonly membership: Membership,
+  // Where its requests go. That's another membership only in a move's first and last steps.
+  internal readonly target: Membership,
   pub readonly setup: Setup,
   internal readonly initial: V,
   // The latest ballot that this proposer has used.
@@ -73,9 +96,15 @@ pub unique type Proposer<V: Owned> {
   // Each value that this change has computed and sent out, by its round. Any one of them may still
   // take effect, until a later round is accepted by a quorum.
   internal readonly attempts: Map<Round, Commit<V>>,
+  // Where its own move goes, if it's making one.
+  internal readonly goal: Membership? = none,
+  // The last proposal of the membership before the target, once a quorum there has accepted it.
+  internal readonly cargo: Proposal<V>? = none,
+  // The last goal for which it has sent a move's proposal, or found that someone else had.
+  internal readonly in_doubt: Membership? = none,
 }
-  claim @setup == Setup.in_membership(@setup.name, @membership)
-  claim @votes.size == @membership.quorums.acceptor_count
+  claim @setup == Setup.in_membership(@setup.name, @target)
+  claim @votes.size == @target.quorums.acceptor_count
   claim @highest >= @ballot
 
 // Makes a proposer on membership 1. `name` is the register's, and `initial` is its value before any
@@ -103,6 +132,7 @@ pub fn Proposer.in_membership(
   setup = Setup.in_membership(name, membership)
   Proposer {
     membership,
+    target: membership,
     setup,
     initial,
     ballot,
@@ -113,7 +143,7 @@ pub fn Proposer.in_membership(
   }
 }
 
-// Whether a change has begun, and hasn't ended.
+// Whether a change or a move has begun, and hasn't ended.
 pub fn Proposer.is_busy(self) -> Bool { @phase is not :idle }
 
 // Begins a change, and returns the request to send to every acceptor. It first calls `save` with a
@@ -129,12 +159,38 @@ pub fn Proposer.begin<V: Owned, E>(edit self, save: fn(Round) fails E) -> Reques
   claim if fails { identical(self, old self) }
 
   if @is_busy() { fail ProposerError.busy }
-  @prepare(save)
+  @bid(save)
+  @prepare()
+}
+
+// Begins a move to `next`, whose acceptors have to have been made. It saves as `begin` does, and
+// goes on as a change does, except that `receive` never calls `change`. If the move was begun
+// before, by any proposer, this finishes it.
+pub fn Proposer.begin_move<V: Owned, E>(
+  edit self,
+  next: Membership,
+  save: fn(Round) fails E,
+) -> Request<V> fails ProposerError | E {
+  claim if succeeds {
+    result.ask is :prepare(ballot) and is_next_bid(ballot, old @highest) and result.setup == @setup
+  }
+
+  claim if succeeds {
+    @phase is :preparing(_) and not (old self).is_busy() and @goal == next
+  }
+
+  claim if fails { identical(self, old self) }
+
+  if @is_busy() { fail ProposerError.busy }
+  if not can_ask(@membership, next) { fail ProposerError.not_next }
+  @bid(save)
+  @goal = next
+  @start_round()
 }
 
 // Goes on with the same change, in a round that outbids every ballot heard of so far. Call it after
-// `:outbid`, or when replies have stopped coming. It saves as `begin` does. If it fails, the change
-// is still in progress, in its old round.
+// `:outbid` or `:moved`, or when replies have stopped coming. It saves as `begin` does. If it
+// fails, the change is still in progress, in its old round.
 pub fn Proposer.retry<V: Owned, E>(edit self, save: fn(Round) fails E) -> Request<V>
     fails ProposerError | E {
   claim if succeeds {
@@ -145,18 +201,23 @@ pub fn Proposer.retry<V: Owned, E>(edit self, save: fn(Round) fails E) -> Reques
   claim if fails { identical(self, old self) }
 
   if not @is_busy() { fail ProposerError.idle }
-  @prepare(save)
+  @bid(save)
+  @start_round()
 }
 
-// Puts the proposer on this membership, for when its old one's acceptors are gone. A change that's
-// in progress goes on there when you call `retry`. Nothing commits in a membership that no move has
-// brought the register to, so a wrong one does no harm.
-pub fn Proposer.use_membership(edit self, membership: Membership) {
-  claim @membership == membership and @is_busy() == (old self).is_busy()
+// Puts the proposer on this membership, for when its old one's acceptors are gone. A change or a
+// move that's in progress goes on there when you call `retry`. Nothing commits in a membership that
+// no move has brought the register to, so a wrong one does no harm. During a move, it fails unless
+// that move could have been asked for there.
+pub fn Proposer.use_membership(edit self, membership: Membership) fails ProposerError {
+  claim if succeeds { @membership == membership } else { identical(self, old self) }
+  claim @is_busy() == (old self).is_busy()
 
   if membership == @membership { return }
+  if @goal is some(goal) and not can_ask(membership, goal) { fail :not_next }
+  if membership != @target { @cargo = none }
   @membership = membership
-  @setup = Setup.in_membership(@setup.name, membership)
+  @turn_to(membership)
   @enter(if @is_busy() { :paused } else { :idle })
 }
 
@@ -172,9 +233,7 @@ pub fn Proposer.receive<V: Owned + Copy, E>(
   reply: Reply<V>,
   change: fn(V) -> V fails E,
 ) -> Next<V> fails Mismatch | ProposerError | E {
-  claim if reply.acceptor >= @membership.quorums.acceptor_count {
-    fails and identical(self, old self)
-  }
+  claim if reply.acceptor >= @target.quorums.acceptor_count { fails and identical(self, old self) }
 
   claim if reply.setup != @setup { fails and identical(self, old self) }
   claim if succeeds and result is :send(request) { request.setup == @setup }
@@ -207,7 +266,7 @@ pub fn Proposer.receive<V: Owned + Copy, E>(
       == (old @phase is :preparing(_)
         and reply.ballot == @ballot
         and reply.answer is :promised(_)
-        and @membership.quorums.is_prepare_quorum((old @votes).with_item_at(reply.acceptor, true)))
+        and @target.quorums.is_prepare_quorum((old @votes).with_item_at(reply.acceptor, true)))
   }
 
   claim if succeeds {
@@ -215,7 +274,7 @@ pub fn Proposer.receive<V: Owned + Copy, E>(
       == (old @phase is :accepting(_)
         and reply.ballot == @ballot
         and reply.answer is :accepted
-        and @membership.quorums.is_accept_quorum((old @votes).with_item_at(reply.acceptor, true)))
+        and @target.quorums.is_accept_quorum((old @votes).with_item_at(reply.acceptor, true)))
   }
 
   if @setup.is_other_membership(reply.setup) { return :wait }
@@ -225,26 +284,8 @@ pub fn Proposer.receive<V: Owned + Copy, E>(
   match reply.answer {
     :refused(rival) => @note_rival(rival)
     _ if reply.ballot != @ballot => :wait
-    :promised(reported) => {
-      :preparing(known) = @phase else return :wait
-      latest = later_of(known, reported)
-      @phase = :preparing(latest)
-      @votes[reply.acceptor] = true
-      if not @membership.quorums.is_prepare_quorum(@votes) { return :wait }
-
-      // Only the first membership starts from the initial value. A later one is empty until a move.
-      if latest is none and @membership.number > 1 { return :wait }
-      proposal = @propose(latest, change)
-      :send(Request { setup: @setup, ask: :accept(proposal) })
-    }
-    :promised_move(_, _) => :wait
-    :accepted => {
-      :accepting(commit) = @phase else return :wait
-      @votes[reply.acceptor] = true
-      if not @membership.quorums.is_accept_quorum(@votes) { return :wait }
-      @lead = 1
-      :done(@end(:committed(commit)))
-    }
+    :promised(_) | :promised_move(_, _) => @count_promise(reply, change)
+    :accepted => @count_acceptance(reply.acceptor)
   }
 }
 
@@ -255,12 +296,12 @@ pub fn Proposer.give_up(edit self) -> Outcome<V> fails ProposerError {
   claim not @is_busy() and @highest == old @highest
 
   if not @is_busy() { fail :idle }
-  @end(if @attempts.is_empty() { :unapplied } else { :uncertain })
+  was_sent = if @goal is some(goal) { @in_doubt == goal } else { not @attempts.is_empty() }
+  @end(if was_sent { :uncertain } else { :unapplied })
 }
 
 // A round is never used twice, even after a crash, or two values could share a ballot.
-fn Proposer.prepare<V: Owned, E>(edit self, save: fn(Round) fails E) -> Request<V>
-    fails ProposerError | E {
+fn Proposer.bid<V: Owned, E>(edit self, save: fn(Round) fails E) fails ProposerError | E {
   if @highest.round == Int.max_value() { fail ProposerError.out_of_rounds }
   round = @highest.round.saturating_add(@lead)
   save(round)
@@ -270,6 +311,16 @@ fn Proposer.prepare<V: Owned, E>(edit self, save: fn(Round) fails E) -> Request<
   if @highest > @ballot { @lead = min(@lead * 16, max_lead) }
   @ballot.round = round
   @highest = @ballot
+}
+
+// Until a move has left, each round starts with the new acceptors. They may have the register by
+// now, and then the old ones may be gone.
+fn Proposer.start_round(edit self) -> Request<V> {
+  if @goal is some(goal) and @cargo is none and goal.number > @membership.number { @turn_to(goal) }
+  @prepare()
+}
+
+fn Proposer.prepare(edit self) -> Request<V> {
   @enter(:preparing(none))
   Request { setup: @setup, ask: :prepare(@ballot) }
 }
@@ -282,15 +333,74 @@ fn Proposer.note_rival(edit self, rival: Ballot) -> Next<V> {
   if was_leading and @is_busy() { :outbid } else { :wait }
 }
 
+fn Proposer.count_promise<V: Owned + Copy, E>(
+  edit self,
+  reply: Reply<V>,
+  change: fn(V) -> V fails E,
+) -> Next<V> fails E {
+  :preparing(known) = @phase else return :wait
+  reported = reply.answer.reported()
+  if @goal is some(goal) and reported is some(found) and (@target == goal or found.next == goal) {
+    @in_doubt = goal
+  }
+
+  latest = later_of(known, reported)
+  @phase = :preparing(latest)
+  @votes[reply.acceptor] = true
+  if not @target.quorums.is_prepare_quorum(@votes) { return :wait }
+
+  if @base(latest) is some(base) {
+    ask = @propose(base, change)
+    return :send(Request { setup: @setup, ask })
+  }
+
+  // No move has brought the register here. That's as it should be in a move's first step, which is
+  // over once these acceptors could make an accept quorum too.
+  if @target == @membership or not @target.quorums.is_accept_quorum(@votes) { return :wait }
+  @turn_to(@membership)
+  :send(@prepare())
+}
+
+// What this round builds on, under its own ballot. Only membership 1 starts from the initial value.
+fn Proposer.base<V: Owned + Copy>(self, take latest: Entry<V>?) -> Entry<V>? {
+  var base = match take latest {
+    some(found) => found
+    none if @cargo is some(proposal) => Entry { proposal, next: none }
+    none if @target.number == 1 => Entry {
+      proposal: Proposal { ballot: @ballot, value: @initial, lineage: Map() },
+      next: none,
+    }
+    none => return none
+  }
+
+  base.proposal.ballot = @ballot
+  base
+}
+
 fn Proposer.propose<V: Owned + Copy, E>(
   edit self,
-  latest: Proposal<V>?,
+  take base: Entry<V>,
+  change: fn(V) -> V fails E,
+) -> Ask<V> fails E {
+  Entry { proposal, next } = take base
+  if @is_arriving() {
+    @enter(:arriving)
+    return if next is some(later) { :accept_move(proposal, later) } else { :accept(proposal) }
+  }
+
+  // A move that's already under way wins over this proposer's own.
+  destination = (next else @goal) else return :accept(@apply(proposal, change))
+  if @goal == destination { @in_doubt = destination }
+  @enter(:leaving(proposal, destination))
+  :accept_move(proposal, destination)
+}
+
+fn Proposer.apply<V: Owned + Copy, E>(
+  edit self,
+  take base: Proposal<V>,
   change: fn(V) -> V fails E,
 ) -> Proposal<V> fails E {
-  var proposal = match latest {
-    some(found) => Proposal { ..found, ballot: @ballot }
-    none => Proposal { ballot: @ballot, value: @initial, lineage: Map() }
-  }
+  var proposal = base
 
   // An earlier attempt is part of the value, but perhaps only a few acceptors have that value. So
   // it's proposed again as it is.
@@ -308,23 +418,78 @@ fn Proposer.propose<V: Owned + Copy, E>(
   proposal
 }
 
+fn Proposer.count_acceptance<V: Owned + Copy>(edit self, acceptor: AcceptorId) -> Next<V> {
+  require acceptor < @votes.size
+
+  if @phase is :idle | :paused | :preparing(_) { return :wait }
+  @votes[acceptor] = true
+  if not @target.quorums.is_accept_quorum(@votes) { return :wait }
+
+  match @phase {
+    :accepting(commit) => {
+      @lead = 1
+      :done(@end(:committed(commit)))
+    }
+    :leaving(proposal, next) => {
+      // The ballot can be used again, since it has proposed nothing in that membership.
+      @cargo = proposal
+      @turn_to(next)
+      :send(@prepare())
+    }
+    else => @arrive()
+  }
+}
+
+// An accept quorum of the target has the register, so every prepare quorum there will find it.
+fn Proposer.arrive(edit self) -> Next<V> {
+  @membership = @target
+  @cargo = none
+  some(goal) = @goal else {
+    @enter(:paused)
+    return :moved(@membership)
+  }
+
+  @lead = 1
+  :done(@end(if goal == @membership { :move_committed(goal) } else { :lost(@membership) }))
+}
+
+// Whether its requests go to where a move ends, and not to where it starts.
+fn Proposer.is_arriving(self) -> Bool {
+  if @goal is some(goal) { @target.number == goal.number } else { @target != @membership }
+}
+
+fn Proposer.turn_to(edit self, take target: Membership) {
+  @setup = Setup.in_membership(@setup.name, target)
+  @votes = List.filled(target.quorums.acceptor_count, false)
+  @target = target
+}
+
 fn Proposer.enter(edit self, take phase: Phase<V>) {
   @phase = phase
-  @votes = List.filled(@membership.quorums.acceptor_count, false)
+  @votes = List.filled(@target.quorums.acceptor_count, false)
 }
 
 fn Proposer.end(edit self, take outcome: Outcome<V>) -> Outcome<V> {
   @attempts.clear()
+  @goal = none
+  @cargo = none
+  if @target != @membership { @turn_to(@membership) }
   @enter(:idle)
   outcome
+}
+
+// Whether a proposer on this membership can ask for the move to that one. If it's already past
+// that move, it can still find out how it ended.
+fn can_ask(on: Membership, goal: Membership) -> Bool {
+  goal.number > 1 and 0 <= goal.number - on.number <= 1
 }
 
 // Whether a reply agrees to the request that this proposer is waiting on.
 spec fn Proposer.is_vote(self, reply: Reply<V>) -> Bool {
   reply.setup == @setup and reply.ballot == @ballot and match @phase {
     :idle | :paused => false
-    :preparing(_) => reply.answer is :promised(_)
-    :accepting(_) => reply.answer is :accepted
+    :preparing(_) => reply.answer.is_promise()
+    :accepting(_) | :leaving(_, _) | :arriving => reply.answer is :accepted
   }
 }
 
@@ -333,6 +498,8 @@ spec fn is_next_bid(ballot: Ballot, highest: Ballot) -> Bool {
   ballot > highest and ballot.round - highest.round <= max_lead
 }
 
-fn later_of<V: Owned>(take first: Proposal<V>?, take second: Proposal<V>?) -> Proposal<V>? {
-  if first is some(a) and not (second is some(b) and b.ballot > a.ballot) { first } else { second }
+fn later_of<V: Owned>(take first: Entry<V>?, take second: Entry<V>?) -> Entry<V>? {
+  is_first_later =
+    first is some(a) and not (second is some(b) and b.proposal.ballot > a.proposal.ballot)
+  if is_first_later { first } else { second }
 }

@@ -145,7 +145,7 @@ fn Operator.update(
       }
 
       match next {
-        :wait | :outbid => {}
+        :wait | :outbid | :moved(_) => {}
         :send(accept) => network.send_to_all(accept)
         :done(outcome) => return outcome
       }
@@ -159,6 +159,8 @@ fn report(action: Str, outcome: Outcome<Config>) {
   Console.print(match outcome {
     :committed(commit) =>
       "{action}: committed, with primary {commit.after.primary} and {commit.after.workers} workers"
+    :move_committed(membership) => "{action}: committed, with membership {membership.number}"
+    :lost(winner) => "{action}: lost, to another membership {winner.number}"
     :unapplied => "{action}: unapplied"
     :uncertain => "{action}: uncertain"
   })

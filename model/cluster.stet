@@ -231,7 +231,7 @@ pub fn Cluster.deliver_reply(edit self, id: Size, at: Size, declines: Bool) {
         voters: votes,
       })
     }
-    :send(_) | :wait | :outbid => {}
+    :send(_) | :moved(_) | :wait | :outbid => {}
   }
 }
 
@@ -278,7 +278,8 @@ pub fn Cluster.crash_proposer(edit self, id: Size, version: Int) {
 
 // The latest proposal that the promises reported, counting this reply.
 fn base_of(machine: ProposerMachine, reply: Reply<History>) -> Proposal<History>? {
-  :preparing(known) = machine.running.phase else return none
+  :preparing(found) = machine.running.phase else return none
+  known = found?.proposal
   :promised(some(reported)) = reply.answer else return known
   if known is some(first) and first.ballot >= reported.ballot { known } else { reported }
 }

@@ -91,17 +91,18 @@ spec fn has_used(machine: ProposerMachine, round: Int) -> Bool {
 spec fn has_true_votes(machine: ProposerMachine, replies: [Reply<History>]) -> Bool {
   proposer = machine.running
   match proposer.phase {
-    :idle | :paused => true
-    :preparing(latest) => all_promised(proposer.votes, replies, proposer.ballot, ballot_of(latest))
+    :idle | :paused | :leaving(_, _) | :arriving => true
+    :preparing(latest) =>
+      all_promised(proposer.votes, replies, proposer.ballot, ballot_of(latest?.proposal))
     :accepting(_) => all_accepted(proposer.votes, replies, proposer.ballot)
   }
 }
 
 spec fn knows_sent(machine: ProposerMachine, sent: Map<Ballot, Sent>) -> Bool {
   match machine.running.phase {
-    :idle | :paused => true
-    :preparing(latest) =>
-      was_sent(latest, sent) and reaches(machine.running.ballot, ballot_of(latest))
+    :idle | :paused | :leaving(_, _) | :arriving => true
+    :preparing(latest) => was_sent(latest?.proposal, sent)
+      and reaches(machine.running.ballot, ballot_of(latest?.proposal))
     :accepting(commit) => is_part_of(machine.change, commit, machine.running.ballot, sent)
   }
 }
@@ -176,7 +177,7 @@ spec fn has_own_attempts(machine: ProposerMachine) -> Bool {
   (every _, commit in attempts { computes(machine.change, machine.kind, commit) })
     and match machine.running.phase {
       :idle => attempts.is_empty()
-      :paused | :preparing(_) => true
+      :paused | :preparing(_) | :leaving(_, _) | :arriving => true
       :accepting(commit) =>
         computes(machine.change, machine.kind, commit) and not attempts.is_empty()
     }

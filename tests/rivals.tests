@@ -34,7 +34,7 @@ fn Acceptors.run_round(edit self, edit proposer: Proposer<Int>) -> Commit<Int>? 
         :wait | :outbid => {}
         :send(accept) => requests.push(accept)
         :done(:committed(commit)) => return commit
-        :done(_) => panic("only `give_up` ends a change in another way")
+        :moved(_) | :done(_) => panic("only `give_up` ends a change in another way")
       }
     }
   }

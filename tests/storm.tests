@@ -200,6 +200,7 @@ fn Storm.deliver_reply(edit self, id: Int, reply: Reply<History>) {
       @changes[number].was_sent = true
       @broadcast(request)
     }
+    :moved(_) => panic("nothing moves here")
     :done(outcome) => @record(number, outcome)
   }
 }
@@ -276,6 +277,7 @@ fn storm(layout: Layout, seed: Int, weather: Weather, steps: Int) -> Storm {
       some(:committed(commit)) => expect times == if change.alters(commit.before) { 1 } else { 0 }
       some(:unapplied) => expect times == 0
       some(:uncertain) | none => expect times <= 1
+      some(:move_committed(_) | :lost(_)) => panic("nothing moves here")
     }
   }
 
@@ -308,6 +310,7 @@ test "a long storm reaches every kind of ending" {
       some(:committed(_)) => "committed"
       some(:unapplied) => "unapplied"
       some(:uncertain) => "uncertain"
+      some(:move_committed(_) | :lost(_)) => panic("nothing moves here")
       none => "crashed"
     }
 

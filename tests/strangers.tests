@@ -33,6 +33,7 @@ fn Acceptors.add(
       match proposer.receive(reply, value => value + text) {
         :wait | :outbid => {}
         :send(accept) => requests.push(accept)
+        :moved(_) => panic("nothing moves here")
         :done(outcome) => return outcome
       }
     }
