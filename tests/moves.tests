@@ -1,5 +1,6 @@
 // A register moves to new acceptors. Its value is a text, and each change adds to it.
 
+import random
 import register {
   Acceptor, AcceptorId, Ballot, Commit, Membership, Mismatch, Outcome, Proposer, ProposerError,
   Quorums, Reply, Request, Round, Setup,
@@ -80,6 +81,12 @@ fn User.receive(edit self, reply: Reply<Text>) -> Outcome<Text>? {
   }
 
   none
+}
+
+fn User.take_any(edit self, edit rng: random.Rng) -> (AcceptorId, Request<Text>)? {
+  if @outbox.is_empty() { return none }
+  for _ in 0..rng.below(@outbox.size) { @outbox.push_back(try @outbox.pop_front()) }
+  @outbox.pop_front()
 }
 
 // Delivers one request and its reply, or retries if there are none.
@@ -260,4 +267,150 @@ test "a move that doesn't go to the next membership is refused, and so is one du
   expect one.proposer.begin_move(second, _ => fail DiskFull {}) fails DiskFull {}
   expect one.proposer.begin(_ => {}).setup == setup_of(first)
   expect one.proposer.begin_move(second, _ => panic("it saved")) fails ProposerError.busy
+}
+
+// With every acceptor up, a move is five requests to three acceptors. It ends at the last but one.
+const move_steps = 14
+
+// Proposer 1 begins the move to membership 2, and stops after so many of its requests have arrived.
+fn stop_after(steps: Int) -> (World, User) {
+  var (world, one) = start()
+  one.begin_move(second)
+  for step in 1..=steps {
+    expect one.step(edit world)
+      == if step == move_steps { some(:move_committed(second)) } else { none }
+  }
+
+  (world, one)
+}
+
+test "wherever the mover crashes, changes commit, and so does the same move" {
+  var (world, crashed) = stop_after(each(0..=move_steps)), two = User(2)
+  expect two.add(edit world, "B") == committed("A", "AB")
+
+  // What it had sent may still arrive.
+  if each(false, true) {
+    for (id, request) in crashed.outbox { _ = world.ask(id, request) }
+  }
+
+  var one = User(1, first, crashed.round)
+  expect one.move(edit world, second) == :move_committed(second)
+  world.erase(first)
+  expect one.add(edit world, "") == committed("AB", "AB")
+}
+
+test "a proposer that restarts on the membership that it was told of needs no old acceptor" {
+  // The mover's proposal has reached one, two or three of the old acceptors.
+  var (world, _) = stop_after(each(7..=9)), two = User(2)
+  two.begin("B")
+  while two.told.is_empty() { expect two.step(edit world) is none }
+
+  world.erase(first)
+  world.erase(second, [each(0..3)])
+  var restarted = User(2, two.told[0], two.round)
+  expect restarted.add(edit world, "B") == committed("A", "AB")
+}
+
+test "giving up is uncertain once the move's proposal is sent, and others' changes commit" {
+  steps = each(0..move_steps)
+  var (world, one) = stop_after(steps), two = User(2)
+  expect one.proposer.give_up() == if steps < 5 { :unapplied } else { :uncertain }
+  expect two.add(edit world, "B") == committed("A", "AB")
+  expect one.add(edit world, "C") == committed("AB", "ABC")
+}
+
+test "a change that has only helped a move along is unapplied" {
+  var (world, _) = stop_after(9), two = User(2)
+  world.erase(second)
+  expect two.add(edit world, "B") == :unapplied and two.computed == 0 and two.told.is_empty()
+}
+
+test "a proposer that's handed the membership that it's moving the value to still brings it" {
+  var (world, _) = stop_after(9), two = User(2)
+  two.begin("B")
+  while not two.outbox.any(((_, request)) => request.setup.number == 2) {
+    expect two.step(edit world) is none
+  }
+
+  world.erase(first)
+  two.proposer.use_membership(second)
+  expect two.finish(edit world) == committed("A", "AB")
+}
+
+test "the same move commits again, whoever asks, and whatever has happened since" {
+  var (world, one) = stop_after(move_steps)
+  expect one.add(edit world, "B") == committed("A", "AB")
+  if each(false, true) { world.erase(first) }
+  if each(false, true) {
+    third = second.next(three, "g,h,i")
+    world.make(third)
+    expect one.move(edit world, third) == :move_committed(third)
+  }
+
+  var two = User(2, each(first, second))
+  expect two.move(edit world, second) == :move_committed(second)
+  expect two.add(edit world, "") == committed("AB", "AB")
+}
+
+test "asking again isn't unapplied if the proposer knows that the move may have taken effect" {
+  var (world, one) = stop_after(9), two = User(2)
+  expect one.proposer.give_up() == :uncertain
+  one.begin_move(second)
+  expect one.proposer.give_up() == :uncertain
+
+  // The one old acceptor that answers has the move's proposal.
+  world.erase(first, [1, 2])
+  expect two.move(edit world, second) == :uncertain
+}
+
+const rival = first.next(three, "g,h,i")
+
+test "a move that comes second is lost, and finishes the winner's if it has to" {
+  var (world, _) = stop_after(each(9..=move_steps)), two = User(2)
+  world.make(rival)
+  expect two.move(edit world, rival) == :lost(second) and two.proposer.membership == second
+  world.erase(first)
+  expect two.move(edit world, rival) == :lost(second)
+  expect two.add(edit world, "B") == committed("A", "AB")
+}
+
+test "a mover whose old acceptors are gone can be handed the winner" {
+  var (world, _) = stop_after(move_steps), two = User(2)
+  world.make(rival)
+  world.erase(first)
+  two.begin_move(rival)
+  for _ in 0..20 { expect two.step(edit world) is none }
+  expect two.proposer.use_membership(second.next(three, "")) fails ProposerError.not_next
+  two.proposer.use_membership(second)
+  expect two.finish(edit world) == :lost(second)
+}
+
+test "of two rival moves, one commits and the other is lost, however they interleave" (seed: Int) {
+  var (world, one) = start(), rng = random.new(seed)
+  world.make(rival)
+  var users = [one, User(2)], replies = List<Reply<Text>>()
+  var outcomes: List<Outcome<Text>?> = [none, none]
+  users[0].begin_move(second)
+  users[1].begin_move(rival)
+
+  while outcomes.has(none) {
+    at = rng.below(2)
+    if not replies.is_empty() and rng.chance(0.5) {
+      reply = replies.swap_remove(rng.below(replies.size))
+      owner = reply.ballot.proposer - 1
+      if users[owner].receive(reply) is some(outcome) { outcomes[owner] = outcome }
+    } else if users[at].take_any(edit rng) is some((id, request)) {
+      replies.push(world.ask(id, request) else panic("every acceptor is up"))
+    } else if outcomes[at] is none and rng.chance(0.1) {
+      users[at].retry()
+    }
+  }
+
+  (winner, loser) = if outcomes[0] is some(:lost(_)) { (rival, second) } else { (second, rival) }
+  expect outcomes.has(:move_committed(winner)) and outcomes.has(:lost(winner))
+  expect outcomes[if winner == second { 0 } else { 1 }] == :move_committed(winner)
+
+  var misled = User(3, loser), third = User(4, winner)
+  expect misled.add(edit world, "B") == :unapplied and misled.computed == 0
+  expect third.add(edit world, "") == committed("A", "A")
 }
