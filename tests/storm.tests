@@ -1,14 +1,19 @@
 // Three proposers work at once, while messages are lost, repeated, reordered and misdirected,
-// strangers' messages arrive, saves and changes fail, and machines crash. The value is the list of
-// the changes that altered it, so the rules can be checked from the outcomes alone.
+// strangers' messages arrive, saves and changes fail, and machines crash. In some storms the
+// register moves too. The value is the list of the changes that altered it, so the rules can be
+// checked from the outcomes alone.
 
 import random
 import register {
-  Acceptor, AcceptorId, Mismatch, Outcome, Proposer, Quorums, Reply, Request, Round, Setup,
+  Acceptor, Membership, Mismatch, Outcome, Proposer, ProposerError, Quorums, Reply, Request, Round,
+  Setup,
 }
 
 type History = List<Int>
-type Packet = request(AcceptorId, Request<History>) | reply(Reply<History>)
+
+// A request has its acceptor's place in the list of every membership's acceptors.
+type Packet = request(Size, Request<History>) | reply(Reply<History>)
+
 type Layout = single | three | four | quick_accept | quick_prepare | grid
 
 // A compare-and-set only adds its number to a list of even size, so its rounds often disagree.
@@ -16,7 +21,7 @@ type Kind = append | read | compare_and_set
 
 // `accept_loss` is the share of accept requests that are lost, on top of the other faults. That
 // leaves values that only a few acceptors have, which one round finds and the next misses.
-data Weather { kinds: List<Kind>, fault_rate: F64, accept_loss: F64 = 0.0 }
+data Weather { kinds: List<Kind>, fault_rate: F64, accept_loss: F64 = 0.0, has_moves: Bool = false }
 
 const name = "config"
 
@@ -29,6 +34,13 @@ const mixed = Weather {
   accept_loss: 0.6,
 }
 
+const restless = Weather {
+  kinds: mixed.kinds,
+  fault_rate: 0.04,
+  accept_loss: 0.15,
+  has_moves: true,
+}
+
 data DiskError {}
 data Declined {}
 
@@ -36,6 +48,8 @@ data Declined {}
 data Change {
   number: Int,
   kind: Kind,
+  // A move is listed as a read that has a goal.
+  goal: Membership?,
   known_at_start: History,
   // What it has been handed, in each round in which it computed a value.
   inputs: List<History> = [],
@@ -52,14 +66,21 @@ data AcceptorMachine { running: Acceptor<History>, disk: FlakyDisk<Acceptor<Hist
 data ProposerMachine {
   running: Proposer<History>,
   disk: FlakyDisk<Round> = FlakyDisk { versions: [0] },
+  saved_membership: Membership,
   change: Int = 0,
 }
 
 type Storm {
   rng: random.Rng,
-  quorums: Quorums,
   kinds: List<Kind>,
-  acceptors: List<AcceptorMachine>,
+  has_moves: Bool,
+  // Every membership whose acceptors have been made.
+  memberships: List<Membership> = [],
+  // The one with each number that a user has been told holds the register.
+  reached: Map<Int, Membership>,
+  // The acceptors of any membership with a lower number have been erased.
+  oldest: Int = 1,
+  acceptors: List<AcceptorMachine> = [],
   proposers: List<ProposerMachine>,
   packets: List<Packet> = [],
   changes: List<Change> = [],
@@ -94,16 +115,50 @@ fn Change.apply(self, history: History) -> History {
 }
 
 fn Storm.new(layout: Layout, seed: Int, weather: Weather) -> Storm {
-  quorums = layout.quorums()
-  acceptors = List.filled_by(quorums.acceptor_count, id => {
-    acceptor = Acceptor<History>.new(id, name, quorums)
-    AcceptorMachine { running: acceptor, disk: FlakyDisk { versions: [acceptor] } }
+  first = Membership.first(layout.quorums())
+  proposers = List.filled_by(3, id => ProposerMachine {
+    running: Proposer.new(id, name, first.quorums, [], 0),
+    saved_membership: first,
   })
 
-  proposers =
-    List.filled_by(3, id => ProposerMachine { running: Proposer.new(id, name, quorums, [], 0) })
-  Weather { kinds, fault_rate, accept_loss } = weather
-  Storm { rng: random.new(seed), quorums, kinds, acceptors, proposers, fault_rate, accept_loss }
+  Weather { kinds, fault_rate, accept_loss, has_moves } = weather
+  reached = Map<Int, Membership>.of_pairs([(1, first)])
+  var world = Storm {
+    rng: random.new(seed),
+    kinds,
+    has_moves,
+    reached,
+    proposers,
+    fault_rate,
+    accept_loss,
+  }
+
+  world.make(first)
+  world
+}
+
+fn Storm.make(edit self, membership: Membership) {
+  @memberships.push(membership)
+  for id in 0..membership.quorums.acceptor_count {
+    acceptor = Acceptor<History>.in_membership(id, name, membership)
+    @acceptors.push(AcceptorMachine { running: acceptor, disk: FlakyDisk { versions: [acceptor] } })
+  }
+}
+
+// Picks a move that a proposer on this membership can ask for. It may have been asked for before.
+fn Storm.pick_move(edit self, from: Membership) -> Membership {
+  known = @memberships.filter(other => other.number > 1 and other.number - from.number is 0 | 1)
+  if not known.is_empty() and @rng.chance(0.5) { return known[@rng.below(known.size)] }
+  next = from.next(Layout.all[@rng.below(Layout.all.size)].quorums(), "{@memberships.size}")
+  @make(next)
+  next
+}
+
+// A user saves a membership that it's told of, though it may crash first.
+fn Storm.tell(edit self, id: Int, membership: Membership) {
+  expect @proposers[id].running.membership == membership
+  expect @reached.get_or_insert(membership.number, membership) == membership
+  if not @rng.chance(@fault_rate) { @proposers[id].saved_membership = membership }
 }
 
 fn FlakyDisk.save(edit self, edit rng: random.Rng, fault_rate: F64, take value: T) {
@@ -120,15 +175,21 @@ fn FlakyDisk.read(self, edit rng: random.Rng) -> T { @versions[rng.below(@versio
 fn Storm.broadcast(edit self, request: Request<History>) {
   if @rng.chance(@fault_rate) { return }  // The proposer's own link is down.
   for id in 0..@acceptors.size {
-    if request.ask is :accept(_) and @rng.chance(@accept_loss) { continue }
+    if @acceptors[id].running.setup != request.setup { continue }
+    if request.ask is not :prepare(_) and @rng.chance(@accept_loss) { continue }
     @packets.push(:request(id, request))
   }
 }
 
 fn Storm.begin_or_retry(edit self, id: Int) {
+  is_new = not @proposers[id].running.is_busy()
+  is_move = is_new and @has_moves and @rng.chance(0.25)
+  goal = if is_move { some(@pick_move(@proposers[id].running.membership)) } else { none }
+
   edit machine = @proposers[id]
-  is_new = not machine.running.is_busy()
-  request = if is_new {
+  request = if goal is some(next) {
+    machine.running.begin_move(next, round => machine.disk.save(edit @rng, @fault_rate, round))
+  } else if is_new {
     machine.running.begin(round => machine.disk.save(edit @rng, @fault_rate, round))
   } else {
     machine.running.retry(round => machine.disk.save(edit @rng, @fault_rate, round))
@@ -137,8 +198,8 @@ fn Storm.begin_or_retry(edit self, id: Int) {
   expect machine.disk.versions == [request.ballot().round]
   if is_new {
     machine.change = @changes.size
-    kind = @kinds[@rng.below(@kinds.size)]
-    @changes.push(Change { number: machine.change, kind, known_at_start: @committed })
+    kind: Kind = if is_move { :read } else { @kinds[@rng.below(@kinds.size)] }
+    @changes.push(Change { number: machine.change, kind, goal, known_at_start: @committed })
   }
 
   @broadcast(request)
@@ -146,7 +207,13 @@ fn Storm.begin_or_retry(edit self, id: Int) {
 
 // Delivers a packet's double, which has another name or other settings.
 fn Storm.deliver_strange(edit self, packet: Packet) {
-  setup = if @rng.chance(0.5) { Setup("flags", @quorums) } else { Setup(name, Quorums.majority(5)) }
+  is_foreign = @rng.chance(0.5)
+  setup = if is_foreign {
+    Setup("flags", @memberships[0].quorums)
+  } else {
+    Setup(name, Quorums.majority(5))
+  }
+
   match packet {
     :request(id, request) => {
       strange = Request { ..request, setup }
@@ -154,7 +221,12 @@ fn Storm.deliver_strange(edit self, packet: Packet) {
     }
     :reply(reply) => {
       edit proposer = @proposers[reply.ballot.proposer].running
-      expect proposer.receive(Reply { ..reply, setup }, _ => panic("it changed")) fails Mismatch(_)
+      strange = Reply { ..reply, setup }
+      if is_foreign or proposer.setup.number == 1 {
+        expect proposer.receive(strange, _ => panic("it changed")) fails Mismatch(_)
+      } else {
+        expect proposer.receive(strange, _ => panic("it changed")) == :wait
+      }
     }
   }
 }
@@ -167,6 +239,7 @@ fn Storm.deliver_one(edit self) {
 
   match packet {
     :request(id, request) => {
+      if request.setup.number < @oldest { return }
       edit machine = @acceptors[id]
       reply =
         machine.running.handle(request, next => machine.disk.save(edit @rng, @fault_rate, next))
@@ -188,6 +261,7 @@ fn Storm.deliver_one(edit self) {
 fn Storm.deliver_reply(edit self, id: Int, reply: Reply<History>) {
   number = @proposers[id].change
   next = @proposers[id].running.receive(reply, history => {
+    expect @changes[number].goal is none
     if @rng.chance(@fault_rate) { fail Declined {} }
     @changes[number].inputs.push(history)
     @changes[number].apply(history)
@@ -197,11 +271,26 @@ fn Storm.deliver_reply(edit self, id: Int, reply: Reply<History>) {
     :wait => {}
     :outbid => expect @proposers[id].running.is_busy()
     :send(request) => {
-      @changes[number].was_sent = true
+      edit change = @changes[number]
+      if change.goal is some(goal) {
+        if request.ask is :accept_move(_, named) and named == goal { change.was_sent = true }
+      } else if request.ask is :accept(_)
+          and request.setup.number == @proposers[id].running.membership.number {
+        change.was_sent = true
+      }
+
       @broadcast(request)
     }
-    :moved(_) => panic("nothing moves here")
-    :done(outcome) => @record(number, outcome)
+    :moved(membership) => @tell(id, membership)
+    :done(outcome) => {
+      @record(number, outcome)
+      home = @proposers[id].running.membership
+      if outcome is :move_committed(told) | :lost(told) { @tell(id, told) }
+
+      // Whichever membership a change commits in is the only one with its number.
+      expect @reached.get_or_insert(home.number, home) == home
+      if outcome is :move_committed(_) and @rng.chance(0.3) { @oldest = max(@oldest, home.number) }
+    }
   }
 }
 
@@ -216,14 +305,25 @@ fn Storm.step(edit self) {
   }
 
   if @rng.chance(@fault_rate / 10.0) {
-    @proposers[id].running =
-      Proposer.new(id, name, @quorums, [], @proposers[id].disk.read(edit @rng))
+    edit machine = @proposers[id]
+    round = machine.disk.read(edit @rng)
+    machine.running = Proposer.in_membership(id, name, machine.saved_membership, [], round)
+  }
+
+  // A user hands its proposer the latest membership, or any at all.
+  if @has_moves and @rng.chance(0.03) {
+    handed = if @rng.chance(0.8) { @latest() } else { @memberships[@rng.below(@memberships.size)] }
+    @proposers[id].running.use_membership(handed) catch ProposerError.not_next {}
   }
 
   if @rng.chance(@fault_rate) {
     edit machine = @acceptors[@rng.below(@acceptors.size)]
     machine.running = machine.disk.read(edit @rng)
   }
+}
+
+fn Storm.latest(self) -> Membership {
+  @reached[@reached.keys().max() else panic("it has the first")]
 }
 
 fn starts_with(history: History, start: History) -> Bool {
@@ -234,7 +334,18 @@ fn Storm.record(edit self, number: Int, outcome: Outcome<History>) {
   edit change = @changes[number]
   expect change.outcome is none
   change.outcome = outcome
-  expect (outcome is :unapplied) == not change.was_sent
+  if change.goal is some(goal) {
+    expect match outcome {
+      :move_committed(reached) => reached == goal
+      :lost(winner) => winner != goal and winner.number == goal.number
+      :unapplied => not change.was_sent
+      :uncertain => true
+      :committed(_) => false
+    }
+  } else {
+    expect (outcome is :unapplied) == not change.was_sent
+    expect outcome is :committed(_) | :unapplied | :uncertain
+  }
 
   if outcome is :committed(commit) {
     expect change.inputs.has(commit.before)
@@ -245,13 +356,35 @@ fn Storm.record(edit self, number: Int, outcome: Outcome<History>) {
   }
 }
 
-// With no more faults, each proposer in turn has to commit within two rounds. The first may be
-// needed to learn of a higher ballot.
+// Movers give up. A user whose proposer is on a membership that's gone, or that the register may
+// never have reached, hands it one that's good.
+fn Storm.stop_moving(edit self) {
+  @has_moves = false
+  for id in 0..@proposers.size {
+    edit machine = @proposers[id]
+    if machine.running.is_busy() and @changes[machine.change].goal is not none {
+      @record(machine.change, machine.running.give_up())
+    }
+  }
+
+  while not @packets.is_empty() { @deliver_one() }
+  for edit machine in @proposers {
+    home = machine.running.membership
+    if home.number < @oldest or @reached.get(home.number) != home {
+      machine.running.use_membership(@reached[@oldest])
+    }
+  }
+}
+
+// With no more faults, each proposer in turn has to commit within two rounds, and two more for each
+// move that it's behind. The first may be needed to learn of a higher ballot.
 fn Storm.calm_down(edit self) {
   @fault_rate = 0.0
   @accept_loss = 0.0
+  if @has_moves { @stop_moving() }
+  highest = @memberships.map(membership => membership.number).max() else panic("it has the first")
   for id in 0..@proposers.size {
-    for _ in 0..2 {
+    for _ in 0..2 + 2 * (highest - @proposers[id].running.membership.number) {
       while not @packets.is_empty() { @deliver_one() }
       @begin_or_retry(id)
       while not @packets.is_empty() { @deliver_one() }
@@ -275,9 +408,8 @@ fn storm(layout: Layout, seed: Int, weather: Weather, steps: Int) -> Storm {
     match change.outcome {
       // A compare-and-set that was reported as not matching mustn't have been set by another round.
       some(:committed(commit)) => expect times == if change.alters(commit.before) { 1 } else { 0 }
-      some(:unapplied) => expect times == 0
+      some(:unapplied | :move_committed(_) | :lost(_)) => expect times == 0
       some(:uncertain) | none => expect times <= 1
-      some(:move_committed(_) | :lost(_)) => panic("nothing moves here")
     }
   }
 
@@ -302,19 +434,35 @@ test "rivals all commit exactly once if nothing fails" (seed: Int) {
   }
 }
 
+test "that history goes on across moves, rival moves and erased acceptors" (seed: Int) {
+  for layout in Layout.all {
+    _ = storm(layout, seed, restless, steps: 1000)
+    _ = storm(layout, seed, Weather { ..rough, has_moves: true }, steps: 600)
+  }
+}
+
+fn Change.ending(self) -> Str {
+  match @outcome {
+    some(:committed(_) | :move_committed(_)) => "committed"
+    some(:lost(_)) => "lost"
+    some(:unapplied) => "unapplied"
+    some(:uncertain) => "uncertain"
+    none => "crashed"
+  }
+}
+
+test "a long storm moves many times, and its moves end in every way" {
+  world = storm(:three, seed: 1, restless, steps: 30_000)
+  moves = world.changes.filter(change => change.goal is not none)
+  expect Set<Text>.of(moves.map(change => "{change.ending()}")).size == 5
+  expect world.oldest > 10 and world.committed.size > 20
+}
+
 test "a long storm reaches every kind of ending" {
   world = storm(each(Layout.all), seed: 1, rough, steps: 30_000)
   var endings = Set<(Text, Bool)>()
   for number, change in world.changes {
-    ending = match change.outcome {
-      some(:committed(_)) => "committed"
-      some(:unapplied) => "unapplied"
-      some(:uncertain) => "uncertain"
-      some(:move_committed(_) | :lost(_)) => panic("nothing moves here")
-      none => "crashed"
-    }
-
-    endings.add((ending, world.committed.has(number)))
+    endings.add((change.ending(), world.committed.has(number)))
   }
 
   // Uncertain and crashed changes can each go either way.
