@@ -1,17 +1,23 @@
 // Two operators change one configuration, which three acceptors hold. The machines all run in this
 // process, but each saves to its own file, so each run carries on from the last. Before the
-// first, run it with `init`.
+// first, run it with `init`. Run it with `move` to replace the acceptors.
 
 import bytes { Bytes }
 import cli
 import io
 import register {
-  Acceptor, AcceptorId, Outcome, Proposer, ProposerId, Quorums, Reply, Request, Round,
+  Acceptor, AcceptorId, Membership, Outcome, Proposer, ProposerId, Quorums, Reply, Request, Round,
+  Setup,
 }
 import tasks
-import register/storage { LoadError, round_from_json, round_from_old, round_to_json }
+import register/storage {
+  LoadError, membership_from_json, membership_to_json, round_from_json, round_from_old,
+  round_to_json,
+}
 
 const folder: Path = "tmp/demo"
+const membership_file: Path = "{folder}/membership"
+const next_membership_file: Path = "{folder}/next-membership"
 const register_name = "config"
 const acceptor_count = 3
 const proposer_ids = [1, 2]
@@ -22,6 +28,7 @@ data Options { command: Command? }
 
 type Command =
   | init     // make every machine's first file
+  | move     // move the register to three new acceptors
   | upgrade  // bring over the files of an earlier build
 
 Options is cli.Cli { command as "COMMAND" }
@@ -39,24 +46,25 @@ FileError is Shown {
   }
 }
 
-fn acceptor_file(id: AcceptorId) -> Path { "{folder}/acceptor-{id}" }
+// A membership's text says where its acceptors are. Here, it's how their files' names begin.
+fn acceptor_file(text: Str, id: AcceptorId) -> Path { "{folder}/{text}acceptor-{id}" }
 fn proposer_file(id: ProposerId) -> Path { "{folder}/proposer-{id}" }
 
 // `io.save` returns once the file would survive a power cut.
 fn save_acceptor(acceptor: Acceptor<Config>) {
-  io.save(acceptor_file(acceptor.id), storage.to_bytes(acceptor))
+  io.save(acceptor_file(acceptor.setup.text, acceptor.id), storage.to_bytes(acceptor))
 }
 
 fn save_round(id: ProposerId, round: Round) { io.save(proposer_file(id), round_to_json(round)) }
 
 // These two fail if the file is missing. A machine that started afresh could undo a commit.
-fn load_acceptor(id: AcceptorId, quorums: Quorums) -> Acceptor<Config> {
-  file = acceptor_file(id)
-  storage.from_bytes<Acceptor<Config>>(
+fn load_acceptor(id: AcceptorId, membership: Membership) -> Acceptor<Config> {
+  file = acceptor_file(membership.text, id)
+  storage.from_bytes_in<Acceptor<Config>>(
     io.read(file),
     id,
     register_name,
-    quorums,
+    membership,
   ) catch LoadError(e) {
     fail FileError.unloadable(file, e)
   }
@@ -67,32 +75,54 @@ fn load_round(id: ProposerId) -> Round {
   round_from_json(io.read(file)) catch LoadError(e) { fail FileError.unloadable(file, e) }
 }
 
+// There's no file until the first move. If it's lost, an earlier membership is safe to start from.
+fn load_membership(file: Path, quorums: Quorums) -> Membership {
+  saved = io.read(file) catch io.Error { reason: :missing, .. } { return Membership.first(quorums) }
+  membership_from_json(saved) catch LoadError(e) { fail FileError.unloadable(file, e) }
+}
+
+fn save_membership(membership: Membership) {
+  io.save(membership_file, membership_to_json(membership))
+}
+
 // Stands in for your network. `cut_off` lists the acceptors that can't be reached.
 type Network {
-  acceptors: List<Acceptor<Config>>,
+  // Every membership here has the same ones.
+  quorums: Quorums,
+  // The memberships whose acceptors have been started.
+  started: List<Membership> = [],
+  acceptors: List<Acceptor<Config>> = [],
   cut_off: List<Int> = [],
   loses_acceptances: Bool = false,
   replies: Deque<Reply<Config>> = Deque(),
 }
 
-fn Network.start(quorums: Quorums) -> Network {
-  var acceptors = List<Acceptor<Config>>()
+fn Network.start(membership: Membership) -> Network {
+  var network = Network { quorums: membership.quorums }
+  network.start_acceptors(membership)
+  network
+}
+
+fn Network.start_acceptors(edit self, membership: Membership) {
+  if @started.has(membership) { return }
+  @started.push(membership)
   for id in 0..acceptor_count {
-    acceptor = load_acceptor(id, quorums) catch e {
+    acceptor = load_acceptor(id, membership) catch e {
       // Its file is left for someone to look at. The other acceptors may still make a quorum.
       Log.line("acceptor {id} is down: {e}")
       continue
     }
 
-    acceptors.push(acceptor)
+    @acceptors.push(acceptor)
   }
-
-  Network { acceptors }
 }
 
+// Sends a request to every acceptor of the membership that it names, which may be a new one.
 fn Network.send_to_all(edit self, request: Request<Config>) {
+  Setup { number, text, .. } = request.setup
+  @start_acceptors(Membership { number, quorums: @quorums, text })
   for edit acceptor in @acceptors {
-    if @cut_off.has(acceptor.id) { continue }
+    if acceptor.setup != request.setup or @cut_off.has(acceptor.id) { continue }
     reply = acceptor.handle(request, next => save_acceptor(next)) catch e {
       // To the proposer, this is a lost request. The other acceptors may still make a quorum.
       Log.line("acceptor {acceptor.id} doesn't reply: {e}")
@@ -105,12 +135,10 @@ fn Network.send_to_all(edit self, request: Request<Config>) {
 
 type Operator { id: ProposerId, proposer: Proposer<Config> }
 
-fn Operator.start(id: ProposerId, quorums: Quorums) -> Operator {
+fn Operator.start(id: ProposerId, membership: Membership) -> Operator {
   initial = Config { primary: "oslo", workers: 1 }
-  Operator {
-    id,
-    proposer: Proposer.new(id, register_name, quorums, initial, saved_round: load_round(id)),
-  }
+  round = load_round(id)
+  Operator { id, proposer: Proposer.in_membership(id, register_name, membership, initial, round) }
 }
 
 // Takes one change to its end. It only fails if the change couldn't begin.
@@ -122,20 +150,28 @@ fn Operator.update(
   claim if fails { Network.send_to_all never called }
   claim @proposer.is_busy() == old @proposer.is_busy()
 
-  var request = @proposer.begin(round => save_round(@id, round))
+  request = @proposer.begin(round => save_round(@id, round))
+  @finish(edit network, request, change)
+}
 
-  // From here on the change may take effect, so the caller needs an outcome and not a failure.
+// Sends a change's or a move's first request. From here on it may take effect, so the caller needs
+// an outcome and not a failure.
+fn Operator.finish(
+  edit self,
+  edit network: Network,
+  request: Request<Config>,
+  change: fn(Config) -> Config,
+) -> Outcome<Config> {
+  require @proposer.is_busy()
+  claim succeeds and not @proposer.is_busy()
+
+  network.send_to_all(request)
   for attempt in 0..max_rounds {
     if attempt > 0 {
       // The pause is random, so that rivals don't keep outbidding each other.
       _ = tasks.sleep(Duration.from_ms(Random.below(10 << attempt)))
-      request = @proposer.retry(round => save_round(@id, round)) catch e {
-        Log.line("proposer {@id} can't retry: {e}")
-        break
-      }
+      if not @retry(edit network) { break }
     }
-
-    network.send_to_all(request)
 
     // With a real network, wait for replies until a deadline.
     while network.replies.pop_front() is some(reply) {
@@ -145,14 +181,31 @@ fn Operator.update(
       }
 
       match next {
-        :wait | :outbid | :moved(_) => {}
-        :send(accept) => network.send_to_all(accept)
+        :wait | :outbid => {}
+        :send(next_request) => network.send_to_all(next_request)
+        :moved(membership) => {
+          save_membership(membership) catch e { Log.line("the membership wasn't saved: {e}") }
+          _ = @retry(edit network)
+        }
         :done(outcome) => return outcome
       }
     }
   }
 
   @proposer.give_up()
+}
+
+// Returns whether a new round has begun.
+fn Operator.retry(edit self, edit network: Network) -> Bool {
+  claim @proposer.is_busy() == old @proposer.is_busy()
+
+  request = @proposer.retry(round => save_round(@id, round)) catch e {
+    Log.line("proposer {@id} can't retry: {e}")
+    return false
+  }
+
+  network.send_to_all(request)
+  true
 }
 
 fn report(action: Str, outcome: Outcome<Config>) {
@@ -170,14 +223,15 @@ fn add_worker(config: Config) -> Config { Config { ..config, workers: config.wor
 
 fn run(quorums: Quorums) {
   // No machine is made anew, so each carries on from what its file held.
-  claim Acceptor.new never called
-  claim before Proposer.new(_, _, _, _, round) {
+  claim Acceptor.in_membership never called
+  claim before Proposer.in_membership(_, _, _, _, round) {
     last round_from_json returned loaded and loaded == round
   }
 
-  var network = Network.start(quorums)
-  var ann = Operator.start(1, quorums)
-  var bo = Operator.start(2, quorums)
+  membership = load_membership(membership_file, quorums)
+  var network = Network.start(membership)
+  var ann = Operator.start(1, membership)
+  var bo = Operator.start(2, membership)
 
   report("Ann adds a worker", ann.update(edit network, add_worker))
 
@@ -200,13 +254,58 @@ fn run(quorums: Quorums) {
   report("Bo reads", bo.update(edit network, config => config))
 }
 
+// Returns whether the move committed. After a run that was cut short, it asks for the same move.
+fn move(quorums: Quorums) -> Bool {
+  membership = load_membership(membership_file, quorums)
+  var network = Network.start(membership), ann = Operator.start(1, membership)
+  var next = membership.next(quorums, "")
+  next.text = "m{next.number}-"
+  make_acceptors(next)
+
+  request = ann.proposer.begin_move(next, round => save_round(ann.id, round))
+  outcome = ann.finish(edit network, request, config => config)
+
+  // This comes first, since whoever reads that it committed may remove the old acceptors' files.
+  if outcome is :move_committed(reached) | :lost(reached) { save_membership(reached) }
+  report("Ann moves to new acceptors", outcome)
+  outcome is :move_committed(_)
+}
+
+// Makes a new membership's files, and records that before any request goes to them. From then on, a
+// file that's missing is a lost machine, and isn't made again.
+fn make_acceptors(next: Membership) {
+  if load_membership(next_membership_file, next.quorums).number >= next.number { return }
+  acceptors =
+    List.filled_by(acceptor_count, id => Acceptor<Config>.in_membership(id, register_name, next))
+
+  // If one has been used, then it's the record that was lost.
+  var are_unused = true
+  for acceptor in acceptors {
+    file = acceptor_file(next.text, acceptor.id)
+    if io.exists(file) and io.read(file) != storage.to_bytes(acceptor) { are_unused = false }
+  }
+
+  if are_unused {
+    for acceptor in acceptors { save_acceptor(acceptor) }
+  }
+
+  io.save(next_membership_file, membership_to_json(next))
+}
+
 // Makes every machine's first file. The proposers' come last, so that no run can make a change
 // after an `init` that was cut short.
 fn init(quorums: Quorums) {
-  files = List.filled_by(acceptor_count, id => acceptor_file(id))
+  files = List.filled_by(acceptor_count, id => acceptor_file("", id))
     + proposer_ids.map(id => proposer_file(id))
+    + [membership_file, next_membership_file]
   for file in files {
     if io.exists(file) { fail FileError.exists(file) }
+  }
+
+  for name in io.list_names(folder) {
+    if name.starts_with("m") and name.contains("-acceptor-") {
+      fail FileError.exists("{folder}/{name}")
+    }
   }
 
   for id in 0..acceptor_count { save_acceptor(Acceptor.new(id, register_name, quorums)) }
@@ -216,10 +315,12 @@ fn init(quorums: Quorums) {
 // Brings over each file that an earlier build left, and leaves any other as it is, so it's safe to
 // run again. It returns whether every machine can now start.
 fn upgrade(quorums: Quorums) -> Bool {
-  claim Acceptor.new never called
+  claim Acceptor.in_membership never called
 
+  // Once the register has moved, it has no use for the first acceptors.
+  has_moved = load_membership(membership_file, quorums).number > 1
   var is_complete = true
-  for id in 0..acceptor_count {
+  for id in 0..if has_moved { 0 } else { acceptor_count } {
     upgrade_acceptor(id, quorums) catch e {
       Log.line("acceptor {id} wasn't upgraded: {e}")
       is_complete = false
@@ -237,9 +338,10 @@ fn upgrade(quorums: Quorums) -> Bool {
 }
 
 fn upgrade_acceptor(id: AcceptorId, quorums: Quorums) {
-  saved = io.read(acceptor_file(id))
+  saved = io.read(acceptor_file("", id))
   save_acceptor(storage.from_old_bytes(saved, id, register_name, quorums)) catch LoadError(_) {
-    _ = load_acceptor(id, quorums)  // This fails unless it was already brought over.
+    // This fails unless it was already brought over.
+    _ = load_acceptor(id, Membership.first(quorums))
   }
 }
 
@@ -256,6 +358,7 @@ fn main() -> u8 {
   match options.command {
     none => run(quorums)
     some(:init) => init(quorums)
+    some(:move) => if not move(quorums) { return 1 }
     some(:upgrade) => if not upgrade(quorums) { return 1 }
   }
 

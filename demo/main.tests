@@ -1,4 +1,5 @@
 import codec
+import sim
 import system { FakeDisk, FakeEnv, FakeLog, FakeStdout }
 
 with Fs, Disk, FileInfo, FileControl = FakeDisk.new()
@@ -127,7 +128,8 @@ test "whichever files are lost, none is made again, and no commit is undone" {
 }
 
 test "`init` refuses if any one file exists, and changes nothing" {
-  name = file_names[each(0..file_names.size)]
+  names = file_names + ["membership", "next-membership", "m2-acceptor-1"]
+  name = names[each(0..names.size)]
   Disk.write_file("tmp/demo/{name}", "")
   files = copy Disk.files
   ended = demo(["init"])
@@ -137,6 +139,7 @@ test "`init` refuses if any one file exists, and changes nothing" {
 
 test "only `init` makes files" {
   expect demo().code == 1 and demo(["upgrade"]).code == 1 and demo(["start"]).code == 2
+  expect demo(["move"]).code == 1
   expect Disk.files.is_empty()
 }
 
@@ -147,16 +150,16 @@ fn committed_workers(outcome: Outcome<Config>) -> Int? {
 
 test "a change commits though one acceptor can't save" {
   expect demo(["init"]) == Ended { code: 0 }
-  quorums = Quorums.majority(acceptor_count)
-  var network = Network.start(quorums), ann = Operator.start(1, quorums)
+  first = Membership.first(Quorums.majority(acceptor_count))
+  var network = Network.start(first), ann = Operator.start(1, first)
   Disk.denied = ["tmp/demo/acceptor-2"]
   expect committed_workers(ann.update(edit network, add_worker)) == 2
 }
 
 test "a change whose retry can't be saved is uncertain, and the operator can make another" {
   expect demo(["init"]) == Ended { code: 0 }
-  quorums = Quorums.majority(acceptor_count)
-  var network = Network.start(quorums), ann = Operator.start(1, quorums)
+  first = Membership.first(Quorums.majority(acceptor_count))
+  var network = Network.start(first), ann = Operator.start(1, first)
   network.loses_acceptances = true
   outcome = ann.update(edit network, config => {
     Disk.denied = ["tmp/demo/proposer-1"]
@@ -228,4 +231,137 @@ test "an upgrade names a file that's lost, cut short or another's, and brings ov
   expect Disk.files.get(file) == saved
   ended = demo()
   expect says_down(ended, [0]) and ended.printed.last() == second_ending
+}
+
+// `init` and one run of the build from before memberships left these.
+fn write_unmoved_files() {
+  for (name, in_hex) in [
+    (
+      "acceptor-0",
+      "000000000000004bc637260184802a4a50d85d76d7839491e89162cb82f7050c3a446c696d610382"
+        + "116730ad020a640106020a820e13df3083144cd1610d76c10ccb0203c10ccb0246636f6e66696700"
+        + "82116730ad020a",
+    ),
+    (
+      "acceptor-1",
+      "000000000000004b0a9d269f84802a4a50d85d76d7839491e89162cb82f7050c3a446c696d610382"
+        + "116730ad020a640106020a820e13df3083144cd1610d76c10ccb0203c10ccb0246636f6e66696701"
+        + "82116730ad020a",
+    ),
+    (
+      "acceptor-2",
+      "000000000000004b8412217c84802a4a50d85d76d7839491e89162cb82f7050c3a446c696d610382"
+        + "116730ad020a640106020a820e13df3083144cd1610d76c10ccb0203c10ccb0246636f6e66696702"
+        + "82116730ad020a",
+    ),
+    (
+      "proposer-1",
+      "7b22636865636b223a22303030303030303030303030303030313864303736373835222c22737461"
+        + "7465223a397d",
+    ),
+    (
+      "proposer-2",
+      "7b22636865636b223a22303030303030303030303030303030326131356432356531222c22737461"
+        + "7465223a31307d",
+    ),
+  ] {
+    Disk.write_file("tmp/demo/{name}", codec.from_hex(in_hex) else panic("a sample isn't hex"))
+  }
+}
+
+fn remove_files(names: [Str]) {
+  for name in names { io.remove("tmp/demo/{name}") }
+}
+
+const moved = "Ann moves to new acceptors: committed, with membership 2"
+
+const second_run: List<Text> = [
+  "Ann adds a worker: committed, with primary lima and 4 workers",
+  "Bo moves to Lima, with one acceptor down: committed, with primary lima and 4 workers",
+  "Ann adds a worker, with two down: unapplied",
+  "Ann adds a worker, but replies are lost: uncertain",
+  second_ending,
+]
+
+test "`move` replaces a lost acceptor, and then a run needs none of the old ones" {
+  write_unmoved_files()
+  remove_files(["acceptor-0"])
+  ended = demo(["move"])
+  expect ended.code == 0 and ended.printed == [moved] and says_down(ended, [0])
+  remove_files(["acceptor-1", "acceptor-2"])
+  expect printed() == second_run
+  expect demo(["upgrade"]) == Ended { code: 0 } and not Disk.files.has("tmp/demo/acceptor-0")
+}
+
+test "each `move` that follows a committed one goes on to another membership" {
+  run_once()
+  expect demo(["move"]) == Ended { code: 0, printed: [moved] }
+  remove_files(["acceptor-0", "acceptor-1", "acceptor-2", "m2-acceptor-1"])
+  expect demo(["move"]).printed == [moved.replace("2", "3")]
+  remove_files(["m2-acceptor-0", "m2-acceptor-2"])
+  expect printed() == second_run
+}
+
+test "a `move` with two old acceptors down is unapplied" {
+  run_once()
+  remove_files(["acceptor-0", "acceptor-1"])
+  ended = demo(["move"])
+  expect ended.code == 1 and ended.printed == ["Ann moves to new acceptors: unapplied"]
+}
+
+test "`move` can be run again after a crash, a failing disk or a power cut" {
+  run_once()
+  if each(false, true) { remove_files(["acceptor-2"]) }
+  has_committed = simulate(() => sim.with_crashes(() => {
+    demo(["move"]).printed.any(line => line.contains(": committed"))
+  }))
+
+  Disk.restart(Sim.below(9))
+  if not has_committed { expect demo(["move"]).code == 0 }
+  Disk.files.retain((path, _) => not path.starts_with("tmp/demo/acceptor-"))
+  expect printed() == second_run
+}
+
+// Leaves the files as a `move` does if it's cut short just before it saves the membership.
+fn move_without_saving() {
+  expect demo(["move"]).code == 0
+  remove_files(["membership"])
+}
+
+test "a run follows a move that was cut short, and the next needs no old acceptor" {
+  run_once()
+  move_without_saving()
+  expect printed() == second_run
+  remove_files(["acceptor-0", "acceptor-1", "acceptor-2"])
+  expect printed().last() == "Bo reads: committed, with primary lima and 7 workers"
+}
+
+test "`move` never makes a new acceptor again once it may have been used" {
+  run_once()
+  move_without_saving()
+  lost: List<Str> = each(
+    ["m2-acceptor-0"],
+    ["m2-acceptor-0", "next-membership"],
+    ["m2-acceptor-0", "m2-acceptor-1", "m2-acceptor-2"],
+  )
+
+  remove_files(lost)
+  ended = demo(["move"])
+  expect (ended.printed == [moved]) == (lost.size < 3)
+  expect not Disk.files.has("tmp/demo/m2-acceptor-0")
+}
+
+test "a damaged membership stops a run, and `move` brings back one that's lost" {
+  run_once()
+  _ = demo(["move"])
+  remove_files(["acceptor-0", "acceptor-1", "acceptor-2"])
+  replace_in_file("membership", `"number":2`, `"number":3`)
+  files = copy Disk.files
+  ended = demo()
+  expect ended.code == 1 and ended.printed.is_empty() and Disk.files == files
+  expect ended.logged.size == 1 and ended.logged[0].contains("tmp/demo/membership")
+
+  remove_files(["membership"])
+  expect is_all_unapplied(demo()) and demo(["move"]).printed == [moved]
+  expect printed() == second_run
 }
