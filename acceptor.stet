@@ -20,7 +20,7 @@ pub type Acceptor<V: Owned> {
   internal readonly promised: Ballot?,
   internal readonly accepted: Proposal<V>?,
   // Where that proposal moves the register to, if it's a move's.
-  internal readonly next: Membership?,
+  internal readonly next: Box<Membership>?,
 }
   claim if @accepted is some(proposal) { @promised is some(ballot) and proposal.ballot <= ballot }
 
@@ -50,14 +50,14 @@ pub fn Acceptor.in_membership(id: AcceptorId, name: Str, membership: Membership)
 }
 
 internal fn Acceptor.to_saved<V: Owned + Copy>(self) -> SavedAcceptor<V> {
-  setup = WireSetup.of(@setup, @next)
+  setup = WireSetup.of(@setup, @next?.value)
   SavedAcceptor { id: @id, setup, promised: @promised, accepted: @accepted }
 }
 
 internal fn Acceptor.from_saved(take saved: SavedAcceptor<V>) -> Acceptor<V> {
   SavedAcceptor { id, setup: written, promised, accepted } = take saved
   (setup, next) = written.unpack()
-  Acceptor { id, setup, promised, accepted, next }
+  Acceptor { id, setup, promised, accepted, next: next.map(membership => Box.of(membership)) }
 }
 
 // Brings over an acceptor that an earlier build saved. That didn't record the register's name or
@@ -111,7 +111,7 @@ pub fn Acceptor.handle<V: Owned + Copy, E>(
     return Reply { setup: @setup, acceptor: @id, ballot, answer: :refused(promised) }
   }
 
-  (accepted, next, answer): (Proposal<V>?, Membership?, Answer<V>) = match request.ask {
+  (accepted, next, answer): (Proposal<V>?, Box<Membership>?, Answer<V>) = match request.ask {
     :prepare(_) => (@accepted, @next, Answer.promise(@accepted, @next))
     :accept(proposal) => (proposal, none, :accepted)
     :accept_move(proposal, next) => (proposal, next, :accepted)

@@ -33,10 +33,10 @@ test "a promise reports the latest accepted proposal" {
 
 test "a promise says where a move goes, until a later proposal replaces that move" {
   var machine = Machine {}
-  expect machine.ask(:accept_move(proposal(1, "a"), second)) == :accepted
-  expect machine.ask(:prepare(ballot(2))) == :promised_move(proposal(1, "a"), second)
-  expect machine.ask(:prepare(ballot(3))) == :promised_move(proposal(1, "a"), second)
-  expect machine.ask(:accept_move(proposal(2, "b"), second)) == :refused(ballot(3))
+  expect machine.ask(:accept_move(proposal(1, "a"), Box.of(second))) == :accepted
+  expect machine.ask(:prepare(ballot(2))) == :promised_move(proposal(1, "a"), Box.of(second))
+  expect machine.ask(:prepare(ballot(3))) == :promised_move(proposal(1, "a"), Box.of(second))
+  expect machine.ask(:accept_move(proposal(2, "b"), Box.of(second))) == :refused(ballot(3))
   expect machine.ask(:accept(proposal(3, "b"))) == :accepted
   expect machine.ask(:prepare(ballot(4))) == :promised(proposal(3, "b"))
 }

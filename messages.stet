@@ -33,7 +33,8 @@ pub type Ask<V: Owned> =
   | prepare(Ballot)
   | accept(Proposal<V>)
   // The same, of a proposal that the register should move to this membership with this value.
-  | accept_move(Proposal<V>, Membership)
+  // The box keeps every other request small, and so quick to pass around.
+  | accept_move(Proposal<V>, Box<Membership>)
 
 // An acceptor's reply to the request that had this ballot. It goes to `ballot.proposer`.
 pub data Reply<V: Owned> { setup: Setup, acceptor: AcceptorId, ballot: Ballot, answer: Answer<V> }
@@ -42,7 +43,7 @@ pub type Answer<V: Owned> =
   // Holds the latest proposal that the acceptor has accepted, if there is one.
   | promised(Proposal<V>?)
   // The same, if that proposal is a move's.
-  | promised_move(Proposal<V>, Membership)
+  | promised_move(Proposal<V>, Box<Membership>)
   | accepted
   // Holds the higher ballot that the acceptor has promised.
   | refused(Ballot)
@@ -62,7 +63,7 @@ pub fn Request.ballot(self) -> Ballot {
 }
 
 // A proposal, and where it moves the register to if it's a move's.
-internal data Entry<V: Owned> { proposal: Proposal<V>, next: Membership? }
+internal data Entry<V: Owned> { proposal: Proposal<V>, next: Box<Membership>? }
 
 // What a promise says that its acceptor has accepted.
 internal fn Answer.reported<V: Owned + Copy>(self) -> Entry<V>? {
@@ -76,7 +77,7 @@ internal fn Answer.reported<V: Owned + Copy>(self) -> Entry<V>? {
 internal fn Answer.is_promise(self) -> Bool { self is :promised(_) | :promised_move(_, _) }
 
 // The answer of an acceptor that promises, and has accepted this. `next` is where it moves to.
-internal fn Answer.promise(take accepted: Proposal<V>?, take next: Membership?) -> Answer<V> {
+internal fn Answer.promise(take accepted: Proposal<V>?, take next: Box<Membership>?) -> Answer<V> {
   some(membership) = take next else return :promised(accepted)
   some(proposal) = take accepted else return :promised(none)
   :promised_move(proposal, membership)

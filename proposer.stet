@@ -340,16 +340,17 @@ fn Proposer.count_promise<V: Owned + Copy, E>(
 ) -> Next<V> fails E {
   :preparing(known) = @phase else return :wait
   reported = reply.answer.reported()
-  if @goal is some(goal) and reported is some(found) and (@target == goal or found.next == goal) {
+  if @goal is some(goal)
+      and reported is some(found)
+      and (@target == goal or found.next?.value == goal) {
     @in_doubt = goal
   }
 
-  latest = later_of(known, reported)
-  @phase = :preparing(latest)
+  if reported is some(found) and is_later(found, known) { @phase = :preparing(reported) }
   @votes[reply.acceptor] = true
   if not @target.quorums.is_prepare_quorum(@votes) { return :wait }
 
-  if @base(latest) is some(base) {
+  if @base() is some(base) {
     ask = @propose(base, change)
     return :send(Request { setup: @setup, ask })
   }
@@ -362,15 +363,15 @@ fn Proposer.count_promise<V: Owned + Copy, E>(
 }
 
 // What this round builds on, under its own ballot. Only membership 1 starts from the initial value.
-fn Proposer.base<V: Owned + Copy>(self, take latest: Entry<V>?) -> Entry<V>? {
-  var base = match take latest {
-    some(found) => found
-    none if @cargo is some(proposal) => Entry { proposal, next: none }
-    none if @target.number == 1 => Entry {
+fn Proposer.base<V: Owned + Copy>(self) -> Entry<V>? {
+  var base = match @phase {
+    :preparing(some(latest)) => latest
+    _ if @cargo is some(proposal) => Entry { proposal, next: none }
+    _ if @target.number == 1 => Entry {
       proposal: Proposal { ballot: @ballot, value: @initial, lineage: Map() },
       next: none,
     }
-    none => return none
+    else => return none
   }
 
   base.proposal.ballot = @ballot
@@ -389,10 +390,10 @@ fn Proposer.propose<V: Owned + Copy, E>(
   }
 
   // A move that's already under way wins over this proposer's own.
-  destination = (next else @goal) else return :accept(@apply(proposal, change))
+  destination = (next?.value else @goal) else return :accept(@apply(proposal, change))
   if @goal == destination { @in_doubt = destination }
   @enter(:leaving(proposal, destination))
-  :accept_move(proposal, destination)
+  :accept_move(proposal, Box.of(destination))
 }
 
 fn Proposer.apply<V: Owned + Copy, E>(
@@ -498,8 +499,6 @@ spec fn is_next_bid(ballot: Ballot, highest: Ballot) -> Bool {
   ballot > highest and ballot.round - highest.round <= max_lead
 }
 
-fn later_of<V: Owned>(take first: Entry<V>?, take second: Entry<V>?) -> Entry<V>? {
-  is_first_later =
-    first is some(a) and not (second is some(b) and b.proposal.ballot > a.proposal.ballot)
-  if is_first_later { first } else { second }
+fn is_later<V: Owned>(found: Entry<V>, known: Entry<V>?) -> Bool {
+  if known is some(latest) { found.proposal.ballot > latest.proposal.ballot } else { true }
 }

@@ -86,7 +86,8 @@ test "damage to an acceptor of a later membership is noticed" {
     lineage: Map(),
   }
 
-  ask: Ask<Text> = each(:accept(proposal), :accept_move(proposal, second.next(three, "g,h,i")))
+  ask: Ask<Text> =
+    each(:accept(proposal), :accept_move(proposal, Box.of(second.next(three, "g,h,i"))))
   _ = acceptor.handle(Request { setup: acceptor.setup, ask }, _ => {})
   expect_damage_noticed(acceptor, storage.to_bytes(acceptor), saved => {
     storage.from_bytes_in<Acceptor<Text>>(saved, 1, "config", second)

@@ -57,7 +57,7 @@ test "a saved acceptor that was cut short can't be read" (ask: Ask<Config>) {
 
 test "a move to quorums that don't overlap can't be read" {
   proposal = Proposal<Int> { ballot: Ballot { round: 1, proposer: 1 }, value: 0, lineage: Map() }
-  written = json.encode(request_of<Int>(:accept_move(proposal, second)))
+  written = json.encode(request_of<Int>(:accept_move(proposal, Box.of(second))))
   expect json.try_decode<Request<Int>>(written) is not none
   widened = written.replace(`"quorums":{"acceptor_count":3`, `"quorums":{"acceptor_count":4`)
   expect json.try_decode<Request<Int>>(widened) is none

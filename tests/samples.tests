@@ -170,7 +170,7 @@ test "a membership is saved and restored as it always was" {
 
 test "a move's messages, and a later membership's, are written and read as they always were" {
   expect_written_as(
-    request_of<Config>(:accept_move(proposal(), second)),
+    request_of<Config>(:accept_move(proposal(), Box.of(second))),
     `{`
       + setup_in_json
       + `,"ask":{"accept_move":[`
@@ -184,7 +184,7 @@ test "a move's messages, and a later membership's, are written and read as they 
   )
 
   expect_written_as(
-    reply(:promised_move(proposal(), second)),
+    reply(:promised_move(proposal(), Box.of(second))),
     `{`
       + setup_in_json
       + `,"acceptor":1,"ballot":{"round":2,"proposer":7},"answer":{"promised_move":[`
@@ -209,7 +209,7 @@ test "a move's messages, and a later membership's, are written and read as they 
 
 test "an acceptor that has accepted a move is saved and restored as it always was" {
   expect_saved_as(
-    acceptor_after([:accept_move(proposal(), second)]),
+    acceptor_after([:accept_move(proposal(), Box.of(second))]),
     `{"check":"0000000000000197828cba5a","state":{"id":1,"setup":{"name":"config","settings":`
       + `{"acceptor_count":3,"prepare":{"extended":{"rule":{"at_least":2},"number":1,"text":"","next":`
       + second_in_json

@@ -273,7 +273,7 @@ fn Storm.deliver_reply(edit self, id: Int, reply: Reply<History>) {
     :send(request) => {
       edit change = @changes[number]
       if change.goal is some(goal) {
-        if request.ask is :accept_move(_, named) and named == goal { change.was_sent = true }
+        if request.ask is :accept_move(_, named) and named.value == goal { change.was_sent = true }
       } else if request.ask is :accept(_)
           and request.setup.number == @proposers[id].running.membership.number {
         change.was_sent = true
