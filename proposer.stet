@@ -233,48 +233,78 @@ pub fn Proposer.receive<V: Owned + Copy, E>(
   reply: Reply<V>,
   change: fn(V) -> V fails E,
 ) -> Next<V> fails Mismatch | ProposerError | E {
-  claim if reply.acceptor >= @target.quorums.acceptor_count { fails and identical(self, old self) }
+  spec before = old self
+  spec is_own = reply.setup == before.setup
+  spec quorums = before.target.quorums
+  spec votes = before.votes.with_item_at(reply.acceptor, true)
+  spec is_counted = succeeds and before.is_vote(reply)
 
-  claim if reply.setup != @setup { fails and identical(self, old self) }
+  claim if is_own and reply.acceptor >= quorums.acceptor_count { fails and identical(self, before) }
+  claim if not is_own {
+    identical(self, before)
+      and if before.setup.is_other_membership(reply.setup) {
+        succeeds and result is :wait
+      } else {
+        fails
+      }
+  }
+
   claim if succeeds and result is :send(request) { request.setup == @setup }
 
-  // A change only ends when the caller is told so.
-  claim @is_busy() == ((old self).is_busy() and not (succeeds and result is :done(_)))
+  // A change only ends when the caller is told so, and the same goes for leaving a membership.
+  claim @is_busy() == (before.is_busy() and not (succeeds and result is :done(_)))
+  claim if succeeds and result is :moved(told) | :done(:move_committed(told) | :lost(told)) {
+    @membership == told and told == before.target
+  } else {
+    @membership == before.membership
+  }
 
   // The votes are just those that this phase's request has had, so none is dropped or made up. A
   // phase only ends when the caller is told so, even if `change` fails.
-  claim if succeeds and result is :send(_) {
-    @phase is :accepting(_) and not @votes.has(true)
+  claim if succeeds and result is :send(request) {
+    (@phase is :preparing(_)) == (request.ask is :prepare(_)) and not @votes.has(true)
+  } else if succeeds and result is :moved(_) {
+    @phase is :paused
   } else if @is_busy() {
-    (@phase is :preparing(_)) == (old @phase is :preparing(_)) and every id, vote in @votes {
-      vote == (old @votes[id] or (id == reply.acceptor and (old self).is_vote(reply)))
-    }
+    (@phase is :preparing(_)) == (before.phase is :preparing(_))
+      and @target == before.target
+      and every id, vote in @votes {
+        vote == (before.votes[id] or (id == reply.acceptor and before.is_vote(reply)))
+      }
   }
 
   // `:outbid` is only said when there's a change to retry, and once in a round. Every refusal is
   // remembered even so, and the next round outbids it.
-  claim @ballot == old @ballot and @highest >= old @highest
+  claim @ballot == before.ballot and @highest >= before.highest
   claim if succeeds {
-    (result is :outbid) == (@is_busy() and old @highest == @ballot and @highest > @ballot)
+    (result is :outbid) == (@is_busy() and before.highest == @ballot and @highest > @ballot)
   }
 
-  claim if succeeds and reply.answer is :refused(rival) { @highest >= rival }
+  claim if succeeds and is_own and reply.answer is :refused(rival) { @highest >= rival }
 
-  // A round goes on as soon as its quorum has agreed, and not before.
-  claim if succeeds {
-    (result is :send(_))
-      == (old @phase is :preparing(_)
-        and reply.ballot == @ballot
-        and reply.answer is :promised(_)
-        and @target.quorums.is_prepare_quorum((old @votes).with_item_at(reply.acceptor, true)))
+  // A round goes on as soon as its quorum has agreed, and not before. But nothing is proposed in a
+  // membership that the register hasn't reached, and there a move waits for both of the quorums.
+  claim if succeeds and before.phase is :preparing(_) {
+    (result is :send(Request { ask: :accept(_) | :accept_move(_, _), .. }))
+      == (is_counted and quorums.is_prepare_quorum(votes) and before.finds_register(reply))
+  }
+
+  claim if succeeds and before.phase is :preparing(_) {
+    (result is :send(Request { ask: :prepare(_), .. }))
+      == (is_counted
+        and quorums.is_prepare_quorum(votes)
+        and quorums.is_accept_quorum(votes)
+        and not before.finds_register(reply)
+        and before.target != before.membership)
+  }
+
+  claim if succeeds and before.phase is not :preparing(_) {
+    (result is :send(_) | :moved(_) | :done(_)) == (is_counted and quorums.is_accept_quorum(votes))
   }
 
   claim if succeeds {
     (result is :done(:committed(_)))
-      == (old @phase is :accepting(_)
-        and reply.ballot == @ballot
-        and reply.answer is :accepted
-        and @target.quorums.is_accept_quorum((old @votes).with_item_at(reply.acceptor, true)))
+      == (before.phase is :accepting(_) and is_counted and quorums.is_accept_quorum(votes))
   }
 
   if @setup.is_other_membership(reply.setup) { return :wait }
@@ -338,6 +368,8 @@ fn Proposer.count_promise<V: Owned + Copy, E>(
   reply: Reply<V>,
   change: fn(V) -> V fails E,
 ) -> Next<V> fails E {
+  require reply.acceptor < @votes.size
+
   :preparing(known) = @phase else return :wait
   reported = reply.answer.reported()
   if @goal is some(goal)
@@ -492,6 +524,14 @@ spec fn Proposer.is_vote(self, reply: Reply<V>) -> Bool {
     :preparing(_) => reply.answer.is_promise()
     :accepting(_) | :leaving(_, _) | :arriving => reply.answer is :accepted
   }
+}
+
+// Whether a prepare round that has had this promise too has a value to build on.
+spec fn Proposer.finds_register(self, promise: Reply<V>) -> Bool {
+  @target.number == 1
+    or @cargo is not none
+    or @phase is :preparing(some(_))
+    or promise.answer is not :promised(none)
 }
 
 // A bid wins over all that's known, but can't use up the rounds by leaping far beyond that.
