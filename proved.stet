@@ -30,7 +30,7 @@ pub proof fn commits_form_one_history(cluster: Cluster, first: Report, second: R
 // let it miss a commit.
 pub proof fn later_changes_see_commits(cluster: Cluster, first: Report, second: Report) {
   require cluster.reports.has(first), cluster.reports.has(second), second.change >= first.begun
-  require not cluster.had_stray
+  require not cluster.rounds.had_stray
   claim if first.outcome is :committed(a) and second.outcome is :committed(b) {
     a.after.is_prefix_of(b.before)
   }
@@ -65,9 +65,11 @@ pub proof fn failed_comparisons_set_nothing(cluster: Cluster, report: Report, ot
 // isn't in any acceptor's memory, on any acceptor's disk, or in any committed value.
 pub proof fn unapplied_changes_leave_no_trace(cluster: Cluster, report: Report) {
   require cluster.reports.has(report), report.outcome is :unapplied
-  claim every _, entry in cluster.sent { entry.change != report.change }
-  claim every machine in cluster.acceptors.machines {
-    machine.holds_only(held => not (held is some(proposal) and proposal.value.has(report.change)))
+  claim every _, entry in cluster.rounds.sent { entry.change != report.change }
+  claim every _, machine in cluster.rounds.acceptors.machines {
+    machine.is_always(
+      held => not (held.accepted is some(proposal) and proposal.value.has(report.change))
+    )
   }
 
   claim every other in cluster.reports {

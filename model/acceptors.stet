@@ -1,17 +1,25 @@
-// All of the acceptors, and every reply that they've ever sent.
+// All of the acceptors, of every membership, and every reply that they've ever sent.
 
 import ../acceptor { Acceptor }
+import ../membership { Membership }
 import ../messages { Ballot, Reply, Request }
-import ../quorums { Quorums }
-import ./machines { AcceptorMachine, History, Save, ballot_of, reaches }
+import ../quorums { AcceptorId }
+import ../setup { Setup }
+import ./machines { AcceptorMachine, History, Save, ballot_of, reaches, reported_ballot }
+
+// Names one acceptor.
+pub data Place { setup: Setup, id: AcceptorId }
 
 pub type Acceptors {
-  pub readonly machines: List<AcceptorMachine>,
-  pub readonly replies: List<Reply<History>>,
+  pub readonly machines: Map<Place, AcceptorMachine> = Map(),
+  pub readonly replies: List<Reply<History>> = [],
 }
-  claim every id, machine in @machines { machine.running.id == id }
+  claim every place, machine in @machines {
+    machine.running.id == place.id and machine.running.setup == place.setup
+  }
   claim every reply in @replies {
-    reply.acceptor < @machines.size and remembers(@machines[reply.acceptor].storage.durable, reply)
+    @machines.get(Place { setup: reply.setup, id: reply.acceptor }) is some(machine)
+      and remembers(machine.storage.durable, reply)
   }
   // No acceptor breaks a promise: it never accepts a lower ballot than one that it promised, unless
   // it did so first and the promise reported that ballot or a later one.
@@ -19,42 +27,42 @@ pub type Acceptors {
     every vote in @replies { is_kept(promise, vote) }
   }
 
-pub fn Acceptors.new(name: Str, quorums: Quorums) -> Acceptors {
-  claim result.machines.size == quorums.acceptor_count and result.replies.is_empty()
+pub fn Acceptors.new() -> Acceptors { Acceptors {} }
 
-  machines = List.filled_by(quorums.acceptor_count, id => AcceptorMachine(id, name, quorums))
-  Acceptors { machines, replies: [] }
+// No acceptor is made twice, since it would forget.
+pub fn Acceptors.make(edit self, id: AcceptorId, name: Str, membership: Membership) {
+  place = Place { setup: Setup.in_membership(name, membership), id }
+  if not @machines.has(place) { @machines[place] = AcceptorMachine(id, name, membership) }
 }
 
-pub fn Acceptors.deliver(edit self, id: Size, request: Request<History>, save: Save) {
-  require id < @machines.size
+pub fn Acceptors.deliver(edit self, place: Place, request: Request<History>, save: Save) {
+  require @machines.has(place)
 
-  if @machines[id].handle(request, save) is some(reply) { @replies.push(reply) }
+  if @machines[place].handle(request, save) is some(reply) { @replies.push(reply) }
 }
 
-pub fn Acceptors.crash(edit self, id: Size, version: Int) {
-  require id < @machines.size
+pub fn Acceptors.crash(edit self, place: Place, version: Int) {
+  require @machines.has(place)
 
-  @machines[id].crash(version)
+  @machines[place].crash(version)
 }
 
 spec fn remembers(saved: Acceptor<History>, reply: Reply<History>) -> Bool {
   match reply.answer {
-    :promised(reported) =>
-      reaches(saved.promised, reply.ballot) and reaches(reply.ballot, ballot_of(reported))
-    :promised_move(reported, _) =>
-      reaches(saved.promised, reply.ballot) and reply.ballot >= reported.ballot
+    :promised(_) | :promised_move(_, _) =>
+      reaches(saved.promised, reply.ballot) and reaches(reply.ballot, reported_ballot(reply))
     :accepted => reaches(ballot_of(saved.accepted), reply.ballot)
     :refused(_) => true
   }
 }
 
-pub spec fn is_kept(promise: Reply<History>, vote: Reply<History>) -> Bool {
-  if promise.answer is :promised(reported)
+spec fn is_kept(promise: Reply<History>, vote: Reply<History>) -> Bool {
+  if promise.answer.is_promise()
       and vote.answer is :accepted
+      and vote.setup == promise.setup
       and vote.acceptor == promise.acceptor
       and vote.ballot < promise.ballot {
-    reaches(ballot_of(reported), vote.ballot)
+    reaches(reported_ballot(promise), vote.ballot)
   } else {
     true
   }

@@ -1,74 +1,58 @@
-// A whole register: any number of acceptors and proposers, and a network that may lose, repeat,
-// reorder and misdirect their messages, and bring in those of strangers, which have another name or
-// other settings. Its methods are everything that can happen to it.
+// A whole register: any number of memberships, acceptors and proposers, and a network that may
+// lose, repeat, reorder and misdirect their messages, and bring in those of strangers, which have
+// another name or other settings. Its methods are everything that can happen to it. An acceptor
+// that's been erased is one that's given nothing more.
 
 part cluster_rules
 
+import ../membership { Membership }
 import ../messages { Ballot, Proposal, Reply, Request }
 import ../proposer { Commit, Outcome }
-import ../quorums { Quorums, quorums_overlap }
-import ../setup { Setup }
-import ./acceptors { Acceptors, is_kept }
-import ./machines { AcceptorMachine, History, Kind, ProposerMachine, Save, ballot_of, reaches }
-
-// An accept request that went out for a change, and the prepare round behind it.
-pub data Sent { change: Int, proposal: Proposal<History>, promisers: List<Bool>, base: Ballot? }
+import ../quorums { AcceptorId, Quorums }
+import ./acceptors { Place }
+import ./machines { History, Kind, ProposerMachine, Save, computes, fits, proposes }
+import ./rounds {
+  Choice, Rounds, Sent, Slot, adds_only_own_change, builds_on_parent, is_prepared, is_well_formed,
+  all_accepted, all_promised, ballots_rise, is_at_or_after, is_history, is_setup_of,
+  later_builds_on, new_changes_come_later, numbers_are_unique, parent_is_later, was_sent,
+}
 
 // An outcome that a user was given.
 pub data Report {
   change: Int,
   kind: Kind,
+  // Where it was to go, if it's a move.
+  goal: Membership?,
   outcome: Outcome<History>,
   // Changes with this number or a higher one began after the report.
   begun: Size,
-  // The proposer's ballot and votes at the time.
-  ballot: Ballot,
-  voters: List<Bool>,
+  // The accept round that ended it, unless the user gave up.
+  choice: Choice?,
 }
 
 pub type Cluster {
-  setup: Setup,
-  quorums: Quorums,
-  pub readonly acceptors: Acceptors,
+  pub readonly rounds: Rounds,
   proposers: List<ProposerMachine>,
-  // The ballot of every prepare request that has gone out.
-  prepares: List<Ballot>,
-  // Whether an acceptor has been given a prepare request that hadn't gone out.
-  pub readonly had_stray: Bool,
-  pub readonly sent: Map<Ballot, Sent>,
-  pub readonly reports: List<Report>,
-  // The number of changes that have begun, which is also the next one's number.
-  begun: Size,
+  pub readonly reports: List<Report> = [],
+  // Each membership that a user has been told holds the register, by `moved` or by a move's
+  // outcome.
+  pub readonly arrivals: List<Membership> = [],
 }
-  // Every machine keeps the register's name and settings.
-  claim every machine in @acceptors.machines { machine.running.setup == @setup }
-  claim every machine in @proposers { machine.running.setup == @setup }
-  // Only proposals that were really sent are ever held or reported.
-  claim @acceptors.machines.size == @quorums.acceptor_count
-  claim every machine in @acceptors.machines { holds_sent(machine, @sent) }
-  claim every reply in @acceptors.replies { reports_sent(reply, @sent) }
-  // Each of those had a prepare quorum, and builds on the latest proposal that it reported.
-  claim every ballot, _ in @sent { 0 <= ballot.proposer < @proposers.size }
-  claim every ballot, entry in @sent { is_prepared(ballot, entry, @quorums, @acceptors.replies) }
-  claim every ballot, entry in @sent { builds_on_base(ballot, entry, @sent) }
   // What each proposer believes is true.
   claim every id, machine in @proposers {
-    machine.running.ballot.proposer == id
-      and identical(machine.running.membership.quorums, @quorums)
+    machine.running.ballot.proposer == id and machine.first == @rounds.first
   }
-  claim every machine in @proposers { has_fresh_ballot(machine, @sent) }
-  claim every machine in @proposers { has_true_votes(machine, @acceptors.replies) }
-  claim every machine in @proposers { knows_sent(machine, @sent) }
+  claim every machine in @proposers { has_fresh_ballot(machine, @rounds.sent) }
+  claim every machine in @proposers { has_true_votes(machine, @rounds.acceptors.replies) }
+  claim every machine in @proposers { knows_sent(machine, @rounds.sent) }
+  claim every machine in @proposers { has_chosen_cargo(machine, @rounds.sent, @rounds.choices) }
   claim every machine in @proposers {
-    every _, entry in @sent { has_true_lineage(entry.proposal, machine) }
+    every _, entry in @rounds.sent { has_true_lineage(entry.proposal, machine) }
   }
   claim every machine in @proposers { has_own_attempts(machine) }
   // Each change has its own number, and ends once.
-  claim every _, entry in @sent {
-    entry.change < @begun and is_history(entry.proposal.value, @begun)
-  }
   claim every machine in @proposers {
-    if machine.running.is_busy() { machine.change < @begun }
+    if machine.running.is_busy() { machine.change < @rounds.begun }
   }
   claim every i, first in @proposers {
     every j, second in @proposers {
@@ -76,175 +60,222 @@ pub type Cluster {
     }
   }
   claim every report in @reports {
-    report.change < @begun and every machine in @proposers { not is_making(machine, report.change) }
+    report.change < @rounds.begun
+      and every machine in @proposers { not is_making(machine, report.change) }
   }
   claim @reports.all_distinct(report => report.change)
   // A proposer can recognize its change wherever it has got to.
   claim every machine in @proposers {
-    every _, entry in @sent { is_traceable(entry, machine) }
+    every _, entry in @rounds.sent { is_traceable(entry, machine) }
   }
   // Each report is true.
-  claim every report in @reports { is_own_commit(report) }
+  claim every report in @reports { is_own_outcome(report, @arrivals) }
   claim every report in @reports {
     if report.outcome is :unapplied {
-      every _, entry in @sent { not involves(entry, report.change) }
+      every _, entry in @rounds.sent { not involves(entry, report.change) }
     }
   }
-  claim every report in @reports { is_chosen(report, @quorums, @acceptors.replies) }
-  claim every report in @reports { is_backed(report, @sent) }
-  // Without strays, a change's promises were all made after it began, so it can't miss what was
-  // committed by then. No other claim may depend on `had_stray`.
-  claim every reply in @acceptors.replies {
-    if not @had_stray and reply.answer is :promised(_) { @prepares.has(reply.ballot) }
+  claim every report in @reports { is_backed(report, @rounds.sent, @rounds.choices) }
+  claim every membership in @arrivals {
+    any choice in @rounds.choices { is_setup_of(choice.slot.setup, membership) }
   }
-  claim every machine in @proposers { has_saved_prepares(machine, @prepares) }
+  // Without strays, a change's promises were all made after it began.
+  claim every machine in @proposers { has_saved_prepares(machine, @rounds.prepares) }
   claim every machine in @proposers {
-    every report in @reports {
-      @had_stray or has_fresh_promises(machine, report, @acceptors.replies)
+    every choice in @rounds.choices {
+      @rounds.had_stray or has_fresh_promises(machine, choice, @rounds.acceptors.replies)
     }
-  }
-  claim every report in @reports {
-    every ballot, entry in @sent { @had_stray or had_fresh_promises(ballot, entry, report) }
   }
   // A commit's result is one that its own change sent.
-  claim every machine in @proposers { has_sent_attempts(machine, @sent) }
+  claim every machine in @proposers { has_sent_attempts(machine, @rounds.sent) }
   claim every report in @reports {
-    if report.outcome is :committed(commit) { is_sent_by(report.change, commit, @sent) }
+    if report.outcome is :committed(commit) { is_sent_by(report.change, commit, @rounds.sent) }
   }
-  // A change only enters a value by a proposal of its own, and a commit accounts for all of those.
-  claim every _, entry in @sent { adds_only_own_change(entry, @sent) }
+  // A commit accounts for all of its change's proposals.
   claim every machine in @proposers {
-    every ballot, entry in @sent {
-      if is_making(machine, entry.change) { ballot.proposer == machine.running.ballot.proposer }
-    }
-  }
-  claim every report in @reports {
-    every ballot, entry in @sent {
-      if report.outcome is :committed(_) and entry.change == report.change {
-        ballot <= report.ballot
+    every slot, entry in @rounds.sent {
+      if entry.change is some(change) and is_making(machine, change) {
+        slot.ballot.proposer == machine.running.ballot.proposer
       }
     }
   }
-  // No ballot gets a second proposal, so `sent` has every accept request that ever went out.
-  claim every method {
-    every ballot, entry in old @sent { identical(@sent.get(ballot), some(entry)) }
+  claim every report in @reports {
+    every slot, entry in @rounds.sent {
+      if report.outcome is :committed(_)
+          and report.choice is some(choice)
+          and entry.change == report.change {
+        slot.ballot <= choice.slot.ballot
+      }
+    }
   }
 
 pub fn Cluster.new(name: Str, quorums: Quorums, proposer_count: Size) -> Cluster {
   Cluster {
-    setup: Setup(name, quorums),
-    quorums,
-    acceptors: Acceptors(name, quorums),
+    rounds: Rounds(name, quorums),
     proposers: List.filled_by(proposer_count, id => ProposerMachine(id, name, quorums)),
-    prepares: [],
-    had_stray: false,
-    sent: Map(),
-    reports: [],
-    begun: 0,
   }
 }
 
-pub fn Cluster.begin(edit self, id: Size, kind: Kind, save: Save) {
+// The membership may be any at all, even one that no move will ever go to.
+pub fn Cluster.make_acceptor(edit self, id: AcceptorId, membership: Membership) {
+  @rounds.make_acceptor(id, membership)
+}
+
+// Begins a change, or a move if there's a goal.
+pub fn Cluster.begin(edit self, id: Size, kind: Kind, save: Save, goal: Membership? = none) {
   require id < @proposers.size
 
-  request = @proposers[id].begin(@begun, kind, save) else return
-  @prepares.push(request.ballot())
-  @begun += 1
+  request = @proposers[id].begin(@rounds.begun, kind, goal, save) else return
+  @rounds.prepare(request.ballot())
+  @rounds.count_begun()
 }
 
 pub fn Cluster.retry(edit self, id: Size, save: Save) {
   require id < @proposers.size
 
   request = @proposers[id].retry(save) else return
-  @prepares.push(request.ballot())
+  @rounds.prepare(request.ballot())
 }
 
-// The ballot may be any at all, even one that its proposer has yet to use.
-pub fn Cluster.deliver_prepare(edit self, id: Size, ballot: Ballot, save: Save) {
-  require id < @acceptors.machines.size
+// A proposer may be handed any membership, as long as the register has just one membership 1.
+pub fn Cluster.use_membership(edit self, id: Size, membership: Membership) {
+  require id < @proposers.size, fits(membership, @rounds.first)
 
-  if not @prepares.has(ballot) { @had_stray = true }
-  @acceptors.deliver(id, Request { setup: @setup, ask: :prepare(ballot) }, save)
+  @proposers[id].use_membership(membership)
 }
 
-pub fn Cluster.deliver_accept(edit self, id: Size, ballot: Ballot, save: Save) {
-  require id < @acceptors.machines.size, @sent.has(ballot)
+pub fn Cluster.deliver_prepare(edit self, place: Place, ballot: Ballot, save: Save) {
+  require @rounds.acceptors.machines.has(place)
 
-  @acceptors.deliver(id, Request { setup: @setup, ask: :accept(@sent[ballot].proposal) }, save)
+  @rounds.deliver_prepare(place, ballot, save)
+}
+
+pub fn Cluster.deliver_accept(edit self, id: AcceptorId, slot: Slot, save: Save) {
+  require @rounds.acceptors.machines.has(Place { setup: slot.setup, id }), @rounds.sent.has(slot)
+
+  @rounds.deliver_accept(id, slot, save)
 }
 
 pub fn Cluster.deliver_reply(edit self, id: Size, at: Size, declines: Bool) {
-  require id < @proposers.size, at < @acceptors.replies.size
+  require id < @proposers.size, at < @rounds.acceptors.replies.size
 
-  reply = @acceptors.replies[at]
-  change = @proposers[id].change
-  base = base_of(@proposers[id], reply)
-  var votes = copy @proposers[id].running.votes
-  votes[reply.acceptor] = true
-
-  // If the change is in the value that it would be handed, the proposer can tell.
-  prove was_sent(base, @sent)
-  prove if base is some(found) and found.value.has(change) {
-    found.lineage.get(id) is some(round) and @proposers[id].running.attempts.has(round)
-  }
-
-  next = @proposers[id].receive(reply, declines) else return
-  match next {
-    :send(Request { ask: :accept(proposal), .. }) => {
-      // The proposal only adds this proposer's change, so its lineage is still true for the others.
-      prove has_true_lineage(proposal, @proposers[id])
-      prove @proposers[id].running.phase is :accepting(commit)
-        and proposal.lineage.get(id) is some(round)
-        and @proposers[id].running.attempts.get(round) == commit
-        and is_decided_by(proposal.value, change, commit)
-      prove if base is some(found) {
-        found.value.is_prefix_of(proposal.value)
-          and every number in proposal.value { number == change or found.value.has(number) }
-      }
-
-      prove every other, machine in @proposers {
-        if other != id { has_true_lineage(proposal, machine) }
-      } by {
-        prove not is_making(machine, change)
-        prove has_own_attempts(machine)
-        prove if base is some(found) {
-          has_true_lineage(found, machine)
-            and proposal.lineage.get(other) == found.lineage.get(other)
-        } else {
-          proposal.lineage.get(other) is none
-        }
-      }
-
-      // The ballot is new, so whatever had been sent still has been.
-      prove not @sent.has(proposal.ballot)
-      @sent[proposal.ballot] = Sent { change, proposal, promisers: votes, base: base?.ballot }
-      prove @sent[proposal.ballot].proposal.value == proposal.value
-      prove has_sent_attempts(@proposers[id], @sent)
-    }
-    :done(outcome) => {
-      @reports.push(Report {
-        change,
-        kind: @proposers[id].kind,
-        outcome,
-        begun: @begun,
-        ballot: reply.ballot,
-        voters: votes,
-      })
-    }
-    :send(_) | :moved(_) | :wait | :outbid => {}
+  if @proposers[id].running.phase is :preparing(_) {
+    @deliver_in_prepare_round(id, at, declines)
+  } else {
+    @deliver_otherwise(id, at, declines)
   }
 }
 
-// A stranger's message may say anything at all. No memory or disk changes, and no reply goes out.
-pub fn Cluster.deliver_strange_request(edit self, id: Size, request: Request<History>, save: Save) {
-  require id < @acceptors.machines.size, request.setup != @setup
+fn Cluster.deliver_in_prepare_round(edit self, id: Size, at: Size, declines: Bool) {
+  require id < @proposers.size, at < @rounds.acceptors.replies.size
+  require @proposers[id].running.phase is :preparing(_)
+
+  reply = @rounds.acceptors.replies[at]
+  base = @proposers[id].latest_with(reply)?.proposal.ballot
+  parent = parent_of(@proposers[id], base)
+  promisers = @proposers[id].votes_with(reply)
+  spec before = @proposers[id]
+  spec sent = @rounds.sent
+  spec start = before.start_with(reply)
+
+  some(:send(request)) = @proposers[id].receive(reply, declines) else return
+  (proposal, next): (Proposal<History>, Membership?) = match request.ask {
+    :prepare(ballot) => return @rounds.prepare(ballot)
+    :accept(plain) => (plain, none)
+    :accept_move(moving, destination) => (moving, destination.value)
+  }
+
+  machine = @proposers[id]
+  change = if machine.running.phase is :accepting(_) { some(machine.change) } else { none }
+  quorums = machine.running.target.quorums
+  slot = Slot { setup: request.setup, ballot: proposal.ballot }
+  entry = Sent { change, quorums, proposal, next, promisers, base, parent }
+  prove before.running.setup == reply.setup
+    and before.running.ballot == reply.ballot
+    and reply.answer.is_promise()
+  prove slot == slot_of(before) and slot == slot_of(machine)
+  prove not sent.has(slot)
+  prove if entry.parent is some(found) {
+    sent.get(found) is some(earlier) and identical(some(earlier.proposal), start)
+  } else {
+    start is none
+  }
+
+  prove entry.parent is none or start is not none
+  prove if start is some(found) {
+    has_true_lineage(found, before) and is_history(found.value, @rounds.begun)
+  }
+
+  prove if start is some(found) and found.value.has(before.change) {
+    found.lineage.get(id) is some(round) and before.running.attempts.has(round)
+  }
+
+  prove is_history(entry.proposal.value, @rounds.begun)
+  prove is_well_formed(slot, entry, @rounds.first, @rounds.begun)
+  prove is_prepared(slot, entry, @rounds.acceptors.replies)
+  prove builds_on_parent(slot, entry, @rounds.first, sent, @rounds.choices)
+  prove adds_only_own_change(entry, sent)
+  spec added = entry
+  spec promise = reply
+  @rounds.propose(slot, entry)
+  prove has_fresh_ballot(@proposers[id], @rounds.sent)
+  prove every other in @proposers { has_fresh_ballot(other, @rounds.sent) }
+  prove has_true_lineage(added.proposal, @proposers[id])
+  prove is_traceable(added, @proposers[id])
+  prove has_own_attempts(@proposers[id])
+  prove knows_sent(@proposers[id], @rounds.sent)
+  proof attempts_are_sent(before, promise, @proposers[id], slot, sent, @rounds.sent)
+  prove every _, earlier in sent { has_true_lineage(earlier.proposal, @proposers[id]) }
+  prove every _, earlier in sent { is_traceable(earlier, @proposers[id]) }
+  prove every other, rival in @proposers {
+    if other != id {
+      has_true_lineage(added.proposal, rival) and is_traceable(added, rival)
+    }
+  } by {
+    prove not is_making(rival, before.change) and has_own_attempts(rival)
+    if added.parent is some(found) {
+      prove has_true_lineage(sent[found].proposal, rival) and is_traceable(sent[found], rival)
+    }
+
+    rival_is_unharmed(before, promise, @proposers[id], added, rival)
+  }
+}
+
+fn Cluster.deliver_otherwise(edit self, id: Size, at: Size, declines: Bool) {
+  require id < @proposers.size, at < @rounds.acceptors.replies.size
+  require @proposers[id].running.phase is not :preparing(_)
+
+  reply = @rounds.acceptors.replies[at]
+  voters = @proposers[id].votes_with(reply)
+  goal = @proposers[id].running.goal
+  next = @proposers[id].receive(reply, declines) else return
+  if next is :wait | :outbid { return }
+
+  choice = @rounds.choose(Slot { setup: reply.setup, ballot: reply.ballot }, voters)
+  if next is :send(request) { @rounds.prepare(request.ballot()) }
+  if next is :moved(told) | :done(:move_committed(told) | :lost(told)) { @arrivals.push(told) }
+  if next is :done(outcome) {
+    ProposerMachine { change, kind, .. } = @proposers[id]
+    @reports.push(Report { change, kind, goal, outcome, begun: @rounds.begun, choice })
+  }
+}
+
+// A stranger's message may say anything at all, and so may one of another membership. No memory or
+// disk changes, and no reply goes out.
+pub fn Cluster.deliver_strange_request(
+  edit self,
+  place: Place,
+  request: Request<History>,
+  save: Save,
+) {
+  require @rounds.acceptors.machines.has(place), request.setup != place.setup
   claim identical(self, old self)
 
-  @acceptors.deliver(id, request, save)
+  @rounds.deliver_strange_request(place, request, save)
 }
 
 pub fn Cluster.deliver_strange_reply(edit self, id: Size, reply: Reply<History>, declines: Bool) {
-  require id < @proposers.size, reply.setup != @setup
+  require id < @proposers.size, reply.setup != @proposers[id].running.setup
   claim identical(self, old self)
 
   _ = @proposers[id].receive(reply, declines)
@@ -253,33 +284,26 @@ pub fn Cluster.deliver_strange_reply(edit self, id: Size, reply: Reply<History>,
 pub fn Cluster.give_up(edit self, id: Size) {
   require id < @proposers.size
 
+  goal = @proposers[id].running.goal
   outcome = @proposers[id].give_up() else return
-  @reports.push(Report {
-    change: @proposers[id].change,
-    kind: @proposers[id].kind,
-    outcome,
-    begun: @begun,
-    ballot: @proposers[id].running.ballot,
-    voters: [],
-  })
+  ProposerMachine { change, kind, .. } = @proposers[id]
+  @reports.push(Report { change, kind, goal, outcome, begun: @rounds.begun, choice: none })
 }
 
-pub fn Cluster.crash_acceptor(edit self, id: Size, version: Int) {
-  require id < @acceptors.machines.size
+pub fn Cluster.crash_acceptor(edit self, place: Place, version: Int) {
+  require @rounds.acceptors.machines.has(place)
 
-  @acceptors.crash(id, version)
+  @rounds.crash_acceptor(place, version)
 }
 
-pub fn Cluster.crash_proposer(edit self, id: Size, version: Int) {
-  require id < @proposers.size
+// It may restart on any membership, whichever it was on.
+pub fn Cluster.crash_proposer(edit self, id: Size, version: Int, membership: Membership) {
+  require id < @proposers.size, fits(membership, @rounds.first)
 
-  @proposers[id].crash(version)
+  @proposers[id].crash(version, membership)
 }
 
-// The latest proposal that the promises reported, counting this reply.
-fn base_of(machine: ProposerMachine, reply: Reply<History>) -> Proposal<History>? {
-  :preparing(found) = machine.running.phase else return none
-  known = found?.proposal
-  :promised(some(reported)) = reply.answer else return known
-  if known is some(first) and first.ballot >= reported.ballot { known } else { reported }
+fn parent_of(machine: ProposerMachine, base: Ballot?) -> Slot? {
+  if base is some(ballot) { return Slot { setup: machine.running.setup, ballot } }
+  Slot { setup: machine.left, ballot: try machine.running.cargo?.ballot }
 }

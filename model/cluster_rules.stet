@@ -2,86 +2,29 @@
 
 part of cluster
 
-spec fn was_sent(proposal: Proposal<History>?, sent: Map<Ballot, Sent>) -> Bool {
-  if proposal is some(found) {
-    sent.get(found.ballot) is some(entry) and identical(entry.proposal, found)
-  } else {
-    true
-  }
+spec fn slot_of(machine: ProposerMachine) -> Slot {
+  Slot { setup: machine.running.setup, ballot: machine.running.ballot }
 }
 
-spec fn holds_sent(machine: AcceptorMachine, sent: Map<Ballot, Sent>) -> Bool {
-  machine.holds_only(proposal => was_sent(proposal, sent))
-}
-
-spec fn reports_sent(reply: Reply<History>, sent: Map<Ballot, Sent>) -> Bool {
-  if reply.answer is :promised(reported) { was_sent(reported, sent) } else { true }
-}
-
-// Whether this acceptor promised this ballot, and reported nothing later than `base`.
-spec fn has_promised(replies: [Reply<History>], id: Int, ballot: Ballot, base: Ballot?) -> Bool {
-  any reply in replies {
-    reply.acceptor == id
-      and reply.ballot == ballot
-      and reply.answer is :promised(reported)
-      and reaches(base, ballot_of(reported))
-  }
-}
-
-spec fn has_accepted(replies: [Reply<History>], id: Int, ballot: Ballot) -> Bool {
-  any reply in replies {
-    reply.acceptor == id and reply.ballot == ballot and reply.answer is :accepted
-  }
-}
-
-spec fn all_promised(
-  votes: [Bool],
-  replies: [Reply<History>],
-  ballot: Ballot,
-  base: Ballot?,
-) -> Bool {
-  every id, vote in votes {
-    if vote { has_promised(replies, id, ballot, base) }
-  }
-}
-
-spec fn all_accepted(votes: [Bool], replies: [Reply<History>], ballot: Ballot) -> Bool {
-  every id, vote in votes {
-    if vote { has_accepted(replies, id, ballot) }
-  }
-}
-
-spec fn is_prepared(
-  ballot: Ballot,
-  entry: Sent,
-  quorums: Quorums,
-  replies: [Reply<History>],
-) -> Bool {
-  entry.promisers.size == quorums.acceptor_count
-    and quorums.is_prepare_quorum(entry.promisers)
-    and all_promised(entry.promisers, replies, ballot, entry.base)
-}
-
-spec fn builds_on_base(ballot: Ballot, entry: Sent, sent: Map<Ballot, Sent>) -> Bool {
-  entry.proposal.ballot == ballot
-    and if entry.base is some(base) {
-      base < ballot
-        and sent.get(base) is some(earlier)
-        and earlier.proposal.value.is_prefix_of(entry.proposal.value)
-    } else {
-      true
+// Whether a proposer has sent nothing with its later rounds, and has yet to use its ballot wherever
+// it may go on to propose with it.
+spec fn has_fresh_ballot(machine: ProposerMachine, sent: Map<Slot, Sent>) -> Bool {
+  proposer = machine.running
+  every slot, _ in sent {
+    if slot.ballot.proposer == proposer.ballot.proposer
+        and slot.ballot.round >= machine.storage.durable {
+      slot.ballot.round == machine.storage.durable and match proposer.phase {
+        :preparing(_) => proposer.cargo is not none and slot.setup.number < proposer.target.number
+        :leaving(_, _) => slot.setup.number <= proposer.target.number
+        :idle | :paused | :accepting(_) | :arriving => true
+      }
     }
-}
-
-// Whether a proposer has sent nothing with its later rounds, nor with one that it's preparing.
-spec fn has_fresh_ballot(machine: ProposerMachine, sent: Map<Ballot, Sent>) -> Bool {
-  every ballot, _ in sent {
-    if ballot.proposer == machine.running.ballot.proposer { has_used(machine, ballot.round) }
   }
 }
 
+// Whether it's too late for a proposer to compute a value in this round.
 spec fn has_used(machine: ProposerMachine, round: Int) -> Bool {
-  if machine.running.phase is :preparing(_) {
+  if machine.running.phase is :preparing(_) | :leaving(_, _) {
     round < machine.storage.durable
   } else {
     round <= machine.storage.durable
@@ -89,49 +32,58 @@ spec fn has_used(machine: ProposerMachine, round: Int) -> Bool {
 }
 
 spec fn has_true_votes(machine: ProposerMachine, replies: [Reply<History>]) -> Bool {
+  votes = machine.running.votes
+  match machine.running.phase {
+    :idle | :paused => true
+    :preparing(latest) => all_promised(votes, replies, slot_of(machine), latest?.proposal.ballot)
+    :accepting(_) | :leaving(_, _) | :arriving => all_accepted(votes, replies, slot_of(machine))
+  }
+}
+
+spec fn knows_sent(machine: ProposerMachine, sent: Map<Slot, Sent>) -> Bool {
   proposer = machine.running
   match proposer.phase {
-    :idle | :paused | :leaving(_, _) | :arriving => true
-    :preparing(latest) =>
-      all_promised(proposer.votes, replies, proposer.ballot, ballot_of(latest?.proposal))
-    :accepting(_) => all_accepted(proposer.votes, replies, proposer.ballot)
+    :idle | :paused | :preparing(none) => true
+    :preparing(some(latest)) => was_sent(proposer.setup, latest.proposal, latest.next?.value, sent)
+      and proposer.ballot >= latest.proposal.ballot
+    :accepting(commit) => is_part_of(machine.change, commit, slot_of(machine), sent)
+    :leaving(proposal, next) =>
+      proposal.ballot == proposer.ballot and was_sent(proposer.setup, proposal, next, sent)
+    :arriving => sent.has(slot_of(machine))
   }
 }
 
-spec fn knows_sent(machine: ProposerMachine, sent: Map<Ballot, Sent>) -> Bool {
-  match machine.running.phase {
-    :idle | :paused | :leaving(_, _) | :arriving => true
-    :preparing(latest) => was_sent(latest?.proposal, sent)
-      and reaches(machine.running.ballot, ballot_of(latest?.proposal))
-    :accepting(commit) => is_part_of(machine.change, commit, machine.running.ballot, sent)
-  }
+// Whether what a proposer is taking to its target is a move to there that a quorum has accepted.
+spec fn has_chosen_cargo(
+  machine: ProposerMachine,
+  sent: Map<Slot, Sent>,
+  choices: [Choice],
+) -> Bool {
+  some(cargo) = machine.running.cargo else return true
+  was_sent(machine.left, cargo, machine.running.target, sent)
+    and cargo.ballot <= machine.running.ballot
+    and any choice in choices {
+      choice.slot == Slot { setup: machine.left, ballot: cargo.ballot }
+    }
 }
 
-spec fn is_chosen(report: Report, quorums: Quorums, replies: [Reply<History>]) -> Bool {
-  if report.outcome is :committed(_) {
-    report.voters.size == quorums.acceptor_count
-      and quorums.is_accept_quorum(report.voters)
-      and all_accepted(report.voters, replies, report.ballot)
-  } else {
-    true
-  }
-}
-
-spec fn is_backed(report: Report, sent: Map<Ballot, Sent>) -> Bool {
-  if report.outcome is :committed(commit) {
-    is_part_of(report.change, commit, report.ballot, sent)
-  } else {
-    true
-  }
+spec fn is_backed(report: Report, sent: Map<Slot, Sent>, choices: [Choice]) -> Bool {
+  :committed(commit) = report.outcome else return true
+  report.choice is some(choice)
+    and choices.has(choice)
+    and choice.begun == report.begun
+    and is_part_of(report.change, commit, choice.slot, sent)
 }
 
 spec fn is_part_of(
   change: Int,
   commit: Commit<History>,
-  ballot: Ballot,
-  sent: Map<Ballot, Sent>,
+  slot: Slot,
+  sent: Map<Slot, Sent>,
 ) -> Bool {
-  sent.get(ballot) is some(entry) and is_decided_by(entry.proposal.value, change, commit)
+  sent.get(slot) is some(entry)
+    and entry.next is none
+    and is_decided_by(entry.proposal.value, change, commit)
 }
 
 // Whether a value builds on this commit, and only has the change if the commit does.
@@ -155,21 +107,6 @@ spec fn has_true_lineage(proposal: Proposal<History>, machine: ProposerMachine) 
 
 spec fn is_making(machine: ProposerMachine, change: Int) -> Bool {
   machine.running.is_busy() and machine.change == change
-}
-
-// Whether a value is made of changes that have begun, with none of them twice.
-spec fn is_history(value: History, begun: Int) -> Bool {
-  value.all_distinct(change => change) and every change in value { change < begun }
-}
-
-// Whether a change of this number and kind computes this commit, from a value that it isn't in yet.
-spec fn computes(change: Int, kind: Kind, commit: Commit<History>) -> Bool {
-  not commit.before.has(change)
-    and if kind.alters(commit.before) {
-      commit.after == commit.before + [change]
-    } else {
-      commit.after == commit.before
-    }
 }
 
 spec fn has_own_attempts(machine: ProposerMachine) -> Bool {
@@ -197,11 +134,17 @@ spec fn is_traceable(entry: Sent, machine: ProposerMachine) -> Bool {
   }
 }
 
-spec fn is_own_commit(report: Report) -> Bool {
-  if report.outcome is :committed(commit) {
-    computes(report.change, report.kind, commit) and is_history(commit.after, report.begun)
-  } else {
-    true
+spec fn is_own_outcome(report: Report, arrivals: [Membership]) -> Bool {
+  match report.outcome {
+    :committed(commit) => report.goal is none
+      and computes(report.change, report.kind, commit)
+      and is_history(commit.after, report.begun)
+    :move_committed(reached) => arrivals.has(reached) and report.goal == reached
+    :lost(winner) => arrivals.has(winner)
+      and report.goal is some(goal)
+      and goal != winner
+      and goal.number == winner.number
+    :unapplied | :uncertain => true
   }
 }
 
@@ -213,44 +156,31 @@ spec fn has_saved_prepares(machine: ProposerMachine, prepares: [Ballot]) -> Bool
   }
 }
 
-// Whether this is a report of a commit, and was made before that change began.
-spec fn committed_before(report: Report, change: Int) -> Bool {
-  report.outcome is :committed(_) and report.begun <= change
-}
-
-// If a commit came before this proposer's change, its voters promise this proposer no lower ballot.
+// If a choice came before this proposer's change, its voters promise this proposer no lower ballot.
 spec fn has_fresh_promises(
   machine: ProposerMachine,
-  report: Report,
+  choice: Choice,
   replies: [Reply<History>],
 ) -> Bool {
   every reply in replies {
     if machine.running.is_busy()
-        and committed_before(report, machine.change)
-        and reply.answer is :promised(_)
+        and choice.begun <= machine.change
+        and reply.answer.is_promise()
+        and reply.setup == choice.slot.setup
         and reply.ballot == machine.running.ballot
-        and report.voters.get(reply.acceptor) is some(true) {
-      report.ballot <= reply.ballot
+        and choice.voters.get(reply.acceptor) is some(true) {
+      choice.slot.ballot <= reply.ballot
     }
   }
 }
 
-// The same, of the promises behind a proposal that has been sent.
-spec fn had_fresh_promises(ballot: Ballot, entry: Sent, report: Report) -> Bool {
-  every id, vote in entry.promisers {
-    if committed_before(report, entry.change) and vote and report.voters.get(id) is some(true) {
-      report.ballot <= ballot
-    }
-  }
-}
-
-spec fn is_sent_by(change: Int, commit: Commit<History>, sent: Map<Ballot, Sent>) -> Bool {
+spec fn is_sent_by(change: Int, commit: Commit<History>, sent: Map<Slot, Sent>) -> Bool {
   any _, entry in sent {
     entry.change == change and entry.proposal.value == commit.after
   }
 }
 
-spec fn has_sent_attempts(machine: ProposerMachine, sent: Map<Ballot, Sent>) -> Bool {
+spec fn has_sent_attempts(machine: ProposerMachine, sent: Map<Slot, Sent>) -> Bool {
   (every _, commit in machine.running.attempts { is_sent_by(machine.change, commit, sent) })
     and if machine.running.phase is :accepting(commit) {
       is_sent_by(machine.change, commit, sent)
@@ -259,29 +189,60 @@ spec fn has_sent_attempts(machine: ProposerMachine, sent: Map<Ballot, Sent>) -> 
     }
 }
 
-spec fn adds_only_own_change(entry: Sent, sent: Map<Ballot, Sent>) -> Bool {
-  every change in entry.proposal.value {
-    change == entry.change
-      or (entry.base is some(base)
-        and sent.get(base) is some(earlier)
-        and earlier.proposal.value.has(change))
-  }
+// A proposer's only new attempt is the one in its new proposal.
+proof fn attempts_are_sent(
+  before: ProposerMachine,
+  reply: Reply<History>,
+  after: ProposerMachine,
+  slot: Slot,
+  earlier: Map<Slot, Sent>,
+  sent: Map<Slot, Sent>,
+) {
+  require has_sent_attempts(before, earlier), after.change == before.change
+  require every known, entry in earlier { identical(sent.get(known), some(entry)) }
+  require sent.has(slot), proposes(before, reply, sent[slot].proposal, sent[slot].next, after)
+  require after.running.phase is not :accepting(_) or sent[slot].change == before.change
+  claim has_sent_attempts(after, sent)
+
+  prove every _, commit in before.running.attempts { is_sent_by(before.change, commit, sent) }
 }
 
-// The heart of Paxos: once a quorum has accepted a ballot, every later proposal builds on its
-// value.
-proof fn later_builds_on(cluster: Cluster, chosen: Report, later: Ballot) {
-  require cluster.reports.has(chosen), chosen.outcome is :committed(_)
-  require cluster.sent.has(chosen.ballot), cluster.sent.has(later), later >= chosen.ballot
-  claim cluster.sent[chosen.ballot].proposal.value.is_prefix_of(cluster.sent[later].proposal.value)
-  decreases (later.round, later.proposer)
+// A proposal only adds its own proposer's change, so its lineage is still true for the others.
+proof fn rival_is_unharmed(
+  before: ProposerMachine,
+  reply: Reply<History>,
+  after: ProposerMachine,
+  entry: Sent,
+  rival: ProposerMachine,
+) {
+  require proposes(before, reply, entry.proposal, entry.next, after)
+  require entry.change is none or entry.change == before.change
+  require rival.running.ballot.proposer != before.running.ballot.proposer
+  require not is_making(rival, before.change)
+  require if before.start_with(reply) is some(start) {
+    has_true_lineage(start, rival)
+      and if is_making(rival, rival.change) and start.value.has(rival.change) {
+        start.lineage.get(rival.running.ballot.proposer) is some(round)
+          and rival.running.attempts.has(round)
+      } else {
+        true
+      }
+  } else {
+    true
+  }
 
-  if later != chosen.ballot {
-    // An acceptor in both quorums reported the chosen ballot, or a later one.
-    entry = cluster.sent[later]
-    quorums_overlap(cluster.quorums, entry.promisers, chosen.voters)
-    prove reaches(entry.base, chosen.ballot)
-    if entry.base is some(base) { later_builds_on(cluster, chosen, base) }
+  claim has_true_lineage(entry.proposal, rival) and is_traceable(entry, rival)
+
+  other = rival.running.ballot.proposer
+  prove if before.start_with(reply) is some(start) {
+    start.value.is_prefix_of(entry.proposal.value)
+      and entry.proposal.lineage.get(other) == start.lineage.get(other)
+      and every number in entry.proposal.value {
+        number == before.change or start.value.has(number)
+      }
+  } else {
+    entry.proposal.lineage.get(other) is none
+      and every number in entry.proposal.value { number == before.change }
   }
 }
 
@@ -291,11 +252,14 @@ pub proof fn commits_are_in_line(cluster: Cluster, first: Report, second: Report
     a.after.is_prefix_of(b.after) or b.after.is_prefix_of(a.after)
   }
 
-  if first.outcome is :committed(_) and second.outcome is :committed(_) {
-    if first.ballot <= second.ballot {
-      later_builds_on(cluster, first, second.ballot)
+  if first.outcome is :committed(_)
+      and second.outcome is :committed(_)
+      and first.choice is some(x)
+      and second.choice is some(y) {
+    if is_at_or_after(y.slot, x.slot) {
+      later_builds_on(cluster.rounds, x, y.slot)
     } else {
-      later_builds_on(cluster, second, first.ballot)
+      later_builds_on(cluster.rounds, y, x.slot)
     }
   }
 }
@@ -303,33 +267,40 @@ pub proof fn commits_are_in_line(cluster: Cluster, first: Report, second: Report
 // This doesn't rest on the second change adding its number, so it holds of a read too.
 pub proof fn later_commit_builds_on(cluster: Cluster, first: Report, second: Report) {
   require cluster.reports.has(first), cluster.reports.has(second), second.change >= first.begun
-  require not cluster.had_stray
+  require not cluster.rounds.had_stray
   claim if first.outcome is :committed(a) and second.outcome is :committed(b) {
     a.after.is_prefix_of(b.after)
   }
 
-  if first.outcome is :committed(a) {
-    prove every ballot, entry in cluster.sent {
+  if first.outcome is :committed(a) and first.choice is some(chosen) {
+    prove every slot, entry in cluster.rounds.sent {
       if entry.change == second.change { a.after.is_prefix_of(entry.proposal.value) }
     } by {
-      quorums_overlap(cluster.quorums, entry.promisers, first.voters)
-      later_builds_on(cluster, first, ballot)
+      new_changes_come_later(cluster.rounds, chosen, slot)
+      later_builds_on(cluster.rounds, chosen, slot)
     }
   }
 }
 
 // If a change commits without altering the value, no later proposal has it either.
-proof fn stays_out(cluster: Cluster, chosen: Report, later: Ballot) {
-  require cluster.reports.has(chosen), cluster.sent.has(later), later >= chosen.ballot
-  require chosen.outcome is :committed(commit) and not commit.after.has(chosen.change)
-  claim not cluster.sent[later].proposal.value.has(chosen.change)
-  decreases (later.round, later.proposer)
+proof fn stays_out(cluster: Cluster, report: Report, chosen: Choice, later: Slot) {
+  require cluster.reports.has(report), report.choice == chosen
+  require cluster.rounds.sent.has(later), is_at_or_after(later, chosen.slot)
+  require report.outcome is :committed(commit) and not commit.after.has(report.change)
+  claim not cluster.rounds.sent[later].proposal.value.has(report.change)
+  decreases (later.setup.number, later.ballot.round, later.ballot.proposer)
 
-  if later != chosen.ballot {
-    entry = cluster.sent[later]
-    quorums_overlap(cluster.quorums, entry.promisers, chosen.voters)
-    prove reaches(entry.base, chosen.ballot)
-    if entry.base is some(base) { stays_out(cluster, chosen, base) }
+  if later != chosen.slot {
+    parent_is_later(cluster.rounds, chosen, later)
+    if later.setup.number > chosen.slot.setup.number {
+      ballots_rise(cluster.rounds, chosen.slot, later)
+    } else {
+      numbers_are_unique(cluster.rounds, chosen.slot, later)
+    }
+
+    if cluster.rounds.sent[later].parent is some(parent) {
+      stays_out(cluster, report, chosen, parent)
+    }
   }
 }
 
@@ -338,11 +309,11 @@ pub proof fn stays_out_of_commit(cluster: Cluster, first: Report, second: Report
   require first.outcome is :committed(a) and not a.after.has(first.change)
   claim if second.outcome is :committed(b) { not b.after.has(first.change) }
 
-  if second.outcome is :committed(_) {
-    if first.ballot <= second.ballot {
-      stays_out(cluster, first, second.ballot)
+  if second.outcome is :committed(_) and first.choice is some(x) and second.choice is some(y) {
+    if is_at_or_after(y.slot, x.slot) {
+      stays_out(cluster, first, x, y.slot)
     } else {
-      later_builds_on(cluster, second, first.ballot)
+      later_builds_on(cluster.rounds, y, x.slot)
     }
   }
 }
