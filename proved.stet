@@ -1,17 +1,23 @@
 // The register's rules, proved of every state that a whole cluster can reach. The cluster runs the
 // real acceptors and proposers. Changes are numbered as they begin. Each adds its number to the
 // list that it's handed, unless it's a read or a compare-and-set that doesn't match. So a value
-// shows exactly which changes altered it.
+// shows exactly which changes altered it. The register may move at any time, and as often as it
+// likes.
 //
 // This file has no `pub module` line, so the package's users can't import it.
 
 import bytes
 import json
 import ./checksum
+import ./model/acceptors { Place }
 import ./model/cluster {
-  Cluster, Report, commits_are_in_line, later_commit_builds_on, stays_out_of_commit,
+  Cluster, Report, commits_are_in_line, is_enough, later_commit_builds_on, stays_out_of_commit,
 }
 import ./model/machines { History }
+import ./model/rounds {
+  Slot, comes_from_a_move, is_setup_of, numbers_are_unique, voter_keeps_value,
+}
+import ./quorums { quorums_overlap }
 import ./register { Acceptor, AcceptorId, Membership, Quorums, Reply, Request, Round, Setup }
 import ./storage { membership_from_json, membership_to_json, round_from_json, round_to_json }
 
@@ -74,6 +80,122 @@ pub proof fn unapplied_changes_leave_no_trace(cluster: Cluster, report: Report) 
 
   claim every other in cluster.reports {
     if other.outcome is :committed(commit) { not commit.after.has(report.change) }
+  }
+}
+
+// No two memberships with the same number both commit a change.
+pub proof fn one_membership_commits(cluster: Cluster, first: Report, second: Report) {
+  require cluster.reports.has(first), first.outcome is :committed(_)
+  require cluster.reports.has(second), second.outcome is :committed(_)
+  claim first.choice is some(a)
+    and second.choice is some(b)
+    and (a.slot.setup.number != b.slot.setup.number or a.slot.setup == b.slot.setup)
+
+  if first.choice is some(a)
+      and second.choice is some(b)
+      and a.slot.setup.number == b.slot.setup.number {
+    numbers_are_unique(cluster.rounds, a.slot, b.slot)
+  }
+}
+
+// Users are only ever told of one membership with each number, whether by `moved`, by a move that
+// commits, or by one that's lost.
+pub proof fn one_move_leaves(cluster: Cluster, first: Membership, second: Membership) {
+  require cluster.arrivals.has(first), cluster.arrivals.has(second), first.number == second.number
+  claim first == second
+
+  if cluster.rounds.choices.first_where(choice => is_setup_of(choice.slot.setup, first)) is some(a)
+      and cluster.rounds.choices.first_where(choice => is_setup_of(choice.slot.setup, second))
+        is some(b) {
+    numbers_are_unique(cluster.rounds, a.slot, b.slot)
+  }
+}
+
+// A move commits in the membership that was asked for. One that's lost gives a rival with the same
+// number, and nothing is ever proposed in its own.
+pub proof fn moves_end_truly(cluster: Cluster, report: Report, slot: Slot) {
+  require cluster.reports.has(report)
+  claim if report.outcome is :move_committed(reached) {
+    report.goal == reached and cluster.arrivals.has(reached)
+  }
+
+  claim if report.outcome is :lost(winner) {
+    cluster.arrivals.has(winner)
+      and report.goal is some(goal)
+      and goal.number == winner.number
+      and not (cluster.rounds.sent.has(slot) and is_setup_of(slot.setup, goal))
+  }
+
+  if report.outcome is :lost(winner)
+      and cluster.rounds.sent.has(slot)
+      and slot.setup.number == winner.number
+      and cluster.rounds.choices.first_where(choice => is_setup_of(choice.slot.setup, winner))
+        is some(won) {
+    numbers_are_unique(cluster.rounds, slot, won.slot)
+  }
+}
+
+// Once a user has been told of a membership, as when its move commits, erasing the earlier ones
+// loses nothing. Each of its prepare quorums has an acceptor that holds any change that they
+// commit.
+pub proof fn erasing_loses_nothing(
+  cluster: Cluster,
+  reached: Membership,
+  report: Report,
+  quorum: [Bool],
+) {
+  require cluster.arrivals.has(reached), cluster.reports.has(report)
+  require report.choice is some(choice) and choice.slot.setup.number < reached.number
+  require quorum.size == reached.quorums.acceptor_count, reached.quorums.is_prepare_quorum(quorum)
+  claim if report.outcome is :committed(commit) {
+    any place, machine in cluster.rounds.acceptors.machines {
+      is_setup_of(place.setup, reached)
+        and quorum.get(place.id) is some(true)
+        and machine.holds(commit.after)
+    }
+  }
+
+  if report.outcome is :committed(commit)
+      and report.choice is some(chosen)
+      and cluster.rounds.choices.first_where(found => is_setup_of(found.slot.setup, reached))
+        is some(arrival) {
+    quorums_overlap(reached.quorums, quorum, arrival.voters)
+    prove every id in 0..quorum.size {
+      if arrival.voters[id] {
+        cluster.rounds.acceptors.machines.get(Place { setup: arrival.slot.setup, id })
+            is some(machine)
+          and machine.holds(commit.after)
+      }
+    } by {
+      voter_keeps_value(cluster.rounds, chosen, arrival, id)
+    }
+  }
+}
+
+// Nothing is proposed in a later membership, and so nothing commits there, unless a quorum of the
+// one before has accepted a move to it. Then it builds on that move's value.
+pub proof fn only_a_move_brings_the_register(cluster: Cluster, slot: Slot) {
+  require cluster.rounds.sent.has(slot), slot.setup.number > 1
+  claim any choice in cluster.rounds.choices {
+    cluster.rounds.sent.get(choice.slot) is some(move)
+      and move.next is some(next)
+      and is_setup_of(slot.setup, next)
+      and choice.slot.setup.number + 1 == slot.setup.number
+      and move.proposal.value.is_prefix_of(cluster.rounds.sent[slot].proposal.value)
+  }
+
+  comes_from_a_move(cluster.rounds, slot)
+}
+
+// No move is proposed until enough of its new acceptors have answered to make both of their
+// quorums.
+pub proof fn moves_wait_for_answers(cluster: Cluster) {
+  claim every _, entry in cluster.rounds.sent {
+    if entry.next is some(next) {
+      any probe in cluster.probes {
+        probe.membership == next and is_enough(probe, cluster.rounds.acceptors.replies)
+      }
+    }
   }
 }
 

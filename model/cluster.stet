@@ -30,6 +30,9 @@ pub data Report {
   choice: Choice?,
 }
 
+// The acceptors of a new membership that had answered when a move went on to its second step.
+pub data Probe { membership: Membership, answered: List<Bool> }
+
 pub type Cluster {
   pub readonly rounds: Rounds,
   proposers: List<ProposerMachine>,
@@ -37,6 +40,7 @@ pub type Cluster {
   // Each membership that a user has been told holds the register, by `moved` or by a move's
   // outcome.
   pub readonly arrivals: List<Membership> = [],
+  pub readonly probes: List<Probe> = [],
 }
   // What each proposer believes is true.
   claim every id, machine in @proposers {
@@ -78,6 +82,16 @@ pub type Cluster {
   claim every report in @reports { is_backed(report, @rounds.sent, @rounds.choices) }
   claim every membership in @arrivals {
     any choice in @rounds.choices { is_setup_of(choice.slot.setup, membership) }
+  }
+  // A move is only proposed once enough of its new acceptors have answered.
+  claim every probe in @probes { is_enough(probe, @rounds.acceptors.replies) }
+  claim every machine in @proposers {
+    if machine.running.goal is some(goal) and machine.running.phase is :preparing(_) {
+      machine.running.target.number == goal.number or was_probed(goal, @probes)
+    }
+  }
+  claim every _, entry in @rounds.sent {
+    if entry.next is some(next) { was_probed(next, @probes) }
   }
   // Without strays, a change's promises were all made after it began.
   claim every machine in @proposers { has_saved_prepares(machine, @rounds.prepares) }
@@ -174,22 +188,25 @@ fn Cluster.deliver_in_prepare_round(edit self, id: Size, at: Size, declines: Boo
   base = @proposers[id].latest_with(reply)?.proposal.ballot
   parent = parent_of(@proposers[id], base)
   promisers = @proposers[id].votes_with(reply)
+  target = @proposers[id].running.target
   spec before = @proposers[id]
   spec sent = @rounds.sent
   spec start = before.start_with(reply)
 
   some(:send(request)) = @proposers[id].receive(reply, declines) else return
   (proposal, next): (Proposal<History>, Membership?) = match request.ask {
-    :prepare(ballot) => return @rounds.prepare(ballot)
+    :prepare(ballot) => {
+      @probes.push(Probe { membership: target, answered: promisers })
+      return @rounds.prepare(ballot)
+    }
     :accept(plain) => (plain, none)
     :accept_move(moving, destination) => (moving, destination.value)
   }
 
   machine = @proposers[id]
   change = if machine.running.phase is :accepting(_) { some(machine.change) } else { none }
-  quorums = machine.running.target.quorums
   slot = Slot { setup: request.setup, ballot: proposal.ballot }
-  entry = Sent { change, quorums, proposal, next, promisers, base, parent }
+  entry = Sent { change, quorums: target.quorums, proposal, next, promisers, base, parent }
   prove before.running.setup == reply.setup
     and before.running.ballot == reply.ballot
     and reply.answer.is_promise()

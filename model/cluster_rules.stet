@@ -148,6 +148,25 @@ spec fn is_own_outcome(report: Report, arrivals: [Membership]) -> Bool {
   }
 }
 
+// Whether these acceptors have all answered, and make both of their membership's quorums.
+pub spec fn is_enough(probe: Probe, replies: [Reply<History>]) -> Bool {
+  quorums = probe.membership.quorums
+  probe.answered.size == quorums.acceptor_count
+    and quorums.is_prepare_quorum(probe.answered)
+    and quorums.is_accept_quorum(probe.answered)
+    and every id, has_answered in probe.answered {
+      if has_answered {
+        any reply in replies {
+          is_setup_of(reply.setup, probe.membership) and reply.acceptor == id
+        }
+      }
+    }
+}
+
+spec fn was_probed(membership: Membership, probes: [Probe]) -> Bool {
+  any probe in probes { probe.membership == membership }
+}
+
 spec fn has_saved_prepares(machine: ProposerMachine, prepares: [Ballot]) -> Bool {
   every ballot in prepares {
     if ballot.proposer == machine.running.ballot.proposer {

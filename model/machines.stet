@@ -75,6 +75,11 @@ pub spec fn AcceptorMachine.is_always(self, passes: fn(Acceptor<History>) -> Boo
     and every version in @storage.doubtful { passes(version) }
 }
 
+// Whether it has a value that's built on this one, and will after any restart.
+pub spec fn AcceptorMachine.holds(self, value: History) -> Bool {
+  @is_always(acceptor => acceptor.accepted is some(proposal) and value.is_prefix_of(proposal.value))
+}
+
 pub type ProposerMachine {
   pub readonly running: Proposer<History>,
   pub readonly storage: Storage<Round>,
@@ -142,17 +147,20 @@ pub fn ProposerMachine.receive(edit self, reply: Reply<History>, declines: Bool)
   claim identical(@storage, old @storage) and @first == old @first
   claim @change == old @change and @kind == old @kind and @running.ballot == old @running.ballot
   claim if old @running.phase is :preparing(_) {
-    @left == old @left and identical(@running.cargo, old @running.cargo) and match result {
-      none | some(:wait | :outbid) => goes_on_preparing(old self, reply, self)
-      some(:send(request)) => match request.ask {
-        :prepare(_) => @running.cargo is none and prepares_again(old self, request, self)
-        :accept(proposal) =>
-          request.setup == @running.setup and proposes(old self, reply, proposal, none, self)
-        :accept_move(proposal, next) =>
-          request.setup == @running.setup and proposes(old self, reply, proposal, next.value, self)
+    @left == old @left
+      and @running.goal == old @running.goal
+      and identical(@running.cargo, old @running.cargo)
+      and match result {
+        none | some(:wait | :outbid) => goes_on_preparing(old self, reply, self)
+        some(:send(request)) => match request.ask {
+          :prepare(_) => @running.cargo is none and prepares_again(old self, reply, request, self)
+          :accept(proposal) =>
+            request.setup == @running.setup and proposes(old self, reply, proposal, none, self)
+          :accept_move(proposal, next) => request.setup == @running.setup
+            and proposes(old self, reply, proposal, next.value, self)
+        }
+        some(:moved(_) | :done(_)) => false
       }
-      some(:moved(_) | :done(_)) => false
-    }
   } else if result is some(:send(request)) {
     request.ask is :prepare(_)
   }
@@ -249,11 +257,16 @@ spec fn goes_on_preparing(
 
 spec fn prepares_again(
   before: ProposerMachine,
+  reply: Reply<History>,
   request: Request<History>,
   after: ProposerMachine,
 ) -> Bool {
   request.ask is :prepare(ballot)
     and ballot == before.running.ballot
+    and is_promise_to(before, reply)
+    and before.running.goal == before.running.target
+    and before.running.target.quorums.is_prepare_quorum(before.votes_with(reply))
+    and before.running.target.quorums.is_accept_quorum(before.votes_with(reply))
     and after.running.phase is :preparing(none)
     and not after.running.votes.has(true)
     and identical(after.running.attempts, before.running.attempts)
@@ -274,7 +287,11 @@ pub spec fn proposes(
     and not after.running.votes.has(true)
     and proposal.ballot == before.running.ballot
     and (start is not none or before.running.setup == before.first)
-    and (if before.latest_with(reply)?.next is some(found) { next == found.value } else { true })
+    and (if before.latest_with(reply)?.next is some(found) {
+      next == found.value
+    } else {
+      next is none or next == before.running.goal
+    })
     and (if next is some(found) { found.number == before.running.setup.number + 1 } else { true })
     and match after.running.phase {
       :accepting(commit) => next is none and applies(before, start, proposal, commit, after)
@@ -359,6 +376,11 @@ spec fn is_on_course(proposer: Proposer<History>) -> Bool {
       goal.number > 1
         and home.number <= target.number <= goal.number <= home.number + 1
         and proposer.attempts.is_empty()
+        and (if proposer.cargo is none {
+          target == home or target == goal
+        } else {
+          target.number == goal.number
+        })
         and (proposer.phase is not :arriving or target.number == goal.number)
     } else {
       target == home or proposer.cargo is not none

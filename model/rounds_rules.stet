@@ -300,3 +300,37 @@ pub proof fn new_changes_come_later(rounds: Rounds, chosen: Choice, slot: Slot) 
     if choice.is_move { move_is_final(rounds, choice, slot) }
   }
 }
+
+// Whatever is proposed in a later membership goes back to a chosen move to that very membership.
+pub proof fn comes_from_a_move(rounds: Rounds, slot: Slot) {
+  require rounds.sent.has(slot), slot.setup.number > 1
+  claim any choice in rounds.choices {
+    rounds.sent.get(choice.slot) is some(move)
+      and move.next is some(next)
+      and is_setup_of(slot.setup, next)
+      and move.proposal.value.is_prefix_of(rounds.sent[slot].proposal.value)
+  }
+
+  decreases (slot.ballot.round, slot.ballot.proposer)
+
+  if rounds.sent[slot].parent is some(parent) and parent.setup == slot.setup {
+    comes_from_a_move(rounds, parent)
+  }
+}
+
+// An acceptor that voted in a later membership holds an earlier one's chosen value for good.
+pub proof fn voter_keeps_value(rounds: Rounds, chosen: Choice, later: Choice, id: AcceptorId) {
+  require rounds.choices.has(chosen), not chosen.is_move, rounds.sent.has(chosen.slot)
+  require rounds.choices.has(later), later.slot.setup.number > chosen.slot.setup.number
+  require later.voters.get(id) is some(true)
+  claim rounds.acceptors.machines.get(Place { setup: later.slot.setup, id }) is some(machine)
+    and machine.holds(rounds.sent[chosen.slot].proposal.value)
+
+  prove every slot, entry in rounds.sent {
+    if slot.setup == later.slot.setup {
+      rounds.sent[chosen.slot].proposal.value.is_prefix_of(entry.proposal.value)
+    }
+  } by {
+    later_builds_on(rounds, chosen, slot)
+  }
+}
