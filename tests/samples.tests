@@ -223,6 +223,25 @@ test "an acceptor that has accepted a move is saved and restored as it always wa
   )
 }
 
+// The parts of a message that matter here, as a build from before memberships declares them.
+type UnmovedRule = at_least(Size) | one_of(List<List<Size>>)
+data UnmovedSettings { acceptor_count: Size, prepare: UnmovedRule, accept: UnmovedRule }
+data UnmovedSetup { name: Text, settings: UnmovedSettings }
+type UnmovedAsk = prepare(Ballot) | accept(Proposal<Config>)
+data UnmovedRequest is Bytes, Json { setup: UnmovedSetup, ask: UnmovedAsk }
+
+test "a build from before memberships refuses a move or a later membership, however it reads" {
+  later_setup = Setup.in_membership("config", second)
+  (request, is_read): (Request<Config>, Bool) = each(
+    (request_of(:accept(proposal())), true),
+    (request_of(:accept_move(proposal(), Box.of(second))), false),
+    (Request { setup: later_setup, ask: :accept(proposal()) }, false),
+  )
+
+  expect (json.try_decode<UnmovedRequest>(json.encode(request)) is not none) == is_read
+  expect (bytes.try_decode<UnmovedRequest>(bytes.encode(request)) is not none) == is_read
+}
+
 fn expect_refused<T: Owned + Json + Bytes<bytes.Anywhere>>(in_json: Str, in_hex: Str) {
   expect json.try_decode<T>(in_json) is none
   expect json.decode_saved<T>(in_json) fails
