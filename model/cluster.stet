@@ -12,9 +12,9 @@ import ../quorums { AcceptorId, Quorums }
 import ./acceptors { Place }
 import ./machines { History, Kind, ProposerMachine, Save, computes, fits, proposes }
 import ./rounds {
-  Choice, Rounds, Sent, Slot, adds_only_own_change, builds_on_parent, is_prepared, is_well_formed,
-  all_accepted, all_promised, ballots_rise, is_at_or_after, is_history, is_setup_of,
-  later_builds_on, new_changes_come_later, numbers_are_unique, parent_is_later, was_sent,
+  Choice, Rounds, Sent, Slot, adds_only_own_change, all_accepted, all_promised, ballots_rise,
+  builds_on_parent, is_at_or_after, is_history, is_prepared, is_setup_of, is_well_formed,
+  later_builds_on, new_changes_come_later, parent_is_later, was_sent,
 }
 
 // An outcome that a user was given.
@@ -207,6 +207,8 @@ fn Cluster.deliver_in_prepare_round(edit self, id: Size, at: Size, declines: Boo
   change = if machine.running.phase is :accepting(_) { some(machine.change) } else { none }
   slot = Slot { setup: request.setup, ballot: proposal.ballot }
   entry = Sent { change, quorums: target.quorums, proposal, next, promisers, base, parent }
+
+  // The slot is new, and the proposer started from the proposal in its parent.
   prove before.running.setup == reply.setup
     and before.running.ballot == reply.ballot
     and reply.answer.is_promise()
@@ -218,6 +220,7 @@ fn Cluster.deliver_in_prepare_round(edit self, id: Size, at: Size, declines: Boo
     start is none
   }
 
+  // If the change is already in that value, the proposer can tell, so it isn't applied twice.
   prove entry.parent is none or start is not none
   prove if start is some(found) {
     has_true_lineage(found, before) and is_history(found.value, @rounds.begun)
@@ -227,6 +230,7 @@ fn Cluster.deliver_in_prepare_round(edit self, id: Size, at: Size, declines: Boo
     found.lineage.get(id) is some(round) and before.running.attempts.has(round)
   }
 
+  // So the proposal meets each of the conditions of `propose`.
   prove is_history(entry.proposal.value, @rounds.begun)
   prove is_well_formed(slot, entry, @rounds.first, @rounds.begun)
   prove is_prepared(slot, entry, @rounds.acceptors.replies)
@@ -235,6 +239,8 @@ fn Cluster.deliver_in_prepare_round(edit self, id: Size, at: Size, declines: Boo
   spec added = entry
   spec promise = reply
   @rounds.propose(slot, entry)
+
+  // What this proposer believes is still true, and so is what the others do.
   prove has_fresh_ballot(@proposers[id], @rounds.sent)
   prove every other in @proposers { has_fresh_ballot(other, @rounds.sent) }
   prove has_true_lineage(added.proposal, @proposers[id])

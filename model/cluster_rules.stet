@@ -251,18 +251,6 @@ proof fn rival_is_unharmed(
   }
 
   claim has_true_lineage(entry.proposal, rival) and is_traceable(entry, rival)
-
-  other = rival.running.ballot.proposer
-  prove if before.start_with(reply) is some(start) {
-    start.value.is_prefix_of(entry.proposal.value)
-      and entry.proposal.lineage.get(other) == start.lineage.get(other)
-      and every number in entry.proposal.value {
-        number == before.change or start.value.has(number)
-      }
-  } else {
-    entry.proposal.lineage.get(other) is none
-      and every number in entry.proposal.value { number == before.change }
-  }
 }
 
 pub proof fn commits_are_in_line(cluster: Cluster, first: Report, second: Report) {
@@ -313,8 +301,6 @@ proof fn stays_out(cluster: Cluster, report: Report, chosen: Choice, later: Slot
     parent_is_later(cluster.rounds, chosen, later)
     if later.setup.number > chosen.slot.setup.number {
       ballots_rise(cluster.rounds, chosen.slot, later)
-    } else {
-      numbers_are_unique(cluster.rounds, chosen.slot, later)
     }
 
     if cluster.rounds.sent[later].parent is some(parent) {

@@ -296,7 +296,6 @@ pub proof fn new_changes_come_later(rounds: Rounds, chosen: Choice, slot: Slot) 
   } by {
     numbers_are_unique(rounds, slot, choice.slot)
     quorums_overlap(entry.quorums, entry.promisers, choice.voters)
-    prove slot.ballot >= choice.slot.ballot
     if choice.is_move { move_is_final(rounds, choice, slot) }
   }
 }
