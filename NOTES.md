@@ -39,7 +39,16 @@
   progress.
 - A membership's acceptors and quorum settings are fixed. Two memberships are the same if their
   numbers, settings and texts all are, and two moves are the same if they go to the same membership.
-- A saved round is a bare number. Giving each proposer its own is the user's duty.
+- A move counts as a proposer's one change. It has no value to report, so it commits with its own
+  outcome, `move_committed`. After that or `lost`, the proposer is on the membership that it gives.
+- A proposer is only told of a membership, by `moved` or an outcome, once an accept quorum there has the
+  value. So a rival is only `lost` once the winner's acceptors answer, and its own have to answer first.
+- A proposer that's already on the membership after a move may still ask for that move or a rival, and
+  is told how it ended. Any other number fails with `not_next`, as does handing a mover a membership on
+  which it couldn't have asked.
+- A proposer may be handed any membership, even an earlier one. Handing it its own does nothing.
+- A proposer's `other_settings` is only for membership 1. Later, other settings mean another membership.
+- A change that has only helped a move along is still `unapplied` if it's given up.
 - Once a change's value has been sent, giving up on it is `uncertain`, even if every acceptor refused
   it or it was only a read.
 - `outbid` is reported at most once in a round, and that round may still succeed. A refusal that comes
@@ -54,9 +63,15 @@
   reuse ids, with their saved rounds, and don't make a new one for each run.
 - Rounds never wrap around. After the highest Int, `begin` and `retry` fail with `out_of_rounds`.
 - The number of acceptors is part of the settings, even with groups. A group that contains another
-  still counts as one of the groups. A reply's name and settings are checked before its acceptor's id.
-- Each message and saved acceptor carries the whole name and settings, so many groups make it larger.
+  still counts as one of the groups. A reply's name, membership and settings are checked before its acceptor's id.
+- Each message and saved acceptor carries the whole name, settings and membership text, so many groups
+  or a long text make it larger.
 - The demo's `upgrade` names each file that's missing, unreadable or another acceptor's, leaves it as
   it is, brings over the rest and exits with 1.
+- The demo's `move` goes on to a further membership once the last one is saved in its `membership` file.
+  Without that file, the demo starts from membership 1, and `move` brings the file back.
+- The demo's `move` only makes a membership's acceptors once, and records that in `next-membership`. If
+  two of them are lost after that, the move can't commit.
+- The demo's `init` also refuses if a move has left files, and `upgrade` skips the acceptors after a move.
 - After an `init` that was cut short, `init` refuses and a run fails. Nothing has been committed, so
   remove its files and run it again.

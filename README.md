@@ -1,7 +1,8 @@
 # register
 A Stet package that lets a few machines agree on one small value, such as a configuration, with no
 leader and no log. Each change runs a Paxos prepare round and an accept round, in the style of
-CASPaxos. The package does no I/O. You carry its messages, save what it hands you, and keep the time.
+CASPaxos. The register can move to new acceptors while it's in use. The package does no I/O. You carry
+its messages, save what it hands you, and keep the time.
 
 Add it with `stet add PATH/TO/register acme/register`, under any scope that you like.
 
@@ -27,7 +28,7 @@ fn main() {
         :wait | :outbid => {}
         :send(accept) => requests.push(accept)
         :done(:committed(commit)) => Console.print("{commit.before} became {commit.after}")
-        :done(_) => {}
+        :moved(_) | :done(_) => {}  // See "Moving to new acceptors".
       }
     }
   }
@@ -40,7 +41,8 @@ outages. It keeps its files in tmp/demo.
 | Command | What it does |
 |-|-|
 | `stet run demo/main.stet -- init` | Makes every machine's first file. It refuses if any exists. |
-| `stet run demo/main.stet` | Makes five changes. An acceptor whose file is missing, damaged or another's is logged and stays down. If a proposer's is missing or damaged, the run fails before any change. |
+| `stet run demo/main.stet` | Makes five changes. An acceptor whose file is missing, damaged or another's is logged and stays down. If a proposer's is missing or damaged, or the membership's is damaged, the run fails before any change. |
+| `stet run demo/main.stet -- move` | Moves the register to three new acceptors, and prints the outcome. It exits with 0 if that's committed, and then the old acceptors' files can be removed. If it's cut short, run it again. |
 | `stet run demo/main.stet -- upgrade` | Brings over an earlier build's files. It's safe to run again. |
 
 ## Using it
@@ -53,8 +55,8 @@ outages. It keeps its files in tmp/demo.
 | `Proposer.new(id, name, quorums, initial, saved_round)` | Makes a proposer. `saved_round` is 0 only if it has never run. |
 | `acceptor.handle(request, save)` | Calls `save` with the new acceptor, and then returns the reply. It goes to `reply.ballot.proposer`. |
 | `proposer.begin(save)` | Calls `save` with a round number, and then returns a request for every acceptor. |
-| `proposer.receive(reply, change)` | Calls `change` with the current value when it's time to. Says to `wait`, to `send` a request to every acceptor, that it's been `outbid`, or that it's `done`. |
-| `proposer.retry(save)` | Goes on with the same change in a higher round. Call it when outbid or when replies stop, after a random pause that doubles each time. |
+| `proposer.receive(reply, change)` | Calls `change` with the current value when it's time to. Says to `wait`, to `send` a request to every acceptor of its membership, that it's been `outbid`, that the register has `moved`, or that it's `done`. |
+| `proposer.retry(save)` | Goes on with the same change in a higher round. Call it when outbid or when replies stop, after a random pause that doubles each time, and at once after `moved`. |
 | `proposer.give_up()` | Ends the change now, and returns its outcome. |
 | `storage.to_bytes(acceptor)`, `to_json` | Returns what to save, with a checksum. |
 | `storage.from_bytes<Acceptor<V>>(saved, id, name, quorums)`, `from_json` | Loads it. Fails if it's `damaged`, is `unreadable` by this build, or is some `other_acceptor`. |
@@ -90,7 +92,126 @@ outages. It keeps its files in tmp/demo.
 - **Read their JSON with `json.decode_saved`,** which refuses a field that it doesn't know, as bytes
   do. `json.decode` and `json.try_decode` skip it, so an older machine would drop it from the value,
   even in a read.
-- **Every proposer needs its own id.** The package can't check that.
+- **Every proposer needs its own id and its own saved round.** The package can't check either. A saved
+  round is a bare number, so a proposer that's given another's believes it, and could use a ballot
+  twice.
+
+## Moving to new acceptors
+A *membership* is a number, quorum settings, and any text that you like, such as its machines'
+addresses. A register begins in membership 1, with an empty text, and the calls above that take quorums
+are for that one. A *move* takes the register and its value to the next membership, to replace a
+machine, to grow or shrink, or to change the quorums. Each membership has its own acceptors, numbered
+from 0, and one machine may host acceptors of several.
+
+| Call | What it does |
+|-|-|
+| `Membership.first(quorums)`, `membership.next(quorums, text)` | Makes membership 1, or one to move to. |
+| `Acceptor.in_membership(id, name, membership)` | Makes an empty acceptor of that membership. |
+| `Proposer.in_membership(id, name, membership, initial, saved_round)` | Makes a proposer on that membership. It keeps its id and its round across moves. |
+| `proposer.begin_move(next, save)` | Begins a move. Go on as for a change, though `receive` never calls `change`. |
+| `proposer.use_membership(membership)` | Hands it a membership, for when its old acceptors are gone. If a change is in progress, call `retry`. |
+| `request.setup` | Has the `number`, `settings` and `text` of the membership that the request goes to. The acceptors that take it have an equal `setup`. |
+| `storage.membership_to_json(membership)`, `membership_from_json(saved)` | Writes and loads a membership, with a checksum. |
+| `storage.from_bytes_in<Acceptor<V>>(saved, id, name, membership)`, `from_json_in` | Loads an acceptor of that membership. |
+
+| A move's outcome | What it means |
+|-|-|
+| `move_committed(membership)` | The register is there. Save the membership. Every old acceptor can be erased. |
+| `lost(winner)` | Another move left the same membership, so this one never will. Save the winner. The loser's acceptors can be erased. |
+| `unapplied` | This request did nothing. It's what giving up gives until enough new acceptors have answered to make both of their quorums, so a wrong address strands nothing. |
+| `uncertain` | It may have taken effect or may still, as may one whose proposer crashed. **Keep both memberships' acceptors running,** and ask again. |
+
+- **Send each request to the membership that it names.** Even an ordinary change may send some to a
+  membership that you haven't heard of, since a proposer that finds a move under way finishes it.
+- **When `receive` says `moved(membership)`,** save that and call `retry`. The change goes on there, and
+  its outcomes mean what they always do. Only save or hand out a membership that `moved` or an outcome
+  gave. In one that no move has brought the register to, `change` is never called and nothing commits.
+- **Asking again for the same move is safe,** whoever began it, and finishes it. If any earlier request
+  for it was uncertain or crashed, a later `unapplied` doesn't undo that, so keep its acceptors.
+- **Memberships with the same number, settings and text are the same one.** So give each set of new
+  acceptors its own text, and make each acceptor only once.
+- **An acceptor refuses another membership's request** with `Mismatch.other_membership`, or with
+  `other_settings` if only those differ. A proposer says to `wait` after another membership's reply,
+  since late ones are usual in a move.
+
+### Replacing a dead machine
+Say that machines a, b and c hold the register, and a has lost its disk. Don't make its acceptor again.
+Move before a second one is lost, since a move needs the old quorums.
+
+1. **Give every machine this build:** each proposer, each old acceptor that's left, and each new one.
+   They can be upgraded one at a time, while the register is in use. What the last build saved or sent
+   is read as membership 1, with no upgrade step, and until a move begins it can read all that this
+   build writes. From then on, a machine that still has it can do no harm, but it can't read the move,
+   so such an acceptor doesn't count toward it, and such a proposer can't follow it.
+2. **Make the next membership,** with the same settings and the text "d,b,c".
+3. **Make and save its three empty acceptors,** on d, b and c. Each of b and c now runs two, in
+   separate files, and gives a request to the one with an equal `setup`.
+4. **Ask any proposer for the move,** and retry until it commits. After a crash or an `uncertain`,
+   ask again, but don't make the acceptors again.
+5. **Save the membership** that the outcome gives, and restart that proposer from it in future.
+6. **Erase the old acceptors.** Until then, other proposers learn of the move by themselves, at their
+   next change. Afterward, copy the saved membership to any that haven't, and hand it to them.
+
+```stet
+import acme/register { Acceptor, Outcome, Proposer, Quorums, Request, Round }
+import acme/register/storage
+
+// A real machine has to write the state to stable storage here.
+fn save(_state: [u8]) {}
+
+fn save_round(round: Round) { save(storage.round_to_json(round)) }
+
+// Carries a change's or a move's messages. A real one also retries, as the demo does.
+fn carry(
+  edit proposer: Proposer<Int>,
+  edit running: List<Acceptor<Int>>,
+  first: Request<Int>,
+) -> Outcome<Int> {
+  var requests: List<Request<Int>> = [first]
+  while requests.pop() is some(request) {
+    for edit acceptor in running {
+      if acceptor.setup != request.setup { continue }
+      reply = acceptor.handle(request, next => save(storage.to_bytes(next)))
+      match proposer.receive(reply, count => count + 1) {
+        :wait | :outbid => {}
+        :send(next) => requests.push(next)
+        :moved(membership) => {
+          save(storage.membership_to_json(membership))
+          requests.push(proposer.retry(round => save_round(round)))
+        }
+        :done(outcome) => return outcome
+      }
+    }
+  }
+
+  proposer.give_up()
+}
+
+fn main() {
+  three = Quorums.majority(3)
+  var running = List.filled_by(3, id => Acceptor<Int>.new(id, "visits", three))
+  var proposer = Proposer.new(id: 1, "visits", three, initial: 0, saved_round: 0)
+  _ = running.remove(0)  // Machine a dies.
+
+  next = proposer.membership.next(three, "d,b,c")
+  for id in 0..3 {
+    acceptor = Acceptor<Int>.in_membership(id, "visits", next)
+    save(storage.to_bytes(acceptor))
+    running.push(acceptor)
+  }
+
+  move = proposer.begin_move(next, round => save_round(round))
+  if carry(edit proposer, edit running, move) is :move_committed(membership) {
+    save(storage.membership_to_json(membership))
+    running.retain(acceptor => acceptor.setup.number == membership.number)
+  }
+
+  change = proposer.begin(round => save_round(round))
+  if carry(edit proposer, edit running, change) is :committed(commit) {
+    Console.print("{commit.after} in membership {proposer.membership.number}")
+  }
+}
+```
 
 ## Upgrading from a build whose registers had no names
 **Stop every machine for this upgrade.** That build's messages are refused, and ordinary loading
@@ -110,8 +231,9 @@ checksum, so these calls can't notice wrong settings, or damage that leaves it r
 proposers, with any number of each and any allowed quorums. Its messages can be lost, repeated,
 reordered or misdirected, its saves and changes can fail, and its machines can crash and restart. Its
 changes are any mix of writes, reads and compare-and-sets. An acceptor may also get a stray prepare
-request, with any ballot, that no proposer sent.
-- A message with another name or other settings changes no machine's memory or disk, and gets no
+request, with any ballot, that no proposer sent. Any proposer may begin a move at any time, or be handed
+or restart on any membership, so each of these holds across any moves.
+- A message with another name, membership or settings changes no machine's memory or disk, and gets no
   reply, whatever it says.
 - Committed changes form a single history: of any two, one was built on the other's result.
 - A change that begins after another was reported as committed builds on it. So a read is never stale.
@@ -121,38 +243,54 @@ request, with any ballot, that no proposer sent.
 - A compare-and-set that's reported as not matching is in no committed value, even if it matched in
   another of its rounds.
 - If a change is reported as unapplied, no acceptor is ever asked to accept it, and it's in no
-  committed value.
+  committed value. For a move, that's only tested.
+- No two memberships with the same number both commit a change, and users are only ever told of one
+  with each number. A move that commits gives the membership that was asked for. If one is lost, it
+  gives a winner with the same number, and nothing is ever proposed in its own.
+- Once a user has been told of a membership, as when its move commits, any change that's committed in an
+  earlier one is on the disk of some acceptor in each of its prepare quorums. So erasing the old
+  acceptors loses nothing.
+- Nothing is proposed in a later membership until an accept quorum of the one before has accepted a
+  move to it, and then it builds on that move's value.
+- No move is proposed until enough of its new acceptors have answered to make both of their quorums.
 - An acceptor only promises or accepts once it has saved, and a proposer only uses a saved round.
 
 **Of each call:**
 - Quorum settings are only allowed if every prepare quorum overlaps every accept quorum. Any that do
   are allowed, if each round can finish and they only name acceptors that exist. The quorums are then
   just the ones that you asked for.
-- An acceptor only refuses its own register's ballot if that's below the one that it has promised.
+- An acceptor only refuses its own membership's ballot if that's below the one that it has promised.
 - A round goes on as soon as a quorum has agreed, unless `change` fails. Then the change is still in
-  progress, and the round keeps its promises.
+  progress, and the round keeps its promises. The exception is a later membership in which it finds
+  no value. There a change waits, and a move goes on once it has an accept quorum's answers too.
 - `outbid` is only said during a change, and at most once in a round. A proposer's next round outbids
-  every refusal that it has been given since it started, even between changes.
-- A reply from an acceptor that doesn't exist fails, and changes nothing.
-- A message, an acceptor or a round that's written reads back the same, in the same build.
-- A saved acceptor or round fails to load if it's cut short anywhere, or if any one byte has changed.
-- A load only gives an acceptor with the id, name and settings that you asked for.
+  every refusal that it has been given since it started, even between changes, as long as that came
+  from the membership that it was sending to.
+- A reply from an acceptor that doesn't exist in that membership fails, and changes nothing.
+- A message, an acceptor, a round or a membership that's written reads back the same, in the same build.
+- A saved acceptor, round or membership fails to load if it's cut short anywhere, or if any one byte
+  has changed.
+- A load only gives an acceptor with the id, name, membership and settings that you asked for.
 - `Acceptor.from_old` keeps the old acceptor's id, promise and proposal.
 
 **Where the proofs stop.** The model's value is a list to which a write adds its number, and its
 proposers are numbered from 0. The package is generic, and can't look inside a value, but the proofs
 are only checked for that list and those changes. They assume what "Using it" asks of you: durable
-saves that land in order, no lost state, no forged or damaged messages, and proposers with their own
-ids, in a register with its own name. Break any of those, and a committed change can be lost with no
-error.
+saves that land in order, no acceptor that's made again after losing its state, no forged or damaged
+messages, and proposers with their own ids and rounds, in a register with its own name and one
+membership 1. Break any of those, and a committed change can be lost with no error.
 
 ## What's only tested
 - That changes do commit once faults stop, even if rivals go on making changes in a proposer's
   pauses. Rivals whose rounds overlap can keep outbidding each other, hence the random pause.
+- That moves commit too, that asking again finishes one, and that other proposers' changes commit
+  wherever a mover stops. When giving up on a move is `unapplied` or `uncertain`.
+- That `change` isn't called in a membership that no move has reached.
 - That a change is only `uncertain` if its value was sent, and which error each mistake gets.
 - Which quorum settings match, and that a stranger's reply doesn't call `change`.
 - That messages and saved state are written and read as before, on a sample of each kind, that they
   keep your value's version, and that an unknown field is refused.
+- That a build from before memberships refuses a move's messages and a later membership's.
 - That messages and state from before registers had names are refused, and that the upgrade reads
   that state.
 - That a program can't copy a proposer, edit an acceptor, encode one with no checksum, or build its
@@ -161,7 +299,7 @@ error.
   ordinary run makes no new acceptor and starts each proposer from a round that it loaded.
 
 ## What's checked at run time
-Quorum settings are checked as they're made. Saved state is checked against its size and its CRC-32 as
-it's loaded. Damage to several bytes gets past that about once in 2^32 times, and an intact but older
-copy, such as a backup, always does. An acceptor is also refused if it has accepted more than it
-promised.
+Quorum settings are checked as they're made, and a membership's are checked for overlap as it's read.
+Saved state is checked against its size and its CRC-32 as it's loaded. Damage to several bytes gets
+past that about once in 2^32 times, and an intact but older copy, such as a backup, always does. An
+acceptor is also refused if it has accepted more than it promised.
