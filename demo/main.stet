@@ -223,6 +223,7 @@ fn add_worker(config: Config) -> Config { Config { ..config, workers: config.wor
 
 fn run(quorums: Quorums) {
   // No machine is made anew, so each carries on from what its file held.
+  claim Acceptor.new never called
   claim Acceptor.in_membership never called
   claim before Proposer.in_membership(_, _, _, _, round) {
     last round_from_json returned loaded and loaded == round
@@ -315,6 +316,7 @@ fn init(quorums: Quorums) {
 // Brings over each file that an earlier build left, and leaves any other as it is, so it's safe to
 // run again. It returns whether every machine can now start.
 fn upgrade(quorums: Quorums) -> Bool {
+  claim Acceptor.new never called
   claim Acceptor.in_membership never called
 
   // Once the register has moved, it has no use for the first acceptors.
