@@ -96,7 +96,13 @@ pub fn Acceptor.handle<V: Owned + Copy, E>(
       result.answer is :refused(named) and named == higher and identical(self, old self)
     } else {
       @promised == request.ballot() and match request.ask {
-        :prepare(_) => identical(result.answer, Answer.promise(old @accepted, old @next))
+        :prepare(_) => if old @accepted is some(held) and old @next is some(next) {
+          result.answer is :promised_move(reported, named)
+            and identical(reported, held)
+            and named == next
+        } else {
+          result.answer is :promised(reported) and identical(reported, old @accepted)
+        }
         :accept(proposal) =>
           result.answer is :accepted and identical(@accepted, some(proposal)) and @next is none
         :accept_move(proposal, next) =>

@@ -242,11 +242,12 @@ pub fn Proposer.receive<V: Owned + Copy, E>(
   claim if is_own and reply.acceptor >= quorums.acceptor_count { fails and identical(self, before) }
   claim if not is_own {
     identical(self, before)
-      and if before.setup.is_other_membership(reply.setup) {
-        succeeds and result is :wait
-      } else {
-        fails
-      }
+      and if reply.setup.name == before.setup.name
+          and (reply.setup.number > 1 or before.setup.number > 1) {
+            succeeds and result is :wait
+          } else {
+            fails
+          }
   }
 
   claim if succeeds and result is :send(request) { request.setup == @setup }
