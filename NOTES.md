@@ -1,10 +1,15 @@
 # Notes
 
 ## Open questions
-- **Is `unapplied` right for a move that someone else has asked for too?** The ticket says that giving
-  up is unapplied until the new acceptors have answered. A proposer that has heard nothing can't know
-  that another, or itself before a restart, got further with the same move. So `unapplied` only speaks
-  for this request. If the proposer does know, rule 4 wins, and it says `uncertain`.
+- **Is it all right that a plain read sometimes costs a whole change?** The ticket ends a read with the
+  latest value among the answers. But if only a few acceptors have that, a later change may pass it
+  over, which would break rules 1 and 2. So a read only ends in one round trip if an accept quorum
+  holds that very proposal. Otherwise it goes on as a change that alters nothing. So does a read of a
+  register that has no value yet, since proposers may have been given different initial values.
+- **Is it all right that a restarted acceptor saves once for a read?** The ticket says that it answers
+  without saving. But what it loaded may come from a save that a crash interrupted, and a power cut
+  could undo that after a read had reported it. Rule 6 wins, so if it holds a value and hasn't saved
+  since it was loaded, it saves that same state before it answers. It still promises nothing.
 
 ## Rules that must always hold
 1. Across any moves, committed changes form a single history, each building on the one before.
@@ -30,6 +35,8 @@
 15. A move can't take effect until enough new acceptors have answered to make both of their quorums.
 16. Wherever a mover stops, other proposers' changes still commit, so long as both memberships can
     make their quorums.
+17. A read never alters the value. A plain read counts as a change in all of the rules above.
+18. Being asked what it holds never makes an acceptor refuse a change or a move.
 
 ## Other rules
 - A proposer makes one change at a time. `begin` fails with `busy` during one, and `retry` and
@@ -48,19 +55,26 @@
   which it couldn't have asked.
 - A proposer may be handed any membership, even an earlier one. Handing it its own does nothing.
 - A proposer's `other_settings` is only for membership 1. Later, other settings mean another membership.
+- A move's `unapplied` only speaks for that request. A proposer that knows that the same move has got
+  further says `uncertain`. It knows if, while asking for that move, it has sent or found its proposal.
 - A change that has only helped a move along is still `unapplied` if it's given up.
 - Once a change's value has been sent, giving up on it is `uncertain`, even if every acceptor refused
   it or it was only a read.
+- A plain read decides as soon as the answers make both quorums, and doesn't wait to see whether the
+  rest agree. Each retry asks again what the acceptors hold, unless the read has sent a value or is
+  taking one to a new membership. Where no move has brought the register, it only ever asks.
 - `outbid` is reported at most once in a round, and that round may still succeed. A refusal that comes
   between changes gets `wait`, and the next change outbids it.
 - Rounds skip numbers. A proposer bids 1 above the highest round that it knows of. Each time that it
   follows an outbid round with another, its later bids leap 16 times as far, up to 2^20, until it
-  commits. That's how it gets past rivals that go on making changes while it pauses.
-- An acceptor saves before every reply but a refusal, even if the request is a repeat.
+  commits. That's how it gets past rivals that go on making changes while it pauses. A read that ends
+  in one round trip has won no bid, so it leaves the leap as it is.
+- An acceptor saves before every promise and acceptance, even if the request is a repeat.
 - Quorum settings are also refused if a round could never finish, or a group names an acceptor that
   doesn't exist. A reply from such an acceptor fails with `unknown_acceptor`.
-- Each proposal carries two numbers for every proposer id that has changed or even read the value. So
-  reuse ids, with their saved rounds, and don't make a new one for each run.
+- Each proposal carries two numbers for every proposer id that has changed the value, or read it
+  by a change, as a plain read may. So reuse ids, with their saved rounds, and don't make a new one for
+  each run.
 - Rounds never wrap around. After the highest Int, `begin` and `retry` fail with `out_of_rounds`.
 - The number of acceptors is part of the settings, even with groups. A group that contains another
   still counts as one of the groups. A reply's name, membership and settings are checked before its acceptor's id.
