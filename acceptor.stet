@@ -77,7 +77,8 @@ pub fn Acceptor.from_old<V: Owned + Copy>(
 // Returns the reply to send. Unless that's a refusal, it first calls `save` with the new acceptor,
 // which has to be on stable storage by the time that `save` returns. If `save` fails, so does this,
 // and the acceptor carries on as if the request had been lost. A request with another name,
-// membership or settings fails too, before anything is saved.
+// membership or settings fails too, before anything is saved. A query is never refused, and is
+// answered without saving.
 pub fn Acceptor.handle<V: Owned + Copy, E>(
   edit self,
   request: Request<V>,
@@ -92,10 +93,12 @@ pub fn Acceptor.handle<V: Owned + Copy, E>(
 
   // It only refuses a ballot below the one that it has promised, and says which that is.
   claim if succeeds {
-    if old @promised is some(higher) and higher > request.ballot() {
+    if request.ask is not :query(_)
+        and old @promised is some(higher)
+        and higher > request.ballot() {
       result.answer is :refused(named) and named == higher and identical(self, old self)
     } else {
-      @promised == request.ballot() and match request.ask {
+      (request.ask is :query(_) or @promised == request.ballot()) and match request.ask {
         :prepare(_) => if old @accepted is some(held) and old @next is some(next) {
           result.answer is :promised_move(reported, named)
             and identical(reported, held)
@@ -107,13 +110,23 @@ pub fn Acceptor.handle<V: Owned + Copy, E>(
           result.answer is :accepted and identical(@accepted, some(proposal)) and @next is none
         :accept_move(proposal, next) =>
           result.answer is :accepted and identical(@accepted, some(proposal)) and @next == next
+        :query(_) => if @accepted is some(held) and @next is some(next) {
+          result.answer is :holds_move(reported, named)
+            and identical(reported, held)
+            and named == next
+        } else {
+          result.answer is :holds(reported) and identical(reported, @accepted)
+        }
       }
     }
   }
 
+  // A query changes nothing, so it can't be why a later request is refused.
+  claim if request.ask is :query(_) { identical(self, old self) }
+
   @setup.check_sender(request.setup)
   ballot = request.ballot()
-  if @promised is some(promised) and promised > ballot {
+  if request.ask is not :query(_) and @promised is some(promised) and promised > ballot {
     return Reply { setup: @setup, acceptor: @id, ballot, answer: :refused(promised) }
   }
 
@@ -121,6 +134,7 @@ pub fn Acceptor.handle<V: Owned + Copy, E>(
     :prepare(_) => (@accepted, @next, Answer.promise(@accepted, @next))
     :accept(proposal) => (proposal, none, :accepted)
     :accept_move(proposal, next) => (proposal, next, :accepted)
+    :query(_) => return @answer_query(ballot)
   }
 
   // Even a repeated request is saved. This acceptor may have been restored from a save that a crash
@@ -129,4 +143,8 @@ pub fn Acceptor.handle<V: Owned + Copy, E>(
   save(updated)
   self = updated
   Reply { setup: @setup, acceptor: @id, ballot, answer }
+}
+
+fn Acceptor.answer_query<V: Owned + Copy>(self, ballot: Ballot) -> Reply<V> {
+  Reply { setup: @setup, acceptor: @id, ballot, answer: Answer.holding(@accepted, @next) }
 }

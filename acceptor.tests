@@ -41,6 +41,30 @@ test "a promise says where a move goes, until a later proposal replaces that mov
   expect machine.ask(:prepare(ballot(4))) == :promised(proposal(3, "b"))
 }
 
+test "a query is told the latest accepted proposal, whatever its ballot, and nothing is saved" {
+  query: Ask<Text> = :query(ballot(each(1, 9)))
+  var machine = Machine {}
+  _ = machine.ask(:prepare(ballot(2)))
+  expect machine.ask(query) == :holds(none)
+  _ = machine.ask(:accept(proposal(2, "a")))
+  expect machine.ask(query) == :holds(proposal(2, "a"))
+  _ = machine.ask(:accept_move(proposal(3, "a"), Box.of(second)))
+  expect machine.ask(query) == :holds_move(proposal(3, "a"), Box.of(second))
+  expect machine.saves.size == 3
+}
+
+test "queries make no difference to any other request" (asks: List<Ask<Text>>) {
+  var polled = new_acceptor<Text>(0), quiet = new_acceptor<Text>(0)
+  for ask in asks {
+    request = request_of(ask)
+    if ask is :query(_) {
+      _ = polled.handle(request, _ => panic("it saved"))
+    } else {
+      expect polled.handle(request, _ => {}) == quiet.handle(request, _ => {})
+    }
+  }
+}
+
 test "a lower ballot is refused, and the proposer breaks a tie" {
   var machine = Machine {}
   _ = machine.ask(:prepare(ballot(2, 5)))

@@ -35,6 +35,8 @@ pub type Ask<V: Owned> =
   // The same, of a proposal that the register should move to this membership with this value.
   // The box keeps every other request small, and so quick to pass around.
   | accept_move(Proposal<V>, Box<Membership>)
+  // Asks for the latest accepted proposal, and no promise. The ballot only labels the reply.
+  | query(Ballot)
 
 // An acceptor's reply to the request that had this ballot. It goes to `ballot.proposer`.
 pub data Reply<V: Owned> { setup: Setup, acceptor: AcceptorId, ballot: Ballot, answer: Answer<V> }
@@ -47,6 +49,9 @@ pub type Answer<V: Owned> =
   | accepted
   // Holds the higher ballot that the acceptor has promised.
   | refused(Ballot)
+  // These answer a query. They say what the two kinds of promise do, and promise nothing.
+  | holds(Proposal<V>?)
+  | holds_move(Proposal<V>, Box<Membership>)
 
 // `is_saved` sends the version of the user's value along with it. Otherwise a machine with another
 // build would take the value to be of its own version, and could commit what it had misread.
@@ -57,7 +62,7 @@ pub Reply<V: Owned + Json> is Json { is_saved = true }
 
 pub fn Request.ballot(self) -> Ballot {
   match @ask {
-    :prepare(ballot) => ballot
+    :prepare(ballot) | :query(ballot) => ballot
     :accept(proposal) | :accept_move(proposal, _) => proposal.ballot
   }
 }
@@ -65,12 +70,12 @@ pub fn Request.ballot(self) -> Ballot {
 // A proposal, and where it moves the register to if it's a move's.
 internal data Entry<V: Owned> { proposal: Proposal<V>, next: Box<Membership>? }
 
-// What a promise says that its acceptor has accepted.
+// What a promise, or the answer to a query, says that its acceptor has accepted.
 internal fn Answer.reported<V: Owned + Copy>(self) -> Entry<V>? {
   match self {
-    :promised(some(proposal)) => Entry { proposal, next: none }
-    :promised_move(proposal, next) => Entry { proposal, next }
-    :promised(none) | :accepted | :refused(_) => none
+    :promised(some(proposal)) | :holds(some(proposal)) => Entry { proposal, next: none }
+    :promised_move(proposal, next) | :holds_move(proposal, next) => Entry { proposal, next }
+    :promised(none) | :holds(none) | :accepted | :refused(_) => none
   }
 }
 
@@ -81,4 +86,11 @@ internal fn Answer.promise(take accepted: Proposal<V>?, take next: Box<Membershi
   some(membership) = take next else return :promised(accepted)
   some(proposal) = take accepted else return :promised(none)
   :promised_move(proposal, membership)
+}
+
+// The same acceptor's answer to a query.
+internal fn Answer.holding(take accepted: Proposal<V>?, take next: Box<Membership>?) -> Answer<V> {
+  some(membership) = take next else return :holds(accepted)
+  some(proposal) = take accepted else return :holds(none)
+  :holds_move(proposal, membership)
 }

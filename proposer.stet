@@ -317,6 +317,7 @@ pub fn Proposer.receive<V: Owned + Copy, E>(
     _ if reply.ballot != @ballot => :wait
     :promised(_) | :promised_move(_, _) => @count_promise(reply, change)
     :accepted => @count_acceptance(reply.acceptor)
+    :holds(_) | :holds_move(_, _) => :wait
   }
 }
 

@@ -52,7 +52,7 @@ spec fn remembers(saved: Acceptor<History>, reply: Reply<History>) -> Bool {
     :promised(_) | :promised_move(_, _) =>
       reaches(saved.promised, reply.ballot) and reaches(reply.ballot, reported_ballot(reply))
     :accepted => reaches(ballot_of(saved.accepted), reply.ballot)
-    :refused(_) => true
+    :refused(_) | :holds(_) | :holds_move(_, _) => true
   }
 }
 

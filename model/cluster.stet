@@ -201,6 +201,7 @@ fn Cluster.deliver_in_prepare_round(edit self, id: Size, at: Size, declines: Boo
     }
     :accept(plain) => (plain, none)
     :accept_move(moving, destination) => (moving, destination.value)
+    :query(_) => panic("only `begin` and `retry` send a query")
   }
 
   machine = @proposers[id]

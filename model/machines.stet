@@ -158,6 +158,7 @@ pub fn ProposerMachine.receive(edit self, reply: Reply<History>, declines: Bool)
             request.setup == @running.setup and proposes(old self, reply, proposal, none, self)
           :accept_move(proposal, next) => request.setup == @running.setup
             and proposes(old self, reply, proposal, next.value, self)
+          :query(_) => false
         }
         some(:moved(_) | :done(_)) => false
       }
@@ -412,8 +413,8 @@ pub spec fn ballot_of(proposal: Proposal<History>?) -> Ballot? { proposal?.ballo
 
 pub spec fn reported_ballot(reply: Reply<History>) -> Ballot? {
   match reply.answer {
-    :promised(reported) => ballot_of(reported)
-    :promised_move(proposal, _) => proposal.ballot
+    :promised(reported) | :holds(reported) => ballot_of(reported)
+    :promised_move(proposal, _) | :holds_move(proposal, _) => proposal.ballot
     :accepted | :refused(_) => none
   }
 }

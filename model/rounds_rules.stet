@@ -26,9 +26,11 @@ spec fn holds_sent(machine: AcceptorMachine, sent: Map<Slot, Sent>) -> Bool {
 
 spec fn reports_sent(reply: Reply<History>, sent: Map<Slot, Sent>) -> Bool {
   match reply.answer {
-    :promised(some(proposal)) => was_sent(reply.setup, proposal, none, sent)
-    :promised_move(proposal, next) => was_sent(reply.setup, proposal, next.value, sent)
-    :promised(none) | :accepted | :refused(_) => true
+    :promised(some(proposal)) | :holds(some(proposal)) =>
+      was_sent(reply.setup, proposal, none, sent)
+    :promised_move(proposal, next) | :holds_move(proposal, next) =>
+      was_sent(reply.setup, proposal, next.value, sent)
+    :promised(none) | :holds(none) | :accepted | :refused(_) => true
   }
 }
 

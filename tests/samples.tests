@@ -7,7 +7,8 @@ import bytes { Bytes }
 import codec
 import json { Json }
 import register {
-  Acceptor, Answer, Ask, Ballot, OldAcceptor, Proposal, Quorums, Reply, Request, Round, Setup,
+  Acceptor, Answer, Ask, Ballot, Membership, OldAcceptor, Proposal, Quorums, Reply, Request, Round,
+  Setup,
 }
 import register/storage {
   LoadError, membership_from_json, membership_to_json, round_from_json, round_from_old,
@@ -207,6 +208,37 @@ test "a move's messages, and a later membership's, are written and read as they 
   )
 }
 
+test "a query and its answers are written and read as they always were" {
+  expect_written_as(
+    request_of<Config>(:query(later)),
+    `{` + setup_in_json + `,"ask":{"query":{"round":300,"proposer":-4}}}`,
+    "824a5060d0820e13df3083144cd1610d76c10ccb0203c10ccb0246636f6e666967c12d8d82116730ad23192c01",
+  )
+
+  start = `{` + setup_in_json + `,"acceptor":1,"ballot":{"round":2,"proposer":7},"answer":`
+  expect_written_as(
+    reply(:holds(none)),
+    start + `{"holds":null}}`,
+    "8471154a50e8915f9d01820e13df3083144cd1610d76c10ccb0203c10ccb0246636f6e66696782116730"
+      + "ad0702c1b770e0",
+  )
+
+  expect_written_as(
+    reply(:holds(proposal())),
+    start + `{"holds":` + proposal_in_json + `}}`,
+    "8471154a50e8915f9d01820e13df3083144cd1610d76c10ccb0203c10ccb0246636f6e66696782116730"
+      + "ad0702c1b770839491e89162cb81f705446f736c6f82116730ad07026409010702",
+  )
+
+  expect_written_as(
+    reply(:holds_move(proposal(), Box.of(second))),
+    start + `{"holds_move":[` + proposal_in_json + `,` + second_in_json + `]}}`,
+    "8471154a50e8915f9d01820e13df3083144cd1610d76c10ccb0203c10ccb0246636f6e66696782116730"
+      + "ad0702c2da6f839491e89162cb81f705446f736c6f82116730ad07026409010702835020766bd8f38314"
+      + "4cd1610d76c10ccb0203c10ccb020245642c652c66",
+  )
+}
+
 test "an acceptor that has accepted a move is saved and restored as it always was" {
   expect_saved_as(
     acceptor_after([:accept_move(proposal(), Box.of(second))]),
@@ -240,6 +272,21 @@ test "a build from before memberships refuses a move or a later membership, howe
 
   expect (json.try_decode<UnmovedRequest>(json.encode(request)) is not none) == is_read
   expect (bytes.try_decode<UnmovedRequest>(bytes.encode(request)) is not none) == is_read
+}
+
+// The last build had moves, and no queries. It mustn't take one for a prepare request.
+type UnpolledAsk =
+  | prepare(Ballot)
+  | accept(Proposal<Config>)
+  | accept_move(Proposal<Config>, Membership)
+
+data UnpolledRequest is Bytes, Json { setup: Setup, ask: UnpolledAsk }
+
+test "a build from before plain reads refuses a query, however it reads" {
+  request = request_of<Config>(each(:prepare(later), :query(later)))
+  is_read = request.ask is :prepare(_)
+  expect (json.try_decode<UnpolledRequest>(json.encode(request)) is not none) == is_read
+  expect (bytes.try_decode<UnpolledRequest>(bytes.encode(request)) is not none) == is_read
 }
 
 fn expect_refused<T: Owned + Json + Bytes<bytes.Anywhere>>(in_json: Str, in_hex: Str) {
