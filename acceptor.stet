@@ -21,8 +21,18 @@ pub type Acceptor<V: Owned> {
   internal readonly accepted: Proposal<V>?,
   // Where that proposal moves the register to, if it's a move's.
   internal readonly next: Box<Membership>?,
+  durability: Durability = Durability { is_known: false },
 }
   claim if @accepted is some(proposal) { @promised is some(ballot) and proposal.ballot <= ballot }
+
+// Whether an acceptor has seen a save of its state succeed. One that was loaded hasn't. It may have
+// been restored from a save that a crash interrupted, which a power cut could still undo.
+type Durability { is_known: Bool }
+
+// It's no part of the saved state, so an acceptor is equal to what it saved.
+Durability is Equal {
+  fn equals(self, _other: Self) -> Bool { true }
+}
 
 // What storage.stet writes of an acceptor. An Acceptor itself has no line for Bytes or Json, so
 // that nobody can save one without its checksum.
@@ -78,7 +88,7 @@ pub fn Acceptor.from_old<V: Owned + Copy>(
 // which has to be on stable storage by the time that `save` returns. If `save` fails, so does this,
 // and the acceptor carries on as if the request had been lost. A request with another name,
 // membership or settings fails too, before anything is saved. A query is never refused, and is
-// answered without saving.
+// answered without saving, unless the acceptor holds a value and hasn't saved since it was loaded.
 pub fn Acceptor.handle<V: Owned + Copy, E>(
   edit self,
   request: Request<V>,
@@ -122,7 +132,9 @@ pub fn Acceptor.handle<V: Owned + Copy, E>(
   }
 
   // A query changes nothing, so it can't be why a later request is refused.
-  claim if request.ask is :query(_) { identical(self, old self) }
+  claim if request.ask is :query(_) {
+    identical(self, Acceptor { ..old self, durability: @durability })
+  }
 
   @setup.check_sender(request.setup)
   ballot = request.ballot()
@@ -134,17 +146,27 @@ pub fn Acceptor.handle<V: Owned + Copy, E>(
     :prepare(_) => (@accepted, @next, Answer.promise(@accepted, @next))
     :accept(proposal) => (proposal, none, :accepted)
     :accept_move(proposal, next) => (proposal, next, :accepted)
-    :query(_) => return @answer_query(ballot)
+    :query(_) => return @answer_query(ballot, save)
   }
 
-  // Even a repeated request is saved. This acceptor may have been restored from a save that a crash
-  // interrupted, which a power cut could still undo.
+  // Even a repeated request is saved, since what this acceptor loaded may not be durable.
   updated = Acceptor { id: @id, setup: @setup, promised: ballot, accepted, next }
   save(updated)
   self = updated
+  @durability.is_known = true
   Reply { setup: @setup, acceptor: @id, ballot, answer }
 }
 
-fn Acceptor.answer_query<V: Owned + Copy>(self, ballot: Ballot) -> Reply<V> {
+fn Acceptor.answer_query<V: Owned + Copy, E>(
+  edit self,
+  ballot: Ballot,
+  save: fn(Acceptor<V>) fails E,
+) -> Reply<V> fails E {
+  // A read may commit on the strength of this answer, so no power cut may take the proposal back.
+  if @accepted is not none and not @durability.is_known {
+    save(self)
+    @durability.is_known = true
+  }
+
   Reply { setup: @setup, acceptor: @id, ballot, answer: Answer.holding(@accepted, @next) }
 }

@@ -101,6 +101,32 @@ test "an acceptor that restarts from a save that never finished saves again befo
   expect machine.saves.size == 1
 }
 
+test "an acceptor that restarts with a value saves it once, before it first answers a query" {
+  var before_crash = new_acceptor<Text>(1)
+  _ = before_crash.handle(request_of(:accept(proposal(1, "a"))), _ => {})
+  var restarted = load_json<Text>(storage.to_json(before_crash)), saves = List<Acceptor<Text>>()
+  query = request_of<Text>(:query(ballot(9)))
+  expect restarted.handle(query, _ => fail DiskFull {}) fails DiskFull {}
+  for _ in 0..3 {
+    expect restarted.handle(query, next => saves.push(next)).answer == :holds(proposal(1, "a"))
+  }
+
+  expect saves == [before_crash] and restarted == before_crash
+}
+
+test "it needn't if it has no value, or has saved since" {
+  var before_crash = new_acceptor<Text>(1)
+  has_value = each(false, true)
+  ask: Ask<Text> = if has_value { :accept(proposal(1, "a")) } else { :prepare(ballot(1)) }
+  _ = before_crash.handle(request_of(ask), _ => {})
+  var restarted = load_json<Text>(storage.to_json(before_crash))
+  if has_value {
+    _ = restarted.handle(request_of<Text>(:prepare(ballot(2))), _ => {})
+  }
+
+  expect restarted.handle(request_of<Text>(:query(ballot(9))), _ => panic("it saved")) succeeds
+}
+
 test "a request whose save failed is saved again before it's answered" {
   ask: Ask<Text> = each(:prepare(ballot(1)), :accept(proposal(1, "a")))
   var machine = Machine {}
