@@ -1,123 +1,11 @@
 // A register moves to new acceptors. Its value is a text, and each change adds to it.
 
 import random
-import register {
-  Acceptor, AcceptorId, Ballot, Commit, Membership, Mismatch, Outcome, Proposer, ProposerError,
-  Quorums, Reply, Request, Round, Setup,
-}
+import register { AcceptorId, Ballot, Mismatch, Outcome, Proposer, ProposerError, Quorums, Reply }
 import ./helpers { first, request_of, second, three }
+import ./world { User, World, committed, setup_of }
 
 data DiskFull {}
-
-// The acceptors that are running, of any membership.
-type World { acceptors: List<Acceptor<Text>> = [] }
-
-// A proposer, what it has saved, and the requests that it has sent and that haven't arrived.
-type User {
-  id: Int,
-  proposer: Proposer<Text>,
-  round: Round = 0,
-  text: Text = "",
-  // How often its change has been computed.
-  computed: Int = 0,
-  // Each membership that it has been told of during a change.
-  told: List<Membership> = [],
-  outbox: Deque<(AcceptorId, Request<Text>)> = Deque(),
-}
-
-fn setup_of(membership: Membership) -> Setup { Setup.in_membership("config", membership) }
-
-fn committed(before: Str, after: Str) -> Outcome<Text> { :committed(Commit { before, after }) }
-
-fn World.make(edit self, membership: Membership) {
-  for id in 0..membership.quorums.acceptor_count {
-    @acceptors.push(Acceptor.in_membership(id, "config", membership))
-  }
-}
-
-fn World.erase(edit self, membership: Membership, ids: [AcceptorId] = [0, 1, 2]) {
-  @acceptors.retain(found => not (found.setup == setup_of(membership) and ids.has(found.id)))
-}
-
-fn World.ask(edit self, id: AcceptorId, request: Request<Text>) -> Reply<Text>? {
-  edit acceptor =
-    try @acceptors.first_where(found => found.id == id and found.setup == request.setup)
-  acceptor.handle(request, _ => {})
-}
-
-fn User.new(id: Int, membership: Membership = first, round: Round = 0) -> User {
-  User { id, proposer: Proposer.in_membership(id, "config", membership, "", round), round }
-}
-
-fn User.send(edit self, request: Request<Text>) {
-  for id in 0..request.setup.settings.acceptor_count { @outbox.push_back((id, request)) }
-}
-
-fn User.begin(edit self, text: Str) {
-  @text = text
-  @send(@proposer.begin(round => @round = round))
-}
-
-fn User.begin_move(edit self, next: Membership) {
-  @send(@proposer.begin_move(next, round => @round = round))
-}
-
-fn User.retry(edit self) { @send(@proposer.retry(round => @round = round)) }
-
-fn User.receive(edit self, reply: Reply<Text>) -> Outcome<Text>? {
-  next = @proposer.receive(reply, value => {
-    @computed += 1
-    value + @text
-  })
-
-  match next {
-    :wait | :outbid => {}
-    :send(request) => @send(request)
-    :moved(membership) => {
-      @told.push(membership)
-      @retry()
-    }
-    :done(outcome) => return outcome
-  }
-
-  none
-}
-
-fn User.take_any(edit self, edit rng: random.Rng) -> (AcceptorId, Request<Text>)? {
-  if @outbox.is_empty() { return none }
-  for _ in 0..rng.below(@outbox.size) { @outbox.push_back(try @outbox.pop_front()) }
-  @outbox.pop_front()
-}
-
-// Delivers one request and its reply, or retries if there are none.
-fn User.step(edit self, edit world: World) -> Outcome<Text>? {
-  some((id, request)) = @outbox.pop_front() else {
-    @retry()
-    return none
-  }
-
-  @receive(try world.ask(id, request))
-}
-
-// Goes on until the end, or for long enough to show that none is coming, and then gives up.
-fn User.finish(edit self, edit world: World) -> Outcome<Text> {
-  for _ in 0..200 {
-    if @step(edit world) is some(outcome) { return outcome }
-  }
-
-  @outbox.clear()
-  @proposer.give_up()
-}
-
-fn User.add(edit self, edit world: World, text: Str) -> Outcome<Text> {
-  @begin(text)
-  @finish(edit world)
-}
-
-fn User.move(edit self, edit world: World, next: Membership) -> Outcome<Text> {
-  @begin_move(next)
-  @finish(edit world)
-}
 
 // Proposer 1 has committed "A" in membership 1, and membership 2's acceptors have been made.
 fn start() -> (World, User) {
