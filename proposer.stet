@@ -9,6 +9,11 @@
 // Any proposer that finds a move's proposal does steps 2 and 3 itself, so the mover may crash. Its
 // user is only told of the new membership after step 3, since a proposer that restarted there
 // couldn't bring the value over.
+//
+// A plain read first asks what the acceptors hold. A prepare quorum's answers can't miss a commit,
+// but the latest of them may be a proposal that only a few have, which a later round can pass over.
+// So the read only ends there if an accept quorum holds that very proposal. Otherwise it goes on as
+// a change that alters nothing, which settles the matter.
 
 must only panic explicitly
 
@@ -63,6 +68,8 @@ internal type Phase<V: Owned> =
   | idle
   // It has gone on to another membership, and is waiting for `retry`.
   | paused
+  // Holds the latest proposal that any answer has reported so far, and which acceptors have it.
+  | querying(Entry<V>?, List<Bool>)
   // Holds the latest proposal that any promise has reported so far.
   | preparing(Entry<V>?)
   // Holds what to report once a quorum has accepted.
@@ -96,6 +103,8 @@ pub unique type Proposer<V: Owned> {
   // Each value that this change has computed and sent out, by its round. Any one of them may still
   // take effect, until a later round is accepted by a quorum.
   internal readonly attempts: Map<Round, Commit<V>>,
+  // Whether its change is a plain read.
+  internal readonly is_read: Bool = false,
   // Where its own move goes, if it's making one.
   internal readonly goal: Membership? = none,
   // The last proposal of the membership before the target, once a quorum there has accepted it.
@@ -105,6 +114,7 @@ pub unique type Proposer<V: Owned> {
 }
   claim @setup == Setup.in_membership(@setup.name, @target)
   claim @votes.size == @target.quorums.acceptor_count
+  claim if @phase is :querying(_, holders) { holders.size == @votes.size }
   claim @highest >= @ballot
 
 // Makes a proposer on membership 1. `name` is the register's, and `initial` is its value before any
@@ -143,7 +153,7 @@ pub fn Proposer.in_membership(
   }
 }
 
-// Whether a change or a move has begun, and hasn't ended.
+// Whether a change, a read or a move has begun, and hasn't ended.
 pub fn Proposer.is_busy(self) -> Bool { @phase is not :idle }
 
 // Begins a change, and returns the request to send to every acceptor. It first calls `save` with a
@@ -161,6 +171,27 @@ pub fn Proposer.begin<V: Owned, E>(edit self, save: fn(Round) fails E) -> Reques
   if @is_busy() { fail ProposerError.busy }
   @bid(save)
   @prepare()
+}
+
+// Begins a plain read. It saves as `begin` does, and goes on as a change does, except that
+// `receive` never calls `change`. If the value is settled, it takes one round trip, and outbids
+// nobody.
+pub fn Proposer.begin_read<V: Owned, E>(edit self, save: fn(Round) fails E) -> Request<V>
+    fails ProposerError | E {
+  claim if succeeds {
+    result.ask is :query(ballot) and is_next_bid(ballot, old @highest) and result.setup == @setup
+  }
+
+  claim if succeeds {
+    @phase is :querying(_, _) and not (old self).is_busy() and @is_read
+  }
+
+  claim if fails { identical(self, old self) }
+
+  if @is_busy() { fail ProposerError.busy }
+  @bid(save)
+  @is_read = true
+  @query()
 }
 
 // Begins a move to `next`, whose acceptors have to have been made. It saves as `begin` does, and
@@ -317,7 +348,7 @@ pub fn Proposer.receive<V: Owned + Copy, E>(
     _ if reply.ballot != @ballot => :wait
     :promised(_) | :promised_move(_, _) => @count_promise(reply, change)
     :accepted => @count_acceptance(reply.acceptor)
-    :holds(_) | :holds_move(_, _) => :wait
+    :holds(_) | :holds_move(_, _) => @count_holding(reply)
   }
 }
 
@@ -345,11 +376,19 @@ fn Proposer.bid<V: Owned, E>(edit self, save: fn(Round) fails E) fails ProposerE
   @highest = @ballot
 }
 
-// Until a move has left, each round starts with the new acceptors. They may have the register by
-// now, and then the old ones may be gone.
 fn Proposer.start_round(edit self) -> Request<V> {
+  // Whoever outbid a read may have settled the value since, and then needn't be outbid in turn.
+  if @is_read and @attempts.is_empty() and @cargo is none { return @query() }
+
+  // Until a move has left, each round starts with the new acceptors. They may have the register by
+  // now, and then the old ones may be gone.
   if @goal is some(goal) and @cargo is none and goal.number > @membership.number { @turn_to(goal) }
   @prepare()
+}
+
+fn Proposer.query(edit self) -> Request<V> {
+  @enter(:querying(none, List.filled(@votes.size, false)))
+  Request { setup: @setup, ask: :query(@ballot) }
 }
 
 fn Proposer.prepare(edit self) -> Request<V> {
@@ -363,6 +402,34 @@ fn Proposer.note_rival(edit self, rival: Ballot) -> Next<V> {
   was_leading = @highest == @ballot
   @highest = rival
   if was_leading and @is_busy() { :outbid } else { :wait }
+}
+
+fn Proposer.count_holding<V: Owned + Copy>(edit self, reply: Reply<V>) -> Next<V> {
+  require reply.acceptor < @votes.size
+
+  if @phase is not :querying(_, _) { return :wait }
+  if reply.answer.reported() is some(found) and edit @phase is :querying(latest, holders) {
+    ballot = found.proposal.ballot
+    if is_later(found, latest) {
+      latest = found
+      holders = List.filled(holders.size, false)
+    }
+
+    if latest?.proposal.ballot == ballot { holders[reply.acceptor] = true }
+  }
+
+  @votes[reply.acceptor] = true
+  quorums = @target.quorums
+  if not quorums.is_prepare_quorum(@votes) or not quorums.is_accept_quorum(@votes) { return :wait }
+
+  if @phase is :querying(some(Entry { proposal, next: none }), holders)
+      and quorums.is_accept_quorum(holders) {
+    return :done(@end(:committed(Commit { before: proposal.value, after: proposal.value })))
+  }
+
+  // Where no move has brought the register, a prepare round could only outbid the mover.
+  if @phase is :querying(none, _) and @target.number > 1 { return :wait }
+  :send(@prepare())
 }
 
 fn Proposer.count_promise<V: Owned + Copy, E>(
@@ -445,7 +512,8 @@ fn Proposer.apply<V: Owned + Copy, E>(
     return proposal
   }
 
-  commit = Commit { before: proposal.value, after: change(proposal.value) }
+  after = if @is_read { proposal.value } else { change(proposal.value) }
+  commit = Commit { before: proposal.value, after }
   proposal.value = commit.after
   proposal.lineage[@ballot.proposer] = @ballot.round
   @attempts[@ballot.round] = commit
@@ -456,7 +524,7 @@ fn Proposer.apply<V: Owned + Copy, E>(
 fn Proposer.count_acceptance<V: Owned + Copy>(edit self, acceptor: AcceptorId) -> Next<V> {
   require acceptor < @votes.size
 
-  if @phase is :idle | :paused | :preparing(_) { return :wait }
+  if @phase is :idle | :paused | :querying(_, _) | :preparing(_) { return :wait }
   @votes[acceptor] = true
   if not @target.quorums.is_accept_quorum(@votes) { return :wait }
 
@@ -506,6 +574,7 @@ fn Proposer.enter(edit self, take phase: Phase<V>) {
 
 fn Proposer.end(edit self, take outcome: Outcome<V>) -> Outcome<V> {
   @attempts.clear()
+  @is_read = false
   @goal = none
   @cargo = none
   if @target != @membership { @turn_to(@membership) }
@@ -523,6 +592,7 @@ fn can_ask(on: Membership, goal: Membership) -> Bool {
 spec fn Proposer.is_vote(self, reply: Reply<V>) -> Bool {
   reply.setup == @setup and reply.ballot == @ballot and match @phase {
     :idle | :paused => false
+    :querying(_, _) => reply.answer is :holds(_) | :holds_move(_, _)
     :preparing(_) => reply.answer.is_promise()
     :accepting(_) | :leaving(_, _) | :arriving => reply.answer is :accepted
   }

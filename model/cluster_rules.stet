@@ -14,7 +14,8 @@ spec fn has_fresh_ballot(machine: ProposerMachine, sent: Map<Slot, Sent>) -> Boo
     if slot.ballot.proposer == proposer.ballot.proposer
         and slot.ballot.round >= machine.storage.durable {
       slot.ballot.round == machine.storage.durable and match proposer.phase {
-        :preparing(_) => proposer.cargo is not none and slot.setup.number < proposer.target.number
+        :querying(_, _) | :preparing(_) =>
+          proposer.cargo is not none and slot.setup.number < proposer.target.number
         :leaving(_, _) => slot.setup.number <= proposer.target.number
         :idle | :paused | :accepting(_) | :arriving => true
       }
@@ -24,7 +25,7 @@ spec fn has_fresh_ballot(machine: ProposerMachine, sent: Map<Slot, Sent>) -> Boo
 
 // Whether it's too late for a proposer to compute a value in this round.
 spec fn has_used(machine: ProposerMachine, round: Int) -> Bool {
-  if machine.running.phase is :preparing(_) | :leaving(_, _) {
+  if machine.running.phase is :querying(_, _) | :preparing(_) | :leaving(_, _) {
     round < machine.storage.durable
   } else {
     round <= machine.storage.durable
@@ -34,7 +35,7 @@ spec fn has_used(machine: ProposerMachine, round: Int) -> Bool {
 spec fn has_true_votes(machine: ProposerMachine, replies: [Reply<History>]) -> Bool {
   votes = machine.running.votes
   match machine.running.phase {
-    :idle | :paused => true
+    :idle | :paused | :querying(_, _) => true
     :preparing(latest) => all_promised(votes, replies, slot_of(machine), latest?.proposal.ballot)
     :accepting(_) | :leaving(_, _) | :arriving => all_accepted(votes, replies, slot_of(machine))
   }
@@ -43,7 +44,7 @@ spec fn has_true_votes(machine: ProposerMachine, replies: [Reply<History>]) -> B
 spec fn knows_sent(machine: ProposerMachine, sent: Map<Slot, Sent>) -> Bool {
   proposer = machine.running
   match proposer.phase {
-    :idle | :paused | :preparing(none) => true
+    :idle | :paused | :querying(_, _) | :preparing(none) => true
     :preparing(some(latest)) => was_sent(proposer.setup, latest.proposal, latest.next?.value, sent)
       and proposer.ballot >= latest.proposal.ballot
     :accepting(commit) => is_part_of(machine.change, commit, slot_of(machine), sent)
@@ -114,7 +115,7 @@ spec fn has_own_attempts(machine: ProposerMachine) -> Bool {
   (every _, commit in attempts { computes(machine.change, machine.kind, commit) })
     and match machine.running.phase {
       :idle => attempts.is_empty()
-      :paused | :preparing(_) | :leaving(_, _) | :arriving => true
+      :paused | :querying(_, _) | :preparing(_) | :leaving(_, _) | :arriving => true
       :accepting(commit) =>
         computes(machine.change, machine.kind, commit) and not attempts.is_empty()
     }

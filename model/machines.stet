@@ -299,7 +299,7 @@ pub spec fn proposes(
       :leaving(kept, found) =>
         identical(kept, proposal) and next == found and repeats(before, start, proposal, after)
       :arriving => repeats(before, start, proposal, after)
-      :idle | :paused | :preparing(_) => false
+      :idle | :paused | :querying(_, _) | :preparing(_) => false
     }
 }
 
@@ -392,7 +392,7 @@ spec fn is_on_course(proposer: Proposer<History>) -> Bool {
         and (if proposer.goal is some(goal) { goal.number == next.number } else { true })
       :accepting(_) => target == home
       :preparing(some(Entry { next: some(next), .. })) => next.number == target.number + 1
-      :idle | :paused | :preparing(_) | :arriving => true
+      :idle | :paused | :querying(_, _) | :preparing(_) | :arriving => true
     }
 }
 

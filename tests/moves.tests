@@ -251,6 +251,17 @@ test "asking again isn't unapplied if the proposer knows that the move may have 
   expect two.move(edit world, second) == :uncertain
 }
 
+test "a move's unapplied only speaks for that request, until the proposer hears of the move" {
+  var (world, _) = stop_after(move_steps + 1), two = User(2)
+  two.begin_move(second)
+  two.outbox.clear()
+  expect two.proposer.give_up() == :unapplied
+
+  two.begin_move(second)
+  expect two.outbox[0].1.setup == setup_of(second) and two.step(edit world) is none
+  expect two.proposer.give_up() == :uncertain
+}
+
 const rival = first.next(three, "g,h,i")
 
 test "a move that comes second is lost, and finishes the winner's if it has to" {

@@ -6,8 +6,8 @@ import register {
 }
 import ./helpers { first }
 
-// The acceptors that are running, of any membership.
-pub data World { acceptors: List<Acceptor<Text>> = [] }
+// The acceptors that are running, of any membership, and how often they've saved.
+pub data World { acceptors: List<Acceptor<Text>> = [], saves: Int = 0 }
 
 // A proposer, what it has saved, and the requests that it has sent and that haven't arrived.
 pub data User {
@@ -39,7 +39,7 @@ pub fn World.erase(edit self, membership: Membership, ids: [AcceptorId] = [0, 1,
 pub fn World.ask(edit self, id: AcceptorId, request: Request<Text>) -> Reply<Text>? {
   edit acceptor =
     try @acceptors.first_where(found => found.id == id and found.setup == request.setup)
-  acceptor.handle(request, _ => {})
+  acceptor.handle(request, _ => @saves += 1)
 }
 
 pub fn User.new(id: Int, membership: Membership = first, round: Round = 0) -> User {
@@ -58,6 +58,8 @@ pub fn User.begin(edit self, text: Str) {
 pub fn User.begin_move(edit self, next: Membership) {
   @send(@proposer.begin_move(next, round => @round = round))
 }
+
+pub fn User.begin_read(edit self) { @send(@proposer.begin_read(round => @round = round)) }
 
 pub fn User.retry(edit self) { @send(@proposer.retry(round => @round = round)) }
 
