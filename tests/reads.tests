@@ -1,7 +1,10 @@
 // Plain reads. The value is a text, and each change adds to it.
 
-import register { Mismatch, Outcome, Proposer, ProposerError, Quorums, Membership }
-import ./helpers { first, second, three }
+import register {
+  AcceptorId, Ballot, Membership, Mismatch, Outcome, Proposer, ProposerError, Quorums,
+}
+import register/storage
+import ./helpers { first, request_of, second, three }
 import ./world { User, World, committed }
 
 data DiskFull {}
@@ -132,4 +135,162 @@ test "a read is the proposer's one change" {
   }
 
   expect two.add(edit world, "C") == committed("AB", "ABC")
+}
+
+// Runs a change's prepare round, and gives its accept request to just these acceptors.
+fn User.add_partly(edit self, edit world: World, text: Str, ids: [AcceptorId]) {
+  @begin(text)
+  while not @outbox.all(((_, request)) => request.ask is :accept(_)) or @outbox.is_empty() {
+    expect @step(edit world) is none
+  }
+
+  for id in ids { expect world.ask(id, @outbox[0].1)?.answer == :accepted }
+  @outbox.clear()
+}
+
+test "a read never gives a value that a later change could pass over" {
+  var (world, one, two) = start(), third = User(3)
+  one.add_partly(edit world, "B", [each(0, 1)])
+  expect two.read(edit world) == committed("AB", "AB")
+  world.erase(first, [each(0..3)])
+  expect third.add(edit world, "C") == committed("AB", "ABC")
+}
+
+test "a read that finds an acceptor behind brings it up to date, with no retry" {
+  var (world, one, _) = start(), two = User(2, first, round: 9)
+  one.add_partly(edit world, "B", [1, 2])
+  world.erase(first, [2])
+  two.begin_read()
+  expect two.flush(edit world) == committed("AB", "AB") and two.computed == 0
+  two.expect_quick_read(edit world, "AB")
+}
+
+test "equal values under different ballots aren't settled" {
+  var (world, one, two) = start(), third = User(3, first, round: 9)
+  one.add_partly(edit world, "B", [0])
+  third.add_partly(edit world, "", [1])
+  two.begin_read()
+  for _ in 0..3 { expect two.step(edit world) is none }
+  expect two.outbox[0].1.ask is :prepare(_)
+}
+
+test "a read of a register with no value commits the initial one, so others' can't replace it" {
+  var world = World {}, one = User(1), two = User(2)
+  world.make(first)
+  one.proposer = Proposer.new(1, "config", three, "initial", saved_round: 0)
+  expect one.read(edit world) == committed("initial", "initial")
+  two.expect_quick_read(edit world, "initial")
+}
+
+test "a read doesn't rest on an acceptor's save that a power cut can still undo" {
+  var (world, one, two) = start(), third = User(3)
+  var on_disk = storage.to_bytes(world.acceptors[1])
+  one.add_partly(edit world, "B", [0, 1])
+
+  // Acceptor 1 crashed in that save, and restarts from what hadn't reached its disk.
+  world.acceptors[1] = storage.from_bytes(storage.to_bytes(world.acceptors[1]), 1, "config", three)
+  query = two.proposer.begin_read(_ => {})
+  expect two.receive(world.acceptors[0].handle(query, _ => panic("it saved"))) is none
+  reply = world.acceptors[1].handle(query, next => on_disk = storage.to_bytes(next))
+  expect two.receive(reply) == committed("AB", "AB")
+
+  world.acceptors[1] = storage.from_bytes(on_disk, 1, "config", three)
+  world.erase(first, [0])
+  expect third.add(edit world, "C") == committed("AB", "ABC")
+}
+
+test "answers to an earlier read don't count, even after a restart" {
+  var (world, one, two) = start()
+  two.begin_read()
+  stale = two.outbox.filter_map(((id, query)) => world.ask(id, query))
+  two.outbox.clear()
+  expect one.add(edit world, "B") == committed("A", "AB")
+
+  if each(false, true) { two = User(2, first, two.round) } else { _ = two.proposer.give_up() }
+  two.begin_read()
+  for reply in stale { expect two.receive(reply) is none }
+  expect two.flush(edit world) == committed("AB", "AB")
+}
+
+test "an answer to a query isn't a promise, however late it comes" {
+  var (world, one, _) = start(), two = User(2, first, round: 9)
+  one.add_partly(edit world, "B", [0])
+  two.begin_read()
+  answers = two.outbox.filter_map(((id, query)) => world.ask(id, query))
+  two.outbox.clear()
+  for reply in answers + answers { expect two.receive(reply) is none }
+  expect two.outbox.size == 3 and two.outbox.all(((_, request)) => request.ask is :prepare(_))
+}
+
+test "a read that was outbid asks again, and leaves the writer's next change alone" {
+  var (world, one, two) = start()
+  one.add_partly(edit world, "B", [0])
+  one.retry()
+  for _ in 0..3 { expect one.step(edit world) is none }
+  two.begin_read()
+  expect two.flush(edit world) is none
+  expect one.flush(edit world) == committed("A", "AB")
+
+  world.saves = 0
+  two.retry()
+  expect two.flush(edit world) == committed("AB", "AB") and world.saves == 0
+}
+
+test "giving up on a read is only uncertain once it has sent a value" {
+  var (world, one, _) = start(), two = User(2, first, round: 9)
+  one.add_partly(edit world, "B", [0])
+  two.begin_read()
+  steps = each(0..8)
+  for _ in 0..steps { expect two.step(edit world) is none }
+
+  // Its query goes to three acceptors, and then two have to promise.
+  has_sent = steps >= 5
+  two.outbox.clear()
+  two.retry()
+  expect (two.outbox[0].1.ask is :prepare(_)) == has_sent
+  expect two.proposer.give_up() == if has_sent { :uncertain } else { :unapplied }
+}
+
+test "wherever a mover stops, a read gives the value and sees the next change" {
+  var (world, one, two) = start(), third = User(3)
+  world.make(second)
+  one.begin_move(second)
+  for _ in 0..each(0..=15) { _ = one.step(edit world) }
+  expect two.read(edit world) == committed("A", "A")
+  expect third.add(edit world, "B") == committed("A", "AB")
+  expect two.read(edit world) == committed("AB", "AB")
+}
+
+test "a reader that's handed the membership that it's moving the value to still brings it" {
+  var (world, one, two) = start()
+  world.make(second)
+  one.begin_move(second)
+  for _ in 0..9 { expect one.step(edit world) is none }
+  two.begin_read()
+  while not two.outbox.any(((_, request)) => request.setup.number == 2) {
+    expect two.step(edit world) is none
+  }
+
+  world.erase(first)
+  two.outbox.clear()
+  two.proposer.use_membership(second)
+  expect two.finish(edit world) == committed("A", "A")
+}
+
+test "where no move has brought the register, a read gives nothing and outbids nobody" {
+  var (world, _, _) = start(), early = User(2, second)
+  world.make(second)
+  expect early.read(edit world) == :unapplied and world.saves == 0
+}
+
+test "a writer that reads between its tries still leaps further each time" {
+  var (world, one, _) = start()
+  for lead in [1, 16, 256] {
+    rival = Ballot { round: one.round + 5000, proposer: 9 }
+    for id in 0..3 { _ = world.ask(id, request_of<Text>(:prepare(rival))) }
+    one.begin("B")
+    expect one.flush(edit world) is none and one.proposer.give_up() == :unapplied
+    one.expect_quick_read(edit world, "A")
+    expect one.round == rival.round + lead
+  }
 }
