@@ -16,8 +16,9 @@ type Packet = request(Size, Request<History>) | reply(Reply<History>)
 
 type Layout = single | three | four | quick_accept | quick_prepare | grid
 
-// A compare-and-set only adds its number to a list of even size, so its rounds often disagree.
-type Kind = append | read | compare_and_set
+// A compare-and-set only adds its number to a list of even size, so its rounds often disagree. A
+// `read` is made by a change, and a `poll` is a plain read.
+type Kind = append | read | compare_and_set | poll
 
 // `accept_loss` is the share of accept requests that are lost, on top of the other faults. That
 // leaves values that only a few acceptors have, which one round finds and the next misses.
@@ -40,6 +41,8 @@ const restless = Weather {
   accept_loss: 0.15,
   has_moves: true,
 }
+
+const polling: List<Kind> = [:append, :compare_and_set, :poll, :poll]
 
 data DiskError {}
 data Declined {}
@@ -105,7 +108,7 @@ fn Layout.quorums(self) -> Quorums {
 fn Change.alters(self, history: History) -> Bool {
   match @kind {
     :append => true
-    :read => false
+    :read | :poll => false
     :compare_and_set => history.size % 2 == 0
   }
 }
@@ -176,7 +179,7 @@ fn Storm.broadcast(edit self, request: Request<History>) {
   if @rng.chance(@fault_rate) { return }  // The proposer's own link is down.
   for id in 0..@acceptors.size {
     if @acceptors[id].running.setup != request.setup { continue }
-    if request.ask is not :prepare(_) and @rng.chance(@accept_loss) { continue }
+    if request.ask is :accept(_) | :accept_move(_, _) and @rng.chance(@accept_loss) { continue }
     @packets.push(:request(id, request))
   }
 }
@@ -185,10 +188,13 @@ fn Storm.begin_or_retry(edit self, id: Int) {
   is_new = not @proposers[id].running.is_busy()
   is_move = is_new and @has_moves and @rng.chance(0.25)
   goal = if is_move { some(@pick_move(@proposers[id].running.membership)) } else { none }
+  kind: Kind = if is_new and not is_move { @kinds[@rng.below(@kinds.size)] } else { :read }
 
   edit machine = @proposers[id]
   request = if goal is some(next) {
     machine.running.begin_move(next, round => machine.disk.save(edit @rng, @fault_rate, round))
+  } else if kind is :poll {
+    machine.running.begin_read(round => machine.disk.save(edit @rng, @fault_rate, round))
   } else if is_new {
     machine.running.begin(round => machine.disk.save(edit @rng, @fault_rate, round))
   } else {
@@ -198,7 +204,6 @@ fn Storm.begin_or_retry(edit self, id: Int) {
   expect machine.disk.versions == [request.ballot().round]
   if is_new {
     machine.change = @changes.size
-    kind: Kind = if is_move { :read } else { @kinds[@rng.below(@kinds.size)] }
     @changes.push(Change { number: machine.change, kind, goal, known_at_start: @committed })
   }
 
@@ -243,7 +248,14 @@ fn Storm.deliver_one(edit self) {
       edit machine = @acceptors[id]
       reply =
         machine.running.handle(request, next => machine.disk.save(edit @rng, @fault_rate, next))
-      expect reply.answer is :refused(_) or machine.disk.versions == [machine.running]
+      if request.ask is :query(_) {
+        // What it reports is what its last successful save held.
+        var durable = copy machine.disk.versions[0]
+        expect durable.handle(request, _ => {}) == reply
+      } else {
+        expect reply.answer is :refused(_) or machine.disk.versions == [machine.running]
+      }
+
       @packets.push(:reply(reply))
     }
     :reply(reply) => {
@@ -261,7 +273,7 @@ fn Storm.deliver_one(edit self) {
 fn Storm.deliver_reply(edit self, id: Int, reply: Reply<History>) {
   number = @proposers[id].change
   next = @proposers[id].running.receive(reply, history => {
-    expect @changes[number].goal is none
+    expect @changes[number].goal is none and @changes[number].kind != :poll
     if @rng.chance(@fault_rate) { fail Declined {} }
     @changes[number].inputs.push(history)
     @changes[number].apply(history)
@@ -343,12 +355,13 @@ fn Storm.record(edit self, number: Int, outcome: Outcome<History>) {
       :committed(_) => false
     }
   } else {
-    expect (outcome is :unapplied) == not change.was_sent
+    is_quick = change.kind is :poll and outcome is :committed(_) and not change.was_sent
+    expect is_quick or (outcome is :unapplied) == not change.was_sent
     expect outcome is :committed(_) | :unapplied | :uncertain
   }
 
   if outcome is :committed(commit) {
-    expect change.inputs.has(commit.before)
+    expect change.kind is :poll or change.inputs.has(commit.before)
     expect commit.after == change.apply(commit.before)
     expect starts_with(commit.before, change.known_at_start)
     expect starts_with(commit.after, @committed) or starts_with(@committed, commit.after)
@@ -441,6 +454,14 @@ test "that history goes on across moves, rival moves and erased acceptors" (seed
   }
 }
 
+test "so do plain reads, with or without moves" (seed: Int) {
+  for layout in Layout.all {
+    for weather in [rough, mixed, restless] {
+      _ = storm(layout, seed, Weather { ..weather, kinds: polling }, steps: 600)
+    }
+  }
+}
+
 fn Change.ending(self) -> Str {
   match @outcome {
     some(:committed(_) | :move_committed(_)) => "committed"
@@ -456,6 +477,13 @@ test "a long storm moves many times, and its moves end in every way" {
   moves = world.changes.filter(change => change.goal is not none)
   expect Set<Text>.of(moves.map(change => "{change.ending()}")).size == 5
   expect world.oldest > 10 and world.committed.size > 20
+}
+
+test "a long storm has plain reads that end in every way, with and without sending a value" {
+  world =
+    storm(each(Layout.three, :grid), seed: 1, Weather { ..mixed, kinds: polling }, steps: 30_000)
+  polls = world.changes.filter(change => change.kind is :poll)
+  expect Set<(Text, Bool)>.of(polls.map(poll => ("{poll.ending()}", poll.was_sent))).size == 6
 }
 
 test "a long storm reaches every kind of ending" {
