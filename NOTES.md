@@ -68,7 +68,7 @@
 - Rounds skip numbers. A proposer bids 1 above the highest round that it knows of. Each time that it
   follows an outbid round with another, its later bids leap 16 times as far, up to 2^20, until it
   commits. That's how it gets past rivals that go on making changes while it pauses. A read that ends
-  in one round trip has won no bid, so it leaves the leap as it is.
+  in one round trip has won no bid, so it leaves the leap as it is. One that's told of a move has.
 - An acceptor saves before every promise and acceptance, even if the request is a repeat.
 - Quorum settings are also refused if a round could never finish, or a group names an acceptor that
   doesn't exist. A reply from such an acceptor fails with `unknown_acceptor`.

@@ -424,6 +424,8 @@ fn Proposer.count_holding<V: Owned + Copy>(edit self, reply: Reply<V>) -> Next<V
 
   if @phase is :querying(some(Entry { proposal, next: none }), holders)
       and quorums.is_accept_quorum(holders) {
+    // It has won no bid, so it keeps its lead. Otherwise a writer that polls between its tries
+    // could lose every time.
     return :done(@end(:committed(Commit { before: proposal.value, after: proposal.value })))
   }
 
@@ -548,6 +550,9 @@ fn Proposer.arrive(edit self) -> Next<V> {
   @membership = @target
   @cargo = none
   some(goal) = @goal else {
+    // A read has won its bid, and may well end without another. If pollers kept their leads, they'd
+    // outleap the next mover.
+    if @is_read { @lead = 1 }
     @enter(:paused)
     return :moved(@membership)
   }

@@ -283,6 +283,15 @@ test "where no move has brought the register, a read gives nothing and outbids n
   expect early.read(edit world) == :unapplied and world.saves == 0
 }
 
+test "a read that was outbid as it followed a move doesn't go on leaping" {
+  var (world, one, two) = start()
+  world.make(second)
+  expect one.move(edit world, second) == :move_committed(second)
+  expect two.read(edit world) == committed("A", "A")
+  round = two.round
+  expect two.read(edit world) == committed("A", "A") and two.round == round + 1
+}
+
 test "a writer that reads between its tries still leaps further each time" {
   var (world, one, _) = start()
   for lead in [1, 16, 256] {
