@@ -154,6 +154,15 @@ fn Operator.update(
   @finish(edit network, request, change)
 }
 
+// A plain read. Call this to poll.
+fn Operator.read(edit self, edit network: Network) -> Outcome<Config> {
+  claim if fails { Network.send_to_all never called }
+  claim @proposer.is_busy() == old @proposer.is_busy()
+
+  request = @proposer.begin_read(round => save_round(@id, round))
+  @finish(edit network, request, config => config)
+}
+
 // Sends a change's or a move's first request. From here on it may take effect, so the caller needs
 // an outcome and not a failure.
 fn Operator.finish(
@@ -249,10 +258,9 @@ fn run(quorums: Quorums) {
   network.loses_acceptances = true
   report("Ann adds a worker, but replies are lost", ann.update(edit network, add_worker))
 
-  // A read is a change that returns what it's handed. Ann's last change was applied just once,
-  // though she retried it.
+  // Ann's last change was applied just once, though she retried it.
   network.loses_acceptances = false
-  report("Bo reads", bo.update(edit network, config => config))
+  report("Bo reads", bo.read(edit network))
 }
 
 // Returns whether the move committed. After a run that was cut short, it asks for the same move.

@@ -33,6 +33,16 @@ test "the demo shows each outcome" {
   ]
 }
 
+test "Bo's read leaves the acceptors with Ann's last proposal" {
+  run_once()
+  first = Membership.first(Quorums.majority(acceptor_count))
+  var network = Network.start(first), bo = Operator.start(2, first)
+  network.send_to_all(bo.proposer.begin_read(_ => {}))
+  expect network.replies.count(
+    reply => reply.answer is :holds(some(held)) and held.ballot.proposer == 1
+  ) == 3
+}
+
 test "a run after a power cut carries on from the last" {
   run_once()
   Disk.restart(each(0..9))
