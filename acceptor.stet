@@ -136,6 +136,8 @@ pub fn Acceptor.handle<V: Owned + Copy, E>(
     identical(self, Acceptor { ..old self, durability: @durability })
   }
 
+  claim if succeeds and result.answer is not :refused(_) { @can_vouch() }
+
   @setup.check_sender(request.setup)
   ballot = request.ballot()
   if request.ask is not :query(_) and @promised is some(promised) and promised > ballot {
@@ -157,13 +159,16 @@ pub fn Acceptor.handle<V: Owned + Copy, E>(
   Reply { setup: @setup, acceptor: @id, ballot, answer }
 }
 
+// Whether any proposal that it holds is known to be on stable storage.
+internal fn Acceptor.can_vouch(self) -> Bool { @accepted is none or @durability.is_known }
+
 fn Acceptor.answer_query<V: Owned + Copy, E>(
   edit self,
   ballot: Ballot,
   save: fn(Acceptor<V>) fails E,
 ) -> Reply<V> fails E {
   // A read may commit on the strength of this answer, so no power cut may take the proposal back.
-  if @accepted is not none and not @durability.is_known {
+  if not @can_vouch() {
     save(self)
     @durability.is_known = true
   }

@@ -80,6 +80,7 @@ internal fn Answer.reported<V: Owned + Copy>(self) -> Entry<V>? {
 }
 
 internal spec fn Answer.is_promise(self) -> Bool { self is :promised(_) | :promised_move(_, _) }
+internal spec fn Answer.is_holding(self) -> Bool { self is :holds(_) | :holds_move(_, _) }
 
 // The answer of an acceptor that promises, and has accepted this. `next` is where it moves to.
 internal fn Answer.promise(take accepted: Proposal<V>?, take next: Box<Membership>?) -> Answer<V> {

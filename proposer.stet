@@ -69,7 +69,7 @@ internal type Phase<V: Owned> =
   // It has gone on to another membership, and is waiting for `retry`.
   | paused
   // Holds the latest proposal that any answer has reported so far, and which acceptors have it.
-  | querying(Entry<V>?, List<Bool>)
+  | querying(Entry<V>?, Set<AcceptorId>)
   // Holds the latest proposal that any promise has reported so far.
   | preparing(Entry<V>?)
   // Holds what to report once a quorum has accepted.
@@ -103,7 +103,7 @@ pub unique type Proposer<V: Owned> {
   // Each value that this change has computed and sent out, by its round. Any one of them may still
   // take effect, until a later round is accepted by a quorum.
   internal readonly attempts: Map<Round, Commit<V>>,
-  // Whether its change is a plain read.
+  // Whether the change that it began last is a plain read.
   internal readonly is_read: Bool = false,
   // Where its own move goes, if it's making one.
   internal readonly goal: Membership? = none,
@@ -114,7 +114,6 @@ pub unique type Proposer<V: Owned> {
 }
   claim @setup == Setup.in_membership(@setup.name, @target)
   claim @votes.size == @target.quorums.acceptor_count
-  claim if @phase is :querying(_, holders) { holders.size == @votes.size }
   claim @highest >= @ballot
 
 // Makes a proposer on membership 1. `name` is the register's, and `initial` is its value before any
@@ -170,6 +169,7 @@ pub fn Proposer.begin<V: Owned, E>(edit self, save: fn(Round) fails E) -> Reques
 
   if @is_busy() { fail ProposerError.busy }
   @bid(save)
+  @is_read = false
   @prepare()
 }
 
@@ -215,20 +215,30 @@ pub fn Proposer.begin_move<V: Owned, E>(
   if @is_busy() { fail ProposerError.busy }
   if not can_ask(@membership, next) { fail ProposerError.not_next }
   @bid(save)
+  @is_read = false
   @goal = next
   @start_round()
 }
 
 // Goes on with the same change, in a round that outbids every ballot heard of so far. Call it after
 // `:outbid` or `:moved`, or when replies have stopped coming. It saves as `begin` does. If it
-// fails, the change is still in progress, in its old round.
+// fails, the change is still in progress, in its old round. A read that has sent no value asks
+// again.
 pub fn Proposer.retry<V: Owned, E>(edit self, save: fn(Round) fails E) -> Request<V>
     fails ProposerError | E {
   claim if succeeds {
-    result.ask is :prepare(ballot) and is_next_bid(ballot, old @highest) and result.setup == @setup
+    is_next_bid(result.ballot(), old @highest) and result.setup == @setup
   }
 
-  claim if succeeds { @phase is :preparing(_) and (old self).is_busy() }
+  claim if succeeds {
+    (old self).is_busy()
+      and if @is_read and @attempts.is_empty() and @cargo is none {
+        result.ask is :query(_) and @phase is :querying(_, _)
+      } else {
+        result.ask is :prepare(_) and @phase is :preparing(_)
+      }
+  }
+
   claim if fails { identical(self, old self) }
 
   if not @is_busy() { fail ProposerError.idle }
@@ -299,6 +309,7 @@ pub fn Proposer.receive<V: Owned + Copy, E>(
     @phase is :paused
   } else if @is_busy() {
     (@phase is :preparing(_)) == (before.phase is :preparing(_))
+      and (@phase is :querying(_, _)) == (before.phase is :querying(_, _))
       and @target == before.target
       and every id, vote in @votes {
         vote == (before.votes[id] or (id == reply.acceptor and before.is_vote(reply)))
@@ -330,13 +341,30 @@ pub fn Proposer.receive<V: Owned + Copy, E>(
         and before.target != before.membership)
   }
 
-  claim if succeeds and before.phase is not :preparing(_) {
+  claim if succeeds and before.phase is not :querying(_, _) | :preparing(_) {
     (result is :send(_) | :moved(_) | :done(_)) == (is_counted and quorums.is_accept_quorum(votes))
   }
 
-  claim if succeeds {
+  claim if succeeds and before.phase is not :querying(_, _) {
     (result is :done(:committed(_)))
       == (before.phase is :accepting(_) and is_counted and quorums.is_accept_quorum(votes))
+  }
+
+  // A read decides as soon as the answers make both quorums, and not before. It ends if they show a
+  // settled value, and otherwise prepares, unless the register hasn't reached this membership.
+  claim if succeeds and before.phase is :querying(_, _) {
+    latest = before.latest_held(reply)
+    if not (is_counted and quorums.is_prepare_quorum(votes) and quorums.is_accept_quorum(votes))
+        or (latest is none and before.target.number > 1) {
+      result is :wait | :outbid
+    } else if latest is some(Entry { proposal, next: none })
+        and quorums.is_accept_quorum(before.holders_with(reply)) {
+      result is :done(:committed(commit))
+        and identical(commit.before, proposal.value)
+        and identical(commit.after, proposal.value)
+    } else {
+      result is :send(Request { ask: :prepare(_), .. })
+    }
   }
 
   if @setup.is_other_membership(reply.setup) { return :wait }
@@ -387,7 +415,7 @@ fn Proposer.start_round(edit self) -> Request<V> {
 }
 
 fn Proposer.query(edit self) -> Request<V> {
-  @enter(:querying(none, List.filled(@votes.size, false)))
+  @enter(:querying(none, Set()))
   Request { setup: @setup, ask: :query(@ballot) }
 }
 
@@ -412,10 +440,10 @@ fn Proposer.count_holding<V: Owned + Copy>(edit self, reply: Reply<V>) -> Next<V
     ballot = found.proposal.ballot
     if is_later(found, latest) {
       latest = found
-      holders = List.filled(holders.size, false)
+      holders.clear()
     }
 
-    if latest?.proposal.ballot == ballot { holders[reply.acceptor] = true }
+    if latest?.proposal.ballot == ballot { _ = holders.add(reply.acceptor) }
   }
 
   @votes[reply.acceptor] = true
@@ -423,7 +451,7 @@ fn Proposer.count_holding<V: Owned + Copy>(edit self, reply: Reply<V>) -> Next<V
   if not quorums.is_prepare_quorum(@votes) or not quorums.is_accept_quorum(@votes) { return :wait }
 
   if @phase is :querying(some(Entry { proposal, next: none }), holders)
-      and quorums.is_accept_quorum(holders) {
+      and quorums.is_accept_quorum(List.filled_by(@votes.size, id => holders.has(id))) {
     // It has won no bid, so it keeps its lead. Otherwise a writer that polls between its tries
     // could lose every time.
     return :done(@end(:committed(Commit { before: proposal.value, after: proposal.value })))
@@ -579,7 +607,6 @@ fn Proposer.enter(edit self, take phase: Phase<V>) {
 
 fn Proposer.end(edit self, take outcome: Outcome<V>) -> Outcome<V> {
   @attempts.clear()
-  @is_read = false
   @goal = none
   @cargo = none
   if @target != @membership { @turn_to(@membership) }
@@ -597,7 +624,7 @@ fn can_ask(on: Membership, goal: Membership) -> Bool {
 spec fn Proposer.is_vote(self, reply: Reply<V>) -> Bool {
   reply.setup == @setup and reply.ballot == @ballot and match @phase {
     :idle | :paused => false
-    :querying(_, _) => reply.answer is :holds(_) | :holds_move(_, _)
+    :querying(_, _) => reply.answer.is_holding()
     :preparing(_) => reply.answer.is_promise()
     :accepting(_) | :leaving(_, _) | :arriving => reply.answer is :accepted
   }
@@ -618,4 +645,35 @@ spec fn is_next_bid(ballot: Ballot, highest: Ballot) -> Bool {
 
 fn is_later<V: Owned>(found: Entry<V>, known: Entry<V>?) -> Bool {
   if known is some(latest) { found.proposal.ballot > latest.proposal.ballot } else { true }
+}
+
+// The next three say what a query's answers show, counting this one. They're only for claims, and
+// for the model. This is the latest entry that they've reported.
+internal fn Proposer.latest_held<V: Owned + Copy>(self, reply: Reply<V>) -> Entry<V>? {
+  :querying(known, _) = @phase else return none
+  reported = match reply.answer {
+    :holds(some(proposal)) => Entry { proposal, next: none }
+    :holds_move(proposal, next) => Entry { proposal, next }
+    else => return known
+  }
+
+  if known is some(first) and first.proposal.ballot >= reported.proposal.ballot {
+    known
+  } else {
+    reported
+  }
+}
+
+// Whether this acceptor has reported that entry.
+internal fn Proposer.is_holder<V: Owned + Copy>(self, reply: Reply<V>, id: AcceptorId) -> Bool {
+  :querying(known, holders) = @phase else return false
+  latest = @latest_held(reply)?.proposal.ballot
+  (holders.has(id) and known?.proposal.ballot == latest)
+    or (id == reply.acceptor
+      and reply.answer is :holds(some(held)) | :holds_move(held, _)
+      and held.ballot == latest)
+}
+
+internal fn Proposer.holders_with<V: Owned + Copy>(self, reply: Reply<V>) -> List<Bool> {
+  List.filled_by(@votes.size, id => @is_holder(reply, id))
 }

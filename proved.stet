@@ -2,7 +2,7 @@
 // real acceptors and proposers. Changes are numbered as they begin. Each adds its number to the
 // list that it's handed, unless it's a read or a compare-and-set that doesn't match. So a value
 // shows exactly which changes altered it. The register may move at any time, and as often as it
-// likes.
+// likes. A plain read counts as a change in all of these, however it ends.
 //
 // This file has no `pub module` line, so the package's users can't import it.
 
@@ -32,8 +32,8 @@ pub proof fn commits_form_one_history(cluster: Cluster, first: Report, second: R
 }
 
 // A change that begins after another was reported as committed builds on it. This is the only rule
-// that a stray prepare request can break, since a promise that was made before a read began could
-// let it miss a commit.
+// that a stray prepare request or query can break, since an answer that was given before a read
+// began could let it miss a commit.
 pub proof fn later_changes_see_commits(cluster: Cluster, first: Report, second: Report) {
   require cluster.reports.has(first), cluster.reports.has(second), second.change >= first.begun
   require not cluster.rounds.had_stray
@@ -65,6 +65,18 @@ pub proof fn failed_comparisons_set_nothing(cluster: Cluster, report: Report, ot
   claim if other.outcome is :committed(seen) { not seen.after.has(report.change) }
 
   stays_out_of_commit(cluster, report, other)
+}
+
+// A plain read is in no value that's ever proposed, whether it commits, is given up or crashes.
+pub proof fn reads_alter_nothing(cluster: Cluster, report: Report) {
+  require cluster.reports.has(report)
+  claim if report.kind is :poll and report.outcome is :committed(commit) {
+    commit.after == commit.before
+  }
+
+  claim every poll in cluster.polls {
+    every _, entry in cluster.rounds.sent { not entry.proposal.value.has(poll) }
+  }
 }
 
 // If a change was reported as unapplied, no accept request for it has gone out, before or since. It

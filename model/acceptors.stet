@@ -5,7 +5,9 @@ import ../membership { Membership }
 import ../messages { Ballot, Reply, Request }
 import ../quorums { AcceptorId }
 import ../setup { Setup }
-import ./machines { AcceptorMachine, History, Save, ballot_of, reaches, reported_ballot }
+import ./machines {
+  AcceptorMachine, History, Save, ballot_of, reaches, reported_ballot, voted_ballot,
+}
 
 // Names one acceptor.
 pub data Place { setup: Setup, id: AcceptorId }
@@ -25,6 +27,11 @@ pub type Acceptors {
   // it did so first and the promise reported that ballot or a later one.
   claim every promise in @replies {
     every vote in @replies { is_kept(promise, vote) }
+  }
+  // The same goes for any proposal that it may yet tell a query of.
+  claim every promise in @replies {
+    @machines.get(Place { setup: promise.setup, id: promise.acceptor }) is some(machine)
+      and machine.is_always(acceptor => allows(promise, ballot_of(acceptor.accepted)))
   }
 
 pub fn Acceptors.new() -> Acceptors { Acceptors {} }
@@ -51,18 +58,22 @@ spec fn remembers(saved: Acceptor<History>, reply: Reply<History>) -> Bool {
   match reply.answer {
     :promised(_) | :promised_move(_, _) =>
       reaches(saved.promised, reply.ballot) and reaches(reply.ballot, reported_ballot(reply))
-    :accepted => reaches(ballot_of(saved.accepted), reply.ballot)
-    :refused(_) | :holds(_) | :holds_move(_, _) => true
+    :accepted | :holds(_) | :holds_move(_, _) =>
+      reaches(ballot_of(saved.accepted), voted_ballot(reply))
+    :refused(_) => true
   }
 }
 
 spec fn is_kept(promise: Reply<History>, vote: Reply<History>) -> Bool {
-  if promise.answer.is_promise()
-      and vote.answer is :accepted
-      and vote.setup == promise.setup
-      and vote.acceptor == promise.acceptor
-      and vote.ballot < promise.ballot {
-    reaches(reported_ballot(promise), vote.ballot)
+  vote.setup != promise.setup
+    or vote.acceptor != promise.acceptor
+    or allows(promise, voted_ballot(vote))
+}
+
+// Whether an acceptor that sent this reply could have accepted this ballot.
+spec fn allows(promise: Reply<History>, accepted: Ballot?) -> Bool {
+  if promise.answer.is_promise() and accepted is some(ballot) and ballot < promise.ballot {
+    reaches(reported_ballot(promise), ballot)
   } else {
     true
   }

@@ -8,13 +8,16 @@ part cluster_rules
 import ../membership { Membership }
 import ../messages { Ballot, Proposal, Reply, Request }
 import ../proposer { Commit, Outcome }
-import ../quorums { AcceptorId, Quorums }
+import ../quorums { AcceptorId, Quorums, quorums_overlap }
 import ./acceptors { Place }
-import ./machines { History, Kind, ProposerMachine, Save, computes, fits, proposes }
+import ./machines {
+  History, Kind, ProposerMachine, Save, computes, fits, proposes, reaches, reported_ballot,
+}
 import ./rounds {
-  Choice, Rounds, Sent, Slot, adds_only_own_change, all_accepted, all_promised, ballots_rise,
-  builds_on_parent, is_at_or_after, is_history, is_prepared, is_setup_of, is_well_formed,
-  later_builds_on, new_changes_come_later, parent_is_later, was_sent,
+  Choice, Rounds, Sent, Slot, adds_only_own_change, all_accepted, all_answered, all_promised,
+  ballots_rise, builds_on_parent, fresh_reads_come_later, has_accepted, is_at_or_after, is_history,
+  is_prepared, is_seen, is_setup_of, is_well_formed, later_builds_on, new_changes_come_later,
+  parent_is_later, was_sent,
 }
 
 // An outcome that a user was given.
@@ -28,6 +31,8 @@ pub data Report {
   begun: Size,
   // The accept round that ended it, unless the user gave up.
   choice: Choice?,
+  // Whether it's a read that ended with its query. Then its choice is the round that it found.
+  is_quick: Bool = false,
 }
 
 // The acceptors of a new membership that had answered when a move went on to its second step.
@@ -41,6 +46,8 @@ pub type Cluster {
   // outcome.
   pub readonly arrivals: List<Membership> = [],
   pub readonly probes: List<Probe> = [],
+  // The number of each plain read that has begun.
+  pub readonly polls: List<Int> = [],
 }
   // What each proposer believes is true.
   claim every id, machine in @proposers {
@@ -103,7 +110,33 @@ pub type Cluster {
   // A commit's result is one that its own change sent.
   claim every machine in @proposers { has_sent_attempts(machine, @rounds.sent) }
   claim every report in @reports {
-    if report.outcome is :committed(commit) { is_sent_by(report.change, commit, @rounds.sent) }
+    if report.outcome is :committed(commit) and not report.is_quick {
+      is_sent_by(report.change, commit, @rounds.sent)
+    }
+  }
+  // Or else it's what a read found. Without strays, its answers were all given after it began.
+  claim every report in @reports {
+    if report.is_quick { is_found(report, @rounds.sent) }
+  }
+  claim every machine in @proposers {
+    every choice in @rounds.choices {
+      @rounds.had_stray or has_fresh_answers(machine, choice, @rounds.acceptors.replies)
+    }
+  }
+  claim every report in @reports {
+    every choice in @rounds.choices {
+      if report.is_quick and not @rounds.had_stray and report.choice is some(found) {
+        is_seen(choice, report.change, found.slot)
+      }
+    }
+  }
+  // No value ever has a plain read's number.
+  claim every poll in @polls {
+    poll < @rounds.begun
+      and every machine in @proposers { not is_making(machine, poll) or machine.kind is :poll }
+  }
+  claim every poll in @polls {
+    every _, entry in @rounds.sent { not entry.proposal.value.has(poll) }
   }
   // A commit accounts for all of its change's proposals.
   claim every machine in @proposers {
@@ -141,6 +174,7 @@ pub fn Cluster.begin(edit self, id: Size, kind: Kind, save: Save, goal: Membersh
 
   request = @proposers[id].begin(@rounds.begun, kind, goal, save) else return
   @rounds.prepare(request.ballot())
+  if kind is :poll { @polls.push(@rounds.begun) }
   @rounds.count_begun()
 }
 
@@ -164,6 +198,12 @@ pub fn Cluster.deliver_prepare(edit self, place: Place, ballot: Ballot, save: Sa
   @rounds.deliver_prepare(place, ballot, save)
 }
 
+pub fn Cluster.deliver_query(edit self, place: Place, ballot: Ballot, save: Save) {
+  require @rounds.acceptors.machines.has(place)
+
+  @rounds.deliver_query(place, ballot, save)
+}
+
 pub fn Cluster.deliver_accept(edit self, id: AcceptorId, slot: Slot, save: Save) {
   require @rounds.acceptors.machines.has(Place { setup: slot.setup, id }), @rounds.sent.has(slot)
 
@@ -175,9 +215,55 @@ pub fn Cluster.deliver_reply(edit self, id: Size, at: Size, declines: Bool) {
 
   if @proposers[id].running.phase is :preparing(_) {
     @deliver_in_prepare_round(id, at, declines)
+  } else if @proposers[id].running.phase is :querying(_, _) {
+    @deliver_in_query(id, at, declines)
   } else {
     @deliver_otherwise(id, at, declines)
   }
+}
+
+fn Cluster.deliver_in_query(edit self, id: Size, at: Size, declines: Bool) {
+  require id < @proposers.size, at < @rounds.acceptors.replies.size
+  require @proposers[id].running.phase is :querying(_, _)
+
+  reply = @rounds.acceptors.replies[at]
+  latest = @proposers[id].running.latest_held(reply)?.proposal.ballot
+  holders = @proposers[id].running.holders_with(reply)
+  spec answered = @proposers[id].votes_with(reply)
+  spec quorums = @proposers[id].running.target.quorums
+  spec before = @proposers[id]
+
+  // If it prepares instead, that's with its query's ballot, which has already gone out.
+  some(:done(outcome)) = @proposers[id].receive(reply, declines) else return
+  prove latest is not none
+  slot = Slot { setup: reply.setup, ballot: latest else panic("it has found a proposal") }
+  prove @rounds.sent.has(slot)
+  prove all_answered(answered, @rounds.acceptors.replies, slot_of(before), latest)
+  prove all_accepted(holders, @rounds.acceptors.replies, slot)
+
+  // Its answers make a prepare quorum, so one is from a voter in each earlier choice.
+  prove every choice in @rounds.choices {
+    if not @rounds.had_stray and choice.slot.setup == slot.setup {
+      is_seen(choice, before.change, slot)
+    }
+  } by {
+    prove has_fresh_answers(before, choice, @rounds.acceptors.replies)
+    quorums_overlap(quorums, answered, choice.voters)
+  }
+
+  prove every other in @proposers {
+    every earlier in @rounds.choices {
+      @rounds.had_stray or has_fresh_promises(other, earlier, @rounds.acceptors.replies)
+    }
+  }
+
+  choice = @rounds.choose(slot, holders)
+  prove every other in @proposers { not other.running.is_busy() or other.change < choice.begun }
+  prove every other in @proposers { has_fresh_promises(other, choice, @rounds.acceptors.replies) }
+  prove every other in @proposers { has_fresh_answers(other, choice, @rounds.acceptors.replies) }
+  ProposerMachine { change, kind, .. } = @proposers[id]
+  begun = @rounds.begun
+  @reports.push(Report { change, kind, goal: none, outcome, begun, choice, is_quick: true })
 }
 
 fn Cluster.deliver_in_prepare_round(edit self, id: Size, at: Size, declines: Bool) {
@@ -215,6 +301,8 @@ fn Cluster.deliver_in_prepare_round(edit self, id: Size, at: Size, declines: Boo
     and reply.answer.is_promise()
   prove slot == slot_of(before) and slot == slot_of(machine)
   prove not sent.has(slot)
+  prove has_fresh_ballot(before, sent)
+  prove has_fresh_ballot(machine, sent)
   prove if entry.parent is some(found) {
     sent.get(found) is some(earlier) and identical(some(earlier.proposal), start)
   } else {
@@ -267,12 +355,18 @@ fn Cluster.deliver_in_prepare_round(edit self, id: Size, at: Size, declines: Boo
 
 fn Cluster.deliver_otherwise(edit self, id: Size, at: Size, declines: Bool) {
   require id < @proposers.size, at < @rounds.acceptors.replies.size
-  require @proposers[id].running.phase is not :preparing(_)
+  require @proposers[id].running.phase is not :querying(_, _) | :preparing(_)
 
   reply = @rounds.acceptors.replies[at]
   voters = @proposers[id].votes_with(reply)
   goal = @proposers[id].running.goal
+  spec before = @proposers[id]
+  prove has_fresh_ballot(before, @rounds.sent)
   next = @proposers[id].receive(reply, declines) else return
+  prove has_fresh_ballot(@proposers[id], @rounds.sent)
+  prove every other in @proposers { has_fresh_ballot(other, @rounds.sent) }
+  prove knows_sent(before, @rounds.sent)
+  prove knows_sent(@proposers[id], @rounds.sent)
   if next is :wait | :outbid { return }
 
   choice = @rounds.choose(Slot { setup: reply.setup, ballot: reply.ballot }, voters)

@@ -174,3 +174,33 @@ test "the model reaches a change that finishes a crashed mover's move" {
   cluster.run(1, prepares: [0], accepts: [0])
   expect cluster.reports[1].outcome == :committed(Commit { before: [0], after: [0, 2] })
 }
+
+// Gives the proposer's query to these acceptors, and their answers to the proposer.
+fn Cluster.query(edit self, id: Size, acceptors: [Size]) {
+  for acceptor in acceptors {
+    @deliver_query(@place(acceptor), @proposers[id].running.ballot, :works)
+    @deliver_reply(id, @rounds.acceptors.replies.size - 1, declines: true)
+  }
+}
+
+test "the model reaches a plain read that ends at once, and one that has to settle the value" {
+  var cluster = new_cluster(Quorums.majority(3), proposer_count: 2)
+  cluster.begin(0, :append, :works)
+  cluster.run(0, prepares: [0, 1], accepts: [0])
+  cluster.begin(1, :poll, :works)
+  cluster.query(1, [0, 1])
+  cluster.run(1, prepares: [0, 1], accepts: [0, 1])
+
+  // After a restart, an acceptor that can't save doesn't answer.
+  cluster.crash_acceptor(cluster.place(1), version: 0)
+  cluster.begin(1, :poll, :works)
+  replies = cluster.rounds.acceptors.replies.size
+  cluster.deliver_query(cluster.place(1), cluster.proposers[1].running.ballot, :fails_in_doubt)
+  expect cluster.rounds.acceptors.replies.size == replies
+  cluster.query(1, [0, 1])
+
+  found: Outcome<History> = :committed(Commit { before: [0], after: [0] })
+  expect cluster.reports.map(report => (report.outcome, report.is_quick))
+    == [(found, false), (found, true)]
+  expect cluster.polls == [1, 2] and not cluster.rounds.had_stray
+}

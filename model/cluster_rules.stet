@@ -35,7 +35,19 @@ spec fn has_used(machine: ProposerMachine, round: Int) -> Bool {
 spec fn has_true_votes(machine: ProposerMachine, replies: [Reply<History>]) -> Bool {
   votes = machine.running.votes
   match machine.running.phase {
-    :idle | :paused | :querying(_, _) => true
+    :idle | :paused => true
+    :querying(latest, holders) => all_answered(
+      votes,
+      replies,
+      slot_of(machine),
+      latest?.proposal.ballot,
+    )
+      and every id in holders {
+        latest is some(found) and has_accepted(replies, id, Slot {
+          setup: machine.running.setup,
+          ballot: found.proposal.ballot,
+        })
+      }
     :preparing(latest) => all_promised(votes, replies, slot_of(machine), latest?.proposal.ballot)
     :accepting(_) | :leaving(_, _) | :arriving => all_accepted(votes, replies, slot_of(machine))
   }
@@ -44,7 +56,9 @@ spec fn has_true_votes(machine: ProposerMachine, replies: [Reply<History>]) -> B
 spec fn knows_sent(machine: ProposerMachine, sent: Map<Slot, Sent>) -> Bool {
   proposer = machine.running
   match proposer.phase {
-    :idle | :paused | :querying(_, _) | :preparing(none) => true
+    :idle | :paused | :querying(none, _) | :preparing(none) => true
+    :querying(some(latest), _) =>
+      was_sent(proposer.setup, latest.proposal, latest.next?.value, sent)
     :preparing(some(latest)) => was_sent(proposer.setup, latest.proposal, latest.next?.value, sent)
       and proposer.ballot >= latest.proposal.ballot
     :accepting(commit) => is_part_of(machine.change, commit, slot_of(machine), sent)
@@ -194,6 +208,32 @@ spec fn has_fresh_promises(
   }
 }
 
+// If a choice came before this proposer's read, its voters tell this proposer of nothing earlier.
+spec fn has_fresh_answers(
+  machine: ProposerMachine,
+  choice: Choice,
+  replies: [Reply<History>],
+) -> Bool {
+  every reply in replies {
+    if machine.running.is_busy()
+        and choice.begun <= machine.change
+        and reply.answer.is_holding()
+        and reply.setup == choice.slot.setup
+        and reply.ballot == machine.running.ballot
+        and choice.voters.get(reply.acceptor) is some(true) {
+      reaches(reported_ballot(reply), choice.slot.ballot)
+    }
+  }
+}
+
+// Whether a report gives just the value that was chosen.
+spec fn is_found(report: Report, sent: Map<Slot, Sent>) -> Bool {
+  report.outcome is :committed(commit)
+    and report.choice is some(choice)
+    and sent.get(choice.slot) is some(entry)
+    and commit.after == entry.proposal.value
+}
+
 spec fn is_sent_by(change: Int, commit: Commit<History>, sent: Map<Slot, Sent>) -> Bool {
   any _, entry in sent {
     entry.change == change and entry.proposal.value == commit.after
@@ -286,6 +326,11 @@ pub proof fn later_commit_builds_on(cluster: Cluster, first: Report, second: Rep
     } by {
       new_changes_come_later(cluster.rounds, chosen, slot)
       later_builds_on(cluster.rounds, chosen, slot)
+    }
+
+    if second.is_quick and second.choice is some(found) {
+      fresh_reads_come_later(cluster.rounds, chosen, second.change, found.slot)
+      later_builds_on(cluster.rounds, chosen, found.slot)
     }
   }
 }

@@ -10,13 +10,14 @@ import ../setup { Setup }
 // The model's value is the list of the changes that altered it, each by its number.
 pub type History = List<Int>
 
-// A change either adds its own number to the value that it's handed, or returns that as it is.
-pub type Kind = append | read | compare_and_set(History)
+// A change either adds its own number to the value that it's handed, or returns that as it is. A
+// `read` is made by a change, and a `poll` is a plain read.
+pub type Kind = append | read | compare_and_set(History) | poll
 
 pub fn Kind.alters(self, history: History) -> Bool {
   match self {
     :append => true
-    :read => false
+    :read | :poll => false
     :compare_and_set(expected) => history == expected
   }
 }
@@ -48,6 +49,13 @@ pub type AcceptorMachine {
 }
   claim follows(@running, @storage.durable)
   claim every version in @storage.doubtful { follows(version, @storage.durable) }
+  // It only vouches for a proposal that no crash can take back.
+  claim @is_always(
+    acceptor => not acceptor.can_vouch()
+      or ballot_of(acceptor.accepted) == ballot_of(@storage.durable.accepted)
+  )
+  claim every version in @storage.doubtful { version.accepted is none or not version.can_vouch() }
+  claim @storage.durable.accepted is none or not @storage.durable.can_vouch()
 
 pub fn AcceptorMachine.new(id: AcceptorId, name: Str, membership: Membership) -> AcceptorMachine {
   acceptor = Acceptor<History>.in_membership(id, name, membership)
@@ -59,8 +67,24 @@ pub fn AcceptorMachine.handle(edit self, request: Request<History>, save: Save) 
   claim if save is :works and request.setup == @running.setup { result is not none }
 
   // An acceptor only agrees to a request once its new state has been saved.
-  claim if result is some(reply) and reply.answer is not :refused(_) {
-    identical(@storage.durable, @running) and @storage.doubtful.is_empty()
+  claim if result is some(reply)
+      and request.ask is not :query(_)
+      and reply.answer is not :refused(_) {
+    is_same_state(@storage.durable, @running) and @storage.doubtful.is_empty()
+  }
+
+  // A query changes no promise or proposal, and what it reports has been saved. If the acceptor
+  // could already vouch for that, it's answered even if the disk has failed, and nothing is
+  // written.
+  claim if request.ask is :query(_) { is_same_state(@running, old @running) }
+  claim if request.ask is :query(_) and result is some(reply) {
+    reported_ballot(reply) == ballot_of(@storage.durable.accepted)
+  }
+
+  claim if request.ask is :query(_)
+      and request.setup == @running.setup
+      and (old @running).can_vouch() {
+    result is not none and identical(self, old self)
   }
 
   @running.handle(request, next => @storage.write(next, save)) catch _ { return none }
@@ -98,6 +122,9 @@ pub type ProposerMachine {
   claim @running.setup.name == @first.name
   claim fits(@running.membership, @first) and fits(@running.target, @first)
   claim is_on_course(@running)
+  claim if @running.is_busy() {
+    @running.is_read == (@kind is :poll and @running.goal is none)
+  }
 
 pub fn ProposerMachine.new(id: Int, name: Str, quorums: Quorums) -> ProposerMachine {
   ProposerMachine {
@@ -118,10 +145,18 @@ pub fn ProposerMachine.begin(
   goal: Membership?,
   save: Save,
 ) -> Request<History>? {
-  claim if result is some(request) { request.ask is :prepare(_) }
+  claim if result is some(request) {
+    if kind is :poll and goal is none {
+      request.ask is :query(_)
+    } else {
+      request.ask is :prepare(_)
+    }
+  }
 
   request = if goal is some(next) {
     @running.begin_move(next, round => @storage.write(round, save)) catch _ { return none }
+  } else if kind is :poll {
+    @running.begin_read(round => @storage.write(round, save)) catch _ { return none }
   } else {
     @running.begin(round => @storage.write(round, save)) catch _ { return none }
   }
@@ -132,7 +167,9 @@ pub fn ProposerMachine.begin(
 }
 
 pub fn ProposerMachine.retry(edit self, save: Save) -> Request<History>? {
-  claim if result is some(request) { request.ask is :prepare(_) }
+  claim if result is some(request) {
+    request.ask is :prepare(_) or (request.ask is :query(_) and @kind is :poll)
+  }
 
   @running.retry(round => @storage.write(round, save)) catch _ { return none }
 }
@@ -163,10 +200,17 @@ pub fn ProposerMachine.receive(edit self, reply: Reply<History>, declines: Bool)
         some(:moved(_) | :done(_)) => false
       }
   } else if result is some(:send(request)) {
-    request.ask is :prepare(_)
+    request.ask is :prepare(ballot) and ballot == @running.ballot
   }
 
-  claim if not declines
+  claim match old @running.phase {
+    :querying(_, _) => @left == old @left and asks_on(old self, reply, result, self)
+    :preparing(_) => true
+    :idle | :paused | :accepting(_) | :leaving(_, _) | :arriving => stays_or_goes_on(old self, self)
+  }
+
+  // A plain read never computes its change, so that can't decline.
+  claim if (not declines or old @running.is_read)
       and reply.setup == old @running.setup
       and reply.acceptor < old @running.votes.size {
     result is not none
@@ -235,6 +279,63 @@ spec fn is_promise_to(machine: ProposerMachine, reply: Reply<History>) -> Bool {
     and reply.setup == machine.running.setup
     and reply.ballot == machine.running.ballot
     and reply.acceptor < machine.running.votes.size
+}
+
+// The ways in which a reply can leave a read that was asking what the acceptors hold.
+spec fn asks_on(
+  before: ProposerMachine,
+  reply: Reply<History>,
+  next: Next<History>?,
+  after: ProposerMachine,
+) -> Bool {
+  quorums = before.running.target.quorums
+  is_answer = reply.answer.is_holding()
+    and reply.setup == before.running.setup
+    and reply.ballot == before.running.ballot
+    and reply.acceptor < before.running.votes.size
+  after.running.target == before.running.target
+    and after.running.setup == before.running.setup
+    and after.running.goal is none
+    and after.running.cargo is none
+    and after.running.attempts.is_empty()
+    and match next {
+      none | some(:wait | :outbid) => if is_answer {
+        after.running.phase is :querying(latest, holders)
+          and identical(latest, before.running.latest_held(reply))
+          and (every id: AcceptorId { holders.has(id) == before.running.is_holder(reply, id) })
+          and after.running.votes == before.votes_with(reply)
+      } else {
+        identical(after.running.phase, before.running.phase)
+          and after.running.votes == before.running.votes
+      }
+      some(:send(request)) => request.ask is :prepare(ballot)
+        and ballot == before.running.ballot
+        and after.running.phase is :preparing(none)
+        and not after.running.votes.has(true)
+      some(:done(:committed(commit))) => is_answer
+        and after.running.phase is :idle
+        and before.running.latest_held(reply) is some(Entry { proposal, next: none })
+        and commit.before == proposal.value
+        and commit.after == proposal.value
+        and quorums.is_prepare_quorum(before.votes_with(reply))
+        and quorums.is_accept_quorum(before.running.holders_with(reply))
+      some(:moved(_) | :done(_)) => false
+    }
+}
+
+// The ways in which a reply can leave a proposer that was neither asking nor preparing.
+spec fn stays_or_goes_on(before: ProposerMachine, after: ProposerMachine) -> Bool {
+  match after.running.phase {
+    :idle | :paused => true
+    :querying(_, _) => false
+    :preparing(latest) => before.running.phase is :leaving(_, _)
+      and latest is none
+      and after.running.cargo is not none
+      and after.running.target.number > before.running.target.number
+    :accepting(_) | :leaving(_, _) | :arriving => identical(
+      after.running.phase, before.running.phase,
+    ) and after.running.target == before.running.target
+  }
 }
 
 // The next three are the ways in which a reply can leave a proposer that was in a prepare round.
@@ -392,8 +493,18 @@ spec fn is_on_course(proposer: Proposer<History>) -> Bool {
         and (if proposer.goal is some(goal) { goal.number == next.number } else { true })
       :accepting(_) => target == home
       :preparing(some(Entry { next: some(next), .. })) => next.number == target.number + 1
-      :idle | :paused | :querying(_, _) | :preparing(_) | :arriving => true
+      :querying(_, _) =>
+        proposer.is_read and proposer.cargo is none and proposer.attempts.is_empty()
+      :idle | :paused | :preparing(_) | :arriving => true
     }
+}
+
+spec fn is_same_state(a: Acceptor<History>, b: Acceptor<History>) -> Bool {
+  a.id == b.id
+    and a.setup == b.setup
+    and a.promised == b.promised
+    and identical(a.accepted, b.accepted)
+    and a.next == b.next
 }
 
 // Whether `later` is the same acceptor, and has forgotten nothing.
@@ -416,5 +527,14 @@ pub spec fn reported_ballot(reply: Reply<History>) -> Ballot? {
     :promised(reported) | :holds(reported) => ballot_of(reported)
     :promised_move(proposal, _) | :holds_move(proposal, _) => proposal.ballot
     :accepted | :refused(_) => none
+  }
+}
+
+// The ballot that a reply shows its acceptor to have accepted and saved.
+pub spec fn voted_ballot(reply: Reply<History>) -> Ballot? {
+  match reply.answer {
+    :accepted => reply.ballot
+    :holds(_) | :holds_move(_, _) => reported_ballot(reply)
+    :promised(_) | :promised_move(_, _) | :refused(_) => none
   }
 }

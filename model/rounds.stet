@@ -9,7 +9,9 @@ import ../messages { Ask, Ballot, Proposal, Reply, Request }
 import ../quorums { AcceptorId, Quorums, quorums_overlap }
 import ../setup { Setup }
 import ./acceptors { Acceptors, Place }
-import ./machines { AcceptorMachine, History, Save, ballot_of, reaches, reported_ballot }
+import ./machines {
+  AcceptorMachine, History, Save, ballot_of, reaches, reported_ballot, voted_ballot,
+}
 
 // A ballot in one membership. It gets at most one proposal.
 pub data Slot { setup: Setup, ballot: Ballot }
@@ -28,16 +30,17 @@ pub data Sent {
   parent: Slot?,
 }
 
-// A proposer has seen a quorum accept this slot. Changes from number `begun` on began after that.
+// A proposer has seen a quorum accept this slot, or a read has heard that a quorum holds it.
+// Changes from number `begun` on began after that.
 pub data Choice { slot: Slot, voters: List<Bool>, is_move: Bool, begun: Size }
 
 pub type Rounds {
   // The setup of membership 1.
   pub readonly first: Setup,
   pub readonly acceptors: Acceptors,
-  // The ballot of every prepare request that has gone out.
+  // The ballot of every prepare request and query that has gone out.
   pub readonly prepares: List<Ballot> = [],
-  // Whether an acceptor has been given a prepare request that hadn't gone out.
+  // Whether an acceptor has been given a prepare request or a query that hadn't gone out.
   pub readonly had_stray: Bool = false,
   pub readonly sent: Map<Slot, Sent> = Map(),
   pub readonly choices: List<Choice> = [],
@@ -66,7 +69,9 @@ pub type Rounds {
   // Without strays, a change's promises were all made after it began, so it can't miss what was
   // chosen by then. No other claim may depend on `had_stray`.
   claim every reply in @acceptors.replies {
-    if not @had_stray and reply.answer.is_promise() { @prepares.has(reply.ballot) }
+    if not @had_stray and (reply.answer.is_promise() or reply.answer.is_holding()) {
+      @prepares.has(reply.ballot)
+    }
   }
   claim every choice in @choices {
     every slot, entry in @sent { @had_stray or had_fresh_promises(slot, entry, choice) }
@@ -120,6 +125,14 @@ pub fn Rounds.deliver_prepare(edit self, place: Place, ballot: Ballot, save: Sav
 
   if not @prepares.has(ballot) { @had_stray = true }
   @acceptors.deliver(place, Request { setup: place.setup, ask: :prepare(ballot) }, save)
+}
+
+// So may a query's.
+pub fn Rounds.deliver_query(edit self, place: Place, ballot: Ballot, save: Save) {
+  require @acceptors.machines.has(place)
+
+  if not @prepares.has(ballot) { @had_stray = true }
+  @acceptors.deliver(place, Request { setup: place.setup, ask: :query(ballot) }, save)
 }
 
 pub fn Rounds.deliver_accept(edit self, id: AcceptorId, slot: Slot, save: Save) {

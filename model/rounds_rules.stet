@@ -45,12 +45,9 @@ spec fn has_promised(replies: [Reply<History>], id: Int, slot: Slot, base: Ballo
   }
 }
 
-spec fn has_accepted(replies: [Reply<History>], id: Int, slot: Slot) -> Bool {
+pub spec fn has_accepted(replies: [Reply<History>], id: Int, slot: Slot) -> Bool {
   any reply in replies {
-    reply.setup == slot.setup
-      and reply.acceptor == id
-      and reply.ballot == slot.ballot
-      and reply.answer is :accepted
+    reply.setup == slot.setup and reply.acceptor == id and voted_ballot(reply) == slot.ballot
   }
 }
 
@@ -62,6 +59,26 @@ pub spec fn all_promised(
 ) -> Bool {
   every id, vote in votes {
     if vote { has_promised(replies, id, slot, base) }
+  }
+}
+
+// The same, of the answers to the query that had this slot's ballot.
+pub spec fn all_answered(
+  votes: [Bool],
+  replies: [Reply<History>],
+  slot: Slot,
+  latest: Ballot?,
+) -> Bool {
+  every id, vote in votes {
+    if vote {
+      any reply in replies {
+        reply.setup == slot.setup
+          and reply.acceptor == id
+          and reply.ballot == slot.ballot
+          and reply.answer.is_holding()
+          and reaches(latest, reported_ballot(reply))
+      }
+    }
   }
 }
 
@@ -168,6 +185,11 @@ pub spec fn had_fresh_promises(slot: Slot, entry: Sent, choice: Choice) -> Bool 
       choice.slot.ballot <= slot.ballot
     }
   }
+}
+
+// If a choice came before this read, and in its membership, the slot that it found is no earlier.
+pub spec fn is_seen(choice: Choice, change: Int, found: Slot) -> Bool {
+  choice.begun > change or choice.slot.setup != found.setup or choice.slot.ballot <= found.ballot
 }
 
 // The order of the register's history: by membership, and then by ballot.
@@ -298,6 +320,24 @@ pub proof fn new_changes_come_later(rounds: Rounds, chosen: Choice, slot: Slot) 
   } by {
     numbers_are_unique(rounds, slot, choice.slot)
     quorums_overlap(entry.quorums, entry.promisers, choice.voters)
+    if choice.is_move { move_is_final(rounds, choice, slot) }
+  }
+}
+
+// A read that has missed no earlier choice in its own membership, and found no move there, has
+// missed none in any other.
+pub proof fn fresh_reads_come_later(rounds: Rounds, chosen: Choice, change: Int, slot: Slot) {
+  require rounds.choices.has(chosen), change >= chosen.begun
+  require rounds.sent.has(slot), rounds.sent[slot].next is none
+  require every choice in rounds.choices { is_seen(choice, change, slot) }
+  claim is_at_or_after(slot, chosen.slot)
+
+  prove every choice in rounds.choices {
+    if choice.slot.setup.number == slot.setup.number and choice.begun <= chosen.begun {
+      slot.ballot >= choice.slot.ballot and not choice.is_move
+    }
+  } by {
+    numbers_are_unique(rounds, slot, choice.slot)
     if choice.is_move { move_is_final(rounds, choice, slot) }
   }
 }
