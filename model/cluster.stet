@@ -251,6 +251,7 @@ fn Cluster.deliver_in_query(edit self, id: Size, at: Size, declines: Bool) {
     quorums_overlap(quorums, answered, choice.voters)
   }
 
+  // The new choice comes after every change that's in progress, so it asks nothing of those.
   prove every other in @proposers {
     every earlier in @rounds.choices {
       @rounds.had_stray or has_fresh_promises(other, earlier, @rounds.acceptors.replies)
@@ -283,7 +284,11 @@ fn Cluster.deliver_in_prepare_round(edit self, id: Size, at: Size, declines: Boo
   (proposal, next): (Proposal<History>, Membership?) = match request.ask {
     :prepare(ballot) => {
       @probes.push(Probe { membership: target, answered: promisers })
-      return @rounds.prepare(ballot)
+      prove ballot.proposer == id and ballot.round == @proposers[id].storage.durable
+      prove every other in @proposers { has_saved_prepares(other, @rounds.prepares) }
+      @rounds.prepare(ballot)
+      prove every other in @proposers { has_saved_prepares(other, @rounds.prepares) }
+      return
     }
     :accept(plain) => (plain, none)
     :accept_move(moving, destination) => (moving, destination.value)
@@ -325,6 +330,7 @@ fn Cluster.deliver_in_prepare_round(edit self, id: Size, at: Size, declines: Boo
   prove is_prepared(slot, entry, @rounds.acceptors.replies)
   prove builds_on_parent(slot, entry, @rounds.first, sent, @rounds.choices)
   prove adds_only_own_change(entry, sent)
+  prove every other in @proposers { has_saved_prepares(other, @rounds.prepares) }
   spec added = entry
   spec promise = reply
   @rounds.propose(slot, entry)
