@@ -1,8 +1,8 @@
 # register
 A Stet package that lets a few machines agree on one small value, such as a configuration, with no
 leader and no log. Each change runs a Paxos prepare round and an accept round, in the style of
-CASPaxos. The register can move to new acceptors while it's in use. The package does no I/O. You carry
-its messages, save what it hands you, and keep the time.
+CASPaxos, and a read usually takes just one round trip. The register can move to new acceptors while
+it's in use. The package does no I/O. You carry its messages, save what it hands you, and keep the time.
 
 Add it with `stet add PATH/TO/register acme/register`, under any scope that you like.
 
@@ -41,7 +41,7 @@ outages. It keeps its files in tmp/demo.
 | Command | What it does |
 |-|-|
 | `stet run demo/main.stet -- init` | Makes every machine's first file. It refuses if any exists. |
-| `stet run demo/main.stet` | Makes five changes. An acceptor whose file is missing, damaged or another's is logged and stays down. If a proposer's is missing or damaged, or the membership's is damaged, the run fails before any change. |
+| `stet run demo/main.stet` | Makes four changes and a read. An acceptor whose file is missing, damaged or another's is logged and stays down. If a proposer's is missing or damaged, or the membership's is damaged, the run fails before any change. |
 | `stet run demo/main.stet -- move` | Moves the register to three new acceptors, and prints the outcome. It exits with 0 if that's committed, and then the old acceptors' files can be removed. If it's cut short, run it again. |
 | `stet run demo/main.stet -- upgrade` | Brings over an earlier build's files. It's safe to run again. |
 
@@ -53,8 +53,9 @@ outages. It keeps its files in tmp/demo.
 | `Quorums.of_groups(n, prepare, accept)` | Each round needs all of one listed group, such as a row or a column of a grid. |
 | `Acceptor.new(id, name, quorums)` | Makes an acceptor that has never run. `name` is its register's, and may be any text. |
 | `Proposer.new(id, name, quorums, initial, saved_round)` | Makes a proposer. `saved_round` is 0 only if it has never run. |
-| `acceptor.handle(request, save)` | Calls `save` with the new acceptor, and then returns the reply. It goes to `reply.ballot.proposer`. |
+| `acceptor.handle(request, save)` | Calls `save` with the new acceptor if it has to, and then returns the reply. It goes to `reply.ballot.proposer`. |
 | `proposer.begin(save)` | Calls `save` with a round number, and then returns a request for every acceptor. |
+| `proposer.begin_read(save)` | The same, for a plain read. See "Polling the value". |
 | `proposer.receive(reply, change)` | Calls `change` with the current value when it's time to. Says to `wait`, to `send` a request to every acceptor of its membership, that it's been `outbid`, that the register has `moved`, or that it's `done`. |
 | `proposer.retry(save)` | Goes on with the same change in a higher round. Call it when outbid or when replies stop, after a random pause that doubles each time, and at once after `moved`. |
 | `proposer.give_up()` | Ends the change now, and returns its outcome. |
@@ -68,8 +69,9 @@ outages. It keeps its files in tmp/demo.
 | `unapplied` | Its value was never sent, so it's safe to make the change again. |
 | `uncertain` | Its value was sent, and may have taken effect or may still. So may a change whose proposer crashed. |
 
-- **To read,** make a change that returns what it's handed. For a compare-and-set, do the same when
-  the comparison fails, and look at `commit.before`.
+- **To read,** use `begin_read`. A change that returns what it's handed reads too, at a change's cost.
+  For a compare-and-set, return what you're handed when the comparison fails, and look at
+  `commit.before`.
 - **`change` may run in each round,** on a value that isn't committed yet. So it should only compute.
   Act on the outcome. If it fails, the round's next promise runs it again, unless you give up first.
 - **`retry` never applies a change twice,** but a new `begin` after `uncertain` can.
@@ -96,6 +98,74 @@ outages. It keeps its files in tmp/demo.
   round is a bare number, so a proposer that's given another's believes it, and could use a ballot
   twice.
 
+## Polling the value
+`begin_read` begins a *plain read*, which asks every acceptor what it holds. They answer without saving
+or promising, so asking outbids nobody. Once the answers make both quorums, the read commits, with the
+value as both `before` and `after`. It's never stale.
+
+Carry its messages, retry it and give up on it as for a change. It's the proposer's one change, it saves
+a round, and it follows a move. `receive` never calls `change`. Giving up while it's asking is
+`unapplied`, and a read never alters the value, however it ends.
+
+```stet
+import acme/register { Acceptor, Outcome, Proposer, Quorums, Request, Round }
+import acme/register/storage
+import tasks
+
+// A real machine has to write the state to stable storage here.
+fn save(_state: [u8]) {}
+
+fn save_round(round: Round) { save(storage.round_to_json(round)) }
+
+// A real one also retries when it's outbid or replies stop, as the demo does.
+fn poll(edit proposer: Proposer<Int>, edit running: List<Acceptor<Int>>) -> Outcome<Int> {
+  var requests: List<Request<Int>> = [proposer.begin_read(round => save_round(round))]
+  while requests.pop() is some(request) {
+    for edit acceptor in running {
+      if acceptor.setup != request.setup { continue }
+      reply = acceptor.handle(request, next => save(storage.to_bytes(next)))
+      match proposer.receive(reply, count => count) {
+        :wait | :outbid => {}
+        :send(next) => requests.push(next)
+        :moved(membership) => {
+          save(storage.membership_to_json(membership))
+          requests.push(proposer.retry(round => save_round(round)))
+        }
+        :done(outcome) => return outcome
+      }
+    }
+  }
+
+  proposer.give_up()
+}
+
+fn main() {
+  three = Quorums.majority(3)
+  var running = List.filled_by(3, id => Acceptor<Int>.new(id, "visits", three))
+  var proposer = Proposer.new(id: 2, "visits", three, initial: 0, saved_round: 0)
+  for _ in 0..3 {
+    if poll(edit proposer, edit running) is :committed(commit) { Console.print("{commit.after}") }
+    _ = tasks.sleep(100ms)
+  }
+}
+```
+
+**Give the acceptors this build first,** one at a time if you like, and then the machines that poll. An
+earlier build can't read the question, so a plain read doesn't end until the upgraded acceptors make
+both quorums. That goes for every membership that a poller may reach. Proposers that don't use
+`begin_read` can keep the last build, since all other messages and saved state are as they were.
+
+A read costs more in these cases:
+- **The value isn't settled.** Unless an accept quorum of the answers have the latest proposal, a later
+  change could pass it over. That happens in the middle of a change, or if an acceptor has missed one.
+  The read then goes on as a change that alters nothing, so it may outbid a writer or be outbid, and
+  giving up after it has sent the value is `uncertain`. The first read of a new register does this too.
+- **The register has moved.** Each poller follows as a change does, which may outbid a mover that
+  hasn't finished. So allow a move a few more rounds, and ask again if it's `uncertain`.
+- **An acceptor has restarted.** If it holds a value and hasn't saved since, it saves once before it
+  answers, in case it was loaded from a save that never finished. So keep an acceptor in memory, and
+  don't load it for each request.
+
 ## Moving to new acceptors
 A *membership* is a number, quorum settings, and any text that you like, such as its machines'
 addresses. A register begins in membership 1, with an empty text, and the calls above that take quorums
@@ -118,7 +188,7 @@ from 0, and one machine may host acceptors of several.
 |-|-|
 | `move_committed(membership)` | The register is there. Save the membership. Every old acceptor can be erased. |
 | `lost(winner)` | Another move left the same membership, so this one never will. Save the winner. The loser's acceptors can be erased. |
-| `unapplied` | This request did nothing. It's what giving up gives until enough new acceptors have answered to make both of their quorums, so a wrong address strands nothing. |
+| `unapplied` | This request did nothing, though another for the same move may have. It's what giving up gives until enough new acceptors have answered to make both of their quorums, so a wrong address strands nothing. |
 | `uncertain` | It may have taken effect or may still, as may one whose proposer crashed. **Keep both memberships' acceptors running,** and ask again. |
 
 - **Send each request to the membership that it names.** Even an ordinary change may send some to a
@@ -138,11 +208,12 @@ from 0, and one machine may host acceptors of several.
 Say that machines a, b and c hold the register, and a has lost its disk. Don't make its acceptor again.
 Move before a second one is lost, since a move needs the old quorums.
 
-1. **Give every machine this build:** each proposer, each old acceptor that's left, and each new one.
-   They can be upgraded one at a time, while the register is in use. What the last build saved or sent
-   is read as membership 1, with no upgrade step, and until a move begins it can read all that this
-   build writes. From then on, a machine that still has it can do no harm, but it can't read the move,
-   so such an acceptor doesn't count toward it, and such a proposer can't follow it.
+1. **Give every machine a build that has memberships:** each proposer, each old acceptor that's left,
+   and each new one. They can be upgraded one at a time, while the register is in use. What the build
+   before memberships saved or sent is read as membership 1, with no upgrade step, and until a move
+   begins it can read all that this build writes, apart from a plain read's messages. From then on, a
+   machine that still has it can do no harm, but it can't read the move, so such an acceptor doesn't
+   count toward it, and such a proposer can't follow it.
 2. **Make the next membership,** with the same settings and the text "d,b,c".
 3. **Make and save its three empty acceptors,** on d, b and c. Each of b and c now runs two, in
    separate files, and gives a request to the one with an equal `setup`.
@@ -230,9 +301,9 @@ checksum, so these calls can't notice wrong settings, or damage that leaves it r
 **Of a whole cluster,** in [proved.stet](proved.stet). Its model runs the real acceptors and
 proposers, with any number of each and any allowed quorums. Its messages can be lost, repeated,
 reordered or misdirected, its saves and changes can fail, and its machines can crash and restart. Its
-changes are any mix of writes, reads and compare-and-sets. An acceptor may also get a stray prepare
-request, with any ballot, that no proposer sent. Any proposer may begin a move at any time, or be handed
-or restart on any membership, so each of these holds across any moves.
+changes are any mix of writes, compare-and-sets, reads by a change and plain reads. An acceptor may also
+get a stray prepare request or question, with any ballot, that no proposer sent. Any proposer may begin a
+move at any time, or be handed or restart on any membership, so each of these holds across any moves.
 - A message with another name, membership or settings changes no machine's memory or disk, and gets no
   reply, whatever it says.
 - Committed changes form a single history: of any two, one was built on the other's result.
@@ -242,6 +313,8 @@ or restart on any membership, so each of these holds across any moves.
   change applied to it twice.
 - A compare-and-set that's reported as not matching is in no committed value, even if it matched in
   another of its rounds.
+- A plain read never computes its change, and never alters the value, whether it commits, is given up
+  or crashes.
 - If a change is reported as unapplied, no acceptor is ever asked to accept it, and it's in no
   committed value. For a move, that's only tested.
 - No two memberships with the same number both commit a change, and users are only ever told of one
@@ -253,13 +326,19 @@ or restart on any membership, so each of these holds across any moves.
 - Nothing is proposed in a later membership until an accept quorum of the one before has accepted a
   move to it, and then it builds on that move's value.
 - No move is proposed until enough of its new acceptors have answered to make both of their quorums.
-- An acceptor only promises or accepts once it has saved, and a proposer only uses a saved round.
+- An acceptor only promises or accepts once it has saved, and a proposer only uses a saved round. What
+  an acceptor tells a read has been saved, so no crash takes it back.
 
 **Of each call:**
 - Quorum settings are only allowed if every prepare quorum overlaps every accept quorum. Any that do
   are allowed, if each round can finish and they only name acceptors that exist. The quorums are then
   just the ones that you asked for.
 - An acceptor only refuses its own membership's ballot if that's below the one that it has promised.
+- Being asked what it holds changes no acceptor's promise or proposal, and is never refused. It saves
+  nothing if it holds no value, or has promised, accepted or answered a read since it was loaded.
+- A plain read decides as soon as the answers make both quorums. It commits then if an accept quorum of
+  them have the latest proposal, and that isn't a move's. Otherwise it prepares, unless it's in a later
+  membership and has found no value.
 - A round goes on as soon as a quorum has agreed, unless `change` fails. Then the change is still in
   progress, and the round keeps its promises. The exception is a later membership in which it finds
   no value. There a change waits, and a move goes on once it has an accept quorum's answers too.
@@ -283,6 +362,9 @@ membership 1. Break any of those, and a committed change can be lost with no err
 ## What's only tested
 - That changes do commit once faults stop, even if rivals go on making changes in a proposer's
   pauses. Rivals whose rounds overlap can keep outbidding each other, hence the random pause.
+- That plain reads commit too, and that pollers leave room for a slow writer. In a simulation of five
+  that poll every 100 ms, a writer 20 ms away with four rounds commits every change, and about 9 moves
+  in 10. Giving up on a read is only `uncertain` if it has sent a value.
 - That moves commit too, that asking again finishes one, and that other proposers' changes commit
   wherever a mover stops. When giving up on a move is `unapplied` or `uncertain`.
 - That `change` isn't called in a membership that no move has reached.
@@ -290,7 +372,8 @@ membership 1. Break any of those, and a committed change can be lost with no err
 - Which quorum settings match, and that a stranger's reply doesn't call `change`.
 - That messages and saved state are written and read as before, on a sample of each kind, that they
   keep your value's version, and that an unknown field is refused.
-- That a build from before memberships refuses a move's messages and a later membership's.
+- That a build from before memberships refuses a move's messages and a later membership's, and that one
+  from before plain reads refuses their question.
 - That messages and state from before registers had names are refused, and that the upgrade reads
   that state.
 - That a program can't copy a proposer, edit an acceptor, encode one with no checksum, or build its
