@@ -301,14 +301,15 @@ checksum, so these calls can't notice wrong settings, or damage that leaves it r
 **Of a whole cluster,** in [proved.stet](proved.stet). Its model runs the real acceptors and
 proposers, with any number of each and any allowed quorums. Its messages can be lost, repeated,
 reordered or misdirected, its saves and changes can fail, and its machines can crash and restart. Its
-changes are any mix of writes, compare-and-sets, reads by a change and plain reads. An acceptor may also
-get a stray prepare request or question, with any ballot, that no proposer sent. Any proposer may begin a
-move at any time, or be handed or restart on any membership, so each of these holds across any moves.
+changes are any mix of writes, compare-and-sets, reads by a change and plain reads. Any proposer may
+begin a move at any time, or be handed or restart on any membership, so each of these holds across any
+moves.
 - A message with another name, membership or settings changes no machine's memory or disk, and gets no
   reply, whatever it says.
 - Committed changes form a single history: of any two, one was built on the other's result.
 - A change that begins after another was reported as committed builds on it. So a read is never stale.
-  This rule alone assumes that there are no strays.
+  This assumes that acceptors only get requests that a proposer really sent. The other rules hold even
+  if a prepare request or a read's question is made up.
 - A commit's `after` is what its change computes from its `before`, and no committed value has had a
   change applied to it twice.
 - A compare-and-set that's reported as not matching is in no committed value, even if it matched in
@@ -318,11 +319,12 @@ move at any time, or be handed or restart on any membership, so each of these ho
 - If a change is reported as unapplied, no acceptor is ever asked to accept it, and it's in no
   committed value. For a move, that's only tested.
 - No two memberships with the same number both commit a change, and users are only ever told of one
-  with each number. A move that commits gives the membership that was asked for. If one is lost, it
-  gives a winner with the same number, and nothing is ever proposed in its own.
-- Once a user has been told of a membership, as when its move commits, any change that's committed in an
-  earlier one is on the disk of some acceptor in each of its prepare quorums. So erasing the old
-  acceptors loses nothing.
+  with each number.
+- A move that commits gives the membership that was asked for. If a move is lost, it gives a winner with
+  the same number, and nothing is ever proposed in the loser's membership.
+- Once a move commits, or `moved` or `lost` gives a membership, erasing the earlier memberships'
+  acceptors loses nothing. Each prepare quorum of the new one has an acceptor with every earlier commit
+  on its disk. That doesn't cover erasing later memberships, since the register may have moved again.
 - Nothing is proposed in a later membership until an accept quorum of the one before has accepted a
   move to it, and then it builds on that move's value.
 - No move is proposed until enough of its new acceptors have answered to make both of their quorums.
@@ -337,27 +339,36 @@ move at any time, or be handed or restart on any membership, so each of these ho
 - Being asked what it holds changes no acceptor's promise or proposal, and is never refused. It saves
   nothing if it holds no value, or has promised, accepted or answered a read since it was loaded.
 - A plain read decides as soon as the answers make both quorums. It commits then if an accept quorum of
-  them have the latest proposal, and that isn't a move's. Otherwise it prepares, unless it's in a later
-  membership and has found no value.
-- A round goes on as soon as a quorum has agreed, unless `change` fails. Then the change is still in
-  progress, and the round keeps its promises. The exception is a later membership in which it finds
-  no value. There a change waits, and a move goes on once it has an accept quorum's answers too.
+  them have the latest proposal, and that isn't a move's. Otherwise it goes on as a change.
+- A round goes on as soon as a quorum has agreed. If `change` fails, the change is still in progress,
+  and the round keeps its promises.
+- The last two have an exception, in a later membership that the register hasn't reached. There a
+  change or a read waits, and a move goes on once the answers make both quorums.
 - `outbid` is only said during a change, and at most once in a round. A proposer's next round outbids
   every refusal that it has been given since it started, even between changes, as long as that came
   from the membership that it was sending to.
 - A reply from an acceptor that doesn't exist in that membership fails, and changes nothing.
 - A message, an acceptor, a round or a membership that's written reads back the same, in the same build.
+  For a message's JSON, that's proved of `json.try_decode`, and only tested of `json.decode_saved`.
 - A saved acceptor, round or membership fails to load if it's cut short anywhere, or if any one byte
   has changed.
 - A load only gives an acceptor with the id, name, membership and settings that you asked for.
 - `Acceptor.from_old` keeps the old acceptor's id, promise and proposal.
 
-**Where the proofs stop.** The model's value is a list to which a write adds its number, and its
-proposers are numbered from 0. The package is generic, and can't look inside a value, but the proofs
-are only checked for that list and those changes. They assume what "Using it" asks of you: durable
-saves that land in order, no acceptor that's made again after losing its state, no forged or damaged
-messages, and proposers with their own ids and rounds, in a register with its own name and one
-membership 1. Break any of those, and a committed change can be lost with no error.
+**Where the proofs stop.**
+- **They assume what "Using it" asks of you.** Saves are durable and land in order. No acceptor is made
+  again after losing its state, and no machine starts from an older copy of its state. No message is
+  forged or damaged. Each proposer has its own id and saved round, even if it only reads. The register
+  has its own name and one membership 1. Break any of those, and a committed change can be lost, or a
+  read can be stale, with no error.
+- **They're checked for one type of value,** a list that starts empty and to which each write adds its
+  number, with proposers numbered from 0. The rounds never look inside a value, but writing one does.
+  So check that yours reads back as it was written. A `json.Tree` that's over 100 levels deep doesn't,
+  and an acceptor that has saved one can't be loaded.
+- **They assume that a loaded acceptor saves before it tells a read its value.** That `storage` gives
+  you one that does is only tested. It's what keeps a power cut from undoing a value that was read.
+- **The rules about loading leave out the calls that bring over old state.** See "Upgrading from a build
+  whose registers had no names".
 
 ## What's only tested
 - That changes do commit once faults stop, even if rivals go on making changes in a proposer's
@@ -376,8 +387,8 @@ membership 1. Break any of those, and a committed change can be lost with no err
   from before plain reads refuses their question.
 - That messages and state from before registers had names are refused, and that the upgrade reads
   that state.
-- That a program can't copy a proposer, edit an acceptor, encode one with no checksum, or build its
-  own quorums.
+- That a program can't copy a proposer, edit an acceptor, encode one with no checksum, or build
+  quorums that don't overlap.
 - The demo, except that it's proved to give an outcome for every change that it has sent, and that an
   ordinary run makes no new acceptor and starts each proposer from a round that it loaded.
 
