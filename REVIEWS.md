@@ -79,3 +79,48 @@ README.md or NOTES.md allows each of these, but they could hurt a user.
 - **A move can be `unapplied` for a proposer that has already been told of it.** Proposer 2 got
   `moved` to membership 2, committed a change there, asked for that move and gave up. That fits
   NOTES.md, but the ticket says that a proposer that knows that the move has got further says uncertain.
+
+## 2027-01-07, of 2b3d97f
+I found no new bug. The code hasn't changed since the review above, so its four still stand.
+
+**What I tried,** mostly from a separate program that took the package by `stet add`.
+- README.md's three samples, as they're written.
+- 20,000 random histories of changes, plain reads and rival moves, with random sizes or groups in each
+  membership, lost and repeated messages, restarts and handed memberships. None forked, read a stale
+  value or gave a false outcome, and once the faults stopped, every request ended.
+- Real earlier builds. 2,000 histories had machines of 71c43f3, d52a7cc and this build in one register,
+  in bytes and in JSON. The demo's files went from 38fdc1c to this build, and to and from those two.
+- A value's version when its messages are in a list, a tuple or a JSON object. Values with times, Sets,
+  tuple keys, empty records or 40 MB of text, and the lowest and highest proposer ids.
+- Every old round below 3,000,000, in both formats, and 6,435 groups, which take 0.5 s to make or load.
+- The scene of tests/polling.tests with up to 100 pollers, more jitter, and a distant acceptor.
+- In the demo: 300 moves, a half-done upgrade and then a move, and folders in place of its files.
+
+### For the owner to decide
+The documents or the tests allow each of these, but they could hurt a user. The worst is first.
+- **`move_committed` may name a membership that the register has left.** Proposer 1's move to
+  membership 2 was `uncertain`. Proposer 2 finished it, moved on to 3 and committed "ABC". Proposer 1
+  asked again, as README.md says to, and got `move_committed` with 2, of which README.md says "The
+  register is there". The `retain` in README.md's sample, which keeps only that number's acceptors,
+  then erased membership 3. "ABC" was lost, and both proposers' next changes were `unapplied`.
+- **A poller's `initial` can become the value.** In a new register, the writer had `initial: "oslo"` and
+  a machine that only reads had `""`. With no poll, adding "+A" committed "oslo" to "oslo+A". After one
+  poll, it committed "" to "+A". NOTES.md means this, but README.md says that a read never alters the
+  value, and never says that a poller needs the real initial one.
+- **A few more pollers keep a move from committing in four rounds.** In the scene of
+  tests/polling.tests, over seeds 0 to 49, the first request for a move committed 45 times with five
+  pollers, 17 times with ten, and never with twenty. The rest were `uncertain`. Asking again finished 47
+  of those 50 with twenty pollers, and none with 100. With twenty, 315 of 8,653 polls ran out of rounds
+  too. Ordinary changes all committed, even with 100.
+- **The demo's `upgrade` gives a damaged value a good checksum.** After one run of 38fdc1c's demo, I
+  changed `lima` to `lama` in acceptor-0. `upgrade` exited with 0, and the next run committed primary
+  "lama", though the other two acceptors held "lima" under the same ballot.
+- **In the demo, one failed move can block every later one.** A `move` with two old acceptors down was
+  `unapplied`. I brought them back, and removed `m2-acceptor-0` and `m2-acceptor-1`, which had never
+  held a value. Each `move` after that was `unapplied`, since it only ever asks for that membership.
+- **The demo can't replace a lost proposer.** Without `proposer-2`, every run fails, even after a
+  `move`, and `init` refuses. That's just how an `init` that was cut short looks, for which NOTES.md says
+  to remove the files. Here, that would destroy committed changes.
+- **A value of a recursive type can't be saved.** With `data Node { name: Text, kids: List<Node> }`,
+  `storage.to_bytes` and `to_json` don't compile, and there's no other way to write an acceptor.
+  README.md doesn't mention that limit.
