@@ -23,3 +23,9 @@ pub fn load_bytes<V: Owned + Copy + Bytes<Anywhere>>(saved: [u8]) -> Acceptor<V>
 pub fn load_json<V: Owned + Copy + Json>(saved: [u8]) -> Acceptor<V> {
   storage.from_json(saved, 1, "config", three)
 }
+
+// Which acceptors README.md's sample keeps, once a move's outcome has named this membership.
+// erasing.tests checks that the two are the same.
+pub fn is_kept<V: Owned>(acceptor: Acceptor<V>, membership: Membership) -> Bool {
+  acceptor.setup.number == membership.number
+}
