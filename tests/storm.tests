@@ -8,6 +8,7 @@ import register {
   Acceptor, Membership, Mismatch, Outcome, Proposer, ProposerError, Quorums, Reply, Request, Round,
   Setup,
 }
+import ./helpers { is_kept }
 
 type History = List<Int>
 
@@ -64,7 +65,11 @@ data Change {
 // any of them.
 data FlakyDisk<T: Owned + Copy> { versions: List<T> }
 
-data AcceptorMachine { running: Acceptor<History>, disk: FlakyDisk<Acceptor<History>> }
+data AcceptorMachine {
+  running: Acceptor<History>,
+  disk: FlakyDisk<Acceptor<History>>,
+  is_erased: Bool = false,
+}
 
 data ProposerMachine {
   running: Proposer<History>,
@@ -81,7 +86,7 @@ type Storm {
   memberships: List<Membership> = [],
   // The one with each number that a user has been told holds the register.
   reached: Map<Int, Membership>,
-  // The acceptors of any membership with a lower number have been erased.
+  // The latest membership that acceptors have been erased for.
   oldest: Int = 1,
   acceptors: List<AcceptorMachine> = [],
   proposers: List<ProposerMachine>,
@@ -164,6 +169,15 @@ fn Storm.tell(edit self, id: Int, membership: Membership) {
   if not @rng.chance(@fault_rate) { @proposers[id].saved_membership = membership }
 }
 
+// A user erases all that README.md allows, once its move to `goal` has ended in `reached`.
+fn Storm.erase(edit self, reached: Membership, goal: Membership) {
+  @oldest = max(@oldest, reached.number)
+  for edit machine in @acceptors {
+    has_lost = goal != reached and machine.running.setup == Setup.in_membership(name, goal)
+    if has_lost or not is_kept(machine.running, reached) { machine.is_erased = true }
+  }
+}
+
 fn FlakyDisk.save(edit self, edit rng: random.Rng, fault_rate: F64, take value: T) {
   if rng.chance(fault_rate) {
     @versions.push(value)
@@ -244,8 +258,8 @@ fn Storm.deliver_one(edit self) {
 
   match packet {
     :request(id, request) => {
-      if request.setup.number < @oldest { return }
       edit machine = @acceptors[id]
+      if machine.is_erased { return }
       reply =
         machine.running.handle(request, next => machine.disk.save(edit @rng, @fault_rate, next))
       if request.ask is :query(_) {
@@ -297,11 +311,15 @@ fn Storm.deliver_reply(edit self, id: Int, reply: Reply<History>) {
     :done(outcome) => {
       @record(number, outcome)
       home = @proposers[id].running.membership
-      if outcome is :move_committed(told) | :lost(told) { @tell(id, told) }
+      if outcome is :move_committed(told) | :lost(told) {
+        @tell(id, told)
+        if @rng.chance(0.3) {
+          @erase(told, @changes[number].goal else panic("it's a move"))
+        }
+      }
 
       // Whichever membership a change commits in is the only one with its number.
       expect @reached.get_or_insert(home.number, home) == home
-      if outcome is :move_committed(_) and @rng.chance(0.3) { @oldest = max(@oldest, home.number) }
     }
   }
 }
