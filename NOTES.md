@@ -28,7 +28,9 @@
    proposer, and never counts as a vote.
 10. State with a flipped bit, or cut short, never loads as something else.
 11. The demo never replaces a lost machine with an empty one.
-12. Once a move is reported as committed, erasing the old acceptors loses nothing.
+12. Erasing only what README.md allows never loses a committed change. A move's outcome, committed or
+    lost, names a membership that the register has reached, and may have left. Only earlier
+    memberships' acceptors, and a loser's, may be erased.
 13. Only one move ever leaves a membership, so no two with the same number both commit a change.
 14. A move keeps the value. Where no move has brought the register, nothing commits, and the initial
     value is never used.

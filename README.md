@@ -186,11 +186,15 @@ from 0, and one machine may host acceptors of several.
 
 | A move's outcome | What it means |
 |-|-|
-| `move_committed(membership)` | The register is there. Save the membership. Every old acceptor can be erased. |
-| `lost(winner)` | Another move left the same membership, so this one never will. Save the winner. The loser's acceptors can be erased. |
+| `move_committed(membership)` | The register has reached that membership, and may have left it since. Save it. |
+| `lost(winner)` | Another move left the same membership, so this one never will. The register has reached the winner, and may have left it since. Save the winner. |
 | `unapplied` | This request did nothing, though another for the same move may have. It's what giving up gives until enough new acceptors have answered to make both of their quorums, so a wrong address strands nothing. |
 | `uncertain` | It may have taken effect or may still, as may one whose proposer crashed. **Keep both memberships' acceptors running,** and ask again. |
 
+- **Only erase earlier memberships' acceptors, and a loser's.** The earlier ones have a lower number
+  than the membership that the outcome gives, and the loser is the one that you asked for, if that's
+  `lost`. No outcome can promise where the register is now, so a later membership may hold the only
+  copy of the value.
 - **Send each request to the membership that it names.** Even an ordinary change may send some to a
   membership that you haven't heard of, since a proposer that finds a move under way finishes it.
 - **When `receive` says `moved(membership)`,** save that and call `retry`. The change goes on there, and
@@ -220,8 +224,9 @@ Move before a second one is lost, since a move needs the old quorums.
 4. **Ask any proposer for the move,** and retry until it commits. After a crash or an `uncertain`,
    ask again, but don't make the acceptors again.
 5. **Save the membership** that the outcome gives, and restart that proposer from it in future.
-6. **Erase the old acceptors.** Until then, other proposers learn of the move by themselves, at their
-   next change. Afterward, copy the saved membership to any that haven't, and hand it to them.
+6. **Erase the acceptors of earlier memberships,** and keep any of later ones. Until then, other
+   proposers learn of the move by themselves, at their next change. Afterward, copy the saved
+   membership to any that haven't, and hand it to them.
 
 ```stet
 import acme/register { Acceptor, Outcome, Proposer, Quorums, Request, Round }
@@ -274,7 +279,9 @@ fn main() {
   move = proposer.begin_move(next, round => save_round(round))
   if carry(edit proposer, edit running, move) is :move_committed(membership) {
     save(storage.membership_to_json(membership))
-    running.retain(acceptor => acceptor.setup.number == membership.number)
+
+    // The register may have moved on since, so a later membership's acceptors have to stay.
+    running.retain(acceptor => acceptor.setup.number >= membership.number)
   }
 
   change = proposer.begin(round => save_round(round))

@@ -27,9 +27,10 @@ pub data Commit<V: Owned> { before: V, after: V }
 
 pub type Outcome<V: Owned> =
   | committed(Commit<V>)
-  // The move has taken effect, and the old acceptors can be erased. Save this membership.
+  // These two end a move. Each gives a membership to save, which the register has reached, and may
+  // have left. Only earlier memberships' acceptors, and a loser's, may be erased.
   | move_committed(Membership)
-  // Another move left the same membership, so this one never will. Save the winner, which this is.
+  // Another move left the same membership, so this one never will. This is the winner.
   | lost(Membership)
   // The change hasn't taken effect, and never will.
   | unapplied

@@ -27,5 +27,5 @@ pub fn load_json<V: Owned + Copy + Json>(saved: [u8]) -> Acceptor<V> {
 // Which acceptors README.md's sample keeps, once a move's outcome has named this membership.
 // erasing.tests checks that the two are the same.
 pub fn is_kept<V: Owned>(acceptor: Acceptor<V>, membership: Membership) -> Bool {
-  acceptor.setup.number == membership.number
+  acceptor.setup.number >= membership.number
 }
