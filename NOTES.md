@@ -1,15 +1,7 @@
 # Notes
 
 ## Open questions
-- **Is it all right that a plain read sometimes costs a whole change?** The ticket ends a read with the
-  latest value among the answers. But if only a few acceptors have that, a later change may pass it
-  over, which would break rules 1 and 2. So a read only ends in one round trip if an accept quorum
-  holds that very proposal. Otherwise it goes on as a change that alters nothing. So does a read of a
-  register that has no value yet, since proposers may have been given different initial values.
-- **Is it all right that a restarted acceptor saves once for a read?** The ticket says that it answers
-  without saving. But what it loaded may come from a save that a crash interrupted, and a power cut
-  could undo that after a read had reported it. Rule 6 wins, so if it holds a value and hasn't saved
-  since it was loaded, it saves that same state before it answers. It still promises nothing.
+None.
 
 ## Rules that must always hold
 1. Across any moves, committed changes form a single history, each building on the one before.
@@ -37,7 +29,8 @@
 15. A move can't take effect until enough new acceptors have answered to make both of their quorums.
 16. Wherever a mover stops, other proposers' changes still commit, so long as both memberships can
     make their quorums.
-17. A read never alters the value. A plain read counts as a change in all of the rules above.
+17. A read never alters the value, though a new register's first read fixes its proposer's initial
+    value as the register's. A plain read counts as a change in all of the rules above.
 18. Being asked what it holds never makes an acceptor refuse a change or a move.
 
 ## Other rules
@@ -65,6 +58,8 @@
 - A plain read decides as soon as the answers make both quorums, and doesn't wait to see whether the
   rest agree. Each retry asks again what the acceptors hold, unless the read has sent a value or is
   taking one to a new membership. Where no move has brought the register, it only ever asks.
+- A plain read only ends in one round trip if an accept quorum holds the latest proposal among the
+  answers. Otherwise, or if the register has no value yet, it goes on as a change that alters nothing.
 - `outbid` is reported at most once in a round, and that round may still succeed. A refusal that comes
   between changes gets `wait`, and the next change outbids it.
 - Rounds skip numbers. A proposer bids 1 above the highest round that it knows of. Each time that it

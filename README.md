@@ -107,6 +107,9 @@ Carry its messages, retry it and give up on it as for a change. It's the propose
 a round, and it follows a move. `receive` never calls `change`. Giving up while it's asking is
 `unapplied`, and a read never alters the value, however it ends.
 
+**A machine that only reads needs the real `initial` too.** If its poll is the first thing that a new
+register gets, its `initial` becomes the register's value, and every change builds on that.
+
 ```stet
 import acme/register { Acceptor, Outcome, Proposer, Quorums, Request, Round }
 import acme/register/storage
