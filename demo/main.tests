@@ -375,3 +375,54 @@ test "a damaged membership stops a run, and `move` brings back one that's lost" 
   expect is_all_unapplied(demo()) and demo(["move"]).printed == [moved]
   expect printed() == second_run
 }
+
+// Removes the files whose names begin with any of these, and returns what they held.
+fn take_away(starts: [Str]) -> Map<Text, List<u8>> {
+  var taken = Map<Text, List<u8>>()
+  for name in io.list_names(folder) {
+    if starts.any(start => name.starts_with(start)) {
+      taken[name] = io.read("{folder}/{name}")
+      io.remove("{folder}/{name}")
+    }
+  }
+
+  taken
+}
+
+fn has_files(start: Str) -> Bool { io.list_names(folder).any(name => name.starts_with(start)) }
+
+fn first_line(workers: Int) -> Text {
+  "Ann adds a worker: committed, with primary lima and {workers} workers"
+}
+
+const unmoved = "Ann moves to new acceptors: unapplied"
+
+test "if all of a move's files are lost, nothing commits until its acceptors are back" {
+  run_once()
+  expect demo(["move"]).code == 0
+  for _ in 0..2 { _ = printed() }
+  lost = take_away(["m2-"])
+  remove_files(["membership", "next-membership"])
+
+  ended = demo(["move"])
+  expect ended.code == 1 and ended.printed == [unmoved] and not has_files("m2-")
+  expect says_down(ended, [0, 1, 2]) and ended.logged.all(line => line.contains("m2-acceptor-"))
+  expect is_all_unapplied(demo())
+
+  for name, contents in lost { Disk.write_file("tmp/demo/{name}", contents) }
+  expect printed()[0] == first_line(8)
+}
+
+test "lost acceptors aren't made again even if just one old acceptor has the move's proposal" {
+  run_once()
+  before = copy Disk.files
+  expect demo(["move"]).code == 0
+  holder = each(0..3)
+  for id in 0..3 {
+    file = "tmp/demo/acceptor-{id}"
+    if id != holder { Disk.write_file(file, before[file]) }
+  }
+
+  _ = take_away(["m2-", "membership", "next-membership"])
+  for _ in 0..2 { expect demo(["move"]).code == 1 and not has_files("m2-") }
+}
