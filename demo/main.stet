@@ -265,6 +265,9 @@ fn run(quorums: Quorums) {
 
 // Returns whether the move committed. After a run that was cut short, it asks for the same move.
 fn move(quorums: Quorums) -> Bool {
+  // Missing files don't show that acceptors are new. Only the register can say where it has been.
+  claim before Acceptor.in_membership(_, _, _) { last Operator.read returned :committed(_) }
+
   membership = load_membership(membership_file, quorums)
   var network = Network.start(membership), ann = Operator.start(1, membership)
   var next = membership.next(quorums, "")

@@ -426,3 +426,30 @@ test "lost acceptors aren't made again even if just one old acceptor has the mov
   _ = take_away(["m2-", "membership", "next-membership"])
   for _ in 0..2 { expect demo(["move"]).code == 1 and not has_files("m2-") }
 }
+
+// Makes so many moves, with a run after each. Then some of the last membership's acceptors are
+// lost, and perhaps any earlier membership's files, or either record. Returns what's gone.
+fn lose_files_after(moves: Int, lost_ids: [Int]) -> List<Text> {
+  run_once()
+  var starts = List<Text>()
+  for number in 1..=moves {
+    expect demo(["move"]).code == 0
+    _ = printed()
+    if each(false, true) {
+      starts.push(if number == 1 { "acceptor-" } else { "m{number}-" })
+    }
+  }
+
+  for id in lost_ids { starts.push("m{moves + 1}-acceptor-{id}") }
+  for name in ["membership", "next-membership"] {
+    if each(false, true) { starts.push(name) }
+  }
+
+  take_away(starts).keys()
+}
+
+test "whichever files are lost after a move, no acceptor is made again" {
+  gone = lose_files_after(each(1..=2), [0, 1, 2].filter(_ => each(false, true)))
+  for _ in 0..2 { _ = demo(["move"]) }
+  expect gone.all(name => not name.contains("acceptor-") or not has_files(name))
+}
