@@ -82,7 +82,8 @@ None.
 - The demo's `move` goes on to a further membership once the last one is saved in its `membership` file.
   Without that file, the demo starts from membership 1, and `move` brings the file back.
 - The demo's `move` only makes a membership's acceptors once, and records that in `next-membership`. If
-  two of them are lost after that, the move can't commit.
+  two of them are lost after that, the move can't commit. Without that record, it only makes them if it
+  has read the value, no old acceptor holds a move to them, and none of their files has been used.
 - The demo's `init` also refuses if a move has left files, and `upgrade` skips the acceptors after a move.
 - After an `init` that was cut short, `init` refuses and a run fails. Nothing has been committed, so
   remove its files and run it again.

@@ -92,6 +92,8 @@ type Network {
   // The memberships whose acceptors have been started.
   started: List<Membership> = [],
   acceptors: List<Acceptor<Config>> = [],
+  // Each membership that an acceptor has told a read that it holds a move to.
+  proposed: List<Membership> = [],
   cut_off: List<Int> = [],
   loses_acceptances: Bool = false,
   replies: Deque<Reply<Config>> = Deque(),
@@ -129,6 +131,7 @@ fn Network.send_to_all(edit self, request: Request<Config>) {
       continue
     }
 
+    if reply.answer is :holds_move(_, next) { _ = @proposed.push_unique(next.value) }
     if not (@loses_acceptances and reply.answer is :accepted) { @replies.push_back(reply) }
   }
 }
@@ -272,7 +275,7 @@ fn move(quorums: Quorums) -> Bool {
   var network = Network.start(membership), ann = Operator.start(1, membership)
   var next = membership.next(quorums, "")
   next.text = "m{next.number}-"
-  make_acceptors(next)
+  if ann.read(edit network) is :committed(_) { make_acceptors(next, network) }
 
   request = ann.proposer.begin_move(next, round => save_round(ann.id, round))
   outcome = ann.finish(edit network, request, config => config)
@@ -285,13 +288,13 @@ fn move(quorums: Quorums) -> Bool {
 
 // Makes a new membership's files, and records that before any request goes to them. From then on, a
 // file that's missing is a lost machine, and isn't made again.
-fn make_acceptors(next: Membership) {
+fn make_acceptors(next: Membership, network: Network) {
   if load_membership(next_membership_file, next.quorums).number >= next.number { return }
   acceptors =
     List.filled_by(acceptor_count, id => Acceptor<Config>.in_membership(id, register_name, next))
 
-  // If one has been used, then it's the record that was lost.
-  var are_unused = true
+  // If one has been used, or a move to them has been proposed, then it's the record that was lost.
+  var are_unused = not network.proposed.has(next)
   for acceptor in acceptors {
     file = acceptor_file(next.text, acceptor.id)
     if io.exists(file) and io.read(file) != storage.to_bytes(acceptor) { are_unused = false }
