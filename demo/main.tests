@@ -453,3 +453,39 @@ test "whichever files are lost after a move, no acceptor is made again" {
   for _ in 0..2 { _ = demo(["move"]) }
   expect gone.all(name => not name.contains("acceptor-") or not has_files(name))
 }
+
+fn move_twice() {
+  run_once()
+  for _ in 0..2 { expect demo(["move"]).code == 0 }
+}
+
+test "after two moves, `move` brings back a lost membership with no old acceptor" {
+  move_twice()
+  _ = take_away(["acceptor-", "m2-", "membership"])
+  ended = demo(["move"])
+  expect ended.code == 0 and ended.printed == [moved.replace("2", "3")]
+  expect printed() == second_run
+}
+
+test "after two moves, `move` doesn't report a membership that the register has left" {
+  move_twice()
+  _ = printed()
+  remove_files(["membership"])
+  ended = demo(["move"])
+  expect ended.code == 0 and ended.printed == [moved.replace("2", "3")]
+  _ = take_away(["acceptor-", "m2-"])
+  expect printed()[0] == first_line(6)
+}
+
+test "`move` fails for as long as the membership that has the register is lost" {
+  move_twice()
+  _ = printed()
+  _ = take_away(["acceptor-", "m3-", "membership", "next-membership"])
+  for _ in 0..3 {
+    ended = demo(["move"])
+    expect ended.code == 1 and ended.printed == [unmoved] and not has_files("m3-")
+    expect ended.logged.count(line => line.contains("m3-acceptor-")) == 3
+  }
+
+  expect is_all_unapplied(demo())
+}
