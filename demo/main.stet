@@ -271,6 +271,9 @@ fn move(quorums: Quorums) -> Bool {
   // Missing files don't show that acceptors are new. Only the register can say where it has been.
   claim before Acceptor.in_membership(_, _, _) { last Operator.read returned :committed(_) }
 
+  // Nor does a move's outcome show that the register is still there.
+  claim if succeeds and result { last Operator.read returned :committed(_) }
+
   membership = load_membership(membership_file, quorums)
   var network = Network.start(membership), ann = Operator.start(1, membership)
   var next = membership.next(quorums, "")

@@ -483,9 +483,64 @@ test "`move` fails for as long as the membership that has the register is lost" 
   _ = take_away(["acceptor-", "m3-", "membership", "next-membership"])
   for _ in 0..3 {
     ended = demo(["move"])
-    expect ended.code == 1 and ended.printed == [unmoved] and not has_files("m3-")
+    expect ended.code == 1 and not has_files("m3-")
+    expect ended.printed == ["Ann moves to new acceptors: uncertain"]
     expect ended.logged.count(line => line.contains("m3-acceptor-")) == 3
   }
 
   expect is_all_unapplied(demo())
+}
+
+// Expects that a `move` which exited with 0 has printed and saved a membership that has this many
+// workers, and needs no other's acceptors.
+fn expect_reached(ended: Ended, workers: Int) {
+  saved = membership_from_json(io.read(membership_file))
+  expect ended.code == 0 and ended.printed == [moved.replace("2", "{saved.number}")]
+  Disk.files.retain((path, _) => not path.contains("acceptor-") or path.contains("/{saved.text}"))
+  expect demo().printed[0] == first_line(workers + 1)
+}
+
+test "whichever files are lost, `move` finds the latest value if a quorum has it, or else fails" {
+  moves = each(1..=3)
+  lost_count = each(0..=3)
+  _ = lose_files_after(moves, [0, 1, 2].first_items(lost_count))
+  ended = demo(["move"])
+  if lost_count < 2 {
+    expect_reached(ended, workers: 3 + 2 * moves)
+  } else {
+    expect ended.code == 1 and not ended.printed.any(line => line.contains("committed"))
+  }
+}
+
+test "`move` finds the register from a membership file that's any number of moves old" {
+  run_once()
+  var copies = List<List<u8>>()
+  for _ in 0..11 {
+    expect demo(["move"]).code == 0
+    copies.push(io.read(membership_file))
+  }
+
+  _ = printed()
+  io.save(membership_file, copies[each(0, 8, 9)])
+  if each(false, true) { remove_files(["next-membership"]) }
+  expect_reached(demo(["move"]), workers: 5)
+}
+
+test "a later `move` that's cut short is finished by the next, even without the two records" {
+  move_twice()
+  _ = take_away(["acceptor-", "m2-"])
+  _ = simulate(() => sim.with_crashes(() => demo(["move"])))
+  Disk.restart(Sim.below(9))
+  _ = take_away(["membership", "next-membership"])
+  expect_reached(demo(["move"]), workers: 3)
+}
+
+test "a `move` whose new acceptors are lost still brings back the membership that has the value" {
+  move_twice()
+  third = membership_from_json(io.read(membership_file))
+  make_acceptors(third.next(third.quorums, "m4-"), Network.start(third))
+  _ = take_away(["acceptor-", "m2-", "m4-acceptor-0", "m4-acceptor-1", "membership"])
+  ended = demo(["move"])
+  expect ended.code == 1 and ended.printed == [unmoved]
+  expect printed() == second_run
 }
