@@ -32,6 +32,8 @@ None.
 17. A read never alters the value, though a new register's first read fixes its proposer's initial
     value as the register's. A plain read counts as a change in all of the rules above.
 18. Being asked what it holds never makes an acceptor refuse a change or a move.
+19. Whenever the demo's `move` exits with 0, the membership that it prints and saves holds the latest
+    value. A `move` that's cut short at any point finishes when it's run again.
 
 ## Other rules
 - A proposer makes one change at a time. `begin` fails with `busy` during one, and `retry` and
@@ -80,7 +82,10 @@ None.
 - The demo's `upgrade` names each file that's missing, unreadable or another acceptor's, leaves it as
   it is, brings over the rest and exits with 1.
 - The demo's `move` goes on to a further membership once the last one is saved in its `membership` file.
-  Without that file, the demo starts from membership 1, and `move` brings the file back.
+  Without that file, a run starts from membership 1. If it's lost or behind, `move` asks again for the
+  last membership that has an acceptor's file or is in `next-membership`, and brings the file back.
+- The demo's `move` says `uncertain` if the move commits but it can't then read the value there, as when
+  the register has gone on to acceptors that are lost.
 - The demo's `move` only makes a membership's acceptors once, and records that in `next-membership`. If
   two of them are lost after that, the move can't commit. Without that record, it only makes them if it
   has read the value, no old acceptor holds a move to them, and none of their files has been used.

@@ -42,7 +42,7 @@ outages. It keeps its files in tmp/demo.
 |-|-|
 | `stet run demo/main.stet -- init` | Makes every machine's first file. It refuses if any exists. |
 | `stet run demo/main.stet` | Makes four changes and a read. An acceptor whose file is missing, damaged or another's is logged and stays down. If a proposer's is missing or damaged, or the membership's is damaged, the run fails before any change. |
-| `stet run demo/main.stet -- move` | Moves the register to three new acceptors, and prints the outcome. It exits with 0 if that's committed, and then the old acceptors' files can be removed. If it's cut short, run it again. |
+| `stet run demo/main.stet -- move` | Moves the register to three new acceptors, and prints the outcome. It exits with 0 if that's committed and it has read the latest value there, and then earlier memberships' acceptors' files can be removed. If it's cut short, or the `membership` file is lost, run it again, and it finishes the last move. It logs a lost acceptor as down, and doesn't make it again. |
 | `stet run demo/main.stet -- upgrade` | Brings over an earlier build's files. It's safe to run again. |
 
 ## Using it

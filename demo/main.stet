@@ -6,8 +6,8 @@ import bytes { Bytes }
 import cli
 import io
 import register {
-  Acceptor, AcceptorId, Membership, Outcome, Proposer, ProposerId, Quorums, Reply, Request, Round,
-  Setup,
+  Acceptor, AcceptorId, Membership, MembershipNumber, Outcome, Proposer, ProposerId, Quorums, Reply,
+  Request, Round, Setup,
 }
 import tasks
 import register/storage {
@@ -49,6 +49,18 @@ FileError is Shown {
 // A membership's text says where its acceptors are. Here, it's how their files' names begin.
 fn acceptor_file(text: Str, id: AcceptorId) -> Path { "{folder}/{text}acceptor-{id}" }
 fn proposer_file(id: ProposerId) -> Path { "{folder}/proposer-{id}" }
+
+// The membership that a move makes with this number.
+fn numbered(number: MembershipNumber, quorums: Quorums) -> Membership {
+  Membership { number, quorums, text: "m{number}-" }
+}
+
+// That number, if this is the name of one of its acceptors' files.
+fn number_in(name: Str) -> Int? {
+  (start, rest) = name.cut_text("-acceptor-")
+  _ = try rest?.to_int()
+  (try start.strip_prefix("m")).to_int()
+}
 
 // `io.save` returns once the file would survive a power cut.
 fn save_acceptor(acceptor: Acceptor<Config>) {
@@ -266,7 +278,8 @@ fn run(quorums: Quorums) {
   report("Bo reads", bo.read(edit network))
 }
 
-// Returns whether the move committed. After a run that was cut short, it asks for the same move.
+// Returns whether the move committed, and its membership has the latest value. After a run that was
+// cut short, it asks for the same move.
 fn move(quorums: Quorums) -> Bool {
   // Missing files don't show that acceptors are new. Only the register can say where it has been.
   claim before Acceptor.in_membership(_, _, _) { last Operator.read returned :committed(_) }
@@ -274,19 +287,40 @@ fn move(quorums: Quorums) -> Bool {
   // Nor does a move's outcome show that the register is still there.
   claim if succeeds and result { last Operator.read returned :committed(_) }
 
-  membership = load_membership(membership_file, quorums)
-  var network = Network.start(membership), ann = Operator.start(1, membership)
-  var next = membership.next(quorums, "")
-  next.text = "m{next.number}-"
-  if ann.read(edit network) is :committed(_) { make_acceptors(next, network) }
+  // If the saved membership is lost or behind, it's the last move that has to be finished.
+  saved = load_membership(membership_file, quorums)
+  last = last_made(quorums)
+  from = if last > saved.number + 1 { numbered(last - 1, quorums) } else { copy saved }
+  next = numbered(from.number + 1, quorums)
+
+  var network = Network.start(from), ann = Operator.start(1, from)
+  if ann.read(edit network) is :committed(_) {
+    if ann.proposer.membership != saved { save_membership(ann.proposer.membership) }
+    make_acceptors(next, network)
+  }
 
   request = ann.proposer.begin_move(next, round => save_round(ann.id, round))
-  outcome = ann.finish(edit network, request, config => config)
+  var outcome = ann.finish(edit network, request, config => config)
+  if outcome is :move_committed(_) {
+    // It may have gone on to a membership whose files are all lost.
+    is_there = ann.read(edit network) is :committed(_) and ann.proposer.membership == next
+    if not is_there { outcome = :uncertain }
+  }
 
   // This comes first, since whoever reads that it committed may remove the old acceptors' files.
   if outcome is :move_committed(reached) | :lost(reached) { save_membership(reached) }
   report("Ann moves to new acceptors", outcome)
   outcome is :move_committed(_)
+}
+
+// The highest number that any membership's files are known to have been made for.
+fn last_made(quorums: Quorums) -> MembershipNumber {
+  var last = load_membership(next_membership_file, quorums).number
+  for name in io.list_names(folder) {
+    if number_in(name) is some(number) and number > last { last = number }
+  }
+
+  last
 }
 
 // Makes a new membership's files, and records that before any request goes to them. From then on, a
