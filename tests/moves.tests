@@ -1,7 +1,9 @@
 // A register moves to new acceptors. Its value is a text, and each change adds to it.
 
 import random
-import register { AcceptorId, Ballot, Mismatch, Outcome, Proposer, ProposerError, Quorums, Reply }
+import register {
+  AcceptorId, Ballot, Membership, Mismatch, Outcome, Proposer, ProposerError, Quorums, Reply,
+}
 import ./helpers { first, request_of, second, three }
 import ./world { User, World, committed, setup_of }
 
@@ -263,6 +265,40 @@ test "a move's unapplied only speaks for that request, until the proposer hears 
 }
 
 const rival = first.next(three, "g,h,i")
+
+// Asks for a move, and gives up when its proposal has reached just these old acceptors.
+fn propose_and_give_up(
+  edit user: User,
+  edit world: World,
+  next: Membership,
+  reached: [AcceptorId],
+) -> Outcome<Text> {
+  user.begin_move(next)
+  while not (user.outbox.last() is some((_, request)) and request.ask is :accept_move(_, _)) {
+    expect user.step(edit world) is none
+  }
+
+  (_, proposal) = user.outbox.pop_back() else panic("it has just been sent")
+  for id in reached { expect world.ask(id, proposal)?.answer == :accepted }
+  user.outbox.clear()
+  user.proposer.give_up()
+}
+
+test "a proposer still knows that it has sent a move's proposal after asking for a rival" {
+  var (world, one) = start(), two = User(2)
+  [a, b, c] = ["a", "b", "c"].map(text => first.next(three, text)) else panic("there are three")
+  for next in [a, b, c] { world.make(next) }
+  expect propose_and_give_up(edit one, edit world, a, reached: [2]) == :uncertain
+  expect propose_and_give_up(edit one, edit world, b, reached: []) == :uncertain
+
+  for next in [a, b, c] {
+    one.begin_move(next)
+    expect one.proposer.give_up() == if next == c { :unapplied } else { :uncertain }
+  }
+
+  world.erase(first, [0])
+  expect two.add(edit world, "B") == committed("A", "AB") and two.told == [a]
+}
 
 test "a move that comes second is lost, and finishes the winner's if it has to" {
   var (world, _) = stop_after(each(9..=move_steps)), two = User(2)
