@@ -116,6 +116,12 @@ pub unique type Proposer<V: Owned> {
   claim @setup == Setup.in_membership(@setup.name, @target)
   claim @votes.size == @target.quorums.acceptor_count
   claim @highest >= @ballot
+  // Only a restart makes it forget that a move may take effect.
+  claim every pub method {
+    every goal: Membership {
+      if (old self).is_in_doubt(goal) { @is_in_doubt(goal) }
+    }
+  }
 
 // Makes a proposer on membership 1. `name` is the register's, and `initial` is its value before any
 // change. `saved_round` is the last round that this proposer saved, or 0 if it has never run.
@@ -368,6 +374,22 @@ pub fn Proposer.receive<V: Owned + Copy, E>(
     }
   }
 
+  // Its own move is in doubt once it has sent that move's proposal, or a promise has reported it.
+  claim if succeeds
+      and before.goal is some(goal)
+      and result is :send(Request { setup, ask: :accept_move(_, next) })
+      and next.value == goal
+      and setup.number < goal.number {
+    @is_in_doubt(goal)
+  }
+
+  claim if is_counted
+      and before.goal is some(goal)
+      and reply.answer is :promised_move(_, next)
+      and next.value == goal {
+    @is_in_doubt(goal)
+  }
+
   if @setup.is_other_membership(reply.setup) { return :wait }
   @setup.check_sender(reply.setup)
   if reply.acceptor >= @votes.size { fail ProposerError.unknown_acceptor(reply.acceptor) }
@@ -386,6 +408,9 @@ pub fn Proposer.receive<V: Owned + Copy, E>(
 pub fn Proposer.give_up(edit self) -> Outcome<V> fails ProposerError {
   claim succeeds == (old self).is_busy()
   claim not @is_busy() and @highest == old @highest
+  claim if succeeds and old @goal is some(goal) {
+    if @is_in_doubt(goal) { result is :uncertain } else { result is :unapplied }
+  }
 
   if not @is_busy() { fail :idle }
   was_sent = if @goal is some(goal) { @in_doubt == goal } else { not @attempts.is_empty() }
@@ -620,6 +645,8 @@ fn Proposer.end(edit self, take outcome: Outcome<V>) -> Outcome<V> {
 fn can_ask(on: Membership, goal: Membership) -> Bool {
   goal.number > 1 and 0 <= goal.number - on.number <= 1
 }
+
+spec fn Proposer.is_in_doubt(self, goal: Membership) -> Bool { @in_doubt == goal }
 
 // Whether a reply agrees to the request that this proposer is waiting on.
 spec fn Proposer.is_vote(self, reply: Reply<V>) -> Bool {

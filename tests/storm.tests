@@ -75,6 +75,8 @@ data ProposerMachine {
   running: Proposer<History>,
   disk: FlakyDisk<Round> = FlakyDisk { versions: [0] },
   saved_membership: Membership,
+  // Each move whose proposal it has sent since it started, while asking for that move.
+  sent_moves: List<Membership> = [],
   change: Int = 0,
 }
 
@@ -218,7 +220,14 @@ fn Storm.begin_or_retry(edit self, id: Int) {
   expect machine.disk.versions == [request.ballot().round]
   if is_new {
     machine.change = @changes.size
-    @changes.push(Change { number: machine.change, kind, goal, known_at_start: @committed })
+    was_sent = goal is some(next) and machine.sent_moves.has(next)
+    @changes.push(Change {
+      number: machine.change,
+      kind,
+      goal,
+      known_at_start: @committed,
+      was_sent,
+    })
   }
 
   @broadcast(request)
@@ -299,7 +308,10 @@ fn Storm.deliver_reply(edit self, id: Int, reply: Reply<History>) {
     :send(request) => {
       edit change = @changes[number]
       if change.goal is some(goal) {
-        if request.ask is :accept_move(_, named) and named.value == goal { change.was_sent = true }
+        if request.ask is :accept_move(_, named) and named.value == goal {
+          change.was_sent = true
+          @proposers[id].sent_moves.push(goal)
+        }
       } else if request.ask is :accept(_)
           and request.setup.number == @proposers[id].running.membership.number {
         change.was_sent = true
@@ -338,6 +350,7 @@ fn Storm.step(edit self) {
     edit machine = @proposers[id]
     round = machine.disk.read(edit @rng)
     machine.running = Proposer.in_membership(id, name, machine.saved_membership, [], round)
+    machine.sent_moves.clear()
   }
 
   // A user hands its proposer the latest membership, or any at all.
