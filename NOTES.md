@@ -54,6 +54,7 @@ None.
 - A proposer's `other_settings` is only for membership 1. Later, other settings mean another membership.
 - A move's `unapplied` only speaks for that request. A proposer that knows that the same move has got
   further says `uncertain`. It knows if, while asking for that move, it has sent or found its proposal.
+  It keeps each such membership in memory until it restarts, whatever else it asks for meanwhile.
 - A change that has only helped a move along is still `unapplied` if it's given up.
 - Once a change's value has been sent, giving up on it is `uncertain`, even if every acceptor refused
   it or it was only a read.

@@ -110,17 +110,15 @@ pub unique type Proposer<V: Owned> {
   internal readonly goal: Membership? = none,
   // The last proposal of the membership before the target, once a quorum there has accepted it.
   internal readonly cargo: Proposal<V>? = none,
-  // The last goal for which it has sent a move's proposal, or found that someone else had.
-  internal readonly in_doubt: Membership? = none,
+  // Each goal for which it has sent a move's proposal, or found that someone else had.
+  internal readonly in_doubt: Set<Membership> = Set(),
 }
   claim @setup == Setup.in_membership(@setup.name, @target)
   claim @votes.size == @target.quorums.acceptor_count
   claim @highest >= @ballot
   // Only a restart makes it forget that a move may take effect.
   claim every pub method {
-    every goal: Membership {
-      if (old self).is_in_doubt(goal) { @is_in_doubt(goal) }
-    }
+    every goal in old @in_doubt { @in_doubt.has(goal) }
   }
 
 // Makes a proposer on membership 1. `name` is the register's, and `initial` is its value before any
@@ -380,14 +378,14 @@ pub fn Proposer.receive<V: Owned + Copy, E>(
       and result is :send(Request { setup, ask: :accept_move(_, next) })
       and next.value == goal
       and setup.number < goal.number {
-    @is_in_doubt(goal)
+    @in_doubt.has(goal)
   }
 
   claim if is_counted
       and before.goal is some(goal)
       and reply.answer is :promised_move(_, next)
       and next.value == goal {
-    @is_in_doubt(goal)
+    @in_doubt.has(goal)
   }
 
   if @setup.is_other_membership(reply.setup) { return :wait }
@@ -409,11 +407,11 @@ pub fn Proposer.give_up(edit self) -> Outcome<V> fails ProposerError {
   claim succeeds == (old self).is_busy()
   claim not @is_busy() and @highest == old @highest
   claim if succeeds and old @goal is some(goal) {
-    if @is_in_doubt(goal) { result is :uncertain } else { result is :unapplied }
+    if @in_doubt.has(goal) { result is :uncertain } else { result is :unapplied }
   }
 
   if not @is_busy() { fail :idle }
-  was_sent = if @goal is some(goal) { @in_doubt == goal } else { not @attempts.is_empty() }
+  was_sent = if @goal is some(goal) { @in_doubt.has(goal) } else { not @attempts.is_empty() }
   @end(if was_sent { :uncertain } else { :unapplied })
 }
 
@@ -500,7 +498,7 @@ fn Proposer.count_promise<V: Owned + Copy, E>(
   if @goal is some(goal)
       and reported is some(found)
       and (@target == goal or found.next?.value == goal) {
-    @in_doubt = goal
+    _ = @in_doubt.add(goal)
   }
 
   if reported is some(found) and is_later(found, known) { @phase = :preparing(reported) }
@@ -548,7 +546,7 @@ fn Proposer.propose<V: Owned + Copy, E>(
 
   // A move that's already under way wins over this proposer's own.
   destination = (next?.value else @goal) else return :accept(@apply(proposal, change))
-  if @goal == destination { @in_doubt = destination }
+  if @goal == destination { _ = @in_doubt.add(destination) }
   @enter(:leaving(proposal, destination))
   :accept_move(proposal, Box.of(destination))
 }
@@ -645,8 +643,6 @@ fn Proposer.end(edit self, take outcome: Outcome<V>) -> Outcome<V> {
 fn can_ask(on: Membership, goal: Membership) -> Bool {
   goal.number > 1 and 0 <= goal.number - on.number <= 1
 }
-
-spec fn Proposer.is_in_doubt(self, goal: Membership) -> Bool { @in_doubt == goal }
 
 // Whether a reply agrees to the request that this proposer is waiting on.
 spec fn Proposer.is_vote(self, reply: Reply<V>) -> Bool {
