@@ -255,6 +255,80 @@ test "an acceptor that has accepted a move is saved and restored as it always wa
   )
 }
 
+// The samples in the next three tests are from a build that kept the groups that it read from JSON
+// just as they were written, in any order and with any repeats.
+const reordered = Quorums.of_groups(4, [[2, 3], [0, 1]], [[0, 2], [1, 3]]) catch _ {
+  panic("it's fine")
+}
+
+const proposal_of_a = Proposal<Text> { ballot: earlier, value: "A", lineage: Map() }
+
+test "a request and an acceptor with groups in another order are read as they were meant" {
+  request = Request<Text> { setup: Setup("config", reordered), ask: :accept(proposal_of_a) }
+  expect json.decode_saved<Request<Text>>(
+    `{"setup":{"name":"config","settings":{"acceptor_count":4,`
+      + `"prepare":{"one_of":[[2,3],[0,1]]},"accept":{"one_of":[[0,2],[1,3]]}}},`
+      + `"ask":{"accept":{"ballot":{"round":2,"proposer":7},"value":"A","lineage":[]}}}`
+  ) == request
+  expect bytes.try_decode<Request<Text>>(
+    from_hex(
+      "824a5060d0820e13df3083144cd1610d76c14ca26242020342000104c14ca26242000242010346636f6e"
+        + "666967c10d76839491e89162cb414182116730ad070260"
+    )
+  ) == request
+
+  var acceptor = Acceptor<Text>.new(1, "config", reordered)
+  _ = acceptor.handle(request, _ => {})
+  in_json = `{"check":"00000000000000f3178d3fa2","state":{"id":1,"setup":{"name":"config",`
+    + `"settings":{"acceptor_count":4,"prepare":{"one_of":[[2,3],[0,1]]},`
+    + `"accept":{"one_of":[[0,2],[1,3]]}}},"promised":{"round":2,"proposer":7},`
+    + `"accepted":{"ballot":{"round":2,"proposer":7},"value":"A","lineage":[]}}}`
+  in_hex = "000000000000004a9bf521ae84802a4a50d85d76d7839491e89162cb414182116730ad070260820e13df"
+    + "3083144cd1610d76c14ca26242020342000104c14ca26242000242010346636f6e6669670182116730ad"
+    + "0702"
+  quorums = each(
+    reordered,
+    json.decode<Quorums>(
+      `{"acceptor_count":4,"prepare":{"one_of":[[2,3],[0,1]]},"accept":{"one_of":[[0,2],[1,3]]}}`
+    ),
+  )
+
+  expect storage.from_json<Acceptor<Text>>(in_json, 1, "config", quorums) == acceptor
+  expect storage.from_bytes<Acceptor<Text>>(from_hex(in_hex), 1, "config", quorums) == acceptor
+}
+
+const reordered_second = Membership.first(reordered).next(reordered, "b")
+
+test "so is a membership" {
+  in_json = `{"check":"00000000000000831b5a3b78","state":{"number":2,`
+    + `"quorums":{"acceptor_count":4,"prepare":{"one_of":[[3,2],[0,1],[2,3]]},`
+    + `"accept":{"one_of":[[3,1,1],[0,2]]}},"text":"b"}}`
+  in_hex = "835020766bd8f383144cd1610d76c14ca26342030242000142020304c14ca26243030101420002024162"
+  expect membership_from_json(in_json) == reordered_second
+  expect bytes.try_decode<Membership>(from_hex(in_hex)) == reordered_second
+}
+
+test "so is an acceptor of that membership, which has accepted a move to another such" {
+  var acceptor = Acceptor<Text>.in_membership(1, "config", reordered_second)
+  ask: Ask<Text> = :accept_move(proposal_of_a, Box.of(reordered_second.next(reordered, "c")))
+  _ = acceptor.handle(Request { setup: acceptor.setup, ask }, _ => {})
+  in_json = `{"check":"00000000000001b27f6fdb1c","state":{"id":1,"setup":{"name":"config",`
+    + `"settings":{"acceptor_count":4,`
+    + `"prepare":{"extended":{"rule":{"one_of":[[3,2],[0,1],[2,3]]},"number":2,"text":"b",`
+    + `"next":{"number":3,"quorums":{"acceptor_count":4,`
+    + `"prepare":{"one_of":[[3,2],[0,1],[2,3]]},"accept":{"one_of":[[3,1,1],[0,2]]}},`
+    + `"text":"c"}}},"accept":{"one_of":[[3,1,1],[0,2]]}}},"promised":{"round":2,`
+    + `"proposer":7},"accepted":{"ballot":{"round":2,"proposer":7},"value":"A",`
+    + `"lineage":[]}}}`
+  in_hex = "0000000000000087149f751284802a4a50d85d76d7839491e89162cb414182116730ad070260820e13df"
+    + "3083144cd1610d76c1ed7d84766bfdbc5ed1d8f302c14ca263420302420001420203835020766bd8f383"
+    + "144cd1610d76c14ca26342030242000142020304c14ca26243030101420002034163416204c14ca26243"
+    + "03010142000246636f6e6669670182116730ad0702"
+  expect storage.from_json_in<Acceptor<Text>>(in_json, 1, "config", reordered_second) == acceptor
+  expect storage.from_bytes_in<Acceptor<Text>>(from_hex(in_hex), 1, "config", reordered_second)
+    == acceptor
+}
+
 // The parts of a message that matter here, as a build from before memberships declares them.
 type UnmovedRule = at_least(Size) | one_of(List<List<Size>>)
 data UnmovedSettings { acceptor_count: Size, prepare: UnmovedRule, accept: UnmovedRule }
