@@ -17,10 +17,11 @@ pub type Rule = at_least(Size) | one_of(List<Group>)
 // Settings that are safe to use. Every machine of a membership needs the same ones.
 pub type Quorums { pub readonly acceptor_count: Size, prepare: Rule, accept: Rule }
   claim rules_overlap(@acceptor_count, @prepare, @accept)
+  claim can_finish(@acceptor_count, @prepare) and can_finish(@acceptor_count, @accept)
 
 pub Quorums is Equal
 
-// A reader tests the claim, so a membership that arrives in a message has quorums that overlap.
+// A reader tests the claims, so it refuses whatever the calls below would.
 pub Quorums is Bytes, Json
 
 // The same, as plain data for a message or a saved acceptor. It's only ever compared, so reading it
@@ -196,5 +197,12 @@ spec fn has_whole_group(votes: [Bool], groups: [Group]) -> Bool {
 spec fn are_reachable(acceptor_count: Int, groups: [Group]) -> Bool {
   groups.size > 0 and every group in groups {
     every id in group { id < acceptor_count }
+  }
+}
+
+spec fn can_finish(acceptor_count: Int, rule: Rule) -> Bool {
+  match rule {
+    :at_least(needed) => needed <= acceptor_count
+    :one_of(groups) => are_reachable(acceptor_count, groups)
   }
 }
