@@ -8,12 +8,14 @@ None.
 2. A change that begins after another was reported as committed builds on it, in any membership.
 3. No change is applied twice, however often it's retried, and wherever the register moves meanwhile.
 4. A change that any acceptor might have accepted is never reported as unapplied.
-5. Quorum settings are refused unless every prepare quorum overlaps every accept quorum.
+5. Quorum settings are refused unless every prepare quorum overlaps every accept quorum. They mean the
+   same, and match and are refused by the same rules, however they were obtained.
 6. Nothing is sent before what it depends on has been saved, so a crash breaks none of these rules.
 7. A build reads the messages and saved acceptors of earlier builds as they were meant, which is as
    membership 1 if they're from before memberships. The one exception is the builds from before
    registers had names. Their messages are refused, and their saved acceptors and rounds are only read
-   by the separate calls that bring them over, losing nothing.
+   by the separate calls that bring them over, losing nothing. Groups may have been written in any
+   order, but a membership whose settings break the rules is refused, whichever build wrote it.
 8. A change that commits with the value unaltered, as a compare-and-set does when it doesn't match,
    has no effect, whatever it computed in its other rounds.
 9. A message with another name, other settings or another membership never changes an acceptor or a

@@ -81,6 +81,9 @@ outages. It keeps its files in tmp/demo.
   with `Mismatch.other_name`, or else `other_settings`, and nothing is saved or changed. Names match
   exactly, so give each register its own. `majority(n)` matches the sizes that it stands for. Groups
   match whatever their order, the order within them, or repeats. Sizes never match groups.
+- **Quorums can be read from JSON or bytes,** alone or in a membership, as by `json.decode<Quorums>` of
+  `{"acceptor_count":3,"prepare":{"at_least":2},"accept":{"at_least":2}}`. Groups are written as
+  `{"one_of":[[0,1],[2,3]]}`. They match, or are refused, just as if you had made them directly.
 - **`save` has to be durable before it returns.** One that fails may still take effect, but never
   over a later save, as a timed-out write to a remote store could. After a restart, load the
   acceptor, and pass the loaded round to `Proposer.new`. A machine whose state is missing or doesn't
@@ -294,6 +297,13 @@ fn main() {
 }
 ```
 
+## Upgrading from a build that didn't check the quorums that it read
+This only matters if you read quorums from JSON or bytes that you wrote yourself.
+- **If their groups weren't in rising order, or had repeats,** all that was saved still loads. But the
+  earlier build refuses this one's messages, so upgrade those machines together.
+- **If a group names a missing acceptor,** the settings are now refused, and so is whatever was saved
+  with them. Use the earlier build to move to valid ones first.
+
 ## Upgrading from a build whose registers had no names
 **Stop every machine for this upgrade.** That build's messages are refused, and ordinary loading
 refuses its state. Bring each machine's state over once, save it in the new way, and then start them.
@@ -403,7 +413,9 @@ moves.
   ordinary run makes no new acceptor and starts each proposer from a round that it loaded.
 
 ## What's checked at run time
-Quorum settings are checked as they're made, and a membership's are checked for overlap as it's read.
+Quorum settings are checked as they're made or read, alone or in a membership. Those in a message's
+`setup` are only put in order and compared, and building a `Settings` by hand panics if its groups
+aren't in rising order with no repeats.
 Saved state is checked against its size and its CRC-32 as it's loaded. Damage to several bytes gets
 past that about once in 2^32 times, and an intact but older copy, such as a backup, always does. An
 acceptor is also refused if it has accepted more than it promised.

@@ -18,15 +18,40 @@ pub type Rule = at_least(Size) | one_of(List<Group>)
 pub type Quorums { pub readonly acceptor_count: Size, prepare: Rule, accept: Rule }
   claim rules_overlap(@acceptor_count, @prepare, @accept)
   claim can_finish(@acceptor_count, @prepare) and can_finish(@acceptor_count, @accept)
+  claim @prepare.is_sorted() and @accept.is_sorted()
 
 pub Quorums is Equal
 
-// A reader tests the claims, so it refuses whatever the calls below would.
-pub Quorums is Bytes, Json
+// Quorums that are read, alone or in a membership, are made by the same calls as any others.
+pub Quorums is StandIn {
+  is_lossless = true
+  rejection = "must have quorums that overlap, can be reached, and only name acceptors that exist"
 
-// The same, as plain data for a message or a saved acceptor. It's only ever compared, so reading it
-// needn't check that its quorums overlap.
+  fn stand_in(self) -> WrittenQuorums {
+    WrittenQuorums { acceptor_count: @acceptor_count, prepare: @prepare, accept: @accept }
+  }
+
+  fn from_stand_in(take written: WrittenQuorums) -> Quorums? {
+    written.make() catch _ { return none }
+  }
+}
+
+// Quorums as they're written, before anything has been checked.
+pub data WrittenQuorums is Bytes, Json { acceptor_count: Size, prepare: Rule, accept: Rule }
+
+fn WrittenQuorums.make(self) -> Quorums fails QuorumError {
+  match (@prepare, @accept) {
+    (:at_least(prepare), :at_least(accept)) => Quorums.of_sizes(@acceptor_count, prepare, accept)
+    (:one_of(prepare), :one_of(accept)) => Quorums.of_groups(@acceptor_count, prepare, accept)
+    // No call mixes sizes with groups.
+    else => fail :no_overlap
+  }
+}
+
+// Quorums as plain data, for a message or a saved acceptor. They're only ever compared, so a reader
+// needn't check that they overlap, but the same groups have to be in the same order.
 pub data Settings { acceptor_count: Size, prepare: Rule, accept: Rule }
+  where prepare.is_sorted() and accept.is_sorted()
 
 pub type QuorumError =
   // A prepare quorum and an accept quorum could have no acceptor in common.
@@ -109,15 +134,51 @@ pub fn Quorums.of_groups(acceptor_count: Size, prepare: [Group], accept: [Group]
 fn Rule.of_groups(groups: [Group]) -> Rule {
   claim result is :one_of(kept) and are_among(groups, kept) and are_among(kept, groups)
   claim every votes: List<Bool> { result.is_met_by(votes) == has_whole_group(votes, groups) }
+  claim result.is_sorted()
+  claim if Rule.one_of(groups).is_sorted() { identical(result, Rule.one_of(groups)) }
 
+  given = Rule.one_of(groups)
+  if given.is_sorted() { return given }
   :one_of(sorted_once(groups.map(group => sorted_once(group))))
+}
+
+// The same, of a rule that has been read. An earlier build may have written it in any order.
+internal fn Rule.sorted(take self) -> Rule {
+  claim result.is_sorted()
+  claim if (old self).is_sorted() { identical(result, old self) }
+
+  if not @is_sorted() and self is :one_of(groups) { Rule.of_groups(groups) } else { self }
+}
+
+// Whether its groups, and the acceptors in each, are in rising order with no repeats.
+fn Rule.is_sorted(self) -> Bool {
+  claim result == is_in_order(self)
+
+  :one_of(groups) = self else return true
+  for group in groups {
+    if not is_rising(group) { return false }
+  }
+
+  is_rising(groups)
+}
+
+fn is_rising<T: Owned + Equal + Ordered>(items: [T]) -> Bool {
+  claim result == (items.is_sorted() and every at in 1..items.size { items[at - 1] != items[at] })
+
+  for at in 1..items.size {
+    if items[at - 1] == items[at] { return false }
+  }
+
+  items.is_sorted()
 }
 
 fn sorted_once<T: Owned + Copy + Equal + Ordered>(items: [T]) -> List<T> {
   claim every item in items { result.has(item) }
   claim every item in result { items.has(item) }
+  claim is_rising(result)
 
   var sorted = items.sorted()
+  prove sorted.is_sorted()
   sorted.dedup()
   sorted
 }
@@ -132,6 +193,7 @@ fn check_reachable(acceptor_count: Size, groups: [Group]) fails QuorumError {
 }
 
 internal fn Quorums.settings(self) -> Settings {
+  // allow(slow-guard): copying the groups takes as long.
   Settings { acceptor_count: @acceptor_count, prepare: @prepare, accept: @accept }
 }
 
@@ -205,4 +267,11 @@ spec fn can_finish(acceptor_count: Int, rule: Rule) -> Bool {
     :at_least(needed) => needed <= acceptor_count
     :one_of(groups) => are_reachable(acceptor_count, groups)
   }
+}
+
+// It's opaque because every message's settings meet it, which would swamp the cluster's proofs.
+spec fn is_in_order(rule: Rule) -> Bool {
+  opaque
+  :one_of(groups) = rule else return true
+  is_rising(groups) and every group in groups { is_rising(group) }
 }

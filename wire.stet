@@ -33,7 +33,8 @@ pub fn WireSetup.of(setup: Setup, next: Membership?) -> WireSetup {
   WireSetup { name: setup.name, settings: WireSettings { acceptor_count, prepare, accept } }
 }
 
-// Gives back what `of` was given.
+// Gives back what `of` was given. Groups that were written in another order are put in the usual
+// one.
 pub fn WireSetup.unpack(take self) -> (Setup, Membership?) {
   WireSetup { name, settings: WireSettings { acceptor_count, prepare, accept } } = take self
   Extension { rule, number, text, next } = match take prepare {
@@ -42,6 +43,7 @@ pub fn WireSetup.unpack(take self) -> (Setup, Membership?) {
     :extended(extension) => extension
   }
 
-  settings = Settings { acceptor_count, prepare: rule, accept }
+  // allow(slow-guard): reading the groups has taken longer.
+  settings = Settings { acceptor_count, prepare: rule.sorted(), accept: accept.sorted() }
   (Setup { name, settings, number, text }, next)
 }
