@@ -544,3 +544,21 @@ test "a `move` whose new acceptors are lost still brings back the membership tha
   expect ended.code == 1 and ended.printed == [unmoved]
   expect printed() == second_run
 }
+
+test "a `move` that was cut short while making acceptors finishes, even after a run that failed" {
+  run_once()
+  next = numbered(2, Quorums.majority(acceptor_count))
+  for id in 0..each(0..=acceptor_count) {
+    save_acceptor(Acceptor.in_membership(id, register_name, next))
+  }
+
+  // Two old acceptors are down for a while.
+  away = take_away(["acceptor-0", "acceptor-1"])
+  ended = demo(["move"])
+  expect ended.code == 1 and ended.printed == [unmoved]
+  for name, contents in away { Disk.write_file("tmp/demo/{name}", contents) }
+
+  expect demo(["move"]) == Ended { code: 0, printed: [moved] }
+  _ = take_away(["acceptor-"])
+  expect printed() == second_run
+}
