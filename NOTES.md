@@ -87,8 +87,9 @@ None.
 - The demo's `move` goes on to a further membership once the last one is saved in its `membership` file.
   Without that file, a run starts from membership 1. If it's lost or behind, `move` asks again for the
   last membership that has an acceptor's file or is in `next-membership`, and brings the file back.
-- The demo's `move` says `uncertain` if the move commits but it can't then read the value there, as when
-  the register has gone on to acceptors that are lost.
+- The demo's `move` says `uncertain` if the move commits but it can't then read the value there. If it
+  can't read the value beforehand, and `next-membership` doesn't have that move, it doesn't ask for it,
+  and says `unapplied`.
 - The demo's `move` only makes a membership's acceptors once, and records that in `next-membership`. If
   two of them are lost after that, the move can't commit. Without that record, it only makes them if it
   has read the value, no old acceptor holds a move to them, and none of their files has been used.

@@ -293,10 +293,19 @@ fn move(quorums: Quorums) -> Bool {
   from = if last > saved.number + 1 { numbered(last - 1, quorums) } else { copy saved }
   next = numbered(from.number + 1, quorums)
 
+  action = "Ann moves to new acceptors"
   var network = Network.start(from), ann = Operator.start(1, from)
   if ann.read(edit network) is :committed(_) {
     if ann.proposer.membership != saved { save_membership(ann.proposer.membership) }
     make_acceptors(next, network)
+  } else if not is_recorded(next) {
+    // They may be only half made. A promise would make the rest count as lost, but a read leaves no
+    // mark on an empty acceptor.
+    ann.proposer.use_membership(next)
+    if ann.read(edit network) is not :committed(_) {
+      report(action, :unapplied)
+      return false
+    }
   }
 
   request = ann.proposer.begin_move(next, round => save_round(ann.id, round))
@@ -309,7 +318,7 @@ fn move(quorums: Quorums) -> Bool {
 
   // This comes first, since whoever reads that it committed may remove the old acceptors' files.
   if outcome is :move_committed(reached) | :lost(reached) { save_membership(reached) }
-  report("Ann moves to new acceptors", outcome)
+  report(action, outcome)
   outcome is :move_committed(_)
 }
 
@@ -323,10 +332,14 @@ fn last_made(quorums: Quorums) -> MembershipNumber {
   last
 }
 
+fn is_recorded(next: Membership) -> Bool {
+  load_membership(next_membership_file, next.quorums).number >= next.number
+}
+
 // Makes a new membership's files, and records that before any request goes to them. From then on, a
 // file that's missing is a lost machine, and isn't made again.
 fn make_acceptors(next: Membership, network: Network) {
-  if load_membership(next_membership_file, next.quorums).number >= next.number { return }
+  if is_recorded(next) { return }
   acceptors =
     List.filled_by(acceptor_count, id => Acceptor<Config>.in_membership(id, register_name, next))
 

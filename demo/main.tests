@@ -483,12 +483,23 @@ test "`move` fails for as long as the membership that has the register is lost" 
   _ = take_away(["acceptor-", "m3-", "membership", "next-membership"])
   for _ in 0..3 {
     ended = demo(["move"])
-    expect ended.code == 1 and not has_files("m3-")
-    expect ended.printed == ["Ann moves to new acceptors: uncertain"]
+    expect ended.code == 1 and ended.printed == [unmoved] and not has_files("m3-")
     expect ended.logged.count(line => line.contains("m3-acceptor-")) == 3
   }
 
   expect is_all_unapplied(demo())
+}
+
+test "`move` is uncertain if it commits, but the register has gone on to lost acceptors" {
+  run_once()
+  expect demo(["move"]).code == 0
+  old_record = io.read(next_membership_file)
+  expect demo(["move"]).code == 0
+  _ = take_away(["m3-", "membership"])
+  io.save(next_membership_file, old_record)
+  ended = demo(["move"])
+  expect ended.code == 1 and ended.printed == ["Ann moves to new acceptors: uncertain"]
+  expect not has_files("m3-")
 }
 
 // Expects that a `move` which exited with 0 has printed and saved a membership that has this many
