@@ -298,7 +298,8 @@ fn main() {
 ```
 
 ## Upgrading from a build that didn't check the quorums that it read
-This only matters if you read quorums from JSON or bytes that you wrote yourself.
+If your program saves a `Quorums` or a `Membership`, `stet check` may ask you to confirm that they're
+read as they were. They are, unless you read them from JSON or bytes that you wrote yourself:
 - **If their groups weren't in rising order, or had repeats,** all that was saved still loads. But the
   earlier build refuses this one's messages, so upgrade those machines together.
 - **If a group names a missing acceptor,** the settings are now refused, and so is whatever was saved
@@ -354,7 +355,8 @@ moves.
 **Of each call:**
 - Quorum settings are only allowed if every prepare quorum overlaps every accept quorum. Any that do
   are allowed, if each round can finish and they only name acceptors that exist. The quorums are then
-  just the ones that you asked for.
+  just the ones that you asked for. Those that are read in also overlap, can finish each round, and only
+  name acceptors that exist.
 - An acceptor only refuses its own membership's ballot if that's below the one that it has promised.
 - Being asked what it holds changes no acceptor's promise or proposal, and is never refused. It saves
   nothing if it holds no value, or has promised, accepted or answered a read since it was loaded.
@@ -367,6 +369,9 @@ moves.
 - `outbid` is only said during a change, and at most once in a round. A proposer's next round outbids
   every refusal that it has been given since it started, even between changes, as long as that came
   from the membership that it was sending to.
+- Once a proposer that's asking for a move has sent its proposal to the old acceptors, or counted a
+  promise that reports it, giving up on that move is `uncertain` until it restarts, whatever else it
+  asks for meanwhile.
 - A reply from an acceptor that doesn't exist in that membership fails, and changes nothing.
 - A message, an acceptor, a round or a membership that's written reads back the same, in the same build.
   For a message's JSON, that's proved of `json.try_decode`, and only tested of `json.decode_saved`.
@@ -397,10 +402,13 @@ moves.
   that poll every 100 ms, a writer 20 ms away with four rounds commits every change, and about 9 moves
   in 10. Giving up on a read is only `uncertain` if it has sent a value.
 - That moves commit too, that asking again finishes one, and that other proposers' changes commit
-  wherever a mover stops. When giving up on a move is `unapplied` or `uncertain`.
+  wherever a mover stops. In other cases, whether giving up on a move is `unapplied` or `uncertain`.
+- That this page's sample only erases what it may.
 - That `change` isn't called in a membership that no move has reached.
 - That a change is only `uncertain` if its value was sent, and which error each mistake gets.
-- Which quorum settings match, and that a stranger's reply doesn't call `change`.
+- Which quorum settings match, that those which are read in equal those made directly, and that groups
+  which an earlier build wrote in another order still load.
+- That a stranger's reply doesn't call `change`.
 - That messages and saved state are written and read as before, on a sample of each kind, that they
   keep your value's version, and that an unknown field is refused.
 - That a build from before memberships refuses a move's messages and a later membership's, and that one
@@ -410,7 +418,9 @@ moves.
 - That a program can't copy a proposer, edit an acceptor, encode one with no checksum, or build
   quorums that don't overlap.
 - The demo, except that it's proved to give an outcome for every change that it has sent, and that an
-  ordinary run makes no new acceptor and starts each proposer from a round that it loaded.
+  ordinary run makes no new acceptor and starts each proposer from a round that it loaded. It's also
+  proved that `move` only makes an acceptor, or succeeds, if its latest read committed. That it finds
+  the right membership, and tells lost acceptors from new ones, is only tested.
 
 ## What's checked at run time
 Quorum settings are checked as they're made or read, alone or in a membership. Those in a message's
