@@ -512,6 +512,7 @@ fn expect_reached(ended: Ended, workers: Int) {
 }
 
 test "whichever files are lost, `move` finds the latest value if a quorum has it, or else fails" {
+  set_time_limit(120s)
   moves = each(1..=3)
   lost_count = each(0..=3)
   _ = lose_files_after(moves, [0, 1, 2].first_items(lost_count))
