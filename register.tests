@@ -1,6 +1,6 @@
 // These tests deliver each message by hand. The value is a text, and each change adds a letter.
 
-import ./tests/helpers { new_acceptor, request_of, three }
+import ./tests/helpers { first, new_acceptor, request_of, second, three }
 
 data DiskFull {}
 data Declined {}
@@ -403,4 +403,23 @@ test "a bid that would leap past the last round takes that round" {
 test "rounds never wrap around" {
   var a = Proposer.new(7, "config", three, "", saved_round: Int.max_value())
   expect a.begin(_ => {}) fails ProposerError.out_of_rounds
+}
+
+test "each of a caller's mistakes has its own message" {
+  var a = Proposer.new(1, "config", three, "", saved_round: 0)
+  expect a.give_up() fails ProposerError(e) and "{e}" == "the proposer has no change in progress"
+  expect a.begin_move(first, _ => {}) fails ProposerError(e)
+    and "{e}" == "a move has to go to the membership after the proposer's"
+
+  _ = a.begin(_ => {})
+  expect a.begin(_ => {}) fails ProposerError(e)
+    and "{e}" == "the proposer's last change hasn't ended"
+}
+
+test "no change, read or move can begin after the last round" {
+  var a = Proposer.new(7, "config", three, "", saved_round: Int.max_value())
+  message = "there's no higher round left to use"
+  expect a.begin(_ => {}) fails ProposerError(e) and "{e}" == message
+  expect a.begin_read(_ => {}) fails ProposerError(e) and "{e}" == message
+  expect a.begin_move(second, _ => {}) fails ProposerError(e) and "{e}" == message
 }

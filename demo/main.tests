@@ -574,3 +574,48 @@ test "a `move` that was cut short while making acceptors finishes, even after a 
   _ = take_away(["acceptor-"])
   expect printed() == second_run
 }
+
+test "a register that has had no run can move, and then begins from the initial value" {
+  expect demo(["init"]) == Ended { code: 0 }
+  expect demo(["move"]) == Ended { code: 0, printed: [moved] }
+  _ = take_away(["acceptor-"])
+  expect printed()[0] == "Ann adds a worker: committed, with primary oslo and 2 workers"
+}
+
+test "a damaged `next-membership` stops `move` until it's removed, but doesn't stop a run" {
+  run_once()
+  expect demo(["move"]).code == 0
+  record = io.read(next_membership_file)
+  io.save(next_membership_file, record[..record.size - 1])
+  files = copy Disk.files
+  ended = demo(["move"])
+  expect ended.code == 1 and ended.printed.is_empty() and Disk.files == files
+  expect ended.logged.size == 1 and ended.logged[0].contains("tmp/demo/next-membership")
+
+  expect printed()[0] == first_line(4)
+  remove_files(["next-membership"])
+  expect demo(["move"]) == Ended { code: 0, printed: [moved.replace("2", "3")] }
+}
+
+test "a file that only looks like a moved acceptor's stops `init`, but not `move`" {
+  Disk.write_file("tmp/demo/my-acceptor-notes", "")
+  files = copy Disk.files
+  ended = demo(["init"])
+  expect ended.code == 1 and Disk.files == files
+  expect ended.logged.size == 1 and ended.logged[0].contains("tmp/demo/my-acceptor-notes")
+
+  remove_files(["my-acceptor-notes"])
+  run_once()
+  for name in ["my-acceptor-notes", "m9-acceptor-0.bak"] { Disk.write_file("tmp/demo/{name}", "") }
+  expect demo(["move"]) == Ended { code: 0, printed: [moved] }
+}
+
+test "neither `move` nor `init` replaces a lost proposer" {
+  run_once()
+  remove_files(["proposer-2"])
+  expect demo(["move"]) == Ended { code: 0, printed: [moved] }
+  ended = demo()
+  expect ended.code == 1 and ended.printed.is_empty()
+  expect ended.logged.size == 1 and ended.logged[0].contains("tmp/demo/proposer-2")
+  expect demo(["init"]).code == 1 and not has_files("proposer-2")
+}

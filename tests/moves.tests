@@ -264,6 +264,39 @@ test "a move's unapplied only speaks for that request, until the proposer hears 
   expect two.proposer.give_up() == :uncertain
 }
 
+// The same, once every old acceptor has accepted "A".
+fn start_settled() -> (World, User) {
+  var world = World {}, user = User(1)
+  world.make(first)
+  world.make(second)
+  expect user.add(edit world, "A") == committed("", "A")
+  expect user.step(edit world) is none and user.outbox.is_empty()
+  (world, user)
+}
+
+test "a proposer that only heard of a move by `moved` gets unapplied if nobody answers it" {
+  var (world, one) = start_settled(), two = User(2)
+  expect one.move(edit world, second) == :move_committed(second)
+  expect two.add(edit world, "B") == committed("A", "AB") and two.told == [second]
+
+  two.begin_move(second)
+  two.outbox.clear()
+  expect two.proposer.give_up() == :unapplied
+  expect two.move(edit world, second) == :move_committed(second)
+}
+
+test "a mover that has restarted gets unapplied, though its earlier request takes effect" {
+  var (world, one) = start_settled(), two = User(2)
+  expect propose_and_give_up(edit one, edit world, second, reached: [2]) == :uncertain
+
+  var restarted = User(1, first, one.round)
+  restarted.begin_move(second)
+  expect restarted.proposer.give_up() == :unapplied
+
+  world.erase(first, [0])
+  expect two.add(edit world, "B") == committed("A", "AB") and two.proposer.membership == second
+}
+
 const rival = first.next(three, "g,h,i")
 
 // Asks for a move, and gives up when its proposal has reached just these old acceptors.

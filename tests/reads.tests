@@ -165,6 +165,36 @@ test "a read that finds an acceptor behind brings it up to date, with no retry" 
   two.expect_quick_read(edit world, "AB")
 }
 
+// Delivers what has been sent to these acceptors, and any that follows. The rest is lost.
+fn User.flush_to(edit self, edit world: World, ids: [AcceptorId]) -> Outcome<Text>? {
+  while @outbox.pop_front() is some((id, request)) {
+    if not ids.has(id) { continue }
+    reply = world.acceptors[id].handle(request, _ => {
+      if id == 0 { fail DiskFull {} }
+      world.saves += 1
+    }) catch DiskFull {} {
+      continue
+    }
+
+    if @receive(reply) is some(outcome) { return outcome }
+  }
+
+  none
+}
+
+test "a read that counts the old value of an acceptor that can't save costs a change" {
+  var (world, one, _) = start(), two = User(2, first, round: 9)
+  one.begin("B")
+  expect one.flush_to(edit world, [0, 1, 2]) == committed("A", "AB")
+
+  world.saves = 0
+  two.begin_read()
+  expect two.flush_to(edit world, [1, 2]) == committed("AB", "AB") and world.saves == 0
+
+  two.begin_read()
+  expect two.flush_to(edit world, [0, 1, 2]) == committed("AB", "AB") and world.saves == 4
+}
+
 test "equal values under different ballots aren't settled" {
   var (world, one, two) = start(), third = User(3, first, round: 9)
   one.add_partly(edit world, "B", [0])
