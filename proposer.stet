@@ -15,55 +15,15 @@
 // So the read only ends there if an accept quorum holds that very proposal. Otherwise it goes on as
 // a change that alters nothing, which settles the matter.
 
+part proposer_steps, proposer_rules
+
 must only panic explicitly
 
 import ./membership { Membership }
 import ./messages { Ask, Ballot, Entry, Proposal, ProposerId, Reply, Request, Round }
+import ./outcomes { Commit, Next, Outcome, ProposerError }
 import ./quorums { AcceptorId, Quorums }
 import ./setup { Mismatch, Setup }
-
-// The value that a change was handed, and the one that it computed.
-pub data Commit<V: Owned> { before: V, after: V }
-
-pub type Outcome<V: Owned> =
-  | committed(Commit<V>)
-  // These two end a move. Each gives a membership to save, which the register has reached, and may
-  // have left. Only earlier memberships' acceptors, and a loser's, may be erased.
-  | move_committed(Membership)
-  // Another move left the same membership, so this one never will. This is the winner.
-  | lost(Membership)
-  // The change hasn't taken effect, and never will.
-  | unapplied
-  // The change may have taken effect, or may still.
-  | uncertain
-
-// What the caller should do after a reply.
-pub type Next<V: Owned> =
-  | wait
-  // Send this to every acceptor of the membership that it names.
-  | send(Request<V>)
-  // The register has moved, and the proposer is now on this membership. Save it, and then call
-  // `retry`, with no pause, to go on with the change there.
-  | moved(Membership)
-  // A rival has a higher ballot. Call `retry` after a random pause, so that the two don't keep
-  // outbidding each other. Go on passing in replies meanwhile, since this round may still succeed.
-  | outbid
-  // The change is over.
-  | done(Outcome<V>)
-
-pub type ProposerError = busy | idle | out_of_rounds | unknown_acceptor(AcceptorId) | not_next
-
-pub ProposerError is Shown {
-  fn text(self) -> Text {
-    match self {
-      :busy => "the proposer's last change hasn't ended"
-      :idle => "the proposer has no change in progress"
-      :out_of_rounds => "there's no higher round left to use"
-      :unknown_acceptor(id) => "a reply came from acceptor {id}, which the quorums don't include"
-      :not_next => "a move has to go to the membership after the proposer's"
-    }
-  }
-}
 
 internal type Phase<V: Owned> =
   | idle
@@ -415,289 +375,8 @@ pub fn Proposer.give_up(edit self) -> Outcome<V> fails ProposerError {
   @end(if was_sent { :uncertain } else { :unapplied })
 }
 
-// A round is never used twice, even after a crash, or two values could share a ballot.
-fn Proposer.bid<V: Owned, E>(edit self, save: fn(Round) fails E) fails ProposerError | E {
-  if @highest.round == Int.max_value() { fail ProposerError.out_of_rounds }
-  round = @highest.round.saturating_add(@lead)
-  save(round)
-
-  // Rivals go up a round with each change that they make while the caller pauses, so a fixed lead
-  // could lose every time. It has to grow faster than the pauses do, and those often double.
-  if @highest > @ballot { @lead = min(@lead * 16, max_lead) }
-  @ballot.round = round
-  @highest = @ballot
-}
-
-fn Proposer.start_round(edit self) -> Request<V> {
-  // Whoever outbid a read may have settled the value since, and then needn't be outbid in turn.
-  if @is_read and @attempts.is_empty() and @cargo is none { return @query() }
-
-  // Until a move has left, each round starts with the new acceptors. They may have the register by
-  // now, and then the old ones may be gone.
-  if @goal is some(goal) and @cargo is none and goal.number > @membership.number { @turn_to(goal) }
-  @prepare()
-}
-
-fn Proposer.query(edit self) -> Request<V> {
-  @enter(:querying(none, Set()))
-  Request { setup: @setup, ask: :query(@ballot) }
-}
-
-fn Proposer.prepare(edit self) -> Request<V> {
-  @enter(:preparing(none))
-  Request { setup: @setup, ask: :prepare(@ballot) }
-}
-
-// Says `:outbid` at most once in a round, so that the caller schedules just one retry.
-fn Proposer.note_rival(edit self, rival: Ballot) -> Next<V> {
-  if rival <= @highest { return :wait }
-  was_leading = @highest == @ballot
-  @highest = rival
-  if was_leading and @is_busy() { :outbid } else { :wait }
-}
-
-fn Proposer.count_holding<V: Owned + Copy>(edit self, reply: Reply<V>) -> Next<V> {
-  require reply.acceptor < @votes.size
-
-  if @phase is not :querying(_, _) { return :wait }
-  if reply.answer.reported() is some(found) and edit @phase is :querying(latest, holders) {
-    ballot = found.proposal.ballot
-    if is_later(found, latest) {
-      latest = found
-      holders.clear()
-    }
-
-    if latest?.proposal.ballot == ballot { _ = holders.add(reply.acceptor) }
-  }
-
-  @votes[reply.acceptor] = true
-  quorums = @target.quorums
-  if not quorums.is_prepare_quorum(@votes) or not quorums.is_accept_quorum(@votes) { return :wait }
-
-  if @phase is :querying(some(Entry { proposal, next: none }), holders)
-      and quorums.is_accept_quorum(List.filled_by(@votes.size, id => holders.has(id))) {
-    // It has won no bid, so it keeps its lead. Otherwise a writer that polls between its tries
-    // could lose every time.
-    return :done(@end(:committed(Commit { before: proposal.value, after: proposal.value })))
-  }
-
-  // Where no move has brought the register, a prepare round could only outbid the mover.
-  if @phase is :querying(none, _) and @target.number > 1 { return :wait }
-  :send(@prepare())
-}
-
-fn Proposer.count_promise<V: Owned + Copy, E>(
-  edit self,
-  reply: Reply<V>,
-  change: fn(V) -> V fails E,
-) -> Next<V> fails E {
-  require reply.acceptor < @votes.size
-
-  :preparing(known) = @phase else return :wait
-  reported = reply.answer.reported()
-  if @goal is some(goal)
-      and reported is some(found)
-      and (@target == goal or found.next?.value == goal) {
-    _ = @in_doubt.add(goal)
-  }
-
-  if reported is some(found) and is_later(found, known) { @phase = :preparing(reported) }
-  @votes[reply.acceptor] = true
-  if not @target.quorums.is_prepare_quorum(@votes) { return :wait }
-
-  if @base() is some(base) {
-    ask = @propose(base, change)
-    return :send(Request { setup: @setup, ask })
-  }
-
-  // No move has brought the register here. That's as it should be in a move's first step, which is
-  // over once these acceptors could make an accept quorum too.
-  if @target == @membership or not @target.quorums.is_accept_quorum(@votes) { return :wait }
-  @turn_to(@membership)
-  :send(@prepare())
-}
-
-// What this round builds on, under its own ballot. Only membership 1 starts from the initial value.
-fn Proposer.base<V: Owned + Copy>(self) -> Entry<V>? {
-  var base = match @phase {
-    :preparing(some(latest)) => latest
-    _ if @cargo is some(proposal) => Entry { proposal, next: none }
-    _ if @target.number == 1 => Entry {
-      proposal: Proposal { ballot: @ballot, value: @initial, lineage: Map() },
-      next: none,
-    }
-    else => return none
-  }
-
-  base.proposal.ballot = @ballot
-  base
-}
-
-fn Proposer.propose<V: Owned + Copy, E>(
-  edit self,
-  take base: Entry<V>,
-  change: fn(V) -> V fails E,
-) -> Ask<V> fails E {
-  Entry { proposal, next } = take base
-  if @is_arriving() {
-    @enter(:arriving)
-    return if next is some(later) { :accept_move(proposal, later) } else { :accept(proposal) }
-  }
-
-  // A move that's already under way wins over this proposer's own.
-  destination = (next?.value else @goal) else return :accept(@apply(proposal, change))
-  if @goal == destination { _ = @in_doubt.add(destination) }
-  @enter(:leaving(proposal, destination))
-  :accept_move(proposal, Box.of(destination))
-}
-
-fn Proposer.apply<V: Owned + Copy, E>(
-  edit self,
-  take base: Proposal<V>,
-  change: fn(V) -> V fails E,
-) -> Proposal<V> fails E {
-  var proposal = base
-
-  // An earlier attempt is part of the value, but perhaps only a few acceptors have that value. So
-  // it's proposed again as it is.
-  if proposal.lineage.get(@ballot.proposer) is some(round)
-      and @attempts.get(round) is some(commit) {
-    @enter(:accepting(commit))
-    return proposal
-  }
-
-  after = if @is_read { proposal.value } else { change(proposal.value) }
-  commit = Commit { before: proposal.value, after }
-  proposal.value = commit.after
-  proposal.lineage[@ballot.proposer] = @ballot.round
-  @attempts[@ballot.round] = commit
-  @enter(:accepting(commit))
-  proposal
-}
-
-fn Proposer.count_acceptance<V: Owned + Copy>(edit self, acceptor: AcceptorId) -> Next<V> {
-  require acceptor < @votes.size
-
-  if @phase is :idle | :paused | :querying(_, _) | :preparing(_) { return :wait }
-  @votes[acceptor] = true
-  if not @target.quorums.is_accept_quorum(@votes) { return :wait }
-
-  match @phase {
-    :accepting(commit) => {
-      @lead = 1
-      :done(@end(:committed(commit)))
-    }
-    :leaving(proposal, next) => {
-      // The ballot can be used again, since it has proposed nothing in that membership.
-      @cargo = proposal
-      @turn_to(next)
-      :send(@prepare())
-    }
-    else => @arrive()
-  }
-}
-
-// An accept quorum of the target has the register, so every prepare quorum there will find it.
-fn Proposer.arrive(edit self) -> Next<V> {
-  @membership = @target
-  @cargo = none
-  some(goal) = @goal else {
-    // A read has won its bid, and may well end without another. If pollers kept their leads, they'd
-    // outleap the next mover.
-    if @is_read { @lead = 1 }
-    @enter(:paused)
-    return :moved(@membership)
-  }
-
-  @lead = 1
-  :done(@end(if goal == @membership { :move_committed(goal) } else { :lost(@membership) }))
-}
-
-// Whether its requests go to where a move ends, and not to where it starts.
-fn Proposer.is_arriving(self) -> Bool {
-  if @goal is some(goal) { @target.number == goal.number } else { @target != @membership }
-}
-
-fn Proposer.turn_to(edit self, take target: Membership) {
-  @setup = Setup.in_membership(@setup.name, target)
-  @votes = List.filled(target.quorums.acceptor_count, false)
-  @target = target
-}
-
-fn Proposer.enter(edit self, take phase: Phase<V>) {
-  @phase = phase
-  @votes = List.filled(@target.quorums.acceptor_count, false)
-}
-
-fn Proposer.end(edit self, take outcome: Outcome<V>) -> Outcome<V> {
-  @attempts.clear()
-  @goal = none
-  @cargo = none
-  if @target != @membership { @turn_to(@membership) }
-  @enter(:idle)
-  outcome
-}
-
 // Whether a proposer on this membership can ask for the move to that one. If it's already past
 // that move, it can still find out how it ended.
 fn can_ask(on: Membership, goal: Membership) -> Bool {
   goal.number > 1 and 0 <= goal.number - on.number <= 1
-}
-
-// Whether a reply agrees to the request that this proposer is waiting on.
-spec fn Proposer.is_vote(self, reply: Reply<V>) -> Bool {
-  reply.setup == @setup and reply.ballot == @ballot and match @phase {
-    :idle | :paused => false
-    :querying(_, _) => reply.answer.is_holding()
-    :preparing(_) => reply.answer.is_promise()
-    :accepting(_) | :leaving(_, _) | :arriving => reply.answer is :accepted
-  }
-}
-
-// Whether a prepare round that has had this promise too has a value to build on.
-spec fn Proposer.finds_register(self, promise: Reply<V>) -> Bool {
-  @target.number == 1
-    or @cargo is not none
-    or @phase is :preparing(some(_))
-    or promise.answer is not :promised(none)
-}
-
-// A bid wins over all that's known, but can't use up the rounds by leaping far beyond that.
-spec fn is_next_bid(ballot: Ballot, highest: Ballot) -> Bool {
-  ballot > highest and ballot.round - highest.round <= max_lead
-}
-
-fn is_later<V: Owned>(found: Entry<V>, known: Entry<V>?) -> Bool {
-  if known is some(latest) { found.proposal.ballot > latest.proposal.ballot } else { true }
-}
-
-// The next three say what a query's answers show, counting this one. They're only for claims, and
-// for the model. This is the latest entry that they've reported.
-internal fn Proposer.latest_held<V: Owned + Copy>(self, reply: Reply<V>) -> Entry<V>? {
-  :querying(known, _) = @phase else return none
-  reported = match reply.answer {
-    :holds(some(proposal)) => Entry { proposal, next: none }
-    :holds_move(proposal, next) => Entry { proposal, next }
-    else => return known
-  }
-
-  if known is some(first) and first.proposal.ballot >= reported.proposal.ballot {
-    known
-  } else {
-    reported
-  }
-}
-
-// Whether this acceptor has reported that entry.
-internal fn Proposer.is_holder<V: Owned + Copy>(self, reply: Reply<V>, id: AcceptorId) -> Bool {
-  :querying(known, holders) = @phase else return false
-  latest = @latest_held(reply)?.proposal.ballot
-  (holders.has(id) and known?.proposal.ballot == latest)
-    or (id == reply.acceptor
-      and reply.answer is :holds(some(held)) | :holds_move(held, _)
-      and held.ballot == latest)
-}
-
-internal fn Proposer.holders_with<V: Owned + Copy>(self, reply: Reply<V>) -> List<Bool> {
-  List.filled_by(@votes.size, id => @is_holder(reply, id))
 }

@@ -7,6 +7,7 @@ import ./acceptor
 import ./membership
 import ./messages
 import ./old_acceptor
+import ./outcomes
 import ./proposer
 import ./quorums
 import ./setup
@@ -26,10 +27,10 @@ pub type AcceptorId = quorums.AcceptorId
 
 pub type Proposer<V> = proposer.Proposer<V>
 pub type ProposerId = messages.ProposerId
-pub type ProposerError = proposer.ProposerError
-pub type Next<V> = proposer.Next<V>
-pub type Outcome<V> = proposer.Outcome<V>
-pub type Commit<V> = proposer.Commit<V>
+pub type ProposerError = outcomes.ProposerError
+pub type Next<V> = outcomes.Next<V>
+pub type Outcome<V> = outcomes.Outcome<V>
+pub type Commit<V> = outcomes.Commit<V>
 
 pub type Request<V> = messages.Request<V>
 pub type Ask<V> = messages.Ask<V>

@@ -7,7 +7,7 @@ part cluster_rules
 
 import ../membership { Membership }
 import ../messages { Ballot, Proposal, Reply, Request }
-import ../proposer { Commit, Outcome }
+import ../outcomes { Commit, Outcome }
 import ../quorums { AcceptorId, Quorums, quorums_overlap }
 import ./acceptors { Place }
 import ./machines {

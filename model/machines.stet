@@ -3,7 +3,8 @@
 import ../acceptor { Acceptor }
 import ../membership { Membership }
 import ../messages { Ballot, Entry, Proposal, Reply, Request, Round }
-import ../proposer { Commit, Next, Outcome, Proposer }
+import ../outcomes { Commit, Next, Outcome }
+import ../proposer { Proposer }
 import ../quorums { AcceptorId, Quorums }
 import ../setup { Setup }
 
