@@ -25,6 +25,10 @@ import ./outcomes { Commit, Next, Outcome, ProposerError }
 import ./quorums { AcceptorId, Quorums }
 import ./setup { Mismatch, Setup }
 
+// What a proposer has been asked to do. A move holds the membership that it's to go to.
+internal type Task = change | read | move(Membership)
+
+// How far it has got with that.
 internal type Phase<V: Owned> =
   | idle
   // It has gone on to another membership, and is waiting for `retry`.
@@ -58,19 +62,17 @@ pub unique type Proposer<V: Owned> {
   highest: Ballot,
   // The lead of its next round. It grows with each outbid round, until a change commits.
   lead: Lead = 1,
+  // It's set as a change, a read or a move begins, and cleared by `end`.
+  internal readonly task: Task? = none,
   internal readonly phase: Phase<V>,
   // Says of each acceptor whether it has agreed to this phase's request.
   internal readonly votes: List<Bool>,
   // Each value that this change has computed and sent out, by its round. Any one of them may still
   // take effect, until a later round is accepted by a quorum.
   internal readonly attempts: Map<Round, Commit<V>>,
-  // Whether the change that it began last is a plain read.
-  internal readonly is_read: Bool = false,
-  // Where its own move goes, if it's making one.
-  internal readonly goal: Membership? = none,
   // The last proposal of the membership before the target, once a quorum there has accepted it.
   internal readonly cargo: Proposal<V>? = none,
-  // Each goal for which it has sent a move's proposal, or found that someone else had.
+  // The goal of each of its own moves whose proposal it has sent, or found that someone else had.
   internal readonly in_doubt: Set<Membership> = Set(),
 }
   claim @setup == Setup.in_membership(@setup.name, @target)
@@ -134,7 +136,7 @@ pub fn Proposer.begin<V: Owned, E>(edit self, save: fn(Round) fails E) -> Reques
 
   if @is_busy() { fail ProposerError.busy }
   @bid(save)
-  @is_read = false
+  @task = :change
   @prepare()
 }
 
@@ -148,14 +150,14 @@ pub fn Proposer.begin_read<V: Owned, E>(edit self, save: fn(Round) fails E) -> R
   }
 
   claim if succeeds {
-    @phase is :querying(_, _) and not (old self).is_busy() and @is_read
+    @phase is :querying(_, _) and not (old self).is_busy() and @task is some(:read)
   }
 
   claim if fails { identical(self, old self) }
 
   if @is_busy() { fail ProposerError.busy }
   @bid(save)
-  @is_read = true
+  @task = :read
   @query()
 }
 
@@ -172,7 +174,7 @@ pub fn Proposer.begin_move<V: Owned, E>(
   }
 
   claim if succeeds {
-    @phase is :preparing(_) and not (old self).is_busy() and @goal == next
+    @phase is :preparing(_) and not (old self).is_busy() and @goal() == next
   }
 
   claim if fails { identical(self, old self) }
@@ -180,8 +182,7 @@ pub fn Proposer.begin_move<V: Owned, E>(
   if @is_busy() { fail ProposerError.busy }
   if not can_ask(@membership, next) { fail ProposerError.not_next }
   @bid(save)
-  @is_read = false
-  @goal = next
+  @task = :move(next)
   @start_round()
 }
 
@@ -197,7 +198,7 @@ pub fn Proposer.retry<V: Owned, E>(edit self, save: fn(Round) fails E) -> Reques
 
   claim if succeeds {
     (old self).is_busy()
-      and if @is_read and @attempts.is_empty() and @cargo is none {
+      and if @task is some(:read) and @attempts.is_empty() and @cargo is none {
         result.ask is :query(_) and @phase is :querying(_, _)
       } else {
         result.ask is :prepare(_) and @phase is :preparing(_)
@@ -220,7 +221,7 @@ pub fn Proposer.use_membership(edit self, membership: Membership) fails Proposer
   claim @is_busy() == (old self).is_busy()
 
   if membership == @membership { return }
-  if @goal is some(goal) and not can_ask(membership, goal) { fail :not_next }
+  if @task is some(:move(goal)) and not can_ask(membership, goal) { fail :not_next }
   if membership != @target { @cargo = none }
   @membership = membership
   @turn_to(membership)
@@ -334,7 +335,7 @@ pub fn Proposer.receive<V: Owned + Copy, E>(
 
   // Its own move is in doubt once it has sent that move's proposal, or a promise has reported it.
   claim if succeeds
-      and before.goal is some(goal)
+      and before.task is some(:move(goal))
       and result is :send(Request { setup, ask: :accept_move(_, next) })
       and next.value == goal
       and setup.number < goal.number {
@@ -342,7 +343,7 @@ pub fn Proposer.receive<V: Owned + Copy, E>(
   }
 
   claim if is_counted
-      and before.goal is some(goal)
+      and before.task is some(:move(goal))
       and reply.answer is :promised_move(_, next)
       and next.value == goal {
     @in_doubt.has(goal)
@@ -366,12 +367,12 @@ pub fn Proposer.receive<V: Owned + Copy, E>(
 pub fn Proposer.give_up(edit self) -> Outcome<V> fails ProposerError {
   claim succeeds == (old self).is_busy()
   claim not @is_busy() and @highest == old @highest
-  claim if succeeds and old @goal is some(goal) {
+  claim if succeeds and old @task is some(:move(goal)) {
     if @in_doubt.has(goal) { result is :uncertain } else { result is :unapplied }
   }
 
   if not @is_busy() { fail :idle }
-  was_sent = if @goal is some(goal) { @in_doubt.has(goal) } else { not @attempts.is_empty() }
+  was_sent = if @task is some(:move(goal)) { @in_doubt.has(goal) } else { not @attempts.is_empty() }
   @end(if was_sent { :uncertain } else { :unapplied })
 }
 

@@ -3,6 +3,11 @@
 
 part of proposer
 
+// Where its own move goes, if it's making one.
+internal fn Proposer.goal(self) -> Membership? {
+  if @task is some(:move(goal)) { goal } else { none }
+}
+
 // Whether a reply agrees to the request that this proposer is waiting on.
 spec fn Proposer.is_vote(self, reply: Reply<V>) -> Bool {
   reply.setup == @setup and reply.ballot == @ballot and match @phase {

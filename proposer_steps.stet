@@ -17,11 +17,14 @@ fn Proposer.bid<V: Owned, E>(edit self, save: fn(Round) fails E) fails ProposerE
 
 fn Proposer.start_round(edit self) -> Request<V> {
   // Whoever outbid a read may have settled the value since, and then needn't be outbid in turn.
-  if @is_read and @attempts.is_empty() and @cargo is none { return @query() }
+  if @task is some(:read) and @attempts.is_empty() and @cargo is none { return @query() }
 
   // Until a move has left, each round starts with the new acceptors. They may have the register by
   // now, and then the old ones may be gone.
-  if @goal is some(goal) and @cargo is none and goal.number > @membership.number { @turn_to(goal) }
+  if @task is some(:move(goal)) and @cargo is none and goal.number > @membership.number {
+    @turn_to(goal)
+  }
+
   @prepare()
 }
 
@@ -82,7 +85,7 @@ fn Proposer.count_promise<V: Owned + Copy, E>(
 
   :preparing(known) = @phase else return :wait
   reported = reply.answer.reported()
-  if @goal is some(goal)
+  if @task is some(:move(goal))
       and reported is some(found)
       and (@target == goal or found.next?.value == goal) {
     _ = @in_doubt.add(goal)
@@ -132,8 +135,15 @@ fn Proposer.propose<V: Owned + Copy, E>(
   }
 
   // A move that's already under way wins over this proposer's own.
-  destination = (next?.value else @goal) else return :accept(@apply(proposal, change))
-  if @goal == destination { _ = @in_doubt.add(destination) }
+  destination = if next is some(found) {
+    found.value
+  } else if @task is some(:move(goal)) {
+    goal
+  } else {
+    return :accept(@apply(proposal, change))
+  }
+
+  if @task is some(:move(goal)) and goal == destination { _ = @in_doubt.add(destination) }
   @enter(:leaving(proposal, destination))
   :accept_move(proposal, Box.of(destination))
 }
@@ -153,7 +163,7 @@ fn Proposer.apply<V: Owned + Copy, E>(
     return proposal
   }
 
-  after = if @is_read { proposal.value } else { change(proposal.value) }
+  after = if @task is some(:read) { proposal.value } else { change(proposal.value) }
   commit = Commit { before: proposal.value, after }
   proposal.value = commit.after
   proposal.lineage[@ballot.proposer] = @ballot.round
@@ -165,7 +175,7 @@ fn Proposer.apply<V: Owned + Copy, E>(
 fn Proposer.count_acceptance<V: Owned + Copy>(edit self, acceptor: AcceptorId) -> Next<V> {
   require acceptor < @votes.size
 
-  if @phase is :idle | :paused | :querying(_, _) | :preparing(_) { return :wait }
+  if @phase is not :accepting(_) | :leaving(_, _) | :arriving { return :wait }
   @votes[acceptor] = true
   if not @target.quorums.is_accept_quorum(@votes) { return :wait }
 
@@ -180,7 +190,8 @@ fn Proposer.count_acceptance<V: Owned + Copy>(edit self, acceptor: AcceptorId) -
       @turn_to(next)
       :send(@prepare())
     }
-    else => @arrive()
+    :arriving => @arrive()
+    :idle | :paused | :querying(_, _) | :preparing(_) => never
   }
 }
 
@@ -188,21 +199,21 @@ fn Proposer.count_acceptance<V: Owned + Copy>(edit self, acceptor: AcceptorId) -
 fn Proposer.arrive(edit self) -> Next<V> {
   @membership = @target
   @cargo = none
-  some(goal) = @goal else {
-    // A read has won its bid, and may well end without another. If pollers kept their leads, they'd
-    // outleap the next mover.
-    if @is_read { @lead = 1 }
-    @enter(:paused)
-    return :moved(@membership)
+  if @task is some(:move(goal)) {
+    @lead = 1
+    return :done(@end(if goal == @membership { :move_committed(goal) } else { :lost(@membership) }))
   }
 
-  @lead = 1
-  :done(@end(if goal == @membership { :move_committed(goal) } else { :lost(@membership) }))
+  // A read has won its bid, and may well end without another. If pollers kept their leads, they'd
+  // outleap the next mover.
+  if @task is some(:read) { @lead = 1 }
+  @enter(:paused)
+  :moved(@membership)
 }
 
 // Whether its requests go to where a move ends, and not to where it starts.
 fn Proposer.is_arriving(self) -> Bool {
-  if @goal is some(goal) { @target.number == goal.number } else { @target != @membership }
+  if @task is some(:move(goal)) { @target.number == goal.number } else { @target != @membership }
 }
 
 fn Proposer.turn_to(edit self, take target: Membership) {
@@ -218,7 +229,7 @@ fn Proposer.enter(edit self, take phase: Phase<V>) {
 
 fn Proposer.end(edit self, take outcome: Outcome<V>) -> Outcome<V> {
   @attempts.clear()
-  @goal = none
+  @task = none
   @cargo = none
   if @target != @membership { @turn_to(@membership) }
   @enter(:idle)

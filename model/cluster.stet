@@ -93,7 +93,7 @@ pub type Cluster {
   // A move is only proposed once enough of its new acceptors have answered.
   claim every probe in @probes { is_enough(probe, @rounds.acceptors.replies) }
   claim every machine in @proposers {
-    if machine.running.goal is some(goal) and machine.running.phase is :preparing(_) {
+    if machine.running.goal() is some(goal) and machine.running.phase is :preparing(_) {
       machine.running.target.number == goal.number or was_probed(goal, @probes)
     }
   }
@@ -365,7 +365,7 @@ fn Cluster.deliver_otherwise(edit self, id: Size, at: Size, declines: Bool) {
 
   reply = @rounds.acceptors.replies[at]
   voters = @proposers[id].votes_with(reply)
-  goal = @proposers[id].running.goal
+  goal = @proposers[id].running.goal()
   spec before = @proposers[id]
   prove has_fresh_ballot(before, @rounds.sent)
   next = @proposers[id].receive(reply, declines) else return
@@ -408,7 +408,7 @@ pub fn Cluster.deliver_strange_reply(edit self, id: Size, reply: Reply<History>,
 pub fn Cluster.give_up(edit self, id: Size) {
   require id < @proposers.size
 
-  goal = @proposers[id].running.goal
+  goal = @proposers[id].running.goal()
   outcome = @proposers[id].give_up() else return
   ProposerMachine { change, kind, .. } = @proposers[id]
   @reports.push(Report { change, kind, goal, outcome, begun: @rounds.begun, choice: none })

@@ -124,7 +124,7 @@ pub type ProposerMachine {
   claim fits(@running.membership, @first) and fits(@running.target, @first)
   claim is_on_course(@running)
   claim if @running.is_busy() {
-    @running.is_read == (@kind is :poll and @running.goal is none)
+    (@running.task is some(:read)) == (@kind is :poll and @running.goal() is none)
   }
 
 pub fn ProposerMachine.new(id: Int, name: Str, quorums: Quorums) -> ProposerMachine {
@@ -186,7 +186,7 @@ pub fn ProposerMachine.receive(edit self, reply: Reply<History>, declines: Bool)
   claim @change == old @change and @kind == old @kind and @running.ballot == old @running.ballot
   claim if old @running.phase is :preparing(_) {
     @left == old @left
-      and @running.goal == old @running.goal
+      and @running.goal() == old @running.goal()
       and identical(@running.cargo, old @running.cargo)
       and match result {
         none | some(:wait | :outbid) => goes_on_preparing(old self, reply, self)
@@ -210,8 +210,8 @@ pub fn ProposerMachine.receive(edit self, reply: Reply<History>, declines: Bool)
     :idle | :paused | :accepting(_) | :leaving(_, _) | :arriving => stays_or_goes_on(old self, self)
   }
 
-  // A plain read never computes its change, so that can't decline.
-  claim if (not declines or old @running.is_read)
+  // A plain read never computes its change, so that can't decline. Nor does an idle proposer.
+  claim if (not declines or old @running.task is some(:read) or not (old @running).is_busy())
       and reply.setup == old @running.setup
       and reply.acceptor < old @running.votes.size {
     result is not none
@@ -296,7 +296,7 @@ spec fn asks_on(
     and reply.acceptor < before.running.votes.size
   after.running.target == before.running.target
     and after.running.setup == before.running.setup
-    and after.running.goal is none
+    and after.running.goal() is none
     and after.running.cargo is none
     and after.running.attempts.is_empty()
     and match next {
@@ -367,7 +367,7 @@ spec fn prepares_again(
   request.ask is :prepare(ballot)
     and ballot == before.running.ballot
     and is_promise_to(before, reply)
-    and before.running.goal == before.running.target
+    and before.running.goal() == before.running.target
     and before.running.target.quorums.is_prepare_quorum(before.votes_with(reply))
     and before.running.target.quorums.is_accept_quorum(before.votes_with(reply))
     and after.running.phase is :preparing(none)
@@ -393,7 +393,7 @@ pub spec fn proposes(
     and (if before.latest_with(reply)?.next is some(found) {
       next == found.value
     } else {
-      next is none or next == before.running.goal
+      next is none or next == before.running.goal()
     })
     and (if next is some(found) { found.number == before.running.setup.number + 1 } else { true })
     and match after.running.phase {
@@ -472,10 +472,10 @@ spec fn is_on_course(proposer: Proposer<History>) -> Bool {
   (target == home or target.number == home.number + 1)
     and (proposer.is_busy()
       or (target == home
-        and proposer.goal is none
+        and proposer.goal() is none
         and proposer.cargo is none
         and proposer.attempts.is_empty()))
-    and (if proposer.goal is some(goal) {
+    and (if proposer.goal() is some(goal) {
       goal.number > 1
         and home.number <= target.number <= goal.number <= home.number + 1
         and proposer.attempts.is_empty()
@@ -491,11 +491,11 @@ spec fn is_on_course(proposer: Proposer<History>) -> Bool {
     and match proposer.phase {
       :leaving(_, next) => target == home
         and next.number == home.number + 1
-        and (if proposer.goal is some(goal) { goal.number == next.number } else { true })
+        and (if proposer.goal() is some(goal) { goal.number == next.number } else { true })
       :accepting(_) => target == home
       :preparing(some(Entry { next: some(next), .. })) => next.number == target.number + 1
       :querying(_, _) =>
-        proposer.is_read and proposer.cargo is none and proposer.attempts.is_empty()
+        proposer.task is some(:read) and proposer.cargo is none and proposer.attempts.is_empty()
       :idle | :paused | :preparing(_) | :arriving => true
     }
 }
