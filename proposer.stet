@@ -241,113 +241,15 @@ pub fn Proposer.receive<V: Owned + Copy, E>(
   change: fn(V) -> V fails E,
 ) -> Next<V> fails Mismatch | ProposerError | E {
   spec before = old self
-  spec is_own = reply.setup == before.setup
-  spec quorums = before.target.quorums
-  spec votes = before.votes.with_item_at(reply.acceptor, true)
-  spec is_counted = succeeds and before.is_vote(reply)
+  spec next = if succeeds { some(result) } else { none }
 
-  claim if is_own and reply.acceptor >= quorums.acceptor_count { fails and identical(self, before) }
-  claim if not is_own {
-    identical(self, before)
-      and if reply.setup.name == before.setup.name
-          and (reply.setup.number > 1 or before.setup.number > 1) {
-            succeeds and result is :wait
-          } else {
-            fails
-          }
-  }
-
-  claim if succeeds and result is :send(request) { request.setup == @setup }
-
-  // A change only ends when the caller is told so, and the same goes for leaving a membership.
-  claim @is_busy() == (before.is_busy() and not (succeeds and result is :done(_)))
-  claim if succeeds and result is :moved(told) | :done(:move_committed(told) | :lost(told)) {
-    @membership == told and told == before.target
-  } else {
-    @membership == before.membership
-  }
-
-  // The votes are just those that this phase's request has had, so none is dropped or made up. A
-  // phase only ends when the caller is told so, even if `change` fails.
-  claim if succeeds and result is :send(request) {
-    (@phase is :preparing(_)) == (request.ask is :prepare(_)) and not @votes.has(true)
-  } else if succeeds and result is :moved(_) {
-    @phase is :paused
-  } else if @is_busy() {
-    (@phase is :preparing(_)) == (before.phase is :preparing(_))
-      and (@phase is :querying(_, _)) == (before.phase is :querying(_, _))
-      and @target == before.target
-      and every id, vote in @votes {
-        vote == (before.votes[id] or (id == reply.acceptor and before.is_vote(reply)))
-      }
-  }
-
-  // `:outbid` is only said when there's a change to retry, and once in a round. Every refusal is
-  // remembered even so, and the next round outbids it.
-  claim @ballot == before.ballot and @highest >= before.highest
-  claim if succeeds {
-    (result is :outbid) == (@is_busy() and before.highest == @ballot and @highest > @ballot)
-  }
-
-  claim if succeeds and is_own and reply.answer is :refused(rival) { @highest >= rival }
-
-  // A round goes on as soon as its quorum has agreed, and not before. But nothing is proposed in a
-  // membership that the register hasn't reached, and there a move waits for both of the quorums.
-  claim if succeeds and before.phase is :preparing(_) {
-    (result is :send(Request { ask: :accept(_) | :accept_move(_, _), .. }))
-      == (is_counted and quorums.is_prepare_quorum(votes) and before.finds_register(reply))
-  }
-
-  claim if succeeds and before.phase is :preparing(_) {
-    (result is :send(Request { ask: :prepare(_), .. }))
-      == (is_counted
-        and quorums.is_prepare_quorum(votes)
-        and quorums.is_accept_quorum(votes)
-        and not before.finds_register(reply)
-        and before.target != before.membership)
-  }
-
-  claim if succeeds and before.phase is not :querying(_, _) | :preparing(_) {
-    (result is :send(_) | :moved(_) | :done(_)) == (is_counted and quorums.is_accept_quorum(votes))
-  }
-
-  claim if succeeds and before.phase is not :querying(_, _) {
-    (result is :done(:committed(_)))
-      == (before.phase is :accepting(_) and is_counted and quorums.is_accept_quorum(votes))
-  }
-
-  // A read decides as soon as the answers make both quorums, and not before. It ends if they show a
-  // settled value, and otherwise prepares, unless the register hasn't reached this membership.
-  claim if succeeds and before.phase is :querying(_, _) {
-    latest = before.latest_held(reply)
-    if not (is_counted and quorums.is_prepare_quorum(votes) and quorums.is_accept_quorum(votes))
-        or (latest is none and before.target.number > 1) {
-      result is :wait | :outbid
-    } else if latest is some(Entry { proposal, next: none })
-        and quorums.is_accept_quorum(before.holders_with(reply)) {
-      result is :done(:committed(commit))
-        and identical(commit.before, proposal.value)
-        and identical(commit.after, proposal.value)
-    } else {
-      result is :send(Request { ask: :prepare(_), .. })
-    }
-  }
-
-  // Its own move is in doubt once it has sent that move's proposal, or a promise has reported it.
-  claim if succeeds
-      and before.task is some(:move(goal))
-      and result is :send(Request { setup, ask: :accept_move(_, next) })
-      and next.value == goal
-      and setup.number < goal.number {
-    @in_doubt.has(goal)
-  }
-
-  claim if is_counted
-      and before.task is some(:move(goal))
-      and reply.answer is :promised_move(_, next)
-      and next.value == goal {
-    @in_doubt.has(goal)
-  }
+  claim ignores_strangers(before, reply, next, self)
+  claim tells_its_user(before, next, self)
+  claim keeps_true_votes(before, reply, next, self)
+  claim heeds_refusals(before, reply, next, self)
+  claim if succeeds { goes_on_at_quorum(before, reply, result) }
+  claim if succeeds { decides_read(before, reply, result) }
+  claim if succeeds { notes_own_move(before, reply, result, self) }
 
   if @setup.is_other_membership(reply.setup) { return :wait }
   @setup.check_sender(reply.setup)
