@@ -101,7 +101,7 @@ pub type Cluster {
     if entry.next is some(next) { was_probed(next, @probes) }
   }
   // Without strays, a change's promises were all made after it began.
-  claim every machine in @proposers { has_saved_prepares(machine, @rounds.prepares) }
+  claim every machine in @proposers { has_saved_ballots(machine, @rounds.opened) }
   claim every machine in @proposers {
     every choice in @rounds.choices {
       @rounds.had_stray or has_fresh_promises(machine, choice, @rounds.acceptors.replies)
@@ -173,7 +173,7 @@ pub fn Cluster.begin(edit self, id: Size, kind: Kind, save: Save, goal: Membersh
   require id < @proposers.size
 
   request = @proposers[id].begin(@rounds.begun, kind, goal, save) else return
-  @rounds.prepare(request.ballot())
+  @rounds.open(request.ballot())
   if kind is :poll { @polls.push(@rounds.begun) }
   @rounds.count_begun()
 }
@@ -182,7 +182,7 @@ pub fn Cluster.retry(edit self, id: Size, save: Save) {
   require id < @proposers.size
 
   request = @proposers[id].retry(save) else return
-  @rounds.prepare(request.ballot())
+  @rounds.open(request.ballot())
 }
 
 // A proposer may be handed any membership, as long as the register has just one membership 1.
@@ -285,14 +285,14 @@ fn Cluster.deliver_in_prepare_round(edit self, id: Size, at: Size, declines: Boo
     :prepare(ballot) => {
       @probes.push(Probe { membership: target, answered: promisers })
       prove ballot.proposer == id and ballot.round == @proposers[id].storage.durable
-      prove every other in @proposers { has_saved_prepares(other, @rounds.prepares) }
-      @rounds.prepare(ballot)
-      prove every other in @proposers { has_saved_prepares(other, @rounds.prepares) }
+      prove every other in @proposers { has_saved_ballots(other, @rounds.opened) }
+      @rounds.open(ballot)
+      prove every other in @proposers { has_saved_ballots(other, @rounds.opened) }
       return
     }
     :accept(plain) => (plain, none)
     :accept_move(moving, destination) => (moving, destination.value)
-    :query(_) => panic("only `begin` and `retry` send a query")
+    :query(_) => panic("`receive` never sends a query")
   }
 
   machine = @proposers[id]
@@ -330,7 +330,7 @@ fn Cluster.deliver_in_prepare_round(edit self, id: Size, at: Size, declines: Boo
   prove is_prepared(slot, entry, @rounds.acceptors.replies)
   prove builds_on_parent(slot, entry, @rounds.first, sent, @rounds.choices)
   prove adds_only_own_change(entry, sent)
-  prove every other in @proposers { has_saved_prepares(other, @rounds.prepares) }
+  prove every other in @proposers { has_saved_ballots(other, @rounds.opened) }
   spec added = entry
   spec promise = reply
   @rounds.propose(slot, entry)
@@ -376,7 +376,7 @@ fn Cluster.deliver_otherwise(edit self, id: Size, at: Size, declines: Bool) {
   if next is :wait | :outbid { return }
 
   choice = @rounds.choose(Slot { setup: reply.setup, ballot: reply.ballot }, voters)
-  if next is :send(request) { @rounds.prepare(request.ballot()) }
+  if next is :send(request) { @rounds.open(request.ballot()) }
   if next is :moved(told) | :done(:move_committed(told) | :lost(told)) { @arrivals.push(told) }
   if next is :done(outcome) {
     ProposerMachine { change, kind, .. } = @proposers[id]

@@ -182,8 +182,8 @@ spec fn was_probed(membership: Membership, probes: [Probe]) -> Bool {
   any probe in probes { probe.membership == membership }
 }
 
-spec fn has_saved_prepares(machine: ProposerMachine, prepares: [Ballot]) -> Bool {
-  every ballot in prepares {
+spec fn has_saved_ballots(machine: ProposerMachine, opened: [Ballot]) -> Bool {
+  every ballot in opened {
     if ballot.proposer == machine.running.ballot.proposer {
       ballot.round <= machine.storage.durable
     }

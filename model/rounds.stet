@@ -38,8 +38,8 @@ pub type Rounds {
   // The setup of membership 1.
   pub readonly first: Setup,
   pub readonly acceptors: Acceptors,
-  // The ballot of every prepare request and query that has gone out.
-  pub readonly prepares: List<Ballot> = [],
+  // Each ballot that a prepare request or a query has opened, by going out.
+  pub readonly opened: List<Ballot> = [],
   // Whether an acceptor has been given a prepare request or a query that hadn't gone out.
   pub readonly had_stray: Bool = false,
   pub readonly sent: Map<Slot, Sent> = Map(),
@@ -70,7 +70,7 @@ pub type Rounds {
   // chosen by then. No other claim may depend on `had_stray`.
   claim every reply in @acceptors.replies {
     if not @had_stray and (reply.answer.is_promise() or reply.answer.is_holding()) {
-      @prepares.has(reply.ballot)
+      @opened.has(reply.ballot)
     }
   }
   claim every choice in @choices {
@@ -97,7 +97,7 @@ pub fn Rounds.crash_acceptor(edit self, place: Place, version: Int) {
 
 pub fn Rounds.count_begun(edit self) { @begun += 1 }
 
-pub fn Rounds.prepare(edit self, ballot: Ballot) { @prepares.push(ballot) }
+pub fn Rounds.open(edit self, ballot: Ballot) { @opened.push(ballot) }
 
 pub fn Rounds.propose(edit self, slot: Slot, entry: Sent) {
   proved require not @sent.has(slot)
@@ -123,15 +123,15 @@ pub fn Rounds.choose(edit self, slot: Slot, voters: [Bool]) -> Choice {
 pub fn Rounds.deliver_prepare(edit self, place: Place, ballot: Ballot, save: Save) {
   require @acceptors.machines.has(place)
 
-  if not @prepares.has(ballot) { @had_stray = true }
+  if not @opened.has(ballot) { @had_stray = true }
   @acceptors.deliver(place, Request { setup: place.setup, ask: :prepare(ballot) }, save)
 }
 
-// So may a query's.
+// A query's ballot may be any at all, too.
 pub fn Rounds.deliver_query(edit self, place: Place, ballot: Ballot, save: Save) {
   require @acceptors.machines.has(place)
 
-  if not @prepares.has(ballot) { @had_stray = true }
+  if not @opened.has(ballot) { @had_stray = true }
   @acceptors.deliver(place, Request { setup: place.setup, ask: :query(ballot) }, save)
 }
 
