@@ -17,20 +17,33 @@ FileError is Shown {
   }
 }
 
-// A membership's text says where its acceptors are. Here, it's how their files' names begin.
-fn acceptor_file(text: Str, id: AcceptorId) -> Path { "{folder}/{text}acceptor-{id}" }
 fn proposer_file(id: ProposerId) -> Path { "{folder}/proposer-{id}" }
+
+// A membership's text says where its acceptors are. Here, it's how their files' names begin, so
+// acceptor 0's file is acceptor-0 in membership 1, and m2-acceptor-0 in membership 2. Only the next
+// five functions know that.
+fn acceptor_file(text: Str, id: AcceptorId) -> Path { "{folder}/{text}acceptor-{id}" }
 
 // The membership that a move makes with this number.
 fn numbered(number: MembershipNumber, quorums: Quorums) -> Membership {
   Membership { number, quorums, text: "m{number}-" }
 }
 
-// That number, if this is the name of one of its acceptors' files.
-fn number_in(name: Str) -> Int? {
-  (start, rest) = name.cut_text("-acceptor-")
-  _ = try rest?.to_int()
-  (try start.strip_prefix("m")).to_int()
+// Returns what a name has in the places of that number and the id, whether or not they're numbers.
+fn cut_moved_name(name: Str) -> (Str, Str)? {
+  (number, id) = (try name.strip_prefix("m")).cut_text("-acceptor-")
+  (number, try id)
+}
+
+// Whether this could be a later membership's acceptor's file, or a copy that someone has made of
+// one.
+fn looks_moved(name: Str) -> Bool { cut_moved_name(name) is not none }
+
+// The number of the later membership, if this is exactly the name of one of its acceptors' files.
+fn membership_number_in(name: Str) -> Int? {
+  (number, id) = try cut_moved_name(name)
+  _ = try id.to_int()
+  number.to_int()
 }
 
 // `io.save` returns once the file would survive a power cut.

@@ -13,9 +13,7 @@ fn init(quorums: Quorums) {
   }
 
   for name in io.list_names(folder) {
-    if name.starts_with("m") and name.contains("-acceptor-") {
-      fail FileError.exists("{folder}/{name}")
-    }
+    if looks_moved(name) { fail FileError.exists("{folder}/{name}") }
   }
 
   for id in 0..acceptor_count { save_acceptor(Acceptor.new(id, register_name, quorums)) }

@@ -50,7 +50,7 @@ fn move(quorums: Quorums) -> Bool {
 fn last_made(quorums: Quorums) -> MembershipNumber {
   var last = load_membership(next_membership_file, quorums).number
   for name in io.list_names(folder) {
-    if number_in(name) is some(number) and number > last { last = number }
+    if membership_number_in(name) is some(number) and number > last { last = number }
   }
 
   last
