@@ -120,14 +120,20 @@ fn Operator.update(
   @finish(edit network, request, change)
 }
 
-// A plain read. Call this to poll.
-fn Operator.read(edit self, edit network: Network) -> Outcome<Config> {
+// A plain read. Call this to poll. `watch` is shown each reply that it gets.
+fn Operator.read(
+  edit self,
+  edit network: Network,
+  watch: fn(Reply<Config>) = ignore,
+) -> Outcome<Config> {
   claim if fails { Network.send_to_all never called }
   claim @proposer.is_busy() == old @proposer.is_busy()
 
   request = @proposer.begin_read(round => save_round(@id, round))
-  @finish(edit network, request, config => config)
+  @finish(edit network, request, config => config, watch)
 }
+
+fn ignore(_reply: Reply<Config>) {}
 
 // Sends a change's or a move's first request. From here on it may take effect, so the caller needs
 // an outcome and not a failure.
@@ -136,6 +142,7 @@ fn Operator.finish(
   edit network: Network,
   request: Request<Config>,
   change: fn(Config) -> Config,
+  watch: fn(Reply<Config>) = ignore,
 ) -> Outcome<Config> {
   require @proposer.is_busy()
   claim succeeds and not @proposer.is_busy()
@@ -150,6 +157,7 @@ fn Operator.finish(
 
     // With a real network, wait for replies until a deadline.
     while network.replies.pop_front() is some(reply) {
+      watch(reply)
       next = @proposer.receive(reply, change) catch e {
         Log.line("proposer {@id} ignores a reply: {e}")
         continue

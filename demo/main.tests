@@ -550,7 +550,9 @@ test "a later `move` that's cut short is finished by the next, even without the 
 test "a `move` whose new acceptors are lost still brings back the membership that has the value" {
   move_twice()
   third = membership_from_json(io.read(membership_file))
-  make_acceptors(third.next(third.quorums, "m4-"), Network.start(third))
+  fourth = third.next(third.quorums, "m4-")
+  make_acceptors(fourth)
+  record(fourth)
   _ = take_away(["acceptor-", "m2-", "m4-acceptor-0", "m4-acceptor-1", "membership"])
   ended = demo(["move"])
   expect ended.code == 1 and ended.printed == [unmoved]
@@ -585,8 +587,8 @@ test "a register that has had no run can move, and then begins from the initial 
 test "a damaged `next-membership` stops `move` until it's removed, but doesn't stop a run" {
   run_once()
   expect demo(["move"]).code == 0
-  record = io.read(next_membership_file)
-  io.save(next_membership_file, record[..record.size - 1])
+  whole = io.read(next_membership_file)
+  io.save(next_membership_file, whole[..whole.size - 1])
   files = copy Disk.files
   ended = demo(["move"])
   expect ended.code == 1 and ended.printed.is_empty() and Disk.files == files

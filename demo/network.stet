@@ -9,8 +9,6 @@ type Network {
   // The memberships whose acceptors have been started.
   started: List<Membership> = [],
   acceptors: List<Acceptor<Config>> = [],
-  // Each membership that an acceptor has told a read that it holds a move to.
-  proposed: List<Membership> = [],
   cut_off: List<Int> = [],
   loses_acceptances: Bool = false,
   replies: Deque<Reply<Config>> = Deque(),
@@ -48,7 +46,6 @@ fn Network.send_to_all(edit self, request: Request<Config>) {
       continue
     }
 
-    if reply.answer is :holds_move(_, next) { _ = @proposed.push_unique(next.value) }
     if not (@loses_acceptances and reply.answer is :accepted) { @replies.push_back(reply) }
   }
 }
