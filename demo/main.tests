@@ -20,7 +20,84 @@ fn printed() -> List<Text> {
   ended.printed
 }
 
-const second_ending = "Bo reads: committed, with primary lima and 5 workers"
+fn run_once() {
+  expect demo(["init"]) == Ended { code: 0 }
+  _ = printed()
+}
+
+// What a run prints if the register has so many workers. The first run leaves it with 3, and each
+// later one adds 2.
+fn run_from(workers: Int) -> List<Text> {
+  [
+    "Ann adds a worker: committed, with primary lima and {workers + 1} workers",
+    "Bo moves to Lima, with one acceptor down: committed, with primary lima and {workers + 1} workers",
+    "Ann adds a worker, with two down: unapplied",
+    "Ann adds a worker, but replies are lost: uncertain",
+    "Bo reads: committed, with primary lima and {workers + 2} workers",
+  ]
+}
+
+// These two give what a `move` prints.
+fn move_ended(outcome: Str) -> List<Text> { ["Ann moves to new acceptors: {outcome}"] }
+fn moved_to(number: Int) -> List<Text> { move_ended("committed, with membership {number}") }
+
+fn says_down(ended: Ended, ids: [Int]) -> Bool {
+  ended.logged.size == ids.size
+    and ids.all(id => ended.logged.any(line => line.starts_with("acceptor {id} is down: ")))
+}
+
+fn is_all_unapplied(ended: Ended) -> Bool {
+  ended.code == 0
+    and ended.printed.size == 5
+    and ended.printed.all(line => line.ends_with(": unapplied"))
+}
+
+// Expects a command to fail with no outcome, to change no file, and to name this one.
+fn expect_stopped_by(name: Str, take arguments: List<Text> = []) {
+  files = copy Disk.files
+  ended = demo(arguments)
+  expect ended.code == 1 and ended.printed.is_empty() and Disk.files == files
+  expect ended.logged.size == 1 and ended.logged[0].contains("tmp/demo/{name}")
+}
+
+// The files that `init` makes.
+const file_names: List<Text> = [
+  "acceptor-0", "acceptor-1", "acceptor-2", "proposer-1", "proposer-2",
+]
+
+fn has_files(start: Str) -> Bool { io.list_names(folder).any(name => name.starts_with(start)) }
+
+// Removes the files whose names begin with any of these, and returns what they held.
+fn remove_files(starts: [Str]) -> ignorable Map<Text, List<u8>> {
+  names = io.list_names(folder)
+  expect starts.all(start => names.any(name => name.starts_with(start)))
+  var removed = Map<Text, List<u8>>()
+  for name in names {
+    if starts.any(start => name.starts_with(start)) {
+      removed[name] = io.read("{folder}/{name}")
+      io.remove("{folder}/{name}")
+    }
+  }
+
+  removed
+}
+
+fn put_back(removed: Map<Text, List<u8>>) {
+  for name, contents in removed { Disk.write_file("tmp/demo/{name}", contents) }
+}
+
+fn replace_in_file(name: Str, before: Str, after: Str) {
+  path = "tmp/demo/{name}"
+  expect Disk.files[path].contains(before)
+  Disk.write_file(path, Disk.files[path].replace(before, after))
+}
+
+// Writes what an earlier build left. Each file has its name, and its contents in hex.
+fn write_samples(files: [(Str, Str)]) {
+  for (name, in_hex) in files {
+    Disk.write_file("tmp/demo/{name}", codec.from_hex(in_hex) else panic("a sample isn't hex"))
+  }
+}
 
 test "the demo shows each outcome" {
   expect demo(["init"]) == Ended { code: 0 }
@@ -46,29 +123,7 @@ test "Bo's read leaves the acceptors with Ann's last proposal" {
 test "a run after a power cut carries on from the last" {
   run_once()
   Disk.restart(each(0..9))
-  expect printed().last() == second_ending
-}
-
-fn replace_in_file(name: Str, before: Str, after: Str) {
-  path = "tmp/demo/{name}"
-  expect Disk.files[path].contains(before)
-  Disk.write_file(path, Disk.files[path].replace(before, after))
-}
-
-fn run_once() {
-  expect demo(["init"]) == Ended { code: 0 }
-  _ = printed()
-}
-
-fn says_down(ended: Ended, ids: [Int]) -> Bool {
-  ended.logged.size == ids.size
-    and ids.all(id => ended.logged.any(line => line.starts_with("acceptor {id} is down: ")))
-}
-
-fn is_all_unapplied(ended: Ended) -> Bool {
-  ended.code == 0
-    and ended.printed.size == 5
-    and ended.printed.all(line => line.ends_with(": unapplied"))
+  expect printed() == run_from(3)
 }
 
 test "a damaged value is never committed, and its acceptor stays down, as does a lost one" {
@@ -78,9 +133,9 @@ test "a damaged value is never committed, and its acceptor stays down, as does a
   second = demo()
   expect second.code == 0 and says_down(second, [0])
   expect not second.printed.any(line => line.contains("lama"))
-  expect second.printed.last() == second_ending
+  expect second.printed == run_from(3)
 
-  io.remove("tmp/demo/acceptor-1")
+  remove_files(["acceptor-1"])
   third = demo()
   expect is_all_unapplied(third) and says_down(third, [0, 1])
   expect Disk.files["tmp/demo/acceptor-0"] == damaged and not Disk.files.has("tmp/demo/acceptor-1")
@@ -91,7 +146,7 @@ test "a damaged value is never committed, and its acceptor stays down, as does a
 
 test "a run that has lost two acceptors' files doesn't begin again from the first value" {
   run_once()
-  for id in 0..2 { io.remove("tmp/demo/acceptor-{id}") }
+  remove_files(["acceptor-0", "acceptor-1"])
   expect is_all_unapplied(demo())
 }
 
@@ -104,7 +159,7 @@ test "an acceptor with another's file stays down, and the file is untouched" {
   )
   Disk.write_file("tmp/demo/acceptor-0", saved)
   ended = demo()
-  expect says_down(ended, [0]) and ended.printed.last() == second_ending
+  expect says_down(ended, [0]) and ended.printed == run_from(3)
   expect Disk.files["tmp/demo/acceptor-0"] == saved
 }
 
@@ -112,25 +167,18 @@ test "a run fails before any change if a proposer's file is missing or damaged, 
   run_once()
   name = each("proposer-1", "proposer-2")
   if each(false, true) {
-    io.remove("tmp/demo/{name}")
+    remove_files([name])
   } else {
     replace_in_file(name, `"state":`, `"state":1`)
   }
 
-  files = copy Disk.files
-  ended = demo()
-  expect ended.code == 1 and ended.printed.is_empty() and Disk.files == files
-  expect ended.logged.size == 1 and ended.logged[0].contains("tmp/demo/{name}")
+  expect_stopped_by(name)
 }
-
-const file_names: List<Text> = [
-  "acceptor-0", "acceptor-1", "acceptor-2", "proposer-1", "proposer-2",
-]
 
 test "whichever files are lost, none is made again, and no commit is undone" {
   run_once()
   lost = file_names.filter(_ => each(false, true))
-  for name in lost { io.remove("tmp/demo/{name}") }
+  remove_files(lost)
 
   ended = demo()
   expect not ended.printed.any(line => line.contains("oslo"))
@@ -141,10 +189,7 @@ test "`init` refuses if any one file exists, and changes nothing" {
   names = file_names + ["membership", "next-membership", "m2-acceptor-1"]
   name = names[each(0..names.size)]
   Disk.write_file("tmp/demo/{name}", "")
-  files = copy Disk.files
-  ended = demo(["init"])
-  expect ended.code == 1 and Disk.files == files
-  expect ended.logged.size == 1 and ended.logged[0].contains("tmp/demo/{name}")
+  expect_stopped_by(name, ["init"])
 }
 
 test "only `init` makes files" {
@@ -183,21 +228,19 @@ test "a change whose retry can't be saved is uncertain, and the operator can mak
 }
 
 // One run of the build from before registers had names left these.
-fn write_old_files() {
+fn write_files_from_before_names() {
   start = "83802ad85d76d7839491e89162cb82f7050c3a446c696d610382116730ad020a640106020a"
-  for (name, in_hex) in [
+  write_samples([
     ("acceptor-0", "{start}0082116730ad020a"),
     ("acceptor-1", "{start}0182116730ad020a"),
     ("acceptor-2", "{start}0282116730ad020a"),
     ("proposer-1", "09"),
     ("proposer-2", "0a"),
-  ] {
-    Disk.write_file("tmp/demo/{name}", codec.from_hex(in_hex) else panic("a sample isn't hex"))
-  }
+  ])
 }
 
 test "an earlier build's files are refused until they're upgraded, which is safe to do again" {
-  write_old_files()
+  write_files_from_before_names()
   old_files = copy Disk.files
   refused = demo()
   expect refused.code == 1 and refused.printed.is_empty() and Disk.files == old_files
@@ -205,11 +248,11 @@ test "an earlier build's files are refused until they're upgraded, which is safe
   expect demo(["upgrade"]) == Ended { code: 0 }
   upgraded = copy Disk.files
   expect demo(["upgrade"]) == Ended { code: 0 } and Disk.files == upgraded
-  expect printed().last() == second_ending
+  expect printed() == run_from(3)
 }
 
 test "an upgrade keeps each round, and changes nothing once the machines have run" {
-  write_old_files()
+  write_files_from_before_names()
   _ = demo(["upgrade"])
   expect load_round(1) == 9 and load_round(2) == 10
   _ = printed()
@@ -218,34 +261,34 @@ test "an upgrade keeps each round, and changes nothing once the machines have ru
 }
 
 test "an upgrade that couldn't save a file is finished by the next" {
-  write_old_files()
+  write_files_from_before_names()
   Disk.denied = ["tmp/demo/{file_names[each(0..file_names.size)]}"]
   expect demo(["upgrade"]).code == 1
   Disk.denied = []
   expect demo(["upgrade"]) == Ended { code: 0 }
-  expect printed().last() == second_ending
+  expect printed() == run_from(3)
 }
 
 test "an upgrade names a file that's lost, cut short or another's, and brings over the rest" {
-  write_old_files()
+  write_files_from_before_names()
   file = "tmp/demo/acceptor-0"
   saved: List<u8>? = each(none, copy Disk.files[file][..20], copy Disk.files["tmp/demo/acceptor-1"])
   if saved is some(contents) {
     Disk.write_file(file, contents)
   } else {
-    io.remove("tmp/demo/acceptor-0")
+    remove_files(["acceptor-0"])
   }
 
   upgraded = demo(["upgrade"])
   expect upgraded.code == 1 and upgraded.logged.size == 1 and upgraded.logged[0].contains(file)
   expect Disk.files.get(file) == saved
   ended = demo()
-  expect says_down(ended, [0]) and ended.printed.last() == second_ending
+  expect says_down(ended, [0]) and ended.printed == run_from(3)
 }
 
 // `init` and one run of the build from before memberships left these.
-fn write_unmoved_files() {
-  for (name, in_hex) in [
+fn write_files_from_before_memberships() {
+  write_samples([
     (
       "acceptor-0",
       "000000000000004bc637260184802a4a50d85d76d7839491e89162cb82f7050c3a446c696d610382"
@@ -274,49 +317,33 @@ fn write_unmoved_files() {
       "7b22636865636b223a22303030303030303030303030303030326131356432356531222c22737461"
         + "7465223a31307d",
     ),
-  ] {
-    Disk.write_file("tmp/demo/{name}", codec.from_hex(in_hex) else panic("a sample isn't hex"))
-  }
+  ])
 }
-
-fn remove_files(names: [Str]) {
-  for name in names { io.remove("tmp/demo/{name}") }
-}
-
-const moved = "Ann moves to new acceptors: committed, with membership 2"
-
-const second_run: List<Text> = [
-  "Ann adds a worker: committed, with primary lima and 4 workers",
-  "Bo moves to Lima, with one acceptor down: committed, with primary lima and 4 workers",
-  "Ann adds a worker, with two down: unapplied",
-  "Ann adds a worker, but replies are lost: uncertain",
-  second_ending,
-]
 
 test "`move` replaces a lost acceptor, and then a run needs none of the old ones" {
-  write_unmoved_files()
+  write_files_from_before_memberships()
   remove_files(["acceptor-0"])
   ended = demo(["move"])
-  expect ended.code == 0 and ended.printed == [moved] and says_down(ended, [0])
+  expect ended.code == 0 and ended.printed == moved_to(2) and says_down(ended, [0])
   remove_files(["acceptor-1", "acceptor-2"])
-  expect printed() == second_run
+  expect printed() == run_from(3)
   expect demo(["upgrade"]) == Ended { code: 0 } and not Disk.files.has("tmp/demo/acceptor-0")
 }
 
 test "each `move` that follows a committed one goes on to another membership" {
   run_once()
-  expect demo(["move"]) == Ended { code: 0, printed: [moved] }
+  expect demo(["move"]) == Ended { code: 0, printed: moved_to(2) }
   remove_files(["acceptor-0", "acceptor-1", "acceptor-2", "m2-acceptor-1"])
-  expect demo(["move"]).printed == [moved.replace("2", "3")]
+  expect demo(["move"]).printed == moved_to(3)
   remove_files(["m2-acceptor-0", "m2-acceptor-2"])
-  expect printed() == second_run
+  expect printed() == run_from(3)
 }
 
 test "a `move` with two old acceptors down is unapplied" {
   run_once()
   remove_files(["acceptor-0", "acceptor-1"])
   ended = demo(["move"])
-  expect ended.code == 1 and ended.printed == ["Ann moves to new acceptors: unapplied"]
+  expect ended.code == 1 and ended.printed == move_ended("unapplied")
 }
 
 test "`move` can be run again after a crash, a failing disk or a power cut" {
@@ -328,8 +355,8 @@ test "`move` can be run again after a crash, a failing disk or a power cut" {
 
   Disk.restart(Sim.below(9))
   if not has_committed { expect demo(["move"]).code == 0 }
-  Disk.files.retain((path, _) => not path.starts_with("tmp/demo/acceptor-"))
-  expect printed() == second_run
+  remove_files(["acceptor-"])
+  expect printed() == run_from(3)
 }
 
 // Leaves the files as a `move` does if it's cut short just before it saves the membership.
@@ -341,9 +368,9 @@ fn move_without_saving() {
 test "a run follows a move that was cut short, and the next needs no old acceptor" {
   run_once()
   move_without_saving()
-  expect printed() == second_run
+  expect printed() == run_from(3)
   remove_files(["acceptor-0", "acceptor-1", "acceptor-2"])
-  expect printed().last() == "Bo reads: committed, with primary lima and 7 workers"
+  expect printed() == run_from(5)
 }
 
 test "`move` never makes a new acceptor again once it may have been used" {
@@ -357,7 +384,7 @@ test "`move` never makes a new acceptor again once it may have been used" {
 
   remove_files(lost)
   ended = demo(["move"])
-  expect (ended.printed == [moved]) == (lost.size < 3)
+  expect (ended.printed == moved_to(2)) == (lost.size < 3)
   expect not Disk.files.has("tmp/demo/m2-acceptor-0")
 }
 
@@ -366,51 +393,27 @@ test "a damaged membership stops a run, and `move` brings back one that's lost" 
   _ = demo(["move"])
   remove_files(["acceptor-0", "acceptor-1", "acceptor-2"])
   replace_in_file("membership", `"number":2`, `"number":3`)
-  files = copy Disk.files
-  ended = demo()
-  expect ended.code == 1 and ended.printed.is_empty() and Disk.files == files
-  expect ended.logged.size == 1 and ended.logged[0].contains("tmp/demo/membership")
+  expect_stopped_by("membership")
 
   remove_files(["membership"])
-  expect is_all_unapplied(demo()) and demo(["move"]).printed == [moved]
-  expect printed() == second_run
+  expect is_all_unapplied(demo()) and demo(["move"]).printed == moved_to(2)
+  expect printed() == run_from(3)
 }
-
-// Removes the files whose names begin with any of these, and returns what they held.
-fn take_away(starts: [Str]) -> Map<Text, List<u8>> {
-  var taken = Map<Text, List<u8>>()
-  for name in io.list_names(folder) {
-    if starts.any(start => name.starts_with(start)) {
-      taken[name] = io.read("{folder}/{name}")
-      io.remove("{folder}/{name}")
-    }
-  }
-
-  taken
-}
-
-fn has_files(start: Str) -> Bool { io.list_names(folder).any(name => name.starts_with(start)) }
-
-fn first_line(workers: Int) -> Text {
-  "Ann adds a worker: committed, with primary lima and {workers} workers"
-}
-
-const unmoved = "Ann moves to new acceptors: unapplied"
 
 test "if all of a move's files are lost, nothing commits until its acceptors are back" {
   run_once()
   expect demo(["move"]).code == 0
   for _ in 0..2 { _ = printed() }
-  lost = take_away(["m2-"])
+  lost = remove_files(["m2-"])
   remove_files(["membership", "next-membership"])
 
   ended = demo(["move"])
-  expect ended.code == 1 and ended.printed == [unmoved] and not has_files("m2-")
+  expect ended.code == 1 and ended.printed == move_ended("unapplied") and not has_files("m2-")
   expect says_down(ended, [0, 1, 2]) and ended.logged.all(line => line.contains("m2-acceptor-"))
   expect is_all_unapplied(demo())
 
-  for name, contents in lost { Disk.write_file("tmp/demo/{name}", contents) }
-  expect printed()[0] == first_line(8)
+  put_back(lost)
+  expect printed() == run_from(7)
 }
 
 test "lost acceptors aren't made again even if just one old acceptor has the move's proposal" {
@@ -423,7 +426,7 @@ test "lost acceptors aren't made again even if just one old acceptor has the mov
     if id != holder { Disk.write_file(file, before[file]) }
   }
 
-  _ = take_away(["m2-", "membership", "next-membership"])
+  remove_files(["m2-", "membership", "next-membership"])
   for _ in 0..2 { expect demo(["move"]).code == 1 and not has_files("m2-") }
 }
 
@@ -445,7 +448,7 @@ fn lose_files_after(moves: Int, lost_ids: [Int]) -> List<Text> {
     if each(false, true) { starts.push(name) }
   }
 
-  take_away(starts).keys()
+  remove_files(starts).keys()
 }
 
 test "whichever files are lost after a move, no acceptor is made again" {
@@ -461,10 +464,10 @@ fn move_twice() {
 
 test "after two moves, `move` brings back a lost membership with no old acceptor" {
   move_twice()
-  _ = take_away(["acceptor-", "m2-", "membership"])
+  remove_files(["acceptor-", "m2-", "membership"])
   ended = demo(["move"])
-  expect ended.code == 0 and ended.printed == [moved.replace("2", "3")]
-  expect printed() == second_run
+  expect ended.code == 0 and ended.printed == moved_to(3)
+  expect printed() == run_from(3)
 }
 
 test "after two moves, `move` doesn't report a membership that the register has left" {
@@ -472,18 +475,18 @@ test "after two moves, `move` doesn't report a membership that the register has 
   _ = printed()
   remove_files(["membership"])
   ended = demo(["move"])
-  expect ended.code == 0 and ended.printed == [moved.replace("2", "3")]
-  _ = take_away(["acceptor-", "m2-"])
-  expect printed()[0] == first_line(6)
+  expect ended.code == 0 and ended.printed == moved_to(3)
+  remove_files(["acceptor-", "m2-"])
+  expect printed() == run_from(5)
 }
 
 test "`move` fails for as long as the membership that has the register is lost" {
   move_twice()
   _ = printed()
-  _ = take_away(["acceptor-", "m3-", "membership", "next-membership"])
+  remove_files(["acceptor-", "m3-", "membership", "next-membership"])
   for _ in 0..3 {
     ended = demo(["move"])
-    expect ended.code == 1 and ended.printed == [unmoved] and not has_files("m3-")
+    expect ended.code == 1 and ended.printed == move_ended("unapplied") and not has_files("m3-")
     expect ended.logged.count(line => line.contains("m3-acceptor-")) == 3
   }
 
@@ -495,10 +498,10 @@ test "`move` is uncertain if it commits, but the register has gone on to lost ac
   expect demo(["move"]).code == 0
   old_record = io.read(next_membership_file)
   expect demo(["move"]).code == 0
-  _ = take_away(["m3-", "membership"])
+  remove_files(["m3-", "membership"])
   io.save(next_membership_file, old_record)
   ended = demo(["move"])
-  expect ended.code == 1 and ended.printed == ["Ann moves to new acceptors: uncertain"]
+  expect ended.code == 1 and ended.printed == move_ended("uncertain")
   expect not has_files("m3-")
 }
 
@@ -506,9 +509,12 @@ test "`move` is uncertain if it commits, but the register has gone on to lost ac
 // workers, and needs no other's acceptors.
 fn expect_reached(ended: Ended, workers: Int) {
   saved = membership_from_json(io.read(membership_file))
-  expect ended.code == 0 and ended.printed == [moved.replace("2", "{saved.number}")]
-  Disk.files.retain((path, _) => not path.contains("acceptor-") or path.contains("/{saved.text}"))
-  expect demo().printed[0] == first_line(workers + 1)
+  expect ended.code == 0 and ended.printed == moved_to(saved.number)
+  names = io.list_names(folder)
+  remove_files(
+    names.filter(name => name.contains("acceptor-") and not name.starts_with(saved.text))
+  )
+  expect demo().printed == run_from(workers)
 }
 
 test "whichever files are lost, `move` finds the latest value if a quorum has it, or else fails" {
@@ -540,10 +546,10 @@ test "`move` finds the register from a membership file that's any number of move
 
 test "a later `move` that's cut short is finished by the next, even without the two records" {
   move_twice()
-  _ = take_away(["acceptor-", "m2-"])
+  remove_files(["acceptor-", "m2-"])
   _ = simulate(() => sim.with_crashes(() => demo(["move"])))
   Disk.restart(Sim.below(9))
-  _ = take_away(["membership", "next-membership"])
+  remove_files(["membership", "next-membership"])
   expect_reached(demo(["move"]), workers: 3)
 }
 
@@ -553,10 +559,10 @@ test "a `move` whose new acceptors are lost still brings back the membership tha
   fourth = third.next(third.quorums, "m4-")
   make_acceptors(fourth)
   record(fourth)
-  _ = take_away(["acceptor-", "m2-", "m4-acceptor-0", "m4-acceptor-1", "membership"])
+  remove_files(["acceptor-", "m2-", "m4-acceptor-0", "m4-acceptor-1", "membership"])
   ended = demo(["move"])
-  expect ended.code == 1 and ended.printed == [unmoved]
-  expect printed() == second_run
+  expect ended.code == 1 and ended.printed == move_ended("unapplied")
+  expect printed() == run_from(3)
 }
 
 test "a `move` that was cut short while making acceptors finishes, even after a run that failed" {
@@ -567,20 +573,20 @@ test "a `move` that was cut short while making acceptors finishes, even after a 
   }
 
   // Two old acceptors are down for a while.
-  away = take_away(["acceptor-0", "acceptor-1"])
+  away = remove_files(["acceptor-0", "acceptor-1"])
   ended = demo(["move"])
-  expect ended.code == 1 and ended.printed == [unmoved]
-  for name, contents in away { Disk.write_file("tmp/demo/{name}", contents) }
+  expect ended.code == 1 and ended.printed == move_ended("unapplied")
+  put_back(away)
 
-  expect demo(["move"]) == Ended { code: 0, printed: [moved] }
-  _ = take_away(["acceptor-"])
-  expect printed() == second_run
+  expect demo(["move"]) == Ended { code: 0, printed: moved_to(2) }
+  remove_files(["acceptor-"])
+  expect printed() == run_from(3)
 }
 
 test "a register that has had no run can move, and then begins from the initial value" {
   expect demo(["init"]) == Ended { code: 0 }
-  expect demo(["move"]) == Ended { code: 0, printed: [moved] }
-  _ = take_away(["acceptor-"])
+  expect demo(["move"]) == Ended { code: 0, printed: moved_to(2) }
+  remove_files(["acceptor-"])
   expect printed()[0] == "Ann adds a worker: committed, with primary oslo and 2 workers"
 }
 
@@ -589,35 +595,27 @@ test "a damaged `next-membership` stops `move` until it's removed, but doesn't s
   expect demo(["move"]).code == 0
   whole = io.read(next_membership_file)
   io.save(next_membership_file, whole[..whole.size - 1])
-  files = copy Disk.files
-  ended = demo(["move"])
-  expect ended.code == 1 and ended.printed.is_empty() and Disk.files == files
-  expect ended.logged.size == 1 and ended.logged[0].contains("tmp/demo/next-membership")
+  expect_stopped_by("next-membership", ["move"])
 
-  expect printed()[0] == first_line(4)
+  expect printed() == run_from(3)
   remove_files(["next-membership"])
-  expect demo(["move"]) == Ended { code: 0, printed: [moved.replace("2", "3")] }
+  expect demo(["move"]) == Ended { code: 0, printed: moved_to(3) }
 }
 
 test "a file that only looks like a moved acceptor's stops `init`, but not `move`" {
   Disk.write_file("tmp/demo/my-acceptor-notes", "")
-  files = copy Disk.files
-  ended = demo(["init"])
-  expect ended.code == 1 and Disk.files == files
-  expect ended.logged.size == 1 and ended.logged[0].contains("tmp/demo/my-acceptor-notes")
+  expect_stopped_by("my-acceptor-notes", ["init"])
 
   remove_files(["my-acceptor-notes"])
   run_once()
   for name in ["my-acceptor-notes", "m9-acceptor-0.bak"] { Disk.write_file("tmp/demo/{name}", "") }
-  expect demo(["move"]) == Ended { code: 0, printed: [moved] }
+  expect demo(["move"]) == Ended { code: 0, printed: moved_to(2) }
 }
 
 test "neither `move` nor `init` replaces a lost proposer" {
   run_once()
   remove_files(["proposer-2"])
-  expect demo(["move"]) == Ended { code: 0, printed: [moved] }
-  ended = demo()
-  expect ended.code == 1 and ended.printed.is_empty()
-  expect ended.logged.size == 1 and ended.logged[0].contains("tmp/demo/proposer-2")
+  expect demo(["move"]) == Ended { code: 0, printed: moved_to(2) }
+  expect_stopped_by("proposer-2")
   expect demo(["init"]).code == 1 and not has_files("proposer-2")
 }
