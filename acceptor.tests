@@ -1,9 +1,7 @@
 import ./checksum
 import ./messages { Ask, Round }
 import ./storage { LoadError }
-import ./tests/helpers { load_json, new_acceptor, request_of, second }
-
-data DiskFull {}
+import ./tests/helpers { DiskFull, acceptor_after, load_json, new_acceptor, request_of, second }
 
 fn ballot(round: Round, proposer: Int = 1) -> Ballot { Ballot { round, proposer } }
 
@@ -102,8 +100,7 @@ test "an acceptor that restarts from a save that never finished saves again befo
 }
 
 test "an acceptor that restarts with a value saves it once, before it first answers a query" {
-  var before_crash = new_acceptor<Text>(1)
-  _ = before_crash.handle(request_of(:accept(proposal(1, "a"))), _ => {})
+  before_crash = acceptor_after<Text>([:accept(proposal(1, "a"))])
   var restarted = load_json<Text>(storage.to_json(before_crash)), saves = List<Acceptor<Text>>()
   query = request_of<Text>(:query(ballot(9)))
   expect restarted.handle(query, _ => fail DiskFull {}) fails DiskFull {}
@@ -115,11 +112,9 @@ test "an acceptor that restarts with a value saves it once, before it first answ
 }
 
 test "it needn't if it has no value, or has saved since" {
-  var before_crash = new_acceptor<Text>(1)
   has_value = each(false, true)
   ask: Ask<Text> = if has_value { :accept(proposal(1, "a")) } else { :prepare(ballot(1)) }
-  _ = before_crash.handle(request_of(ask), _ => {})
-  var restarted = load_json<Text>(storage.to_json(before_crash))
+  var restarted = load_json<Text>(storage.to_json(acceptor_after([ask])))
   if has_value {
     _ = restarted.handle(request_of<Text>(:prepare(ballot(2))), _ => {})
   }
@@ -137,8 +132,7 @@ test "a request whose save failed is saved again before it's answered" {
 }
 
 test "an acceptor that accepted more than it promised can't be read, whatever its checksum" {
-  var acceptor = new_acceptor<Text>(1)
-  _ = acceptor.handle(request_of(:accept(proposal(2, "oslo"))), _ => {})
+  acceptor = acceptor_after<Text>([:accept(proposal(2, "oslo"))])
   state = json.encode(acceptor.to_saved())
   expect load_json<Text>(checksum.wrap_json(state)) == acceptor
   damaged = state.replace(`"promised":{"round":2`, `"promised":{"round":1`)

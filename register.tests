@@ -1,9 +1,6 @@
 // These tests deliver each message by hand. The value is a text, and each change adds a letter.
 
-import ./tests/helpers { first, new_acceptor, request_of, second, three }
-
-data DiskFull {}
-data Declined {}
+import ./tests/helpers { Declined, DiskFull, first, new_acceptor, request_of, second, three }
 
 type Acceptors { all: List<Acceptor<Text>> = List.filled_by(3, id => new_acceptor<Text>(id)) }
 

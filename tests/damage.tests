@@ -5,7 +5,7 @@ import register/storage {
   LoadError, membership_from_json, membership_to_json, round_from_json, round_from_old,
   round_to_json,
 }
-import ./helpers { first, load_bytes, load_json, new_acceptor, request_of, second, three }
+import ./helpers { acceptor_after, first, grid, load_bytes, load_json, second, three }
 
 fn damaged_copies(saved: [u8]) -> List<List<u8>> {
   var copies = List<List<u8>>()
@@ -30,15 +30,6 @@ fn expect_damage_noticed<T: Owned + Equal>(
   for damaged in damaged_copies(saved) { expect load(damaged) fails LoadError.damaged }
 }
 
-fn acceptor_after(asks: [Ask<Text>]) -> Acceptor<Text> {
-  var acceptor = new_acceptor<Text>(1)
-  for ask in asks {
-    _ = acceptor.handle(request_of(ask), _ => {})
-  }
-
-  acceptor
-}
-
 fn check_in_bytes(acceptor: Acceptor<Text>) {
   expect_damage_noticed(acceptor, storage.to_bytes(acceptor), saved => load_bytes<Text>(saved))
 }
@@ -53,25 +44,25 @@ fn check_round(round: Round) {
 
 test "damage to an acceptor that has accepted oslo, or to round 300, is noticed" {
   ballot = Ballot { round: 1, proposer: 1 }
-  acceptor =
-    acceptor_after([:accept(Proposal { ballot, value: "oslo", lineage: Map.of_pairs([(1, 1)]) })])
+  acceptor = acceptor_after<Text>([
+    :accept(Proposal { ballot, value: "oslo", lineage: Map.of_pairs([(1, 1)]) }),
+  ])
   check_in_bytes(acceptor)
   check_in_json(acceptor)
   check_round(300)
 }
 
 test "damage to any acceptor in bytes is noticed" (earlier: Ask<Text>, later: Ask<Text>) {
-  check_in_bytes(acceptor_after([earlier, later]))
+  check_in_bytes(acceptor_after<Text>([earlier, later]))
 }
 
 test "damage to any acceptor in JSON is noticed" (earlier: Ask<Text>, later: Ask<Text>) {
-  check_in_json(acceptor_after([earlier, later]))
+  check_in_json(acceptor_after<Text>([earlier, later]))
 }
 
 test "damage to any round is noticed" (round: Round) { check_round(round) }
 
 test "damage to a membership is noticed, whatever its text" (text: Text) {
-  grid = Quorums.of_groups(4, prepare: [[0, 1], [2, 3]], accept: [[0, 2], [1, 3]])
   for membership in [first, second.next(grid, text)] {
     saved = membership_to_json(membership)
     expect_damage_noticed(membership, saved, found => membership_from_json(found))
@@ -100,7 +91,7 @@ test "damage to an acceptor of a later membership is noticed" {
 
 // An upgrade may be run again, on files that it has already brought over.
 test "what this build saves is never taken for an earlier build's, even if it's damaged" {
-  acceptor = acceptor_after([:prepare(Ballot { round: 1, proposer: 1 })])
+  acceptor = acceptor_after<Text>([:prepare(Ballot { round: 1, proposer: 1 })])
   for saved in [storage.to_bytes(acceptor), storage.to_json(acceptor).into_bytes()] {
     for found in damaged_copies(saved) + [saved] {
       expect storage.from_old_bytes<Acceptor<Text>>(

@@ -4,7 +4,7 @@ import bytes { Bytes }
 import json { Json }
 import register { Ask, Ballot, Proposal, Reply, Request }
 import register/storage { LoadError }
-import ./helpers { load_bytes, load_json, new_acceptor, request_of, second }
+import ./helpers { acceptor_after, load_bytes, load_json, new_acceptor, request_of, second }
 
 data Config is Bytes, Json { primary: Text }
 
@@ -31,10 +31,8 @@ test "a restored acceptor answers as the original does" (asks: List<Ask<Config>>
 
 // A register that says who holds a lock has such a value.
 test "a value that's none isn't mistaken for no proposal" (ask: Ask<Text?>) {
-  request = request_of(ask)
-  var acceptor = new_acceptor<Text?>(1)
-  _ = acceptor.handle(request, _ => {})
-  reply = acceptor.handle(request_of<Text?>(:prepare(request.ballot())), _ => {})
+  var acceptor = acceptor_after([ask])
+  reply = acceptor.handle(request_of<Text?>(:prepare(request_of(ask).ballot())), _ => {})
   expect load_bytes<Text?>(storage.to_bytes(acceptor)) == acceptor
   expect load_json<Text?>(storage.to_json(acceptor)) == acceptor
   expect bytes.try_decode<Reply<Text?>>(bytes.encode(reply)) == reply
@@ -42,8 +40,7 @@ test "a value that's none isn't mistaken for no proposal" (ask: Ask<Text?>) {
 }
 
 test "a saved acceptor that was cut short can't be read" (ask: Ask<Config>) {
-  var acceptor = new_acceptor<Config>(1)
-  _ = acceptor.handle(request_of(ask), _ => {})
+  acceptor = acceptor_after([ask])
   in_bytes = storage.to_bytes(acceptor)
   for size in 0..in_bytes.size {
     expect load_bytes<Config>(in_bytes[..size]) fails LoadError.damaged

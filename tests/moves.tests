@@ -4,10 +4,8 @@ import random
 import register {
   AcceptorId, Ballot, Membership, Mismatch, Outcome, Proposer, ProposerError, Quorums, Reply,
 }
-import ./helpers { first, request_of, second, three }
+import ./helpers { DiskFull, first, grid, request_of, second, three }
 import ./world { User, World, committed, setup_of }
-
-data DiskFull {}
 
 // Proposer 1 has committed "A" in membership 1, and membership 2's acceptors have been made.
 fn start() -> (World, User) {
@@ -79,15 +77,15 @@ test "a move replaces a lost acceptor, and then needs none of the old ones" {
 test "a proposer that's two moves behind is told of each, and goes on with its change" {
   var (world, one) = start()
   five = first.next(Quorums.majority(5), "five")
-  grid = five.next(Quorums.of_groups(4, [[0, 1], [2, 3]], [[0, 2], [1, 3]]), "grid")
-  for next in [five, grid] {
+  square = five.next(grid, "square")
+  for next in [five, square] {
     world.make(next)
     expect one.move(edit world, next) == :move_committed(next)
   }
 
   var two = User(2)
   expect two.add(edit world, "B") == committed("A", "AB")
-  expect two.told == [five, grid] and grid.number == 3 and two.computed == 1
+  expect two.told == [five, square] and square.number == 3 and two.computed == 1
 }
 
 test "a change that the move took along isn't applied again" {
@@ -121,7 +119,6 @@ test "a move whose new acceptors don't answer is unapplied, and strands nothing"
 }
 
 test "a move waits for both of the new quorums, and for no more" {
-  grid = Quorums.of_groups(4, [[0, 1], [2, 3]], [[0, 2], [1, 3]])
   (quorums, down, is_enough): (Quorums, List<AcceptorId>, Bool) = each(
     (Quorums.of_sizes(3, prepare: 1, accept: 3), [2], false),
     (Quorums.of_sizes(3, prepare: 3, accept: 1), [2], false),

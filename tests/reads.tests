@@ -4,10 +4,8 @@ import register {
   AcceptorId, Ballot, Membership, Mismatch, Outcome, Proposer, ProposerError, Quorums,
 }
 import register/storage
-import ./helpers { first, request_of, second, three }
+import ./helpers { DiskFull, first, grid, request_of, second, three }
 import ./world { User, World, committed }
-
-data DiskFull {}
 
 // Proposer 1 has committed "A", which every acceptor has accepted. Saves are counted from here.
 fn start(quorums: Quorums = three) -> (World, User, User) {
@@ -79,7 +77,6 @@ test "reads don't outbid a change that's between its rounds" {
 }
 
 test "a read waits for both quorums, and for no more" {
-  grid = Quorums.of_groups(4, prepare: [[0, 1], [2, 3]], accept: [[0, 2], [1, 3]])
   (quorums, down, is_enough): (Quorums, List<Size>, Bool) = each(
     (grid, [3], true),
     (grid, [2, 3], false),

@@ -14,7 +14,7 @@ import register/storage {
   LoadError, membership_from_json, membership_to_json, round_from_json, round_from_old,
   round_to_json,
 }
-import ./helpers { load_bytes, load_json, new_acceptor, request_of, second, three }
+import ./helpers { acceptor_after, grid, load_bytes, load_json, request_of, second, three }
 
 data Config is Bytes, Json { primary: Text }
 
@@ -28,15 +28,6 @@ fn proposal() -> Proposal<Config> {
 
 fn reply(answer: Answer<Config>) -> Reply<Config> {
   Reply { setup: Setup("config", three), acceptor: 1, ballot: earlier, answer }
-}
-
-fn acceptor_after(asks: [Ask<Config>]) -> Acceptor<Config> {
-  var acceptor = new_acceptor<Config>(1)
-  for ask in asks {
-    _ = acceptor.handle(request_of(ask), _ => {})
-  }
-
-  acceptor
 }
 
 fn from_hex(sample: Str) -> List<u8> { codec.from_hex(sample) else panic("a sample isn't hex") }
@@ -73,7 +64,6 @@ test "each request is written and read as it always was" {
       + "cb81f705446f736c6f82116730ad07026409010702",
   )
 
-  grid = Quorums.of_groups(4, prepare: [[0, 1], [2, 3]], accept: [[0, 2], [1, 3]])
   expect_written_as(
     Request<Config> { setup: Setup("grid", grid), ask: :prepare(later) },
     `{"setup":{"name":"grid","settings":{"acceptor_count":4,`
@@ -126,14 +116,14 @@ fn expect_saved_as(acceptor: Acceptor<Config>, in_json: Str, in_hex: Str) {
 
 test "an acceptor is saved and restored as it always was" {
   expect_saved_as(
-    acceptor_after([]),
+    acceptor_after<Config>([]),
     `{"check":"00000000000000733f2f5863","state":{"id":1,` + setup_in_json + `}}`,
     "00000000000000286890173284802a4a50d85d76d7e0820e13df3083144cd1610d76c10ccb0203c10ccb"
       + "0246636f6e66696701e0",
   )
 
   expect_saved_as(
-    acceptor_after([:prepare(later)]),
+    acceptor_after<Config>([:prepare(later)]),
     `{"check":"000000000000009a9ec6b32d","state":{"id":1,`
       + setup_in_json
       + `,"promised":{"round":300,"proposer":-4}}}`,
@@ -142,7 +132,7 @@ test "an acceptor is saved and restored as it always was" {
   )
 
   expect_saved_as(
-    acceptor_after([:accept(proposal()), :prepare(later)]),
+    acceptor_after<Config>([:accept(proposal()), :prepare(later)]),
     `{"check":"00000000000000fcef34a4d7","state":{"id":1,`
       + setup_in_json
       + `,"promised":{"round":300,"proposer":-4},"accepted":`
@@ -241,7 +231,7 @@ test "a query and its answers are written and read as they always were" {
 
 test "an acceptor that has accepted a move is saved and restored as it always was" {
   expect_saved_as(
-    acceptor_after([:accept_move(proposal(), Box.of(second))]),
+    acceptor_after<Config>([:accept_move(proposal(), Box.of(second))]),
     `{"check":"0000000000000197828cba5a","state":{"id":1,"setup":{"name":"config","settings":`
       + `{"acceptor_count":3,"prepare":{"extended":{"rule":{"at_least":2},"number":1,"text":"","next":`
       + second_in_json
@@ -432,16 +422,16 @@ test "each reply from before registers had names is refused" {
 }
 
 test "an acceptor from before registers had names is refused, until it's brought over" {
-  expect_brought_over(acceptor_after([]), `{"id":1}`, "83802ad85d76d7e001e0")
+  expect_brought_over(acceptor_after<Config>([]), `{"id":1}`, "83802ad85d76d7e001e0")
 
   expect_brought_over(
-    acceptor_after([:prepare(later)]),
+    acceptor_after<Config>([:prepare(later)]),
     `{"id":1,"promised":{"round":300,"proposer":-4}}`,
     "83802ad85d76d7e00182116730ad23192c01",
   )
 
   expect_brought_over(
-    acceptor_after([:accept(proposal()), :prepare(later)]),
+    acceptor_after<Config>([:accept(proposal()), :prepare(later)]),
     `{"id":1,"promised":{"round":300,"proposer":-4},"accepted":`
       + `{"ballot":{"round":2,"proposer":7},"value":{"primary":"oslo"},"lineage":[[9,1],[7,2]]}}`,
     "83802ad85d76d7839491e89162cb81f705446f736c6f82116730ad070264090107020182116730ad23192c01",

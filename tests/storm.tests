@@ -8,7 +8,7 @@ import register {
   Acceptor, Membership, Mismatch, Outcome, Proposer, ProposerError, Quorums, Reply, Request, Round,
   Setup,
 }
-import ./helpers { is_kept }
+import ./helpers { Declined, DiskFull, grid, is_kept }
 
 type History = List<Int>
 
@@ -44,9 +44,6 @@ const restless = Weather {
 }
 
 const polling: List<Kind> = [:append, :compare_and_set, :poll, :poll]
-
-data DiskError {}
-data Declined {}
 
 // A change has no outcome while it's in progress, or if its proposer crashed.
 data Change {
@@ -108,7 +105,7 @@ fn Layout.quorums(self) -> Quorums {
     :four => Quorums.of_sizes(4, prepare: 3, accept: 2)
     :quick_accept => Quorums.of_sizes(3, prepare: 3, accept: 1)
     :quick_prepare => Quorums.of_sizes(3, prepare: 1, accept: 3)
-    :grid => Quorums.of_groups(4, prepare: [[0, 1], [2, 3]], accept: [[0, 2], [1, 3]])
+    :grid => grid
   }
 }
 
@@ -183,7 +180,7 @@ fn Storm.erase(edit self, reached: Membership, goal: Membership) {
 fn FlakyDisk.save(edit self, edit rng: random.Rng, fault_rate: F64, take value: T) {
   if rng.chance(fault_rate) {
     @versions.push(value)
-    fail DiskError {}
+    fail DiskFull {}
   }
 
   @versions = [value]
@@ -442,7 +439,7 @@ fn Storm.calm_down(edit self) {
 fn storm(layout: Layout, seed: Int, weather: Weather, steps: Int) -> Storm {
   var world = Storm(layout, seed, weather)
   for _ in 0..steps {
-    (world.step() catch DiskError {} {}) catch Declined {} {}
+    (world.step() catch DiskFull {} {}) catch Declined {} {}
   }
 
   world.calm_down()

@@ -5,7 +5,7 @@ import register {
   Request, Setup,
 }
 import register/storage
-import ./helpers { first, second, three }
+import ./helpers { first, grid, second, three }
 
 type Acceptors { all: List<Acceptor<Text>> }
 
@@ -97,7 +97,7 @@ test "a proposer with smaller quorums doesn't replace a commit" {
 }
 
 test "a grid takes its groups in any order, but not with its rounds swapped" {
-  var acceptors = Acceptors("config", Quorums.of_groups(4, [[0, 1], [2, 3]], [[0, 2], [1, 3]]))
+  var acceptors = Acceptors("config", grid)
   var writer =
     new_proposer(1, "config", Quorums.of_groups(4, [[3, 2], [1, 0], [0, 1]], [[1, 3], [0, 2]]))
   expect acceptors.add(edit writer, "A", [0, 1, 2, 3]) == committed("", "A")

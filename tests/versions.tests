@@ -4,7 +4,7 @@ import bytes { Anywhere, Bytes }
 import json { Json }
 import register { Acceptor, Ballot, OldAcceptor, Proposal, Reply, Request }
 import register/storage { LoadError }
-import ./helpers { load_bytes, load_json, new_acceptor, request_of, three }
+import ./helpers { acceptor_after, load_bytes, load_json, request_of, three }
 
 // The timeout was in seconds, and is now in milliseconds. Only the version tells the two apart.
 data OldConfig is Bytes, Json { timeout: u32 }
@@ -23,9 +23,7 @@ fn request_with<V: Owned>(take value: V) -> Request<V> {
 }
 
 fn acceptor_with<V: Owned + Copy>(value: V) -> Acceptor<V> {
-  var acceptor = new_acceptor<V>(1)
-  _ = acceptor.handle(request_with(value), _ => {})
-  acceptor
+  acceptor_after([request_with(value).ask])
 }
 
 fn reply_with<V: Owned + Copy>(value: V) -> Reply<V> {
