@@ -13,21 +13,13 @@ test "the tests erase acceptors just as README.md does" {
 }
 
 test "erasing after a move that the register has since left keeps the latest value" {
-  var world = World {}, one = User(1), two = User(2)
   third = second.next(three, "g,h,i")
-  for membership in [first, second, third] { world.make(membership) }
+  var world = World([first, second, third]), one = User(1), two = User(2)
   expect one.add(edit world, "A") == committed("", "A")
 
   // Every old acceptor accepts the move's proposal, but the replies are lost.
   one.begin_move(second)
-  while not (one.outbox.first() is some((_, request)) and request.ask is :accept_move(_, _)) {
-    expect one.step(edit world) is none
-  }
-
-  while one.outbox.pop_front() is some((id, request)) {
-    expect world.ask(id, request)?.answer == :accepted
-  }
-
+  one.propose_to(edit world, [0, 1, 2])
   expect one.proposer.give_up() == :uncertain
   expect two.add(edit world, "B") == committed("A", "AB")
   expect two.move(edit world, third) == :move_committed(third)

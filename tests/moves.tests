@@ -2,19 +2,55 @@
 
 import random
 import register {
-  AcceptorId, Ballot, Membership, Mismatch, Outcome, Proposer, ProposerError, Quorums, Reply,
+  AcceptorId, Ask, Ballot, Mismatch, Outcome, ProposerError, Quorums, Reply, Request,
 }
 import ./helpers { DiskFull, first, grid, request_of, second, three }
-import ./world { User, World, committed, setup_of }
+import ./world {
+  User, World, committed, setup_of, start_settled, steps_to_all_new_acceptances,
+  steps_to_all_old_acceptances, steps_to_commit, steps_to_one_old_acceptance,
+  steps_to_send_proposal,
+}
 
-// Proposer 1 has committed "A" in membership 1, and membership 2's acceptors have been made.
+const rival = first.next(three, "g,h,i")
+
+// A proposer that has got nowhere in this many steps is stuck.
+const steps_for_several_rounds = 20
+
+// Proposer 1 has committed "A" in membership 1, though acceptor 2 has missed it. Membership 2's
+// acceptors have been made.
 fn start() -> (World, User) {
-  var world = World {}, user = User(1)
-  world.make(first)
-  world.make(second)
+  var world = World([first, second]), user = User(1)
   expect user.add(edit world, "A") == committed("", "A")
   user.outbox.clear()
   (world, user)
+}
+
+// Proposer 1 begins the move to membership 2, and stops after so many of its requests have arrived.
+fn stop_after(steps: Int) -> (World, User) {
+  var (world, one) = start()
+  one.begin_move(second)
+  for step in 1..=steps {
+    expect one.step(edit world)
+      == if step == steps_to_commit { some(:move_committed(second)) } else { none }
+  }
+
+  (world, one)
+}
+
+test "each count of a move's steps reaches the point that it's named for" {
+  steps = each(0..=steps_to_all_new_acceptances)
+  var (world, one) = stop_after(steps)
+  query: Ask<Text> = :query(Ballot { round: 1, proposer: 2 })
+  [in_old, in_new] = [first, second].map(membership => [0, 1, 2].count(id => {
+    answer = world.ask(id, Request { setup: setup_of(membership), ask: query }).answer
+    if membership == first { answer is :holds_move(_, _) } else { answer is :holds(some(_)) }
+  })) else panic("there are two")
+
+  is_on_its_way = one.outbox.any(((_, request)) => request.ask is :accept_move(_, _))
+  expect (is_on_its_way or in_old > 0) == (steps >= steps_to_send_proposal)
+  expect (in_old > 0) == (steps >= steps_to_one_old_acceptance)
+  expect (in_old == 3) == (steps >= steps_to_all_old_acceptances)
+  expect (in_new == 3) == (steps >= steps_to_all_new_acceptances)
 }
 
 test "nothing commits where no move has brought the register" {
@@ -36,7 +72,7 @@ test "a proposer that was handed a membership too soon can be handed its old one
   var (world, one) = start()
   one.begin("B")
   one.proposer.use_membership(second)
-  for _ in 0..20 { expect one.step(edit world) is none }
+  one.take_steps(edit world, steps_for_several_rounds)
   one.proposer.use_membership(first)
   expect one.finish(edit world) == committed("A", "AB")
 }
@@ -45,7 +81,8 @@ test "handing a proposer the membership that it's on doesn't disturb its round" 
   var (world, one) = start()
   one.begin("B")
   round = one.round
-  for _ in 0..4 { expect one.step(edit world) is none }
+  one.deliver_sent(edit world)
+  expect one.step(edit world) is none  // One acceptor has accepted.
   one.proposer.use_membership(first)
   expect one.finish(edit world) == committed("A", "AB") and one.round == round
 }
@@ -56,7 +93,7 @@ test "a reply only counts in its own membership" {
   (_, request) = one.outbox[0]
   other = each(second, first.next(three, ""), first.next(Quorums.majority(5), ""))
   for id in 0..3 {
-    reply = world.ask(id, request) else panic("it's running")
+    reply = world.ask(id, request)
     expect one.proposer.receive(Reply { ..reply, setup: setup_of(other) }, _ => panic("it changed"))
       == :wait
   }
@@ -91,13 +128,7 @@ test "a proposer that's two moves behind is told of each, and goes on with its c
 test "a change that the move took along isn't applied again" {
   var (world, one) = start(), two = User(2)
   two.begin("B")
-  while not (two.outbox.first() is some((_, request)) and request.ask is :accept(_)) {
-    expect two.step(edit world) is none
-  }
-
-  (_, accept) = two.outbox[0]
-  for id in 0..2 { expect world.ask(id, accept)?.answer == :accepted }
-  two.outbox.clear()
+  two.propose_to(edit world, [0, 1])
 
   expect one.move(edit world, second) == :move_committed(second)
   if each(false, true) {
@@ -136,10 +167,7 @@ test "a move waits for both of the new quorums, and for no more" {
 }
 
 test "a register that was never changed moves with its initial value" {
-  var world = World {}, one = User(1)
-  world.make(first)
-  world.make(second)
-  one.proposer = Proposer.new(1, "config", three, "initial", 0)
+  var world = World([first, second]), one = User(1, initial: "initial")
   expect one.move(edit world, second) == :move_committed(second)
   var two = User(2, second)
   expect two.add(edit world, "") == committed("initial", "initial")
@@ -156,28 +184,13 @@ test "a move that doesn't go to the next membership is refused, and so is one du
   expect one.proposer.begin_move(second, _ => panic("it saved")) fails ProposerError.busy
 }
 
-// With every acceptor up, a move is five requests to three acceptors. It ends at the last but one.
-const move_steps = 14
-
-// Proposer 1 begins the move to membership 2, and stops after so many of its requests have arrived.
-fn stop_after(steps: Int) -> (World, User) {
-  var (world, one) = start()
-  one.begin_move(second)
-  for step in 1..=steps {
-    expect one.step(edit world)
-      == if step == move_steps { some(:move_committed(second)) } else { none }
-  }
-
-  (world, one)
-}
-
 test "wherever the mover crashes, changes commit, and so does the same move" {
-  var (world, crashed) = stop_after(each(0..=move_steps)), two = User(2)
+  var (world, crashed) = stop_after(each(0..=steps_to_commit)), two = User(2)
   expect two.add(edit world, "B") == committed("A", "AB")
 
   // What it had sent may still arrive.
   if each(false, true) {
-    for (id, request) in crashed.outbox { _ = world.ask(id, request) }
+    for (id, request) in crashed.outbox { world.ask(id, request) }
   }
 
   var one = User(1, first, crashed.round)
@@ -187,8 +200,8 @@ test "wherever the mover crashes, changes commit, and so does the same move" {
 }
 
 test "a proposer that restarts on the membership that it was told of needs no old acceptor" {
-  // The mover's proposal has reached one, two or three of the old acceptors.
-  var (world, _) = stop_after(each(7..=9)), two = User(2)
+  steps = each(steps_to_one_old_acceptance..=steps_to_all_old_acceptances)
+  var (world, _) = stop_after(steps), two = User(2)
   two.begin("B")
   while two.told.is_empty() { expect two.step(edit world) is none }
 
@@ -199,25 +212,24 @@ test "a proposer that restarts on the membership that it was told of needs no ol
 }
 
 test "giving up is uncertain once the move's proposal is sent, and others' changes commit" {
-  steps = each(0..move_steps)
+  steps = each(0..steps_to_commit)
   var (world, one) = stop_after(steps), two = User(2)
-  expect one.proposer.give_up() == if steps < 5 { :unapplied } else { :uncertain }
+  expect one.proposer.give_up()
+    == if steps < steps_to_send_proposal { :unapplied } else { :uncertain }
   expect two.add(edit world, "B") == committed("A", "AB")
   expect one.add(edit world, "C") == committed("AB", "ABC")
 }
 
 test "a change that has only helped a move along is unapplied" {
-  var (world, _) = stop_after(9), two = User(2)
+  var (world, _) = stop_after(steps_to_all_old_acceptances), two = User(2)
   world.erase(second)
   expect two.add(edit world, "B") == :unapplied and two.computed == 0 and two.told.is_empty()
 }
 
 test "a proposer that's handed the membership that it's moving the value to still brings it" {
-  var (world, _) = stop_after(9), two = User(2)
+  var (world, _) = stop_after(steps_to_all_old_acceptances), two = User(2)
   two.begin("B")
-  while not two.outbox.any(((_, request)) => request.setup.number == 2) {
-    expect two.step(edit world) is none
-  }
+  two.step_until_sent_to(edit world, second)
 
   world.erase(first)
   two.proposer.use_membership(second)
@@ -225,7 +237,7 @@ test "a proposer that's handed the membership that it's moving the value to stil
 }
 
 test "the same move commits again, whoever asks, and whatever has happened since" {
-  var (world, one) = stop_after(move_steps)
+  var (world, one) = stop_after(steps_to_commit)
   expect one.add(edit world, "B") == committed("A", "AB")
   if each(false, true) { world.erase(first) }
   if each(false, true) {
@@ -240,7 +252,7 @@ test "the same move commits again, whoever asks, and whatever has happened since
 }
 
 test "asking again isn't unapplied if the proposer knows that the move may have taken effect" {
-  var (world, one) = stop_after(9), two = User(2)
+  var (world, one) = stop_after(steps_to_all_old_acceptances), two = User(2)
   expect one.proposer.give_up() == :uncertain
   one.begin_move(second)
   expect one.proposer.give_up() == :uncertain
@@ -251,7 +263,7 @@ test "asking again isn't unapplied if the proposer knows that the move may have 
 }
 
 test "a move's unapplied only speaks for that request, until the proposer hears of the move" {
-  var (world, _) = stop_after(move_steps + 1), two = User(2)
+  var (world, _) = stop_after(steps_to_all_new_acceptances), two = User(2)
   two.begin_move(second)
   two.outbox.clear()
   expect two.proposer.give_up() == :unapplied
@@ -261,18 +273,9 @@ test "a move's unapplied only speaks for that request, until the proposer hears 
   expect two.proposer.give_up() == :uncertain
 }
 
-// The same, once every old acceptor has accepted "A".
-fn start_settled() -> (World, User) {
-  var world = World {}, user = User(1)
-  world.make(first)
-  world.make(second)
-  expect user.add(edit world, "A") == committed("", "A")
-  expect user.step(edit world) is none and user.outbox.is_empty()
-  (world, user)
-}
-
 test "a proposer that only heard of a move by `moved` gets unapplied if nobody answers it" {
-  var (world, one) = start_settled(), two = User(2)
+  var (world, one, two) = start_settled()
+  world.make(second)
   expect one.move(edit world, second) == :move_committed(second)
   expect two.add(edit world, "B") == committed("A", "AB") and two.told == [second]
 
@@ -283,8 +286,11 @@ test "a proposer that only heard of a move by `moved` gets unapplied if nobody a
 }
 
 test "a mover that has restarted gets unapplied, though its earlier request takes effect" {
-  var (world, one) = start_settled(), two = User(2)
-  expect propose_and_give_up(edit one, edit world, second, reached: [2]) == :uncertain
+  var (world, one, two) = start_settled()
+  world.make(second)
+  one.begin_move(second)
+  one.propose_to(edit world, [2])
+  expect one.proposer.give_up() == :uncertain
 
   var restarted = User(1, first, one.round)
   restarted.begin_move(second)
@@ -294,32 +300,18 @@ test "a mover that has restarted gets unapplied, though its earlier request take
   expect two.add(edit world, "B") == committed("A", "AB") and two.proposer.membership == second
 }
 
-const rival = first.next(three, "g,h,i")
-
-// Asks for a move, and gives up when its proposal has reached just these old acceptors.
-fn propose_and_give_up(
-  edit user: User,
-  edit world: World,
-  next: Membership,
-  reached: [AcceptorId],
-) -> Outcome<Text> {
-  user.begin_move(next)
-  while not (user.outbox.last() is some((_, request)) and request.ask is :accept_move(_, _)) {
-    expect user.step(edit world) is none
-  }
-
-  (_, proposal) = user.outbox.pop_back() else panic("it has just been sent")
-  for id in reached { expect world.ask(id, proposal)?.answer == :accepted }
-  user.outbox.clear()
-  user.proposer.give_up()
-}
-
 test "a proposer still knows that it has sent a move's proposal after asking for a rival" {
   var (world, one) = start(), two = User(2)
   [a, b, c] = ["a", "b", "c"].map(text => first.next(three, text)) else panic("there are three")
   for next in [a, b, c] { world.make(next) }
-  expect propose_and_give_up(edit one, edit world, a, reached: [2]) == :uncertain
-  expect propose_and_give_up(edit one, edit world, b, reached: []) == :uncertain
+
+  one.begin_move(a)
+  one.propose_to(edit world, [2])
+  expect one.proposer.give_up() == :uncertain
+
+  one.begin_move(b)
+  one.propose_to(edit world, [])
+  expect one.proposer.give_up() == :uncertain
 
   for next in [a, b, c] {
     one.begin_move(next)
@@ -331,7 +323,7 @@ test "a proposer still knows that it has sent a move's proposal after asking for
 }
 
 test "a move that comes second is lost, and finishes the winner's if it has to" {
-  var (world, _) = stop_after(each(9..=move_steps)), two = User(2)
+  var (world, _) = stop_after(each(steps_to_all_old_acceptances..=steps_to_commit)), two = User(2)
   world.make(rival)
   expect two.move(edit world, rival) == :lost(second) and two.proposer.membership == second
   world.erase(first)
@@ -340,11 +332,11 @@ test "a move that comes second is lost, and finishes the winner's if it has to" 
 }
 
 test "a mover whose old acceptors are gone can be handed the winner" {
-  var (world, _) = stop_after(move_steps), two = User(2)
+  var (world, _) = stop_after(steps_to_commit), two = User(2)
   world.make(rival)
   world.erase(first)
   two.begin_move(rival)
-  for _ in 0..20 { expect two.step(edit world) is none }
+  two.take_steps(edit world, steps_for_several_rounds)
   expect two.proposer.use_membership(second.next(three, "")) fails ProposerError.not_next
   two.proposer.use_membership(second)
   expect two.finish(edit world) == :lost(second)
@@ -365,7 +357,7 @@ test "of two rival moves, one commits and the other is lost, however they interl
       owner = reply.ballot.proposer - 1
       if users[owner].receive(reply) is some(outcome) { outcomes[owner] = outcome }
     } else if users[at].take_any(edit rng) is some((id, request)) {
-      replies.push(world.ask(id, request) else panic("every acceptor is up"))
+      replies.push(world.ask(id, request))
     } else if outcomes[at] is none and rng.chance(0.1) {
       users[at].retry()
     }

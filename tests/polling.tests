@@ -4,7 +4,7 @@
 
 import random
 import register { AcceptorId, Outcome, Reply, Request }
-import ./helpers { first, three }
+import ./helpers { three }
 import ./world { User, World }
 
 const writer = 0
@@ -22,7 +22,7 @@ data Timed { at: Int, event: Event }
 type Scene {
   rng: random.Rng,
   has_moves: Bool,
-  world: World = World {},
+  world: World = World(),
   users: List<User> = List.filled_by(6, id => User(id)),
   events: Heap<Timed> = Heap(),
   now: Int = 0,
@@ -91,7 +91,6 @@ fn Scene.retry(edit self, id: Size) {
 
 fn play(seed: Int, has_moves: Bool, count: Int) -> Scene {
   var scene = Scene { rng: random.new(seed), has_moves }
-  scene.world.make(first)
   for id in 0..6 { scene.schedule(scene.rng.below(100_000), :start(id)) }
   while scene.written.size < count {
     Timed { at, event } = scene.events.pop(is_sooner) else panic("the pollers never stop")
@@ -103,7 +102,7 @@ fn play(seed: Int, has_moves: Bool, count: Int) -> Scene {
         scene.retry(id)
       }
       :request(id, request) => {
-        reply = scene.world.ask(id, request) else panic("every acceptor is up")
+        reply = scene.world.ask(id, request)
         scene.schedule(scene.travel_time(reply.ballot.proposer), :reply(reply))
       }
       :reply(reply) => scene.receive(reply)

@@ -1,31 +1,10 @@
 // Plain reads. The value is a text, and each change adds to it.
 
-import register {
-  AcceptorId, Ballot, Membership, Mismatch, Outcome, Proposer, ProposerError, Quorums,
-}
+import register { AcceptorId, Ballot, Mismatch, Outcome, Proposer, ProposerError, Quorums }
 import register/storage
 import ./helpers { DiskFull, first, grid, request_of, second, three }
-import ./world { User, World, committed }
-
-// Proposer 1 has committed "A", which every acceptor has accepted. Saves are counted from here.
-fn start(quorums: Quorums = three) -> (World, User, User) {
-  membership = Membership.first(quorums)
-  var world = World {}, one = User(1, membership)
-  world.make(membership)
-  expect one.add(edit world, "A") == committed("", "A")
-  _ = one.flush(edit world)
-  world.saves = 0
-  (world, one, User(2, membership))
-}
-
-// Delivers every request that has been sent, and any that follow, with no retry but after a move.
-fn User.flush(edit self, edit world: World) -> Outcome<Text>? {
-  var ending: Outcome<Text>? = none
-  while not @outbox.is_empty() {
-    if @step(edit world) is some(outcome) { ending = outcome }
-  }
-
-  ending
+import ./world {
+  User, World, committed, start_settled, steps_to_all_new_acceptances, steps_to_all_old_acceptances,
 }
 
 // Reads with as many retries as it takes.
@@ -50,13 +29,19 @@ fn User.expect_quick_read(edit self, edit world: World, value: Str) {
   expect world.saves == saves and @computed == computed
 }
 
+// Begins a change, whose proposal only reaches these acceptors.
+fn User.add_partly(edit self, edit world: World, text: Str, ids: [AcceptorId]) {
+  @begin(text)
+  @propose_to(edit world, ids)
+}
+
 test "each of 100 reads takes one request to each acceptor, and none of them saves" {
-  var (world, _, two) = start()
+  var (world, _, two) = start_settled()
   for _ in 0..100 { two.expect_quick_read(edit world, "A") }
 }
 
 test "a read ends with one acceptor down, but not with two, even if an answer is repeated" {
-  var (world, _, two) = start()
+  var (world, _, two) = start_settled()
   world.erase(first, [2])
   two.expect_quick_read(edit world, "A")
 
@@ -68,9 +53,9 @@ test "a read ends with one acceptor down, but not with two, even if an answer is
 }
 
 test "reads don't outbid a change that's between its rounds" {
-  var (world, one, two) = start()
+  var (world, one, two) = start_settled()
   one.begin("B")
-  for _ in 0..3 { expect one.step(edit world) is none }
+  one.deliver_sent(edit world)
   for _ in 0..3 { two.expect_quick_read(edit world, "A") }
   expect one.flush(edit world) == committed("A", "AB")
   two.expect_quick_read(edit world, "AB")
@@ -85,7 +70,7 @@ test "a read waits for both quorums, and for no more" {
     (Quorums.of_sizes(3, prepare: 3, accept: 1), [2], false),
   )
 
-  var (world, _, two) = start(quorums)
+  var (world, _, two) = start_settled(quorums)
   world.erase(two.proposer.membership, down)
   if is_enough {
     two.expect_quick_read(edit world, "A")
@@ -95,7 +80,7 @@ test "a read waits for both quorums, and for no more" {
 }
 
 test "a read follows a move, and the next takes one round trip" {
-  var (world, one, two) = start()
+  var (world, one, two) = start_settled()
   world.make(second)
   expect one.move(edit world, second) == :move_committed(second)
   _ = one.flush(edit world)
@@ -107,7 +92,8 @@ test "a read follows a move, and the next takes one round trip" {
 }
 
 test "another register's read is refused by each acceptor" {
-  var (world, _, _) = start(), stranger = Proposer.new(2, "flags", three, "", saved_round: 0)
+  var (world, _, _) = start_settled()
+  var stranger = Proposer.new(2, "flags", three, "", saved_round: 0)
   query = stranger.begin_read(_ => {})
   for edit acceptor in world.acceptors {
     expect acceptor.handle(query, _ => panic("it saved")) fails Mismatch.other_name("flags")
@@ -115,7 +101,7 @@ test "another register's read is refused by each acceptor" {
 }
 
 test "a read is the proposer's one change" {
-  var (world, one, two) = start()
+  var (world, one, two) = start_settled()
   one.begin("B")
   expect one.proposer.begin_read(_ => panic("it saved")) fails ProposerError.busy
   expect one.flush(edit world) == committed("A", "AB")
@@ -134,19 +120,8 @@ test "a read is the proposer's one change" {
   expect two.add(edit world, "C") == committed("AB", "ABC")
 }
 
-// Runs a change's prepare round, and gives its accept request to just these acceptors.
-fn User.add_partly(edit self, edit world: World, text: Str, ids: [AcceptorId]) {
-  @begin(text)
-  while not @outbox.all(((_, request)) => request.ask is :accept(_)) or @outbox.is_empty() {
-    expect @step(edit world) is none
-  }
-
-  for id in ids { expect world.ask(id, @outbox[0].1)?.answer == :accepted }
-  @outbox.clear()
-}
-
 test "a read never gives a value that a later change could pass over" {
-  var (world, one, two) = start(), third = User(3)
+  var (world, one, two) = start_settled(), third = User(3)
   one.add_partly(edit world, "B", [each(0, 1)])
   expect two.read(edit world) == committed("AB", "AB")
   world.erase(first, [each(0..3)])
@@ -154,7 +129,7 @@ test "a read never gives a value that a later change could pass over" {
 }
 
 test "a read that finds an acceptor behind brings it up to date, with no retry" {
-  var (world, one, _) = start(), two = User(2, first, round: 9)
+  var (world, one, _) = start_settled(), two = User(2, first, round: 9)
   one.add_partly(edit world, "B", [1, 2])
   world.erase(first, [2])
   two.begin_read()
@@ -162,55 +137,37 @@ test "a read that finds an acceptor behind brings it up to date, with no retry" 
   two.expect_quick_read(edit world, "AB")
 }
 
-// Delivers what has been sent to these acceptors, and any that follows. The rest is lost.
-fn User.flush_to(edit self, edit world: World, ids: [AcceptorId]) -> Outcome<Text>? {
-  while @outbox.pop_front() is some((id, request)) {
-    if not ids.has(id) { continue }
-    reply = world.acceptors[id].handle(request, _ => {
-      if id == 0 { fail DiskFull {} }
-      world.saves += 1
-    }) catch DiskFull {} {
-      continue
-    }
-
-    if @receive(reply) is some(outcome) { return outcome }
-  }
-
-  none
-}
-
 test "a read that counts the old value of an acceptor that can't save costs a change" {
-  var (world, one, _) = start(), two = User(2, first, round: 9)
-  one.begin("B")
-  expect one.flush_to(edit world, [0, 1, 2]) == committed("A", "AB")
+  var (world, one, _) = start_settled(), two = User(2, first, round: 9)
+  world.full_disks = [0]
+  expect one.add(edit world, "B") == committed("A", "AB")
 
+  world.down = [0]
+  two.expect_quick_read(edit world, "AB")
+
+  world.down = []
   world.saves = 0
   two.begin_read()
-  expect two.flush_to(edit world, [1, 2]) == committed("AB", "AB") and world.saves == 0
-
-  two.begin_read()
-  expect two.flush_to(edit world, [0, 1, 2]) == committed("AB", "AB") and world.saves == 4
+  expect two.flush(edit world) == committed("AB", "AB") and world.saves == 4
 }
 
 test "equal values under different ballots aren't settled" {
-  var (world, one, two) = start(), third = User(3, first, round: 9)
+  var (world, one, two) = start_settled(), third = User(3, first, round: 9)
   one.add_partly(edit world, "B", [0])
   third.add_partly(edit world, "", [1])
   two.begin_read()
-  for _ in 0..3 { expect two.step(edit world) is none }
+  two.deliver_sent(edit world)
   expect two.outbox[0].1.ask is :prepare(_)
 }
 
 test "a read of a register with no value commits the initial one, so others' can't replace it" {
-  var world = World {}, one = User(1), two = User(2)
-  world.make(first)
-  one.proposer = Proposer.new(1, "config", three, "initial", saved_round: 0)
+  var world = World(), one = User(1, initial: "initial"), two = User(2)
   expect one.read(edit world) == committed("initial", "initial")
   two.expect_quick_read(edit world, "initial")
 }
 
 test "a read doesn't rest on an acceptor's save that a power cut can still undo" {
-  var (world, one, two) = start(), third = User(3)
+  var (world, one, two) = start_settled(), third = User(3)
   var on_disk = storage.to_bytes(world.acceptors[1])
   one.add_partly(edit world, "B", [0, 1])
 
@@ -227,9 +184,9 @@ test "a read doesn't rest on an acceptor's save that a power cut can still undo"
 }
 
 test "answers to an earlier read don't count, even after a restart" {
-  var (world, one, two) = start()
+  var (world, one, two) = start_settled()
   two.begin_read()
-  stale = two.outbox.filter_map(((id, query)) => world.ask(id, query))
+  stale = two.outbox.map(((id, query)) => world.ask(id, query))
   two.outbox.clear()
   expect one.add(edit world, "B") == committed("A", "AB")
 
@@ -240,20 +197,20 @@ test "answers to an earlier read don't count, even after a restart" {
 }
 
 test "an answer to a query isn't a promise, however late it comes" {
-  var (world, one, _) = start(), two = User(2, first, round: 9)
+  var (world, one, _) = start_settled(), two = User(2, first, round: 9)
   one.add_partly(edit world, "B", [0])
   two.begin_read()
-  answers = two.outbox.filter_map(((id, query)) => world.ask(id, query))
+  answers = two.outbox.map(((id, query)) => world.ask(id, query))
   two.outbox.clear()
   for reply in answers + answers { expect two.receive(reply) is none }
   expect two.outbox.size == 3 and two.outbox.all(((_, request)) => request.ask is :prepare(_))
 }
 
 test "a read that was outbid asks again, and leaves the writer's next change alone" {
-  var (world, one, two) = start()
+  var (world, one, two) = start_settled()
   one.add_partly(edit world, "B", [0])
   one.retry()
-  for _ in 0..3 { expect one.step(edit world) is none }
+  one.deliver_sent(edit world)
   two.begin_read()
   expect two.flush(edit world) is none
   expect one.flush(edit world) == committed("A", "AB")
@@ -264,14 +221,15 @@ test "a read that was outbid asks again, and leaves the writer's next change alo
 }
 
 test "giving up on a read is only uncertain once it has sent a value" {
-  var (world, one, _) = start(), two = User(2, first, round: 9)
+  var (world, one, _) = start_settled(), two = User(2, first, round: 9)
   one.add_partly(edit world, "B", [0])
   two.begin_read()
-  steps = each(0..8)
-  for _ in 0..steps { expect two.step(edit world) is none }
 
-  // Its query goes to three acceptors, and then two have to promise.
-  has_sent = steps >= 5
+  // Its query goes to three acceptors, and then two of three have to promise, and two to accept.
+  (steps_to_send_value, steps_to_end) = (3 + 2, 3 + 3 + 2)
+  steps = each(0..steps_to_end)
+  two.take_steps(edit world, steps)
+  has_sent = steps >= steps_to_send_value
   two.outbox.clear()
   two.retry()
   expect (two.outbox[0].1.ask is :prepare(_)) == has_sent
@@ -279,24 +237,22 @@ test "giving up on a read is only uncertain once it has sent a value" {
 }
 
 test "wherever a mover stops, a read gives the value and sees the next change" {
-  var (world, one, two) = start(), third = User(3)
+  var (world, one, two) = start_settled(), third = User(3)
   world.make(second)
   one.begin_move(second)
-  for _ in 0..each(0..=15) { _ = one.step(edit world) }
+  for _ in 0..each(0..=steps_to_all_new_acceptances) { _ = one.step(edit world) }
   expect two.read(edit world) == committed("A", "A")
   expect third.add(edit world, "B") == committed("A", "AB")
   expect two.read(edit world) == committed("AB", "AB")
 }
 
 test "a reader that's handed the membership that it's moving the value to still brings it" {
-  var (world, one, two) = start()
+  var (world, one, two) = start_settled()
   world.make(second)
   one.begin_move(second)
-  for _ in 0..9 { expect one.step(edit world) is none }
+  one.take_steps(edit world, steps_to_all_old_acceptances)
   two.begin_read()
-  while not two.outbox.any(((_, request)) => request.setup.number == 2) {
-    expect two.step(edit world) is none
-  }
+  two.step_until_sent_to(edit world, second)
 
   world.erase(first)
   two.outbox.clear()
@@ -305,13 +261,13 @@ test "a reader that's handed the membership that it's moving the value to still 
 }
 
 test "where no move has brought the register, a read gives nothing and outbids nobody" {
-  var (world, _, _) = start(), early = User(2, second)
+  var (world, _, _) = start_settled(), early = User(2, second)
   world.make(second)
   expect early.read(edit world) == :unapplied and world.saves == 0
 }
 
 test "a read that was outbid as it followed a move doesn't go on leaping" {
-  var (world, one, two) = start()
+  var (world, one, two) = start_settled()
   world.make(second)
   expect one.move(edit world, second) == :move_committed(second)
   expect two.read(edit world) == committed("A", "A")
@@ -320,10 +276,10 @@ test "a read that was outbid as it followed a move doesn't go on leaping" {
 }
 
 test "a writer that reads between its tries still leaps further each time" {
-  var (world, one, _) = start()
+  var (world, one, _) = start_settled()
   for lead in [1, 16, 256] {
     rival = Ballot { round: one.round + 5000, proposer: 9 }
-    for id in 0..3 { _ = world.ask(id, request_of<Text>(:prepare(rival))) }
+    for id in 0..3 { world.ask(id, request_of<Text>(:prepare(rival))) }
     one.begin("B")
     expect one.flush(edit world) is none and one.proposer.give_up() == :unapplied
     one.expect_quick_read(edit world, "A")

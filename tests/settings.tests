@@ -10,8 +10,8 @@ test "a proposer with settings from JSON is answered by acceptors that were give
     `{"acceptor_count":4,"prepare":{"one_of":[[2,3],[0,1]]},"accept":{"one_of":[[0,2],[1,3]]}}`
   )
 
-  var world = World {}, one = User(1, Membership.first(from_file))
-  world.make(Membership.first(Quorums.of_groups(4, [[2, 3], [0, 1]], [[0, 2], [1, 3]])))
+  made = Quorums.of_groups(4, [[2, 3], [0, 1]], [[0, 2], [1, 3]])
+  var world = World([Membership.first(made)]), one = User(1, Membership.first(from_file))
   expect one.add(edit world, "A") == committed("", "A")
 }
 

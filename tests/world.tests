@@ -1,13 +1,24 @@
-// Machines for the tests of moves and reads. The value is a text, and each change adds to it.
+// The machines that tests run on, and the ways to carry their messages. The value is a text.
+//
+// A user's requests wait in its outbox. `step` delivers one, `flush` delivers them all, and
+// `finish` also retries.
 
 import random
 import register {
-  Acceptor, AcceptorId, Commit, Membership, Outcome, Proposer, Reply, Request, Round, Setup,
+  Acceptor, AcceptorId, Commit, Membership, Outcome, Proposer, Quorums, Reply, Request, Round,
+  Setup,
 }
-import ./helpers { first }
+import ./helpers { DiskFull, first, three }
 
 // The acceptors that are running, of any membership, and how often they've saved.
-pub data World { acceptors: List<Acceptor<Text>> = [], saves: Int = 0 }
+pub data World {
+  acceptors: List<Acceptor<Text>> = [],
+  saves: Int = 0,
+  // No request reaches the acceptors with these ids.
+  down: List<AcceptorId> = [],
+  // Every save of the acceptors with these ids fails.
+  full_disks: List<AcceptorId> = [],
+}
 
 // A proposer, what it has saved, and the requests that it has sent and that haven't arrived.
 pub data User {
@@ -22,9 +33,35 @@ pub data User {
   outbox: Deque<(AcceptorId, Request<Text>)> = Deque(),
 }
 
+// A move between majorities of three is five requests to three acceptors. It prepares in the new
+// membership, prepares and proposes in the old one, and prepares and proposes in the new one. These
+// say how many steps it takes to get to each point, if every acceptor is up.
+pub const steps_to_send_proposal = 5
+pub const steps_to_one_old_acceptance = 7
+pub const steps_to_all_old_acceptances = 9
+pub const steps_to_commit = 14
+pub const steps_to_all_new_acceptances = 15
+
 pub fn setup_of(membership: Membership) -> Setup { Setup.in_membership("config", membership) }
 
 pub fn committed(before: Str, after: Str) -> Outcome<Text> { :committed(Commit { before, after }) }
+
+// Proposer 1 has committed "A", which every acceptor has accepted, and proposer 2 has done nothing.
+// Saves are counted from here.
+pub fn start_settled(quorums: Quorums = three) -> (World, User, User) {
+  membership = Membership.first(quorums)
+  var world = World([membership]), one = User(1, membership)
+  one.begin("A")
+  expect one.flush(edit world) == committed("", "A")
+  world.saves = 0
+  (world, one, User(2, membership))
+}
+
+pub fn World.new(memberships: [Membership] = [first]) -> World {
+  var world = World {}
+  for membership in memberships { world.make(membership) }
+  world
+}
 
 pub fn World.make(edit self, membership: Membership) {
   for id in 0..membership.quorums.acceptor_count {
@@ -36,14 +73,38 @@ pub fn World.erase(edit self, membership: Membership, ids: [AcceptorId] = [0, 1,
   @acceptors.retain(found => not (found.setup == setup_of(membership) and ids.has(found.id)))
 }
 
-pub fn World.ask(edit self, id: AcceptorId, request: Request<Text>) -> Reply<Text>? {
-  edit acceptor =
-    try @acceptors.first_where(found => found.id == id and found.setup == request.setup)
-  acceptor.handle(request, _ => @saves += 1)
+// Offers a request to each acceptor with this id, so it's for them to refuse a stranger's. A
+// request that fails gets no reply.
+pub fn World.try_ask(edit self, id: AcceptorId, request: Request<Text>) -> Reply<Text>? {
+  if @down.has(id) { return none }
+  for edit acceptor in @acceptors {
+    if acceptor.id != id { continue }
+    return acceptor.handle(request, _ => {
+      if @full_disks.has(id) { fail DiskFull {} }
+      @saves += 1
+    }) catch _ {
+      continue
+    }
+  }
+
+  none
 }
 
-pub fn User.new(id: Int, membership: Membership = first, round: Round = 0) -> User {
-  User { id, proposer: Proposer.in_membership(id, "config", membership, "", round), round }
+pub fn World.ask(edit self, id: AcceptorId, request: Request<Text>) -> ignorable Reply<Text> {
+  @try_ask(id, request) else panic("that acceptor should have replied")
+}
+
+pub fn User.new(
+  id: Int,
+  membership: Membership = first,
+  round: Round = 0,
+  initial: Str = "",
+) -> User {
+  User {
+    id,
+    proposer: Proposer<Text>.in_membership(id, "config", membership, initial, round),
+    round,
+  }
 }
 
 pub fn User.send(edit self, request: Request<Text>) {
@@ -63,6 +124,7 @@ pub fn User.begin_read(edit self) { @send(@proposer.begin_read(round => @round =
 
 pub fn User.retry(edit self) { @send(@proposer.retry(round => @round = round)) }
 
+// Gives its proposer a reply, and does as that says, except that it doesn't retry when it's outbid.
 pub fn User.receive(edit self, reply: Reply<Text>) -> Outcome<Text>? {
   next = @proposer.receive(reply, value => {
     @computed += 1
@@ -95,7 +157,46 @@ pub fn User.step(edit self, edit world: World) -> Outcome<Text>? {
     return none
   }
 
-  @receive(try world.ask(id, request))
+  @receive(try world.try_ask(id, request))
+}
+
+// The next four expect that the change doesn't end meanwhile.
+pub fn User.take_steps(edit self, edit world: World, count: Int) {
+  for _ in 0..count { expect @step(edit world) is none }
+}
+
+// Delivers the requests that have been sent so far, and none that follow from them.
+pub fn User.deliver_sent(edit self, edit world: World) { @take_steps(edit world, @outbox.size) }
+
+pub fn User.step_until_sent_to(edit self, edit world: World, membership: Membership) {
+  while not @outbox.any(((_, request)) => request.setup == setup_of(membership)) {
+    expect @step(edit world) is none
+  }
+}
+
+// Goes on until it has sent a change's or a move's proposal. Just these acceptors get that, and
+// their replies are lost.
+pub fn User.propose_to(edit self, edit world: World, ids: [AcceptorId]) {
+  while not @is_proposal_next() { expect @step(edit world) is none }
+  for id in ids { expect world.ask(id, @outbox[0].1).answer == :accepted }
+  @outbox.clear()
+}
+
+// The last change's proposal may still be on its way, and that doesn't count.
+fn User.is_proposal_next(self) -> Bool {
+  @outbox.first() is some((_, request))
+    and request.ask is :accept(proposal) | :accept_move(proposal, _)
+    and proposal.ballot.round == @round
+}
+
+// Delivers every request that has been sent, and any that follow, with no retry but after a move.
+pub fn User.flush(edit self, edit world: World) -> Outcome<Text>? {
+  var ending: Outcome<Text>? = none
+  while not @outbox.is_empty() {
+    if @step(edit world) is some(outcome) { ending = outcome }
+  }
+
+  ending
 }
 
 // Goes on until the end, or for long enough to show that none is coming, and then gives up.
