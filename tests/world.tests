@@ -1,11 +1,12 @@
 // The machines that tests run on, and the ways to carry their messages. The value is a text.
 //
 // A user's requests wait in its outbox. `step` delivers one, `flush` delivers them all, and
-// `finish` also retries.
+// `finish` also retries. A test can instead take a request by hand to the acceptors that it picks,
+// by `exchange`.
 
 import random
 import register {
-  Acceptor, AcceptorId, Commit, Membership, Outcome, Proposer, Quorums, Reply, Request, Round,
+  Acceptor, AcceptorId, Commit, Membership, Next, Outcome, Proposer, Quorums, Reply, Request, Round,
   Setup,
 }
 import ./helpers { DiskFull, first, three }
@@ -20,12 +21,25 @@ pub data World {
   full_disks: List<AcceptorId> = [],
 }
 
+// What a user's change does to the value.
+pub type Change =
+  | add(Text)
+  // A compare-and-set, which adds the second text if the value is the first.
+  | add_if(Text, Text)
+
+fn Change.apply(self, value: Str) -> Text {
+  match self {
+    :add(text) => value + text
+    :add_if(expected, text) => if value == expected { value + text } else { "{value}" }
+  }
+}
+
 // A proposer, what it has saved, and the requests that it has sent and that haven't arrived.
 pub data User {
   id: Int,
   proposer: Proposer<Text>,
   round: Round = 0,
-  text: Text = "",
+  change: Change = :add(""),
   // How often its change has been computed.
   computed: Int = 0,
   // Each membership that it has been told of during a change.
@@ -107,31 +121,42 @@ pub fn User.new(
   }
 }
 
-pub fn User.send(edit self, request: Request<Text>) {
+pub fn User.send(edit self, take request: Request<Text>) -> ignorable Request<Text> {
   for id in 0..request.setup.settings.acceptor_count { @outbox.push_back((id, request)) }
+  request
 }
 
-pub fn User.begin(edit self, text: Str) {
-  @text = text
+// The next five send a request, and return it too.
+pub fn User.begin(edit self, text: Str) -> ignorable Request<Text> { @begin_change(:add(text)) }
+
+pub fn User.begin_change(edit self, change: Change) -> ignorable Request<Text> {
+  @change = change
   @send(@proposer.begin(round => @round = round))
 }
 
-pub fn User.begin_move(edit self, next: Membership) {
+pub fn User.begin_move(edit self, next: Membership) -> ignorable Request<Text> {
   @send(@proposer.begin_move(next, round => @round = round))
 }
 
-pub fn User.begin_read(edit self) { @send(@proposer.begin_read(round => @round = round)) }
+pub fn User.begin_read(edit self) -> ignorable Request<Text> {
+  @send(@proposer.begin_read(round => @round = round))
+}
 
-pub fn User.retry(edit self) { @send(@proposer.retry(round => @round = round)) }
+pub fn User.retry(edit self) -> ignorable Request<Text> {
+  @send(@proposer.retry(round => @round = round))
+}
 
-// Gives its proposer a reply, and does as that says, except that it doesn't retry when it's outbid.
-pub fn User.receive(edit self, reply: Reply<Text>) -> Outcome<Text>? {
-  next = @proposer.receive(reply, value => {
+// Gives its proposer a reply, and returns what that says to do.
+pub fn User.hear(edit self, reply: Reply<Text>) -> Next<Text> {
+  @proposer.receive(reply, value => {
     @computed += 1
-    value + @text
+    @change.apply(value)
   })
+}
 
-  match next {
+// The same, but it also does it, except that it doesn't retry when it's outbid.
+pub fn User.receive(edit self, reply: Reply<Text>) -> Outcome<Text>? {
+  match @hear(reply) {
     :wait | :outbid => {}
     :send(request) => @send(request)
     :moved(membership) => {
@@ -217,4 +242,53 @@ pub fn User.add(edit self, edit world: World, text: Str) -> Outcome<Text> {
 pub fn User.move(edit self, edit world: World, next: Membership) -> Outcome<Text> {
   @begin_move(next)
   @finish(edit world)
+}
+
+// Gives a request to these acceptors and their replies to the proposer, and returns what it says to
+// do after the last. It has to say to wait after the others.
+pub fn User.exchange(
+  edit self,
+  edit world: World,
+  request: Request<Text>,
+  ids: [AcceptorId],
+) -> Next<Text> {
+  var next: Next<Text> = :wait
+  for id in ids {
+    expect next == :wait
+    next = @hear(world.ask(id, request))
+  }
+
+  next
+}
+
+// Runs a prepare round in that way, and returns the accept request.
+pub fn User.prepare(
+  edit self,
+  edit world: World,
+  request: Request<Text>,
+  ids: [AcceptorId],
+) -> Request<Text> {
+  :send(accept) = @exchange(edit world, request, ids) else panic("it should have a quorum")
+  accept
+}
+
+// Runs an accept round in that way, and returns the outcome.
+pub fn User.accept(
+  edit self,
+  edit world: World,
+  request: Request<Text>,
+  ids: [AcceptorId],
+) -> Outcome<Text> {
+  :done(outcome) = @exchange(edit world, request, ids) else panic("it should have a quorum")
+  outcome
+}
+
+pub fn User.run_rounds(
+  edit self,
+  edit world: World,
+  request: Request<Text>,
+  ids: [AcceptorId],
+) -> Outcome<Text> {
+  accept = @prepare(edit world, request, ids)
+  @accept(edit world, accept, ids)
 }
