@@ -1,118 +1,17 @@
 // Messages reach machines of another register or membership, or ones with other quorum settings.
 
 import register {
-  Acceptor, AcceptorId, Answer, Ask, Ballot, Commit, Mismatch, Outcome, Proposer, Quorums, Reply,
-  Request, Setup,
+  Acceptor, Answer, Ask, Ballot, Membership, Mismatch, Outcome, Proposer, Quorums, Reply, Request,
+  Setup,
 }
 import register/storage
 import ./helpers { first, grid, second, three }
+import ./world { User, World, committed, start_settled }
 
-type Acceptors { all: List<Acceptor<Text>> }
-
-fn Acceptors.new(name: Str, quorums: Quorums) -> Acceptors {
-  Acceptors {
-    all: List.filled_by(quorums.acceptor_count, id => Acceptor<Text>.new(id, name, quorums)),
-  }
-}
-
-fn new_proposer(id: Int, name: Str, quorums: Quorums) -> Proposer<Text> {
-  Proposer.new(id, name, quorums, "", saved_round: 0)
-}
-
-// Makes a change that adds some text, through these acceptors. A request that fails gets no reply.
-fn Acceptors.add(
-  edit self,
-  edit proposer: Proposer<Text>,
-  text: Str,
-  ids: [AcceptorId],
-) -> Outcome<Text> {
-  var requests: List<Request<Text>> = [proposer.begin(_ => {})]
-  while requests.pop() is some(request) {
-    for id in ids {
-      reply = @all[id].handle(request, _ => {}) catch Mismatch(_) { continue }
-      match proposer.receive(reply, value => value + text) {
-        :wait | :outbid => {}
-        :send(accept) => requests.push(accept)
-        :moved(_) => panic("nothing moves here")
-        :done(outcome) => return outcome
-      }
-    }
-  }
-
-  proposer.give_up()
-}
-
-// Runs a prepare round for a change that adds some text, and returns its accept request.
-fn Acceptors.prepare(edit self, edit proposer: Proposer<Text>, text: Str) -> Request<Text> {
-  prepare = proposer.begin(_ => {})
-  for edit acceptor in @all {
-    reply = acceptor.handle(prepare, _ => {})
-    if proposer.receive(reply, value => value + text) is :send(accept) { return accept }
-  }
-
-  panic("every acceptor should have promised")
-}
-
-fn committed(before: Str, after: Str) -> Outcome<Text> { :committed(Commit { before, after }) }
-
-test "another register's accept request doesn't replace a commit" {
-  var config = Acceptors("config", three), writer = new_proposer(1, "config", three)
-  var flags = Acceptors("flags", three), stranger = new_proposer(2, "flags", three)
-  expect config.add(edit writer, "oslo", [0, 1, 2]) == committed("", "oslo")
-
-  accept = flags.prepare(edit stranger, "on")
-  expect config.all[0].handle(accept, _ => panic("it saved")) fails Mismatch.other_name("flags")
-  expect config.add(edit writer, "", [0, 1, 2]) == committed("oslo", "oslo")
-}
-
-test "another register's promise isn't a vote" {
-  var config = Acceptors("config", three), writer = new_proposer(1, "config", three)
-  var flags = Acceptors("flags", three), stranger = new_proposer(1, "flags", three)
-  prepare = writer.begin(_ => {})
-  strange = flags.all[1].handle(stranger.begin(_ => {}), _ => {})
-  expect strange.ballot == prepare.ballot()
-
-  expect writer.receive(config.all[0].handle(prepare, _ => {}), value => value) == :wait
-  expect writer.receive(strange, _ => panic("it changed")) fails Mismatch.other_name("flags")
-  expect writer.receive(config.all[1].handle(prepare, _ => {}), value => value) is :send(_)
-}
-
-test "a proposer with smaller quorums doesn't replace a commit" {
-  five = Quorums.majority(5)
-  var acceptors = Acceptors("config", five), writer = new_proposer(1, "config", five)
-  expect acceptors.add(edit writer, "A", [2, 3, 4]) == committed("", "A")
-
-  var stranger = new_proposer(2, "config", three)
-  prepare = stranger.begin(_ => {})
-  for id in 0..2 {
-    expect acceptors.all[id].handle(prepare, _ => {}) fails Mismatch.other_settings
-    acceptors.all[id] = storage.from_bytes(storage.to_bytes(acceptors.all[id]), id, "config", five)
-    expect acceptors.all[id].handle(prepare, _ => {}) fails Mismatch.other_settings
-  }
-
-  expect stranger.give_up() == :unapplied
-  expect acceptors.add(edit stranger, "B", [0, 1]) == :unapplied
-  var reader = new_proposer(3, "config", Quorums.of_sizes(5, 3, 3))
-  expect acceptors.add(edit reader, "", [0, 1, 2]) == committed("A", "A")
-}
-
-test "a grid takes its groups in any order, but not with its rounds swapped" {
-  var acceptors = Acceptors("config", grid)
-  var writer =
-    new_proposer(1, "config", Quorums.of_groups(4, [[3, 2], [1, 0], [0, 1]], [[1, 3], [0, 2]]))
-  expect acceptors.add(edit writer, "A", [0, 1, 2, 3]) == committed("", "A")
-
-  var stranger = new_proposer(2, "config", Quorums.of_groups(4, [[0, 2], [1, 3]], [[0, 1], [2, 3]]))
-  expect acceptors.all[0].handle(stranger.begin(_ => {}), _ => {}) fails Mismatch.other_settings
-}
-
-test "any text is a name, and only matches itself" {
-  names: List<Text> = ["config", "Config", "config ", "conf", "", "\u{e9}", "e\u{301}", "a\"\n"]
-  name = names[each(0..names.size)]
-  other = names[each(0..names.size)]
-  var acceptors = Acceptors(name, three), writer = new_proposer(1, other, three)
-  expect acceptors.add(edit writer, "A", [0, 1])
-    == if other == name { committed("", "A") } else { :unapplied }
+// Makes a change with no retry, which would hide that a stranger had outbid it.
+fn User.add_in_one_round(edit self, edit world: World, text: Str) -> Outcome<Text> {
+  @begin(text)
+  @flush(edit world) else @proposer.give_up()
 }
 
 // Each setup that differs from "config" with `three`, and what's said of it.
@@ -125,6 +24,68 @@ fn strangers() -> List<(Setup, Mismatch)> {
     (Setup("config", Quorums.of_sizes(3, 3, 2)), :other_settings),
     (Setup("config", Quorums.of_sizes(3, 2, 3)), :other_settings),
   ]
+}
+
+test "another register's accept request doesn't replace a commit" {
+  var (config, writer, _) = start_settled()
+  var flags = World(name: "flags"), stranger = User(2, name: "flags")
+  accept = stranger.prepare(edit flags, stranger.begin("on"), [0, 1])
+  expect config.acceptors[0].handle(accept, _ => panic("it saved")) fails Mismatch.other_name(
+    "flags"
+  )
+  expect writer.add_in_one_round(edit config, "") == committed("A", "A")
+}
+
+test "another register's promise isn't a vote" {
+  var config = World(), writer = User(1)
+  var flags = World(name: "flags"), stranger = User(1, name: "flags")
+  prepare = writer.begin("")
+  strange = flags.ask(1, stranger.begin(""))
+  expect strange.ballot == prepare.ballot()
+
+  expect writer.exchange(edit config, prepare, [0]) == :wait
+  expect writer.proposer.receive(strange, _ => panic("it changed")) fails Mismatch.other_name(
+    "flags"
+  )
+  expect writer.exchange(edit config, prepare, [1]) is :send(_)
+}
+
+test "a proposer with smaller quorums doesn't replace a commit" {
+  five = Membership.first(Quorums.majority(5))
+  var world = World([five]), writer = User(1, five), stranger = User(2)
+  expect writer.run_rounds(edit world, writer.begin("A"), [2, 3, 4]) == committed("", "A")
+
+  prepare = stranger.begin("B")
+  for id in 0..2 {
+    edit acceptor = world.acceptors[id]
+    expect acceptor.handle(prepare, _ => {}) fails Mismatch.other_settings
+    acceptor = storage.from_bytes(storage.to_bytes(acceptor), id, "config", five.quorums)
+    expect acceptor.handle(prepare, _ => {}) fails Mismatch.other_settings
+  }
+
+  expect stranger.proposer.give_up() == :unapplied
+  expect stranger.add_in_one_round(edit world, "B") == :unapplied
+  var reader = User(3, Membership.first(Quorums.of_sizes(5, 3, 3)))
+  expect reader.run_rounds(edit world, reader.begin(""), [0, 1, 2]) == committed("A", "A")
+}
+
+test "a grid takes its groups in any order, but not with its rounds swapped" {
+  reordered = Quorums.of_groups(4, [[3, 2], [1, 0], [0, 1]], [[1, 3], [0, 2]])
+  var world = World([Membership.first(grid)]), writer = User(1, Membership.first(reordered))
+  expect writer.add_in_one_round(edit world, "A") == committed("", "A")
+
+  swapped = Quorums.of_groups(4, [[0, 2], [1, 3]], [[0, 1], [2, 3]])
+  var stranger = User(2, Membership.first(swapped))
+  expect world.acceptors[0].handle(stranger.begin(""), _ => {}) fails Mismatch.other_settings
+}
+
+test "any text is a name, and only matches itself" {
+  names: List<Text> = ["config", "Config", "config ", "conf", "", "\u{e9}", "e\u{301}", "a\"\n"]
+  name = names[each(0..names.size)]
+  other = names[each(0..names.size)]
+  var world = World(name: name), writer = User(1, name: other)
+  expect writer.add_in_one_round(edit world, "A")
+    == if other == name { committed("", "A") } else { :unapplied }
 }
 
 test "an acceptor says what differs, the name first, whatever it's asked" (
@@ -164,7 +125,7 @@ test "an acceptor only answers its own membership, even if the settings are equa
 type UpToFive = Int where 0 <= it < 5
 
 test "so does a proposer, whatever it's answered" (acceptor: UpToFive, answer: Answer<Text>) {
-  var writer = new_proposer(1, "config", three)
+  var writer = Proposer.new(1, "config", three, "", saved_round: 0)
   ballot = writer.begin(_ => {}).ballot()
   for (setup, mismatch) in strangers() {
     reply = Reply { setup, acceptor, ballot, answer }

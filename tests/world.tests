@@ -26,11 +26,17 @@ pub type Change =
   | add(Text)
   // A compare-and-set, which adds the second text if the value is the first.
   | add_if(Text, Text)
+  // Adds 1 to a number, which keeps the value short through thousands of changes.
+  | count
 
 fn Change.apply(self, value: Str) -> Text {
   match self {
     :add(text) => value + text
     :add_if(expected, text) => if value == expected { value + text } else { "{value}" }
+    :count => {
+      number = value.to_int() else panic("it should start from a number")
+      "{number + 1}"
+    }
   }
 }
 
@@ -71,15 +77,15 @@ pub fn start_settled(quorums: Quorums = three) -> (World, User, User) {
   (world, one, User(2, membership))
 }
 
-pub fn World.new(memberships: [Membership] = [first]) -> World {
+pub fn World.new(memberships: [Membership] = [first], name: Str = "config") -> World {
   var world = World {}
-  for membership in memberships { world.make(membership) }
+  for membership in memberships { world.make(membership, name) }
   world
 }
 
-pub fn World.make(edit self, membership: Membership) {
+pub fn World.make(edit self, membership: Membership, name: Str = "config") {
   for id in 0..membership.quorums.acceptor_count {
-    @acceptors.push(Acceptor.in_membership(id, "config", membership))
+    @acceptors.push(Acceptor.in_membership(id, name, membership))
   }
 }
 
@@ -113,12 +119,10 @@ pub fn User.new(
   membership: Membership = first,
   round: Round = 0,
   initial: Str = "",
+  name: Str = "config",
 ) -> User {
-  User {
-    id,
-    proposer: Proposer<Text>.in_membership(id, "config", membership, initial, round),
-    round,
-  }
+  proposer = Proposer<Text>.in_membership(id, name, membership, initial, round)
+  User { id, proposer, round }
 }
 
 pub fn User.send(edit self, take request: Request<Text>) -> ignorable Request<Text> {
