@@ -70,7 +70,7 @@ internal fn Acceptor.from_saved(take saved: SavedAcceptor<V>) -> Acceptor<V> {
   Acceptor { id, setup, promised, accepted, next: next.map(membership => Box.of(membership)) }
 }
 
-// Brings over an acceptor that an earlier build saved. That didn't record the register's name or
+// Brings over an acceptor that was saved before registers had names. That has no name or
 // settings, so these have to be the ones that its proposers were using.
 pub fn Acceptor.from_old<V: Owned + Copy>(
   saved: OldAcceptor<V>,

@@ -111,7 +111,7 @@ test "an acceptor that restarts with a value saves it once, before it first answ
   expect saves == [before_crash] and restarted == before_crash
 }
 
-test "it needn't if it has no value, or has saved since" {
+test "a restarted acceptor needn't save for a query if it has no value, or has saved since" {
   has_value = each(false, true)
   ask: Ask<Text> = if has_value { :accept(proposal(1, "a")) } else { :prepare(ballot(1)) }
   var restarted = load_json<Text>(storage.to_json(acceptor_after([ask])))

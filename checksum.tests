@@ -4,7 +4,7 @@ test "state is wrapped with its size and its CRC-32" {
   expect wrap_json("123456789") == `{"check":"0000000000000009cbf43926","state":123456789}`
 }
 
-test "nothing may follow it" {
+test "wrapped state is refused if anything follows it" {
   expect unwrap_bytes(concat([wrap_bytes("1"), "\n"])) is none
   expect unwrap_json(wrap_json("1") + "}") is none
 }

@@ -14,7 +14,8 @@ import ./register { AcceptorId, Membership, OldAcceptor, Quorums, Round, Setup }
 
 // None of these means that the machine may start afresh.
 pub type LoadError =
-  // It isn't as this package wrote it. That includes an earlier build's, until it's brought over.
+  // It isn't as this package wrote it. That includes state from before registers had names, until
+  // it's brought over.
   | damaged
   // It's intact, but this build can't read it, perhaps because its value has a newer version.
   | unreadable

@@ -90,7 +90,7 @@ test "damage to an acceptor of a later membership is noticed" {
 }
 
 // An upgrade may be run again, on files that it has already brought over.
-test "what this build saves is never taken for an earlier build's, even if it's damaged" {
+test "saved state is never taken to be from before registers had names, even if it's damaged" {
   acceptor = acceptor_after<Text>([:prepare(Ballot { round: 1, proposer: 1 })])
   for saved in [storage.to_bytes(acceptor), storage.to_json(acceptor).into_bytes()] {
     for found in damaged_copies(saved) + [saved] {

@@ -251,7 +251,7 @@ test "the same move commits again, whoever asks, and whatever has happened since
   expect two.add(edit world, "") == committed("AB", "AB")
 }
 
-test "asking again isn't unapplied if the proposer knows that the move may have taken effect" {
+test "asking for a move again is uncertain if the proposer knows that it may have taken effect" {
   var (world, one) = stop_after(steps_to_all_old_acceptances), two = User(2)
   expect one.proposer.give_up() == :uncertain
   one.begin_move(second)

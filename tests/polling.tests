@@ -1,6 +1,7 @@
-// The ticket's scene, in simulated time. Five machines near the acceptors poll every 100 ms, while
-// a sixth, 20 ms away, allows itself four rounds for each change or move. Each message is a little
-// late by its own amount, so a poll sometimes finds a value that only one acceptor has yet.
+// Pollers have to leave room for a slow writer. In simulated time, five machines near the acceptors
+// poll every 100 ms, while a sixth, 20 ms away, allows itself four rounds for each change or move.
+// Each message is a little late by its own amount, so a poll sometimes finds a value that only one
+// acceptor has yet.
 
 import random
 import register { AcceptorId, Outcome, Reply, Request }
@@ -112,14 +113,14 @@ fn play(seed: Int, has_moves: Bool, count: Int) -> Scene {
   scene
 }
 
-test "every change commits, and so does every poll" {
+test "among five pollers, every change commits, and so does every poll" {
   scene = play(seed: each(0..5), has_moves: false, count: 35)
   expect scene.written.all(outcome => outcome is :committed(_))
   expect scene.polled.size > 200 and scene.polled.all(outcome => outcome is :committed(_))
 }
 
 // Each poller follows each move as a change does, which can outbid the mover.
-test "most moves commit within their four rounds, even one straight after another" {
+test "among five pollers, most moves commit in four rounds, even one straight after another" {
   scene = play(seed: each(0..3), has_moves: true, count: 50)
   expect scene.written.count(outcome => outcome is :move_committed(_)) >= 43
 }

@@ -1,5 +1,5 @@
 // Machines are upgraded one at a time and keep their files, so each build has to read what earlier
-// ones wrote, and write what they can read. These samples came from an earlier build. If one fails,
+// ones wrote, and write what they can read. These samples came from earlier builds. If one fails,
 // mend the code and not the sample. A renamed optional field would be read as none, and an acceptor
 // would forget its promise without any error.
 
@@ -289,7 +289,7 @@ test "a request and an acceptor with groups in another order are read as they we
 
 const reordered_second = Membership.first(reordered).next(reordered, "b")
 
-test "so is a membership" {
+test "a membership with groups in another order is read as it was meant" {
   in_json = `{"check":"00000000000000831b5a3b78","state":{"number":2,`
     + `"quorums":{"acceptor_count":4,"prepare":{"one_of":[[3,2],[0,1],[2,3]]},`
     + `"accept":{"one_of":[[3,1,1],[0,2]]}},"text":"b"}}`
@@ -298,7 +298,7 @@ test "so is a membership" {
   expect bytes.try_decode<Membership>(from_hex(in_hex)) == reordered_second
 }
 
-test "so is an acceptor of that membership, which has accepted a move to another such" {
+test "a later acceptor with groups in another order, and in its move, is read as it was meant" {
   var acceptor = Acceptor<Text>.in_membership(1, "config", reordered_second)
   ask: Ask<Text> = :accept_move(proposal_of_a, Box.of(reordered_second.next(reordered, "c")))
   _ = acceptor.handle(Request { setup: acceptor.setup, ask }, _ => {})
@@ -320,11 +320,11 @@ test "so is an acceptor of that membership, which has accepted a move to another
 }
 
 // The parts of a message that matter here, as a build from before memberships declares them.
-type UnmovedRule = at_least(Size) | one_of(List<List<Size>>)
-data UnmovedSettings { acceptor_count: Size, prepare: UnmovedRule, accept: UnmovedRule }
-data UnmovedSetup { name: Text, settings: UnmovedSettings }
-type UnmovedAsk = prepare(Ballot) | accept(Proposal<Config>)
-data UnmovedRequest is Bytes, Json { setup: UnmovedSetup, ask: UnmovedAsk }
+type RuleBeforeMoves = at_least(Size) | one_of(List<List<Size>>)
+data SettingsBeforeMoves { acceptor_count: Size, prepare: RuleBeforeMoves, accept: RuleBeforeMoves }
+data SetupBeforeMoves { name: Text, settings: SettingsBeforeMoves }
+type AskBeforeMoves = prepare(Ballot) | accept(Proposal<Config>)
+data RequestBeforeMoves is Bytes, Json { setup: SetupBeforeMoves, ask: AskBeforeMoves }
 
 test "a build from before memberships refuses a move or a later membership, however it reads" {
   later_setup = Setup.in_membership("config", second)
@@ -334,23 +334,24 @@ test "a build from before memberships refuses a move or a later membership, howe
     (Request { setup: later_setup, ask: :accept(proposal()) }, false),
   )
 
-  expect (json.try_decode<UnmovedRequest>(json.encode(request)) is not none) == is_read
-  expect (bytes.try_decode<UnmovedRequest>(bytes.encode(request)) is not none) == is_read
+  expect (json.try_decode<RequestBeforeMoves>(json.encode(request)) is not none) == is_read
+  expect (bytes.try_decode<RequestBeforeMoves>(bytes.encode(request)) is not none) == is_read
 }
 
-// The last build had moves, and no queries. It mustn't take one for a prepare request.
-type UnpolledAsk =
+// A build from before plain reads has moves, and no queries. It mustn't take a query for a prepare
+// request.
+type AskBeforeReads =
   | prepare(Ballot)
   | accept(Proposal<Config>)
   | accept_move(Proposal<Config>, Membership)
 
-data UnpolledRequest is Bytes, Json { setup: Setup, ask: UnpolledAsk }
+data RequestBeforeReads is Bytes, Json { setup: Setup, ask: AskBeforeReads }
 
 test "a build from before plain reads refuses a query, however it reads" {
   request = request_of<Config>(each(:prepare(later), :query(later)))
   is_read = request.ask is :prepare(_)
-  expect (json.try_decode<UnpolledRequest>(json.encode(request)) is not none) == is_read
-  expect (bytes.try_decode<UnpolledRequest>(bytes.encode(request)) is not none) == is_read
+  expect (json.try_decode<RequestBeforeReads>(json.encode(request)) is not none) == is_read
+  expect (bytes.try_decode<RequestBeforeReads>(bytes.encode(request)) is not none) == is_read
 }
 
 fn expect_refused<T: Owned + Json + Bytes<bytes.Anywhere>>(in_json: Str, in_hex: Str) {
@@ -438,7 +439,7 @@ test "an acceptor from before registers had names is refused, until it's brought
   )
 }
 
-test "a round from then is refused, until it's brought over" (round: Round) {
+test "a round from before registers had names is refused, until it's brought over" (round: Round) {
   for saved in [bytes.encode(round), json.encode(round).into_bytes()] {
     expect round_from_json(saved) fails LoadError.damaged
     expect round_from_old(saved) == round

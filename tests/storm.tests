@@ -461,7 +461,7 @@ test "every outcome fits one history, whatever fails" (seed: Int) {
   for layout in Layout.all { _ = storm(layout, seed, rough, steps: 600) }
 }
 
-test "reads and compare-and-sets fit that history too" (seed: Int) {
+test "reads and compare-and-sets fit one history, whatever fails" (seed: Int) {
   for layout in Layout.all {
     _ = storm(layout, seed, mixed, steps: 600)
     _ = storm(layout, seed, Weather { ..rough, kinds: mixed.kinds }, steps: 600)
@@ -475,14 +475,14 @@ test "rivals all commit exactly once if nothing fails" (seed: Int) {
   }
 }
 
-test "that history goes on across moves, rival moves and erased acceptors" (seed: Int) {
+test "one history goes on across moves, rival moves and erased acceptors" (seed: Int) {
   for layout in Layout.all {
     _ = storm(layout, seed, restless, steps: 1000)
     _ = storm(layout, seed, Weather { ..rough, has_moves: true }, steps: 600)
   }
 }
 
-test "so do plain reads, with or without moves" (seed: Int) {
+test "plain reads fit one history, with or without moves" (seed: Int) {
   for layout in Layout.all {
     for weather in [rough, mixed, restless] {
       _ = storm(layout, seed, Weather { ..weather, kinds: polling }, steps: 600)

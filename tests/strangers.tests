@@ -102,6 +102,22 @@ test "an acceptor says what differs, the name first, whatever it's asked" (
   }
 }
 
+type UpToFive = Int where 0 <= it < 5
+
+test "a proposer says what differs, the name first, whatever it's answered" (
+  acceptor: UpToFive,
+  answer: Answer<Text>,
+) {
+  var writer = Proposer.new(1, "config", three, "", saved_round: 0)
+  ballot = writer.begin(_ => {}).ballot()
+  for (setup, mismatch) in strangers() {
+    reply = Reply { setup, acceptor, ballot, answer }
+    expect writer.receive(reply, _ => panic("it changed")) fails Mismatch(e) and e == mismatch
+  }
+
+  expect writer.retry(_ => {}).ballot() == Ballot { round: 2, proposer: 1 }
+}
+
 test "an acceptor only answers its own membership, even if the settings are equal" (
   ask: Ask<Text>,
 ) {
@@ -120,19 +136,6 @@ test "an acceptor only answers its own membership, even if the settings are equa
     setup = Setup.in_membership("config", own)
     expect acceptor.handle(Request { setup, ask }, _ => {}).setup == setup
   }
-}
-
-type UpToFive = Int where 0 <= it < 5
-
-test "so does a proposer, whatever it's answered" (acceptor: UpToFive, answer: Answer<Text>) {
-  var writer = Proposer.new(1, "config", three, "", saved_round: 0)
-  ballot = writer.begin(_ => {}).ballot()
-  for (setup, mismatch) in strangers() {
-    reply = Reply { setup, acceptor, ballot, answer }
-    expect writer.receive(reply, _ => panic("it changed")) fails Mismatch(e) and e == mismatch
-  }
-
-  expect writer.retry(_ => {}).ballot() == Ballot { round: 2, proposer: 1 }
 }
 
 expect "{Mismatch.other_name("flags")}"
