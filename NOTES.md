@@ -92,7 +92,5 @@ A plain read counts as a change in all of these.
   their files has been used. A damaged record stops `move` before it changes any file.
 - `init` also refuses if a move has left files, or any file's name begins with `m` and has `-acceptor-`
   in it.
-- After an `init` that was cut short, `init` refuses and a run fails. Nothing has been committed, so
-  remove its files and run it again.
 - `upgrade` names each file that's missing, unreadable or another acceptor's, leaves it as it is, brings
   over the rest and exits with 1. After a move, it skips the acceptors.
