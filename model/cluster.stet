@@ -342,6 +342,7 @@ fn Cluster.deliver_in_prepare_round(edit self, id: Size, at: Size, declines: Boo
   prove is_traceable(added, @proposers[id])
   prove has_own_attempts(@proposers[id])
   prove knows_sent(@proposers[id], @rounds.sent)
+  prove every other in @proposers { knows_sent(other, @rounds.sent) }
   proof attempts_are_sent(before, promise, @proposers[id], slot, sent, @rounds.sent)
   prove every _, earlier in sent { has_true_lineage(earlier.proposal, @proposers[id]) }
   prove every _, earlier in sent { is_traceable(earlier, @proposers[id]) }
